@@ -1,0 +1,88 @@
+// The official match record: who played, and what happened when.
+import ./timeline { Minute, Schedule, Span }
+
+pub type Side = home | away
+
+pub fn Side.other(self) -> Side {
+  if self is :home { :away } else { :home }
+}
+
+// A team never gives one number to two players, so a shirt identifies a player.
+pub data Shirt { side: Side, number: Int }
+pub data Player { shirt: Shirt, name: Text, aliases: List<Text>, is_starter: Bool }
+pub data Team { name: Text, aliases: List<Text> }
+pub data Score { home: Int = 0, away: Int = 0 }
+
+// A goal holds the player who put the ball in the net, even if it was their own.
+pub type Incident =
+  | goal(Shirt)
+  | own_goal(Shirt)
+  | yellow(Shirt)
+  | second_yellow(Shirt)
+  | red(Shirt)
+  | substitution(off: Shirt, on: Shirt)
+
+// Whether the player is out of the match from here on.
+pub fn Incident.removes(self, shirt: Shirt) -> Bool {
+  match self {
+    :second_yellow(player) | :red(player) | :substitution(player, _) => player == shirt
+    :goal(_) | :own_goal(_) | :yellow(_) => false
+  }
+}
+
+pub fn Incident.brings_on(self, shirt: Shirt) -> Bool {
+  self is :substitution(_, on) and on == shirt
+}
+
+pub fn Score.after(self, incident: Incident) -> Score {
+  side = match incident {
+    :goal(scorer) => scorer.side
+    :own_goal(scorer) => scorer.side.other()
+    :yellow(_) | :second_yellow(_) | :red(_) | :substitution(_, _) => return self
+  }
+
+  Score { home: @home + Int(side is :home), away: @away + Int(side is :away) }
+}
+
+pub data Event {
+  incident: Incident,
+  minute: Minute,
+  span: Span,    // the seconds of that minute
+  score: Score,  // the score once it had happened
+}
+
+pub data Record {
+  schedule: Schedule,
+  home: Team,
+  away: Team,
+  players: List<Player>,
+  events: List<Event>,  // in the order that they happened
+}
+
+pub fn Record.team(self, side: Side) -> read Team {
+  if side is :home { @home } else { @away }
+}
+
+pub fn Record.player(self, shirt: Shirt) -> read Player? {
+  @players.first_where(player => player.shirt == shirt)
+}
+
+pub fn Record.name_of(self, shirt: Shirt) -> Str {
+  @player(shirt)?.name else panic("a Shirt that's named comes from the lineups")
+}
+
+pub fn Record.is_starter(self, shirt: Shirt) -> Bool {
+  @players.any(player => player.shirt == shirt and player.is_starter)
+}
+
+// The substitution that brought the player on.
+pub fn Record.entry(self, shirt: Shirt) -> Event? {
+  @events.first_where(event => event.incident.brings_on(shirt))
+}
+
+// The substitution or red card that ended the player's match.
+pub fn Record.exit(self, shirt: Shirt) -> Event? {
+  @events.first_where(event => event.incident.removes(shirt))
+}
+
+pub fn Record.final_score(self) -> Score { @events.last()?.score else Score {} }
