@@ -1,0 +1,194 @@
+// Finds the players and teams in a caption, and gathers each player's number and team around the
+// name, so that "Harbour's striker Silvera (9), left," is one part of its sentence.
+import ./record { Record, Shirt, Side }
+import ./tokens { Token }
+
+pub data Name {
+  text: Text,
+  players: List<Shirt>,  // everyone in the lineups who goes by this name
+  number: Int? = none,   // as the caption gives it
+  side: Side? = none,    // as the caption gives it
+}
+
+pub type Part = name(Name) | team(Side) | token(Token)
+
+pub fn Part.key(self) -> Str? {
+  if self is :token(:word(word)) { word.key } else { none }
+}
+
+pub fn Part.is_one_of(self, keys: [Str]) -> Bool { @key() is some(key) and keys.has(key) }
+
+// Whether there's a part at this index, and it's one of these words.
+pub fn is_word_at(parts: [Part], at: Int, keys: [Str]) -> Bool {
+  parts.get(at) is some(part) and part.is_one_of(keys)
+}
+
+const titles = [
+  "goalkeeper", "keeper", "defender", "midfielder", "forward", "striker", "winger", "captain",
+  "skipper", "substitute", "teammate", "player", "scorer", "goalscorer",
+]
+
+const places_in_frame = [
+  "left", "right", "centre", "center", "middle", "top", "bottom", "front", "rear", "l", "r", "c",
+]
+
+// Every way to write each player and team, as the keys of its words joined by spaces.
+pub type Directory {
+  players: Map<Text, List<Shirt>> = Map(),
+  teams: Map<Text, List<Side>> = Map(),
+  max_words: Int = 1,
+}
+
+pub fn Directory.new(record: Record) -> Directory {
+  var directory = Directory {}
+  for player in record.players {
+    directory.add_player(player.shirt, player.name)
+    for alias in player.aliases { directory.add_player(player.shirt, alias) }
+  }
+
+  for side in Side.all {
+    directory.add_team(side, record.team(side).name)
+    for alias in record.team(side).aliases { directory.add_team(side, alias) }
+  }
+
+  directory
+}
+
+// A player goes by any ending of their name, with or without their first name or initial.
+fn Directory.add_player(edit self, shirt: Shirt, name: Str) {
+  words = tokens.keys(name)
+  @max_words = max(@max_words, words.size)
+  for start in 0..words.size {
+    ending = words[start..].join(" ")
+    @players.get_or_insert(ending, []).push_unique(shirt)
+    if start == 0 { continue }
+    for first in [words[0][..], words[0].first_bytes(1)] {
+      @players.get_or_insert("{first} {ending}", []).push_unique(shirt)
+    }
+  }
+}
+
+// A team goes by its whole name, or by any one word of it.
+fn Directory.add_team(edit self, side: Side, name: Str) {
+  words = tokens.keys(name)
+  @max_words = max(@max_words, words.size)
+  @teams.get_or_insert(words.join(" "), []).push_unique(side)
+  for word in words {
+    if word.size > 2 and word != "the" { @teams.get_or_insert(word, []).push_unique(side) }
+  }
+}
+
+// The words at the start of `rest`, up to the first token of another kind.
+fn leading_words(rest: [Token], limit: Int) -> List<tokens.Word> {
+  var words = List<tokens.Word>()
+  for token in rest.first_items(limit) {
+    :word(word) = token else break
+    words.push(word)
+  }
+
+  words
+}
+
+// Returns the longest known name that `rest` begins with, and how many tokens it has. A single
+// word needs a capital, so that "a long ball" doesn't name Ben Long, unless it has a shirt number
+// or the caption was typed without capitals.
+fn Directory.known_name(self, rest: [Token], uses_capitals: Bool) -> (Part, Int)? {
+  words = leading_words(rest, @max_words)
+  for size in reverse 1..words.size + 1 {
+    if size == 1 and uses_capitals and not words[0].is_capitalized {
+      if rest.get(1) is not some(:number_after_name(_)) { break }
+    }
+
+    key = words[..size].map(word => word.key).join(" ")
+    if @players.get(key) is some(players) {
+      return (:name(Name { text: words[..size].map(word => word.text).join(" "), players }), size)
+    }
+
+    if @teams.get(key) is some([side]) { return (:team(side), size) }
+  }
+
+  none
+}
+
+fn Directory.find_names(self, all: [Token]) -> List<Part> {
+  uses_capitals =
+    all.last_items(max(all.size - 1, 0)).any(token => token is :word(word) and word.is_capitalized)
+  var parts = List<Part>(), at = 0
+  while at < all.size {
+    (part, size) = @known_name(all[at..], uses_capitals) else (Part.token(all[at]), 1)
+    parts.push(part)
+    at += size
+  }
+
+  parts
+}
+
+// Moves "Harbour's striker No. 9" from the end of `before` into the name.
+fn take_labels_before(edit name: Name, edit before: List<Part>) {
+  size = before.size
+  while before.last() is some(part) {
+    if part is :token(:number(number)) {
+      name.number = number
+    } else if not part.is_one_of(titles) and not part.is_one_of([tokens.possessive]) {
+      break
+    }
+
+    // In "Reed's teammate Mori", the 's belongs to Reed.
+    if part.key() == tokens.possessive and before.get(before.size - 2) is not some(:team(_)) {
+      break
+    }
+
+    _ = before.pop()
+  }
+
+  // A bare team may just end the phrase before, as in "against Rovers Silvera scores".
+  if before.size < size and before.last() is some(:team(side)) {
+    if not is_word_at(before, before.size - 2, ["former", "ex"]) { name.side = side }
+    _ = before.pop()
+  }
+}
+
+// Whether this word says where in the frame a player is, or how old they are.
+fn is_aside(part: Part) -> Bool {
+  part.is_one_of(places_in_frame) or part.key()?.to_int() is not none
+}
+
+// Reads "(9), left, of Harbour" from the start of `after` into the name. Returns the parts used.
+fn take_labels_after(edit name: Name, after: [Part]) -> Int {
+  var at = 0
+  loop {
+    start = if after.get(at) is some(:token(:comma)) { at + 1 } else { at }
+    match after[start..] {
+      [:token(:number(_)), :name(_), ..] => return at
+      [:token(:number(number) | :number_after_name(number)), ..] => {
+        name.number = number
+        at = start + 1
+      }
+      [word, :team(side), ..] if word.key() == "of" => {
+        name.side = side
+        at = start + 2
+      }
+      [word, :token(:comma), ..] if is_aside(word) => at = start + 2
+      else => return at
+    }
+  }
+}
+
+pub fn Directory.read(self, caption: Str) -> List<Part> {
+  found = @find_names(tokens.split(caption))
+  var parts = List<Part>(), at = 0
+  while at < found.size {
+    part = found[at]
+    at += 1
+    if part is :name(bare) {
+      var name = copy bare
+      take_labels_before(edit name, edit parts)
+      at += take_labels_after(edit name, found[at..])
+      parts.push(:name(name))
+    } else {
+      parts.push(part)
+    }
+  }
+
+  parts
+}

@@ -1,0 +1,35 @@
+import ./sample
+
+// Shows each name as its players' shirts, and then the number and team that the caption gives.
+fn found(caption: Str) -> Text {
+  var shown = List<Text>()
+  for part in Directory(sample.record()).read(caption) {
+    :name(name) = part else continue
+    var text = name.players.map(shirt => "{shirt.side.name}{shirt.number}").join("/")
+    if name.players.is_empty() { text.add("?{name.text}") }
+    if name.number is some(number) { text.add(" #{number}") }
+    if name.side is some(side) { text.add(" of {side.name}") }
+    shown.push(text)
+  }
+
+  shown.join(", ")
+}
+
+test found {
+  ""                                      => ""
+  "Marco Silvera, M. Silvera and Silvera" => "home9, home9, home9"
+  "Moller, Ibanez, O'Dowd, van Houten"    => "home8, away9, home11, home4"
+  "Lloyd Marsh and Juca"                  => "home17, home10"
+  "Pereira, Rui Pereira and J. Pereira"   => "home10/away7, away7, home10"
+  "Reed hits a long ball to Long"         => "away4, home6"
+  "silvera beats reed"                    => "home9, away4"
+  "SILVERA BEATS REED"                    => "home9, away4"
+  "Reed beats silvera (9)"                => "away4, home9 #9"
+  "Harbour City's striker No. 7 Silvera"  => "home9 #7 of home"
+  "Mariners captain Silvera, left, (9)"   => "home9 #9 of home"
+  "Tom Reed #4 of Northgate Rovers"       => "away4 #4 of away"
+  "Rovers' Reed (4, left), 23, and Mori"  => "away4 #4 of away, away10"
+  "Reed, No. 9 Silvera"                   => "away4, home9 #9"
+  "Against Rovers Silvera scores"         => "home9"
+  "The former Rovers striker Silvera"     => "home9"
+}
