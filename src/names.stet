@@ -192,3 +192,14 @@ pub fn Directory.read(self, caption: Str) -> List<Part> {
 
   parts
 }
+
+// Tells namesakes apart by the caption's team and then its number, unless that would leave nobody.
+pub fn Name.likeliest(self) -> List<Shirt> {
+  var players = copy @players
+  if players.any(shirt => shirt.side == @side) { players.retain(shirt => shirt.side == @side) }
+  if players.any(shirt => shirt.number == @number) {
+    players.retain(shirt => shirt.number == @number)
+  }
+
+  players
+}

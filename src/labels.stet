@@ -1,0 +1,20 @@
+// Checks the shirt number and the team that a caption gives a player.
+import ./findings { Finding }
+import ./names { Name }
+import ./record { Shirt }
+
+// `players` are those whom the name may mean. If there are several, nothing is suggested.
+pub fn check_number(name: Name, players: [Shirt]) -> Finding? {
+  number = try name.number
+  if players.any(shirt => shirt.number == number) { return none }
+  Finding {
+    problem: :wrong_number(name, copy players),
+    correction: if players is [only] { :number(only.number) } else { none },
+  }
+}
+
+pub fn check_team(name: Name, players: [Shirt]) -> Finding? {
+  side = try name.side
+  if players.any(shirt => shirt.side == side) { return none }
+  Finding { problem: :wrong_team(name, copy players), correction: :team(side.other()) }
+}

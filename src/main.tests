@@ -1,0 +1,55 @@
+// These tests run the real main on a simulated machine.
+import server/scenarios { CommandResult, run_command, write_file }
+import ./sample
+
+// Runs the command on the example match and these rows of photos.
+fn run_on(rows: Str, options: Str = "") -> CommandResult {
+  write_file("match.json", sample.match_json)
+  write_file("photos.csv", "id,camera,time,caption\n{rows}")
+  run_command("match.json photos.csv{options}")
+}
+
+test "a wrong number and a wrong team are corrected" with scenarios {
+  scenarios.run(main, autostart: false, () => {
+    result = run_on("a.jpg,A,,Rovers' Silvera (7)\nb.jpg,A,,Pereira (3)\nc.jpg,A,,Pereira (7)")
+    expect result.exit_code == 1
+    expect result.stdout == """
+      a.jpg
+        "Rovers' Silvera (7)"
+        wrong number: Marco Silvera wears 9, not 7.
+          suggest: No. 9
+        wrong team: Marco Silvera plays for Harbour City.
+          suggest: Harbour City
+
+      b.jpg
+        "Pereira (3)"
+        wrong number: João Pereira wears 10 and Rui Pereira wears 7, not 3.
+
+      2 of 3 captions to correct.
+
+      """
+  })
+}
+
+test "it exits with 0 when nothing is wrong" with scenarios {
+  scenarios.run(main, autostart: false, () => {
+    expect run_on(each("", "a.jpg,A,,Silvera (9)")).exit_code == 0
+  })
+}
+
+test "a caption can't control the terminal" with scenarios {
+  scenarios.run(main, autostart: false, () => {
+    expect run_on("a.jpg,A,,\"Reed (9)\n\u{1b}[2J\"").stdout.contains("\"Reed (9) \u{fffd}[2J\"")
+  })
+}
+
+test "bad input is refused with its file's name" with scenarios {
+  scenarios.run(main, autostart: false, () => {
+    expect run_on(",A,,Reed")
+      == CommandResult { exit_code: 2, stderr: "captions: photos.csv: line 2: the id is blank\n" }
+    expect run_command("photos.csv photos.csv").stderr.starts_with("captions: photos.csv: ")
+    expect run_command("match.json x")
+      == CommandResult { exit_code: 2, stderr: "captions: \"x\": no such file or folder\n" }
+    expect run_command("match.json").exit_code == 2
+  })
+}
