@@ -34,6 +34,27 @@ pub fn Incident.brings_on(self, shirt: Shirt) -> Bool {
   self is :substitution(_, on) and on == shirt
 }
 
+// A player's part in an incident, as a caption would tell it.
+pub table Deed | noun: Str {
+  goal         | "goal by"
+  own_goal     | "own goal by"
+  booking      | "yellow card for"
+  dismissal    | "red card for"
+  coming_on    | "substitution that brings on"
+  going_off    | "substitution that takes off"
+}
+
+// Who did this deed in the incident, if anyone did.
+pub fn Incident.doer(self, deed: Deed) -> Shirt? {
+  match (deed, self) {
+    (:goal, :goal(player)) | (:own_goal, :own_goal(player)) => player
+    (:booking, :yellow(player) | :second_yellow(player)) => player
+    (:dismissal, :red(player) | :second_yellow(player)) => player
+    (:coming_on, :substitution(_, player)) | (:going_off, :substitution(player, _)) => player
+    else => none
+  }
+}
+
 pub fn Score.after(self, incident: Incident) -> Score {
   side = match incident {
     :goal(scorer) => scorer.side

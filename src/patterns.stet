@@ -1,0 +1,51 @@
+// Matches short patterns of words against a caption's parts.
+//
+// A pattern's slots are separated by spaces. `a|b` is either word, `*` is any word, `@` is a name,
+// and a slot that ends in `?` may be left out.
+import ./names { Part }
+
+type Filling = words(List<Text>) | any_word | name
+data Slot { filling: Filling, is_optional: Bool }
+pub type Pattern { slots: List<Slot> }
+
+// `end` is the index after the match, and `name` is the index of the name that `@` matched.
+pub data Match { end: Int, name: Int? = none }
+
+pub fn Pattern.new(text: Str) -> Pattern {
+  slots = text.words().map(slot => {
+    filling: Filling = match slot.trim_suffix("?") {
+      "*" => :any_word
+      "@" => :name
+      words => :words(words.split('|').map(word => "{word}"))
+    }
+
+    Slot { filling, is_optional: slot.ends_with("?") }
+  })
+
+  Pattern { slots }
+}
+
+pub fn Pattern.match_at(self, parts: [Part], at: Int) -> Match? { match_slots(@slots, parts, at) }
+
+pub fn Pattern.is_in(self, parts: [Part]) -> Bool {
+  any at in 0..parts.size { @match_at(parts, at) is not none }
+}
+
+fn Filling.accepts(self, part: Part) -> Bool {
+  match self {
+    :words(words) => part.key() is some(key) and words.any(word => word == key)
+    :any_word => part.key() is not none
+    :name => part is :name(_)
+  }
+}
+
+fn match_slots(slots: [Slot], parts: [Part], at: Int) -> Match? {
+  slot = slots.first() else return Match { end: at }
+  if parts.get(at) is some(part) and slot.filling.accepts(part) {
+    if match_slots(slots[1..], parts, at + 1) is some(rest) {
+      return if slot.filling is :name { Match { ..rest, name: at } } else { rest }
+    }
+  }
+
+  if slot.is_optional { match_slots(slots[1..], parts, at) } else { none }
+}

@@ -1,0 +1,98 @@
+// The phrases that say what a player is doing. To teach the tool a new one, add a row.
+import ./names { Part }
+import ./patterns { Match, Pattern }
+import ./record { Deed }
+
+pub type Role = unstated | off_field | playing | deed(Deed)
+
+// `subject` is the role of whoever the clause is about, and `named` is that of the pattern's `@`.
+pub data Phrase { pattern: Pattern, subject: Role, named: Role }
+
+fn phrase(pattern: Str, subject: Role, named: Role = :unstated) -> Phrase {
+  Phrase { pattern: Pattern(pattern), subject, named }
+}
+
+const shown = "shown|given|receives|received|receiving|gets|getting|sees|saw|seeing"
+const duels = "battles|battle|vies|vie|duels|duel|fights|fight|competes|compete|tussles|tussle"
+
+const phrases: List<Phrase> = [
+  phrase("scores|scoring|scored|nets|netting|netted past? @?", :deed(:goal), :playing),
+  phrase("to score", :deed(:goal)),
+  phrase("equalises|equalizes|equalising|equalizing|equalised|equalized", :deed(:goal)),
+  phrase("heads|fires|slots|taps|nods|volleys home", :deed(:goal)),
+  phrase("converts|converting|converted a|the|his|her penalty", :deed(:goal)),
+  phrase("opens|opening|opened the scoring", :deed(:goal)),
+  phrase("celebrates|celebrating his|her *? goal|equaliser|equalizer|opener|winner", :deed(:goal)),
+  phrase("@ 's *? goal|equaliser|equalizer|opener|winner", :unstated, :deed(:goal)),
+  phrase("goal|scored by @", :unstated, :deed(:goal)),
+  phrase("to? score|scores|scoring|scored|nets an own goal", :deed(:own_goal)),
+  phrase("@ 's own goal", :unstated, :deed(:own_goal)),
+  phrase("own goal scored? by|from @", :unstated, :deed(:own_goal)),
+  phrase("booked|cautioned", :deed(:booking)),
+  phrase("{shown} a|the? yellow card?", :deed(:booking)),
+  phrase("books|cautions @", :unstated, :deed(:booking)),
+  phrase("shows|gives @ a|the? yellow card?", :unstated, :deed(:booking)),
+  phrase("yellow card to|for @", :unstated, :deed(:booking)),
+  phrase("sent off", :deed(:dismissal)),
+  phrase("{shown} a|the? straight? red card?", :deed(:dismissal)),
+  phrase("{shown} a|his|her? second yellow card?", :deed(:dismissal)),
+  phrase("sends off @", :unstated, :deed(:dismissal)),
+  phrase("sends @ off", :unstated, :deed(:dismissal)),
+  phrase("shows|gives @ a|the? straight? red card?", :unstated, :deed(:dismissal)),
+  phrase("red card to|for @", :unstated, :deed(:dismissal)),
+  phrase("to? replace|replaces|replacing|replaced @", :deed(:coming_on), :deed(:going_off)),
+  phrase("comes|come|coming|came|brought|subbed|substituted on", :deed(:coming_on)),
+  phrase(
+    "comes|coming|came|brought|subbed|substituted on for @",
+    :deed(:coming_on),
+    :deed(:going_off),
+  ),
+  phrase("substituted|subbed|replaced|withdrawn", :deed(:going_off)),
+  phrase("comes|coming|came|taken off", :deed(:going_off)),
+  phrase("substituted|subbed|replaced off? by|with @", :deed(:going_off), :deed(:coming_on)),
+  phrase("makes|making|made way for @", :deed(:going_off), :deed(:coming_on)),
+  phrase("shoots|shooting|dribbles|dribbling past? @?", :playing, :playing),
+  phrase("tackles|tackling|fouls|fouling|saves from? @?", :playing, :playing),
+  phrase("challenges|blocks|chases|marks|outjumps|denies @", :playing, :playing),
+  phrase("stop|stops|denies|prevents @ from? scoring", :playing, :playing),
+  phrase("tackled|fouled|challenged|chased|marked|denied by @", :playing, :playing),
+  phrase("tackled|fouled", :playing),
+  phrase(
+    "{duels}|jumps|jump|challenges|challenge for the|a ball|header with? @?",
+    :playing,
+    :playing,
+  ),
+  phrase("{duels} with @", :playing, :playing),
+  phrase("in action with|against? @?", :playing, :playing),
+  phrase("runs with the ball", :playing),
+  phrase(
+    "heads|kicks|passes|crosses|controls|clears|wins|shields the ball past? @?",
+    :playing,
+    :playing,
+  ),
+  phrase("punches|catches|strikes|chases the ball", :playing),
+  phrase("heads|fires|volleys wide|clear", :playing),
+  phrase("takes|makes|misses a|the corner|penalty|shot|save|tackle|throw|free", :playing),
+  phrase("on|from|in the *? *? bench|dugout|stands|sidelines|touchline|tunnel", :off_field),
+  phrase("warms|warm|warming up", :off_field),
+  phrase("stretchered|carried|helped off", :off_field),
+  // These only begin like one of the phrases above.
+  phrase("comes|coming|came off the|his|her|second bench|line|best", :unstated),
+  phrase("comes|come|coming|came on to the", :unstated),
+  phrase("substituted|subbed for|in", :unstated),
+  phrase("scoring chance|opportunity|position", :unstated),
+  phrase("@ 's *? goal kick|line|attempt", :unstated),
+  phrase("@ 's shot|header|attempt|effort on|at goal", :unstated),
+]
+
+// The longest phrase that starts at this index.
+pub fn find(parts: [Part], at: Int) -> (read Phrase, Match)? {
+  var best: (read Phrase, Match)? = none
+  for each_phrase in phrases {
+    found = each_phrase.pattern.match_at(parts, at) else continue
+    if best is some((_, longest)) and longest.end >= found.end { continue }
+    best = (each_phrase, found)
+  }
+
+  best
+}
