@@ -1,0 +1,209 @@
+// Works out what a sentence says each named player is doing. When in doubt it says nothing, since
+// a wrong reading would put a correct caption on the editor's list.
+import ./names { Name, Part, is_word_at }
+import ./patterns { Pattern }
+import ./phrases { Role }
+import ./record { Deed }
+
+// How a deed relates to the picture.
+pub type Timing =
+  | live       // The picture shows it, or its celebration.
+  | aftermath  // "after being sent off": the picture is later, and usually not by much.
+  | recalled   // "scored twice": the picture could be from any time.
+
+pub type Activity = unstated | off_field | playing | event(Deed, Timing)
+pub data Mention { name: Name, activity: Activity = :unstated }
+
+const conjunctions = ["as", "while", "when", "but", "after", "following", "before", "until"]
+
+const past_verbs = [
+  "scored", "netted", "equalised", "equalized", "converted", "opened", "received", "saw", "came",
+  "made", "replaced",
+]
+
+const doubts = [
+  "not", "cannot", "cant", "fails", "failing", "failed", "tries", "trying", "attempts", "looks",
+  "chance", "unable", "nearly", "almost", "without", "escapes", "avoids", "waits", "waiting",
+  "prepares", "preparing", "about", "ready", "asks", "appeals", "calls",
+]
+
+// A name after one of these words isn't what its clause is about.
+const prepositions = [
+  "of", "with", "by", "to", "for", "from", "on", "at", "in", "against", "past", "over", "behind",
+  "near", "beside", "around", "hugs", "embraces",
+]
+
+// In "Berg congratulates Silvera after scoring", it wasn't Berg who scored.
+const handovers = ["congratulates", "congratulate", "consoles", "hugs", "embraces"]
+
+const celebrations = [
+  "celebrates", "celebrate", "celebrating", "congratulates", "congratulate", "congratulated",
+]
+
+// A sentence with one of these isn't about play that the record covers.
+const other_occasions = [
+  "during|in the|a? pre? match? warm up|ups",
+  "warmup|training|shootout|trophy",
+  "shoot out",
+  "after|before the match|game|tie",
+  "before kickoff",
+  "before kick off",
+  "after|at the final whistle",
+  "at half|full time",
+  "at halftime|fulltime",
+].map(text => Pattern(text))
+
+const other_matches = [
+  "last|previous week|weeks|month|season|year|round",
+  "first leg",
+  "file photo|picture",
+].map(text => Pattern(text))
+
+const no_goal = Pattern("disallowed|offside|ruled|chalked")
+
+pub fn is_about_another_match(sentence: [Part]) -> Bool {
+  other_matches.any(pattern => pattern.is_in(sentence))
+}
+
+// Reads one sentence from left to right. Mentions and subjects are indexes of its parts.
+type Reader {
+  parts: [Part],
+  mentions: Map<Int, Mention>,
+  subjects: List<Int> = [],
+  timing: Timing = :live,  // of the current clause
+}
+
+pub fn read(sentence: [Part]) -> List<Mention> {
+  var reader = Reader { parts: sentence, mentions: Map() }
+  is_elsewhere =
+    is_about_another_match(sentence) or other_occasions.any(pattern => pattern.is_in(sentence))
+  for at, part in sentence {
+    :name(name) = part else continue
+    reader.mentions[at] = Mention {
+      name,
+      activity: if is_elsewhere { :off_field } else { :unstated },
+    }
+  }
+
+  var at = 0
+  while at < sentence.size and not is_elsewhere { at = reader.step(at) }
+  reader.mentions.values()
+}
+
+// Reads whatever starts at this index, and returns the index after it.
+fn Reader.step(edit self, at: Int) -> Int {
+  if phrases.find(@parts, at) is some((phrase, found)) {
+    // "Berg and Mori celebrate after scoring" doesn't say that both scored.
+    if @subjects.size == 1 or phrase.subject is not :deed(:goal) {
+      for subject in copy @subjects { @assign(subject, phrase.subject, at, found.end) }
+    }
+
+    if found.name is some(named) { @assign(named, phrase.named, at, found.end) }
+    return found.end
+  }
+
+  match @parts[at] {
+    :name(_) => @note_name(at)
+    :team(_) => if @follows_and(at) { @subjects.clear() }
+    :token(:comma) => @timing = :live
+    :token(:pause) => @start_clause(at)
+    :token(:word(word)) if word.key is "who" | "whose" => return @end_of_aside(at)
+    part if part.is_one_of(conjunctions) => @start_clause(at)
+    part if part.is_one_of(handovers) => @subjects.clear()
+    else => {}
+  }
+
+  at + 1
+}
+
+// Skips "who scored the opener,", which isn't about the picture.
+fn Reader.end_of_aside(self, at: Int) -> Int {
+  at + (@parts[at..].find_where(part => part is :token(:comma)) else (@parts.size - at))
+}
+
+fn Reader.follows_and(self, at: Int) -> Bool {
+  @parts.get(at - 1) is some(:token(:comma)) or is_word_at(@parts, at - 1, ["and"])
+}
+
+fn Reader.start_clause(edit self, at: Int) {
+  @timing = match @parts[at].key() else "" {
+    "after" | "following" => :aftermath
+    "before" | "until" => :recalled
+    else => :live
+  }
+
+  // The subject carries on in "after scoring", and in "as he scores" if "he" can only be them.
+  next = @parts.get(at + 1)?.key() else ""
+  last_name = @parts[..at].find_last_where(part => part is :name(_))
+  carries_on = next.ends_with("ing") or (next is "he" | "she" and last_name == @subjects.last())
+  if not carries_on { @subjects.clear() }
+}
+
+fn Reader.note_name(edit self, at: Int) {
+  if is_word_at(@parts, at + 1, ["'s"]) { return }
+  if is_word_at(@parts, at - 1, prepositions) { return }
+  previous = if @follows_and(at) { at - 2 } else { at - 1 }
+  has_own_verb = phrases.find(@parts, at + 1) is not none and not is_word_at(@parts, at + 1, ["to"])
+    or is_word_at(@parts, at + 1, ["is", "was"])
+  if @subjects.is_empty() or @subjects.last() == previous {
+    @subjects.push(at)
+  } else if has_own_verb {
+    @subjects = [at]
+  }
+}
+
+// Whether the few words before the phrase at this index include one of these.
+fn Reader.is_preceded_by(self, at: Int, keys: [Str]) -> Bool {
+  for part in reverse @parts[..at].last_items(3) {
+    if part.key() is none or part.is_one_of(conjunctions) { break }
+    if part.is_one_of(keys) { return true }
+  }
+
+  false
+}
+
+fn Reader.timing_of(self, role: Role, at: Int, end: Int) -> Timing {
+  if @timing is :aftermath {
+    is_celebrated = role is :deed(:goal) and @parts.any(part => part.is_one_of(celebrations))
+    return if is_celebrated { :live } else { :aftermath }
+  }
+
+  is_passive = @is_preceded_by(at, ["is", "are", "being"])
+    or @parts[at..end].any(part => part.is_one_of(["by"]))
+  is_past = @is_preceded_by(at, ["was", "were", "had", "has", "having"])
+    or (@parts[at].is_one_of(past_verbs) and not is_passive)
+  if is_past { :recalled } else { @timing }
+}
+
+// Gives a mention the role from the phrase at `at..end`.
+fn Reader.assign(edit self, mention: Int, role: Role, at: Int, end: Int) {
+  timing = @timing_of(role, at, end)
+  is_doubted = @is_preceded_by(at, doubts)
+  activity: Activity = match role {
+    :unstated => return
+    :off_field => :off_field
+    :deed(:goal | :own_goal) if is_doubted or no_goal.is_in(@parts) => if timing is :live {
+      :playing
+    } else {
+      return
+    }
+    :deed(deed) if not is_doubted => :event(deed, timing)
+    :playing if timing is :live and not is_doubted => :playing
+    :deed(_) | :playing => return
+  }
+
+  edit current = @mentions[mention].activity
+  current = combine(current, activity)
+}
+
+// Chooses what the picture shows, when a sentence says two things about one player.
+fn combine(first: Activity, second: Activity) -> Activity {
+  match (first, second) {
+    (:unstated, _) => second
+    (:off_field, :event(deed, _)) | (:event(deed, _), :off_field) => :event(deed, :recalled)
+    (:playing, :off_field | :event(_, :live)) => second
+    (:event(:coming_on, _), :event(:goal, :live)) => second
+    (:event(_, :aftermath | :recalled), :playing | :event(_, :live)) => second
+    else => first
+  }
+}
