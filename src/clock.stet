@@ -1,0 +1,69 @@
+// Estimates a camera's clock offset, which is its time minus the record's, in seconds.
+//
+// A picture of a known event is only explained by a short span of offsets. Each event votes for the
+// offsets that explain any of its pictures, and the offset with the most votes wins. Events vote,
+// and not pictures, because a burst of frames shares one caption and so shares its mistakes.
+import ./timeline { Span }
+
+// It takes three events for two of them to outvote a wrong caption.
+pub const min_events = 3
+
+// One event's pictures span about three minutes. A range twice as wide holds two rival answers.
+const max_range_seconds = 360
+
+// The offsets that would explain each picture of one event.
+pub data Evidence { spans: List<Span> }
+
+// `offset` is the best guess, and `events` agree with it. Findings have to hold for all of `range`,
+// which has every offset that would win if one more event were on its side.
+pub data Fix { offset: Int, range: Span, events: Int }
+
+pub type Clock = fixed(Fix) | too_few_events(agreeing: Int) | ambiguous
+
+pub fn Evidence.supports(self, offset: Int) -> Bool { @spans.any(span => span.has(offset)) }
+
+pub fn votes(evidence: [Evidence], offset: Int) -> Int {
+  evidence.count(event => event.supports(offset))
+}
+
+pub fn estimate(evidence: [Evidence]) -> Clock {
+  // The count of votes only rises where a span starts, and only falls where one ends.
+  spans = evidence.flat_map(event => event.spans)
+  most = spans.map(span => votes(evidence, span.first)).max() else 0
+  if most < min_events { return :too_few_events(most) }
+
+  range = Span {
+    first: spans.map(span => span.first).filter(offset => votes(evidence, offset) >= most - 1).min()
+      else panic("some span starts with the most votes"),
+    last: spans.map(span => span.last).filter(offset => votes(evidence, offset) >= most - 1).max()
+      else panic("some span ends with the most votes"),
+  }
+
+  if range.last - range.first > max_range_seconds { return :ambiguous }
+  :fixed(Fix { offset: best_offset(evidence, range, most), range, events: most })
+}
+
+// Of the offsets with `most` votes, returns the middle one of those that explain the most pictures.
+fn best_offset(evidence: [Evidence], range: Span, most: Int) -> Int {
+  var best = List<Int>(), most_pictures = 0
+  for offset in range.first..range.last + 1 {
+    if votes(evidence, offset) != most { continue }
+    pictures = evidence.sum(event => event.spans.count(span => span.has(offset)))
+    if pictures > most_pictures {
+      best.clear()
+      most_pictures = pictures
+    }
+
+    if pictures == most_pictures { best.push(offset) }
+  }
+
+  best[best.size / 2]
+}
+
+// The record's time at which a picture was most likely taken.
+pub fn Fix.time_of(self, camera_time: Int) -> Int { camera_time - @offset }
+
+// All the record's times at which it may have been taken.
+pub fn Fix.window_of(self, camera_time: Int) -> Span {
+  Span { first: camera_time - @range.last, last: camera_time - @range.first }
+}
