@@ -3,7 +3,7 @@
 import ./names { Name, Part, is_word_at }
 import ./patterns { Pattern }
 import ./phrases { Role }
-import ./record { Deed }
+import ./record { Deed, Event, Shirt }
 
 // How a deed relates to the picture.
 pub type Timing =
@@ -207,3 +207,11 @@ fn combine(first: Activity, second: Activity) -> Activity {
     else => first
   }
 }
+
+// The deed that the picture is said to show, or to follow closely.
+pub fn Mention.deed(self) -> Deed? {
+  if @activity is :event(deed, :live | :aftermath) { deed } else { none }
+}
+
+// Who really did the mention's deed in this event, if it's that kind of event.
+pub fn Mention.doer_in(self, event: Event) -> Shirt? { event.incident.doer(try @deed()) }

@@ -18,7 +18,7 @@ pub data Evidence { spans: List<Span> }
 // which has every offset that would win if one more event were on its side.
 pub data Fix { offset: Int, range: Span, events: Int }
 
-pub type Clock = fixed(Fix) | too_few_events(agreeing: Int) | ambiguous
+pub type Estimate = fixed(Fix) | too_few_events(agreeing: Int) | ambiguous
 
 pub fn Evidence.supports(self, offset: Int) -> Bool { @spans.any(span => span.has(offset)) }
 
@@ -26,7 +26,7 @@ pub fn votes(evidence: [Evidence], offset: Int) -> Int {
   evidence.count(event => event.supports(offset))
 }
 
-pub fn estimate(evidence: [Evidence]) -> Clock {
+pub fn estimate(evidence: [Evidence]) -> Estimate {
   // The count of votes only rises where a span starts, and only falls where one ends.
   spans = evidence.flat_map(event => event.spans)
   most = spans.map(span => votes(evidence, span.first)).max() else 0

@@ -32,13 +32,13 @@ fn run(options: Options) -> u8 {
     return refuse(options.photos, e.message)
   }
 
-  pictures = review.review(record, listed)
-  output = report.text(record, pictures)
+  cameras = review.review(record, listed)
+  output = report.text(record, cameras)
   io.with_stdout(add => add(output)) catch e {
     return io.report(exit_lost_output, "captions: the report is incomplete: {e}")
   }
 
-  if pictures.all(picture => picture.findings.is_empty()) { 0 } else { exit_findings }
+  if cameras.all(camera => camera.flagged() == 0) { 0 } else { exit_findings }
 }
 
 fn main() -> u8 {

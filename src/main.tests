@@ -14,18 +14,21 @@ test "a wrong number and a wrong team are corrected" with scenarios {
     result = run_on("a.jpg,A,,Rovers' Silvera (7)\nb.jpg,A,,Pereira (3)\nc.jpg,A,,Pereira (7)")
     expect result.exit_code == 1
     expect result.stdout == """
-      a.jpg
-        "Rovers' Silvera (7)"
-        wrong number: Marco Silvera wears 9, not 7.
-          suggest: No. 9
-        wrong team: Marco Silvera plays for Harbour City.
-          suggest: Harbour City
+      Camera A, 3 pictures
+        Time-based checks are unavailable: its clock needs 3 identifiable events that agree, and has 0.
 
-      b.jpg
-        "Pereira (3)"
-        wrong number: João Pereira wears 10 and Rui Pereira wears 7, not 3.
+        a.jpg, time-based checks unavailable
+          "Rovers' Silvera (7)"
+          wrong number: Marco Silvera wears 9, not 7.
+            suggest: No. 9
+          wrong team: Marco Silvera plays for Harbour City.
+            suggest: Harbour City
 
-      2 of 3 captions to correct.
+        b.jpg, time-based checks unavailable
+          "Pereira (3)"
+          wrong number: João Pereira wears 10 and Rui Pereira wears 7, not 3.
+
+      2 of 3 captions to correct. Time-based checks were unavailable for 3.
 
       """
   })

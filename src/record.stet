@@ -72,6 +72,10 @@ pub data Event {
   score: Score,  // the score once it had happened
 }
 
+// When an event's pictures are taken: from a little before its minute, since the record is kept by
+// hand, until its celebration or protest is over.
+pub fn Event.window(self) -> Span { Span { first: @span.first - 30, last: @span.last + 90 } }
+
 pub data Record {
   schedule: Schedule,
   home: Team,

@@ -1,32 +1,55 @@
 // Lays out a review for a terminal.
 import printf
 import ./record { Record }
-import ./review { Picture }
+import ./review { Camera, Picture }
 import ./wording
 
+fn heading(record: Record, picture: Picture) -> Text {
+  placement = picture.placement else return "{picture.photo.id}, time-based checks unavailable"
+  "{picture.photo.id}, {wording.time(record, placement.time)}"
+}
+
 fn picture_lines(record: Record, picture: Picture) -> List<Text> {
-  var lines: List<Text> = [
-    "{picture.photo.id}",
-    "  \"{picture.photo.caption.words().list().join(" ")}\"",
-  ]
+  caption = picture.photo.caption.words().list().join(" ")
+  var lines: List<Text> = ["  {heading(record, picture)}", "    \"{caption}\""]
   for finding in picture.findings {
-    lines.push("  {wording.label(finding.problem)}: {wording.reason(record, finding.problem)}")
+    lines.push("    {wording.label(finding.problem)}: {wording.reason(record, finding.problem)}")
     if finding.correction is some(correction) {
-      lines.push("    suggest: {wording.correction(record, correction)}")
+      lines.push("      suggest: {wording.correction(record, correction)}")
     }
   }
 
   lines
 }
 
-pub fn text(record: Record, pictures: [Picture]) -> Text {
-  var lines = List<Text>()
-  for picture in pictures {
+fn camera_lines(record: Record, camera: Camera) -> List<Text> {
+  var lines: List<Text> = [
+    "Camera {camera.name}, {camera.pictures.size.with_noun("picture", "pictures")}",
+    "  {wording.clock_state(camera.clock)}",
+    "",
+  ]
+
+  for picture in camera.pictures {
     if not picture.findings.is_empty() { lines.append(picture_lines(record, picture) + [""]) }
   }
 
-  flagged = pictures.count(picture => not picture.findings.is_empty())
-  lines.push("{flagged} of {pictures.size.with_noun("caption", "captions")} to correct.")
+  lines
+}
+
+fn summary(cameras: [Camera]) -> Text {
+  all = cameras.sum(camera => camera.pictures.size)
+  flagged = cameras.sum(camera => camera.flagged())
+  untimed = cameras.sum(camera => camera.pictures.count(picture => picture.placement is none))
+  var line = "{flagged} of {all.with_noun("caption", "captions")} to correct."
+  if untimed > 0 {
+    line.add(" Time-based checks were unavailable for {untimed}.")
+  }
+
+  line
+}
+
+pub fn text(record: Record, cameras: [Camera]) -> Text {
+  lines = cameras.flat_map(camera => camera_lines(record, camera)) + [summary(cameras)]
 
   // Captions and names come from other people, and mustn't be able to control the terminal.
   lines.map(line => "{printf.replace_control_chars(line)}\n").join("")

@@ -1,22 +1,46 @@
-// Reviews every photo against the record.
+// Reviews every photo against the record, one camera at a time.
+import ./caption { Caption }
+import ./clock { Estimate }
 import ./findings { Finding }
 import ./labels
 import ./names { Directory }
 import ./photos { Photo }
+import ./placing { Placement, Shot }
 import ./record { Record }
 
-pub data Picture { photo: Photo, findings: List<Finding> }
+// With no placement, time-based checks were unavailable.
+pub data Picture { photo: Photo, placement: Placement?, findings: List<Finding> }
 
-pub fn review(record: Record, photos: [Photo]) -> List<Picture> {
-  directory = Directory(record)
-  photos.map(photo => {
-    var findings = List<Finding>()
-    for part in directory.read(photo.caption) {
-      :name(name) = part else continue
-      if labels.check_number(name, name.likeliest()) is some(found) { findings.push(found) }
-      if labels.check_team(name, name.likeliest()) is some(found) { findings.push(found) }
-    }
+// The pictures are in the order that they were taken, after any that have no time.
+pub data Camera { name: Text, clock: Estimate, pictures: List<Picture> }
 
-    Picture { photo, findings }
+pub fn Camera.flagged(self) -> Int { @pictures.count(picture => not picture.findings.is_empty()) }
+
+fn check(caption: Caption) -> List<Finding> {
+  var findings = List<Finding>()
+  for mention in caption.mentions {
+    players = mention.name.likeliest()
+    if labels.check_number(mention.name, players) is some(found) { findings.push(found) }
+    if labels.check_team(mention.name, players) is some(found) { findings.push(found) }
+  }
+
+  findings
+}
+
+fn review_camera(record: Record, name: Str, take shots: List<Shot>) -> Camera {
+  shots.sort_by_int(shot => shot.photo.time else Int.min_value())
+  estimate = clock.estimate(placing.gather_evidence(record, shots))
+  pictures = shots.map(shot => Picture {
+    photo: shot.photo,
+    placement: placing.place(estimate, shot.photo),
+    findings: check(shot.caption),
   })
+
+  Camera { name, clock: estimate, pictures }
+}
+
+pub fn review(record: Record, photos: [Photo]) -> List<Camera> {
+  directory = Directory(record)
+  shots = photos.map(photo => Shot { photo, caption: Caption.read(directory, photo.caption) })
+  shots.group_by(shot => shot.photo.camera).map((name, own) => review_camera(record, name, own))
 }

@@ -1,6 +1,8 @@
 // The example match, which most tests use.
+import ./photos { Photo }
 import ./record { Record, Shirt }
 import ./record_file
+import ./timeline
 
 pub const match_json: [u8] = embed "../examples/match.json"
 
@@ -10,3 +12,19 @@ pub fn record() -> Record {
 
 pub fn home(number: Int) -> Shirt { Shirt { side: :home, number } }
 pub fn away(number: Int) -> Shirt { Shirt { side: :away, number } }
+
+// The record's time in the middle of a minute, such as 45+1.
+pub fn during(minute: Str) -> Int {
+  parsed = timeline.Minute.parse(minute) else panic("that isn't a minute")
+  (record().schedule.span_of(parsed) else panic("that minute wasn't played")).first + 30
+}
+
+// A picture from camera A, whose clock is an hour fast.
+pub fn photo(minute: Str, caption: Str) -> Photo {
+  Photo { id: minute, camera: "A", time: during(minute) + 3600, caption }
+}
+
+// Enough pictures to fix camera A's clock.
+pub fn anchors() -> List<Photo> {
+  [photo("12", "Reed is booked"), photo("34", "Kamara is booked"), photo("45+1", "Ibanez scores")]
+}

@@ -83,13 +83,13 @@ pub fn Schedule.is_in_play(self, span: Span) -> Bool {
   @periods.any(period => period.contains(span))
 }
 
-// Names a time as a match report would, such as 23' or half-time.
+// Names a time as a match report would, such as 23' or at half-time.
 pub fn Schedule.describe(self, second: Int) -> Text {
   index = @periods.find_last_where(period => period.first <= second) else return "before kickoff"
   period = @periods[index]
   if second > period.last {
     if index == @periods.size - 1 { return "after the match" }
-    return if index == 0 { "half-time" } else { "a break in extra time" }
+    return if index == 0 { "at half-time" } else { "in a break of extra time" }
   }
 
   minute = minutes_before[index] + (second - period.first) / 60 + 1

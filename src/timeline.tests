@@ -43,7 +43,7 @@ test "every second of play is in the minute that it's described as" {
 
 test "times outside play are named" {
   expect two_halves().describe(-1) == "before kickoff"
-  expect two_halves().describe(3000) == "half-time"
+  expect two_halves().describe(3000) == "at half-time"
   expect two_halves().describe(6540) == "after the match"
   expect two_halves().break_before(3720) == 2819
   expect two_halves().break_before(each(0, 3780)) is none

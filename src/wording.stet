@@ -1,6 +1,8 @@
 // Puts findings into an editor's words.
+import ./clock { Estimate }
 import ./findings { Correction, Problem }
 import ./record { Record }
+import ./timeline
 
 pub fn label(problem: Problem) -> Str {
   match problem {
@@ -27,5 +29,25 @@ pub fn correction(record: Record, suggested: Correction) -> Text {
   match suggested {
     :number(number) => "No. {number}"
     :team(side) => record.team(side).name
+  }
+}
+
+pub fn time(record: Record, second: Int) -> Text {
+  when = record.schedule.describe(second)
+  if when.ends_with("'") { "taken at about {when}" } else { "taken {when}" }
+}
+
+fn offset(seconds: Int) -> Text {
+  "{timeline.duration_text(seconds.abs())} {if seconds < 0 { "slow" } else { "fast" }}"
+}
+
+pub fn clock_state(estimate: Estimate) -> Text {
+  match estimate {
+    :fixed(fix) => {
+      margin = max(fix.offset - fix.range.first, fix.range.last - fix.offset)
+      "Its clock is {offset(fix.offset)}, to within {margin} s, going by {fix.events} events."
+    }
+    :too_few_events(agreeing) => "Time-based checks are unavailable: its clock needs {clock.min_events} identifiable events that agree, and has {agreeing}."
+    :ambiguous => "Time-based checks are unavailable: its events fit more than one clock offset."
   }
 }

@@ -1,0 +1,24 @@
+// All that a caption says which the record could contradict.
+import ./actions { Mention }
+import ./names { Directory }
+import ./record { Event }
+
+pub data Caption { mentions: List<Mention> }
+
+pub fn Caption.read(directory: Directory, text: Str) -> Caption {
+  parts = directory.read(text)
+  var caption = Caption { mentions: [] }
+  for sentence in parts.split_where(part => part is :token(:stop)) {
+    caption.mentions.append(actions.read(sentence))
+  }
+
+  caption
+}
+
+// Whether the caption says that the picture is of this event, by naming someone for their part in
+// it.
+pub fn Caption.identifies(self, event: Event) -> Bool {
+  @mentions.any(
+    mention => mention.doer_in(event) is some(doer) and mention.name.likeliest().has(doer)
+  )
+}
