@@ -1,4 +1,4 @@
-// captions RECORD PHOTOS
+// captions [--all] RECORD PHOTOS
 import cli
 import io
 import system
@@ -11,6 +11,7 @@ import ./review
 data Options {
   record: cli.File,  // the match record, in JSON
   photos: cli.File,  // CSV with the columns id, camera, time and caption
+  all: Bool,         // list every picture and its event, even if nothing is wrong
 }
 
 Options is cli.Cli { record as "RECORD", photos as "PHOTOS" }
@@ -33,7 +34,7 @@ fn run(options: Options) -> u8 {
   }
 
   cameras = review.review(record, listed)
-  output = report.text(record, cameras)
+  output = report.text(record, cameras, options.all)
   io.with_stdout(add => add(output)) catch e {
     return io.report(exit_lost_output, "captions: the report is incomplete: {e}")
   }

@@ -56,3 +56,38 @@ test "bad input is refused with its file's name" with scenarios {
     expect run_command("match.json").exit_code == 2
   })
 }
+
+const timed_rows = """
+  4.jpg,A,2026-05-09 14:55:00,Fans sing
+  1.jpg,A,2026-05-09 14:11:50,Reed is booked
+  2.jpg,A,2026-05-09 14:22:50,Silvera scores
+  3.jpg,A,2026-05-09 15:20:40,Berg replaces Silvera
+  5.jpg,A,,Silvera shoots
+  """
+
+test "--all lists every picture with its time and event" with scenarios {
+  scenarios.run(main, autostart: false, () => {
+    expect run_on(timed_rows, " --all").stdout == """
+      Camera A, 5 pictures
+        Its clock is 1:00:29 slow, to within 90 s, going by 3 events.
+
+        5.jpg, time-based checks unavailable
+          "Silvera shoots"
+
+        1.jpg, taken at about 12': yellow card for Tom Reed (12')
+          "Reed is booked"
+
+        2.jpg, taken at about 23': goal by Marco Silvera (23')
+          "Silvera scores"
+
+        4.jpg, taken at half-time
+          "Fans sing"
+
+        3.jpg, taken at about 63': Jonas Berg on for Marco Silvera (63')
+          "Berg replaces Silvera"
+
+      0 of 5 captions to correct. Time-based checks were unavailable for 1.
+
+      """
+  })
+}

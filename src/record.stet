@@ -76,6 +76,11 @@ pub data Event {
 // hand, until its celebration or protest is over.
 pub fn Event.window(self) -> Span { Span { first: @span.first - 30, last: @span.last + 90 } }
 
+// A picture with no window could be from any time.
+pub fn Event.may_be_seen_in(self, window: Span?) -> Bool {
+  @window().overlaps(window else return true)
+}
+
 pub data Record {
   schedule: Schedule,
   home: Team,

@@ -6,7 +6,9 @@ import ./wording
 
 fn heading(record: Record, picture: Picture) -> Text {
   placement = picture.placement else return "{picture.photo.id}, time-based checks unavailable"
-  "{picture.photo.id}, {wording.time(record, placement.time)}"
+  var line = "{picture.photo.id}, {wording.time(record, placement.time)}"
+  if picture.event is some(event) { line.add(": {wording.event(record, event)}") }
+  line
 }
 
 fn picture_lines(record: Record, picture: Picture) -> List<Text> {
@@ -22,7 +24,7 @@ fn picture_lines(record: Record, picture: Picture) -> List<Text> {
   lines
 }
 
-fn camera_lines(record: Record, camera: Camera) -> List<Text> {
+fn camera_lines(record: Record, camera: Camera, lists_all: Bool) -> List<Text> {
   var lines: List<Text> = [
     "Camera {camera.name}, {camera.pictures.size.with_noun("picture", "pictures")}",
     "  {wording.clock_state(camera.clock)}",
@@ -30,7 +32,9 @@ fn camera_lines(record: Record, camera: Camera) -> List<Text> {
   ]
 
   for picture in camera.pictures {
-    if not picture.findings.is_empty() { lines.append(picture_lines(record, picture) + [""]) }
+    if lists_all or not picture.findings.is_empty() {
+      lines.append(picture_lines(record, picture) + [""])
+    }
   }
 
   lines
@@ -48,8 +52,8 @@ fn summary(cameras: [Camera]) -> Text {
   line
 }
 
-pub fn text(record: Record, cameras: [Camera]) -> Text {
-  lines = cameras.flat_map(camera => camera_lines(record, camera)) + [summary(cameras)]
+pub fn text(record: Record, cameras: [Camera], lists_all: Bool) -> Text {
+  lines = cameras.flat_map(camera => camera_lines(record, camera, lists_all)) + [summary(cameras)]
 
   // Captions and names come from other people, and mustn't be able to control the terminal.
   lines.map(line => "{printf.replace_control_chars(line)}\n").join("")

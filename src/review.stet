@@ -4,12 +4,13 @@ import ./clock { Estimate }
 import ./findings { Finding }
 import ./labels
 import ./names { Directory }
+import ./pairing
 import ./photos { Photo }
 import ./placing { Placement, Shot }
-import ./record { Record }
+import ./record { Event, Record }
 
 // With no placement, time-based checks were unavailable.
-pub data Picture { photo: Photo, placement: Placement?, findings: List<Finding> }
+pub data Picture { photo: Photo, placement: Placement?, event: Event?, findings: List<Finding> }
 
 // The pictures are in the order that they were taken, after any that have no time.
 pub data Camera { name: Text, clock: Estimate, pictures: List<Picture> }
@@ -30,11 +31,18 @@ fn check(caption: Caption) -> List<Finding> {
 fn review_camera(record: Record, name: Str, take shots: List<Shot>) -> Camera {
   shots.sort_by_int(shot => shot.photo.time else Int.min_value())
   estimate = clock.estimate(placing.gather_evidence(record, shots))
-  pictures = shots.map(shot => Picture {
-    photo: shot.photo,
-    placement: placing.place(estimate, shot.photo),
-    findings: check(shot.caption),
-  })
+  pairs = if estimate is :fixed(fix) {
+    pairing.pair(record, shots, fix)
+  } else {
+    List<Event?>.filled(shots.size, none)
+  }
+
+  var pictures = List<Picture>()
+  for at, shot in shots {
+    placement = placing.place(estimate, shot.photo)
+    findings = check(shot.caption)
+    pictures.push(Picture { photo: shot.photo, placement, event: pairs[at], findings })
+  }
 
   Camera { name, clock: estimate, pictures }
 }

@@ -1,7 +1,7 @@
 // Puts findings into an editor's words.
 import ./clock { Estimate }
 import ./findings { Correction, Problem }
-import ./record { Record }
+import ./record { Event, Record }
 import ./timeline
 
 pub fn label(problem: Problem) -> Str {
@@ -30,6 +30,19 @@ pub fn correction(record: Record, suggested: Correction) -> Text {
     :number(number) => "No. {number}"
     :team(side) => record.team(side).name
   }
+}
+
+pub fn event(record: Record, happened: Event) -> Text {
+  what = match happened.incident {
+    :goal(player) => "goal by {record.name_of(player)}"
+    :own_goal(player) => "own goal by {record.name_of(player)}"
+    :yellow(player) => "yellow card for {record.name_of(player)}"
+    :second_yellow(player) => "second yellow card for {record.name_of(player)}"
+    :red(player) => "red card for {record.name_of(player)}"
+    :substitution(off, on) => "{record.name_of(on)} on for {record.name_of(off)}"
+  }
+
+  "{what} ({happened.minute.text()})"
 }
 
 pub fn time(record: Record, second: Int) -> Text {
