@@ -1,8 +1,13 @@
 // What can be wrong with a caption, and what can be suggested in its place.
 import ./names { Name }
+import ./presence { Conflict }
 import ./record { Shirt, Side }
 
 // A wrong number or team holds the players whom the name may mean.
-pub type Problem = wrong_number(Name, List<Shirt>) | wrong_team(Name, List<Shirt>)
+pub type Problem =
+  | wrong_number(Name, List<Shirt>)
+  | wrong_team(Name, List<Shirt>)
+  | impossible(Shirt, Conflict)
+
 pub type Correction = number(Int) | team(Side)
 pub data Finding { problem: Problem, correction: Correction? }

@@ -116,3 +116,8 @@ pub fn Record.exit(self, shirt: Shirt) -> Event? {
 }
 
 pub fn Record.final_score(self) -> Score { @events.last()?.score else Score {} }
+
+// The earliest that an event may have happened. Records put a change at half-time in minute 46.
+pub fn Record.earliest(self, event: Event) -> Int {
+  min(event.window().first, @schedule.break_before(event.span.first) else event.span.first)
+}

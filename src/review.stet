@@ -2,12 +2,13 @@
 import ./caption { Caption }
 import ./clock { Estimate }
 import ./findings { Finding }
-import ./labels
+import ./identity
 import ./names { Directory }
 import ./pairing
 import ./photos { Photo }
 import ./placing { Placement, Shot }
 import ./record { Event, Record }
+import ./timeline { Span }
 
 // With no placement, time-based checks were unavailable.
 pub data Picture { photo: Photo, placement: Placement?, event: Event?, findings: List<Finding> }
@@ -17,15 +18,8 @@ pub data Camera { name: Text, clock: Estimate, pictures: List<Picture> }
 
 pub fn Camera.flagged(self) -> Int { @pictures.count(picture => not picture.findings.is_empty()) }
 
-fn check(caption: Caption) -> List<Finding> {
-  var findings = List<Finding>()
-  for mention in caption.mentions {
-    players = mention.name.likeliest()
-    if labels.check_number(mention.name, players) is some(found) { findings.push(found) }
-    if labels.check_team(mention.name, players) is some(found) { findings.push(found) }
-  }
-
-  findings
+fn check(record: Record, caption: Caption, window: Span?) -> List<Finding> {
+  caption.mentions.flat_map(mention => identity.check(record, mention, window))
 }
 
 fn review_camera(record: Record, name: Str, take shots: List<Shot>) -> Camera {
@@ -40,7 +34,7 @@ fn review_camera(record: Record, name: Str, take shots: List<Shot>) -> Camera {
   var pictures = List<Picture>()
   for at, shot in shots {
     placement = placing.place(estimate, shot.photo)
-    findings = check(shot.caption)
+    findings = check(record, shot.caption, placement?.window)
     pictures.push(Picture { photo: shot.photo, placement, event: pairs[at], findings })
   }
 

@@ -1,5 +1,6 @@
 import ./record_file
 import ./sample { anchors, during, photo }
+import ./wording
 
 fn clock_of(photos: [Photo]) -> Estimate { review(sample.record(), photos)[0].clock }
 
@@ -36,4 +37,29 @@ test "a clock can be wrong by years" {
   reset =
     anchors().map(taken => Photo { ..taken, time: taken.time.map(time => time - 800_000_000) })
   expect clock_of(reset) is :fixed(fix) and fix.range.has(3600 - 800_000_000)
+}
+
+// What an editor is told about a caption at this minute, or from a camera whose clock isn't fixed.
+fn told(minute: Str?, caption: Str) -> Text {
+  record = sample.record()
+  tried = Photo { ..photo(minute else "1", caption), id: "tried" }
+  cameras = review(record, if minute is none { [tried] } else { anchors() + [tried] })
+  picture =
+    cameras[0].pictures.first_where(picture => picture.photo == tried) else panic("it's listed")
+  lines: List<Text> = picture.findings.map(finding => {
+    reason = wording.reason(record, finding.problem)
+    "{reason} > {wording.correction(record, finding.correction else return reason)}"
+  })
+
+  lines.join(" ")
+}
+
+test "a player who couldn't have been in the picture is reported" {
+  expect told("80", "Reed (2) shoots") == "Tom Reed had been sent off at 71'."
+  expect told("30", "Okafor scores")
+    == "The record has no goal by Chidi Okafor at this time, only at 58'."
+  expect told(none, "Albers shoots") == "Nico Albers was an unused substitute."
+  expect told(none, "Long scores") == "The record has no goal by Ben Long."
+  expect told(none, each("Reed shoots", "Okafor scores")) == ""
+  expect told("80", "Silvera (7) watches from the bench") == "Marco Silvera wears 9, not 7. > No. 9"
 }

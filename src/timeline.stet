@@ -83,6 +83,11 @@ pub fn Schedule.is_in_play(self, span: Span) -> Bool {
   @periods.any(period => period.contains(span))
 }
 
+// Whether any of the span falls within a period.
+pub fn Schedule.touches_play(self, span: Span) -> Bool {
+  @periods.any(period => period.overlaps(span))
+}
+
 // Names a time as a match report would, such as 23' or at half-time.
 pub fn Schedule.describe(self, second: Int) -> Text {
   index = @periods.find_last_where(period => period.first <= second) else return "before kickoff"

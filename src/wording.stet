@@ -1,6 +1,7 @@
 // Puts findings into an editor's words.
 import ./clock { Estimate }
 import ./findings { Correction, Problem }
+import ./presence { Conflict }
 import ./record { Event, Record }
 import ./timeline
 
@@ -8,6 +9,23 @@ pub fn label(problem: Problem) -> Str {
   match problem {
     :wrong_number(_, _) => "wrong number"
     :wrong_team(_, _) => "wrong team"
+    :impossible(_, _) => "impossible identification"
+  }
+}
+
+fn why_not(name: Str, conflict: Conflict) -> Text {
+  match conflict {
+    :never_played => "{name} was an unused substitute."
+    :never_did(deed) => "The record has no {deed.noun} {name}."
+    :not_yet_on(entry) => "{name} didn't come on until {entry.minute.text()}."
+    :already_off(exit) => {
+      how = if exit.incident is :substitution(_, _) { "substituted" } else { "sent off" }
+      "{name} had been {how} at {exit.minute.text()}."
+    }
+    :did_at_other_times(deed, events) => {
+      minutes = events.map(event => event.minute.text()).join(" and ")
+      "The record has no {deed.noun} {name} at this time, only at {minutes}."
+    }
   }
 }
 
@@ -22,6 +40,7 @@ pub fn reason(record: Record, problem: Problem) -> Text {
         players.map(shirt => "{record.name_of(shirt)} plays for {record.team(shirt.side).name}")
       "{teams.join(" and ")}."
     }
+    :impossible(shirt, conflict) => why_not(record.name_of(shirt), conflict)
   }
 }
 
