@@ -1,7 +1,7 @@
 // All that a caption says which the record could contradict.
 import ./actions { Mention }
 import ./names { Directory }
-import ./record { Event }
+import ./record { Event, Shirt }
 
 pub data Caption { mentions: List<Mention> }
 
@@ -21,4 +21,8 @@ pub fn Caption.identifies(self, event: Event) -> Bool {
   @mentions.any(
     mention => mention.doer_in(event) is some(doer) and mention.name.likeliest().has(doer)
   )
+}
+
+pub fn Caption.names(self, shirt: Shirt) -> Bool {
+  @mentions.any(mention => mention.name.likeliest() is [only] and only == shirt)
 }

@@ -9,5 +9,5 @@ pub type Problem =
   | wrong_team(Name, List<Shirt>)
   | impossible(Shirt, Conflict)
 
-pub type Correction = number(Int) | team(Side)
+pub type Correction = number(Int) | team(Side) | player(Shirt)
 pub data Finding { problem: Problem, correction: Correction? }

@@ -1,12 +1,14 @@
 // Checks who a caption says is in the picture.
 import ./actions { Mention }
-import ./findings { Finding }
+import ./caption { Caption }
+import ./findings { Correction, Finding }
 import ./labels
 import ./presence
 import ./record { Record }
+import ./suggesting
 import ./timeline { Span }
 
-pub fn check(record: Record, mention: Mention, window: Span?) -> List<Finding> {
+pub fn check(record: Record, caption: Caption, mention: Mention, window: Span?) -> List<Finding> {
   players = mention.name.likeliest()
   possible =
     players.filter(shirt => presence.conflict(record, shirt, mention.activity, window) is none)
@@ -16,7 +18,9 @@ pub fn check(record: Record, mention: Mention, window: Span?) -> List<Finding> {
     shirt = players.first() else return []
     conflict =
       presence.conflict(record, shirt, mention.activity, window) else panic("none is possible")
-    return [Finding { problem: :impossible(shirt, conflict), correction: none }]
+    correction =
+      suggesting.player(record, caption, mention, window).map(other => Correction.player(other))
+    return [Finding { problem: :impossible(shirt, conflict), correction }]
   }
 
   var findings = List<Finding>()

@@ -19,7 +19,7 @@ pub data Camera { name: Text, clock: Estimate, pictures: List<Picture> }
 pub fn Camera.flagged(self) -> Int { @pictures.count(picture => not picture.findings.is_empty()) }
 
 fn check(record: Record, caption: Caption, window: Span?) -> List<Finding> {
-  caption.mentions.flat_map(mention => identity.check(record, mention, window))
+  caption.mentions.flat_map(mention => identity.check(record, caption, mention, window))
 }
 
 fn review_camera(record: Record, name: Str, take shots: List<Shot>) -> Camera {

@@ -39,14 +39,19 @@ test "a clock can be wrong by years" {
   expect clock_of(reset) is :fixed(fix) and fix.range.has(3600 - 800_000_000)
 }
 
-// What an editor is told about a caption at this minute, or from a camera whose clock isn't fixed.
-fn told(minute: Str?, caption: Str) -> Text {
+// For a caption at this minute, or from a camera whose clock isn't fixed.
+fn findings_for(minute: Str?, caption: Str) -> List<Finding> {
   record = sample.record()
   tried = Photo { ..photo(minute else "1", caption), id: "tried" }
   cameras = review(record, if minute is none { [tried] } else { anchors() + [tried] })
   picture =
     cameras[0].pictures.first_where(picture => picture.photo == tried) else panic("it's listed")
-  lines: List<Text> = picture.findings.map(finding => {
+  picture.findings
+}
+
+fn told(minute: Str?, caption: Str) -> Text {
+  record = sample.record()
+  lines: List<Text> = findings_for(minute, caption).map(finding => {
     reason = wording.reason(record, finding.problem)
     "{reason} > {wording.correction(record, finding.correction else return reason)}"
   })
@@ -55,11 +60,42 @@ fn told(minute: Str?, caption: Str) -> Text {
 }
 
 test "a player who couldn't have been in the picture is reported" {
-  expect told("80", "Reed (2) shoots") == "Tom Reed had been sent off at 71'."
+  expect told("80", "Reed (99) shoots") == "Tom Reed had been sent off at 71'."
   expect told("30", "Okafor scores")
     == "The record has no goal by Chidi Okafor at this time, only at 58'."
   expect told(none, "Albers shoots") == "Nico Albers was an unused substitute."
   expect told(none, "Long scores") == "The record has no goal by Ben Long."
   expect told(none, each("Reed shoots", "Okafor scores")) == ""
   expect told("80", "Silvera (7) watches from the bench") == "Marco Silvera wears 9, not 7. > No. 9"
+}
+
+// The corrections alone, without their teams.
+fn suggested(minute: Str?, caption: Str) -> Text {
+  shown: List<Text> = findings_for(minute, caption).map(finding => {
+    wording.correction(sample.record(), finding.correction else return "nothing").cut_text(" of ").0
+  })
+
+  shown.join(", ")
+}
+
+test suggested {
+  "58", "Silvera scores"                  => "Chidi Okafor (7)"
+  "34", "Mori is booked"                  => "Idris Kamara (5)"
+  "63", "Silvera replaces Berg"           => "Jonas Berg (14), Marco Silvera (9)"
+  "71", "Frye is sent off"                => "Tom Reed (4)"
+  "84", "Long scores"                     => "nothing"
+  "80", "Reed (2) shoots"                 => "Callum Frye (2)"
+  "70", "Silvera shoots"                  => "Jonas Berg (14)"
+  "70", "Silvera shoots as Berg looks on" => "nothing"
+  "88", "Silvera shoots"                  => "Theo Lloyd-Marsh (17)"
+  "10", "Lloyd-Marsh shoots"              => "Marco Silvera (9)"
+  none, "Mori scores"                     => "Andrés Ibáñez (9)"
+  none, "Tanner (1) saves"                => "Pavel Hartl (1)"
+}
+
+test "nobody is suggested who has left, or may have" {
+  expect suggested("77", "Silvera shoots") == "nothing"
+  expect suggested("80", "Tanner (4) shoots") == "nothing"
+  expect suggested(none, "Albers (9) shoots") == "nothing"
+  expect suggested("10", "Albers (9) shoots") == "Marco Silvera (9)"
 }

@@ -48,6 +48,7 @@ pub fn correction(record: Record, suggested: Correction) -> Text {
   match suggested {
     :number(number) => "No. {number}"
     :team(side) => record.team(side).name
+    :player(shirt) => "{record.name_of(shirt)} ({shirt.number}) of {record.team(shirt.side).name}"
   }
 }
 

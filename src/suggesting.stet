@@ -1,0 +1,67 @@
+// Suggests who a picture shows, when its caption names someone that it can't.
+import ./actions { Activity, Mention }
+import ./caption { Caption }
+import ./pairing
+import ./presence
+import ./record { Record, Shirt }
+import ./timeline { Span }
+
+// An activity that we couldn't read may well be play, so it counts as being on the field.
+table needs_field(activity: Activity) -> Bool {
+  :off_field            => false
+  :event(_, :recalled)  => false
+  :event(:going_off, _) => false
+  :event(:dismissal, _) => false
+  else                  => true
+}
+
+// With no window, that's anyone who left at all.
+fn may_have_left(record: Record, shirt: Shirt, window: Span?) -> Bool {
+  record.events.any(
+    event => event.incident.removes(shirt)
+      and record.earliest(event) <= (window?.last else Int.max_value())
+  )
+}
+
+// Accusing a caption takes certainty that its player had left. Suggesting a player takes certainty
+// that they hadn't.
+fn may_suggest(record: Record, shirt: Shirt, activity: Activity, window: Span?) -> Bool {
+  if needs_field(activity) and may_have_left(record, shirt, window) { return false }
+  presence.conflict(record, shirt, activity, window) is none
+}
+
+// Follows a player's substitutions, forward or back, to whoever had their place at the time.
+fn holder_of_place(record: Record, shirt: Shirt, window: Span?) -> Shirt? {
+  match presence.conflict(record, shirt, :playing, window) else return shirt {
+    :already_off(exit) => holder_of_place(record, try exit.incident.doer(:coming_on), window)
+    :not_yet_on(entry) => holder_of_place(record, try entry.incident.doer(:going_off), window)
+    :never_played | :never_did(_) | :did_at_other_times(_, _) => none
+  }
+}
+
+// Everyone whom the record points to, strongest reason first.
+fn candidates(record: Record, caption: Caption, mention: Mention, window: Span?) -> List<Shirt> {
+  var found = List<Shirt>()
+  if pairing.likeliest_event(record, caption, mention, window) is some(event) {
+    found.push(mention.doer_in(event) else panic("the event has the mention's deed"))
+  }
+
+  [named] = mention.name.likeliest() else return found
+  var others = List<Shirt>()
+  if mention.name.number is some(number) {
+    wearer = Shirt { side: mention.name.side else named.side, number }
+    if record.player(wearer) is not none { others.push(wearer) }
+  }
+
+  if mention.activity is :playing and holder_of_place(record, named, window) is some(holder) {
+    others.push(holder)
+  }
+
+  // Nobody tackles themselves, so a weaker guess can't be someone who's already in the caption.
+  found + others.filter(shirt => not caption.names(shirt))
+}
+
+pub fn player(record: Record, caption: Caption, mention: Mention, window: Span?) -> Shirt? {
+  candidates(record, caption, mention, window)
+    .first_where(shirt => may_suggest(record, shirt, mention.activity, window))
+}
