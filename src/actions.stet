@@ -139,12 +139,24 @@ fn Reader.start_clause(edit self, at: Int) {
   if not carries_on { @subjects.clear() }
 }
 
+fn Mention.is_idle_stranger(self) -> Bool {
+  @name.players.is_empty() and @name.number is none and @activity is :unstated
+}
+
 fn Reader.note_name(edit self, at: Int) {
   if is_word_at(@parts, at + 1, ["'s"]) { return }
   if is_word_at(@parts, at - 1, prepositions) { return }
   previous = if @follows_and(at) { at - 2 } else { at - 1 }
   has_own_verb = phrases.find(@parts, at + 1) is not none and not is_word_at(@parts, at + 1, ["to"])
     or is_word_at(@parts, at + 1, ["is", "was"])
+
+  // An unknown name that opens a sentence and does nothing is likely a place, as in a dateline.
+  if @subjects is [first] and @mentions[first].is_idle_stranger() {
+    if not is_word_at(@parts, at - 1, ["and"]) and (previous == first or @follows_and(at)) {
+      @subjects.clear()
+    }
+  }
+
   if @subjects.is_empty() or @subjects.last() == previous {
     @subjects.push(at)
   } else if has_own_verb {

@@ -8,6 +8,7 @@ pub type Problem =
   | wrong_number(Name, List<Shirt>)
   | wrong_team(Name, List<Shirt>)
   | impossible(Shirt, Conflict)
+  | unknown_player(Name)
 
 pub type Correction = number(Int) | team(Side) | player(Shirt)
 pub data Finding { problem: Problem, correction: Correction? }

@@ -1,13 +1,17 @@
 // Finds the players and teams in a caption, and gathers each player's number and team around the
 // name, so that "Harbour's striker Silvera (9), left," is one part of its sentence.
+part strangers
+
+import ./phrases
 import ./record { Record, Shirt, Side }
 import ./tokens { Token }
 
 pub data Name {
   text: Text,
-  players: List<Shirt>,  // everyone in the lineups who goes by this name
-  number: Int? = none,   // as the caption gives it
-  side: Side? = none,    // as the caption gives it
+  players: List<Shirt>,       // everyone in the lineups who goes by this name
+  similar: List<Shirt> = [],  // if nobody does, those whose names are close
+  number: Int? = none,        // as the caption gives it
+  side: Side? = none,         // as the caption gives it
 }
 
 pub type Part = name(Name) | team(Side) | token(Token)
@@ -115,8 +119,11 @@ fn Directory.find_names(self, all: [Token]) -> List<Part> {
     all.last_items(max(all.size - 1, 0)).any(token => token is :word(word) and word.is_capitalized)
   var parts = List<Part>(), at = 0
   while at < all.size {
-    (part, size) = @known_name(all[at..], uses_capitals) else (Part.token(all[at]), 1)
-    parts.push(part)
+    (part, size) =
+      @known_name(all[at..], uses_capitals) else @stranger(all, at) else (Part.token(all[at]), 1)
+
+    // A referee or a coach may share a player's name.
+    if part is not :name(_) or not officials.has(key_at(all, at - 1)) { parts.push(part) }
     at += size
   }
 

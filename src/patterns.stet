@@ -31,6 +31,10 @@ pub fn Pattern.is_in(self, parts: [Part]) -> Bool {
   any at in 0..parts.size { @match_at(parts, at) is not none }
 }
 
+pub fn Pattern.words(self) -> List<Text> {
+  @slots.flat_map(slot => if slot.filling is :words(words) { words } else { [] })
+}
+
 fn Filling.accepts(self, part: Part) -> Bool {
   match self {
     :words(words) => part.key() is some(key) and words.any(word => word == key)

@@ -85,6 +85,10 @@ const phrases: List<Phrase> = [
   phrase("@ 's shot|header|attempt|effort on|at goal", :unstated),
 ]
 
+const vocabulary: Set<Text> = Set.of(phrases.flat_map(each_phrase => each_phrase.pattern.words()))
+
+pub fn has_word(key: Str) -> Bool { vocabulary.has(key) }
+
 // The longest phrase that starts at this index.
 pub fn find(parts: [Part], at: Int) -> (read Phrase, Match)? {
   var best: (read Phrase, Match)? = none

@@ -39,22 +39,26 @@ fn holder_of_place(record: Record, shirt: Shirt, window: Span?) -> Shirt? {
   }
 }
 
+fn only(players: [Shirt]) -> Shirt? {
+  if players is [shirt] { shirt } else { none }
+}
+
 // Everyone whom the record points to, strongest reason first.
 fn candidates(record: Record, caption: Caption, mention: Mention, window: Span?) -> List<Shirt> {
   var found = List<Shirt>()
+  if only(mention.name.similar) is some(similar) { found.push(similar) }
   if pairing.likeliest_event(record, caption, mention, window) is some(event) {
     found.push(mention.doer_in(event) else panic("the event has the mention's deed"))
   }
 
-  [named] = mention.name.likeliest() else return found
+  named = only(mention.name.likeliest())
   var others = List<Shirt>()
-  if mention.name.number is some(number) {
-    wearer = Shirt { side: mention.name.side else named.side, number }
-    if record.player(wearer) is not none { others.push(wearer) }
+  if mention.name.number is some(number) and (mention.name.side else named?.side) is some(side) {
+    if record.player(Shirt { side, number }) is some(wearer) { others.push(wearer.shirt) }
   }
 
-  if mention.activity is :playing and holder_of_place(record, named, window) is some(holder) {
-    others.push(holder)
+  if mention.activity is :playing and named is some(shirt) {
+    if holder_of_place(record, shirt, window) is some(holder) { others.push(holder) }
   }
 
   // Nobody tackles themselves, so a weaker guess can't be someone who's already in the caption.

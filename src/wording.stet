@@ -9,7 +9,7 @@ pub fn label(problem: Problem) -> Str {
   match problem {
     :wrong_number(_, _) => "wrong number"
     :wrong_team(_, _) => "wrong team"
-    :impossible(_, _) => "impossible identification"
+    :impossible(_, _) | :unknown_player(_) => "impossible identification"
   }
 }
 
@@ -41,6 +41,7 @@ pub fn reason(record: Record, problem: Problem) -> Text {
       "{teams.join(" and ")}."
     }
     :impossible(shirt, conflict) => why_not(record.name_of(shirt), conflict)
+    :unknown_player(name) => "{name.text} isn't in either lineup."
   }
 }
 
