@@ -1,0 +1,135 @@
+// Reads the scores in a sentence, and which stage of the match each is said to be from.
+import ./actions
+import ./names { Part, is_word_at }
+import ./patterns { Pattern }
+import ./record { Score, Side }
+
+pub type Stage =
+  | full_time   // "won 3-1"
+  | half_time   // "1-1 at half-time"
+  | after_goal  // "scores to make it 2-1"
+  | current     // "Harbour lead 2-1"
+  | unclear     // "(2-1)", which may be the current score or the final one
+  | earlier     // "came from 1-0 down"
+
+pub data StatedScore { first: Int, second: Int, stage: Stage, leader: Side? }
+
+// Captions put the home team, the winner or their subject first, so either order will do.
+pub fn StatedScore.fits(self, score: Score) -> Bool {
+  same_goals =
+    (@first, @second) == (score.home, score.away) or (@first, @second) == (score.away, score.home)
+  same_goals and match @leader {
+    some(:home) => score.home >= score.away
+    some(:away) => score.away >= score.home
+    none => true
+  }
+}
+
+// These may stand between a score and the word that explains it, as in "gives his side a 2-1 lead".
+const fillers = [
+  "a", "an", "the", "it", "his", "her", "their", "side", "team", "them", "'s", "for", "hosts",
+  "visitors",
+]
+
+const half_time = [
+  "half time",
+  "halftime|ht|interval",
+  "the break",
+  "first half ended|finished|ends",
+].map(text => Pattern(text))
+
+const full_time = ["final score", "full time", "fulltime|ft"].map(text => Pattern(text))
+const not_this_score = Pattern("aggregate|agg|penalties|pens|shootout|shoot|formation|series")
+const roughly = Pattern("before|after|until|on")  // as in "1-0 just before half-time"
+const looks_back = Pattern("after|despite|having")
+const other_time = Pattern("who|whose|earlier|later")
+
+table stage_by_cue(cue: Str) -> Stage {
+  "won" or "win" or "wins" or "beat" or "beats" or "beating" or "defeated" => :full_time
+  "lost" or "lose" or "drew" or "ended" or "finished" => :full_time
+  "make" or "makes" or "making" or "give" or "gives" or "giving" => :after_goal
+  "put" or "puts" or "putting" or "scores" or "scoring" => :after_goal
+  "lead" or "leads" or "leading" or "trail" or "trails" or "trailing" or "at" => :current
+  "led" or "trailed" or "made" or "gave" or "was" or "were" or "been" or "from" => :earlier
+  else => :unclear
+}
+
+pub fn read(sentence: [Part]) -> List<StatedScore> {
+  var scores = List<StatedScore>()
+  if actions.is_about_another_match(sentence) { return scores }
+  for at, part in sentence {
+    :token(:score(first, second)) = part else continue
+    if not_this_score.is_in(near(sentence, at)) { continue }
+    cue = sentence[..at].find_last_where(
+      word => word is not :team(_) and not word.is_one_of(fillers)
+    ) else -1
+    scores.push(StatedScore {
+      first,
+      second,
+      stage: stage_of(sentence, cue, at),
+      leader: leader_of(sentence, cue, at, first > second),
+    })
+  }
+
+  scores
+}
+
+// The parts within four of a score, short of any other score.
+fn near(sentence: [Part], at: Int) -> [Part] {
+  before = sentence[..at].last_items(4)
+  after = sentence[at + 1..].first_items(4)
+  start =
+    at - before.size + (before.find_last_where(part => part is :token(:score(_, _))) else -1) + 1
+  end = at + 1 + (after.find_where(part => part is :token(:score(_, _))) else after.size)
+  sentence[start..end]
+}
+
+// `cue` is the index of the word that leads up to the score at `at`, or -1.
+fn stage_of(sentence: [Part], cue: Int, at: Int) -> Stage {
+  if is_word_at(sentence, at + 1, ["win", "victory", "defeat", "loss", "draw", "triumph"]) {
+    return :full_time
+  }
+
+  stage = stage_by_cue(sentence.get(cue)?.key() else "")
+  if stage is :after_goal {
+    return if other_time.is_in(sentence[..at]) { :earlier } else { stage }
+  }
+
+  if half_time.any(pattern => pattern.is_in(near(sentence, at))) {
+    if not roughly.is_in(sentence[at..].first_items(3)) { return :half_time }
+    if stage is not :full_time { return :earlier }
+  }
+
+  if stage is :full_time or full_time.any(pattern => pattern.is_in(near(sentence, at))) {
+    return :full_time
+  }
+
+  if looks_back.is_in(sentence[..at]) or other_time.is_in(sentence[..at]) { return :earlier }
+  is_margin = is_word_at(sentence, at + 1, ["lead", "up", "ahead", "down", "behind"])
+  if stage is :unclear and is_margin { :current } else { stage }
+}
+
+fn team_at(sentence: [Part], at: Int) -> Side? {
+  if sentence.get(at) is some(:team(side)) { side } else { none }
+}
+
+// The team that the sentence puts ahead, if it says.
+fn leader_of(sentence: [Part], cue: Int, at: Int, is_first_higher: Bool) -> Side? {
+  if team_at(sentence, at - 1) is some(before) and team_at(sentence, at + 1) == before.other() {
+    return if is_first_higher { before } else { before.other() }
+  }
+
+  if team_at(sentence, cue - 1) is some(subject) {
+    match sentence[cue].key() else "" {
+      "won" | "win" | "wins" | "beat" | "beats" | "defeated" | "lead" | "leads" | "leading"
+        | "led" => return subject
+      "lost" | "lose" | "trail" | "trails" | "trailing" | "trailed" => return subject.other()
+      else => {}
+    }
+  }
+
+  if not is_word_at(sentence, at + 1, ["lead", "up", "ahead", "win", "victory"]) { return none }
+  team_at(sentence, try sentence[..at].find_last_where(part => not part.is_one_of([
+    "a", "an", "'s",
+  ])))
+}
