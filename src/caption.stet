@@ -2,14 +2,16 @@
 import ./actions { Mention }
 import ./names { Directory }
 import ./record { Event, Shirt }
+import ./stated_scores { StatedScore }
 
-pub data Caption { mentions: List<Mention> }
+pub data Caption { mentions: List<Mention>, scores: List<StatedScore> }
 
 pub fn Caption.read(directory: Directory, text: Str) -> Caption {
   parts = directory.read(text)
-  var caption = Caption { mentions: [] }
+  var caption = Caption { mentions: [], scores: [] }
   for sentence in parts.split_where(part => part is :token(:stop)) {
     caption.mentions.append(actions.read(sentence))
+    caption.scores.append(stated_scores.read(sentence))
   }
 
   caption

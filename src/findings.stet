@@ -1,7 +1,8 @@
 // What can be wrong with a caption, and what can be suggested in its place.
 import ./names { Name }
 import ./presence { Conflict }
-import ./record { Shirt, Side }
+import ./record { Score, Shirt, Side }
+import ./stated_scores { StatedScore }
 
 // A wrong number or team holds the players whom the name may mean.
 pub type Problem =
@@ -9,6 +10,7 @@ pub type Problem =
   | wrong_team(Name, List<Shirt>)
   | impossible(Shirt, Conflict)
   | unknown_player(Name)
+  | wrong_score(StatedScore, possible: List<Score>)
 
-pub type Correction = number(Int) | team(Side) | player(Shirt)
+pub type Correction = number(Int) | team(Side) | player(Shirt) | score(Score)
 pub data Finding { problem: Problem, correction: Correction? }

@@ -8,6 +8,7 @@ import ./pairing
 import ./photos { Photo }
 import ./placing { Placement, Shot }
 import ./record { Event, Record }
+import ./scores
 import ./timeline { Span }
 
 // With no placement, time-based checks were unavailable.
@@ -20,6 +21,7 @@ pub fn Camera.flagged(self) -> Int { @pictures.count(picture => not picture.find
 
 fn check(record: Record, caption: Caption, window: Span?) -> List<Finding> {
   caption.mentions.flat_map(mention => identity.check(record, caption, mention, window))
+    + caption.scores.filter_map(stated => scores.check(record, caption, stated, window))
 }
 
 fn review_camera(record: Record, name: Str, take shots: List<Shot>) -> Camera {

@@ -136,3 +136,35 @@ test "places, officials and ordinary words aren't taken for players" {
     ),
   ) == ""
 }
+
+test "a wrong score is explained" {
+  expect told(none, "Rovers won 3-1")
+    == "The final score was 3-1 (Harbour City first), not 3-1 to Northgate Rovers. > Harbour City 3-1 Northgate Rovers"
+  expect told("30", "Long shoots (2-1)")
+    == "The score can only be 1-0 or 3-1 (Harbour City first), not 2-1."
+}
+
+// The score that's suggested, with the home team's first.
+fn better_score(minute: Str?, caption: Str) -> Text {
+  [.., finding] = findings_for(minute, caption) else return "fine"
+  if finding.correction is some(:score(score)) { "{score.home}-{score.away}" } else { "nothing" }
+}
+
+test better_score {
+  "58", "Okafor scores to make it 2-1"            => "fine"
+  "58", "Okafor scores to make it 1-1"            => "2-1"
+  "58", "Silvera scores to make it 1-0"           => "2-1"
+  "58", "Okafor scores at 1-1"                    => "fine"
+  "58", "Silvera scored to make it 1-0"           => "fine"
+  "84", "Weiss scores an own goal to make it 2-2" => "3-1"
+  none, "Okafor scores to make it 1-0"            => "2-1"
+  "5", "Long shoots at 1-0"                       => "0-0"
+  "30", "Long shoots at 1-1"                      => "1-0"
+  "30", "Rovers lead 1-0"                         => "1-0"
+  "30", "Long shoots. Harbour won 3-1."           => "fine"
+  "30", "It was 1-0 at half-time"                 => "1-1"
+  "22", "Long shoots at 1-0"                      => "fine"
+  "24", "Long shoots at 0-0"                      => "fine"
+  none, "Long shoots at 1-1"                      => "fine"
+  none, "Long shoots at 2-2"                      => "nothing"
+}

@@ -2,7 +2,8 @@
 import ./clock { Estimate }
 import ./findings { Correction, Problem }
 import ./presence { Conflict }
-import ./record { Event, Record }
+import ./record { Event, Record, Score }
+import ./stated_scores { StatedScore }
 import ./timeline
 
 pub fn label(problem: Problem) -> Str {
@@ -10,6 +11,7 @@ pub fn label(problem: Problem) -> Str {
     :wrong_number(_, _) => "wrong number"
     :wrong_team(_, _) => "wrong team"
     :impossible(_, _) | :unknown_player(_) => "impossible identification"
+    :wrong_score(_, _) => "wrong score"
   }
 }
 
@@ -29,6 +31,24 @@ fn why_not(name: Str, conflict: Conflict) -> Text {
   }
 }
 
+fn why_not_score(record: Record, stated: StatedScore, possible: [Score]) -> Text {
+  opening = match stated.stage {
+    :full_time => "The final score was"
+    :half_time => "The half-time score was"
+    :after_goal if possible.size == 1 and possible[0] != Score {} => "The goal made it"
+    :after_goal | :current | :unclear | :earlier => "The score can only be"
+  }
+
+  listed = possible.map(score => "{score.home}-{score.away}").join(" or ")
+  leader = if stated.leader is some(side) and stated.first != stated.second {
+    " to {record.team(side).name}"
+  } else {
+    ""
+  }
+
+  "{opening} {listed} ({record.home.name} first), not {stated.first}-{stated.second}{leader}."
+}
+
 pub fn reason(record: Record, problem: Problem) -> Text {
   match problem {
     :wrong_number(name, players) => {
@@ -42,6 +62,7 @@ pub fn reason(record: Record, problem: Problem) -> Text {
     }
     :impossible(shirt, conflict) => why_not(record.name_of(shirt), conflict)
     :unknown_player(name) => "{name.text} isn't in either lineup."
+    :wrong_score(stated, possible) => why_not_score(record, stated, possible)
   }
 }
 
@@ -49,6 +70,7 @@ pub fn correction(record: Record, suggested: Correction) -> Text {
   match suggested {
     :number(number) => "No. {number}"
     :team(side) => record.team(side).name
+    :score(score) => "{record.home.name} {score.home}-{score.away} {record.away.name}"
     :player(shirt) => "{record.name_of(shirt)} ({shirt.number}) of {record.team(shirt.side).name}"
   }
 }
