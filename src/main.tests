@@ -91,3 +91,16 @@ test "--all lists every picture with its time and event" with scenarios {
       """
   })
 }
+
+const example_photos: [u8] = embed "../examples/photos.csv"
+const example_report: [u8] = embed "../examples/report.txt"
+
+test "the example gives its report" with scenarios {
+  scenarios.run(main, autostart: false, () => {
+    write_file("match.json", sample.match_json)
+    write_file("photos.csv", example_photos)
+    result = run_command("match.json photos.csv")
+    expect result.exit_code == 1 and result.stderr == ""
+    expect result.stdout == example_report.utf8_lossy()
+  })
+}

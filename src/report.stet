@@ -44,9 +44,9 @@ fn summary(cameras: [Camera]) -> Text {
   all = cameras.sum(camera => camera.pictures.size)
   flagged = cameras.sum(camera => camera.flagged())
   untimed = cameras.sum(camera => camera.pictures.count(picture => picture.placement is none))
-  var line = "{flagged} of {all.with_noun("caption", "captions")} to correct."
+  var line = "{flagged.with_commas()} of {all.with_noun("caption", "captions")} to correct."
   if untimed > 0 {
-    line.add(" Time-based checks were unavailable for {untimed}.")
+    line.add(" Time-based checks were unavailable for {untimed.with_commas()}.")
   }
 
   line

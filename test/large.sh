@@ -1,0 +1,40 @@
+#!/bin/sh
+# Runs the built program, $PROGRAM, on far more photos than a desk gets from one match.
+set -e
+
+cat > match.json <<'END'
+{
+  "periods": [{ "start": "2026-05-09 15:00:00", "end": "2026-05-09 15:45:00" }],
+  "home": {
+    "name": "Harbour",
+    "starters": [{ "number": 9, "name": "Marco Silvera" }],
+    "substitutes": [{ "number": 14, "name": "Jonas Berg" }]
+  },
+  "away": { "name": "Northgate", "starters": [{ "number": 4, "name": "Tom Reed" }] },
+  "events": [
+    { "minute": "5", "team": "away", "type": "yellow", "player": 4 },
+    { "minute": "15", "team": "home", "type": "goal", "player": 9 },
+    { "minute": "25", "team": "home", "type": "substitution", "off": 9, "on": 14 }
+  ]
+}
+END
+
+# Each of 20 cameras is fast by a different number of hours, and takes 1,000 pictures.
+awk 'BEGIN {
+  print "id,camera,time,caption"
+  split("4 14 24 40", minute, " ")
+  split("Reed is booked|Silvera scores|Berg replaces Silvera|Silvera (9) tackles Reed", caption, "|")
+  for (camera = 0; camera < 20; camera++) {
+    for (frame = 0; frame < 1000; frame++) {
+      kind = frame % 4 + 1
+      printf "%d.jpg,C%d,2026-05-10 %02d:%02d:%02d,%s at Quay Road.\n",
+        frame, camera, camera, minute[kind], frame % 59, caption[kind]
+    }
+  }
+}' > photos.csv
+
+code=0
+"$PROGRAM" match.json photos.csv > report || code=$?
+test "$code" = 1
+test "$(tail -n 1 report)" = "5,000 of 20,000 captions to correct."
+test "$(grep -c 'suggest: Jonas Berg (14) of Harbour' report)" = 5000
