@@ -24,7 +24,12 @@ const past_verbs = [
 const doubts = [
   "not", "cannot", "cant", "fails", "failing", "failed", "tries", "trying", "attempts", "looks",
   "chance", "unable", "nearly", "almost", "without", "escapes", "avoids", "waits", "waiting",
-  "prepares", "preparing", "about", "ready", "asks", "appeals", "calls",
+  "prepares", "preparing", "about", "ready", "asks", "appeals", "calls", "way",
+]
+
+const participles = [
+  "booked", "cautioned", "sent", "shown", "substituted", "subbed", "replaced", "replacing",
+  "withdrawn", "brought",
 ]
 
 // A name after one of these words isn't what its clause is about.
@@ -34,7 +39,7 @@ const prepositions = [
 ]
 
 // In "Berg congratulates Silvera after scoring", it wasn't Berg who scored.
-const handovers = ["congratulates", "congratulate", "consoles", "hugs", "embraces"]
+const handovers = ["congratulates", "congratulate", "consoles", "joins", "hugs", "embraces"]
 
 const celebrations = [
   "celebrates", "celebrate", "celebrating", "congratulates", "congratulate", "congratulated",
@@ -105,6 +110,7 @@ fn Reader.step(edit self, at: Int) -> Int {
   match @parts[at] {
     :name(_) => @note_name(at)
     :team(_) => if @follows_and(at) { @subjects.clear() }
+    :token(:comma) if is_word_at(@parts, at + 1, participles) => return @end_of_aside(at + 1)
     :token(:comma) => @timing = :live
     :token(:pause) => @start_clause(at)
     :token(:word(word)) if word.key is "who" | "whose" => return @end_of_aside(at)
@@ -116,7 +122,7 @@ fn Reader.step(edit self, at: Int) -> Int {
   at + 1
 }
 
-// Skips "who scored the opener,", which isn't about the picture.
+// Skips "who scored the opener," or "booked in the first half,", which aren't about the picture.
 fn Reader.end_of_aside(self, at: Int) -> Int {
   at + (@parts[at..].find_where(part => part is :token(:comma)) else (@parts.size - at))
 }
@@ -148,7 +154,7 @@ fn Reader.note_name(edit self, at: Int) {
   if is_word_at(@parts, at - 1, prepositions) { return }
   previous = if @follows_and(at) { at - 2 } else { at - 1 }
   has_own_verb = phrases.find(@parts, at + 1) is not none and not is_word_at(@parts, at + 1, ["to"])
-    or is_word_at(@parts, at + 1, ["is", "was"])
+    or is_word_at(@parts, at + 1, ["is", "was", "being"])
 
   // An unknown name that opens a sentence and does nothing is likely a place, as in a dateline.
   if @subjects is [first] and @mentions[first].is_idle_stranger() {
@@ -182,7 +188,8 @@ fn Reader.timing_of(self, role: Role, at: Int, end: Int) -> Timing {
 
   is_passive = @is_preceded_by(at, ["is", "are", "being"])
     or @parts[at..end].any(part => part.is_one_of(["by"]))
-  is_past = @is_preceded_by(at, ["was", "were", "had", "has", "having"])
+  is_past = @is_preceded_by(at, ["was", "were", "had", "has", "having", "later", "earlier"])
+    or is_word_at(@parts, end, ["twice", "later", "earlier"])
     or (@parts[at].is_one_of(past_verbs) and not is_passive)
   if is_past { :recalled } else { @timing }
 }

@@ -43,6 +43,7 @@ test activities {
   "Berg replaces Silvera"                              => "coming_on, going_off"
   "Berg replaced Silvera"                              => "coming_on recalled, going_off recalled"
   "Silvera replaced by Berg"                           => "going_off, coming_on"
+  "Dunn replaces Silvera with Berg"                    => "-, going_off, -"
   "Berg waits to come on"                              => "-"
   "Reed and Kamara are booked"                         => "booking, booking"
   "Reed was booked"                                    => "booking recalled"
@@ -53,6 +54,19 @@ test activities {
   "Reed and Long battle for the ball"                  => "playing, playing"
   "Silvera sits on the bench after being substituted"  => "going_off recalled"
   "Silvera watches from the bench as Berg shoots"      => "off, playing"
+  "Long crosses for Silvera to score"                  => "-, goal"
+  "Long joins Silvera after scoring"                   => "-, goal aftermath"
+  "Silvera makes it 1-0"                               => "goal"
+  "Silvera shoots at Hartl's goal"                     => "playing, -"
+  "Silvera shoots on his way to scoring"               => "playing"
+  "Silvera scores twice"                               => "goal recalled"
+  "Hartl stands by the nets"                           => "-"
+  "Long applauds scores of fans"                       => "-"
+  "Long watches Kamara being booked"                   => "-, booking"
+  "Reed is later sent off"                             => "dismissal recalled"
+  "Reed, booked in the first half, shoots"             => "playing"
+  "Berg, replacing Silvera, shoots"                    => "playing, -"
+  "Long argues with Reed, sent off for a foul"         => "-, -"
   "Tanner saves during the warm-up"                    => "off"
   "Reed scores in the penalty shoot-out"               => "off"
   "Reed scored last week"                              => "off"

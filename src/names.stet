@@ -2,6 +2,7 @@
 // name, so that "Harbour's striker Silvera (9), left," is one part of its sentence.
 part strangers
 
+import time
 import ./phrases
 import ./record { Record, Shirt, Side }
 import ./tokens { Token }

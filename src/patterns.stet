@@ -1,10 +1,10 @@
 // Matches short patterns of words against a caption's parts.
 //
 // A pattern's slots are separated by spaces. `a|b` is either word, `*` is any word, `@` is a name,
-// and a slot that ends in `?` may be left out.
+// `#` is a score, and a slot that ends in `?` may be left out.
 import ./names { Part }
 
-type Filling = words(List<Text>) | any_word | name
+type Filling = words(List<Text>) | any_word | name | score
 data Slot { filling: Filling, is_optional: Bool }
 pub type Pattern { slots: List<Slot> }
 
@@ -16,6 +16,7 @@ pub fn Pattern.new(text: Str) -> Pattern {
     filling: Filling = match slot.trim_suffix("?") {
       "*" => :any_word
       "@" => :name
+      "#" => :score
       words => :words(words.split('|').map(word => "{word}"))
     }
 
@@ -40,6 +41,7 @@ fn Filling.accepts(self, part: Part) -> Bool {
     :words(words) => part.key() is some(key) and words.any(word => word == key)
     :any_word => part.key() is not none
     :name => part is :name(_)
+    :score => part is :token(:score(_, _))
   }
 }
 

@@ -23,7 +23,10 @@ const phrases: List<Phrase> = [
   phrase("converts|converting|converted a|the|his|her penalty", :deed(:goal)),
   phrase("opens|opening|opened the scoring", :deed(:goal)),
   phrase("celebrates|celebrating his|her *? goal|equaliser|equalizer|opener|winner", :deed(:goal)),
-  phrase("@ 's *? goal|equaliser|equalizer|opener|winner", :unstated, :deed(:goal)),
+  phrase("celebrates|celebrate|celebrating @ 's *? goal", :unstated, :deed(:goal)),
+  phrase("@ 's equaliser|equalizer|opener|winner", :unstated, :deed(:goal)),
+  phrase("for|to|up @ to score", :unstated, :deed(:goal)),
+  phrase("makes it #", :deed(:goal)),
   phrase("goal|scored by @", :unstated, :deed(:goal)),
   phrase("to? score|scores|scoring|scored|nets an own goal", :deed(:own_goal)),
   phrase("@ 's own goal", :unstated, :deed(:own_goal)),
@@ -41,6 +44,7 @@ const phrases: List<Phrase> = [
   phrase("shows|gives @ a|the? straight? red card?", :unstated, :deed(:dismissal)),
   phrase("red card to|for @", :unstated, :deed(:dismissal)),
   phrase("to? replace|replaces|replacing|replaced @", :deed(:coming_on), :deed(:going_off)),
+  phrase("replace|replaces|replacing|replaced @ with", :unstated, :deed(:going_off)),
   phrase("comes|come|coming|came|brought|subbed|substituted on", :deed(:coming_on)),
   phrase(
     "comes|coming|came|brought|subbed|substituted on for @",
@@ -53,7 +57,7 @@ const phrases: List<Phrase> = [
   phrase("makes|making|made way for @", :deed(:going_off), :deed(:coming_on)),
   phrase("shoots|shooting|dribbles|dribbling past? @?", :playing, :playing),
   phrase("tackles|tackling|fouls|fouling|saves from? @?", :playing, :playing),
-  phrase("challenges|blocks|chases|marks|outjumps|denies @", :playing, :playing),
+  phrase("challenges|blocks|chases|outjumps|denies @", :playing, :playing),
   phrase("stop|stops|denies|prevents @ from? scoring", :playing, :playing),
   phrase("tackled|fouled|challenged|chased|marked|denied by @", :playing, :playing),
   phrase("tackled|fouled", :playing),
@@ -81,8 +85,8 @@ const phrases: List<Phrase> = [
   phrase("comes|come|coming|came on to the", :unstated),
   phrase("substituted|subbed for|in", :unstated),
   phrase("scoring chance|opportunity|position", :unstated),
-  phrase("@ 's *? goal kick|line|attempt", :unstated),
-  phrase("@ 's shot|header|attempt|effort on|at goal", :unstated),
+  phrase("scores of", :unstated),
+  phrase("the nets|scores|scoring", :unstated),
 ]
 
 const vocabulary: Set<Text> = Set.of(phrases.flat_map(each_phrase => each_phrase.pattern.words()))

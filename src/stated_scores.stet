@@ -39,7 +39,10 @@ const half_time = [
 ].map(text => Pattern(text))
 
 const full_time = ["final score", "full time", "fulltime|ft"].map(text => Pattern(text))
-const not_this_score = Pattern("aggregate|agg|penalties|pens|shootout|shoot|formation|series")
+
+const not_this_score =
+  Pattern("aggregate|agg|penalties|pens|shootout|shoot|formation|series|winners|improved")
+
 const roughly = Pattern("before|after|until|on")  // as in "1-0 just before half-time"
 const looks_back = Pattern("after|despite|having")
 const other_time = Pattern("who|whose|earlier|later")
@@ -60,6 +63,7 @@ pub fn read(sentence: [Part]) -> List<StatedScore> {
   for at, part in sentence {
     :token(:score(first, second)) = part else continue
     if not_this_score.is_in(near(sentence, at)) { continue }
+    if sentence.get(at - 1)?.key() is some(key) and names.is_month(key) { continue }  // May 9-10
     cue = sentence[..at].find_last_where(
       word => word is not :team(_) and not word.is_one_of(fillers)
     ) else -1

@@ -30,6 +30,8 @@ test stages {
   "Long shoots (2-1)"                                  => "unclear"
   "Rovers come from 1-0 down"                          => "earlier"
   "Harbour won 5-2 on aggregate"                       => ""
+  "Harbour, 2-0 winners in March"                      => ""
+  "The fair of May 9-10"                               => ""
   "Rovers won 2-0 last season"                         => ""
 }
 

@@ -16,8 +16,16 @@ const common_words = [
   "monday", "tuesday", "wednesday", "thursday", "friday", "saturday", "sunday",
 ]
 
+pub fn is_month(key: Str) -> Bool {
+  time.month_names.any(month => month.equals_no_case_ascii(key))
+}
+
 fn is_common(key: Str) -> Bool {
-  common_words.has(key) or titles.has(key) or officials.has(key) or phrases.has_word(key)
+  common_words.has(key)
+    or titles.has(key)
+    or officials.has(key)
+    or is_month(key)
+    or phrases.has_word(key)
 }
 
 fn key_at(all: [Token], at: Int) -> Str {
