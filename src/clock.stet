@@ -23,12 +23,88 @@ pub type Estimate = fixed(Fix) | too_few_events(agreeing: Int) | ambiguous
 pub fn Evidence.supports(self, offset: Int) -> Bool { @spans.any(span => span.has(offset)) }
 
 pub fn votes(evidence: [Evidence], offset: Int) -> Int {
+  claim result == agreeing(evidence, offset)
+
   evidence.count(event => event.supports(offset))
 }
 
+// How many events have a picture that this offset explains.
+pub spec fn agreeing(evidence: [Evidence], offset: Int) -> Int {
+  evidence.count(event => any span in event.spans { span.first <= offset <= span.last })
+}
+
+// Votes are only gained where a span starts, so no offset beats the nearest start below it.
+proof fn a_start_does_as_well(evidence: [Evidence], spans: [Span], offset: Int) {
+  require every event in evidence {
+    every span in event.spans { spans.has(span) }
+  }
+
+  claim if agreeing(evidence, offset) > 0 {
+    any span in spans {
+      span.first <= offset and agreeing(evidence, span.first) >= agreeing(evidence, offset)
+    }
+  }
+
+  if spans.filter(span => span.first <= offset).max_by(span => span.first) is some(nearest) {
+    prove agreeing(evidence, nearest.first) >= agreeing(evidence, offset)
+  }
+}
+
+// They're only lost where one ends, so no offset beats the nearest end above it.
+proof fn an_end_does_as_well(evidence: [Evidence], spans: [Span], offset: Int) {
+  require every event in evidence {
+    every span in event.spans { spans.has(span) }
+  }
+
+  claim if agreeing(evidence, offset) > 0 {
+    any span in spans {
+      span.last >= offset and agreeing(evidence, span.last) >= agreeing(evidence, offset)
+    }
+  }
+
+  if spans.filter(span => span.last >= offset).min_by(span => span.last) is some(nearest) {
+    prove agreeing(evidence, nearest.last) >= agreeing(evidence, offset)
+  }
+}
+
 pub fn estimate(evidence: [Evidence]) -> Estimate {
-  // The count of votes only rises where a span starts, and only falls where one ends.
+  // A clock is only fixed by three events or more, and only lacks events if no offset has three.
+  claim if result is :fixed(fix) { agreeing(evidence, fix.offset) == fix.events >= 3 }
+  claim if result is :too_few_events(_) {
+    every offset: Int { agreeing(evidence, offset) < 3 }
+  }
+
+  // No offset does better, and the range has every offset that comes within one event.
+  claim if result is :fixed(fix) {
+    every offset: Int {
+      agreeing(evidence, offset) <= fix.events
+        and if agreeing(evidence, offset) >= fix.events - 1 {
+          fix.range.first <= offset <= fix.range.last
+        }
+    }
+  }
+
   spans = evidence.flat_map(event => event.spans)
+  prove every offset: Int {
+    if agreeing(evidence, offset) > 0 {
+      any span in spans {
+        span.first <= offset and agreeing(evidence, span.first) >= agreeing(evidence, offset)
+      }
+    }
+  } by {
+    a_start_does_as_well(evidence, spans, offset)
+  }
+
+  prove every offset: Int {
+    if agreeing(evidence, offset) > 0 {
+      any span in spans {
+        span.last >= offset and agreeing(evidence, span.last) >= agreeing(evidence, offset)
+      }
+    }
+  } by {
+    an_end_does_as_well(evidence, spans, offset)
+  }
+
   most = spans.map(span => votes(evidence, span.first)).max() else 0
   if most < min_events { return :too_few_events(most) }
 
@@ -45,6 +121,8 @@ pub fn estimate(evidence: [Evidence]) -> Estimate {
 
 // Of the offsets with `most` votes, returns the middle one of those that explain the most pictures.
 fn best_offset(evidence: [Evidence], range: Span, most: Int) -> Int {
+  claim agreeing(evidence, result) == most
+
   var best = List<Int>(), most_pictures = 0
   for offset in range.first..range.last + 1 {
     if votes(evidence, offset) != most { continue }

@@ -20,6 +20,13 @@ fn why_nobody(record: Record, mention: Mention, window: Span?) -> Problem? {
 }
 
 pub fn check(record: Record, caption: Caption, mention: Mention, window: Span?) -> List<Finding> {
+  // A player is never suggested for action on the field after leaving it.
+  claim every finding in result {
+    if finding.correction is some(:player(shirt)) and suggesting.is_field_action(mention.activity) {
+      not suggesting.has_left(record, shirt, window)
+    }
+  }
+
   players = mention.name.likeliest()
   possible =
     players.filter(shirt => presence.conflict(record, shirt, mention.activity, window) is none)

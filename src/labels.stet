@@ -5,6 +5,12 @@ import ./record { Shirt }
 
 // `players` are those whom the name may mean. If there are several, nothing is suggested.
 pub fn check_number(name: Name, players: [Shirt]) -> Finding? {
+  claim (result is not none)
+    == (name.number is some(given) and every shirt in players { shirt.number != given })
+  claim if result is some(finding) and finding.correction is some(correction) {
+    players is [shirt] and correction == :number(shirt.number)
+  }
+
   number = try name.number
   if players.any(shirt => shirt.number == number) { return none }
   Finding {

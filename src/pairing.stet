@@ -38,7 +38,13 @@ pub fn likeliest_event(
   if events.count(event => agreement(caption, event) == top) == 1 { best } else { none }
 }
 
+pub spec fn is_seen_at(event: Event, time: Int) -> Bool {
+  event.span.first - 30 <= time <= event.span.last + 90
+}
+
 fn event_shown(record: Record, caption: Caption, time: Int) -> Event? {
+  claim if result is some(event) { is_seen_at(event, time) }
+
   for mention in caption.mentions {
     event =
       likeliest_event(record, caption, mention, Span { first: time, last: time }) else continue
@@ -53,8 +59,31 @@ fn event_shown(record: Record, caption: Caption, time: Int) -> Event? {
 // Gives each of a camera's shots, in the order taken, its event if it has one. Where two events are
 // close enough to be confused, a shot is left unpaired before it's allowed to go back in time.
 pub fn pair(record: Record, shots: [Shot], fix: Fix) -> List<Event?> {
+  claim result.size == shots.size
+  claim every at, paired in result {
+    if paired is some(event) {
+      shots[at].photo.time is some(time) and is_seen_at(event, time - fix.offset)
+    }
+  }
+
+  claim every later in 0..result.size {
+    every earlier in 0..later {
+      if result[earlier] is some(a) and result[later] is some(b) { a.span.first <= b.span.first }
+    }
+  }
+
   var pairs = List<Event?>(), reached = Int.min_value()
   for shot in shots {
+    invariant every paired in pairs {
+      if paired is some(event) { event.span.first <= reached }
+    }
+
+    invariant every later in 0..pairs.size {
+      every earlier in 0..later {
+        if pairs[earlier] is some(a) and pairs[later] is some(b) { a.span.first <= b.span.first }
+      }
+    }
+
     if shot.photo.time is some(time)
         and event_shown(record, shot.caption, fix.time_of(time)) is some(event)
         and event.span.first >= reached {

@@ -13,6 +13,9 @@ pub type Conflict =
   | did_at_other_times(Deed, List<Event>)
 
 pub fn conflict(record: Record, shirt: Shirt, activity: Activity, window: Span?) -> Conflict? {
+  // Without a time, a player is only ruled out by what they never did in the whole match.
+  claim if window is none { result is none | some(:never_played | :never_did(_)) }
+
   match activity {
     :unstated | :off_field => none
     :playing => absence(record, shirt, window)

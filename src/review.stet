@@ -24,7 +24,35 @@ fn check(record: Record, caption: Caption, window: Span?) -> List<Finding> {
     + caption.scores.filter_map(stated => scores.check(record, caption, stated, window))
 }
 
+// Every picture with a time is placed, and paired, by the camera's one offset. If the clock isn't
+// fixed, none is.
+spec fn shares_one_offset(camera: Camera) -> Bool {
+  every picture in camera.pictures {
+    if camera.clock is :fixed(fix) and picture.photo.time is some(time) {
+      picture.placement is some(placed)
+        and placed.time == time - fix.offset
+        and placed.window.first == time - fix.range.last
+        and placed.window.last == time - fix.range.first
+        and if picture.event is some(event) { pairing.is_seen_at(event, placed.time) }
+    } else {
+      picture.placement is none and picture.event is none
+    }
+  }
+}
+
+// Pictures are listed by camera time, and a later one is never paired with an earlier minute.
+spec fn keeps_order(camera: Camera) -> Bool {
+  every at, later in camera.pictures {
+    every earlier in camera.pictures[..at] {
+      (if earlier.photo.time is some(a) and later.photo.time is some(b) { a <= b })
+        and if earlier.event is some(a) and later.event is some(b) { a.span.first <= b.span.first }
+    }
+  }
+}
+
 fn review_camera(record: Record, name: Str, take shots: List<Shot>) -> Camera {
+  claim shares_one_offset(result) and keeps_order(result)
+
   shots.sort_by_int(shot => shot.photo.time else Int.min_value())
   estimate = clock.estimate(placing.gather_evidence(record, shots))
   pairs = if estimate is :fixed(fix) {
@@ -44,6 +72,8 @@ fn review_camera(record: Record, name: Str, take shots: List<Shot>) -> Camera {
 }
 
 pub fn review(record: Record, photos: [Photo]) -> List<Camera> {
+  claim every camera in result { shares_one_offset(camera) and keeps_order(camera) }
+
   directory = Directory(record)
   shots = photos.map(photo => Shot { photo, caption: Caption.read(directory, photo.caption) })
   shots.group_by(shot => shot.photo.camera).map((name, own) => review_camera(record, name, own))

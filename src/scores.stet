@@ -5,8 +5,14 @@ import ./record { Event, Record, Score }
 import ./stated_scores { Stage, StatedScore }
 import ./timeline { Span }
 
+spec fn stood(record: Record, score: Score) -> Bool {
+  (score.home == 0 and score.away == 0) or any event in record.events { event.score == score }
+}
+
 // Every score that may have stood at some time in the window, or in the match if there's none.
 fn scores_during(record: Record, window: Span?) -> List<Score> {
+  claim every score in result { stood(record, score) }
+
   var scores: List<Score> = [Score {}]
   for event in record.events {
     if window is some(taken) and event.window().last < taken.first { scores.clear() }
@@ -26,6 +32,8 @@ fn names_scorer(caption: Caption, goal: Event) -> Bool {
 
 // The scores after each goal that the caption could be about.
 fn scores_after_goal(record: Record, caption: Caption, window: Span?) -> List<Score> {
+  claim every score in result { stood(record, score) }
+
   looks_back = caption.mentions.any(
     mention => mention.activity is :event(:goal | :own_goal, :aftermath | :recalled)
   )
@@ -39,6 +47,8 @@ fn scores_after_goal(record: Record, caption: Caption, window: Span?) -> List<Sc
 }
 
 fn possible_scores(record: Record, caption: Caption, stage: Stage, window: Span?) -> List<Score> {
+  claim every score in result { stood(record, score) }
+
   match stage {
     :full_time => [record.final_score()]
     :half_time => [
@@ -56,6 +66,11 @@ fn possible_scores(record: Record, caption: Caption, stage: Stage, window: Span?
 }
 
 pub fn check(record: Record, caption: Caption, stated: StatedScore, window: Span?) -> Finding? {
+  // A suggested score is one that really stood in the match.
+  claim if result is some(finding) and finding.correction is some(correction) {
+    correction is :score(score) and stood(record, score)
+  }
+
   possible = possible_scores(record, caption, stated.stage, window)
   if possible.any(score => stated.fits(score)) { return none }
   Finding {

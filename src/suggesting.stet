@@ -65,7 +65,28 @@ fn candidates(record: Record, caption: Caption, mention: Mention, window: Span?)
   found + others.filter(shirt => not caption.names(shirt))
 }
 
+// All but leaving the field, being off it, and what's only recalled.
+pub spec fn is_field_action(activity: Activity) -> Bool {
+  activity is :unstated
+    | :playing
+    | :event(:goal | :own_goal | :booking | :coming_on, :live | :aftermath)
+}
+
+// Whether the record has the player leaving in a minute that begins by the window's end, or at all
+// if there's no window.
+pub spec fn has_left(record: Record, shirt: Shirt, window: Span?) -> Bool {
+  any event in record.events {
+    event.incident is :substitution(leaver, _) | :red(leaver) | :second_yellow(leaver)
+      and leaver == shirt
+      and if window is some(taken) { event.span.first <= taken.last }
+  }
+}
+
 pub fn player(record: Record, caption: Caption, mention: Mention, window: Span?) -> Shirt? {
+  claim if result is some(shirt) and is_field_action(mention.activity) {
+    not has_left(record, shirt, window)
+  }
+
   candidates(record, caption, mention, window)
     .first_where(shirt => may_suggest(record, shirt, mention.activity, window))
 }
