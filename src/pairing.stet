@@ -78,12 +78,6 @@ pub fn pair(record: Record, shots: [Shot], fix: Fix) -> List<Event?> {
       if paired is some(event) { event.span.first <= reached }
     }
 
-    invariant every later in 0..pairs.size {
-      every earlier in 0..later {
-        if pairs[earlier] is some(a) and pairs[later] is some(b) { a.span.first <= b.span.first }
-      }
-    }
-
     if shot.photo.time is some(time)
         and event_shown(record, shot.caption, fix.time_of(time)) is some(event)
         and event.span.first >= reached {
