@@ -40,6 +40,7 @@ const places_in_frame = [
 // Every way to write each player and team, as the keys of its words joined by spaces.
 pub type Directory {
   players: Map<Text, List<Shirt>> = Map(),
+  first_names: Map<Text, List<Shirt>> = Map(),
   teams: Map<Text, List<Side>> = Map(),
   max_words: Int = 1,
 }
@@ -63,6 +64,7 @@ pub fn Directory.new(record: Record) -> Directory {
 fn Directory.add_player(edit self, shirt: Shirt, name: Str) {
   words = tokens.keys(name)
   @max_words = max(@max_words, words.size)
+  if words is [first, _, ..] { @first_names.get_or_insert(first, []).push_unique(shirt) }
   for start in 0..words.size {
     ending = words[start..].join(" ")
     @players.get_or_insert(ending, []).push_unique(shirt)

@@ -1,3 +1,4 @@
+import ./record_file
 import ./sample
 
 // Shows each name as its players' shirts, and then the number and team that the caption gives.
@@ -21,6 +22,8 @@ test found {
   "Moller, Ibanez, O'Dowd, van Houten"    => "home8, away9, home11, home4"
   "Lloyd Marsh and Juca"                  => "home17, home10"
   "Pereira, Rui Pereira and J. Pereira"   => "home10/away7, away7, home10"
+  "Kenji passes to Marco"                 => "away10, home9"
+  "Kenji Moro shoots"                     => "?Kenji Moro"
   "Reed hits a long ball to Long"         => "away4, home6"
   "silvera beats reed"                    => "home9, away4"
   "SILVERA BEATS REED"                    => "home9, away4"
@@ -32,4 +35,9 @@ test found {
   "Reed, No. 9 Silvera"                   => "away4, home9 #9"
   "Against Rovers Silvera scores"         => "home9"
   "The former Rovers striker Silvera"     => "home9"
+}
+
+test "a word that both teams have names neither of them, nor a player" {
+  record = record_file.parse(sample.match_json.replace("Northgate Rovers", "Northgate City"))
+  expect Directory(record).read("City scores").all(part => part is :token(_))
 }

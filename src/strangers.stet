@@ -73,11 +73,16 @@ fn Directory.stranger(self, all: [Token], at: Int) -> (Part, Int)? {
   if size == 0 { return none }
 
   words = leading_words(all[at..], size)
-  name = Name {
-    text: words.map(word => word.text).join(" "),
-    players: [],
-    similar: @similar_to(words.map(word => word.key)),
+  text = words.map(word => word.text).join(" ")
+  if words is [only] {
+    // Some players go by their first word alone, as those whose family name comes first do.
+    if @first_names.get(only.key) is some(players) { return (:name(Name { text, players }), 1) }
+
+    // Both teams may be United.
+    if @teams.has(only.key) { return none }
   }
+
+  name = Name { text, players: [], similar: @similar_to(words.map(word => word.key)) }
 
   if all.get(at + size) is some(:number(_) | :number_after_name(_)) { return (:name(name), size) }
 
