@@ -84,10 +84,7 @@ pub fn read(sentence: [Part]) -> List<Mention> {
     is_about_another_match(sentence) or other_occasions.any(pattern => pattern.is_in(sentence))
   for at, part in sentence {
     :name(name) = part else continue
-    reader.mentions[at] = Mention {
-      name,
-      activity: if is_elsewhere { :off_field } else { :unstated },
-    }
+    reader.mentions[at] = Mention { name }
   }
 
   var at = 0
@@ -220,7 +217,8 @@ fn combine(first: Activity, second: Activity) -> Activity {
   match (first, second) {
     (:unstated, _) => second
     (:off_field, :event(deed, _)) | (:event(deed, _), :off_field) => :event(deed, :recalled)
-    (:playing, :off_field | :event(_, :live)) => second
+    (:playing, :off_field) | (:off_field, :playing) => :unstated
+    (:playing, :event(_, :live)) => second
     (:event(:coming_on, _), :event(:goal, :live)) => second
     (:event(_, :aftermath | :recalled), :playing | :event(_, :live)) => second
     else => first

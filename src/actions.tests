@@ -67,7 +67,8 @@ test activities {
   "Reed, booked in the first half, shoots"             => "playing"
   "Berg, replacing Silvera, shoots"                    => "playing, -"
   "Long argues with Reed, sent off for a foul"         => "-, -"
-  "Tanner saves during the warm-up"                    => "off"
-  "Reed scores in the penalty shoot-out"               => "off"
-  "Reed scored last week"                              => "off"
+  "Silvera shoots, cheered from the bench"             => "-"
+  "Tanner saves during the warm-up"                    => "-"
+  "Reed scores in the penalty shoot-out"               => "-"
+  "Reed scored last week"                              => "-"
 }

@@ -1,3 +1,4 @@
+import random
 import ./record_file
 import ./sample { anchors, during, photo }
 import ./wording
@@ -97,6 +98,8 @@ test "nobody is suggested who has left, or may have" {
   expect suggested("77", "Silvera shoots") == "nothing"
   expect suggested("80", "Tanner (4) shoots") == "nothing"
   expect suggested(none, "Albers (9) shoots") == "nothing"
+  expect suggested("80", "at half-time : É. Slivera (9) shoots") == "nothing"
+  expect suggested("80", "Slivera scores in front of fans in the stands") == "nothing"
   expect suggested("10", "Albers (9) shoots") == "Marco Silvera (9)"
 }
 
@@ -167,4 +170,18 @@ test better_score {
   "24", "Long shoots at 0-0"                      => "fine"
   none, "Long shoots at 1-1"                      => "fine"
   none, "Long shoots at 2-2"                      => "nothing"
+}
+
+const pieces = [
+  "Silvera", "Berg", "Pereira", "Reed", "Bloggs", "Slivera", "van", "É", "Harbour", "Rovers", "'s",
+  "(9)", "No. 4", ",", ".", ":", "(", "-", "2-1", "0-0", "and", "of", "by", "after", "who", "he",
+  "left", "referee", "striker", "scores", "shoots", "replaces", "is booked", "sent off", "won",
+  "to make it", "lead", "at half-time", "on the bench",
+]
+
+test "any jumble of words is reviewed, and Silvera is never suggested to shoot at 80'" (seed: Int) {
+  var rng = random.new(seed)
+  jumble = List.filled_by(rng.below(16), _ => pieces[rng.below(pieces.size)]).join(" ")
+  _ = told(each<Str?>("23", "63", none), jumble)
+  expect not suggested("80", "{jumble}. Slivera (9) shoots").ends_with("Marco Silvera (9)")
 }

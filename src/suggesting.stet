@@ -9,7 +9,6 @@ import ./timeline { Span }
 // An activity that we couldn't read may well be play, so it counts as being on the field.
 table needs_field(activity: Activity) -> Bool {
   :off_field            => false
-  :event(_, :recalled)  => false
   :event(:going_off, _) => false
   :event(:dismissal, _) => false
   else                  => true
@@ -65,11 +64,9 @@ fn candidates(record: Record, caption: Caption, mention: Mention, window: Span?)
   found + others.filter(shirt => not caption.names(shirt))
 }
 
-// All but leaving the field, being off it, and what's only recalled.
+// All but leaving the field and being off it.
 pub spec fn is_field_action(activity: Activity) -> Bool {
-  activity is :unstated
-    | :playing
-    | :event(:goal | :own_goal | :booking | :coming_on, :live | :aftermath)
+  activity is :unstated | :playing | :event(:goal | :own_goal | :booking | :coming_on, _)
 }
 
 // Whether the record has the player leaving in a minute that begins by the window's end, or at all
