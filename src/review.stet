@@ -51,6 +51,7 @@ spec fn keeps_order(camera: Camera) -> Bool {
 }
 
 fn review_camera(record: Record, name: Str, take shots: List<Shot>) -> Camera {
+  claim result.pictures.size == (old shots).size
   claim shares_one_offset(result) and keeps_order(result)
 
   shots.sort_by_int(shot => shot.photo.time else Int.min_value())
