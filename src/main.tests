@@ -104,3 +104,51 @@ test "the example gives its report" with scenarios {
     expect result.stdout == example_report.utf8_lossy()
   })
 }
+
+// Enough pictures to fix camera A's clock.
+const anchor_rows = """
+  a,A,2026-05-09 15:12:00,Tom Reed is booked.
+  b,A,2026-05-09 15:23:00,Marco Silvera scores.
+  c,A,2026-05-09 15:34:00,Idris Kamara is booked.
+
+  """
+
+test "a mention of the touchline or the stands doesn't bring back a player who has left"
+    with scenarios {
+  rows = """
+    p1,A,2026-05-09 16:40:00,Harbour City's Marco Slivera (9) keeps the ball in play on the touchline.
+    p2,A,2026-05-09 16:40:05,Harbour City's Bloggs (9) celebrates in front of the fans in the stands.
+    p3,A,2026-05-09 16:40:08,Harbour City's Marco Slivera (9) watches from the bench.
+    p4,A,2026-05-09 15:30:00,Harbour City's Marco Slivera (9) keeps the ball in play on the touchline.
+    """
+
+  scenarios.run(main, autostart: false, () => {
+    result = run_on(anchor_rows + rows)
+    expect result.exit_code == 1
+    expect result.stdout == """
+      Camera A, 7 pictures
+        Its clock is 0:00:19 slow, to within 90 s, going by 3 events.
+
+        p4, taken at about 30'
+          "Harbour City's Marco Slivera (9) keeps the ball in play on the touchline."
+          impossible identification: Marco Slivera isn't in either lineup.
+            suggest: Marco Silvera (9) of Harbour City
+
+        p1, taken at about 83'
+          "Harbour City's Marco Slivera (9) keeps the ball in play on the touchline."
+          impossible identification: Marco Slivera isn't in either lineup.
+
+        p2, taken at about 83'
+          "Harbour City's Bloggs (9) celebrates in front of the fans in the stands."
+          impossible identification: Bloggs isn't in either lineup.
+
+        p3, taken at about 83'
+          "Harbour City's Marco Slivera (9) watches from the bench."
+          impossible identification: Marco Slivera isn't in either lineup.
+            suggest: Marco Silvera (9) of Harbour City
+
+      4 of 7 captions to correct.
+
+      """
+  })
+}
