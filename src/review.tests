@@ -185,3 +185,90 @@ test "any jumble of words is reviewed, and Silvera is never suggested to shoot a
   _ = told(each<Str?>("23", "63", none), jumble)
   expect not suggested("80", "{jumble}. Slivera (9) shoots").ends_with("Marco Silvera (9)")
 }
+
+const misnamed = ["Slivera (9)", "Harbour's Bloggs (9)", "Harbour City's Marco Slivera (9)"]
+
+// The phrases know only the first few of these.
+const field_actions = [
+  "shoots",
+  "scores",
+  "is booked",
+  "controls the ball",
+  "keeps the ball in play",
+  "celebrates",
+  "lines up a free kick",
+  "looks on",
+  "sits on the pitch",
+  "watches his shot",
+  "warms up the crowd",
+  "warms up on the pitch",
+  "sits injured",
+  "watches a cross",
+  "leaves the ball",
+]
+
+// None of these puts the player off the field at the moment of the picture.
+const surroundings = [
+  "by the touchline",
+  "in front of the fans in the stands",
+  "to cheers from the bench",
+  "near fans sitting in the stands",
+  "with his coach looking on from the dugout",
+  "and the substitutes watch from the bench",
+  "as Berg watches from the bench",
+  "and Berg sits on the bench",
+  "beside substitutes warming up on the touchline",
+  ", watched from the stands",
+  "after warming up on the touchline",
+  "before sitting on the bench",
+  "before being substituted",
+  "and was later carried off",
+  "near a fan being helped off",
+  "despite a ball coming off the post",
+  "until a call from the bench",
+]
+
+test "a player who has left isn't suggested for play, whatever is around them" (seed: Int) {
+  var rng = random.new(seed)
+  name = misnamed[rng.below(misnamed.size)]
+  action = field_actions[rng.below(field_actions.size)]
+  around = rng.sample(surroundings, rng.below(4)).join(" ")
+  expect not suggested(each<Str?>("83", none), "{name} {action} {around}").contains("Silvera")
+}
+
+test "a player who has left is suggested where they themselves are off the field" {
+  name = each(misnamed)
+  off = each(
+    "watches from the bench",
+    "watches the second half from the stands",
+    "looks on dejectedly from the dugout",
+    "is seen sitting on the substitutes' bench",
+    "sits with his teammates on the bench",
+    "sits and watches from the bench",
+    "sits on the bench after being substituted",
+    "smiles as he watches from the bench",
+    "applauds while sitting in the stands",
+    "and Berg watch from the bench",
+    ", who scored the opener, watches from the bench",
+    "warms up along the touchline",
+    "is stretchered off",
+    "leaves the field to applause from the stands",
+    "walks off after being substituted",
+  )
+
+  expect suggested(each<Str?>("83", none), "{name} {off}") == "Marco Silvera (9)"
+}
+
+test "a player is suggested for being taken off only in a picture that could show it" {
+  leaving = each(
+    "Slivera is substituted",
+    "Berg replaces Slivera",
+    "Slivera is replaced by Berg on the touchline",
+    "Slivera applauds after being substituted",
+    "Slivera reacts on the touchline after being substituted",
+  )
+
+  expect suggested(each<Str?>("63", none), leaving) == "Marco Silvera (9)"
+  expect not suggested("83", leaving).contains("Silvera")
+  expect suggested("71", "Reid reacts after being sent off") == "Tom Reed (4)"
+}
