@@ -1,23 +1,26 @@
 # Notes
 
 ## Open questions about the spec
-- **How few events are too few?** The spec gives no number. It takes three, in different minutes, so that one wrong caption can be outvoted.
-- **Is correcting a shirt number "suggesting a player"?** Taken as no: the caption already names the player. The number is corrected unless the record rules that player out of the picture.
+- **Does "after being substituted" show a player leaving the field?** Taken as yes only if the picture could be from when they left. The same goes for "after being sent off".
+- **Does "warms up", with no place, say that a player is off the field?** Taken as no.
 
 ## Rules that must always hold
 1. All pictures from one camera share one offset and keep their order.
-2. A player is never suggested for action on the field after leaving it.
+2. A player is never suggested for action on the field after leaving it, whatever places the caption mentions.
 3. With too few identifiable events to fix the clock, time-based checks are marked unavailable, and no finding rests on the picture's time.
 4. A caption that agrees with the record isn't reported.
 5. A suggested number or score is the record's own.
 
 ## Other rules
 - An event's pictures are taken from 30 seconds before its minute to 90 seconds after it.
+- It takes three events, in different minutes, to fix a clock, so that one wrong caption can be outvoted.
 - A burst of frames, or several events in one minute, count once toward the clock.
 - A clock also stays unfixed if offsets more than six minutes apart come within one event of the best.
 - A picture is paired by its action and time, even if its name is wrong. It's left unpaired if two events fit equally well, or if its event is earlier than the previous picture's.
 - A player is suggested, in this order: for a near spelling, for doing the pictured deed, for wearing the caption's number, or for holding the named player's place through substitutions.
-- Without a time, nobody who left during the match is suggested for action on the field, even to correct a spelling. A caption with no recognized action counts as action on the field for this.
+- Without a time, nobody who left during the match is suggested for action on the field, even to correct a spelling.
+- Correcting a shirt number isn't suggesting a player. The number is corrected unless the record rules that player out of the picture.
+- A mere mention of the bench, the stands or the touchline is enough to keep a player who has left from being reported, though not to have them suggested.
 - A player who's ruled out gets no finding about their number or team.
 - A name that's in neither lineup is reported only if it has a shirt number or an action. Referees and coaches aren't players.
 - Substitutes may kick a ball before the match and in breaks. Past-tense actions are checked against the record, but not against the time. Actions in shoot-outs, warm-ups and other matches aren't checked.

@@ -4,6 +4,7 @@ import ./names { Name, Part, is_word_at }
 import ./patterns { Pattern }
 import ./phrases { Role }
 import ./record { Deed, Event, Shirt }
+import ./whereabouts { Whereabouts }
 
 // How a deed relates to the picture.
 pub type Timing =
@@ -11,8 +12,15 @@ pub type Timing =
   | aftermath  // "after being sent off": the picture is later, and usually not by much.
   | recalled   // "scored twice": the picture could be from any time.
 
+// Any mention of a place such as the bench gives `off_field`. That's enough to keep a player from
+// being ruled out, but it takes `whereabouts` to say that they're really there.
 pub type Activity = unstated | off_field | playing | event(Deed, Timing)
-pub data Mention { name: Name, activity: Activity = :unstated }
+
+pub data Mention {
+  name: Name,
+  activity: Activity = :unstated,
+  whereabouts: Whereabouts = :unstated,
+}
 
 const conjunctions = ["as", "while", "when", "but", "after", "following", "before", "until"]
 
@@ -94,6 +102,12 @@ pub fn read(sentence: [Part]) -> List<Mention> {
 
 // Reads whatever starts at this index, and returns the index after it.
 fn Reader.step(edit self, at: Int) -> Int {
+  if @timing is :live
+      and whereabouts.is_off_field_at(@parts, at)
+      and whereabouts.is_own_verb(@lead_up_to(at)) {
+    for subject in copy @subjects { @mentions[subject].whereabouts = :off_field }
+  }
+
   if phrases.find(@parts, at) is some((phrase, found)) {
     // "Berg and Mori celebrate after scoring" doesn't say that both scored.
     if @subjects.size == 1 or phrase.subject is not :deed(:goal) {
@@ -117,6 +131,17 @@ fn Reader.step(edit self, at: Int) -> Int {
   }
 
   at + 1
+}
+
+// What stands between the subjects and a verb at this index, in its clause and past any aside.
+fn Reader.lead_up_to(self, at: Int) -> [Part] {
+  var start = (@subjects.last() else (at - 1)) + 1
+  if @parts[start] is :token(:comma) and @end_of_aside(start + 1) < at {
+    start = @end_of_aside(start + 1)
+  }
+
+  between = @parts[start..at]
+  between[(between.find_last_where(part => part.is_one_of(conjunctions)) else -1) + 1..]
 }
 
 // Skips "who scored the opener," or "booked in the first half,", which aren't about the picture.
@@ -208,8 +233,12 @@ fn Reader.assign(edit self, mention: Int, role: Role, at: Int, end: Int) {
     :deed(_) | :playing => return
   }
 
-  edit current = @mentions[mention].activity
-  current = combine(current, activity)
+  is_theirs = mention > at or whereabouts.may_be_own_verb(@lead_up_to(at))
+  edit current = @mentions[mention]
+  current.activity = combine(current.activity, activity)
+  if activity is :event(deed, :live | :aftermath) and deed is :going_off | :dismissal {
+    if is_theirs and current.whereabouts is :unstated { current.whereabouts = :leaving(deed) }
+  }
 }
 
 // Chooses what the picture shows, when a sentence says two things about one player.

@@ -22,7 +22,7 @@ fn why_nobody(record: Record, mention: Mention, window: Span?) -> Problem? {
 pub fn check(record: Record, caption: Caption, mention: Mention, window: Span?) -> List<Finding> {
   // A player is never suggested for action on the field after leaving it.
   claim every finding in result {
-    if finding.correction is some(:player(shirt)) and suggesting.is_field_action(mention.activity) {
+    if finding.correction is some(:player(shirt)) and suggesting.is_field_action(mention) {
       not suggesting.has_left(record, shirt, window)
     }
   }

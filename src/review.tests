@@ -226,6 +226,7 @@ const surroundings = [
   "near a fan being helped off",
   "despite a ball coming off the post",
   "until a call from the bench",
+  "near a teammate being substituted",
 ]
 
 test "a player who has left isn't suggested for play, whatever is around them" (seed: Int) {
@@ -270,5 +271,8 @@ test "a player is suggested for being taken off only in a picture that could sho
 
   expect suggested(each<Str?>("63", none), leaving) == "Marco Silvera (9)"
   expect not suggested("83", leaving).contains("Silvera")
-  expect suggested("71", "Reid reacts after being sent off") == "Tom Reed (4)"
+  expect suggested(
+    "71",
+    each("Reid reacts after being sent off", "Reid fouls Long and is sent off"),
+  ) == "Tom Reed (4)"
 }

@@ -22,11 +22,23 @@ fn may_have_left(record: Record, shirt: Shirt, window: Span?) -> Bool {
   )
 }
 
+// Whether the caption has the player off the field, or leaving it at a time when they did.
+fn is_shown_off(record: Record, shirt: Shirt, mention: Mention, window: Span?) -> Bool {
+  not needs_field(mention.activity) and match mention.whereabouts {
+    :unstated => false
+    :off_field => true
+    :leaving(deed) => presence.conflict(record, shirt, :event(deed, :live), window) is none
+  }
+}
+
 // Accusing a caption takes certainty that its player had left. Suggesting a player takes certainty
 // that they hadn't.
-fn may_suggest(record: Record, shirt: Shirt, activity: Activity, window: Span?) -> Bool {
-  if needs_field(activity) and may_have_left(record, shirt, window) { return false }
-  presence.conflict(record, shirt, activity, window) is none
+fn may_suggest(record: Record, shirt: Shirt, mention: Mention, window: Span?) -> Bool {
+  if may_have_left(record, shirt, window) and not is_shown_off(record, shirt, mention, window) {
+    return false
+  }
+
+  presence.conflict(record, shirt, mention.activity, window) is none
 }
 
 // Follows a player's substitutions, forward or back, to whoever had their place at the time.
@@ -64,9 +76,12 @@ fn candidates(record: Record, caption: Caption, mention: Mention, window: Span?)
   found + others.filter(shirt => not caption.names(shirt))
 }
 
-// All but leaving the field and being off it.
-pub spec fn is_field_action(activity: Activity) -> Bool {
-  activity is :unstated | :playing | :event(:goal | :own_goal | :booking | :coming_on, _)
+// All but leaving the field and being off it, when that's said of the player themselves.
+pub spec fn is_field_action(mention: Mention) -> Bool {
+  mention.whereabouts is :unstated
+    or mention.activity is :unstated
+      | :playing
+      | :event(:goal | :own_goal | :booking | :coming_on, _)
 }
 
 // Whether the record has the player leaving in a minute that begins by the window's end, or at all
@@ -80,10 +95,10 @@ pub spec fn has_left(record: Record, shirt: Shirt, window: Span?) -> Bool {
 }
 
 pub fn player(record: Record, caption: Caption, mention: Mention, window: Span?) -> Shirt? {
-  claim if result is some(shirt) and is_field_action(mention.activity) {
+  claim if result is some(shirt) and is_field_action(mention) {
     not has_left(record, shirt, window)
   }
 
   candidates(record, caption, mention, window)
-    .first_where(shirt => may_suggest(record, shirt, mention.activity, window))
+    .first_where(shirt => may_suggest(record, shirt, mention, window))
 }

@@ -1,0 +1,72 @@
+// Reads whether a caption says that a player is off the field. Only this lets someone who has left
+// be suggested, so a phrase belongs here only if it can't be said of a player who's still playing.
+import ./names { Part, is_word_at }
+import ./patterns { Pattern }
+import ./record { Deed }
+
+pub type Whereabouts =
+  | unstated
+  | off_field      // "watches from the bench", or "is carried off"
+  | leaving(Deed)  // "is substituted" or "after being sent off", which the record gives a time
+
+const place = "the *? 's? team? bench|dugout|stand|stands|sideline|sidelines|touchline|tunnel"
+const company = "with|beside|among|alongside his|her|the? *? @? and? @?"
+const sits = "sits|sit|sitting|sat|seated down? *?"
+const watches = "watches|watch|watching"
+const warms_up = "warms|warm|warming up"
+const along = "on|in|along|by|near|beside|at|down|behind"
+const the_match = "the|his|her rest? of? the? *? match|game|action|play|half|minutes|team|teammates"
+
+const goes =
+  "stretchered|carried|helped|led|escorted|walks|walking|limps|limping|trudges|trudging|goes|going"
+
+const off_field = [
+  "{sits} on|in {place}",
+  "{sits} {company} on|in {place}",
+  "{watches} on? on|in {place}",
+  "{watches} on? *? @? from {place}",
+  "{watches} {the_match} from {place}",
+  "looks|look|looking on *? from|on|in {place}",
+  "{warms_up} *? {along} {place}",
+  "{warms_up} {company} {along} {place}",
+  "{warms_up} off the field|pitch",
+  "{goes} off|from the field|pitch",
+  "{goes}|heads|heading down|into the tunnel",
+  "leaves|leave|leaving the field|pitch",
+].map(text => Pattern(text))
+
+const goes_off = Pattern("{goes} off")
+
+// Whether a phrase at this index puts whoever does it off the field.
+pub fn is_off_field_at(parts: [Part], at: Int) -> Bool {
+  // "Walks off the knock" and "is helped off the ground" don't.
+  if goes_off.match_at(parts, at) is some(found) {
+    if not is_word_at(parts, found.end, ["the", "a", "an", "his", "her"]) { return true }
+  }
+
+  off_field.any(pattern => pattern.match_at(parts, at) is not none)
+}
+
+const links = [
+  "he", "she", "is", "are", "being", "be", "gets", "getting", "has", "to", "seen", "pictured",
+  "his", "her",
+]
+
+fn is_link(part: Part) -> Bool { part is :token(:comma) or part.is_one_of(links) }
+
+// Whether a verb is a subject's own, given what stands between them. In "Silvera celebrates in
+// front of fans sitting in the stands", it isn't Silvera who sits.
+pub fn is_own_verb(between: [Part]) -> Bool {
+  match between.filter(part => not is_link(part)) {
+    [] => true
+    [adverb] => adverb.key() is some(key) and key.ends_with("ly") and key != "family"
+    [first, second] =>
+      second.key() == "and" or (first.key() == "and" and second.key() == "teammates")
+    else => false
+  }
+}
+
+// This also takes "Reed fouls Long and is sent off", for deeds that the record can confirm.
+pub fn may_be_own_verb(between: [Part]) -> Bool {
+  is_own_verb(between) or between.last_where(part => not is_link(part))?.key() == "and"
+}
