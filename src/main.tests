@@ -152,3 +152,80 @@ test "a mention of the touchline or the stands doesn't bring back a player who h
       """
   })
 }
+
+test "three agency captions fix the clock, and are quoted whole" with scenarios {
+  rows = """
+    a,A,2026-05-09 15:12:00,"Soccer Football - Coastal League - Harbour City v Northgate Rovers - Quay Road, Porthaven, Britain - May 9, 2026 Northgate Rovers' Tom Reed reacts after being booked REUTERS/Jo Lee"
+    b,A,2026-05-09 15:23:00,"Soccer Football - Coastal League - Harbour City v Northgate Rovers - Quay Road, Porthaven, Britain - May 9, 2026 Harbour City's Marco Silvera celebrates after scoring REUTERS/Jo Lee"
+    c,A,2026-05-09 15:34:00,"Soccer Football - Coastal League - Harbour City v Northgate Rovers - Quay Road, Porthaven, Britain - May 9, 2026 Harbour City's Idris Kamara is shown a yellow card REUTERS/Jo Lee"
+    """
+
+  scenarios.run(main, autostart: false, () => {
+    result = run_on(rows, " --all")
+    expect result.exit_code == 0
+    expect result.stdout == """
+      Camera A, 3 pictures
+        Its clock is 0:00:19 slow, to within 90 s, going by 3 events.
+
+        a, taken at about 12': yellow card for Tom Reed (12')
+          "Soccer Football - Coastal League - Harbour City v Northgate Rovers - Quay Road, Porthaven, Britain - May 9, 2026 Northgate Rovers' Tom Reed reacts after being booked REUTERS/Jo Lee"
+
+        b, taken at about 23': goal by Marco Silvera (23')
+          "Soccer Football - Coastal League - Harbour City v Northgate Rovers - Quay Road, Porthaven, Britain - May 9, 2026 Harbour City's Marco Silvera celebrates after scoring REUTERS/Jo Lee"
+
+        c, taken at about 34': yellow card for Idris Kamara (34')
+          "Soccer Football - Coastal League - Harbour City v Northgate Rovers - Quay Road, Porthaven, Britain - May 9, 2026 Harbour City's Idris Kamara is shown a yellow card REUTERS/Jo Lee"
+
+      0 of 3 captions to correct.
+
+      """
+  })
+}
+
+test "a credit names no player" with scenarios {
+  rows = """
+    p1,A,2026-05-09 15:30:00,"Soccer Football - Coastal League - Harbour City v Northgate Rovers - Quay Road, Porthaven, Britain - May 9, 2026 Harbour City's Ben Long controls the ball REUTERS/Jo Lee"
+    p2,A,2026-05-09 15:30:05,"Soccer Football - Coastal League - Harbour City v Northgate Rovers - Quay Road, Porthaven, Britain - May 9, 2026 Harbour City's Ben Long heads the ball Action Images via Reuters/Sam Reed"
+    p3,A,2026-05-09 15:30:08,Harbour City's Ben Long controls the ball Photo: Jo Lee/dpa
+    """
+
+  scenarios.run(main, autostart: false, () => {
+    result = run_on(anchor_rows + rows)
+    expect result.exit_code == 0
+    expect result.stdout == """
+      Camera A, 6 pictures
+        Its clock is 0:00:19 slow, to within 90 s, going by 3 events.
+
+      0 of 6 captions to correct.
+
+      """
+  })
+}
+
+test "mistakes between a heading and a credit are reported" with scenarios {
+  rows = """
+    p1,A,2026-05-09 15:23:00,"Soccer Football - Coastal League - Harbour City v Northgate Rovers - Quay Road, Porthaven, Britain - May 9, 2026 Harbour City's Chidi Okafor celebrates after scoring REUTERS/Jo Lee"
+    p2,A,2026-05-09 15:30:00,"Soccer Football - Coastal League - Harbour City v Northgate Rovers - Quay Road, Porthaven, Britain - May 9, 2026 Harbour City's Joe Bloggs controls the ball REUTERS/Jo Lee"
+    """
+
+  scenarios.run(main, autostart: false, () => {
+    result = run_on(anchor_rows + rows)
+    expect result.exit_code == 1
+    expect result.stdout == """
+      Camera A, 5 pictures
+        Its clock is 0:00:19 slow, to within 90 s, going by 3 events.
+
+        p1, taken at about 23': goal by Marco Silvera (23')
+          "Soccer Football - Coastal League - Harbour City v Northgate Rovers - Quay Road, Porthaven, Britain - May 9, 2026 Harbour City's Chidi Okafor celebrates after scoring REUTERS/Jo Lee"
+          impossible identification: The record has no goal by Chidi Okafor at this time, only at 58'.
+            suggest: Marco Silvera (9) of Harbour City
+
+        p2, taken at about 30'
+          "Soccer Football - Coastal League - Harbour City v Northgate Rovers - Quay Road, Porthaven, Britain - May 9, 2026 Harbour City's Joe Bloggs controls the ball REUTERS/Jo Lee"
+          impossible identification: Joe Bloggs isn't in either lineup.
+
+      2 of 5 captions to correct.
+
+      """
+  })
+}
