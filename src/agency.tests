@@ -1,0 +1,157 @@
+// Adds to captions what agencies add, and checks that the report stays as it was.
+import random { Rng }
+import ./photos { Photo }
+import ./report
+import ./review
+import ./sample { anchors, photo }
+
+fn pick(edit rng: Rng, choices: [Str]) -> Text { copy choices[rng.below(choices.size)] }
+
+// The whole report but for its quoted captions. It takes the third picture to fix the clock.
+fn report_on(minute: Str, caption: Str) -> Text {
+  record = sample.record()
+  tried = Photo { ..photo(minute, caption), id: "tried" }
+  reports = [2, 3].map(
+    count => report.text(record, review.review(record, anchors()[..count] + [tried]), true)
+  )
+  reports.join("").lines().filter(line => not line.starts_with("    \"")).join("\n")
+}
+
+const minutes = ["23", "30", "58", "63", "71", "83"]
+const teams = ["Harbour City's", "Northgate Rovers'", "Mariners", "Rovers'"]
+const positions = ["forward", "midfielder #06", "captain", "centre-back", "attacking midfielder"]
+
+const players = [
+  "Marco Silvera", "Silvera (9)", "Okafor", "Tom Reed (7)", "Ben Long", "Pereira", "Joe Bloggs",
+  "Slivera", "Daan van Houten", "M. Silvera", "Berg",
+]
+
+// Each @ is a player.
+const sentences = [
+  "@ celebrates after scoring",
+  "@ controls the ball",
+  "@ shoots",
+  "@ scores",
+  "@ in action",
+  "@ scores to make it 2-1",
+  "@ reacts after being sent off",
+  "@ vies with @",
+  "@ tackles @",
+  "@ is replaced by @",
+  "@ and @ battle for the ball",
+  "@ watches from the bench",
+  "@ looks on",
+  "@ congratulates @",
+  "@ shoots during the warm-up",
+  "@ scores in the Coastal Trophy",
+  "The referee shows a red card to @",
+  "@ shoots. Harbour won 2-1",
+  "@ celebrates @'s goal",
+]
+
+fn plain_player(edit rng: Rng) -> Text {
+  name = pick(edit rng, players)
+  match rng.below(4) {
+    0 => name
+    1 => "{name} of Harbour City"
+    2 => "{pick(edit rng, teams)} {name}"
+    else => "{pick(edit rng, teams)} {pick(edit rng, positions)} {name}"
+  }
+}
+
+// A caption that may be right or wrong, and may have been typed without regard to capitals.
+fn plain_caption(edit rng: Rng) -> Text {
+  var caption = pick(edit rng, sentences)
+  while caption.has('@') { caption = caption.replace_first("@", plain_player(edit rng)) }
+  if rng.chance(0.5) { caption.add(".") }
+  match rng.below(6) {
+    0 => caption.lower_ascii()
+    1 => caption.upper_ascii()
+    else => caption
+  }
+}
+
+const fields = [
+  "Soccer Football",
+  "Coastal League",
+  "Harbour City v Northgate Rovers",
+  "Harbour 4-0 Northgate",
+  "Quay Road, Porthaven, Britain",
+  "St. James' Park",
+  "Reed Park",
+  "Tom Reed Memorial Trophy",
+  "Semi-final, first leg",
+  "Round 9",
+  "Match No. 12",
+  "2025-26",
+  "PORTHAVEN, ENGLAND",
+]
+
+const dates = [
+  "May 9, 2026",
+  "9 May 2026",
+  "MAY 09",
+  "Saturday, May 9th, 2026",
+  "Sept. 9, 2026",
+  "2026-05-09",
+  "09/05/2026",
+  "9.5.26",
+  "9th of May",
+]
+
+fn heading(edit rng: Rng) -> Text {
+  dash = pick(edit rng, [" - ", " – ", "—", " -- "])
+  named = rng.sample(fields, 1 + rng.below(4)).join(dash)
+  "{named}{dash}{pick(edit rng, dates)}{pick(edit rng, [" ", ". ", ": ", dash])}"
+}
+
+const agencies = [
+  "REUTERS",
+  "Action Images via Reuters",
+  "AP Photo",
+  "Getty Images",
+  "EPA-EFE",
+  "dpa",
+  "PA Wire",
+  "picture alliance",
+  "USA TODAY Sports",
+  "Coastal Picture Agency",
+  "Agence France-Presse",
+]
+
+const photographers = [
+  "Jo Lee", "Sam Reed", "Marco Silvera", "J. Berg", "Ann van Houten", "JO LEE", "May Ball-O'Dowd",
+]
+
+fn credit(edit rng: Rng) -> Text {
+  agency = pick(edit rng, agencies)
+  photographer = pick(edit rng, photographers)
+  text = pick(edit rng, [
+    "{agency}/{photographer}",
+    "{agency} / {photographer}",
+    "Photo: {photographer}",
+    "PHOTO: {photographer}/{agency}",
+    "Photo by {photographer}",
+    "Photo by {photographer} for {agency}",
+  ])
+
+  pick(edit rng, [" {text}", " {text}.", " ({text})"])
+}
+
+test "a heading changes nothing" (seed: Int) {
+  var rng = random.new(seed)
+  minute = pick(edit rng, minutes)
+  plain = plain_caption(edit rng)
+  headed = heading(edit rng) + plain
+  Log.line("{headed}")
+  expect report_on(minute, headed) == report_on(minute, plain)
+}
+
+test "a credit changes nothing, with or without a heading" (seed: Int) {
+  var rng = random.new(seed)
+  minute = pick(edit rng, minutes)
+  plain = plain_caption(edit rng)
+  credited = (if rng.chance(0.5) { heading(edit rng) } else { "" }) + plain + credit(edit rng)
+  Log.line("{credited}")
+  expect report_on(minute, credited) == report_on(minute, plain)
+}
