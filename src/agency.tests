@@ -147,6 +147,30 @@ test "a heading changes nothing" (seed: Int) {
   expect report_on(minute, headed) == report_on(minute, plain)
 }
 
+test "a caption that only looks like a heading is still checked" {
+  caption = each(
+    "Silvera shoots - May 9, 2026",
+    "SILVERA SHOOTS - QUAY ROAD - MAY 9, 2026.",
+    "Silvera shoots - Quay Road - May 9, 2026. Harbour won 3-1.",
+    "Soccer - May 9, 2026 - Silvera shoots - May 9, 2026",
+    "Silvera shoots on May 9, 2026 at Quay Road",
+    "SILVERA SHOOTS - 4-4-2 AT QUAY ROAD",
+  )
+
+  expect report_on("83", caption) == report_on("83", "Silvera shoots")
+  expect report_on("83", "FILE - Bloggs (9) smiles - May 9, 2026, in Porthaven").contains("Bloggs")
+}
+
+test "a heading's date is found after a comma or a season, and a dateline may follow it" {
+  headed = each(
+    "Soccer - Coastal League - Quay Road, Britain, May 9, 2026 Silvera shoots",
+    "Soccer—2025-26—9th of May: Silvera shoots",
+    "Soccer - May 9, 2026 REED PARK - MAY 09: Silvera shoots",
+  )
+
+  expect report_on("83", headed) == report_on("83", "Silvera shoots")
+}
+
 test "a credit changes nothing, with or without a heading" (seed: Int) {
   var rng = random.new(seed)
   minute = pick(edit rng, minutes)

@@ -1,13 +1,41 @@
 // All that a caption says which the record could contradict.
 import ./actions { Mention }
-import ./names { Directory }
+import ./headings
+import ./names { Directory, Part }
 import ./record { Event, Shirt }
 import ./stated_scores { StatedScore }
 
 pub data Caption { mentions: List<Mention>, scores: List<StatedScore> }
 
 pub fn Caption.read(directory: Directory, text: Str) -> Caption {
-  parts = directory.read(text)
+  var body: Text = text, parts: List<Part>? = none
+  while headings.split(body) is some(headed) and not is_prose(directory, headed.heading) {
+    rest = directory.read(headed.rest)
+
+    // Fields that close a caption aren't a heading.
+    if rest.all(part => part is :token(:comma | :pause | :stop)) { break }
+    body = headed.rest
+    parts = rest
+  }
+
+  Caption.of(parts else directory.read(text))
+}
+
+// Whether what looks like a heading tells of a player, as "Reed shoots - May 9, 2026" and
+// "Bloggs (9) smiles - May 9, 2026" do.
+fn is_prose(directory: Directory, heading: Str) -> Bool {
+  if not heading.words().any(word => word.size > 2 and word.bytes[0] is 'a'..='z') { return false }
+  parts = directory.read(heading)
+  has_labeled_subject = any at in 0..parts.size {
+    parts[at..] is [:name(name), :token(:word(next)), ..]
+      and (name.number is not none or name.side is not none)
+      and not next.is_capitalized
+  }
+
+  has_labeled_subject or Caption.of(parts).mentions.any(mention => mention.activity is not :unstated)
+}
+
+fn Caption.of(parts: [Part]) -> Caption {
   var caption = Caption { mentions: [], scores: [] }
   for sentence in parts.split_where(part => part is :token(:stop)) {
     caption.mentions.append(actions.read(sentence))

@@ -32,8 +32,8 @@ table plain_spelling(letter: Char) -> Str? {
 
 fn is_accent(c: Char) -> Bool { unicode.category(c) is :nonspacing_mark }
 fn is_apostrophe(c: Char) -> Bool { c is '\'' | '’' | '‘' }
-fn is_dash(c: Char) -> Bool { unicode.category(c) is :dash_punctuation }
-fn is_word_char(c: Char) -> Bool { unicode.is_letter(c) or c.is_digit() or is_accent(c) }
+pub fn is_dash(c: Char) -> Bool { unicode.category(c) is :dash_punctuation }
+pub fn is_word_char(c: Char) -> Bool { unicode.is_letter(c) or c.is_digit() or is_accent(c) }
 
 fn key_of(word: Str) -> Text {
   var key = ""
@@ -45,13 +45,13 @@ fn key_of(word: Str) -> Text {
   key
 }
 
-fn text_of(chars: [Char]) -> Text {
+pub fn text_of(chars: [Char]) -> Text {
   var text = ""
   for c in chars { text.push_char(c) }
   text
 }
 
-fn run_end(chars: [Char], from: Int, is_member: fn(Char) -> Bool) -> Int {
+pub fn run_end(chars: [Char], from: Int, is_member: fn(Char) -> Bool) -> Int {
   var at = from
   while at < chars.size and is_member(chars[at]) { at += 1 }
   at
