@@ -179,3 +179,25 @@ test "a credit changes nothing, with or without a heading" (seed: Int) {
   Log.line("{credited}")
   expect report_on(minute, credited) == report_on(minute, plain)
 }
+
+test "an agency of any name is dropped after an action or a full stop" {
+  plain = each("Long controls the ball", "long shoots", "silvera is booked.")
+  expect report_on("30", "{plain} Porthaven Evening Echo/Jo Shields") == report_on("30", plain)
+  expect report_on("30", "Long shoots Photo by Jo Lee. No resale.")
+    == report_on("30", "Long shoots")
+}
+
+test "a slash or the word photo doesn't hide a mistake" {
+  caption = each(
+    "Photo: Silvera of Rovers",
+    "Quay Road. Photo: Rovers' Silvera",
+    "Long poses for a photo by the tunnel and Silvera of Rovers smiles",
+    "Long smiles w/ Silvera of Rovers",
+    "Harbour/Rovers Silvera of Rovers",
+    "Porthaven/Britain, Silvera of Rovers smiles",
+    "LONG AND BRAZILIAN/ITALIAN FORWARD SILVERA OF ROVERS",
+    "Long shoots. Photo by Jo Lee. Silvera of Rovers looks on.",
+  )
+
+  expect report_on("30", caption) == report_on("30", "Rovers' Silvera")
+}

@@ -32,7 +32,8 @@ fn is_prose(directory: Directory, heading: Str) -> Bool {
       and not next.is_capitalized
   }
 
-  has_labeled_subject or Caption.of(parts).mentions.any(mention => mention.activity is not :unstated)
+  has_labeled_subject
+    or Caption.of(parts).mentions.any(mention => mention.activity is not :unstated)
 }
 
 fn Caption.of(parts: [Part]) -> Caption {

@@ -1,6 +1,6 @@
 // Finds the players and teams in a caption, and gathers each player's number and team around the
 // name, so that "Harbour's striker Silvera (9), left," is one part of its sentence.
-part strangers
+part credits, strangers
 
 import time
 import ./phrases
@@ -185,7 +185,7 @@ fn take_labels_after(edit name: Name, after: [Part]) -> Int {
 }
 
 pub fn Directory.read(self, caption: Str) -> List<Part> {
-  found = @find_names(tokens.split(caption))
+  found = @find_names(@without_credits(tokens.split(caption)))
   var parts = List<Part>(), at = 0
   while at < found.size {
     part = found[at]

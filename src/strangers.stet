@@ -28,6 +28,10 @@ fn is_common(key: Str) -> Bool {
     or phrases.has_word(key)
 }
 
+fn is_verb(key: Str) -> Bool {
+  key == "is" or (key.size > 3 and key.ends_with("s") and phrases.has_word(key))
+}
+
 fn key_at(all: [Token], at: Int) -> Str {
   if all.get(at) is some(:word(word)) { word.key } else { "" }
 }
@@ -88,8 +92,7 @@ fn Directory.stranger(self, all: [Token], at: Int) -> (Part, Int)? {
 
   // Capitals mean nothing in a caption that's all capitals, or on a sentence's first word.
   has_lower_case = all.any(token => token is :word(word) and word.text.bytes[0] is 'a'..='z')
-  next = key_at(all, at + size)
-  has_verb = next == "is" or (next.size > 3 and next.ends_with("s") and phrases.has_word(next))
+  has_verb = is_verb(key_at(all, at + size))
   if not has_lower_case or is_in_place_name(all, at) { return none }
   if starts_sentence and size == 1 and name.similar.is_empty() and not has_verb { return none }
   (:name(name), size)

@@ -2,7 +2,7 @@
 import unicode
 
 // `key` is the word in lower case and without accents, which hurried captions often leave out.
-pub data Word { text: Text, key: Text, is_capitalized: Bool }
+pub data Word { text: Text, key: Text, is_capitalized: Bool, follows_slash: Bool = false }
 
 pub type Token =
   | word(Word)
@@ -114,7 +114,8 @@ fn word_at(chars: [Char], at: Int) -> (Token, Int)? {
 
   text = text_of(chars[at..end])
   is_capitalized = unicode.is_letter(chars[at]) and not unicode.is_lower(chars[at])
-  (:word(Word { key: key_of(text), text, is_capitalized }), end)
+  follows_slash = chars[..at].last_where(c => not c.is_space()) is some('/')
+  (:word(Word { key: key_of(text), text, is_capitalized, follows_slash }), end)
 }
 
 fn is_abbreviation(word: Word) -> Bool {
