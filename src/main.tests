@@ -229,3 +229,71 @@ test "mistakes between a heading and a credit are reported" with scenarios {
       """
   })
 }
+
+test "places in the frame and nationalities name no player" with scenarios {
+  rows = """
+    a,A,2026-05-09 15:12:00,Northgate Rovers' Tom Reed (2nd L) is booked.
+    b,A,2026-05-09 15:23:00,Harbour City's Marco Silvera (C) celebrates after scoring.
+    c,A,2026-05-09 15:34:00,Harbour City's Idris Kamara (R) is booked.
+    p1,A,2026-05-09 15:30:00,Harbour City's English midfielder #06 Ben Long (L) vies with Northgate Rovers' Japanese midfielder #10 Kenji Mori (R).
+    """
+
+  scenarios.run(main, autostart: false, () => {
+    result = run_on(rows, " --all")
+    expect result.exit_code == 0
+    expect result.stdout == """
+      Camera A, 4 pictures
+        Its clock is 0:00:19 slow, to within 90 s, going by 3 events.
+
+        a, taken at about 12': yellow card for Tom Reed (12')
+          "Northgate Rovers' Tom Reed (2nd L) is booked."
+
+        b, taken at about 23': goal by Marco Silvera (23')
+          "Harbour City's Marco Silvera (C) celebrates after scoring."
+
+        p1, taken at about 30'
+          "Harbour City's English midfielder #06 Ben Long (L) vies with Northgate Rovers' Japanese midfielder #10 Kenji Mori (R)."
+
+        c, taken at about 34': yellow card for Idris Kamara (34')
+          "Harbour City's Idris Kamara (R) is booked."
+
+      0 of 4 captions to correct.
+
+      """
+  })
+}
+
+test "mistakes beside a place in the frame or a nationality are reported" with scenarios {
+  rows = """
+    p1,A,2026-05-09 15:30:00,Northgate Rovers' English midfielder Ben Long (L) controls the ball.
+    p2,A,2026-05-09 15:30:05,Ben Long (L) vies with Northgate Rovers' South Korean midfielder #12 Kenji Mori (R).
+    p3,A,2026-05-09 16:40:00,Kenji Mori (L) vies with Harbour City's Brazilian forward Marco Silvera (R).
+    """
+
+  scenarios.run(main, autostart: false, () => {
+    result = run_on(anchor_rows + rows)
+    expect result.exit_code == 1
+    expect result.stdout == """
+      Camera A, 6 pictures
+        Its clock is 0:00:19 slow, to within 90 s, going by 3 events.
+
+        p1, taken at about 30'
+          "Northgate Rovers' English midfielder Ben Long (L) controls the ball."
+          wrong team: Ben Long plays for Harbour City.
+            suggest: Harbour City
+
+        p2, taken at about 31'
+          "Ben Long (L) vies with Northgate Rovers' South Korean midfielder #12 Kenji Mori (R)."
+          wrong number: Kenji Mori wears 10, not 12.
+            suggest: No. 10
+
+        p3, taken at about 83'
+          "Kenji Mori (L) vies with Harbour City's Brazilian forward Marco Silvera (R)."
+          impossible identification: Marco Silvera had been substituted at 63'.
+            suggest: Theo Lloyd-Marsh (17) of Harbour City
+
+      3 of 6 captions to correct.
+
+      """
+  })
+}
