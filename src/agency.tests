@@ -49,20 +49,24 @@ const sentences = [
   "@ celebrates @'s goal",
 ]
 
-fn plain_player(edit rng: Rng) -> Text {
+// A nationality may go at ^, and a place in the frame at |.
+fn marked_player(edit rng: Rng) -> Text {
   name = pick(edit rng, players)
   match rng.below(4) {
-    0 => name
-    1 => "{name} of Harbour City"
-    2 => "{pick(edit rng, teams)} {name}"
-    else => "{pick(edit rng, teams)} {pick(edit rng, positions)} {name}"
+    0 => "{name}|"
+    1 => pick(edit rng, ["{name}| of Harbour City", "{name} of Harbour City|", "{name}| (14)"])
+    2 => "{pick(edit rng, teams)} {name}|"
+    else => "{pick(edit rng, teams)} ^{pick(edit rng, positions)} {name}|"
   }
 }
 
 // A caption that may be right or wrong, and may have been typed without regard to capitals.
-fn plain_caption(edit rng: Rng) -> Text {
+fn marked_caption(edit rng: Rng) -> Text {
   var caption = pick(edit rng, sentences)
-  while caption.has('@') { caption = caption.replace_first("@", plain_player(edit rng)) }
+  while caption.has('@') {
+    caption = caption.replace_first("@", marked_player(edit rng))
+  }
+
   if rng.chance(0.5) { caption.add(".") }
   match rng.below(6) {
     0 => caption.lower_ascii()
@@ -70,6 +74,9 @@ fn plain_caption(edit rng: Rng) -> Text {
     else => caption
   }
 }
+
+fn unmarked(caption: Str) -> Text { caption.replace("^", "").replace("|", "") }
+fn plain_caption(edit rng: Rng) -> Text { unmarked(marked_caption(edit rng)) }
 
 const fields = [
   "Soccer Football",
@@ -200,4 +207,75 @@ test "a slash or the word photo doesn't hide a mistake" {
   )
 
   expect report_on("30", caption) == report_on("30", "Rovers' Silvera")
+}
+
+const places = [
+  " (L)",
+  " (R)",
+  " (C)",
+  " (2nd L)",
+  " (left)",
+  " (Right)",
+  " (2R)",
+  " (3-L)",
+  " (top R)",
+  "(c)",
+  " (second from left)",
+  " (far right)",
+  " (front row, centre)",
+  " [L]",
+  " (back)",
+  " (C-L)",
+  "",
+]
+
+const nationalities = [
+  "English ",
+  "Brazilian ",
+  "Japanese ",
+  "South Korean ",
+  "Northern Irish ",
+  "French ",
+  "Iraqi ",
+  "Costa Rican ",
+  "Franco-Algerian ",
+  "Brazilian/Italian ",
+  "New Zealand ",
+  "US ",
+  "Dutch ",
+  "Trinidad and Tobago ",
+  "Central African ",
+  "Republic of Ireland ",
+  "Brazilian-born ",
+  "",
+]
+
+// Writes a choice at each mark, in the caption's own case if it has just one.
+fn filled(edit rng: Rng, marked: Str, mark: Str, choices: [Str]) -> Text {
+  var caption: Text = marked
+  while caption.contains(mark) {
+    caption = caption.replace_first(mark, pick(edit rng, choices))
+  }
+
+  if marked == marked.upper_ascii() { return caption.upper_ascii() }
+  if marked == marked.lower_ascii() and rng.chance(0.5) { caption.lower_ascii() } else { caption }
+}
+
+test "a place in the frame changes nothing" (seed: Int) {
+  var rng = random.new(seed)
+  minute = pick(edit rng, minutes)
+  marked = marked_caption(edit rng)
+  placed = unmarked(filled(edit rng, marked, "|", places))
+  Log.line("{placed}")
+  expect report_on(minute, placed) == report_on(minute, unmarked(marked))
+}
+
+test "a nationality changes nothing, alone or with all the rest" (seed: Int) {
+  var rng = random.new(seed)
+  minute = pick(edit rng, minutes)
+  marked = marked_caption(edit rng)
+  national = filled(edit rng, marked, "^", nationalities)
+  dressed = heading(edit rng) + filled(edit rng, national, "|", places) + credit(edit rng)
+  Log.line("{dressed}")
+  expect report_on(minute, each(unmarked(national), dressed)) == report_on(minute, unmarked(marked))
 }
