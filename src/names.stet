@@ -3,6 +3,7 @@
 part credits, strangers
 
 import time
+import ./frame
 import ./phrases
 import ./record { Record, Shirt, Side }
 import ./tokens { Token }
@@ -185,7 +186,7 @@ fn take_labels_after(edit name: Name, after: [Part]) -> Int {
 }
 
 pub fn Directory.read(self, caption: Str) -> List<Part> {
-  found = @find_names(@without_credits(tokens.split(caption)))
+  found = @find_names(@without_credits(tokens.split(frame.without_places(caption))))
   var parts = List<Part>(), at = 0
   while at < found.size {
     part = found[at]
