@@ -10,6 +10,7 @@
 3. With too few identifiable events to fix the clock, time-based checks are marked unavailable, and no finding rests on the picture's time.
 4. A caption that agrees with the record isn't reported.
 5. A suggested number or score is the record's own.
+6. Adding a heading, a credit, a place in the frame or a nationality to a caption changes nothing in the report but the quoted caption.
 
 ## Other rules
 - An event's pictures are taken from 30 seconds before its minute to 90 seconds after it.

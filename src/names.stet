@@ -1,6 +1,6 @@
 // Finds the players and teams in a caption, and gathers each player's number and team around the
 // name, so that "Harbour's striker Silvera (9), left," is one part of its sentence.
-part credits, strangers
+part credits, nationalities, strangers
 
 import time
 import ./frame
@@ -186,7 +186,8 @@ fn take_labels_after(edit name: Name, after: [Part]) -> Int {
 }
 
 pub fn Directory.read(self, caption: Str) -> List<Part> {
-  found = @find_names(@without_credits(tokens.split(frame.without_places(caption))))
+  words = tokens.split(frame.without_places(caption))
+  found = @find_names(@without_nationalities(@without_credits(words)))
   var parts = List<Part>(), at = 0
   while at < found.size {
     part = found[at]

@@ -41,3 +41,28 @@ test "a word that both teams have names neither of them, nor a player" {
   record = record_file.parse(sample.match_json.replace("Northgate Rovers", "Northgate City"))
   expect Directory(record).read("City scores").all(part => part is :token(_))
 }
+
+test "a nationality is told from a name" {
+  expect found(
+    each(
+      "Rovers' Faroe Islands forward Silvera",
+      "Rovers' Côte d'Ivoire captain Silvera",
+      "Rovers' substitute Welsh forward Silvera",
+      "Rovers' U.S. forward Silvera",
+    )
+  ) == "home9 of away"
+  expect found("Rovers' Bloggs and Brazilian forward Silvera").starts_with("?Bloggs of away")
+  expect found("Rovers' Bloggs left defender Long behind") == "?Bloggs of away, home6"
+  expect found("Rovers' Joe Bloggs scorer of the opener") == "?Joe Bloggs of away"
+  expect found("Rovers' Mori captain Reed") == "away10 of away, away4"
+  expect found("ROVERS PUNISH DEFENDER LONG") == "home6"
+  expect found("ROVERS' MORI BEATS ITALIAN DEFENDER LONG") == "away10 of away, home6"
+}
+
+test "a nationality may also be a player's name, or part of a team's" {
+  json = sample.match_json.replace("Ben Long", "Ben French").replace("Northgate", "South")
+  directory = Directory(record_file.parse(json))
+  nationality = each("French", "South Korean")
+  expect directory.read("Harbour's {nationality} forward Silvera")
+    == directory.read("Harbour's forward Silvera")
+}
