@@ -252,6 +252,10 @@ test "a player who has left is suggested where they themselves are off the field
     "and Berg watch from the bench",
     ", who scored the opener, watches from the bench",
     "warms up along the touchline",
+    "warms up in front of the bench",
+    "watches the closing stages unfold from the bench",
+    "sits with an ice pack on the bench",
+    "sits next to Berg in the dugout",
     "is stretchered off",
     "leaves the field to applause from the stands",
     "walks off after being substituted",
@@ -264,6 +268,7 @@ test "a player is suggested for being taken off only in a picture that could sho
   leaving = each(
     "Slivera is substituted",
     "Berg replaces Slivera",
+    "Slivera waves to the fans on being substituted",
     "Slivera is replaced by Berg on the touchline",
     "Slivera applauds after being substituted",
     "Slivera reacts on the touchline after being substituted",

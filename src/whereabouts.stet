@@ -10,12 +10,13 @@ pub type Whereabouts =
   | leaving(Deed)  // "is substituted" or "after being sent off", which the record gives a time
 
 const place = "the *? 's? team? bench|dugout|stand|stands|sideline|sidelines|touchline|tunnel"
-const company = "with|beside|among|alongside his|her|the? *? @? and? @?"
+const company = "with|beside|among|alongside|next to? a|an|his|her|the? *? *? @? and? @?"
 const sits = "sits|sit|sitting|sat|seated down? *?"
 const watches = "watches|watch|watching"
 const warms_up = "warms|warm|warming up"
-const along = "on|in|along|by|near|beside|at|down|behind"
-const the_match = "the|his|her rest? of? the? *? match|game|action|play|half|minutes|team|teammates"
+const along = "on|in|along|by|near|beside|at|down|behind front? of?"
+const spectacle = "match|game|action|play|half|minutes|stages|moments|team|side|teammates"
+const the_match = "the|his|her rest? of? the? *? {spectacle} unfold|play?"
 
 const goes =
   "stretchered|carried|helped|led|escorted|walks|walking|limps|limping|trudges|trudging|goes|going"
@@ -66,7 +67,8 @@ pub fn is_own_verb(between: [Part]) -> Bool {
   }
 }
 
-// This also takes "Reed fouls Long and is sent off", for deeds that the record can confirm.
+// This also takes "Reed fouls Long and is sent off" and "waves on being substituted", for deeds
+// that the record can confirm.
 pub fn may_be_own_verb(between: [Part]) -> Bool {
-  is_own_verb(between) or between.last_where(part => not is_link(part))?.key() == "and"
+  is_own_verb(between) or between.last_where(part => not is_link(part))?.key() is some("and" | "on")
 }
