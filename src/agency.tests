@@ -127,7 +127,8 @@ const agencies = [
 ]
 
 const photographers = [
-  "Jo Lee", "Sam Reed", "Marco Silvera", "J. Berg", "Ann van Houten", "JO LEE", "May Ball-O'Dowd",
+  "Jo Lee", "Sam Reed", "Marco Silvera", "J. Berg", "Ann van Houten", "Maria de la Cruz", "JO LEE",
+  "May Ball-O'Dowd",
 ]
 
 fn credit(edit rng: Rng) -> Text {
@@ -190,6 +191,7 @@ test "a credit changes nothing, with or without a heading" (seed: Int) {
 test "an agency of any name is dropped after an action or a full stop" {
   plain = each("Long controls the ball", "long shoots", "silvera is booked.")
   expect report_on("30", "{plain} Porthaven Evening Echo/Jo Shields") == report_on("30", plain)
+  expect report_on("83", "Long shoots Reed Photography/Sam Reed") == report_on("83", "Long shoots")
   expect report_on("30", "Long shoots Photo by Jo Lee. No resale.")
     == report_on("30", "Long shoots")
 }

@@ -7,8 +7,6 @@ const agency_words = [
   "photos", "picture", "pictures", "pix", "press", "presse", "sport", "sports", "today", "wire",
 ]
 
-const credit_links = ["via", "for", "and", "of", "the"]
-
 // An action may end in one of these, so unknown words between it and a credit are the agency's.
 const action_ends = ["ball", "header", "action", "scores", "scoring", "shoots", "saves"]
 
@@ -51,12 +49,9 @@ fn Directory.ends_agency(self, sentence: [Token], at: Int) -> Bool {
   rest.size <= 2 or rest.all(token => token is not :word(later) or is_credit_word(later))
 }
 
+// Short words are those such as "via", "for" and the "de la" of a name.
 fn is_credit_word(word: tokens.Word) -> Bool {
-  word.is_capitalized
-    or word.follows_slash
-    or credit_links.has(word.key)
-    or particles.has(word.key)
-    or agency_words.has(word.key)
+  word.is_capitalized or word.follows_slash or word.key.size <= 3 or agency_words.has(word.key)
 }
 
 fn Directory.is_known(self, key: Str) -> Bool { @players.has(key) or @teams.has(key) }
@@ -75,6 +70,7 @@ fn Directory.agency_start(self, sentence: [Token], last: Int) -> Int {
     is_joined = previous == "via"
       or (agency_words.has(word.key) and agency_words.has(previous))
       or (goes_on and @is_unknown_name_at(sentence, start - 1))
+      or (goes_on and @is_known(previous) and action_ends.has(key_at(sentence, start - 2)))
     if not is_joined { break }
     start -= 1
   }

@@ -49,6 +49,9 @@ test "a nationality is told from a name" {
       "Rovers' Côte d'Ivoire captain Silvera",
       "Rovers' substitute Welsh forward Silvera",
       "Rovers' U.S. forward Silvera",
+      "Rovers' French and Algerian forward Silvera",
+      "Rovers' Democratic Republic of the Congo forward Silvera",
+      "Rovers' Saint Vincent and the Grenadines forward Silvera",
     )
   ) == "home9 of away"
   expect found("Rovers' Bloggs and Brazilian forward Silvera").starts_with("?Bloggs of away")

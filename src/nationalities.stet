@@ -58,9 +58,17 @@ fn ends_nationality(key: Str) -> Bool {
 }
 
 // Any other "and" may join two players, as in "Rovers' Bloggs and Brazilian forward Silvera".
-fn joins_country(key: Str, next: Str) -> Bool {
-  key is "of" | "divoire"
-    or (key == "and" and next is "tobago" | "herzegovina" | "barbuda" | "nevis")
+fn joins_nationality(all: [Token], at: Int) -> Bool {
+  previous = key_at(all, at - 1)
+  match key_at(all, at) {
+    "of" | "divoire" => true
+    "the" => previous is "of" | "and"
+    "and" => previous is "trinidad" | "bosnia" | "antigua" | "antiguan" | "kitts" | "tome"
+      or key_at(all, at + 2) == "grenadines"
+      or nationality_words.has(previous)
+      or previous.ends_with("ian")
+    else => false
+  }
 }
 
 fn Directory.has_player_at(self, all: [Token], at: Int) -> Bool {
@@ -90,7 +98,7 @@ fn Directory.nationality_length(self, rest: [Token]) -> Int {
       return if is_nationality { at } else { 0 }
     }
 
-    if at > 0 and joins_country(word.key, key_at(rest, at + 1)) { continue }
+    if at > 0 and not has_player and joins_nationality(rest, at) { continue }
     if not ends_nationality(word.key) and not nationality_openings.has(word.key) {
       are_listed = false
     }
