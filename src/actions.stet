@@ -103,6 +103,7 @@ pub fn read(sentence: [Part]) -> List<Mention> {
 // Reads whatever starts at this index, and returns the index after it.
 fn Reader.step(edit self, at: Int) -> Int {
   if @timing is :live
+      and not @subjects.is_empty()
       and whereabouts.is_off_field_at(@parts, at)
       and whereabouts.is_own_verb(@lead_up_to(at)) {
     for subject in copy @subjects { @mentions[subject].whereabouts = :off_field }
@@ -233,12 +234,15 @@ fn Reader.assign(edit self, mention: Int, role: Role, at: Int, end: Int) {
     :deed(_) | :playing => return
   }
 
-  is_theirs = mention > at or whereabouts.may_be_own_verb(@lead_up_to(at))
-  edit current = @mentions[mention]
-  current.activity = combine(current.activity, activity)
-  if activity is :event(deed, :live | :aftermath) and deed is :going_off | :dismissal {
-    if is_theirs and current.whereabouts is :unstated { current.whereabouts = :leaving(deed) }
+  if activity is :event(deed, :live | :aftermath)
+      and deed is :going_off | :dismissal
+      and @mentions[mention].whereabouts is :unstated
+      and (mention > at or whereabouts.may_be_own_verb(@lead_up_to(at))) {
+    @mentions[mention].whereabouts = :leaving(deed)
   }
+
+  edit current = @mentions[mention].activity
+  current = combine(current, activity)
 }
 
 // Chooses what the picture shows, when a sentence says two things about one player.
