@@ -49,6 +49,11 @@ const prepositions = [
 // In "Berg congratulates Silvera after scoring", it wasn't Berg who scored.
 const handovers = ["congratulates", "congratulate", "consoles", "joins", "hugs", "embraces"]
 
+// In "Silvera passes his coach as he watches from the bench", it may not be Silvera who watches.
+const bystanders = [
+  "coach", "manager", "boss", "assistant", "physio", "fan", "teammate", "substitute",
+]
+
 const celebrations = [
   "celebrates", "celebrate", "celebrating", "congratulates", "congratulate", "congratulated",
 ]
@@ -102,10 +107,7 @@ pub fn read(sentence: [Part]) -> List<Mention> {
 
 // Reads whatever starts at this index, and returns the index after it.
 fn Reader.step(edit self, at: Int) -> Int {
-  if @timing is :live
-      and not @subjects.is_empty()
-      and whereabouts.is_off_field_at(@parts, at)
-      and whereabouts.is_own_verb(@lead_up_to(at)) {
+  if @puts_subjects_off_field(at) {
     for subject in copy @subjects { @mentions[subject].whereabouts = :off_field }
   }
 
@@ -132,6 +134,14 @@ fn Reader.step(edit self, at: Int) -> Int {
   }
 
   at + 1
+}
+
+fn Reader.puts_subjects_off_field(self, at: Int) -> Bool {
+  subject = @subjects.last() else return false
+  @timing is :live
+    and whereabouts.is_off_field_at(@parts, at)
+    and whereabouts.is_own_verb(@lead_up_to(at))
+    and not @parts[subject..at].any(part => part.is_one_of(bystanders))
 }
 
 // What stands between the subjects and a verb at this index, in its clause and past any aside.

@@ -205,6 +205,7 @@ const field_actions = [
   "sits injured",
   "watches a cross",
   "leaves the ball",
+  "goes off balance",
 ]
 
 // None of these puts the player off the field at the moment of the picture.
@@ -227,6 +228,7 @@ const surroundings = [
   "despite a ball coming off the post",
   "until a call from the bench",
   "near a teammate being substituted",
+  "in front of his coach as he watches from the bench",
 ]
 
 test "a player who has left isn't suggested for play, whatever is around them" (seed: Int) {

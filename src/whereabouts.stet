@@ -42,7 +42,7 @@ const goes_off = Pattern("{goes} off")
 pub fn is_off_field_at(parts: [Part], at: Int) -> Bool {
   // "Walks off the knock" and "is helped off the ground" don't.
   if goes_off.match_at(parts, at) is some(found) {
-    if not is_word_at(parts, found.end, ["the", "a", "an", "his", "her"]) { return true }
+    if not is_word_at(parts, found.end, ["the", "a", "an", "his", "her", "balance"]) { return true }
   }
 
   off_field.any(pattern => pattern.match_at(parts, at) is not none)
