@@ -5,18 +5,35 @@ import time
 
 // Players are numbered from 0. Each team has 15, the first 11 of whom start.
 pub const player_count = 30
-pub const halves = [(1000, 3879), (4800, 7799)]  // with 3 and 5 minutes added
 const not_yet = 1_000_000
 
-pub type Scene = play | goal | card | change
+// `minutes_before` and `minutes` leave out added time.
+pub data Period { kickoff: Int, whistle: Int, minutes_before: Int, minutes: Int }
 
-// `shows` is who is really in the picture, and `score` is the real one.
-pub data Frame { scene: Scene, second: Int, shows: Int, score: (Int, Int) }
+// These have 3, 5, 1 and 2 minutes added. Only some matches go on to the last two.
+const all_periods = [
+  Period { kickoff: 1000, whistle: 3879, minutes_before: 0, minutes: 45 },
+  Period { kickoff: 4800, whistle: 7799, minutes_before: 45, minutes: 45 },
+  Period { kickoff: 8100, whistle: 9059, minutes_before: 90, minutes: 15 },
+  Period { kickoff: 9180, whistle: 10_199, minutes_before: 105, minutes: 15 },
+]
+
+pub type Scene = play | goal | own_goal | card | red | change
+
+// `shows` is who is really in the picture, and `score` is the real one. `event` is an index of the
+// match's events.
+pub data Frame { scene: Scene, second: Int, shows: Int, score: (Int, Int), event: Int? = none }
+
+// `minute` is as the record gives it.
+pub data Happening { minute: Text, json: Text }
 
 pub data Match {
+  periods: List<Period>,
   came_on: List<Int>,
   went_off: List<Int>,
-  events: List<Text> = [],
+  booked: Set<Int> = Set(),
+  score: (Int, Int) = (0, 0),
+  events: List<Happening> = [],
   frames: List<Frame> = [],
 }
 
@@ -35,69 +52,89 @@ pub fn Match.is_on(self, player: Int, second: Int) -> Bool {
   @came_on[player] <= second < @went_off[player]
 }
 
-fn minute(second: Int) -> Text {
-  half = Int(second >= halves[1].0)
-  played = (second - halves[half].0) / 60 + 1
-  if played <= 45 { "{half * 45 + played}" } else { "{half * 45 + 45}+{played - 45}" }
+// The record puts what happens in a break at the next kickoff.
+pub fn Match.as_recorded(self, second: Int) -> Int {
+  max(second, @periods.first_where(period => second <= period.whistle)?.kickoff else second)
 }
 
-fn Match.note(edit self, second: Int, kind: Str, player: Int, who: Str) {
-  @events.push(
-    `{"minute":"` + "{minute(second)}\",\"team\":\"{side(player)}\",\"type\":\"{kind}\",{who}" + "}"
-  )
+fn Match.minute(self, second: Int) -> Text {
+  period = @periods.first_where(period => second <= period.whistle) else panic("the match is over")
+  played = (@as_recorded(second) - period.kickoff) / 60 + 1
+  if played <= period.minutes { return "{period.minutes_before + played}" }
+  "{period.minutes_before + period.minutes}+{played - period.minutes}"
+}
+
+// Adds an event to the record. It gets a burst of up to three frames, or is missed.
+fn Match.note(edit self, edit rng: Rng, frame: Frame, kind: Str, who: Str) {
+  for _ in 0..rng.below(4) {
+    second = @as_recorded(frame.second) + rng.between(-30, 90)
+    @frames.push(Frame { ..frame, second, event: @events.size })
+  }
+
+  minute = @minute(frame.second)
+  fields = "\"minute\":\"{minute}\",\"team\":\"{side(frame.shows)}\",\"type\":\"{kind}\",{who}"
+  @events.push(Happening { minute, json: "\{" + fields + "}" })
+}
+
+// Has a player who's on the field take part in a scene, if they can.
+fn Match.act(edit self, edit rng: Rng, scene: Scene, second: Int, player: Int) {
+  if scene is :goal | :own_goal {
+    is_for_home = (player < 15) == (scene is :goal)
+    @score = (@score.0 + Int(is_for_home), @score.1 + Int(not is_for_home))
+  }
+
+  frame = Frame { scene, second, shows: player, score: @score }
+  who = "\"player\":{number(player)}"
+  match scene {
+    :play => @frames.push(frame)
+    :goal | :own_goal => @note(edit rng, frame, scene.name, who)
+    :card => {
+      @note(edit rng, frame, if @booked.has(player) { "second_yellow" } else { "yellow" }, who)
+      if @booked.has(player) { @went_off[player] = second + 1 }
+      @booked.add(player)
+    }
+    :red => {
+      @note(edit rng, frame, "red", who)
+      @went_off[player] = second + 1
+    }
+    :change => {
+      substitute = player / 15 * 15 + 11 + rng.below(4)
+      if @came_on[substitute] != not_yet { return }
+      @note(edit rng, frame, "substitution", "\"off\":{number(player)},\"on\":{number(substitute)}")
+      @went_off[player] = second
+      @came_on[substitute] = second
+    }
+  }
+}
+
+table scene_of(roll: Int) -> Scene? {
+  0..=3   => :goal
+  4       => :own_goal
+  5..=8   => :card
+  9       => :red
+  10..=15 => :change
+  16..=59 => :play
+  else    => none
 }
 
 pub fn Match.play(edit rng: Rng) -> Match {
   var game = Match {
+    periods: copy all_periods[..if rng.chance(0.3) { 4 } else { 2 }],
     came_on: List.filled_by(player_count, player => if player % 15 < 11 { 0 } else { not_yet }),
     went_off: List.filled(player_count, not_yet),
   }
 
-  var score = (0, 0), booked = Set<Int>()
-  for (kickoff, whistle) in halves {
-    for second in kickoff..whistle by 17 {
+  for at, period in copy game.periods {
+    for _ in 0..(if at == 0 { 0 } else { rng.below(4) }) {
+      in_break = game.periods[at - 1].whistle + 1
       player = rng.below(player_count)
-      if not game.is_on(player, second) { continue }
-      who = "\"player\":{number(player)}"
-      substitute = player / 15 * 15 + 11 + rng.below(4)
-      var scene: Scene = :play
-      match rng.below(60) {
-        0 => {
-          scene = :goal
-          score = (score.0 + Int(player < 15), score.1 + Int(player >= 15))
-          game.note(second, "goal", player, who)
-        }
-        1 => {
-          scene = :card
-          game.note(
-            second,
-            if booked.has(player) { "second_yellow" } else { "yellow" },
-            player,
-            who,
-          )
-          if booked.has(player) { game.went_off[player] = second + 1 }
-          booked.add(player)
-        }
-        2 | 3 if game.came_on[substitute] == not_yet => {
-          scene = :change
-          game.note(
-            second,
-            "substitution",
-            player,
-            "\"off\":{number(player)},\"on\":{number(substitute)}",
-          )
-          game.went_off[player] = second
-          game.came_on[substitute] = second
-        }
-        4..=14 => {}
-        else => continue
-      }
+      if game.is_on(player, in_break) { game.act(edit rng, :change, in_break, player) }
+    }
 
-      // An event gets a burst of up to three frames, or is missed.
-      for _ in 0..(if scene is :play { 1 } else { rng.below(4) }) {
-        delay = if scene is :play { 0 } else { rng.below(60) }
-        game.frames.push(Frame { scene, second: second + delay, shows: player, score })
-      }
+    for second in period.kickoff..period.whistle by 17 {
+      player = rng.below(player_count)
+      scene = scene_of(rng.below(240)) else continue
+      if game.is_on(player, second) { game.act(edit rng, scene, second, player) }
     }
   }
 
@@ -115,11 +152,13 @@ fn team(name: Str, first: Int) -> Text {
 }
 
 pub fn Match.json(self) -> Text {
-  periods = halves.map(
-    ((start, end)) => `{"start":"` + "{timestamp(start)}\",\"end\":\"{timestamp(end)}\"" + "}"
-  )
+  periods = @periods.map(period => {
+    `{"start":"` + "{timestamp(period.kickoff)}\",\"end\":\"{timestamp(period.whistle)}\"" + "}"
+  })
+
+  events = @events.map(event => event.json)
   `{"periods":[`
-    + "{periods.join(",")}],\"home\":{team("Port", 0)},\"away\":{team("Vale", 15)},\"events\":[{@events.join(",")}]"
+    + "{periods.join(",")}],\"home\":{team("Port", 0)},\"away\":{team("Vale", 15)},\"events\":[{events.join(",")}]"
     + "}"
 }
 
@@ -129,7 +168,9 @@ pub fn Frame.caption(self, player: Int) -> Text {
   match @scene {
     :play => "{name} shoots at {@score.0}-{@score.1}"
     :goal => "{name} scores to make it {@score.0}-{@score.1}"
+    :own_goal => "{name} scores an own goal to make it {@score.0}-{@score.1}"
     :card => "{name} is booked"
+    :red => "{name} is sent off"
     :change => "{name} is substituted"
   }
 }

@@ -1,6 +1,6 @@
 // Reviews made-up matches, and compares the result with what really happened in them.
 import random { Rng }
-import ./made_up { Frame, Match }
+import ./made_up { Match }
 import ./photos { Photo }
 import ./record { Shirt }
 import ./record_file
@@ -24,7 +24,7 @@ fn trial(seed: Int, play_error_rate: F64, spoiled_events: Int) -> Trial {
       player = rng.below(made_up.player_count)
     }
 
-    if spoiled.any(other => is_same_event(frame, other)) { player = culprit }
+    if spoiled.any(other => other.event == frame.event) { player = culprit }
     named.push(player)
     photos.push(Photo {
       id: "{at}",
@@ -40,10 +40,6 @@ fn trial(seed: Int, play_error_rate: F64, spoiled_events: Int) -> Trial {
   }
 
   Trial { game, offset, named, camera: review.review(record, photos)[0] }
-}
-
-fn is_same_event(a: Frame, b: Frame) -> Bool {
-  a.scene == b.scene and a.shows == b.shows and (a.second - b.second).abs() < 60
 }
 
 fn index(picture: Picture) -> Int { picture.photo.id.to_int() else panic("an id is an index") }
@@ -71,7 +67,7 @@ test "nobody is suggested for play or a goal after they really left" (seed: Int)
   for picture in run.camera.pictures {
     frame = run.game.frames[index(picture)]
     for finding in picture.findings {
-      if finding.correction is some(:player(shirt)) and frame.scene is not :change {
+      if finding.correction is some(:player(shirt)) and frame.scene is not :change | :red {
         expect frame.second < run.game.went_off[player_of(shirt)]
       }
     }
@@ -108,7 +104,7 @@ test "most clocks are fixed, and then a player who's five minutes from the field
       frame = run.game.frames[index(picture)]
       named = run.named[index(picture)]
       is_near = frame.second + 300 >= run.game.came_on[named]
-        and frame.second - 300 <= run.game.went_off[named]
+        and frame.second - 300 <= run.game.as_recorded(run.game.went_off[named])
       if frame.scene is :play and not is_near {
         expect picture.findings.any(finding => finding.problem is :impossible(_, _))
         caught += 1
@@ -117,4 +113,19 @@ test "most clocks are fixed, and then a player who's five minutes from the field
   }
 
   expect fixed >= 90 and caught >= 200
+}
+
+test "the made-up matches have every kind of event, in every period" {
+  var seen = Set<Text>()
+  for seed in 0..100 {
+    var rng = random.new(seed)
+    for event in record_file.parse(Match.play(edit rng).json()).events {
+      seen.add("{event.incident}".cut('(').0.trim_prefix(":"))
+      if event.incident is :substitution(_, _) { seen.add(event.minute.text()) }
+      if event.minute.added > 0 { seen.add("{event.minute.regular}+") }
+    }
+  }
+
+  expect ["goal", "own_goal", "yellow", "second_yellow", "red"].all(kind => seen.has(kind))
+  expect ["46'", "91'", "106'", "45+", "90+", "105+", "120+"].all(minute => seen.has(minute))
 }
