@@ -18,11 +18,17 @@ const all_periods = [
   Period { kickoff: 9180, whistle: 10_199, minutes_before: 105, minutes: 15 },
 ]
 
-pub type Scene = play | goal | own_goal | card | red | change
+// A kickabout is a substitute's, at half-time.
+pub type Scene = play | goal | own_goal | card | red | change | bench | kickabout
 
-// `shows` is who is really in the picture, and `score` is the real one. `event` is an index of the
-// match's events.
-pub data Frame { scene: Scene, second: Int, shows: Int, score: (Int, Int), event: Int? = none }
+pub data Frame {
+  scene: Scene,
+  second: Int,
+  shows: Int,          // who is really in the picture
+  other: Int? = none,  // their opponent, or who replaces them
+  score: (Int, Int),
+  event: Int? = none,  // an index of the match's events
+}
 
 // `minute` is as the record gives it.
 pub data Happening { minute: Text, json: Text }
@@ -33,6 +39,7 @@ pub data Match {
   went_off: List<Int>,
   booked: Set<Int> = Set(),
   score: (Int, Int) = (0, 0),
+  half_time: (Int, Int) = (0, 0),
   events: List<Happening> = [],
   frames: List<Frame> = [],
 }
@@ -40,6 +47,10 @@ pub data Match {
 pub fn surname(player: Int) -> Text {
   ["Ab", "Cor", "Dul", "Fen", "Gos", "Hyv"][player / 5]
     + ["aki", "berg", "etti", "opov", "ucz"][player % 5]
+}
+
+pub fn team_name(player: Int) -> Str {
+  if player < 15 { "Port" } else { "Vale" }
 }
 
 pub fn number(player: Int) -> Int { player % 15 + 1 }
@@ -76,7 +87,7 @@ fn Match.note(edit self, edit rng: Rng, frame: Frame, kind: Str, who: Str) {
   @events.push(Happening { minute, json: "\{" + fields + "}" })
 }
 
-// Has a player who's on the field take part in a scene, if they can.
+// Has a player take part in a scene, if they can.
 fn Match.act(edit self, edit rng: Rng, scene: Scene, second: Int, player: Int) {
   if scene is :goal | :own_goal {
     is_for_home = (player < 15) == (scene is :goal)
@@ -86,7 +97,11 @@ fn Match.act(edit self, edit rng: Rng, scene: Scene, second: Int, player: Int) {
   frame = Frame { scene, second, shows: player, score: @score }
   who = "\"player\":{number(player)}"
   match scene {
-    :play => @frames.push(frame)
+    :bench | :kickabout => @frames.push(frame)
+    :play => {
+      opponent = (1 - player / 15) * 15 + rng.below(15)
+      @frames.push(Frame { ..frame, other: if @is_on(opponent, second) { opponent } else { none } })
+    }
     :goal | :own_goal => @note(edit rng, frame, scene.name, who)
     :card => {
       @note(edit rng, frame, if @booked.has(player) { "second_yellow" } else { "yellow" }, who)
@@ -100,7 +115,12 @@ fn Match.act(edit self, edit rng: Rng, scene: Scene, second: Int, player: Int) {
     :change => {
       substitute = player / 15 * 15 + 11 + rng.below(4)
       if @came_on[substitute] != not_yet { return }
-      @note(edit rng, frame, "substitution", "\"off\":{number(player)},\"on\":{number(substitute)}")
+      @note(
+        edit rng,
+        Frame { ..frame, other: substitute },
+        "substitution",
+        "\"off\":{number(player)},\"on\":{number(substitute)}",
+      )
       @went_off[player] = second
       @came_on[substitute] = second
     }
@@ -128,14 +148,24 @@ pub fn Match.play(edit rng: Rng) -> Match {
     for _ in 0..(if at == 0 { 0 } else { rng.below(4) }) {
       in_break = game.periods[at - 1].whistle + 1
       player = rng.below(player_count)
-      if game.is_on(player, in_break) { game.act(edit rng, :change, in_break, player) }
+      if game.is_on(player, in_break) {
+        game.act(edit rng, :change, in_break, player)
+      } else if at == 1 and game.came_on[player] == not_yet {
+        game.act(edit rng, :kickabout, (in_break + period.kickoff) / 2, player)
+      }
     }
 
     for second in period.kickoff..period.whistle by 17 {
       player = rng.below(player_count)
       scene = scene_of(rng.below(240)) else continue
-      if game.is_on(player, second) { game.act(edit rng, scene, second, player) }
+      if game.is_on(player, second) {
+        game.act(edit rng, scene, second, player)
+      } else if rng.chance(0.2) {
+        game.act(edit rng, :bench, second, player)
+      }
     }
+
+    if at == 0 { game.half_time = game.score }
   }
 
   game
@@ -143,11 +173,11 @@ pub fn Match.play(edit rng: Rng) -> Match {
 
 fn timestamp(second: Int) -> Text { time.format(Moment.from_seconds(second)).trim_suffix("Z") }
 
-fn team(name: Str, first: Int) -> Text {
+fn team(first: Int) -> Text {
   members =
     List.filled_by(15, at => `{"number":` + "{at + 1},\"name\":\"{surname(first + at)}\"" + "}")
   `{"name":"`
-    + "{name}\",\"starters\":[{members[..11].join(",")}],\"substitutes\":[{members[11..].join(",")}]"
+    + "{team_name(first)}\",\"starters\":[{members[..11].join(",")}],\"substitutes\":[{members[11..].join(",")}]"
     + "}"
 }
 
@@ -158,19 +188,6 @@ pub fn Match.json(self) -> Text {
 
   events = @events.map(event => event.json)
   `{"periods":[`
-    + "{periods.join(",")}],\"home\":{team("Port", 0)},\"away\":{team("Vale", 15)},\"events\":[{events.join(",")}]"
+    + "{periods.join(",")}],\"home\":{team(0)},\"away\":{team(15)},\"events\":[{events.join(",")}]"
     + "}"
-}
-
-// A caption that says the frame shows this player.
-pub fn Frame.caption(self, player: Int) -> Text {
-  name = "{surname(player)} ({number(player)})"
-  match @scene {
-    :play => "{name} shoots at {@score.0}-{@score.1}"
-    :goal => "{name} scores to make it {@score.0}-{@score.1}"
-    :own_goal => "{name} scores an own goal to make it {@score.0}-{@score.1}"
-    :card => "{name} is booked"
-    :red => "{name} is sent off"
-    :change => "{name} is substituted"
-  }
 }
