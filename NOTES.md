@@ -3,6 +3,7 @@
 ## Open questions about the spec
 - **Does "after being substituted" show a player leaving the field?** Taken as yes only if the picture could be from when they left. The same goes for "after being sent off".
 - **Does "warms up", with no place, say that a player is off the field?** Taken as no.
+- **Is "Albers shoots" wrong if Albers was an unused substitute and the picture has no usable time?** Taken as yes, though it could be a kickabout in a break. It's left alone if the caption mentions the warm-up, or the picture is placed outside play. This is an exception to rule 4.
 
 ## Rules that must always hold
 1. All pictures from one camera share one offset and keep their order.
@@ -26,5 +27,5 @@
 - A name that's in neither lineup is reported only if it has a shirt number or an action. Referees and coaches aren't players.
 - Substitutes may kick a ball before the match and in breaks. Past-tense actions are checked against the record, but not against the time. Actions in shoot-outs, warm-ups and other matches aren't checked.
 - An own goal isn't "scoring" unless the caption says "own goal". A second yellow is both a booking and a sending-off.
-- A score may be in either order, unless the caption says who's ahead. A bare score may be the current one or the final one. Aggregate and shoot-out scores aren't checked.
+- A score may be in either order, unless the caption says who's ahead. A bare score may be the current one or the final one. Aggregate and shoot-out scores aren't checked, and two numbers from 10 up, such as 21-10, are taken for a date or a season.
 - A record that contradicts itself is refused, and so is a list of photos with an unreadable time or an id that one camera uses twice.

@@ -65,11 +65,13 @@ pub fn write(edit rng: Rng, game: Match, frame: Frame, mistake: Mistake?) -> Wri
       '&' => written.text.add(subject(edit rng, frame.other else panic("it's usable"), none))
       '#' | '$' | '%' => {
         real = if c == '#' { frame.score } else if c == '$' { game.half_time } else { game.score }
-        written.score = real
 
         // A wrong score has more goals than the whole match, so it's wrong at any time.
         extra = if mistake is some(:score) { game.score.0 + game.score.1 + 1 } else { 0 }
         written.text.add("{real.0 + extra}-{real.1}")
+
+        // Two numbers from 10 up are a date or a season (see NOTES.md).
+        if min(real.0 + extra, real.1) < 10 { written.score = real }
       }
       else => written.text.push_char(c)
     }

@@ -63,6 +63,8 @@ pub fn Match.is_on(self, player: Int, second: Int) -> Bool {
   @came_on[player] <= second < @went_off[player]
 }
 
+pub fn Match.has_played(self, player: Int) -> Bool { @came_on[player] != not_yet }
+
 // The record puts what happens in a break at the next kickoff.
 pub fn Match.as_recorded(self, second: Int) -> Int {
   max(second, @periods.first_where(period => second <= period.whistle)?.kickoff else second)
@@ -114,7 +116,7 @@ fn Match.act(edit self, edit rng: Rng, scene: Scene, second: Int, player: Int) {
     }
     :change => {
       substitute = player / 15 * 15 + 11 + rng.below(4)
-      if @came_on[substitute] != not_yet { return }
+      if @has_played(substitute) { return }
       @note(
         edit rng,
         Frame { ..frame, other: substitute },
@@ -124,6 +126,14 @@ fn Match.act(edit self, edit rng: Rng, scene: Scene, second: Int, player: Int) {
       @went_off[player] = second
       @came_on[substitute] = second
     }
+  }
+}
+
+fn Match.take_half_time(edit self, edit rng: Rng) {
+  @half_time = @score
+  second = (@periods[0].whistle + @periods[1].kickoff) / 2
+  for player in 0..player_count {
+    if not @has_played(player) and rng.chance(0.3) { @act(edit rng, :kickabout, second, player) }
   }
 }
 
@@ -148,11 +158,7 @@ pub fn Match.play(edit rng: Rng) -> Match {
     for _ in 0..(if at == 0 { 0 } else { rng.below(4) }) {
       in_break = game.periods[at - 1].whistle + 1
       player = rng.below(player_count)
-      if game.is_on(player, in_break) {
-        game.act(edit rng, :change, in_break, player)
-      } else if at == 1 and game.came_on[player] == not_yet {
-        game.act(edit rng, :kickabout, (in_break + period.kickoff) / 2, player)
-      }
+      if game.is_on(player, in_break) { game.act(edit rng, :change, in_break, player) }
     }
 
     for second in period.kickoff..period.whistle by 17 {
@@ -165,7 +171,7 @@ pub fn Match.play(edit rng: Rng) -> Match {
       }
     }
 
-    if at == 0 { game.half_time = game.score }
+    if at == 0 { game.take_half_time(edit rng) }
   }
 
   game

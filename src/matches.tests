@@ -4,56 +4,90 @@ import ./captioner { Mistake, Written }
 import ./findings { Correction }
 import ./made_up { Frame, Match }
 import ./photos { Photo }
-import ./record { Score, Shirt }
+import ./record { Record, Score, Shirt }
 import ./record_file
+import ./report
 import ./review { Camera, Picture }
 
 // What a photo really shows, and what's wrong with its caption.
 data Truth { frame: Frame, mistake: Mistake?, written: Written }
 
-// A photo's id is its index in `truths`.
+// One camera's pictures. A photo's id is its index in `truths`, so cameras share ids.
 data Trial { game: Match, offset: Int, truths: List<Truth>, camera: Camera }
 
 // Some captions of open play name a random player, and so do all those of `spoiled_events` events.
 // Half of the others have the `slip`.
-fn trial(seed: Int, play_error_rate: F64, spoiled_events: Int, slip: Mistake? = none) -> Trial {
-  var rng = random.new(seed)
-  game = Match.play(edit rng)
-  offset = rng.between(-100_000, 100_000)
-  events = game.frames.filter_map(frame => frame.event)
-  spoiled = rng.sample(events, min(spoiled_events, events.size))
+data Errors { play_rate: F64 = 0.0, spoiled_events: Int = 0, slip: Mistake? = none }
+
+fn caption_frames(edit rng: Rng, game: Match, frames: [Frame], errors: Errors) -> List<Truth> {
+  events = frames.filter_map(frame => frame.event)
+  spoiled = rng.sample(events, min(errors.spoiled_events, events.size))
   culprit = rng.below(made_up.player_count)
-  var photos = List<Photo>(), truths = List<Truth>()
-  for at, frame in game.frames {
+  frames.map(frame => {
     var named = frame.shows
-    if frame.scene is :play and rng.chance(play_error_rate) {
+    if frame.scene is :play and rng.chance(errors.play_rate) {
       named = rng.below(made_up.player_count)
     }
 
     if frame.event is some(event) and spoiled.has(event) { named = culprit }
-    var mistake = if rng.chance(0.5) { slip } else { none }
+    var mistake = if rng.chance(0.5) { errors.slip } else { none }
     if named != frame.shows { mistake = :player(named) }
-    written = captioner.write(edit rng, game, frame, mistake)
-    photos.push(Photo {
-      id: "{at}",
-      camera: "A",
-      time: frame.second + offset,
-      caption: written.text,
-    })
+    Truth { frame, mistake, written: captioner.write(edit rng, game, frame, mistake) }
+  })
+}
 
-    truths.push(Truth { frame, mistake, written })
-  }
+// Each camera's share of the frames. The last two often have too few events to fix their clocks.
+const coverage = [("A", 1.0), ("B", 0.25), ("C", 0.1)]
 
-  rng.shuffle(edit photos)
+// All that reaches the desk from one match, shuffled, and its review.
+data Desk { record: Record, photos: List<Photo>, cameras: List<Camera>, trials: List<Trial> }
+
+fn desk(seed: Int, errors: Errors) -> Desk {
+  var rng = random.new(seed)
+  game = Match.play(edit rng)
   record = record_file.parse(game.json()) catch e {
     panic("a made-up record is refused: {e.message}")
   }
 
-  Trial { game, offset, truths, camera: review.review(record, photos)[0] }
+  var photos = List<Photo>(), rolls = Map<Text, (Int, List<Truth>)>(), offset = 0
+  for (camera, share) in coverage {
+    // Cameras whose clocks agree are the ones that would gain from each other's votes.
+    if rng.chance(0.6) { offset = rng.between(-100_000, 100_000) }
+    frames = game.frames.filter(_ => rng.chance(share))
+    truths = caption_frames(edit rng, game, frames, errors)
+    for at, truth in truths {
+      time = if rng.chance(0.1) { none } else { some(truth.frame.second + offset) }
+      photos.push(Photo { id: "{at}", camera, time, caption: truth.written.text })
+    }
+
+    rolls[camera] = (offset, truths)
+  }
+
+  rng.shuffle(edit photos)
+  cameras = review.review(record, photos)
+  trials = cameras.map(camera => Trial {
+    game,
+    offset: rolls[camera.name].0,
+    truths: rolls[camera.name].1,
+    camera,
+  })
+
+  Desk { record, photos, cameras, trials }
 }
 
 fn Trial.truth(self, picture: Picture) -> read Truth {
   @truths[picture.photo.id.to_int() else panic("an id is an index")]
+}
+
+// Without a time, an unused substitute's kickabout reads as play (see NOTES.md).
+fn Trial.is_taken_for_play(self, picture: Picture) -> Bool {
+  frame = @truth(picture).frame
+  frame.scene is :kickabout and picture.placement is none and not @game.has_played(frame.shows)
+}
+
+// All the other pictures.
+fn Trial.pictures(self) -> List<Picture> {
+  @camera.pictures.filter(picture => not @is_taken_for_play(picture))
 }
 
 fn player_of(shirt: Shirt) -> Int { Int(shirt.side is :away) * 15 + shirt.number - 1 }
@@ -63,108 +97,178 @@ fn corrections(picture: Picture) -> List<Correction?> {
 }
 
 test "correct captions are left alone, and the real offset is in range" (seed: Int) {
-  run = trial(seed, 0.0, 0)
-  expect run.camera.flagged() == 0
-  if run.camera.clock is :fixed(fix) { expect fix.range.has(run.offset) }
+  for run in desk(seed, Errors {}).trials {
+    expect run.pictures().all(picture => picture.findings.is_empty())
+    if run.camera.clock is :fixed(fix) { expect fix.range.has(run.offset) }
+  }
 }
 
 test "one miscaptioned event doesn't mislead the clock, or get a correct caption reported" (
   seed: Int,
 ) {
-  run = trial(seed, 0.3, 1)
-  if run.camera.clock is :fixed(fix) { expect fix.range.has(run.offset) }
-  for picture in run.camera.pictures {
-    expect picture.findings.is_empty() or run.truth(picture).mistake is not none
+  for run in desk(seed, Errors { play_rate: 0.3, spoiled_events: 1 }).trials {
+    if run.camera.clock is :fixed(fix) { expect fix.range.has(run.offset) }
+    for picture in run.pictures() {
+      expect picture.findings.is_empty() or run.truth(picture).mistake is not none
+    }
   }
 }
 
+test "an unused substitute's kickabout is reported if it can't be placed" {
+  var seen = 0
+  for seed in 0..40 {
+    for run in desk(seed, Errors {}).trials {
+      for picture in run.camera.pictures.filter(picture => run.is_taken_for_play(picture)) {
+        expect picture.findings is [finding]
+          and finding.problem is :impossible(shirt, :never_played)
+          and player_of(shirt) == run.truth(picture).frame.shows
+        seen += 1
+      }
+    }
+  }
+
+  expect seen > 0
+}
+
 test "nobody is suggested for play or a goal after they really left" (seed: Int) {
-  run = trial(seed, 0.9, 1, each<Mistake?>(none, :spelling))
-  for picture in run.camera.pictures {
-    frame = run.truth(picture).frame
-    for finding in picture.findings {
-      if finding.correction is some(:player(shirt)) and frame.scene is not :change | :red | :bench {
-        expect frame.second < run.game.went_off[player_of(shirt)]
+  errors = Errors { play_rate: 0.9, spoiled_events: 1, slip: each<Mistake?>(none, :spelling) }
+  for run in desk(seed, errors).trials {
+    for picture in run.camera.pictures {
+      frame = run.truth(picture).frame
+      for finding in picture.findings {
+        if finding.correction is some(:player(shirt))
+            and frame.scene is not :change | :red | :bench {
+          expect frame.second < run.game.went_off[player_of(shirt)]
+        }
       }
     }
   }
 }
 
 test "a wrong number or team is always caught, and put right" (seed: Int) {
-  run = trial(seed, 0.0, 0, each<Mistake?>(:number, :team))
-  for picture in run.camera.pictures {
-    truth = run.truth(picture)
-    player = truth.frame.shows
-    expected: List<Correction?> = match truth.mistake {
-      some(:number) => [:number(made_up.number(player))]
-      some(:team) => [:team(if player < 15 { :home } else { :away })]
-      else => []
-    }
+  for run in desk(seed, Errors { slip: each<Mistake?>(:number, :team) }).trials {
+    for picture in run.pictures() {
+      truth = run.truth(picture)
+      player = truth.frame.shows
+      expected: List<Correction?> = match truth.mistake {
+        some(:number) => [:number(made_up.number(player))]
+        some(:team) => [:team(if player < 15 { :home } else { :away })]
+        else => []
+      }
 
-    expect corrections(picture) == expected
+      expect corrections(picture) == expected
+    }
   }
 }
 
 test "a wrong score is always caught, and only the real one for that moment is suggested" (
   seed: Int,
 ) {
-  run = trial(seed, 0.0, 0, :score)
-  for picture in run.camera.pictures {
-    truth = run.truth(picture)
-    if truth.mistake is some(:score) and truth.written.score is some((home, away)) {
-      expect corrections(picture) is [none]
-        or corrections(picture) == [:score(Score { home, away })]
-    } else {
-      expect picture.findings.is_empty()
+  for run in desk(seed, Errors { slip: :score }).trials {
+    for picture in run.pictures() {
+      truth = run.truth(picture)
+      if truth.mistake is some(:score) and truth.written.score is some((home, away)) {
+        expect corrections(picture) is [none]
+          or corrections(picture) == [:score(Score { home, away })]
+      } else {
+        expect picture.findings.is_empty()
+      }
     }
   }
 }
 
 test "pictures share an offset and keep their order, however bad the captions" (seed: Int) {
-  run = trial(seed, 0.5, 3)
-  var taken = Int.min_value(), reached = Int.min_value()
-  for picture in run.camera.pictures {
-    :fixed(fix) = run.camera.clock else {
-      expect picture.placement is none and picture.event is none
-      continue
-    }
+  for run in desk(seed, Errors { play_rate: 0.5, spoiled_events: 3 }).trials {
+    var taken = Int.min_value(), reached = Int.min_value()
+    for picture in run.camera.pictures {
+      (:fixed(fix), some(_)) = (run.camera.clock, picture.photo.time) else {
+        expect picture.placement is none and picture.event is none
+        continue
+      }
 
-    second = run.truth(picture).frame.second
-    expect taken <= second and picture.placement?.time == second + run.offset - fix.offset
-    taken = second
-    if picture.event is some(event) {
-      expect reached <= event.span.first
-      reached = event.span.first
+      second = run.truth(picture).frame.second
+      expect taken <= second and picture.placement?.time == second + run.offset - fix.offset
+      taken = second
+      if picture.event is some(event) {
+        expect reached <= event.span.first
+        reached = event.span.first
+      }
+    }
+  }
+}
+
+test "every photo comes out once, and each camera is reviewed as if it were alone" (seed: Int) {
+  all = desk(seed, Errors { play_rate: 0.5, spoiled_events: 1 })
+  listed = all.cameras.flat_map(camera => camera.pictures.map(picture => picture.photo))
+  expect listed.size == all.photos.size and all.photos.all(photo => listed.has(photo))
+  for camera in all.cameras {
+    own = all.photos.filter(photo => photo.camera == camera.name)
+    expect review.review(all.record, own) == [camera]
+  }
+}
+
+// The minutes of the events that the camera really has a picture of, with a time.
+fn Trial.minutes_pictured(self) -> Set<Text> {
+  timed = @camera.pictures.filter(picture => picture.photo.time is not none)
+  Set.of(
+    timed.filter_map(picture => @truth(picture).frame.event).map(at => @game.events[at].minute)
+  )
+}
+
+test "a clock is fixed only by three minutes that its own camera really pictured" (seed: Int) {
+  for run in desk(seed, Errors {}).trials {
+    if run.camera.clock is :fixed(fix) { expect 3 <= fix.events <= run.minutes_pictured().size }
+  }
+}
+
+test "a picture that can't be placed is marked so, and judged as if it had no time" (seed: Int) {
+  all = desk(seed, Errors { play_rate: 0.5, spoiled_events: 3, slip: :score })
+  for camera in all.cameras {
+    lines = report.text(all.record, [camera], true).lines().map(line => "{line}")
+    is_fixed = camera.clock is :fixed(_)
+    expect lines[1].starts_with("  Time-based checks are unavailable") == not is_fixed
+    untimed = review.review(all.record, camera.pictures.map(picture => Photo {
+      ..picture.photo,
+      time: none,
+    }))
+
+    for at, picture in camera.pictures {
+      is_placed = is_fixed and picture.photo.time is not none
+      expect lines.has("  {picture.photo.id}, time-based checks unavailable") == not is_placed
+      expect is_placed or picture.findings == untimed[0].pictures[at].findings
     }
   }
 }
 
 // The tests above would pass if the program never fixed a clock or reported anything.
 test "most clocks are fixed, and then a player who's five minutes from the field is always caught" {
-  var fixed = 0, caught = 0
+  var fixed = Map<Text, Int>(), caught = 0
   for seed in 0..100 {
-    run = trial(seed, 0.3, 1)
-    if run.camera.clock is not :fixed(_) { continue }
-    fixed += 1
-    for picture in run.camera.pictures {
-      Truth { frame, mistake: some(:player(named)), .. } = run.truth(picture) else continue
-      is_near = frame.second + 300 >= run.game.came_on[named]
-        and frame.second - 300 <= run.game.as_recorded(run.game.went_off[named])
-      if frame.scene is :play and not is_near {
-        expect picture.findings.any(finding => finding.problem is :impossible(_, _))
-        caught += 1
+    for run in desk(seed, Errors { play_rate: 0.3, spoiled_events: 1 }).trials {
+      if run.camera.clock is not :fixed(_) { continue }
+      fixed.increment(run.camera.name)
+      for picture in run.camera.pictures {
+        Truth { frame, mistake: some(:player(named)), .. } = run.truth(picture) else continue
+        is_near = frame.second + 300 >= run.game.came_on[named]
+          and frame.second - 300 <= run.game.as_recorded(run.game.went_off[named])
+        if frame.scene is :play and picture.photo.time is not none and not is_near {
+          expect picture.findings.any(finding => finding.problem is :impossible(_, _))
+          caught += 1
+        }
       }
     }
   }
 
-  expect fixed >= 90 and caught >= 200
+  expect fixed["A"] >= 90 and caught >= 200
+  expect 20 <= fixed["B"] <= 80  // So the tests see plenty of clocks that are, and that aren't.
 }
 
 test "most wrong scores and misspelled names get a suggestion" {
   slip = each<Mistake?>(:score, :spelling)
   var reported = 0, corrected = 0
   for seed in 0..20 {
-    findings = trial(seed, 0.0, 0, slip).camera.pictures.flat_map(picture => picture.findings)
+    busy = desk(seed, Errors { slip }).cameras.filter(camera => camera.name == "A")
+    findings = busy[0].pictures.flat_map(picture => picture.findings)
     reported += findings.size
     corrected += findings.count(finding => finding.correction is not none)
   }

@@ -170,6 +170,8 @@ test better_score {
   "24", "Long shoots at 0-0"                      => "fine"
   none, "Long shoots at 1-1"                      => "fine"
   none, "Long shoots at 2-2"                      => "nothing"
+  none, "The match ended 21-9"                    => "3-1"
+  none, "The match ended 21-10"                   => "fine"
 }
 
 const pieces = [
