@@ -10,30 +10,58 @@ pub data Shot { photo: Photo, caption: Caption }
 // `time` is the best guess at when a picture was taken, and `window` is all that it could be.
 pub data Placement { time: Int, window: Span }
 
-// The windows of the events that a caption identifies. Those in one minute, such as a double
-// substitution, are one event to the clock.
-fn identified_windows(record: Record, caption: Caption) -> List<Span> {
-  var windows =
-    record.events.filter(event => caption.identifies(event)).map(event => event.window())
-  windows.dedup()
-  windows
+// A picture's camera time, and the windows of the events that its caption identifies.
+data Sighting { time: Int, windows: List<Span> }
+
+// Whether two of the windows come within this many seconds of each other.
+fn Sighting.has_neighbors(self, seconds: Int) -> Bool {
+  @windows.any(
+    a => @windows.any(b => a != b and a.first <= b.last + seconds and b.first <= a.last + seconds)
+  )
 }
 
-pub fn gather_evidence(record: Record, shots: [Shot]) -> List<Evidence> {
-  var by_event = Map<Span, Evidence>()
-  for shot in shots {
-    time = shot.photo.time else continue
-    windows = identified_windows(record, shot.caption)
+// Whether two pictures of one event could fall in different windows. They're three minutes long.
+fn Sighting.is_doubtful(self) -> Bool { @has_neighbors(179) }
 
-    // One picture mustn't give an offset the votes of two events that are close together.
-    if any at in 1..windows.size { windows[at - 1].overlaps(windows[at]) } { continue }
-    for window in windows {
-      edit evidence = by_event.get_or_insert(window, Evidence { spans: [] })
-      evidence.spans.push_unique(Span { first: time - window.last, last: time - window.first })
+// The offsets that would put the picture in this window.
+fn Sighting.offsets(self, window: Span) -> Span {
+  Span { first: @time - window.last, last: @time - window.first }
+}
+
+fn sighting_in(record: Record, shot: Shot) -> Sighting? {
+  time = try shot.photo.time
+  events = record.events.filter(event => shot.caption.identifies(event))
+  sighting = Sighting { time, windows: events.map(event => event.window()) }
+
+  // One picture mustn't give an offset the votes of two events that are close together.
+  if events.is_empty() or sighting.has_neighbors(0) { none } else { sighting }
+}
+
+// Whether a picture that has already voted could be of the same minute as this one.
+fn is_repeat(by_minute: Map<Span, Evidence>, sighting: Sighting) -> Bool {
+  sighting.windows.any(
+    window => by_minute.get(window) is some(evidence)
+      and evidence.spans.any(span => span.overlaps(sighting.offsets(window)))
+  )
+}
+
+// Events in one minute, such as a double substitution, share a window, and so are one to the clock.
+pub fn gather_evidence(record: Record, shots: [Shot]) -> List<Evidence> {
+  var sightings = shots.filter_map(shot => sighting_in(record, shot))
+
+  // If a player scores at 23' and 26', two frames of one goal could vote for a goal each. So such
+  // a picture votes last, and only if it can't be a repeat.
+  sightings.sort_by_int(sighting => Int(sighting.is_doubtful()))
+  var by_minute = Map<Span, Evidence>()
+  for sighting in sightings {
+    if sighting.is_doubtful() and is_repeat(by_minute, sighting) { continue }
+    for window in sighting.windows {
+      edit evidence = by_minute.get_or_insert(window, Evidence { spans: [] })
+      evidence.spans.push_unique(sighting.offsets(window))
     }
   }
 
-  by_event.values()
+  by_minute.values()
 }
 
 pub fn place(estimate: Estimate, photo: Photo) -> Placement? {

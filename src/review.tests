@@ -34,6 +34,33 @@ test "one picture doesn't count as two events in neighboring minutes" {
   expect review(record, photos)[0].clock == :too_few_events(1)
 }
 
+// Silvera also scores at 26', and Kamara's card is at this minute.
+fn quick_brace(card: Str) -> Record {
+  goal = `{ "minute": "26", "team": "home", "type": "goal", "player": 9 },`
+  booking = `{ "minute": "34", "team": "home", "type": "yellow", "player": 5 },`
+  moved = booking.replace("34", card)
+  events = if card == "23" { moved + goal } else { goal + moved }
+  record_file.parse(sample.match_json.replace(booking, events))
+}
+
+test "a burst of frames doesn't count as two goals by one player" {
+  burst = [photo("23", "Silvera scores"), photo("24", "Silvera celebrates his goal")]
+  expect review(quick_brace("34"), burst + [anchors()[0]])[0].clock == :too_few_events(2)
+}
+
+test "two events in one minute don't count as that minute and a later one" {
+  same_minute = [photo("23", "Kamara is booked"), photo("24", "Silvera celebrates his goal")]
+  expect review(quick_brace("23"), same_minute + [anchors()[0]])[0].clock == :too_few_events(2)
+}
+
+test "each of a player's two quick goals still counts if it's pictured" {
+  first = [photo("23", "Silvera scores"), photo("24", "Silvera celebrates his goal")]
+  third = each(photo("26", "Silvera scores"), photo("34", "Kamara is booked"))
+  expect review(quick_brace("34"), first + [third, anchors()[0]])[0].clock is :fixed(fix)
+    and fix.events == 3
+    and fix.range.has(3600)
+}
+
 test "a clock can be wrong by years" {
   reset =
     anchors().map(taken => Photo { ..taken, time: taken.time.map(time => time - 800_000_000) })
