@@ -81,12 +81,57 @@ pub fn Event.may_be_seen_in(self, window: Span?) -> Bool {
   @window().overlaps(window else return true)
 }
 
-pub data Record {
-  schedule: Schedule,
-  home: Team,
-  away: Team,
-  players: List<Player>,
-  events: List<Event>,  // in the order that they happened
+pub spec fn is_goal_for(event: Event, side: Side) -> Bool {
+  (event.incident is :goal(scorer) and scorer.side == side)
+    or (event.incident is :own_goal(defender) and defender.side != side)
+}
+
+// Whether this is what the goals among these events add up to.
+pub spec fn is_score_of(score: Score, events: [Event]) -> Bool {
+  score.home == events.count(event => is_goal_for(event, :home))
+    and score.away == events.count(event => is_goal_for(event, :away))
+}
+
+pub type Record {
+  pub readonly schedule: Schedule,
+  pub readonly home: Team,
+  pub readonly away: Team,
+  pub readonly players: List<Player>,
+  pub readonly events: List<Event>,
+}
+  // Each event is at its minute's time, and they're in the order that they happened.
+  claim every event in @events {
+    @schedule.span_of(event.minute) == event.span and event.span.last == event.span.first + 59
+  }
+  claim every later in 0..@events.size {
+    every earlier in 0..later {
+      @events[earlier].span.first <= @events[later].span.first
+        and @events[earlier].minute.regular <= @events[later].minute.regular
+    }
+  }
+
+  // An event's score counts every goal up to it.
+  claim every at, event in @events { is_score_of(event.score, @events[..at + 1]) }
+
+// A match in which nothing has happened yet.
+pub fn Record.new(
+  take schedule: Schedule,
+  take home: Team,
+  take away: Team,
+  take players: List<Player>,
+) -> Record {
+  Record { schedule, home, away, players, events: [] }
+}
+
+pub fn Record.add_event(edit self, incident: Incident, minute: Minute, span: Span) {
+  proved require @schedule.span_of(minute) == span
+  proved require if @events.last() is some(previous) { previous.span.first <= span.first }
+
+  if @events.last() is some(previous) {
+    proof timeline.minutes_keep_their_order(@schedule, minute, previous.minute)
+  }
+
+  @events.push(Event { incident, minute, span, score: @final_score().after(incident) })
 }
 
 pub fn Record.team(self, side: Side) -> read Team {

@@ -2,7 +2,7 @@
 // itself is refused.
 import json { Json }
 import unicode
-import ./record { Event, Incident, Player, Record, Shirt, Side, Team }
+import ./record { Incident, Player, Record, Shirt, Side, Team }
 import ./timeline { Minute, Schedule, Span }
 
 pub data BadRecord { message: Text }
@@ -29,20 +29,17 @@ Entry is Json { kind as "type" }
 
 pub fn parse(source: [u8]) -> Record {
   file = json.decode_strict<File>(source) catch e { fail BadRecord { message: "{e}" } }
-  var record = Record {
-    schedule: read_schedule(file.periods),
-    home: Team { name: file.home.name, aliases: file.home.aliases.map(alias => "{alias}") },
-    away: Team { name: file.away.name, aliases: file.away.aliases.map(alias => "{alias}") },
-    players: read_players(file.home, :home) + read_players(file.away, :away),
-    events: [],
-  }
+  var record = Record(
+    read_schedule(file.periods),
+    Team { name: file.home.name, aliases: file.home.aliases.map(alias => "{alias}") },
+    Team { name: file.away.name, aliases: file.away.aliases.map(alias => "{alias}") },
+    read_players(file.home, :home) + read_players(file.away, :away),
+  )
 
   for index, entry in file.events {
-    event = read_event(record, entry) catch e {
+    add_entry(edit record, entry) catch e {
       fail BadRecord { message: "events[{index}]: {e.message}" }
     }
-
-    record.events.push(event)
   }
 
   record
@@ -79,8 +76,7 @@ fn read_players(lineup: Lineup, side: Side) -> List<Player> {
   players
 }
 
-// `record` holds the events before this one.
-fn read_event(record: Record, entry: Entry) -> Event {
+fn add_entry(edit record: Record, entry: Entry) {
   minute = Minute.parse(entry.minute)
     else fail BadRecord { message: "\"{entry.minute}\" isn't a minute like 23 or 45+2" }
   span = record.schedule.span_of(minute)
@@ -91,7 +87,7 @@ fn read_event(record: Record, entry: Entry) -> Event {
 
   incident = read_incident(record, entry)
   if contradiction(record, incident) is some(message) { fail BadRecord { message } }
-  Event { incident, minute, span, score: record.final_score().after(incident) }
+  record.add_event(incident, minute, span)
 }
 
 fn read_shirt(record: Record, side: Side, number: Number?, field: Str) -> Shirt {

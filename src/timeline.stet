@@ -46,6 +46,9 @@ const minutes_before = [0, 45, 90, 105, 120]
 
 // When each period kicked off and ended: two halves, and perhaps two of extra time.
 pub type Schedule { periods: List<Span> } where 1 <= periods.size <= 4
+  claim every at, period in @periods {
+    period.first < period.last and if at > 0 { @periods[at - 1].last < period.first }
+  }
 
 // Returns none unless there are one to four periods, each after the one before.
 pub fn Schedule.from_periods(periods: [Span]) -> Schedule? {
@@ -60,6 +63,8 @@ pub fn Schedule.from_periods(periods: [Span]) -> Schedule? {
 
 // Returns the sixty seconds of a minute, or none if that minute wasn't played.
 pub fn Schedule.span_of(self, minute: Minute) -> Span? {
+  claim if result is some(span) { span.last == span.first + 59 }
+
   for index, period in @periods {
     before = minutes_before[index]
     end = minutes_before[index + 1]
@@ -70,6 +75,13 @@ pub fn Schedule.span_of(self, minute: Minute) -> Span? {
   }
 
   none
+}
+
+// However long a period runs over, its minutes begin before any of the next period's.
+pub proof fn minutes_keep_their_order(schedule: Schedule, a: Minute, b: Minute) {
+  claim if schedule.span_of(a) is some(earlier) and schedule.span_of(b) is some(later) {
+    if a.regular < b.regular { earlier.first < later.first }
+  }
 }
 
 // If a later period kicks off at this time, returns when the break before it began.
