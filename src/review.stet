@@ -20,6 +20,8 @@ pub data Camera { name: Text, clock: Estimate, pictures: List<Picture> }
 pub fn Camera.flagged(self) -> Int { @pictures.count(picture => not picture.findings.is_empty()) }
 
 fn check(record: Record, caption: Caption, window: Span?) -> List<Finding> {
+  proved require if window is some(taken) { taken.first <= taken.last }
+
   caption.mentions.flat_map(mention => identity.check(record, caption, mention, window))
     + caption.scores.filter_map(stated => scores.check(record, caption, stated, window))
 }

@@ -1,20 +1,42 @@
 // Checks the scores that a caption states.
+part score_rules
+
 import ./caption { Caption }
 import ./findings { Finding }
-import ./record { Event, Record, Score }
+import ./record { Event, Record, Score, is_score_of }
 import ./stated_scores { Stage, StatedScore }
 import ./timeline { Span }
 
-spec fn stood(record: Record, score: Score) -> Bool {
-  (score.home == 0 and score.away == 0) or any event in record.events { event.score == score }
-}
-
 // Every score that may have stood at some time in the window, or in the match if there's none.
 fn scores_during(record: Record, window: Span?) -> List<Score> {
-  claim every score in result { stood(record, score) }
+  proved require if window is some(taken) { taken.first <= taken.last }
+  claim every count in 0..=record.events.size {
+    if may_be_taken_after(record, count, window) { result.has(score_after(record, count)) }
+  }
+
+  claim every score in result {
+    any count in 0..=record.events.size {
+      may_be_taken_after(record, count, window) and score == score_after(record, count)
+    }
+  }
 
   var scores: List<Score> = [Score {}]
-  for event in record.events {
+  for at, event in record.events {
+    invariant not scores.is_empty()
+    invariant every count in 0..=at {
+      if may_be_taken_after(record, count, window) { scores.has(score_after(record, count)) }
+    }
+
+    invariant every score in scores {
+      any count in 0..=at {
+        (count == at or may_be_taken_after(record, count, window))
+          and score == score_after(record, count)
+          and if window is some(taken) and count > 0 {
+            record.events[count - 1].span.first - 30 <= taken.last
+          }
+      }
+    }
+
     if window is some(taken) and event.window().last < taken.first { scores.clear() }
     if scores.is_empty() or event.may_be_seen_in(window) { scores.push_unique(event.score) }
   }
@@ -30,24 +52,39 @@ fn names_scorer(caption: Caption, goal: Event) -> Bool {
   )
 }
 
-// The scores after each goal that the caption could be about.
-fn scores_after_goal(record: Record, caption: Caption, window: Span?) -> List<Score> {
-  claim every score in result { stood(record, score) }
-
-  looks_back = caption.mentions.any(
+fn looks_back(caption: Caption) -> Bool {
+  caption.mentions.any(
     mention => mention.activity is :event(:goal | :own_goal, :aftermath | :recalled)
   )
+}
+
+// The scores after each goal that the caption could be about.
+fn scores_after_goal(record: Record, caption: Caption, window: Span?) -> List<Score> {
+  claim are_meant(record, caption, :after_goal, window, result)
+
+  is_recalled = looks_back(caption)
   goals = record.events.filter(
     event => event.incident is :goal(_) | :own_goal(_)
-      and (looks_back or event.may_be_seen_in(window))
+      and (is_recalled or event.may_be_seen_in(window))
   )
   if goals.is_empty() { return scores_during(record, none) }
   named = goals.filter(goal => names_scorer(caption, goal))
-  (if named.is_empty() { goals } else { named }).map(goal => goal.score)
+  meant = if named.is_empty() { goals } else { named }
+  prove every at, event in record.events { score_after(record, at + 1) == event.score }
+  prove every event in record.events { goals.has(event) == may_be_the_goal(caption, event, window) }
+
+  prove every at, event in record.events {
+    meant.has(event) == may_mean_goal(record, caption, at + 1, window)
+  }
+
+  prove not may_mean_goal(record, caption, 0, window)
+  prove every goal in meant { record.events.has(goal) }
+  meant.map(goal => goal.score)
 }
 
 fn possible_scores(record: Record, caption: Caption, stage: Stage, window: Span?) -> List<Score> {
-  claim every score in result { stood(record, score) }
+  proved require if window is some(taken) { taken.first <= taken.last }
+  claim are_meant(record, caption, stage, window, result)
 
   match stage {
     :full_time => [record.final_score()]
@@ -66,13 +103,34 @@ fn possible_scores(record: Record, caption: Caption, stage: Stage, window: Span?
 }
 
 pub fn check(record: Record, caption: Caption, stated: StatedScore, window: Span?) -> Finding? {
-  // A suggested score is one that really stood in the match.
-  claim if result is some(finding) and finding.correction is some(correction) {
-    correction is :score(score) and stood(record, score)
+  proved require if window is some(taken) { taken.first <= taken.last }
+
+  // A score is reported just when it's none of those that the caption could mean.
+  claim (result is none) == any count in 0..=record.events.size {
+    may_mean(record, caption, stated.stage, count, window)
+      and stated.fits(score_after(record, count))
   }
+
+  // A suggested score is the right one, whichever of those points the caption means.
+  claim if result is some(finding) and finding.correction is some(correction) {
+    correction is :score(score) and is_right(record, caption, stated.stage, window, score)
+  }
+
+  // So a running score is never put right with one from another time in the match.
+  claim if result?.correction is some(:score(score))
+      and stated.stage is :current | :unclear | :earlier {
+    stands_throughout(record, score, window)
+  }
+
+  // Without a time, no score is reported for coming at the wrong time.
+  claim if window is none and result is not none { is_wrong_at_any_time(record, caption, stated) }
 
   possible = possible_scores(record, caption, stated.stage, window)
   if possible.any(score => stated.fits(score)) { return none }
+  if possible is [only] and stated.stage is :current | :unclear | :earlier {
+    proof right_scores_stand(record, only, window)
+  }
+
   Finding {
     correction: if possible is [only] { :score(only) } else { none },
     problem: :wrong_score(stated, possible),

@@ -16,6 +16,12 @@ pub data StatedScore { first: Int, second: Int, stage: Stage, leader: Side? }
 
 // Captions put the home team, the winner or their subject first, so either order will do.
 pub fn StatedScore.fits(self, score: Score) -> Bool {
+  claim result
+    == (max(@first, @second) == max(score.home, score.away)
+      and min(@first, @second) == min(score.home, score.away)
+      and not (@leader == :home and score.home < score.away)
+      and not (@leader == :away and score.away < score.home))
+
   same_goals =
     (@first, @second) == (score.home, score.away) or (@first, @second) == (score.away, score.home)
   same_goals and match @leader {
