@@ -19,12 +19,44 @@ fn why_nobody(record: Record, mention: Mention, window: Span?) -> Problem? {
   if is_a_player { :unknown_player(mention.name) } else { none }
 }
 
-pub fn check(record: Record, caption: Caption, mention: Mention, window: Span?) -> List<Finding> {
-  // A player is never suggested for action on the field after leaving it.
-  claim every finding in result {
-    if finding.correction is some(:player(shirt)) and suggesting.is_field_action(mention) {
-      not suggesting.has_left(record, shirt, window)
+// Without a time, a player is only ruled out by what they never did. A player is never suggested
+// for action on the field after leaving it. A suggested number or team is the named player's.
+pub spec fn is_fair(record: Record, mention: Mention, window: Span?, finding: Finding) -> Bool {
+  (if window is none and finding.problem is :impossible(_, conflict) {
+    conflict is :never_played | :never_did(_)
+  })
+    and match finding.correction {
+      some(:player(shirt)) => if suggesting.is_field_action(mention) {
+        not suggesting.has_left(record, shirt, window)
+      }
+      some(:number(number)) => any shirt in mention.name.players { shirt.number == number }
+      some(:team(side)) => any shirt in mention.name.players { shirt.side == side }
+      some(:score(_)) => false
+      none => true
     }
+}
+
+// Whether someone of that name has the mention's number and team, and was doing what it says.
+pub spec fn is_correct(record: Record, mention: Mention, window: Span?) -> Bool {
+  any shirt in mention.name.players {
+    (if mention.name.number is some(number) { shirt.number == number })
+      and (if mention.name.side is some(side) { shirt.side == side })
+      and presence.agrees(record, shirt, mention.activity, window)
+  }
+}
+
+// Whether the mention has someone playing, though everyone of that name had left.
+pub spec fn plays_after_leaving(record: Record, mention: Mention, window: Span?) -> Bool {
+  mention.activity is :playing
+    and mention.name.players.size > 0
+    and every shirt in mention.name.players { presence.is_long_gone(record, shirt, window) }
+}
+
+pub fn check(record: Record, caption: Caption, mention: Mention, window: Span?) -> List<Finding> {
+  claim every finding in result { is_fair(record, mention, window, finding) }
+  claim if is_correct(record, mention, window) { result.is_empty() }
+  claim if plays_after_leaving(record, mention, window) {
+    result is [finding] and finding.problem is :impossible(_, :already_off(_))
   }
 
   players = mention.name.likeliest()

@@ -20,6 +20,12 @@ pub fn check_number(name: Name, players: [Shirt]) -> Finding? {
 }
 
 pub fn check_team(name: Name, players: [Shirt]) -> Finding? {
+  claim (result is not none)
+    == (name.side is some(given) and every shirt in players { shirt.side != given })
+  claim if result is some(finding) {
+    finding.correction is some(:team(side)) and every shirt in players { shirt.side == side }
+  }
+
   side = try name.side
   if players.any(shirt => shirt.side == side) { return none }
   Finding { problem: :wrong_team(name, copy players), correction: :team(side.other()) }

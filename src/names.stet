@@ -207,6 +207,14 @@ pub fn Directory.read(self, caption: Str) -> List<Part> {
 
 // Tells namesakes apart by the caption's team and then its number, unless that would leave nobody.
 pub fn Name.likeliest(self) -> List<Shirt> {
+  claim result.is_empty() == @players.is_empty()
+  claim every shirt in result { @players.has(shirt) }
+  claim every shirt in @players {
+    if (@side is none or @side == shirt.side) and (@number is none or @number == shirt.number) {
+      result.has(shirt)
+    }
+  }
+
   var players = copy @players
   if players.any(shirt => shirt.side == @side) { players.retain(shirt => shirt.side == @side) }
   if players.any(shirt => shirt.number == @number) {

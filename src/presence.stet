@@ -12,9 +12,58 @@ pub type Conflict =
   | already_off(exit: Event)
   | did_at_other_times(Deed, List<Event>)
 
+pub spec fn takes_off(event: Event, shirt: Shirt) -> Bool {
+  event.incident is :substitution(leaver, _) | :red(leaver) | :second_yellow(leaver)
+    and leaver == shirt
+}
+
+// Whether the player may have been on the field at some time in the window, or in the match.
+spec fn may_be_on(record: Record, shirt: Shirt, window: Span?) -> Bool {
+  has_come_on = any event in record.events {
+    event.incident is :substitution(_, on)
+      and on == shirt
+      and if window is some(taken) { event.span.first - 30 <= taken.last }
+  }
+
+  (has_come_on or any player in record.players { player.shirt == shirt and player.is_starter })
+    and not is_long_gone(record, shirt, window)
+}
+
+// Whether the whole window is more than 90 seconds after the minute in which the player left.
+pub spec fn is_long_gone(record: Record, shirt: Shirt, window: Span?) -> Bool {
+  window is some(taken) and any event in record.events {
+    takes_off(event, shirt) and event.span.last + 90 < taken.first
+  }
+}
+
+pub spec fn may_be_seen_doing(record: Record, shirt: Shirt, deed: Deed, window: Span?) -> Bool {
+  any event in record.events {
+    event.incident.doer(deed) == shirt
+      and if window is some(taken) {
+        event.span.first - 30 <= taken.last and taken.first <= event.span.last + 90
+      }
+  }
+}
+
+// Whether the record has the player doing this, at a time that the picture could be from.
+pub spec fn agrees(record: Record, shirt: Shirt, activity: Activity, window: Span?) -> Bool {
+  match activity {
+    :unstated | :off_field => true
+    :playing => may_be_on(record, shirt, window)
+    :event(deed, :recalled) => may_be_seen_doing(record, shirt, deed, none)
+    :event(deed, :live | :aftermath) => may_be_seen_doing(record, shirt, deed, window)
+  }
+}
+
 pub fn conflict(record: Record, shirt: Shirt, activity: Activity, window: Span?) -> Conflict? {
   // Without a time, a player is only ruled out by what they never did in the whole match.
   claim if window is none { result is none | some(:never_played | :never_did(_)) }
+
+  // Nobody is ruled out for what they did, and anyone who's long gone is ruled out of play.
+  claim if agrees(record, shirt, activity, window) { result is none }
+  claim if activity is :playing and is_long_gone(record, shirt, window) {
+    result is some(:already_off(_))
+  }
 
   match activity {
     :unstated | :off_field => none

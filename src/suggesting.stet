@@ -3,7 +3,7 @@ import ./actions { Activity, Mention }
 import ./caption { Caption }
 import ./pairing
 import ./presence
-import ./record { Record, Shirt }
+import ./record { Event, Record, Shirt }
 import ./timeline { Span }
 
 // An activity that we couldn't read may well be play, so it counts as being on the field.
@@ -84,19 +84,34 @@ pub spec fn is_field_action(mention: Mention) -> Bool {
       | :event(:goal | :own_goal | :booking | :coming_on, _)
 }
 
-// Whether the record has the player leaving in a minute that begins by the window's end, or at all
-// if there's no window.
+// Whether the event's minute, or a break that comes just before it, begins by this time.
+spec fn may_precede(record: Record, event: Event, time: Int) -> Bool {
+  event.span.first <= time or any at in 1..record.schedule.periods.size {
+    record.schedule.periods[at].first == event.span.first
+      and record.schedule.periods[at - 1].last <= time
+  }
+}
+
+// Whether the record has the player leaving by the window's end, or at all if there's no window.
 pub spec fn has_left(record: Record, shirt: Shirt, window: Span?) -> Bool {
   any event in record.events {
-    event.incident is :substitution(leaver, _) | :red(leaver) | :second_yellow(leaver)
-      and leaver == shirt
-      and if window is some(taken) { event.span.first <= taken.last }
+    presence.takes_off(event, shirt)
+      and if window is some(taken) { may_precede(record, event, taken.last) }
   }
 }
 
 pub fn player(record: Record, caption: Caption, mention: Mention, window: Span?) -> Shirt? {
   claim if result is some(shirt) and is_field_action(mention) {
     not has_left(record, shirt, window)
+  }
+
+  // During play, a player who has left is only suggested for leaving around the time that they did.
+  claim if result is some(shirt)
+      and mention.whereabouts is :leaving(deed)
+      and window is some(taken) {
+    if has_left(record, shirt, window) and record.schedule.is_in_play(taken) {
+      presence.may_be_seen_doing(record, shirt, deed, taken)
+    }
   }
 
   candidates(record, caption, mention, window)

@@ -45,7 +45,7 @@ fn minute_text(regular: Int, added: Int) -> Text {
 const minutes_before = [0, 45, 90, 105, 120]
 
 // When each period kicked off and ended: two halves, and perhaps two of extra time.
-pub type Schedule { periods: List<Span> } where 1 <= periods.size <= 4
+pub type Schedule { pub readonly periods: List<Span> } where 1 <= periods.size <= 4
   claim every at, period in @periods {
     period.first < period.last and if at > 0 { @periods[at - 1].last < period.first }
   }
