@@ -33,6 +33,11 @@ pub spec fn agreeing(evidence: [Evidence], offset: Int) -> Int {
   evidence.count(event => any span in event.spans { span.first <= offset <= span.last })
 }
 
+// Whether no offset has two votes more than this one.
+spec fn is_contender(evidence: [Evidence], offset: Int) -> Bool {
+  every other: Int { agreeing(evidence, other) <= agreeing(evidence, offset) + 1 }
+}
+
 // Votes are only gained where a span starts, so no offset beats the nearest start below it.
 proof fn a_start_does_as_well(evidence: [Evidence], spans: [Span], offset: Int) {
   require every event in evidence {
@@ -84,6 +89,21 @@ pub fn estimate(evidence: [Evidence]) -> Estimate {
     }
   }
 
+  // The range is no wider than that takes, or than six minutes. Only a wider one is ambiguous.
+  claim if result is :fixed(fix) {
+    is_contender(evidence, fix.range.first)
+      and is_contender(evidence, fix.range.last)
+      and fix.range.last - fix.range.first <= 360
+  }
+
+  claim if result is :ambiguous {
+    any low: Int {
+      any high: Int {
+        high - low > 360 and is_contender(evidence, low) and is_contender(evidence, high)
+      }
+    }
+  }
+
   spans = evidence.flat_map(event => event.spans)
   prove every offset: Int {
     if agreeing(evidence, offset) > 0 {
@@ -115,6 +135,7 @@ pub fn estimate(evidence: [Evidence]) -> Estimate {
       else panic("some span ends with the most votes"),
   }
 
+  prove is_contender(evidence, range.first) and is_contender(evidence, range.last)
   if range.last - range.first > max_range_seconds { return :ambiguous }
   :fixed(Fix { offset: best_offset(evidence, range, most), range, events: most })
 }

@@ -1,8 +1,10 @@
 // Places one camera's pictures in the match.
+part placing_rules
+
 import ./caption { Caption }
 import ./clock { Estimate, Evidence }
 import ./photos { Photo }
-import ./record { Record }
+import ./record { Event, Record }
 import ./timeline { Span }
 
 pub data Shot { photo: Photo, caption: Caption }
@@ -29,6 +31,8 @@ fn Sighting.offsets(self, window: Span) -> Span {
 }
 
 fn sighting_in(record: Record, shot: Shot) -> Sighting? {
+  claim if result is some(sighting) { is_sighting_of(record, shot, sighting) }
+
   time = try shot.photo.time
   events = record.events.filter(event => shot.caption.identifies(event))
   sighting = Sighting { time, windows: events.map(event => event.window()) }
@@ -47,18 +51,40 @@ fn is_repeat(by_minute: Map<Span, Evidence>, sighting: Sighting) -> Bool {
 
 // Events in one minute, such as a double substitution, share a window, and so are one to the clock.
 pub fn gather_evidence(record: Record, shots: [Shot]) -> List<Evidence> {
+  // Three votes for an offset are three events in different minutes, in three different pictures.
+  claim every offset: Int {
+    if clock.agreeing(result, offset) >= 3 { shows_three_minutes(record, shots, offset) }
+  }
+
   var sightings = shots.filter_map(shot => sighting_in(record, shot))
 
   // If a player scores at 23' and 26', two frames of one goal could vote for a goal each. So such
   // a picture votes last, and only if it can't be a repeat.
   sightings.sort_by_int(sighting => Int(sighting.is_doubtful()))
   var by_minute = Map<Span, Evidence>()
+  prove every sighting in sightings {
+    any shot in shots { is_sighting_of(record, shot, sighting) }
+  }
+
   for sighting in sightings {
+    invariant are_backed(record, shots, by_minute)
+
     if sighting.is_doubtful() and is_repeat(by_minute, sighting) { continue }
     for window in sighting.windows {
+      invariant are_backed(record, shots, by_minute)
+
+      prove is_backed(record, shots, window, sighting.offsets(window))
       edit evidence = by_minute.get_or_insert(window, Evidence { spans: [] })
       evidence.spans.push_unique(sighting.offsets(window))
     }
+  }
+
+  prove every offset: Int {
+    if clock.agreeing(by_minute.values(), offset) >= 3 {
+      shows_three_minutes(record, shots, offset)
+    }
+  } by {
+    three_votes_are_three_minutes(record, shots, by_minute, offset)
   }
 
   by_minute.values()

@@ -110,6 +110,11 @@ pub type Record {
     }
   }
 
+  // So a span stands for a minute.
+  claim every a in @events {
+    every b in @events { (a.minute == b.minute) == (a.span == b.span) }
+  }
+
   // An event's score counts every goal up to it.
   claim every at, event in @events { is_score_of(event.score, @events[..at + 1]) }
 
@@ -127,8 +132,12 @@ pub fn Record.add_event(edit self, incident: Incident, minute: Minute, span: Spa
   proved require @schedule.span_of(minute) == span
   proved require if @events.last() is some(previous) { previous.span.first <= span.first }
 
-  if @events.last() is some(previous) {
-    proof timeline.minutes_keep_their_order(@schedule, minute, previous.minute)
+  prove every earlier in @events {
+    earlier.minute.regular <= minute.regular
+      and (earlier.minute == minute) == (earlier.span == span)
+  } by {
+    timeline.minutes_keep_their_order(@schedule, minute, earlier.minute)
+    timeline.minutes_keep_their_order(@schedule, earlier.minute, minute)
   }
 
   @events.push(Event { incident, minute, span, score: @final_score().after(incident) })

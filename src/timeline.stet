@@ -77,10 +77,10 @@ pub fn Schedule.span_of(self, minute: Minute) -> Span? {
   none
 }
 
-// However long a period runs over, its minutes begin before any of the next period's.
+// A later minute begins later, however long a period runs over.
 pub proof fn minutes_keep_their_order(schedule: Schedule, a: Minute, b: Minute) {
   claim if schedule.span_of(a) is some(earlier) and schedule.span_of(b) is some(later) {
-    if a.regular < b.regular { earlier.first < later.first }
+    if (a.regular, a.added) < (b.regular, b.added) { earlier.first < later.first }
   }
 }
 

@@ -1,0 +1,86 @@
+// The terms of the claim about a clock's evidence, and its lemma. None of this runs.
+part of placing
+
+// Whether the caption identifies the event, and this offset puts the picture in its window.
+spec fn fits(shot: Shot, event: Event, offset: Int) -> Bool {
+  shot.caption.identifies(event)
+    and shot.photo.time is some(time)
+    and event.span.first - 30 <= time - offset <= event.span.last + 90
+}
+
+// Whether some picture fits the event, and no event of another minute.
+pub spec fn is_pictured(record: Record, shots: [Shot], event: Event, offset: Int) -> Bool {
+  any shot in shots {
+    fits(shot, event, offset) and every other in record.events {
+      if fits(shot, other, offset) { other.minute == event.minute }
+    }
+  }
+}
+
+// Whether three events in different minutes each have a picture of their own at this offset.
+pub spec fn shows_three_minutes(record: Record, shots: [Shot], offset: Int) -> Bool {
+  pictured = record.events.filter(event => is_pictured(record, shots, event, offset))
+  any a in pictured {
+    any b in pictured {
+      any c in pictured {
+        a.minute != b.minute and a.minute != c.minute and b.minute != c.minute
+      }
+    }
+  }
+}
+
+spec fn is_window_of(window: Span, event: Event) -> Bool {
+  window.first == event.span.first - 30 and window.last == event.span.last + 90
+}
+
+// Whether every offset in the span has a picture of an event with this window.
+spec fn is_backed(record: Record, shots: [Shot], window: Span, offsets: Span) -> Bool {
+  any event in record.events {
+    is_window_of(window, event)
+      and every offset in offsets.first..=offsets.last { is_pictured(record, shots, event, offset) }
+  }
+}
+
+// Whether each of the sighting's windows is an identified event's, and clear of all the others.
+spec fn is_sighting_of(record: Record, shot: Shot, sighting: Sighting) -> Bool {
+  shot.photo.time == sighting.time and every window in sighting.windows {
+    any event in record.events {
+      is_window_of(window, event)
+        and shot.caption.identifies(event)
+        and every other in record.events {
+          if shot.caption.identifies(other) and other.minute != event.minute {
+            other.span.last + 90 < window.first or window.last < other.span.first - 30
+          }
+        }
+    }
+  }
+}
+
+spec fn are_backed(record: Record, shots: [Shot], by_minute: Map<Span, Evidence>) -> Bool {
+  every window, evidence in by_minute {
+    every span in evidence.spans { is_backed(record, shots, window, span) }
+  }
+}
+
+proof fn three_votes_are_three_minutes(
+  record: Record,
+  shots: [Shot],
+  by_minute: Map<Span, Evidence>,
+  offset: Int,
+) {
+  require are_backed(record, shots, by_minute)
+  claim if clock.agreeing(by_minute.values(), offset) >= 3 {
+    shows_three_minutes(record, shots, offset)
+  }
+
+  spec voters = by_minute.entry_list()
+    .filter(entry => any span in entry.value.spans { span.first <= offset <= span.last })
+  prove voters.size == clock.agreeing(by_minute.values(), offset)
+  prove every voter in voters {
+    any event in record.events {
+      is_window_of(voter.key, event) and is_pictured(record, shots, event, offset)
+    }
+  }
+
+  if voters is [a, b, c, ..] { prove a.key != b.key and a.key != c.key and b.key != c.key }
+}
