@@ -1,4 +1,6 @@
 // Reviews every photo against the record, one camera at a time.
+part review_rules
+
 import ./caption { Caption }
 import ./clock { Estimate }
 import ./findings { Finding }
@@ -21,40 +23,46 @@ pub fn Camera.flagged(self) -> Int { @pictures.count(picture => not picture.find
 
 fn check(record: Record, caption: Caption, window: Span?) -> List<Finding> {
   proved require if window is some(taken) { taken.first <= taken.last }
+  claim is_judged(record, caption, window, result)
 
-  caption.mentions.flat_map(mention => identity.check(record, caption, mention, window))
-    + caption.scores.filter_map(stated => scores.check(record, caption, stated, window))
-}
+  about_players =
+    caption.mentions.flat_map(mention => identity.check(record, caption, mention, window))
+  about_scores = caption.scores.filter_map(stated => scores.check(record, caption, stated, window))
+  prove every stated in caption.scores {
+    if scores.check(record, caption, stated, window) is some(finding) { about_scores.has(finding) }
+  }
 
-// Every picture with a time is placed, and paired, by the camera's one offset. If the clock isn't
-// fixed, none is.
-spec fn shares_one_offset(camera: Camera) -> Bool {
-  every picture in camera.pictures {
-    if camera.clock is :fixed(fix) and picture.photo.time is some(time) {
-      picture.placement is some(placed)
-        and placed.time == time - fix.offset
-        and placed.window.first == time - fix.range.last
-        and placed.window.last == time - fix.range.first
-        and if picture.event is some(event) { pairing.is_seen_at(event, placed.time) }
-    } else {
-      picture.placement is none and picture.event is none
+  prove every stated in caption.scores {
+    if not scores.is_correct(record, caption, stated, window) {
+      any finding in about_scores { scores.is_fair(record, caption, stated, window, finding) }
     }
   }
-}
 
-// Pictures are listed by camera time, and a later one is never paired with an earlier minute.
-spec fn keeps_order(camera: Camera) -> Bool {
-  every at, later in camera.pictures {
-    every earlier in camera.pictures[..at] {
-      (if earlier.photo.time is some(a) and later.photo.time is some(b) { a <= b })
-        and if earlier.event is some(a) and later.event is some(b) { a.span.first <= b.span.first }
+  prove every finding in about_scores {
+    any stated in caption.scores { scores.check(record, caption, stated, window) == finding }
+  }
+
+  prove every finding in about_scores {
+    any stated in caption.scores {
+      not scores.is_correct(record, caption, stated, window)
+        and scores.is_fair(record, caption, stated, window, finding)
     }
   }
+
+  prove every finding in about_players {
+    any mention in caption.mentions {
+      not identity.is_correct(record, mention, window)
+        and identity.is_fair(record, mention, window, finding)
+    }
+  }
+
+  about_players + about_scores
 }
 
 fn review_camera(record: Record, name: Str, take shots: List<Shot>) -> Camera {
   claim result.pictures.size == (old shots).size
   claim shares_one_offset(result) and keeps_order(result)
+  claim result.name == name and judges_each_picture(record, old shots, result)
 
   shots.sort_by_int(shot => shot.photo.time else Int.min_value())
   estimate = clock.estimate(placing.gather_evidence(record, shots))
@@ -74,10 +82,22 @@ fn review_camera(record: Record, name: Str, take shots: List<Shot>) -> Camera {
   Camera { name, clock: estimate, pictures }
 }
 
-pub fn review(record: Record, photos: [Photo]) -> List<Camera> {
-  claim every camera in result { shares_one_offset(camera) and keeps_order(camera) }
+fn read_all(record: Record, photos: [Photo]) -> List<Shot> {
+  claim result.map(shot => shot.photo) == photos
+  claim every shot in result {
+    shot.caption == Caption.read(Directory(record), shot.photo.caption)
+  }
 
   directory = Directory(record)
-  shots = photos.map(photo => Shot { photo, caption: Caption.read(directory, photo.caption) })
+  photos.map(photo => Shot { photo, caption: Caption.read(directory, photo.caption) })
+}
+
+pub fn review(record: Record, photos: [Photo]) -> List<Camera> {
+  claim every camera in result { shares_one_offset(camera) and keeps_order(camera) }
+  claim every camera in result {
+    judges_each_picture(record, read_all(record, photos), camera)
+  }
+
+  shots = read_all(record, photos)
   shots.group_by(shot => shot.photo.camera).map((name, own) => review_camera(record, name, own))
 }

@@ -121,6 +121,39 @@ pub spec fn is_wrong_at_any_time(record: Record, caption: Caption, stated: State
   }
 }
 
+pub spec fn is_correct(
+  record: Record,
+  caption: Caption,
+  stated: StatedScore,
+  window: Span?,
+) -> Bool {
+  any count in 0..=record.events.size {
+    may_mean(record, caption, stated.stage, count, window)
+      and stated.fits(score_after(record, count))
+  }
+}
+
+// Without a time, no score is reported for coming at the wrong time. A suggested score is the right
+// one whichever point the caption means, so a running score is never one from another time.
+pub spec fn is_fair(
+  record: Record,
+  caption: Caption,
+  stated: StatedScore,
+  window: Span?,
+  finding: Finding,
+) -> Bool {
+  finding.problem is :wrong_score(reported, _)
+    and reported == stated
+    and (if window is none { is_wrong_at_any_time(record, caption, stated) })
+    and if finding.correction is some(correction) {
+      correction is :score(score)
+        and is_right(record, caption, stated.stage, window, score)
+        and if stated.stage is :current | :unclear | :earlier {
+          stands_throughout(record, score, window)
+        }
+    }
+}
+
 // The events that have begun by any second are the first few.
 proof fn begun_come_first(events: [Event], second: Int) {
   require every later in 0..events.size {
@@ -150,5 +183,16 @@ proof fn right_scores_stand(record: Record, score: Score, window: Span?) {
       record.events.count(event => event.span.first <= second),
       window,
     )
+  }
+}
+
+proof fn untimed_mistakes_are_timeless(record: Record, caption: Caption, stated: StatedScore) {
+  require not is_correct(record, caption, stated, none)
+  claim is_wrong_at_any_time(record, caption, stated)
+
+  prove score_after(record, 0) == Score {}
+  prove every at, event in record.events { score_after(record, at + 1) == event.score }
+  prove every at, event in record.events {
+    if may_mean(record, caption, stated.stage, at + 1, none) { not stated.fits(event.score) }
   }
 }

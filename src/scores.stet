@@ -106,27 +106,16 @@ pub fn check(record: Record, caption: Caption, stated: StatedScore, window: Span
   proved require if window is some(taken) { taken.first <= taken.last }
 
   // A score is reported just when it's none of those that the caption could mean.
-  claim (result is none) == any count in 0..=record.events.size {
-    may_mean(record, caption, stated.stage, count, window)
-      and stated.fits(score_after(record, count))
-  }
-
-  // A suggested score is the right one, whichever of those points the caption means.
-  claim if result is some(finding) and finding.correction is some(correction) {
-    correction is :score(score) and is_right(record, caption, stated.stage, window, score)
-  }
-
-  // So a running score is never put right with one from another time in the match.
-  claim if result?.correction is some(:score(score))
-      and stated.stage is :current | :unclear | :earlier {
-    stands_throughout(record, score, window)
-  }
-
-  // Without a time, no score is reported for coming at the wrong time.
-  claim if window is none and result is not none { is_wrong_at_any_time(record, caption, stated) }
+  claim (result is none) == is_correct(record, caption, stated, window)
+  claim if result is some(finding) { is_fair(record, caption, stated, window, finding) }
 
   possible = possible_scores(record, caption, stated.stage, window)
   if possible.any(score => stated.fits(score)) { return none }
+  if window is none {
+    proof untimed_mistakes_are_timeless(record, caption, stated)
+  }
+
+  prove if possible is [only] { is_right(record, caption, stated.stage, window, only) }
   if possible is [only] and stated.stage is :current | :unclear | :earlier {
     proof right_scores_stand(record, only, window)
   }
