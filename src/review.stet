@@ -60,7 +60,8 @@ fn check(record: Record, caption: Caption, window: Span?) -> List<Finding> {
 }
 
 fn review_camera(record: Record, name: Str, take shots: List<Shot>) -> Camera {
-  claim result.pictures.size == (old shots).size
+  claim is_permutation(photos_of(result), (old shots).map(shot => shot.photo))
+  claim rests_on_three_minutes(record, old shots, result)
   claim shares_one_offset(result) and keeps_order(result)
   claim result.name == name and judges_each_picture(record, old shots, result)
 
@@ -79,6 +80,8 @@ fn review_camera(record: Record, name: Str, take shots: List<Shot>) -> Camera {
     pictures.push(Picture { photo: shot.photo, placement, event: pairs[at], findings })
   }
 
+  prove pictures.map(picture => picture.photo) == shots.map(shot => shot.photo)
+  proof permutation_map(shots, old shots, shot => shot.photo)
   Camera { name, clock: estimate, pictures }
 }
 
@@ -98,6 +101,28 @@ pub fn review(record: Record, photos: [Photo]) -> List<Camera> {
     judges_each_picture(record, read_all(record, photos), camera)
   }
 
+  // Every photo comes out once, under its own camera.
+  claim every photo in photos { result.count(camera => camera.name == photo.camera) == 1 }
+  claim every camera in result {
+    is_permutation(photos_of(camera), photos.filter(photo => photo.camera == camera.name))
+  }
+
+  // A camera's review depends on no other camera's pictures, so they never share a vote.
+  claim every camera in result {
+    camera == review_camera(record, camera.name, taken_by(camera.name, read_all(record, photos)))
+  }
+
+  claim every camera in result {
+    rests_on_three_minutes(record, taken_by(camera.name, read_all(record, photos)), camera)
+  }
+
   shots = read_all(record, photos)
+  prove every shot in shots {
+    taken_by(shot.photo.camera, shots).map(own => own.photo)
+      == photos.filter(photo => photo.camera == shot.photo.camera)
+  } by {
+    reading_keeps_cameras(shots, shot.photo.camera)
+  }
+
   shots.group_by(shot => shot.photo.camera).map((name, own) => review_camera(record, name, own))
 }

@@ -1,5 +1,16 @@
-// The terms of the claims about a finished review. None of this runs.
+// The terms of the claims about a finished review, and their lemma. None of this runs.
 part of review
+
+spec fn photos_of(camera: Camera) -> [Photo] { camera.pictures.map(picture => picture.photo) }
+
+spec fn taken_by(camera: Str, shots: [Shot]) -> [Shot] {
+  shots.filter(shot => shot.photo.camera == camera)
+}
+
+// A clock is only fixed if its offset fits three of these pictures to events in three minutes.
+spec fn rests_on_three_minutes(record: Record, shots: [Shot], camera: Camera) -> Bool {
+  if camera.clock is :fixed(fix) { placing.shows_three_minutes(record, shots, fix.offset) }
+}
 
 // Every picture with a time is placed, and paired, by the camera's one offset. If the clock isn't
 // fixed, none is.
@@ -74,4 +85,9 @@ spec fn judges_each_picture(record: Record, shots: [Shot], camera: Camera) -> Bo
         and if check(record, shot.caption, window) returns findings { picture.findings == findings }
     }
   }
+}
+
+proof fn reading_keeps_cameras(shots: [Shot], camera: Str) {
+  claim taken_by(camera, shots).map(shot => shot.photo)
+    == shots.map(shot => shot.photo).filter(photo => photo.camera == camera)
 }
