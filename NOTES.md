@@ -28,4 +28,4 @@
 - Substitutes may kick a ball before the match and in breaks. Past-tense actions are checked against the record, but not against the time. Actions in shoot-outs, warm-ups and other matches aren't checked.
 - An own goal isn't "scoring" unless the caption says "own goal". A second yellow is both a booking and a sending-off.
 - A score may be in either order, unless the caption says who's ahead. A bare score may be the current one or the final one. Aggregate and shoot-out scores aren't checked, and two numbers from 10 up, such as 21-10, are taken for a date or a season.
-- A record that contradicts itself is refused, and so is a list of photos with an unreadable time or an id that one camera uses twice.
+- A record that contradicts itself is refused, and so is a list of photos with an unreadable time or an id that one camera uses twice. A player who has been sent off can't get another card, but a `red` may follow their `second_yellow`.

@@ -124,9 +124,11 @@ fn is_playing(record: Record, shirt: Shirt) -> Bool {
   has_played(record, shirt) and record.exit(shirt) is none
 }
 
-fn is_booked(record: Record, shirt: Shirt) -> Bool {
-  record.events.any(event => event.incident == :yellow(shirt))
+fn has_happened(record: Record, incident: Incident) -> Bool {
+  record.events.any(event => event.incident == incident)
 }
+
+fn is_booked(record: Record, shirt: Shirt) -> Bool { has_happened(record, :yellow(shirt)) }
 
 // Says why this can't be the next thing to happen. A card can be shown on the bench too.
 fn contradiction(record: Record, incident: Incident) -> Text? {
@@ -135,6 +137,10 @@ fn contradiction(record: Record, incident: Incident) -> Text? {
       if not is_playing(record, player) => "{record.name_of(player)} isn't on the field"
     :substitution(_, on) if has_played(record, on) or record.exit(on) is not none =>
       "{record.name_of(on)} isn't available to come on"
+    :yellow(player) | :second_yellow(player) | :red(player) if has_happened(record, :red(player)) =>
+      "{record.name_of(player)} has already been sent off"
+    :second_yellow(player) if has_happened(record, incident) =>
+      "{record.name_of(player)} has already been sent off"
     :yellow(player) if is_booked(record, player) =>
       "{record.name_of(player)} is already booked, so this is a second_yellow"
     :second_yellow(player) if not is_booked(record, player) =>

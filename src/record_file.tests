@@ -38,3 +38,22 @@ test refusal {
 
 expect refusal("substitutes", "subs").contains("subs")
 expect refusal("Tom Reed", " ").contains("needs a letter")
+
+// The example, with more cards at 80' for Tom Reed, whose second yellow is at 71', or Rovers'
+// No. 3.
+fn with_cards(number: Int, kinds: [Str]) -> Text {
+  next = `{ "minute": "84"`
+  cards = kinds.map(
+    kind => `{ "minute": "80", "team": "away", "type": "` + "{kind}\", \"player\": {number} },"
+  )
+  refusal(next, cards.join("") + next)
+}
+
+test "a player isn't sent off twice, though a second yellow's red card may be listed" {
+  expect with_cards(4, ["second_yellow"]) == "events[9]: Tom Reed has already been sent off"
+  expect with_cards(3, ["red", each("red", "yellow")])
+    == "events[10]: Yusuf Demir has already been sent off"
+  expect with_cards(3, ["yellow", "red", "second_yellow"])
+    == "events[11]: Yusuf Demir has already been sent off"
+  expect with_cards(3, ["yellow", "second_yellow", "red"]) == "accepted"
+}
