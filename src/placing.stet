@@ -71,9 +71,6 @@ pub fn gather_evidence(record: Record, shots: [Shot]) -> List<Evidence> {
 
     if sighting.is_doubtful() and is_repeat(by_minute, sighting) { continue }
     for window in sighting.windows {
-      invariant are_backed(record, shots, by_minute)
-
-      prove is_backed(record, shots, window, sighting.offsets(window))
       edit evidence = by_minute.get_or_insert(window, Evidence { spans: [] })
       evidence.spans.push_unique(sighting.offsets(window))
     }

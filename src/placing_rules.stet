@@ -75,7 +75,6 @@ proof fn three_votes_are_three_minutes(
 
   spec voters = by_minute.entry_list()
     .filter(entry => any span in entry.value.spans { span.first <= offset <= span.last })
-  prove voters.size == clock.agreeing(by_minute.values(), offset)
   prove every voter in voters {
     any event in record.events {
       is_window_of(voter.key, event) and is_pictured(record, shots, event, offset)

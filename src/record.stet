@@ -135,9 +135,6 @@ pub fn Record.add_event(edit self, incident: Incident, minute: Minute, span: Spa
   prove every earlier in @events {
     earlier.minute.regular <= minute.regular
       and (earlier.minute == minute) == (earlier.span == span)
-  } by {
-    timeline.minutes_keep_their_order(@schedule, minute, earlier.minute)
-    timeline.minutes_keep_their_order(@schedule, earlier.minute, minute)
   }
 
   @events.push(Event { incident, minute, span, score: @final_score().after(incident) })

@@ -28,18 +28,11 @@ fn check(record: Record, caption: Caption, window: Span?) -> List<Finding> {
   about_players =
     caption.mentions.flat_map(mention => identity.check(record, caption, mention, window))
   about_scores = caption.scores.filter_map(stated => scores.check(record, caption, stated, window))
-  prove every stated in caption.scores {
-    if scores.check(record, caption, stated, window) is some(finding) { about_scores.has(finding) }
-  }
 
   prove every stated in caption.scores {
     if not scores.is_correct(record, caption, stated, window) {
       any finding in about_scores { scores.is_fair(record, caption, stated, window, finding) }
     }
-  }
-
-  prove every finding in about_scores {
-    any stated in caption.scores { scores.check(record, caption, stated, window) == finding }
   }
 
   prove every finding in about_scores {

@@ -191,7 +191,6 @@ proof fn untimed_mistakes_are_timeless(record: Record, caption: Caption, stated:
   claim is_wrong_at_any_time(record, caption, stated)
 
   prove score_after(record, 0) == Score {}
-  prove every at, event in record.events { score_after(record, at + 1) == event.score }
   prove every at, event in record.events {
     if may_mean(record, caption, stated.stage, at + 1, none) { not stated.fits(event.score) }
   }

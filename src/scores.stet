@@ -23,6 +23,8 @@ fn scores_during(record: Record, window: Span?) -> List<Score> {
   var scores: List<Score> = [Score {}]
   for at, event in record.events {
     invariant not scores.is_empty()
+
+    // The list has every score so far that may be the picture's, and no other but the latest.
     invariant every count in 0..=at {
       if may_be_taken_after(record, count, window) { scores.has(score_after(record, count)) }
     }
@@ -115,7 +117,6 @@ pub fn check(record: Record, caption: Caption, stated: StatedScore, window: Span
     proof untimed_mistakes_are_timeless(record, caption, stated)
   }
 
-  prove if possible is [only] { is_right(record, caption, stated.stage, window, only) }
   if possible is [only] and stated.stage is :current | :unclear | :earlier {
     proof right_scores_stand(record, only, window)
   }

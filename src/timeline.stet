@@ -77,13 +77,6 @@ pub fn Schedule.span_of(self, minute: Minute) -> Span? {
   none
 }
 
-// A later minute begins later, however long a period runs over.
-pub proof fn minutes_keep_their_order(schedule: Schedule, a: Minute, b: Minute) {
-  claim if schedule.span_of(a) is some(earlier) and schedule.span_of(b) is some(later) {
-    if (a.regular, a.added) < (b.regular, b.added) { earlier.first < later.first }
-  }
-}
-
 // If a later period kicks off at this time, returns when the break before it began.
 pub fn Schedule.break_before(self, kickoff: Int) -> Int? {
   index = try @periods.find_where(period => period.first == kickoff)
