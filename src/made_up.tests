@@ -31,7 +31,7 @@ pub data Frame {
 }
 
 // `minute` is as the record gives it.
-pub data Happening { minute: Text, json: Text }
+pub data Happening { second: Int, minute: Text, json: Text }
 
 pub data Match {
   periods: List<Period>,
@@ -86,7 +86,7 @@ fn Match.note(edit self, edit rng: Rng, frame: Frame, kind: Str, who: Str) {
 
   minute = @minute(frame.second)
   fields = "\"minute\":\"{minute}\",\"team\":\"{side(frame.shows)}\",\"type\":\"{kind}\",{who}"
-  @events.push(Happening { minute, json: "\{" + fields + "}" })
+  @events.push(Happening { second: @as_recorded(frame.second), minute, json: "\{" + fields + "}" })
 }
 
 // Has a player take part in a scene, if they can.

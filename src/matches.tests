@@ -2,7 +2,7 @@
 import random { Rng }
 import ./captioner { Mistake, Written }
 import ./findings { Correction }
-import ./made_up { Frame, Match }
+import ./made_up { Frame, Happening, Match }
 import ./photos { Photo }
 import ./record { Record, Score, Shirt }
 import ./record_file
@@ -207,17 +207,37 @@ test "every photo comes out once, and each camera is reviewed as if it were alon
   }
 }
 
-// The minutes of the events that the camera really has a picture of, with a time.
-fn Trial.minutes_pictured(self) -> Set<Text> {
+// The events that the camera really has a picture of, with a time.
+fn Trial.events_pictured(self) -> List<Happening> {
   timed = @camera.pictures.filter(picture => picture.photo.time is not none)
-  Set.of(
-    timed.filter_map(picture => @truth(picture).frame.event).map(at => @game.events[at].minute)
-  )
+  timed.filter_map(picture => @truth(picture).frame.event).map(at => @game.events[at])
 }
+
+fn count_minutes(events: [Happening]) -> Int { Set.of(events.map(event => event.minute)).size }
 
 test "a clock is fixed only by three minutes that its own camera really pictured" (seed: Int) {
   for run in desk(seed, Errors {}).trials {
-    if run.camera.clock is :fixed(fix) { expect 3 <= fix.events <= run.minutes_pictured().size }
+    if run.camera.clock is :fixed(fix) {
+      expect 3 <= fix.events <= count_minutes(run.events_pictured())
+    }
+  }
+}
+
+test "every pictured event that's seven minutes from any other counts toward the clock" (
+  seed: Int,
+) {
+  for run in desk(seed, Errors {}).trials {
+    clear = run.events_pictured().filter(
+      event => run.game.events.all(
+        other => other.minute == event.minute or (other.second - event.second).abs() >= 420
+      )
+    )
+
+    match run.camera.clock {
+      :fixed(fix) => expect fix.events >= count_minutes(clear)
+      :too_few_events(agreeing) => expect agreeing >= count_minutes(clear)
+      :ambiguous => {}
+    }
   }
 }
 

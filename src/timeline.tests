@@ -50,6 +50,16 @@ test "times outside play are named" {
   expect not two_halves().is_in_play(Span { first: 2800, last: 3800 })
 }
 
+test "extra time has its own minutes and breaks" {
+  periods = [(0, 2819), (3720, 6539), (6900, 7859), (8000, 8999)]
+  schedule = Schedule.from_periods(periods.map(((first, last)) => Span { first, last }))
+    else panic("they're in order")
+  expect [6900, 7859, 8000, 8999].map(second => schedule.describe(second)).join(" ")
+    == "91' 105+1' 106' 120+2'"
+  expect schedule.describe(each(6600, 7900)) == "in a break of extra time"
+  expect schedule.break_before(8000) == 7859
+}
+
 test "periods have to be in order" {
   expect Schedule.from_periods([]) is none
   expect Schedule.from_periods([Span { first: 9, last: 1 }]) is none
