@@ -26,9 +26,10 @@ pub spec fn is_fair(record: Record, mention: Mention, window: Span?, finding: Fi
     conflict is :never_played | :never_did(_)
   })
     and match finding.correction {
-      some(:player(shirt)) => if suggesting.is_field_action(mention) {
-        not suggesting.has_left(record, shirt, window)
-      }
+      some(:player(shirt)) => suggesting.leaves_on_time(record, shirt, mention, window)
+        and if suggesting.is_field_action(mention) {
+          not suggesting.has_left(record, shirt, window)
+        }
       some(:number(number)) => any shirt in mention.name.players { shirt.number == number }
       some(:team(side)) => any shirt in mention.name.players { shirt.side == side }
       some(:score(_)) => false

@@ -1,4 +1,4 @@
-// The terms of the claim about a clock's evidence, and its lemma. None of this runs.
+// The terms of the claim about a clock's evidence, and its lemmas. None of this runs.
 part of placing
 
 // Whether the caption identifies the event, and this offset puts the picture in its window.
@@ -82,4 +82,14 @@ proof fn three_votes_are_three_minutes(
   }
 
   if voters is [a, b, c, ..] { prove a.key != b.key and a.key != c.key and b.key != c.key }
+}
+
+pub proof fn order_is_ignored(record: Record, a: [Shot], b: [Shot], offset: Int) {
+  require is_permutation(a, b)
+  claim if shows_three_minutes(record, a, offset) { shows_three_minutes(record, b, offset) }
+
+  permutation_has_same_items(a, b)
+  prove every event in record.events {
+    if is_pictured(record, a, event, offset) { is_pictured(record, b, event, offset) }
+  }
 }

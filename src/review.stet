@@ -52,13 +52,21 @@ fn check(record: Record, caption: Caption, window: Span?) -> List<Finding> {
   about_players + about_scores
 }
 
-fn review_camera(record: Record, name: Str, take shots: List<Shot>) -> Camera {
-  claim is_permutation(photos_of(result), (old shots).map(shot => shot.photo))
-  claim rests_on_three_minutes(record, old shots, result)
-  claim shares_one_offset(result) and keeps_order(result)
-  claim result.name == name and judges_each_picture(record, old shots, result)
+fn in_order(take shots: List<Shot>) -> List<Shot> {
+  claim is_permutation(result, old shots)
 
   shots.sort_by_int(shot => shot.photo.time else Int.min_value())
+  shots
+}
+
+fn review_camera(record: Record, name: Str, take own: List<Shot>) -> Camera {
+  claim is_permutation(photos_of(result), (old own).map(shot => shot.photo))
+  claim result.clock == clock.estimate(placing.gather_evidence(record, in_order(old own)))
+  claim rests_on_three_minutes(record, old own, result)
+  claim shares_one_offset(result) and keeps_order(result)
+  claim result.name == name and judges_each_picture(record, old own, result)
+
+  shots = in_order(own)
   estimate = clock.estimate(placing.gather_evidence(record, shots))
   pairs = if estimate is :fixed(fix) {
     pairing.pair(record, shots, fix)
@@ -73,8 +81,19 @@ fn review_camera(record: Record, name: Str, take shots: List<Shot>) -> Camera {
     pictures.push(Picture { photo: shot.photo, placement, event: pairs[at], findings })
   }
 
+  // The pictures are the shots in order, which are the camera's own.
+  prove every at, picture in pictures {
+    picture.photo == shots[at].photo and picture.event == pairs[at]
+  }
+
+  prove if estimate is :fixed(fix) { placing.shows_three_minutes(record, old own, fix.offset) } by {
+    if estimate is :fixed(fixed) {
+      placing.order_is_ignored(record, shots, old own, fixed.offset)
+    }
+  }
+
   prove pictures.map(picture => picture.photo) == shots.map(shot => shot.photo)
-  proof permutation_map(shots, old shots, shot => shot.photo)
+  proof permutation_map(shots, old own, shot => shot.photo)
   Camera { name, clock: estimate, pictures }
 }
 

@@ -100,19 +100,21 @@ pub spec fn has_left(record: Record, shirt: Shirt, window: Span?) -> Bool {
   }
 }
 
+// During play, a player who has left is only suggested for leaving around the time that they did.
+pub spec fn leaves_on_time(record: Record, shirt: Shirt, mention: Mention, window: Span?) -> Bool {
+  if mention.whereabouts is :leaving(deed) and window is some(taken) {
+    if has_left(record, shirt, window) and record.schedule.is_in_play(taken) {
+      presence.may_be_seen_doing(record, shirt, deed, taken)
+    }
+  }
+}
+
 pub fn player(record: Record, caption: Caption, mention: Mention, window: Span?) -> Shirt? {
   claim if result is some(shirt) and is_field_action(mention) {
     not has_left(record, shirt, window)
   }
 
-  // During play, a player who has left is only suggested for leaving around the time that they did.
-  claim if result is some(shirt)
-      and mention.whereabouts is :leaving(deed)
-      and window is some(taken) {
-    if has_left(record, shirt, window) and record.schedule.is_in_play(taken) {
-      presence.may_be_seen_doing(record, shirt, deed, taken)
-    }
-  }
+  claim if result is some(shirt) { leaves_on_time(record, shirt, mention, window) }
 
   candidates(record, caption, mention, window)
     .first_where(shirt => may_suggest(record, shirt, mention, window))
