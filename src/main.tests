@@ -297,3 +297,11 @@ test "mistakes beside a place in the frame or a nationality are reported" with s
       """
   })
 }
+
+test "a bracket with a digit and a word of another script is read like any other" with scenarios {
+  scenarios.run(main, autostart: false, () => {
+    result = run_on("a.jpg,A,,Silvera (9号) shoots\nb.jpg,A,,Long (7) shoots (2026년)")
+    expect result.exit_code == 1 and result.stderr == ""
+    expect result.stdout.contains("Ben Long wears 6, not 7.")
+  })
+}
