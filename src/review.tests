@@ -215,6 +215,48 @@ test "any jumble of words is reviewed, and Silvera is never suggested to shoot a
   expect not suggested("80", "{jumble}. Slivera (9) shoots").ends_with("Marco Silvera (9)")
 }
 
+// Letters of one to four bytes, ones that change size when folded, and all that marks a label, a
+// heading or a credit.
+const scraps = [
+  "9",
+  "2nd",
+  "2026",
+  "L",
+  "é",
+  "ß",
+  "İ",
+  "ﬁ",
+  "½",
+  "\u{301}",
+  "号",
+  "번",
+  "𝐋",
+  "⚽",
+  " ",
+  "(",
+  ")",
+  "[",
+  "]",
+  ",",
+  ".",
+  "'",
+  "’",
+  " - ",
+  "—",
+  "/",
+  "#",
+  "May",
+  "Photo:",
+  "Reed",
+]
+
+test "what's in another sentence, in any script, doesn't stop a caption being checked" {
+  odd = each(scraps) + each(scraps)
+  for sentence in ["{odd}", "Mori ({odd})", "Soccer - {odd}", "Mori {odd}/Lee"] {
+    expect told(none, "{sentence} smiles. Long (7) shoots").contains("Ben Long wears 6, not 7.")
+  }
+}
+
 const misnamed = ["Slivera (9)", "Harbour's Bloggs (9)", "Harbour City's Marco Slivera (9)"]
 
 // The phrases know only the first few of these.
