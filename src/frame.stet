@@ -12,18 +12,23 @@ const details = [
   "extreme", "upper", "lower", "row", "from", "to", "on", "in", "at", "the",
 ]
 
+const ordinal_endings = ["st", "nd", "rd", "th"]
 const digits = ascii_set("0123456789")
 const brackets = ascii_set("()[]")
 
-fn is_place(text: Str) -> Bool {
-  // This leaves the L of 2L and of 2ndL.
-  words = tokens.keys(text).map(key => {
-    letters = key.trim_chars(digits)
-    is_ordinal =
-      key.size > letters.size and letters.size > 2 and details.has(letters.first_bytes(2))
-    "{if is_ordinal { letters[2..] } else { letters }}"
-  })
+// Leaves the L of 2L and of 2ndL.
+fn without_count(key: Str) -> Str {
+  letters = key.trim_chars(digits)
+  if letters.size == key.size { return key }
+  for ending in ordinal_endings {
+    if letters.strip_prefix(ending) is some(rest) { return rest }
+  }
 
+  letters
+}
+
+fn is_place(text: Str) -> Bool {
+  words = tokens.keys(text).map(key => "{without_count(key)}")
   words.any(word => directions.has(word))
     and words.all(word => directions.has(word) or details.has(word))
 }
