@@ -167,6 +167,13 @@ test "places, officials and ordinary words aren't taken for players" {
   ) == ""
 }
 
+test "a cup's name or a first leg doesn't switch the checks off" {
+  occasion = each("the FA Trophy match", "the semi-final first leg match")
+  expect told("80", "Reed shoots during {occasion}") == "Tom Reed had been sent off at 71'."
+}
+
+expect told(none, "Albers shoots during warmups") == ""
+
 test "a wrong score is explained" {
   expect told(none, "Rovers won 3-1")
     == "The final score was 3-1 (Harbour City first), not 3-1 to Northgate Rovers. > Harbour City 3-1 Northgate Rovers"
