@@ -1,0 +1,59 @@
+// Draws captions of one meaning in many wordings, and checks the report on them.
+import ./report
+import ./review
+import ./sample { anchors, photo }
+
+// The whole report but for its quoted captions, from a camera with these (minute, caption)
+// pictures.
+fn report_on(pictures: [(Str, Str)], ending: Str) -> Text {
+  record = sample.record()
+  photos = pictures.map(((minute, caption)) => photo(minute, "{caption}{ending}"))
+  lines = report.text(record, review.review(record, photos), true).lines()
+  lines.filter(line => not line.starts_with("    \"")).join("\n")
+}
+
+test "naming the competition, the round and the ground changes nothing" {
+  pictures = [
+    ("12", "Reed is booked"),
+    ("23", "Silvera celebrates after scoring"),
+    ("34", "Kamara receives a yellow card"),
+    ("40", "Long (7) vies with Mori"),
+    ("58", "Okafor scores to make it 3-1"),
+    ("70", "Silvera shoots"),
+    ("84", "Long scores an own goal"),
+  ]
+
+  competition = each("Coastal League", "FA Trophy", "Vertu Trophy", "Champions League")
+  round = each("", " Final", " semi-final first leg", " Quarter Final First Leg", " second leg")
+  ground = each("", " at Quay Road", " at the Quay Road Training Centre")
+  ending = " during the {competition}{round} match between Harbour and Northgate{ground}."
+  expect report_on(pictures, ending) == report_on(pictures, "")
+}
+
+// What's reported of one caption from a camera whose clock is fixed, or of one with no time.
+fn problems(minute: Str?, caption: Str) -> List<Text> {
+  record = sample.record()
+  tried = photo(minute else "1", caption)
+  cameras = review.review(record, if minute is none { [tried] } else { anchors() + [tried] })
+  lines = report.text(record, cameras, false).lines()
+  lines
+    .filter(line => line.starts_with("    ") and not line.starts_with("    \""))
+    .map(line => "{line.trim()}")
+}
+
+test "what happened on another occasion isn't checked" {
+  caption = each(
+    "Albers shoots during {each("the warm-up", "warm-ups", "warmups", "the pre-match warm up")}",
+    "Albers shoots {each("before", "ahead of", "prior to")} the match",
+    "Albers shoots {each("in training", "during a training session", "at the training ground")}",
+    "Albers shoots at the Quay Road Training Centre ahead of the match",
+    "Long celebrates with the {each("", "FA ", "Coastal League ")}Trophy after scoring the winner",
+    "Long lifts the trophy after scoring the last penalty",
+    "Long smiles during the trophy presentation after scoring the last penalty",
+    "Long scored in the first leg",
+    "Long looks on after being sent off in the first leg",
+    "Harbour {each("won", "lead by", "lead")} 5-0 {each("in", "from")} the first leg",
+  )
+
+  expect problems(each<Str?>("30", none), caption) == []
+}
