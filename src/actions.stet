@@ -1,6 +1,7 @@
 // Works out what a sentence says each named player is doing. When in doubt it says nothing, since
 // a wrong reading would put a correct caption on the editor's list.
 import ./names { Name, Part, is_word_at }
+import ./occasions
 import ./patterns { Pattern }
 import ./phrases { Role }
 import ./record { Deed, Event, Shirt }
@@ -58,30 +59,7 @@ const celebrations = [
   "celebrates", "celebrate", "celebrating", "congratulates", "congratulate", "congratulated",
 ]
 
-// A sentence with one of these isn't about play that the record covers.
-const other_occasions = [
-  "during|in the|a? pre? match? warm up|ups",
-  "warmup|training|shootout|trophy",
-  "shoot out",
-  "after|before the match|game|tie",
-  "before kickoff",
-  "before kick off",
-  "after|at the final whistle",
-  "at half|full time",
-  "at halftime|fulltime",
-].map(text => Pattern(text))
-
-const other_matches = [
-  "last|previous week|weeks|month|season|year|round",
-  "first leg",
-  "file photo|picture",
-].map(text => Pattern(text))
-
 const no_goal = Pattern("disallowed|offside|ruled|chalked")
-
-pub fn is_about_another_match(sentence: [Part]) -> Bool {
-  other_matches.any(pattern => pattern.is_in(sentence))
-}
 
 // Reads one sentence from left to right. Mentions and subjects are indexes of its parts.
 type Reader {
@@ -93,8 +71,7 @@ type Reader {
 
 pub fn read(sentence: [Part]) -> List<Mention> {
   var reader = Reader { parts: sentence, mentions: Map() }
-  is_elsewhere =
-    is_about_another_match(sentence) or other_occasions.any(pattern => pattern.is_in(sentence))
+  is_elsewhere = occasions.is_another_match(sentence) or occasions.is_outside_play(sentence)
   for at, part in sentence {
     :name(name) = part else continue
     reader.mentions[at] = Mention { name }
@@ -230,6 +207,7 @@ fn Reader.timing_of(self, role: Role, at: Int, end: Int) -> Timing {
 // Gives a mention the role from the phrase at `at..end`.
 fn Reader.assign(edit self, mention: Int, role: Role, at: Int, end: Int) {
   timing = @timing_of(role, at, end)
+  if timing is not :live and occasions.mentions_first_leg(@parts) { return }
   is_doubted = @is_preceded_by(at, doubts)
   activity: Activity = match role {
     :unstated => return

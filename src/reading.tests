@@ -20,6 +20,8 @@ test "naming the competition, the round and the ground changes nothing" {
     ("40", "Long (7) vies with Mori"),
     ("58", "Okafor scores to make it 3-1"),
     ("70", "Silvera shoots"),
+    ("75", "Mori vies with Silvera"),
+    ("80", "Reed runs with the ball"),
     ("84", "Long scores an own goal"),
   ]
 

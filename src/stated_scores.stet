@@ -1,6 +1,6 @@
 // Reads the scores in a sentence, and which stage of the match each is said to be from.
-import ./actions
 import ./names { Part, is_word_at }
+import ./occasions
 import ./patterns { Pattern }
 import ./record { Score, Side }
 
@@ -65,7 +65,7 @@ table stage_by_cue(cue: Str) -> Stage {
 
 pub fn read(sentence: [Part]) -> List<StatedScore> {
   var scores = List<StatedScore>()
-  if actions.is_about_another_match(sentence) { return scores }
+  if occasions.is_another_match(sentence) { return scores }
   for at, part in sentence {
     :token(:score(first, second)) = part else continue
     if not_this_score.is_in(near(sentence, at)) { continue }
@@ -73,10 +73,12 @@ pub fn read(sentence: [Part]) -> List<StatedScore> {
     cue = sentence[..at].find_last_where(
       word => word is not :team(_) and not word.is_one_of(fillers)
     ) else -1
+    stage = stage_of(sentence, cue, at)
+    if stage is not :after_goal and occasions.mentions_first_leg(sentence) { continue }
     scores.push(StatedScore {
       first,
       second,
-      stage: stage_of(sentence, cue, at),
+      stage,
       leader: leader_of(sentence, cue, at, first > second),
     })
   }
