@@ -61,6 +61,20 @@ test "each of a player's two quick goals still counts if it's pictured" {
     and fix.range.has(3600)
 }
 
+test "pictures from well after their events don't outvote two goals" {
+  photos = [
+    photo("18", "Reed reacts after being booked"),
+    photo("23", "Silvera scores"),
+    photo("40", "Kamara reacts after being booked"),
+    photo("58", "Okafor scores"),
+    photo("69", "Silvera smiles after being substituted"),
+    photo("77", "Reed looks on after being sent off"),
+  ]
+
+  expect clock_of(photos) == :too_few_events(2)
+  expect clock_of(photos + [photo("45+1", "Ibanez scores")]) is :fixed(fix) and fix.range.has(3600)
+}
+
 test "a clock can be wrong by years" {
   reset =
     anchors().map(taken => Photo { ..taken, time: taken.time.map(time => time - 800_000_000) })
