@@ -92,6 +92,13 @@ fn Trial.pictures(self) -> List<Picture> {
 
 fn player_of(shirt: Shirt) -> Int { Int(shirt.side is :away) * 15 + shirt.number - 1 }
 
+// Whether the event is seven minutes from those of any other minute.
+fn is_clear(game: Match, event: Happening) -> Bool {
+  game.events.all(
+    other => other.minute == event.minute or (other.second - event.second).abs() >= 420
+  )
+}
+
 fn corrections(picture: Picture) -> List<Correction?> {
   picture.findings.map(finding => finding.correction)
 }
@@ -112,6 +119,39 @@ test "one miscaptioned event doesn't mislead the clock, or get a correct caption
       expect picture.findings.is_empty() or run.truth(picture).mistake is not none
     }
   }
+}
+
+table told_later(scene: made_up.Scene) -> Str? {
+  :card   => "reacts after being booked"
+  :red    => "looks on after being sent off"
+  :change => "smiles after being substituted"
+  else    => none
+}
+
+test "with two goals pictured, late pictures of the other events don't mislead the clock" (
+  seed: Int,
+) {
+  var rng = random.new(seed)
+  game = Match.play(edit rng)
+  delay = rng.between(400, 900)
+  var photos = List<Photo>(), scorers = Set<Int>()
+  for at, frame in game.frames {
+    late = told_later(frame.scene)
+    is_goal = frame.scene is :goal and is_clear(game, game.events[frame.event else continue])
+    if late is none and not is_goal { continue }
+    if is_goal { scorers.add(frame.shows) }
+    photos.push(Photo {
+      id: "{at}",
+      camera: "A",
+      time: frame.second + if is_goal { 0 } else { delay },
+      caption: "{made_up.surname(frame.shows)} {late else "scores"}",
+    })
+  }
+
+  if scorers.size < 2 { return }
+  camera = review.review(record_file.parse(game.json()), photos)[0]
+  expect camera.flagged() == 0
+  if camera.clock is :fixed(fix) { expect fix.range.has(0) }
 }
 
 test "an unused substitute's kickabout is reported if it can't be placed" {
@@ -227,12 +267,7 @@ test "every pictured event that's seven minutes from any other counts toward the
   seed: Int,
 ) {
   for run in desk(seed, Errors {}).trials {
-    clear = run.events_pictured().filter(
-      event => run.game.events.all(
-        other => other.minute == event.minute or (other.second - event.second).abs() >= 420
-      )
-    )
-
+    clear = run.events_pictured().filter(event => is_clear(run.game, event))
     match run.camera.clock {
       :fixed(fix) => expect fix.events >= count_minutes(clear)
       :too_few_events(agreeing) => expect agreeing >= count_minutes(clear)
