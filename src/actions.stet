@@ -253,3 +253,7 @@ pub fn Mention.deed(self) -> Deed? {
 
 // Who really did the mention's deed in this event, if it's that kind of event.
 pub fn Mention.doer_in(self, event: Event) -> Shirt? { event.incident.doer(try @deed()) }
+
+pub fn Mention.identifies(self, event: Event) -> Bool {
+  @doer_in(event) is some(doer) and @name.likeliest().has(doer)
+}

@@ -49,9 +49,12 @@ fn Caption.of(parts: [Part]) -> Caption {
 // Whether the caption says that the picture is of this event, by naming someone for their part in
 // it.
 pub fn Caption.identifies(self, event: Event) -> Bool {
-  @mentions.any(
-    mention => mention.doer_in(event) is some(doer) and mention.name.likeliest().has(doer)
-  )
+  @mentions.any(mention => mention.identifies(event))
+}
+
+// Whether it says that the picture is of the event itself, and not just from after it.
+pub fn Caption.shows_live(self, event: Event) -> Bool {
+  @mentions.any(mention => mention.activity is :event(_, :live) and mention.identifies(event))
 }
 
 pub fn Caption.names(self, shirt: Shirt) -> Bool {

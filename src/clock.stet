@@ -28,6 +28,14 @@ pub fn votes(evidence: [Evidence], offset: Int) -> Int {
   evidence.count(event => event.supports(offset))
 }
 
+// The ends of spans that have the most votes, or none of them unless that's at least two. A span
+// that has any offset with the most votes has one of these, since all spans are equally long.
+pub fn leading_offsets(evidence: [Evidence]) -> List<Int> {
+  ends = evidence.flat_map(event => event.spans).flat_map(span => [span.first, span.last])
+  most = ends.map(offset => votes(evidence, offset)).max() else 0
+  ends.filter(offset => most >= 2 and votes(evidence, offset) == most)
+}
+
 // How many events have a picture that this offset explains.
 pub spec fn agreeing(evidence: [Evidence], offset: Int) -> Int {
   evidence.count(event => any span in event.spans { span.first <= offset <= span.last })

@@ -56,6 +56,17 @@ spec fn is_sighting_of(record: Record, shot: Shot, sighting: Sighting) -> Bool {
   }
 }
 
+// Whether every vote is one of these sightings', for one of its own windows.
+spec fn come_from(sightings: [Sighting], by_minute: Map<Span, Evidence>) -> Bool {
+  every window, evidence in by_minute {
+    every span in evidence.spans {
+      any sighting in sightings {
+        sighting.windows.has(window) and span == sighting.offsets(window)
+      }
+    }
+  }
+}
+
 spec fn are_backed(record: Record, shots: [Shot], by_minute: Map<Span, Evidence>) -> Bool {
   every window, evidence in by_minute {
     every span in evidence.spans { is_backed(record, shots, window, span) }
