@@ -188,6 +188,10 @@ test "a cup's name or a first leg doesn't switch the checks off" {
 
 expect told(none, "Albers shoots during warmups") == ""
 
+test "an own goal isn't taken for a goal" {
+  expect told("84", each("Weiss scores a late own goal", "Long celebrates Weiss's own goal")) == ""
+}
+
 test "a wrong score is explained" {
   expect told(none, "Rovers won 3-1")
     == "The final score was 3-1 (Harbour City first), not 3-1 to Northgate Rovers. > Harbour City 3-1 Northgate Rovers"
