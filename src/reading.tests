@@ -59,3 +59,39 @@ test "what happened on another occasion isn't checked" {
 
   expect problems(each<Str?>("30", none), caption) == []
 }
+
+test "however a goal is told, it's an own goal just when the caption says so" {
+  scoring = each(
+    "scores",
+    "nets",
+    "heads home",
+    "reacts after scoring",
+    "reacts after netting",
+    "stretches to score",
+  )
+
+  own = each(
+    "an own goal",
+    "own-goal",
+    "a late own goal",
+    "an unfortunate own goal",
+    "into his own net",
+    "past his own goalkeeper",
+  )
+
+  expect problems("84", "Weiss {scoring} {own}") == []
+  expect problems("84", "Long {scoring} {own}") == problems("84", "Long scores an own goal")
+  expect problems("23", "Silvera {scoring} {each("after", "to cancel out")} an own goal") == []
+}
+
+test "an own goal may come with a score, or be someone else's to celebrate" {
+  caption = each(
+    "@ makes it 3-1 with an own goal",
+    "Okafor celebrates @'s own goal",
+    "Okafor celebrates @'s late own goal",
+    "Okafor celebrates an own goal by @",
+  )
+
+  expect problems("84", caption.replace("@", "Weiss")) == []
+  expect problems("84", caption.replace("@", "Frye")) == problems("84", "Frye scores an own goal")
+}
