@@ -89,9 +89,11 @@ fn Reader.step(edit self, at: Int) -> Int {
   }
 
   if phrases.find(@parts, at) is some((phrase, found)) {
+    role = phrase.subject_role(@parts, found.end)
+
     // "Berg and Mori celebrate after scoring" doesn't say that both scored.
-    if @subjects.size == 1 or phrase.subject is not :deed(:goal) {
-      for subject in copy @subjects { @assign(subject, phrase.subject, at, found.end) }
+    if @subjects.size == 1 or role is not :deed(:goal | :own_goal) {
+      for subject in copy @subjects { @assign(subject, role, at, found.end) }
     }
 
     if found.name is some(named) { @assign(named, phrase.named, at, found.end) }

@@ -23,13 +23,14 @@ const phrases: List<Phrase> = [
   phrase("converts|converting|converted a|the|his|her penalty", :deed(:goal)),
   phrase("opens|opening|opened the scoring", :deed(:goal)),
   phrase("celebrates|celebrating his|her *? goal|equaliser|equalizer|opener|winner", :deed(:goal)),
+  phrase("celebrates|celebrate|celebrating @ 's *? own goal", :unstated, :deed(:own_goal)),
   phrase("celebrates|celebrate|celebrating @ 's *? goal", :unstated, :deed(:goal)),
   phrase("@ 's equaliser|equalizer|opener|winner", :unstated, :deed(:goal)),
   phrase("for|to|up @ to score", :unstated, :deed(:goal)),
   phrase("makes it #", :deed(:goal)),
   phrase("goal|scored by @", :unstated, :deed(:goal)),
   phrase("to? score|scores|scoring|scored|nets an own goal", :deed(:own_goal)),
-  phrase("@ 's own goal", :unstated, :deed(:own_goal)),
+  phrase("@ 's *? own goal", :unstated, :deed(:own_goal)),
   phrase("own goal scored? by|from @", :unstated, :deed(:own_goal)),
   phrase("booked|cautioned", :deed(:booking)),
   phrase("{shown} a|the? yellow card?", :deed(:booking)),
@@ -93,7 +94,21 @@ const vocabulary: Set<Text> = Set.of(phrases.flat_map(each_phrase => each_phrase
 
 pub fn has_word(key: Str) -> Bool { vocabulary.has(key) }
 
-// The longest phrase that starts at this index.
+// After any phrase for scoring, these make it an own goal.
+const own_goal_endings = [
+  "own goal",
+  "with? a|an|the|his|her *? own goal",
+  "in|into|past? his|her own net|goal|goalkeeper|keeper",
+].map(text => Pattern(text))
+
+// The subject's role, for a match of this phrase that ends at this index.
+pub fn Phrase.subject_role(self, parts: [Part], end: Int) -> Role {
+  is_own_goal = @subject is :deed(:goal)
+    and own_goal_endings.any(ending => ending.match_at(parts, end) is not none)
+  if is_own_goal { :deed(:own_goal) } else { @subject }
+}
+
+// The first of the longest phrases that start at this index.
 pub fn find(parts: [Part], at: Int) -> (read Phrase, Match)? {
   var best: (read Phrase, Match)? = none
   for each_phrase in phrases {
