@@ -192,6 +192,19 @@ test "an own goal isn't taken for a goal" {
   expect told("84", each("Weiss scores a late own goal", "Long celebrates Weiss's own goal")) == ""
 }
 
+test "a miss or a disallowed goal isn't taken for a goal" {
+  expect told(
+    "30",
+    each(
+      "Long reacts after missing an opportunity to score",
+      "Hartl fails to prevent Silvera from scoring",
+      "Long scores. The goal was disallowed for offside.",
+    ),
+  ) == ""
+}
+
+expect told("63", "Berg is substituted into the game") == ""
+
 test "a wrong score is explained" {
   expect told(none, "Rovers won 3-1")
     == "The final score was 3-1 (Harbour City first), not 3-1 to Northgate Rovers. > Harbour City 3-1 Northgate Rovers"
