@@ -95,3 +95,38 @@ test "an own goal may come with a score, or be someone else's to celebrate" {
   expect problems("84", caption.replace("@", "Weiss")) == []
   expect problems("84", caption.replace("@", "Frye")) == problems("84", "Frye scores an own goal")
 }
+
+test "a deed that didn't happen isn't held against the record" {
+  goal = each(
+    "{each("tries", "tried", "attempting", "hopes", "aims", "fails", "is unable")} to score",
+    "{each("misses", "reacts after missing")} {each("a chance", "an opportunity")} to score",
+    "{each("comes", "goes", "reacts after coming")} close to scoring",
+    "{each("is prevented", "is stopped", "tries to prevent Mori")} from scoring",
+    "blocks Mori's attempt to score",
+    "scores{each(", but it is", " a goal that was", ". The goal was")} {each("disallowed", "overturned")}",
+  )
+
+  expect problems(each<Str?>("23", none), "Long {goal}") == []
+}
+
+test "nor is a card or a substitution that didn't" {
+  caption = each(
+    "Long {each("isn't", "is not", "is lucky to avoid being")} {each("booked", "sent off")}",
+    "Reed {each("wants", "demands", "appeals for")} a {each("red", "yellow")} card for Long",
+    "Long is {each("taken off the ball", "taken off for treatment", "sent off balance")}",
+    "Long comes off worse in a challenge",
+    "Berg is {each("subbed", "substituted")} {each("into the game", "onto the pitch")}",
+  )
+
+  expect problems(each<Str?>("63", none), caption) == []
+}
+
+test "a goal that did happen is still checked" {
+  goal = each(
+    "taps in from close range to score",
+    "beats Hartl to score",
+    "scores. Rovers later cancelled the advantage out.",
+  )
+
+  expect problems("23", "Long {goal}") == problems("23", "Long scores")
+}
