@@ -33,7 +33,9 @@ const past_verbs = [
 const doubts = [
   "not", "cannot", "cant", "fails", "failing", "failed", "tries", "trying", "attempts", "looks",
   "chance", "unable", "nearly", "almost", "without", "escapes", "avoids", "waits", "waiting",
-  "prepares", "preparing", "about", "ready", "asks", "appeals", "calls", "way",
+  "prepares", "preparing", "about", "ready", "asks", "appeals", "calls", "way", "isnt", "wasnt",
+  "doesnt", "tried", "attempt", "attempting", "attempted", "opportunity", "hopes", "hoping", "aims",
+  "aiming", "avoid", "avoiding", "wants", "demands",
 ]
 
 const participles = [
@@ -59,18 +61,25 @@ const celebrations = [
   "celebrates", "celebrate", "celebrating", "congratulates", "congratulate", "congratulated",
 ]
 
-const no_goal = Pattern("disallowed|offside|ruled|chalked")
+const no_goal = Pattern("disallowed|offside|ruled|chalked|overturned|annulled")
 
 // Reads one sentence from left to right. Mentions and subjects are indexes of its parts.
 type Reader {
   parts: [Part],
+  is_goal_disallowed: Bool,
   mentions: Map<Int, Mention>,
   subjects: List<Int> = [],
   timing: Timing = :live,  // of the current clause
 }
 
-pub fn read(sentence: [Part]) -> List<Mention> {
-  var reader = Reader { parts: sentence, mentions: Map() }
+// It may be a later sentence of the `caption` which says that a goal didn't count.
+pub fn read(sentence: [Part], caption: [Part]) -> List<Mention> {
+  var reader = Reader {
+    parts: sentence,
+    is_goal_disallowed: no_goal.is_in(caption),
+    mentions: Map(),
+  }
+
   is_elsewhere = occasions.is_another_match(sentence) or occasions.is_outside_play(sentence)
   for at, part in sentence {
     :name(name) = part else continue
@@ -214,7 +223,7 @@ fn Reader.assign(edit self, mention: Int, role: Role, at: Int, end: Int) {
   activity: Activity = match role {
     :unstated => return
     :off_field => :off_field
-    :deed(:goal | :own_goal) if is_doubted or no_goal.is_in(@parts) => if timing is :live {
+    :deed(:goal | :own_goal) if is_doubted or @is_goal_disallowed => if timing is :live {
       :playing
     } else {
       return

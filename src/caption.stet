@@ -39,7 +39,7 @@ fn is_prose(directory: Directory, heading: Str) -> Bool {
 fn Caption.of(parts: [Part]) -> Caption {
   var caption = Caption { mentions: [], scores: [] }
   for sentence in parts.split_where(part => part is :token(:stop)) {
-    caption.mentions.append(actions.read(sentence))
+    caption.mentions.append(actions.read(sentence, parts))
     caption.scores.append(stated_scores.read(sentence))
   }
 

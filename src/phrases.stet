@@ -81,10 +81,16 @@ const phrases: List<Phrase> = [
   phrase("on|from|in the *? *? bench|dugout|stands|sidelines|touchline|tunnel", :off_field),
   phrase("warms|warm|warming up", :off_field),
   phrase("stretchered|carried|helped off", :off_field),
-  // These only begin like one of the phrases above.
+  // These only look like one of the phrases above.
   phrase("comes|coming|came off the|his|her|second bench|line|best", :unstated),
   phrase("comes|come|coming|came on to the", :unstated),
-  phrase("substituted|subbed for|in", :unstated),
+  phrase("comes|coming|came off worse|worst", :unstated),
+  phrase("comes|coming|came|taken off for treatment", :unstated),
+  phrase("taken off the ball", :unstated),
+  phrase("sent off balance", :unstated),
+  phrase("substituted|subbed for|in|into|onto", :unstated),
+  phrase("close to scoring", :unstated),
+  phrase("from scoring", :unstated),
   phrase("scoring chance|opportunity|position", :unstated),
   phrase("scores of", :unstated),
   phrase("the nets|scores|scoring", :unstated),
