@@ -205,6 +205,12 @@ test "a miss or a disallowed goal isn't taken for a goal" {
 
 expect told("63", "Berg is substituted into the game") == ""
 
+test "a player isn't given someone else's action" {
+  expect told("80", "Silvera watches his teammates battle for the ball") == ""
+  expect told("63", "Silvera is greeted by Berg coming on") == ""
+  expect told("23", "Hartl reacts to a goal scored by Harbour") == ""
+}
+
 test "a wrong score is explained" {
   expect told(none, "Rovers won 3-1")
     == "The final score was 3-1 (Harbour City first), not 3-1 to Northgate Rovers. > Harbour City 3-1 Northgate Rovers"
