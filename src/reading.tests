@@ -130,3 +130,30 @@ test "a goal that did happen is still checked" {
 
   expect problems("23", "Long {goal}") == problems("23", "Long scores")
 }
+
+// At 84' Strand is long gone, and he never did any of these.
+test "someone who only watches an action isn't held to it" {
+  watched = each(
+    "{each("watches", "reacts to", "is passed by")} {each("Okafor", "a teammate", "Harbour", "the striker")} {each("scoring", "shooting", "being booked", "coming on")}",
+    "watches {each("his teammates", "the players")} {each("in action", "battle for the ball")}",
+    "{each("calls for", "signals for")} {each("Long", "the defender")} to be sent off",
+    "smiles and {each("the striker scores", "the defender is booked", "the ball comes off the post")}",
+    "reacts to a goal scored by {each("Harbour", "the hosts")}",
+  )
+
+  expect problems("84", "Strand {watched}").all(line => not line.contains("Strand"))
+}
+
+test "an action stays its subject's, whoever else is near the verb" {
+  caption = each(
+    "Long beats {each("Hartl", "the goalkeeper")} to score",
+    "Long {each("under pressure from", "assisted by")} Okafor scores",
+    "Long from Harbour City scores",
+    "Long, Harbour's midfielder, scores",
+    "Long is congratulated by {each("Okafor", "teammates")} {each("for", "after")} scoring",
+    "Okafor {each("applauds Long for scoring", "assists Long to score")}",
+  )
+
+  expect problems("23", caption) == problems("23", "Long scores")
+  expect problems("80", "Reed and teammates battle for the ball") == problems("80", "Reed shoots")
+}
