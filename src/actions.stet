@@ -57,6 +57,12 @@ const bystanders = [
   "coach", "manager", "boss", "assistant", "physio", "fan", "teammate", "substitute",
 ]
 
+// In "Silvera watches his teammates battle for the ball", it isn't Silvera who battles.
+const other_doers = [
+  "teammate", "teammates", "player", "players", "goalkeeper", "keeper", "defender", "midfielder",
+  "striker", "substitute", "substitutes", "ball", "it",
+]
+
 const celebrations = [
   "celebrates", "celebrate", "celebrating", "congratulates", "congratulate", "congratulated",
 ]
@@ -101,7 +107,8 @@ fn Reader.step(edit self, at: Int) -> Int {
     role = phrase.subject_role(@parts, found.end)
 
     // "Berg and Mori celebrate after scoring" doesn't say that both scored.
-    if @subjects.size == 1 or role is not :deed(:goal | :own_goal) {
+    is_shared_goal = @subjects.size > 1 and role is :deed(:goal | :own_goal)
+    if role is :off_field or not (is_shared_goal or @has_other_doer(at)) {
       for subject in copy @subjects { @assign(subject, role, at, found.end) }
     }
 
@@ -141,6 +148,22 @@ fn Reader.lead_up_to(self, at: Int) -> [Part] {
 
   between = @parts[start..at]
   between[(between.find_last_where(part => part.is_one_of(conjunctions)) else -1) + 1..]
+}
+
+// Whether the verb at this index belongs to someone who stands between it and the subjects.
+fn Reader.has_other_doer(self, at: Int) -> Bool {
+  between = @lead_up_to(at)
+  if whereabouts.is_own_verb(between) { return false }
+
+  // "Beats the goalkeeper to score"
+  if is_word_at(@parts, at, ["to"]) { return false }
+  doer = between.find_last_where(part => not part.is_one_of(["is", "are", "being", "to", "be"]))
+    else return false
+  if between[doer] is :token(_) { return between[doer].is_one_of(other_doers) }
+
+  // After a name, it's the subject who "scores", but not who's "scoring" or "to be sent off".
+  next = @parts[at - between.size + doer + 1].key() else ""
+  next.ends_with("ing") or next == "to"
 }
 
 // Skips "who scored the opener," or "booked in the first half,", which aren't about the picture.

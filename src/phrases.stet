@@ -26,7 +26,8 @@ const phrases: List<Phrase> = [
   phrase("celebrates|celebrate|celebrating @ 's *? own goal", :unstated, :deed(:own_goal)),
   phrase("celebrates|celebrate|celebrating @ 's *? goal", :unstated, :deed(:goal)),
   phrase("@ 's equaliser|equalizer|opener|winner", :unstated, :deed(:goal)),
-  phrase("for|to|up @ to score", :unstated, :deed(:goal)),
+  phrase("for|to|up|assists @ to score", :unstated, :deed(:goal)),
+  phrase("applauds|thanks|praises @ for scoring", :unstated, :deed(:goal)),
   phrase("makes it #", :deed(:goal)),
   phrase("goal|scored by @", :unstated, :deed(:goal)),
   phrase("to? score|scores|scoring|scored|nets an own goal", :deed(:own_goal)),
@@ -93,6 +94,7 @@ const phrases: List<Phrase> = [
   phrase("from scoring", :unstated),
   phrase("scoring chance|opportunity|position", :unstated),
   phrase("scores of", :unstated),
+  phrase("scored by", :unstated),
   phrase("the nets|scores|scoring", :unstated),
 ]
 

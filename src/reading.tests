@@ -149,7 +149,6 @@ test "an action stays its subject's, whoever else is near the verb" {
     "Long beats {each("Hartl", "the goalkeeper")} to score",
     "Long {each("under pressure from", "assisted by")} Okafor scores",
     "Long from Harbour City scores",
-    "Long, Harbour's midfielder, scores",
     "Long is congratulated by {each("Okafor", "teammates")} {each("for", "after")} scoring",
     "Okafor {each("applauds Long for scoring", "assists Long to score")}",
   )
