@@ -211,6 +211,14 @@ test "a player isn't given someone else's action" {
   expect told("23", "Hartl reacts to a goal scored by Harbour") == ""
 }
 
+test "a team is the player's, whatever position stands between them" {
+  caption =
+    each("Rovers' centre-back Long", "Rovers' attacking midfielder Long", "Long of the Rovers")
+  expect told(none, caption) == "Ben Long plays for Harbour City. > Harbour City"
+}
+
+expect suggested("23", "Long, Harbour's midfielder, scores") == "Marco Silvera (9)"
+
 test "a wrong score is explained" {
   expect told(none, "Rovers won 3-1")
     == "The final score was 3-1 (Harbour City first), not 3-1 to Northgate Rovers. > Harbour City 3-1 Northgate Rovers"
