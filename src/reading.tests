@@ -156,3 +156,51 @@ test "an action stays its subject's, whoever else is near the verb" {
   expect problems("23", caption) == problems("23", "Long scores")
   expect problems("80", "Reed and teammates battle for the ball") == problems("80", "Reed shoots")
 }
+
+const positions = [
+  "midfielder",
+  "centre-back",
+  "left back",
+  "right winger",
+  "attacking midfielder",
+  "fullback",
+  "playmaker",
+  "young forward",
+  "veteran central defender",
+  "star",
+  "Brazilian full-back",
+]
+
+test "a wrong number, team or action is caught however the player is introduced" {
+  position = each(positions)
+  form = each(
+    "&'s {position} Long (%)",
+    "&'s No. % {position} Long",
+    "Long (%), &'s {position},",
+    "Long #% of the &",
+  )
+  for team in ["Harbour City", "Rovers"] {
+    for (number, action) in [("6", "shoots"), ("7", "shoots"), ("6", "scores")] {
+      player = form.replace("%", number).replace("&", team)
+      expect problems("23", "{player} {action}")
+        == problems("23", "{team}'s Long ({number}) {action}")
+    }
+  }
+}
+
+test "a team in brackets doesn't hide an action, or give it to someone else" {
+  expect problems("23", "Mori (Rovers) looks on, Long (Harbour City) scores")
+    == problems("23", "Long scores")
+}
+
+test "a team that's only near a name isn't taken for the player's" {
+  caption = each(
+    "Long shoots past Hartl, Harbour City, May 9",
+    "Mori, Harbour's tormentor, shoots",
+    "Mori, Harbour's defender Long and Reed",
+    "Mori pushes Harbour back Reed says",
+    "Former Rovers centre-back Long shoots",
+  )
+
+  expect problems("30", caption) == []
+}
