@@ -1,6 +1,6 @@
 // Finds the players and teams in a caption, and gathers each player's number and team around the
 // name, so that "Harbour's striker Silvera (9), left," is one part of its sentence.
-part credits, nationalities, strangers
+part credits, nationalities, positions, strangers
 
 import time
 import ./frame
@@ -28,11 +28,6 @@ pub fn Part.is_one_of(self, keys: [Str]) -> Bool { @key() is some(key) and keys.
 pub fn is_word_at(parts: [Part], at: Int, keys: [Str]) -> Bool {
   parts.get(at) is some(part) and part.is_one_of(keys)
 }
-
-const titles = [
-  "goalkeeper", "keeper", "defender", "midfielder", "forward", "striker", "winger", "captain",
-  "skipper", "substitute", "teammate", "player", "scorer", "goalscorer",
-]
 
 const places_in_frame = [
   "left", "right", "centre", "center", "middle", "top", "bottom", "front", "rear", "l", "r", "c",
@@ -137,19 +132,20 @@ fn Directory.find_names(self, all: [Token]) -> List<Part> {
 // Moves "Harbour's striker No. 9" from the end of `before` into the name.
 fn take_labels_before(edit name: Name, edit before: List<Part>) {
   size = before.size
-  while before.last() is some(part) {
-    if part is :token(:number(number)) {
-      name.number = number
-    } else if not part.is_one_of(titles) and not part.is_one_of([tokens.possessive]) {
-      break
+  loop {
+    used = match before[..] {
+      [.., :token(:number(number))] => {
+        name.number = number
+        1
+      }
+
+      // In "Reed's teammate Mori", the 's belongs to Reed.
+      [.., :team(_), mark] if mark.key() == tokens.possessive => 1
+      else => position_size(before)
     }
 
-    // In "Reed's teammate Mori", the 's belongs to Reed.
-    if part.key() == tokens.possessive and before.get(before.size - 2) is not some(:team(_)) {
-      break
-    }
-
-    _ = before.pop()
+    if used == 0 { break }
+    before.truncate(before.size - used)
   }
 
   // A bare team may just end the phrase before, as in "against Rovers Silvera scores".
@@ -179,6 +175,20 @@ fn take_labels_after(edit name: Name, after: [Part]) -> Int {
         name.side = side
         at = start + 2
       }
+      [word, article, :team(side), ..] if word.key() == "of" and article.key() == "the" => {
+        name.side = side
+        at = start + 3
+      }
+      [:team(side), mark, ..] if start > at and mark.key() == tokens.possessive => {
+        rest = after[start + 2..]
+        end = rest.find_where(part => part is :token(:comma)) else rest.size
+        if not are_positions(rest[..end]) or rest.get(end + 1) is some(:name(_)) { return at }
+        name.side = side
+        at = start + 2 + min(end + 1, rest.size)
+      }
+
+      // A bare team isn't checked, since it may be the town in a dateline.
+      [:team(_), :token(:comma), ..] if start > at => at = start + 2
       [word, :token(:comma), ..] if is_aside(word) => at = start + 2
       else => return at
     }

@@ -18,20 +18,6 @@ const nationality_openings = [
   "puerto", "franco", "anglo", "republic", "trinidad", "bosnia",
 ]
 
-const other_positions = ["attacker", "playmaker", "goalie", "fullback", "wingback", "sweeper"]
-
-// These may stand on either side of a nationality.
-const descriptions = ["young", "teenage", "veteran", "star", "new", "reserve", "international"]
-
-table is_two_word_position(first: Str, second: Str) -> Bool {
-  "central" or "attacking" or "defensive" or "holding" | "midfielder"    => true
-  "left" or "right" or "wide"       | "midfielder" or "winger" or "wing" => true
-  "left" or "right" or "centre" or "center" or "full" or "wing" | "back" => true
-  "central" or "centre" or "center" | "defender" or "forward" or "half"  => true
-  "head"                            | "coach"                            => true
-  _                                 | _                                  => false
-}
-
 // The index after the position, or the run of positions, that starts here. With none, that's `at`.
 fn position_end(all: [Token], at: Int) -> Int {
   var next = at, end = at

@@ -198,6 +198,7 @@ test "a team that's only near a name isn't taken for the player's" {
     "Long shoots past Hartl, Harbour City, May 9",
     "Mori, Harbour's tormentor, shoots",
     "Mori, Harbour's defender Long and Reed",
+    "Mori, Harbour's goalkeeper, Pryce, and Reed",
     "Mori pushes Harbour back Reed says",
     "Former Rovers centre-back Long shoots",
   )

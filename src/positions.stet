@@ -1,0 +1,33 @@
+// The words that may stand between a team and its player's name.
+part of names
+
+const titles = [
+  "goalkeeper", "keeper", "defender", "midfielder", "forward", "striker", "winger", "captain",
+  "skipper", "substitute", "teammate", "player", "scorer", "goalscorer",
+]
+
+const other_positions = ["attacker", "playmaker", "goalie", "fullback", "wingback", "sweeper"]
+
+// These may stand on either side of a nationality.
+const descriptions = ["young", "teenage", "veteran", "star", "new", "reserve", "international"]
+
+table is_two_word_position(first: Str, second: Str) -> Bool {
+  "central" or "attacking" or "defensive" or "holding" | "midfielder"    => true
+  "left" or "right" or "wide"       | "midfielder" or "winger" or "wing" => true
+  "left" or "right" or "centre" or "center" or "full" or "wing" | "back" => true
+  "central" or "centre" or "center" | "defender" or "forward" or "half"  => true
+  "head"                            | "coach"                            => true
+  _                                 | _                                  => false
+}
+
+// How many parts at the end of these are one position or description.
+fn position_size(parts: [Part]) -> Int {
+  last = parts.last()?.key() else return 0
+  if is_two_word_position(parts.get(parts.size - 2)?.key() else "", last) { return 2 }
+  Int(titles.has(last) or other_positions.has(last) or descriptions.has(last))
+}
+
+fn are_positions(parts: [Part]) -> Bool {
+  size = position_size(parts)
+  size > 0 and (size == parts.size or are_positions(parts[..parts.size - size]))
+}
