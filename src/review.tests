@@ -247,6 +247,12 @@ test better_score {
   "30", "It was 1-0 at half-time"                 => "1-1"
   "22", "Long shoots at 1-0"                      => "fine"
   "24", "Long shoots at 0-0"                      => "fine"
+  "30", "Full-time 3-1, half-time 1-1"            => "fine"
+  "30", "Harbour won 3-1 (HT 1-1)"                => "fine"
+  "30", "Harbour won 3-1 (1-1)"                   => "fine"
+  "30", "Harbour won the match 1-0"               => "3-1"
+  none, "Rovers defeated 3-1 by Harbour"          => "fine"
+  none, "It ended 1-1 after 90 minutes"           => "fine"
   none, "Long shoots at 1-1"                      => "fine"
   none, "Long shoots at 2-2"                      => "nothing"
   none, "The match ended 21-9"                    => "3-1"
