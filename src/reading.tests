@@ -205,3 +205,38 @@ test "a team that's only near a name isn't taken for the player's" {
 
   expect problems("30", caption) == []
 }
+
+// The scores that are suggested for a picture from when it was 1-0.
+fn suggested_scores(caption: Str) -> List<Text> {
+  problems("30", caption)
+    .filter_map(line => line.strip_prefix("suggest: Harbour City "))
+    .map(rest => "{rest.cut(' ').0}")
+}
+
+test "a final and a half-time score in one sentence are each checked as what they are" {
+  final = each("Full-time #", "FT #", "# at full time", "Harbour won #", "Harbour won the match #")
+  half = each("half-time #", "HT #", "# at half-time", "half-time score #")
+  both = each("{final}, {half}", "{half}, {final}", "{final} ({half})", "{half} and {final}")
+  for (at_end, at_half, expected) in [
+    ("3-1", "1-1", ""),
+    ("2-1", "1-1", "3-1"),
+    ("3-1", "1-0", "1-1"),
+  ] {
+    caption =
+      both.replace(final, final.replace("#", at_end)).replace(half, half.replace("#", at_half))
+    expect suggested_scores(caption).join(" ") == expected
+    expect problems("30", caption).is_empty() == expected.is_empty()
+  }
+}
+
+test "a score whose stage is in doubt may be any that the match had" {
+  caption = each(
+    "Harbour won 3-1 (#)",
+    "FT 3-1 HT #",
+    "# HT 3-1 FT",
+    "It {each("ended", "finished")} # {each("after 90 minutes", "in normal time", "in regulation")}",
+  )
+
+  expect problems("30", caption.replace("#", "1-1")) == []
+  expect problems("30", caption.replace("#", "2-2")) != []
+}
