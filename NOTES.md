@@ -30,5 +30,5 @@
 - Substitutes may kick a ball before the match and in breaks. Past-tense actions are checked against the record, but not against the time. Actions in shoot-outs, warm-ups and other matches aren't checked. A first leg may be this match or an earlier one, so in a sentence that mentions it, only the pictured action and the score that its goal made are checked.
 - A goal isn't checked if any sentence of its caption says that one was disallowed, overturned or offside.
 - An own goal isn't "scoring" unless the caption says so, as with "own goal" or "into his own net". A second yellow is both a booking and a sending-off.
-- A score may be in either order, unless the caption says who's ahead. A bare score may be the current one or the final one. Aggregate and shoot-out scores aren't checked, and two numbers from 10 up, such as 21-10, are taken for a date or a season.
+- A score may be in either order, unless the caption says who's ahead. A bare score may be the current one or the final one. A score after 90 minutes, or in brackets after another, may be any that the match had. Aggregate and shoot-out scores aren't checked, and two numbers from 10 up, such as 21-10, are taken for a date or a season.
 - A record that contradicts itself is refused, and so is a list of photos with an unreadable time or an id that one camera uses twice. A player who has been sent off can't get another card, but a `red` may follow their `second_yellow`.

@@ -34,7 +34,7 @@ pub fn StatedScore.fits(self, score: Score) -> Bool {
 // These may stand between a score and the word that explains it, as in "gives his side a 2-1 lead".
 const fillers = [
   "a", "an", "the", "it", "his", "her", "their", "side", "team", "them", "'s", "for", "hosts",
-  "visitors",
+  "visitors", "match", "game",
 ]
 
 const half_time = [
@@ -45,6 +45,10 @@ const half_time = [
 ].map(text => Pattern(text))
 
 const full_time = ["final score", "full time", "fulltime|ft"].map(text => Pattern(text))
+
+// A match may have gone on to extra time.
+const normal_time =
+  ["90|ninety minutes", "normal|regular time", "regulation"].map(text => Pattern(text))
 
 const not_this_score =
   Pattern("aggregate|agg|penalties|pens|shootout|shoot|formation|series|winners|improved")
@@ -90,14 +94,37 @@ pub fn read(sentence: [Part]) -> List<StatedScore> {
 fn near(sentence: [Part], at: Int) -> [Part] {
   before = sentence[..at].last_items(4)
   after = sentence[at + 1..].first_items(4)
-  start =
-    at - before.size + (before.find_last_where(part => part is :token(:score(_, _))) else -1) + 1
-  end = at + 1 + (after.find_where(part => part is :token(:score(_, _))) else after.size)
+  start = at - before.size + (before.find_last_where(is_score) else -1) + 1
+  end = at + 1 + (after.find_where(is_score) else after.size)
   sentence[start..end]
+}
+
+fn is_score(part: Part) -> Bool { part is :token(:score(_, _)) }
+fn is_separator(part: Part) -> Bool { part is :token(:comma) or part.key() == "and" }
+
+// The parts near a score that may name its stage. In "won 3-1, half-time 1-1", those beyond the
+// comma are the other score's.
+fn own_words(sentence: [Part], at: Int) -> [Part] {
+  var start = 0, end = sentence.size
+  if sentence[..at].any(is_score) and sentence[..at].find_last_where(is_separator) is some(found) {
+    start = found + 1
+  }
+
+  if sentence[at + 1..].any(is_score) and sentence[at..].find_where(is_separator) is some(found) {
+    end = at + found
+  }
+
+  near(sentence[start..end], at - start)
+}
+
+fn has_any(parts: [Part], patterns: [Pattern]) -> Bool {
+  patterns.any(pattern => pattern.is_in(parts))
 }
 
 // `cue` is the index of the word that leads up to the score at `at`, or -1.
 fn stage_of(sentence: [Part], cue: Int, at: Int) -> Stage {
+  words = own_words(sentence, at)
+  if has_any(words, normal_time) { return :earlier }
   if is_word_at(sentence, at + 1, ["win", "victory", "defeat", "loss", "draw", "triumph"]) {
     return :full_time
   }
@@ -107,16 +134,19 @@ fn stage_of(sentence: [Part], cue: Int, at: Int) -> Stage {
     return if other_time.is_in(sentence[..at]) { :earlier } else { stage }
   }
 
-  if half_time.any(pattern => pattern.is_in(near(sentence, at))) {
+  if has_any(words, half_time) {
+    // Nothing says which label is whose in "FT 3-1 HT 1-1".
+    if has_any(words, full_time) { return :earlier }
     if not roughly.is_in(sentence[at..].first_items(3)) { return :half_time }
     if stage is not :full_time { return :earlier }
   }
 
-  if stage is :full_time or full_time.any(pattern => pattern.is_in(near(sentence, at))) {
-    return :full_time
-  }
+  if stage is :full_time or has_any(words, full_time) { return :full_time }
 
   if looks_back.is_in(sentence[..at]) or other_time.is_in(sentence[..at]) { return :earlier }
+
+  // won 3-1 (1-1)
+  if sentence[..at] is [.., :token(:score(_, _)), :token(:comma)] { return :earlier }
   is_margin = is_word_at(sentence, at + 1, ["lead", "up", "ahead", "down", "behind"])
   if stage is :unclear and is_margin { :current } else { stage }
 }
@@ -131,6 +161,7 @@ fn leader_of(sentence: [Part], cue: Int, at: Int, is_first_higher: Bool) -> Side
     return if is_first_higher { before } else { before.other() }
   }
 
+  if is_word_at(sentence, at + 1, ["by"]) { return none }  // Rovers defeated 3-1 by Harbour
   if team_at(sentence, cue - 1) is some(subject) {
     match sentence[cue].key() else "" {
       "won" | "win" | "wins" | "beat" | "beats" | "defeated" | "lead" | "leads" | "leading"

@@ -13,7 +13,8 @@ const particles = ["van", "von", "de", "der", "den", "da", "di", "do", "dos", "d
 const common_words = [
   "he", "she", "it", "they", "this", "and", "as", "while", "when", "but", "after", "before",
   "during", "players", "teammates", "fans", "supporters", "former", "ex", "veteran", "teenager",
-  "monday", "tuesday", "wednesday", "thursday", "friday", "saturday", "sunday",
+  "monday", "tuesday", "wednesday", "thursday", "friday", "saturday", "sunday", "half", "full",
+  "ht", "ft",
 ]
 
 pub fn is_month(key: Str) -> Bool {
