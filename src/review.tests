@@ -219,6 +219,14 @@ test "a team is the player's, whatever position stands between them" {
 
 expect suggested("23", "Long, Harbour's midfielder, scores") == "Marco Silvera (9)"
 
+test "a player is found where the record has more of their name than the caption, or less" {
+  listed = each("Marco Silvera Jr.", "Marco Silvera Gomez", "M. Silvera", "Silvera")
+  record = record_file.parse(sample.match_json.replace("Marco Silvera", listed))
+  expect review(record, [photo("23", "Harbour's Marco Silvera scores")])[0].flagged() == 0
+}
+
+expect told("10", "Ben Reed shoots").starts_with("Ben Reed isn't in either lineup.")
+
 test "a wrong score is explained" {
   expect told(none, "Rovers won 3-1")
     == "The final score was 3-1 (Harbour City first), not 3-1 to Northgate Rovers. > Harbour City 3-1 Northgate Rovers"
