@@ -1,4 +1,5 @@
 // Draws captions of one meaning in many wordings, and checks the report on them.
+import ./record_file
 import ./report
 import ./review
 import ./sample { anchors, photo }
@@ -239,4 +240,46 @@ test "a score whose stage is in doubt may be any that the match had" {
 
   expect problems("30", caption.replace("#", "1-1")) == []
   expect problems("30", caption.replace("#", "2-2")) != []
+}
+
+// The findings for each picture, in words, if the record lists Marco Silvera in this way.
+fn findings_if_listed_as(listed: Str, written: Str) -> List<Text> {
+  record = record_file.parse(sample.match_json.replace("Marco Silvera", listed))
+  photos = anchors()[..2] + [
+    photo("23", "{written} scores"),
+    photo("30", "Rovers' {written} (7) shoots"),
+    photo("40", "Reed tackles {written}"),
+    photo("70", "{written} shoots"),
+  ]
+
+  report.text(record, review.review(record, photos), false)
+    .replace(listed, "Marco Silvera")
+    .lines()
+    .filter(line => not line.starts_with("    \""))
+    .map(line => "{line}")
+}
+
+test "how fully the record gives a name changes nothing" {
+  listed = each(
+    "Marco Silvera Jr.",
+    "Marco Silvera Gomez",
+    "Marco Antonio Silvera Gomez",
+    "Marco da Silvera e Costa",
+    "M. Silvera",
+    "Silvera",
+  )
+
+  written = each("Silvera", "Marco Silvera", "M. Silvera")
+  expect findings_if_listed_as(listed, written) == findings_if_listed_as("Marco Silvera", written)
+}
+
+test "a first name that the record contradicts is still reported" {
+  listed = each("Marco Silvera", "Marco Silvera Jr.", "M. Silvera")
+  wrong = each("Ben Silvera", "Tom Silvera")
+  expect findings_if_listed_as(listed, wrong).count(line => line.contains("isn't in either")) == 4
+}
+
+test "one player's middle name doesn't hide another's first name" {
+  record = record_file.parse(sample.match_json.replace("Gus Tanner", "Gus Marco Tanner"))
+  expect review.review(record, [photo("23", "Marco scores")])[0].flagged() == 0
 }
