@@ -26,6 +26,7 @@
 - A mere mention of the bench, the stands or the touchline is enough to keep a player who has left from being reported, though not to have them suggested.
 - A player who's ruled out gets no finding about their number or team.
 - A bare team after a name, as in "Long (Harbour City)", isn't checked.
+- A caption may leave the last words off the record's name, such as "Jr." or a second surname. It may add a first name where the record has none, or only its initial. Any other form needs an alias.
 - A name that's in neither lineup is reported only if it has a shirt number or an action. Referees and coaches aren't players.
 - Substitutes may kick a ball before the match and in breaks. Past-tense actions are checked against the record, but not against the time. Actions in shoot-outs, warm-ups and other matches aren't checked. A first leg may be this match or an earlier one, so in a sentence that mentions it, only the pictured action and the score that its goal made are checked.
 - A goal isn't checked if any sentence of its caption says that one was disallowed, overturned or offside.

@@ -37,6 +37,7 @@ const places_in_frame = [
 pub type Directory {
   players: Map<Text, List<Shirt>> = Map(),
   first_names: Map<Text, List<Shirt>> = Map(),
+  short_names: Map<Text, List<Shirt>> = Map(),  // whole names such as "Silvera" and "M. Silvera"
   teams: Map<Text, List<Side>> = Map(),
   max_words: Int = 1,
 }
@@ -53,6 +54,7 @@ pub fn Directory.new(record: Record) -> Directory {
     for alias in record.team(side).aliases { directory.add_team(side, alias) }
   }
 
+  for player in record.players { directory.add_other_lengths(player.shirt, player.name) }
   directory
 }
 
@@ -68,6 +70,28 @@ fn Directory.add_player(edit self, shirt: Shirt, name: Str) {
     for first in [words[0][..], words[0].first_bytes(1)] {
       @players.get_or_insert("{first} {ending}", []).push_unique(shirt)
     }
+  }
+}
+
+// A record may have less of a name than a caption does, or more, as in "Marco Silvera Jr." and
+// "Marco Silvera Gomez". This needs the other players and the teams to be known.
+fn Directory.add_other_lengths(edit self, shirt: Shirt, name: Str) {
+  words = tokens.keys(name)
+  if words.size == 1 or words.first()?.char_count() == 1 {
+    @short_names.get_or_insert(words.join(" "), []).push_unique(shirt)
+  }
+
+  pieces = name.words().list()
+  for end in 2..pieces.size {
+    middle = tokens.keys(pieces[end - 1]).join(" ")
+    if middle.size <= 2 or particles.has(middle) or is_common(middle) or @teams.has(middle) {
+      continue
+    }
+
+    @add_player(shirt, pieces[..end].join(" "))
+
+    // Alone, it may still be someone else's first name.
+    for other in copy (@first_names.get(middle) else []) { @players[middle].push_unique(other) }
   }
 }
 
