@@ -38,6 +38,7 @@ pub data Match {
   came_on: List<Int>,
   went_off: List<Int>,
   booked: Set<Int> = Set(),
+  goals_by: Map<Int, Int> = Map(),
   score: (Int, Int) = (0, 0),
   half_time: (Int, Int) = (0, 0),
   events: List<Happening> = [],
@@ -96,6 +97,7 @@ fn Match.act(edit self, edit rng: Rng, scene: Scene, second: Int, player: Int) {
     @score = (@score.0 + Int(is_for_home), @score.1 + Int(not is_for_home))
   }
 
+  if scene is :goal { @goals_by.increment(player) }
   frame = Frame { scene, second, shows: player, score: @score }
   who = "\"player\":{number(player)}"
   match scene {

@@ -92,13 +92,6 @@ fn Trial.pictures(self) -> List<Picture> {
 
 fn player_of(shirt: Shirt) -> Int { Int(shirt.side is :away) * 15 + shirt.number - 1 }
 
-// Whether the event is seven minutes from those of any other minute.
-fn is_clear(game: Match, event: Happening) -> Bool {
-  game.events.all(
-    other => other.minute == event.minute or (other.second - event.second).abs() >= 420
-  )
-}
-
 fn corrections(picture: Picture) -> List<Correction?> {
   picture.findings.map(finding => finding.correction)
 }
@@ -134,12 +127,15 @@ test "with two goals pictured, late pictures of the other events don't mislead t
   var rng = random.new(seed)
   game = Match.play(edit rng)
   delay = rng.between(400, 900)
-  var photos = List<Photo>(), scorers = Set<Int>()
+  var photos = List<Photo>(), minutes = Set<Text>()
   for at, frame in game.frames {
     late = told_later(frame.scene)
-    is_goal = frame.scene is :goal and is_clear(game, game.events[frame.event else continue])
+    event = game.events[frame.event else continue]
+
+    // A player's two goals may be too close together to count.
+    is_goal = frame.scene is :goal and game.goals_by[frame.shows] == 1
     if late is none and not is_goal { continue }
-    if is_goal { scorers.add(frame.shows) }
+    if is_goal { minutes.add(event.minute) }
     photos.push(Photo {
       id: "{at}",
       camera: "A",
@@ -148,7 +144,7 @@ test "with two goals pictured, late pictures of the other events don't mislead t
     })
   }
 
-  if scorers.size < 2 { return }
+  if minutes.size < 2 { return }
   camera = review.review(record_file.parse(game.json()), photos)[0]
   expect camera.flagged() == 0
   if camera.clock is :fixed(fix) { expect fix.range.has(0) }
@@ -267,7 +263,12 @@ test "every pictured event that's seven minutes from any other counts toward the
   seed: Int,
 ) {
   for run in desk(seed, Errors {}).trials {
-    clear = run.events_pictured().filter(event => is_clear(run.game, event))
+    clear = run.events_pictured().filter(
+      event => run.game.events.all(
+        other => other.minute == event.minute or (other.second - event.second).abs() >= 420
+      )
+    )
+
     match run.camera.clock {
       :fixed(fix) => expect fix.events >= count_minutes(clear)
       :too_few_events(agreeing) => expect agreeing >= count_minutes(clear)
