@@ -43,3 +43,9 @@ test "two cards in one minute are told apart by the name or the team, or not at 
   captions = [("12", "Ferrand is booked"), ("12", "Mori is booked"), ("12", "Pereira is booked")]
   expect paired(from, `"yellow", ` + second_card, captions) == "1 0 -"
 }
+
+test "a second yellow and its red card are one sending-off" {
+  from = `"second_yellow", "player": 4 }`
+  red = `, { "minute": "71", "team": "away", "type": "red", "player": 4 }`
+  expect paired(from, from + red, [("71", "Reed is sent off"), ("71", "Frye is sent off")]) == "7 7"
+}
