@@ -243,6 +243,28 @@ test "every photo comes out once, and each camera is reviewed as if it were alon
   }
 }
 
+fn with_its_red_card(event: Happening) -> List<Happening> {
+  red = Happening { ..event, json: event.json.replace("second_yellow", "red") }
+  if red == event { [event] } else { [event, red] }
+}
+
+test "listing the red card after each second yellow changes nothing in the report" {
+  var seen = 0
+  for seed in 0..60 {
+    var rng = random.new(seed)
+    game = Match.play(edit rng)
+    events = game.events.flat_map(with_its_red_card)
+    if events.size == game.events.size { continue }
+    all = desk(seed, Errors { spoiled_events: 3 })
+    record = record_file.parse(Match { ..game, events }.json())
+    expect report.text(record, review.review(record, all.photos), true)
+      == report.text(all.record, all.cameras, true)
+    seen += 1
+  }
+
+  expect seen >= 10
+}
+
 // The events that the camera really has a picture of, with a time.
 fn Trial.events_pictured(self) -> List<Happening> {
   timed = @camera.pictures.filter(picture => picture.photo.time is not none)
