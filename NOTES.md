@@ -19,7 +19,7 @@
 - A burst of frames, or several events in one minute, count once toward the clock. So a caption that fits two events up to five minutes apart, such as a player's two quick goals, doesn't count if another picture within three minutes already counts for one of them. If they're up to two minutes apart, it never counts.
 - A picture "after being booked" or the like may be from long after. If pictures of two events themselves agree on an offset, it counts toward the clock only if it agrees with them.
 - A clock also stays unfixed if offsets more than six minutes apart come within one event of the best.
-- A picture is paired by its action and time, even if its name is wrong. It's left unpaired if two events fit equally well, or if its event is earlier than the previous picture's.
+- A picture is paired by its action and time, even if its name is wrong. It's left unpaired if two events fit equally well (other than one player's in one minute), or if its event is earlier than the previous picture's.
 - A player is suggested, in this order: for a near spelling, for doing the pictured deed, for wearing the caption's number, or for holding the named player's place through substitutions.
 - Without a time, nobody who left during the match is suggested for action on the field, even to correct a spelling.
 - Correcting a shirt number isn't suggesting a player. The number is corrected unless the record rules that player out of the picture.

@@ -35,7 +35,13 @@ pub fn likeliest_event(
   )
   best = try events.max_by(event => agreement(caption, event))
   top = agreement(caption, best)
-  if events.count(event => agreement(caption, event) == top) == 1 { best } else { none }
+
+  // A second yellow and its red card are one sending-off.
+  has_rival = events.any(
+    event => agreement(caption, event) == top
+      and (event.minute, mention.doer_in(event)) != (best.minute, mention.doer_in(best))
+  )
+  if has_rival { none } else { best }
 }
 
 pub spec fn is_seen_at(event: Event, time: Int) -> Bool {

@@ -25,8 +25,9 @@ fn why_not(name: Str, conflict: Conflict) -> Text {
       "{name} had been {how} at {exit.minute.text()}."
     }
     :did_at_other_times(deed, events) => {
-      minutes = events.map(event => event.minute.text()).join(" and ")
-      "The record has no {deed.noun} {name} at this time, only at {minutes}."
+      var minutes = events.map(event => event.minute.text())
+      minutes.dedup()
+      "The record has no {deed.noun} {name} at this time, only at {minutes.join(" and ")}."
     }
   }
 }
