@@ -60,8 +60,10 @@ const bystanders = [
 // In "Silvera watches his teammates battle for the ball", it isn't Silvera who battles.
 const other_doers = [
   "teammate", "teammates", "player", "players", "goalkeeper", "keeper", "defender", "midfielder",
-  "striker", "substitute", "substitutes", "ball", "it",
+  "striker", "substitute", "substitutes",
 ]
+
+const and_the_ball = Pattern("and the? ball|it")
 
 const celebrations = [
   "celebrates", "celebrate", "celebrating", "congratulates", "congratulate", "congratulated",
@@ -78,11 +80,15 @@ type Reader {
   timing: Timing = :live,  // of the current clause
 }
 
-// It may be a later sentence of the `caption` which says that a goal didn't count.
-pub fn read(sentence: [Part], caption: [Part]) -> List<Mention> {
+// Whether a sentence such as "The goal was ruled out" speaks for its whole caption.
+pub fn disallows_goal(sentence: [Part]) -> Bool {
+  no_goal.is_in(sentence) and sentence.any(part => part.is_one_of(["goal", "it"]))
+}
+
+pub fn read(sentence: [Part], is_goal_disallowed: Bool = false) -> List<Mention> {
   var reader = Reader {
     parts: sentence,
-    is_goal_disallowed: no_goal.is_in(caption),
+    is_goal_disallowed: is_goal_disallowed or no_goal.is_in(sentence),
     mentions: Map(),
   }
 
@@ -159,6 +165,7 @@ fn Reader.has_other_doer(self, at: Int) -> Bool {
   if is_word_at(@parts, at, ["to"]) { return false }
   doer = between.find_last_where(part => not part.is_one_of(["is", "are", "being", "to", "be"]))
     else return false
+  if and_the_ball.is_in(between.last_items(3)) { return true }
   if between[doer] is :token(_) { return between[doer].is_one_of(other_doers) }
 
   // After a name, it's the subject who "scores", but not who's "scoring" or "to be sent off".

@@ -3,14 +3,14 @@ import ./sample
 
 // Shows the activity of each name in order.
 fn activities(sentence: Str) -> Text {
-  parts = Directory(sample.record()).read(sentence)
-  shown: List<Text> = read(parts, parts).map(mention => match mention.activity {
-    :unstated => "-"
-    :off_field => "off"
-    :playing => "playing"
-    :event(deed, :live) => deed.name
-    :event(deed, timing) => "{deed.name} {timing.name}"
-  })
+  shown: List<Text> = read(Directory(sample.record()).read(sentence))
+    .map(mention => match mention.activity {
+      :unstated => "-"
+      :off_field => "off"
+      :playing => "playing"
+      :event(deed, :live) => deed.name
+      :event(deed, timing) => "{deed.name} {timing.name}"
+    })
 
   shown.join(", ")
 }

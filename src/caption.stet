@@ -38,8 +38,10 @@ fn is_prose(directory: Directory, heading: Str) -> Bool {
 
 fn Caption.of(parts: [Part]) -> Caption {
   var caption = Caption { mentions: [], scores: [] }
-  for sentence in parts.split_where(part => part is :token(:stop)) {
-    caption.mentions.append(actions.read(sentence, parts))
+  sentences = parts.split_where(part => part is :token(:stop))
+  is_goal_disallowed = sentences.any(actions.disallows_goal)
+  for sentence in sentences {
+    caption.mentions.append(actions.read(sentence, is_goal_disallowed))
     caption.scores.append(stated_scores.read(sentence))
   }
 

@@ -203,7 +203,8 @@ fn take_labels_after(edit name: Name, after: [Part]) -> Int {
         name.side = side
         at = start + 3
       }
-      [:team(side), mark, ..] if start > at and mark.key() == tokens.possessive => {
+      [:team(side), mark, ..]
+          if start > at and name.side is none and mark.key() == tokens.possessive => {
         rest = after[start + 2..]
         end = rest.find_where(part => part is :token(:comma)) else rest.size
         if not are_positions(rest[..end]) or rest.get(end + 1) is some(:name(_)) { return at }

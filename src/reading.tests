@@ -127,6 +127,7 @@ test "a goal that did happen is still checked" {
     "taps in from close range to score",
     "beats Hartl to score",
     "scores. Rovers later cancelled the advantage out.",
+    "scores. Reed was ruled out with an injury.",
   )
 
   expect problems("23", "Long {goal}") == problems("23", "Long scores")
@@ -150,6 +151,7 @@ test "an action stays its subject's, whoever else is near the verb" {
     "Long beats {each("Hartl", "the goalkeeper")} to score",
     "Long {each("under pressure from", "assisted by")} Okafor scores",
     "Long from Harbour City scores",
+    "Long with the ball scores",
     "Long is congratulated by {each("Okafor", "teammates")} {each("for", "after")} scoring",
     "Okafor {each("applauds Long for scoring", "assists Long to score")}",
   )
@@ -200,6 +202,7 @@ test "a team that's only near a name isn't taken for the player's" {
     "Mori, Harbour's tormentor, shoots",
     "Mori, Harbour's defender Long and Reed",
     "Mori, Harbour's goalkeeper, Pryce, and Reed",
+    "Mori of Rovers, Harbour's goalkeeper, and Reed",
     "Mori pushes Harbour back Reed says",
     "Former Rovers centre-back Long shoots",
   )

@@ -34,7 +34,7 @@ pub fn StatedScore.fits(self, score: Score) -> Bool {
 // These may stand between a score and the word that explains it, as in "gives his side a 2-1 lead".
 const fillers = [
   "a", "an", "the", "it", "his", "her", "their", "side", "team", "them", "'s", "for", "hosts",
-  "visitors", "match", "game",
+  "visitors",
 ]
 
 const half_time = [
@@ -74,9 +74,7 @@ pub fn read(sentence: [Part]) -> List<StatedScore> {
     :token(:score(first, second)) = part else continue
     if not_this_score.is_in(near(sentence, at)) { continue }
     if sentence.get(at - 1)?.key() is some(key) and names.is_month(key) { continue }  // May 9-10
-    cue = sentence[..at].find_last_where(
-      word => word is not :team(_) and not word.is_one_of(fillers)
-    ) else -1
+    cue = cue_before(sentence, at)
     stage = stage_of(sentence, cue, at)
     if stage is not :after_goal and occasions.mentions_first_leg(sentence) { continue }
     scores.push(StatedScore {
@@ -88,6 +86,17 @@ pub fn read(sentence: [Part]) -> List<StatedScore> {
   }
 
   scores
+}
+
+// The index of the word that leads up to this one, or -1.
+fn cue_before(sentence: [Part], at: Int) -> Int {
+  cue = sentence[..at].find_last_where(word => word is not :team(_) and not word.is_one_of(fillers))
+    else return -1
+  is_result = sentence[..cue + 1] is [.., verb, article, noun]
+    and stage_by_cue(verb.key() else "") is :full_time
+    and article.key() == "the"
+    and noun.is_one_of(["match", "game"])
+  if is_result { cue - 2 } else { cue }
 }
 
 // The parts within four of a score, short of any other score.

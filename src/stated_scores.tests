@@ -11,6 +11,8 @@ fn stages(sentence: Str) -> Text {
 
 test stages {
   "Harbour won 3-1"                                    => "full_time home"
+  "Harbour won the match 3-1"                          => "full_time home"
+  "Long shoots at the match 3-1"                       => "unclear"
   "Rovers lost 1-3"                                    => "full_time home"
   "Harbour beat Rovers 3-1"                            => "full_time home"
   "Long in Harbour's 3-1 win"                          => "full_time home"
