@@ -1,6 +1,12 @@
 # Notes
 
 ## Open questions about the spec
+- **May "reacts after being booked" fix a clock, with fewer than two live pictures of events to check it by?** Taken as yes, since such pictures are usually taken at once. But three that are all minutes late put the clock out by that much, and a player who has just left can then be suggested, against rule 2. Even beside live pictures, two that are up to three minutes late can shift the margin. Not counting them would leave more clocks unfixed.
+- **Should "Silvera (14) keeps the ball in play" get "No. 9", if Silvera has left and his replacement wears 14?** Taken as yes, since the action isn't one that the tool knows. The corrected caption still names the wrong player. Holding such suggestions back would also lose the right ones for "Silvera (14) applauds".
+- **Should "Silvera controls the ball on the touchline" be reported after he has left?** Taken as no, since he may be returning a stray ball.
+- **May a player be suggested for "is carried off" or "leaves the field" long after they left?** Taken as yes. Only being substituted or sent off is held to the record's time.
+- **Should "Harbour's Slivera celebrates" be reported, with no number and no known action?** Taken as no, since that could be a guest or a coach. In a caption that's all in one case, an unknown name needs a number.
+- **After extra time, is "1-1 at full time" the score after 90 minutes?** Taken as no, so it's corrected to the final score. "After 90 minutes" and "in normal time" are left alone.
 - **Does "after being substituted" show a player leaving the field?** Taken as yes only if the picture could be from when they left. The same goes for "after being sent off".
 - **Does "warms up", with no place, say that a player is off the field?** Taken as no.
 - **Is "Albers shoots" wrong if Albers was an unused substitute and the picture has no usable time?** Taken as yes, though it could be a kickabout in a break. It's left alone if the caption mentions the warm-up, or the picture is placed outside play. This is an exception to rule 4.
@@ -15,6 +21,7 @@
 
 ## Other rules
 - An event's pictures are taken from 30 seconds before its minute to 90 seconds after it.
+- Fractions of a second are dropped, so a camera's pictures from one second keep the file's order.
 - It takes three events, in different minutes, to fix a clock, so that one wrong caption can be outvoted.
 - A burst of frames, or several events in one minute, count once toward the clock. So a caption that fits two events up to five minutes apart, such as a player's two quick goals, doesn't count if another picture within three minutes already counts for one of them. If they're up to two minutes apart, it never counts.
 - A picture "after being booked" or the like may be from long after. If pictures of two events themselves agree on an offset, it counts toward the clock only if it agrees with them.
@@ -29,7 +36,7 @@
 - A caption may leave the last words off the record's name, such as "Jr." or a second surname. It may add a first name where the record has none, or only its initial. Any other form needs an alias.
 - A name that's in neither lineup is reported only if it has a shirt number or an action. Referees and coaches aren't players.
 - Substitutes may kick a ball before the match and in breaks. Past-tense actions are checked against the record, but not against the time. Actions in shoot-outs, warm-ups and other matches aren't checked. A first leg may be this match or an earlier one, so in a sentence that mentions it, only the pictured action and the score that its goal made are checked.
-- A goal isn't checked if any sentence of its caption says that one was disallowed, overturned or offside.
+- A goal isn't checked if its caption says that one was disallowed, overturned or offside, even in another sentence.
 - An own goal isn't "scoring" unless the caption says so, as with "own goal" or "into his own net". A second yellow is both a booking and a sending-off.
 - A score may be in either order, unless the caption says who's ahead. A bare score may be the current one or the final one. A score after 90 minutes, or in brackets after another, may be any that the match had. Aggregate and shoot-out scores aren't checked, and two numbers from 10 up, such as 21-10, are taken for a date or a season.
 - A record that contradicts itself is refused, and so is a list of photos with an unreadable time or an id that one camera uses twice. A player who has been sent off can't get another card, but a `red` may follow their `second_yellow`.
