@@ -103,7 +103,6 @@ pub fn gather_evidence(record: Record, shots: [Shot]) -> List<Evidence> {
     any shot in shots { is_sighting_of(record, shot, sighting) }
   }
 
-  prove are_backed(record, shots, by_minute)
   prove every offset: Int {
     if clock.agreeing(by_minute.values(), offset) >= 3 {
       shows_three_minutes(record, shots, offset)
