@@ -305,3 +305,56 @@ test "a bracket with a digit and a word of another script is read like any other
     expect result.stdout.contains("Ben Long wears 6, not 7.")
   })
 }
+
+test "pictures from after events count as one event between them" with scenarios {
+  rows = """
+    a1,A,2026-05-09 15:17:00,Reed reacts after being booked.
+    a2,A,2026-05-09 15:39:00,Kamara reacts after being booked.
+    a3,A,2026-05-09 16:22:50,Berg shoots.
+    a4,A,2026-05-09 16:25:50,Silvera applauds the fans after being substituted.
+    b1,B,2026-05-09 15:12:00,Reed reacts after being booked.
+    b2,B,2026-05-09 15:23:00,Silvera celebrates after scoring.
+    b3,B,2026-05-09 15:34:00,Kamara reacts after being booked.
+    """
+
+  scenarios.run(main, autostart: false, () => {
+    result = run_on(rows)
+    expect result.exit_code == 0
+    expect result.stdout == """
+      Camera A, 4 pictures
+        Time-based checks are unavailable: its clock needs 3 identifiable events that agree, and has 1.
+
+      Camera B, 3 pictures
+        Time-based checks are unavailable: its clock needs 3 identifiable events that agree, and has 2.
+
+      0 of 7 captions to correct. Time-based checks were unavailable for 7.
+
+      """
+  })
+}
+
+test "two late pictures don't pull the margin off the true offset" with scenarios {
+  rows = """
+    a,A,2026-05-09 15:14:40,Reed reacts after being booked.
+    b,A,2026-05-09 15:23:00,Silvera scores.
+    c,A,2026-05-09 15:36:40,Kamara reacts after being booked.
+    d,A,2026-05-09 16:15:50,Okafor celebrates after scoring.
+    p1,A,2026-05-09 16:20:25,Marco Slivera (9) shoots.
+    """
+
+  scenarios.run(main, autostart: false, () => {
+    result = run_on(rows)
+    expect result.exit_code == 1
+    expect result.stdout == """
+      Camera A, 5 pictures
+        Its clock is 0:01:01 fast, to within 170 s, going by 3 events.
+
+        p1, taken at about 62'
+          "Marco Slivera (9) shoots."
+          impossible identification: Marco Slivera isn't in either lineup.
+
+      1 of 5 captions to correct.
+
+      """
+  })
+}

@@ -75,6 +75,30 @@ test "pictures from well after their events don't outvote two goals" {
   expect clock_of(photos + [photo("45+1", "Ibanez scores")]) is :fixed(fix) and fix.range.has(3600)
 }
 
+test "a live event in a caption doesn't make the rest of it live" {
+  photos = [
+    photo("17", "Okafor scores as Reed reacts after being booked"),
+    photo("39", "Okafor scores as Kamara reacts after being booked"),
+    photo("68", "Silvera smiles after being substituted"),
+  ]
+
+  expect clock_of(photos) == :too_few_events(1)
+}
+
+test "two pictures of one minute and a late one don't pass for three earlier events" {
+  // Silvera scores at 23' and 58', and Kamara is booked at 24' and 58'.
+  from = `"goal", "player": 7 }`
+  to = `"goal", "player": 9 }, { "minute": "58", "team": "home", "type": "second_yellow", "player": 5 }`
+  record = record_file.parse(sample.match_json.replace(from, to).replace(`"34"`, `"24"`))
+  photos = [
+    photo("46", "Reed reacts after being booked"),
+    photo("58", "Silvera scores"),
+    photo("58", "Kamara is booked"),
+  ]
+
+  expect review(record, photos)[0].clock == :ambiguous
+}
+
 test "a clock can be wrong by years" {
   reset =
     anchors().map(taken => Photo { ..taken, time: taken.time.map(time => time - 800_000_000) })
