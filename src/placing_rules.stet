@@ -29,6 +29,34 @@ pub spec fn shows_three_minutes(record: Record, shots: [Shot], offset: Int) -> B
   }
 }
 
+// Whether the picture is said to show the event itself, and this offset puts it in its window.
+spec fn fits_live(shot: Shot, event: Event, offset: Int) -> Bool {
+  shot.caption.shows_live(event)
+    and shot.photo.time is some(time)
+    and event.span.first - 30 <= time - offset <= event.span.last + 90
+}
+
+// Whether two events in different minutes are pictured live at this offset.
+pub spec fn shows_two_live(record: Record, shots: [Shot], offset: Int) -> Bool {
+  any a in record.events {
+    any b in record.events {
+      a.minute != b.minute
+        and (any shot in shots { fits_live(shot, a, offset) })
+        and (any shot in shots { fits_live(shot, b, offset) })
+    }
+  }
+}
+
+// Whether this could be the true offset, if live pictures are prompt and rightly captioned.
+pub spec fn explains_live(record: Record, shots: [Shot], offset: Int) -> Bool {
+  every shot in shots {
+    if shot.photo.time is not none
+        and any event in record.events { shot.caption.shows_live(event) } {
+      any event in record.events { fits_live(shot, event, offset) }
+    }
+  }
+}
+
 spec fn is_window_of(window: Span, event: Event) -> Bool {
   window.first == event.span.first - 30 and window.last == event.span.last + 90
 }

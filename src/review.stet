@@ -63,6 +63,7 @@ fn review_camera(record: Record, name: Str, take own: List<Shot>) -> Camera {
   claim is_permutation(photos_of(result), (old own).map(shot => shot.photo))
   claim result.clock == clock.estimate(placing.gather_evidence(record, in_order(old own)))
   claim rests_on_three_minutes(record, old own, result)
+  claim withstands_late_pictures(record, old own, result)
   claim shares_one_offset(result) and keeps_order(result)
   claim result.name == name and judges_each_picture(record, old own, result)
 
@@ -126,6 +127,10 @@ pub fn review(record: Record, photos: [Photo]) -> List<Camera> {
 
   claim every camera in result {
     rests_on_three_minutes(record, taken_by(camera.name, read_all(record, photos)), camera)
+  }
+
+  claim every camera in result {
+    withstands_late_pictures(record, taken_by(camera.name, read_all(record, photos)), camera)
   }
 
   shots = read_all(record, photos)

@@ -12,6 +12,17 @@ spec fn rests_on_three_minutes(record: Record, shots: [Shot], camera: Camera) ->
   if camera.clock is :fixed(fix) { placing.shows_three_minutes(record, shots, fix.offset) }
 }
 
+// Two of those are pictured live, and the margin has every offset that the live pictures allow.
+spec fn withstands_late_pictures(record: Record, shots: [Shot], camera: Camera) -> Bool {
+  if camera.clock is :fixed(fix) {
+    placing.shows_two_live(record, shots, fix.offset) and every offset: Int {
+      if placing.explains_live(record, shots, offset) {
+        fix.range.first <= offset <= fix.range.last
+      }
+    }
+  }
+}
+
 // Every picture with a time is placed, and paired, by the camera's one offset. If the clock isn't
 // fixed, none is.
 spec fn shares_one_offset(camera: Camera) -> Bool {
