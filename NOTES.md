@@ -1,7 +1,6 @@
 # Notes
 
 ## Open questions about the spec
-- **May "reacts after being booked" fix a clock, with fewer than two live pictures of events to check it by?** Taken as yes, since such pictures are usually taken at once. But three that are all minutes late put the clock out by that much, and a player who has just left can then be suggested, against rule 2. Even beside live pictures, two that are up to three minutes late can shift the margin. Not counting them would leave more clocks unfixed.
 - **Should "Silvera (14) keeps the ball in play" get "No. 9", if Silvera has left and his replacement wears 14?** Taken as yes, since the action isn't one that the tool knows. The corrected caption still names the wrong player. Holding such suggestions back would also lose the right ones for "Silvera (14) applauds".
 - **Should "Silvera controls the ball on the touchline" be reported after he has left?** Taken as no, since he may be returning a stray ball.
 - **May a player be suggested for "is carried off" or "leaves the field" long after they left?** Taken as yes. Only being substituted or sent off is held to the record's time.
@@ -18,14 +17,15 @@
 4. A caption that agrees with the record isn't reported.
 5. A suggested number or score is the record's own.
 6. Adding a heading, a credit, a place in the frame or a nationality to a caption changes nothing in the report but the quoted caption.
+7. If a camera's clock is fixed, and its live pictures of events are prompt and rightly captioned, its true offset is within the margin, however late its other pictures are.
 
 ## Other rules
 - An event's pictures are taken from 30 seconds before its minute to 90 seconds after it.
 - Fractions of a second are dropped, so a camera's pictures from one second keep the file's order.
 - It takes three events, in different minutes, to fix a clock, so that one wrong caption can be outvoted.
 - A burst of frames, or several events in one minute, count once toward the clock. So a caption that fits two events up to five minutes apart, such as a player's two quick goals, doesn't count if another picture within three minutes already counts for one of them. If they're up to two minutes apart, it never counts.
-- A picture "after being booked" or the like may be from long after. If pictures of two events themselves agree on an offset, it counts toward the clock only if it agrees with them.
-- A clock also stays unfixed if offsets more than six minutes apart come within one event of the best.
+- A picture "after being booked" or the like may be from long after, even if its caption also shows another event live. If pictures of two events themselves agree on an offset, it counts toward the clock only if it agrees with them.
+- A clock also stays unfixed if offsets more than six minutes apart come within one event of the best, or if an offset outside the margin explains every live picture.
 - A picture is paired by its action and time, even if its name is wrong. It's left unpaired if two events fit equally well (other than one player's in one minute), or if its event is earlier than the previous picture's.
 - A player is suggested, in this order: for a near spelling, for doing the pictured deed, for wearing the caption's number, or for holding the named player's place through substitutions.
 - Without a time, nobody who left during the match is suggested for action on the field, even to correct a spelling.

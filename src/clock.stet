@@ -14,6 +14,13 @@ const max_range_seconds = 360
 // The offsets that would explain each picture of one event.
 pub data Evidence { spans: List<Span> }
 
+// All that one camera's pictures say about its clock.
+pub data Testimony {
+  events: List<Evidence>,
+  live: List<Evidence>,  // without the pictures from after an event, which may be late
+  prompt: List<Span>,    // the offsets that explain every live picture
+}
+
 // `offset` is the best guess, and `events` agree with it. Findings have to hold for all of `range`,
 // which has every offset that would win if one more event were on its side.
 pub data Fix { offset: Int, range: Span, events: Int }
@@ -22,18 +29,25 @@ pub type Estimate = fixed(Fix) | too_few_events(agreeing: Int) | ambiguous
 
 pub fn Evidence.supports(self, offset: Int) -> Bool { @spans.any(span => span.has(offset)) }
 
-pub fn votes(evidence: [Evidence], offset: Int) -> Int {
+fn supporters(evidence: [Evidence], offset: Int) -> Int {
   claim result == agreeing(evidence, offset)
 
   evidence.count(event => event.supports(offset))
+}
+
+// Pictures from after events may all be equally late, so together they get one vote.
+fn Testimony.votes(self, offset: Int) -> Int {
+  claim result == counted(self, offset)
+
+  min(supporters(@events, offset), supporters(@live, offset) + 1)
 }
 
 // The ends of spans that have the most votes, or none of them unless that's at least two. A span
 // that has any offset with the most votes has one of these, since all spans are equally long.
 pub fn leading_offsets(evidence: [Evidence]) -> List<Int> {
   ends = evidence.flat_map(event => event.spans).flat_map(span => [span.first, span.last])
-  most = ends.map(offset => votes(evidence, offset)).max() else 0
-  ends.filter(offset => most >= 2 and votes(evidence, offset) == most)
+  most = ends.map(offset => supporters(evidence, offset)).max() else 0
+  ends.filter(offset => most >= 2 and supporters(evidence, offset) == most)
 }
 
 // How many events have a picture that this offset explains.
@@ -41,121 +55,143 @@ pub spec fn agreeing(evidence: [Evidence], offset: Int) -> Int {
   evidence.count(event => any span in event.spans { span.first <= offset <= span.last })
 }
 
+// How many of those count, when all but one have to be pictured live.
+pub spec fn counted(testimony: Testimony, offset: Int) -> Int {
+  min(agreeing(testimony.events, offset), agreeing(testimony.live, offset) + 1)
+}
+
 // Whether no offset has two votes more than this one.
-spec fn is_contender(evidence: [Evidence], offset: Int) -> Bool {
-  every other: Int { agreeing(evidence, other) <= agreeing(evidence, offset) + 1 }
+spec fn is_contender(testimony: Testimony, offset: Int) -> Bool {
+  every other: Int { counted(testimony, other) <= counted(testimony, offset) + 1 }
+}
+
+spec fn has_every_span(spans: [Span], evidence: [Evidence]) -> Bool {
+  every event in evidence {
+    every span in event.spans { spans.has(span) }
+  }
 }
 
 // Votes are only gained where a span starts, so no offset beats the nearest start below it.
-proof fn a_start_does_as_well(evidence: [Evidence], spans: [Span], offset: Int) {
-  require every event in evidence {
-    every span in event.spans { spans.has(span) }
-  }
-
-  claim if agreeing(evidence, offset) > 0 {
+proof fn a_start_does_as_well(testimony: Testimony, spans: [Span], offset: Int) {
+  require has_every_span(spans, testimony.events), has_every_span(spans, testimony.live)
+  claim if counted(testimony, offset) > 0 {
     any span in spans {
-      span.first <= offset and agreeing(evidence, span.first) >= agreeing(evidence, offset)
+      span.first <= offset and counted(testimony, span.first) >= counted(testimony, offset)
     }
   }
 
   if spans.filter(span => span.first <= offset).max_by(span => span.first) is some(nearest) {
-    prove agreeing(evidence, nearest.first) >= agreeing(evidence, offset)
+    prove agreeing(testimony.events, nearest.first) >= agreeing(testimony.events, offset)
+    prove agreeing(testimony.live, nearest.first) >= agreeing(testimony.live, offset)
   }
 }
 
 // They're only lost where one ends, so no offset beats the nearest end above it.
-proof fn an_end_does_as_well(evidence: [Evidence], spans: [Span], offset: Int) {
-  require every event in evidence {
-    every span in event.spans { spans.has(span) }
-  }
-
-  claim if agreeing(evidence, offset) > 0 {
+proof fn an_end_does_as_well(testimony: Testimony, spans: [Span], offset: Int) {
+  require has_every_span(spans, testimony.events), has_every_span(spans, testimony.live)
+  claim if counted(testimony, offset) > 0 {
     any span in spans {
-      span.last >= offset and agreeing(evidence, span.last) >= agreeing(evidence, offset)
+      span.last >= offset and counted(testimony, span.last) >= counted(testimony, offset)
     }
   }
 
   if spans.filter(span => span.last >= offset).min_by(span => span.last) is some(nearest) {
-    prove agreeing(evidence, nearest.last) >= agreeing(evidence, offset)
+    prove agreeing(testimony.events, nearest.last) >= agreeing(testimony.events, offset)
+    prove agreeing(testimony.live, nearest.last) >= agreeing(testimony.live, offset)
   }
 }
 
-pub fn estimate(evidence: [Evidence]) -> Estimate {
+pub fn estimate(testimony: Testimony) -> Estimate {
   // A clock is only fixed by three events or more, and only lacks events if no offset has three.
-  claim if result is :fixed(fix) { agreeing(evidence, fix.offset) == fix.events >= 3 }
+  claim if result is :fixed(fix) { counted(testimony, fix.offset) == fix.events >= 3 }
   claim if result is :too_few_events(_) {
-    every offset: Int { agreeing(evidence, offset) < 3 }
+    every offset: Int { counted(testimony, offset) < 3 }
   }
 
   // No offset does better, and the range has every offset that comes within one event.
   claim if result is :fixed(fix) {
     every offset: Int {
-      agreeing(evidence, offset) <= fix.events
-        and if agreeing(evidence, offset) >= fix.events - 1 {
+      counted(testimony, offset) <= fix.events
+        and if counted(testimony, offset) >= fix.events - 1 {
           fix.range.first <= offset <= fix.range.last
         }
     }
   }
 
-  // The range is no wider than that takes, or than six minutes. Only a wider one is ambiguous.
+  // It also has every offset that explains all the live pictures.
   claim if result is :fixed(fix) {
-    is_contender(evidence, fix.range.first)
-      and is_contender(evidence, fix.range.last)
+    every span in testimony.prompt {
+      fix.range.first <= span.first and span.last <= fix.range.last
+    }
+  }
+
+  // The range is no wider than that takes, or than six minutes. A clock is only ambiguous if it
+  // would be wider, or if an offset that explains all the live pictures is two votes behind.
+  claim if result is :fixed(fix) {
+    is_contender(testimony, fix.range.first)
+      and is_contender(testimony, fix.range.last)
       and fix.range.last - fix.range.first <= 360
   }
 
   claim if result is :ambiguous {
-    any low: Int {
+    (any low: Int {
       any high: Int {
-        high - low > 360 and is_contender(evidence, low) and is_contender(evidence, high)
+        high - low > 360 and is_contender(testimony, low) and is_contender(testimony, high)
       }
-    }
+    })
+      or any span in testimony.prompt {
+        not is_contender(testimony, span.first) or not is_contender(testimony, span.last)
+      }
   }
 
-  spans = evidence.flat_map(event => event.spans)
+  spans =
+    testimony.events.flat_map(event => event.spans) + testimony.live.flat_map(event => event.spans)
   prove every offset: Int {
-    if agreeing(evidence, offset) > 0 {
+    if counted(testimony, offset) > 0 {
       any span in spans {
-        span.first <= offset and agreeing(evidence, span.first) >= agreeing(evidence, offset)
+        span.first <= offset and counted(testimony, span.first) >= counted(testimony, offset)
       }
     }
   } by {
-    a_start_does_as_well(evidence, spans, offset)
+    a_start_does_as_well(testimony, spans, offset)
   }
 
   prove every offset: Int {
-    if agreeing(evidence, offset) > 0 {
+    if counted(testimony, offset) > 0 {
       any span in spans {
-        span.last >= offset and agreeing(evidence, span.last) >= agreeing(evidence, offset)
+        span.last >= offset and counted(testimony, span.last) >= counted(testimony, offset)
       }
     }
   } by {
-    an_end_does_as_well(evidence, spans, offset)
+    an_end_does_as_well(testimony, spans, offset)
   }
 
-  most = spans.map(span => votes(evidence, span.first)).max() else 0
+  most = spans.map(span => testimony.votes(span.first)).max() else 0
   if most < min_events { return :too_few_events(most) }
 
   range = Span {
-    first: spans.map(span => span.first).filter(offset => votes(evidence, offset) >= most - 1).min()
+    first: spans.map(span => span.first).filter(offset => testimony.votes(offset) >= most - 1).min()
       else panic("some span starts with the most votes"),
-    last: spans.map(span => span.last).filter(offset => votes(evidence, offset) >= most - 1).max()
+    last: spans.map(span => span.last).filter(offset => testimony.votes(offset) >= most - 1).max()
       else panic("some span ends with the most votes"),
   }
 
-  prove is_contender(evidence, range.first) and is_contender(evidence, range.last)
+  prove is_contender(testimony, range.first) and is_contender(testimony, range.last)
   if range.last - range.first > max_range_seconds { return :ambiguous }
-  :fixed(Fix { offset: best_offset(evidence, range, most), range, events: most })
+
+  // Two pictures of one minute get the true offset one vote, but may fit two events elsewhere.
+  if not testimony.prompt.all(span => range.contains(span)) { return :ambiguous }
+  :fixed(Fix { offset: best_offset(testimony, range, most), range, events: most })
 }
 
 // Of the offsets with `most` votes, returns the middle one of those that explain the most pictures.
-fn best_offset(evidence: [Evidence], range: Span, most: Int) -> Int {
-  claim agreeing(evidence, result) == most
+fn best_offset(testimony: Testimony, range: Span, most: Int) -> Int {
+  claim counted(testimony, result) == most
 
   var best = List<Int>(), most_pictures = 0
   for offset in range.first..range.last + 1 {
-    if votes(evidence, offset) != most { continue }
-    pictures = evidence.sum(event => event.spans.count(span => span.has(offset)))
+    if testimony.votes(offset) != most { continue }
+    pictures = testimony.events.sum(event => event.spans.count(span => span.has(offset)))
     if pictures > most_pictures {
       best.clear()
       most_pictures = pictures

@@ -266,18 +266,25 @@ test "listing the red card after each second yellow changes nothing in the repor
 }
 
 // The events that the camera really has a picture of, with a time.
-fn Trial.events_pictured(self) -> List<Happening> {
-  timed = @camera.pictures.filter(picture => picture.photo.time is not none)
+fn Trial.events_pictured(self, only_live: Bool) -> List<Happening> {
+  timed = @camera.pictures.filter(
+    picture => picture.photo.time is not none
+      and not (only_live and picture.photo.caption.contains("after being"))
+  )
   timed.filter_map(picture => @truth(picture).frame.event).map(at => @game.events[at])
 }
 
-fn count_minutes(events: [Happening]) -> Int { Set.of(events.map(event => event.minute)).size }
+// The minutes of those that pass this test. Only one counts without a live picture.
+fn Trial.count_minutes(self, passes: fn(Happening) -> Bool) -> Int {
+  [all, live] = [false, true].map(
+    only_live => Set.of(@events_pictured(only_live).filter(passes).map(event => event.minute)).size
+  ) else panic("there are two")
+  live + Int(all > live)
+}
 
 test "a clock is fixed only by three minutes that its own camera really pictured" (seed: Int) {
   for run in desk(seed, Errors {}).trials {
-    if run.camera.clock is :fixed(fix) {
-      expect 3 <= fix.events <= count_minutes(run.events_pictured())
-    }
+    if run.camera.clock is :fixed(fix) { expect 3 <= fix.events <= run.count_minutes(_ => true) }
   }
 }
 
@@ -285,15 +292,15 @@ test "every pictured event that's seven minutes from any other counts toward the
   seed: Int,
 ) {
   for run in desk(seed, Errors {}).trials {
-    clear = run.events_pictured().filter(
+    clear = run.count_minutes(
       event => run.game.events.all(
         other => other.minute == event.minute or (other.second - event.second).abs() >= 420
       )
     )
 
     match run.camera.clock {
-      :fixed(fix) => expect fix.events >= count_minutes(clear)
-      :too_few_events(agreeing) => expect agreeing >= count_minutes(clear)
+      :fixed(fix) => expect fix.events >= clear
+      :too_few_events(agreeing) => expect agreeing >= clear
       :ambiguous => {}
     }
   }

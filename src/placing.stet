@@ -2,7 +2,7 @@
 part placing_rules
 
 import ./caption { Caption }
-import ./clock { Estimate, Evidence }
+import ./clock { Estimate, Evidence, Testimony }
 import ./photos { Photo }
 import ./record { Event, Record }
 import ./timeline { Span }
@@ -13,8 +13,13 @@ pub data Shot { photo: Photo, caption: Caption }
 pub data Placement { time: Int, window: Span }
 
 // A picture's camera time, and the windows of the events that its caption identifies.
-// It's live unless the caption only says that it's from after them.
-data Sighting { time: Int, windows: List<Span>, is_live: Bool }
+// `live` has those of the events that it's said to show, and not just to be from after.
+data Sighting { time: Int, windows: List<Span>, live: List<Span> }
+
+// The sighting without what may be late, if that leaves anything.
+fn Sighting.live_part(self) -> Sighting? {
+  if @live.is_empty() { none } else { Sighting { ..self, windows: @live } }
+}
 
 // Whether two of the windows come within this many seconds of each other.
 fn Sighting.has_neighbors(self, seconds: Int) -> Bool {
@@ -35,13 +40,14 @@ fn Sighting.fits(self, offset: Int) -> Bool { @windows.any(window => @offsets(wi
 
 fn sighting_in(record: Record, shot: Shot) -> Sighting? {
   claim if result is some(sighting) { is_sighting_of(record, shot, sighting) }
+  claim if result is some(sighting) { are_live_windows(record, shot, sighting.live) }
 
   time = try shot.photo.time
   events = record.events.filter(event => shot.caption.identifies(event))
   sighting = Sighting {
     time,
     windows: events.map(event => event.window()),
-    is_live: events.any(event => shot.caption.shows_live(event)),
+    live: events.filter(event => shot.caption.shows_live(event)).map(event => event.window()),
   }
 
   // One picture mustn't give an offset the votes of two events that are close together.
@@ -80,26 +86,58 @@ fn tally(sightings: [Sighting]) -> Map<Span, Evidence> {
 
 // "Reacts after being booked" may be long after. So where live pictures of two events agree on an
 // offset, such a picture only votes if it agrees with them.
-fn without_late(sightings: [Sighting]) -> List<Sighting> {
+fn without_late(sightings: [Sighting], live: [Evidence]) -> List<Sighting> {
   claim every sighting in result { sightings.has(sighting) }
 
-  leaders = clock.leading_offsets(tally(sightings.filter(sighting => sighting.is_live)).values())
+  leaders = clock.leading_offsets(live)
   sightings.filter(
-    sighting => sighting.is_live
+    sighting => not sighting.live.is_empty()
       or leaders.is_empty()
       or leaders.any(offset => sighting.fits(offset))
   )
 }
 
-pub fn gather_evidence(record: Record, shots: [Shot]) -> List<Evidence> {
-  // Three votes for an offset are three events in different minutes, in three different pictures.
+// The offsets that fit every one of these sightings.
+fn common_offsets(sightings: [Sighting]) -> List<Span> {
   claim every offset: Int {
-    if clock.agreeing(result, offset) >= 3 { shows_three_minutes(record, shots, offset) }
+    if all_fit(sightings, offset) {
+      any span in result { span.first <= offset <= span.last }
+    }
   }
 
-  sightings = without_late(shots.filter_map(shot => sighting_in(record, shot)))
-  by_minute = tally(sightings)
-  prove every sighting in sightings {
+  var common: List<Span> = [Span { first: Int.min_value(), last: Int.max_value() }]
+  for sighting in sightings {
+    common = common.flat_map(
+      span => sighting.windows.filter_map(window => span.shared_with(sighting.offsets(window)))
+    )
+    common.dedup()  // Events in one minute repeat a window.
+  }
+
+  common
+}
+
+pub fn gather_evidence(record: Record, shots: [Shot]) -> Testimony {
+  // Three votes for an offset are three events in different minutes, in three different pictures.
+  claim every offset: Int {
+    if clock.agreeing(result.events, offset) >= 3 { shows_three_minutes(record, shots, offset) }
+  }
+
+  claim every offset: Int {
+    if clock.agreeing(result.live, offset) >= 2 { shows_two_live(record, shots, offset) }
+  }
+
+  claim every offset: Int {
+    if explains_live(record, shots, offset) {
+      any span in result.prompt { span.first <= offset <= span.last }
+    }
+  }
+
+  sightings = shots.filter_map(shot => sighting_in(record, shot))
+  live_sightings = sightings.filter_map(sighting => sighting.live_part())
+  live = tally(live_sightings)
+  voters = without_late(sightings, live.values())
+  by_minute = tally(voters)
+  prove every sighting in voters {
     any shot in shots { is_sighting_of(record, shot, sighting) }
   }
 
@@ -111,7 +149,27 @@ pub fn gather_evidence(record: Record, shots: [Shot]) -> List<Evidence> {
     three_votes_are_three_minutes(record, shots, by_minute, offset)
   }
 
-  by_minute.values()
+  prove every sighting in live_sightings {
+    any shot in shots { is_live_part_of(record, shot, sighting) }
+  }
+
+  prove every offset: Int {
+    if clock.agreeing(live.values(), offset) >= 2 { shows_two_live(record, shots, offset) }
+  } by {
+    two_votes_are_two_live(record, shots, live, offset)
+  }
+
+  prove every offset: Int {
+    if explains_live(record, shots, offset) { all_fit(live_sightings, offset) }
+  } by {
+    live_parts_fit(record, shots, live_sightings, offset)
+  }
+
+  Testimony {
+    events: by_minute.values(),
+    live: live.values(),
+    prompt: common_offsets(live_sightings),
+  }
 }
 
 pub fn place(estimate: Estimate, photo: Photo) -> Placement? {

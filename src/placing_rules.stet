@@ -84,6 +84,32 @@ spec fn is_sighting_of(record: Record, shot: Shot, sighting: Sighting) -> Bool {
   }
 }
 
+// Whether these are the windows of just the events that the picture is said to show.
+spec fn are_live_windows(record: Record, shot: Shot, windows: [Span]) -> Bool {
+  (every window in windows {
+    any event in record.events {
+      shot.caption.shows_live(event) and is_window_of(window, event)
+    }
+  })
+    and every event in record.events {
+      if shot.caption.shows_live(event) {
+        any window in windows { is_window_of(window, event) }
+      }
+    }
+}
+
+spec fn is_live_part_of(record: Record, shot: Shot, sighting: Sighting) -> Bool {
+  shot.photo.time == sighting.time
+    and sighting.windows.size > 0
+    and are_live_windows(record, shot, sighting.windows)
+}
+
+spec fn all_fit(sightings: [Sighting], offset: Int) -> Bool {
+  every sighting in sightings {
+    any window in sighting.windows { window.first <= sighting.time - offset <= window.last }
+  }
+}
+
 // Whether every vote is one of these sightings', for one of its own windows.
 spec fn come_from(sightings: [Sighting], by_minute: Map<Span, Evidence>) -> Bool {
   every window, evidence in by_minute {
@@ -123,9 +149,56 @@ proof fn three_votes_are_three_minutes(
   if voters is [a, b, c, ..] { prove a.key != b.key and a.key != c.key and b.key != c.key }
 }
 
+proof fn two_votes_are_two_live(
+  record: Record,
+  shots: [Shot],
+  by_minute: Map<Span, Evidence>,
+  offset: Int,
+) {
+  require every window, evidence in by_minute {
+    if any span in evidence.spans { span.first <= offset <= span.last } {
+      any event in record.events {
+        is_window_of(window, event) and any shot in shots { fits_live(shot, event, offset) }
+      }
+    }
+  }
+
+  claim if clock.agreeing(by_minute.values(), offset) >= 2 { shows_two_live(record, shots, offset) }
+
+  spec voters = by_minute.entry_list()
+    .filter(entry => any span in entry.value.spans { span.first <= offset <= span.last })
+  prove every voter in voters {
+    any event in record.events {
+      is_window_of(voter.key, event) and any shot in shots { fits_live(shot, event, offset) }
+    }
+  }
+
+  if voters is [a, b, ..] { prove a.key != b.key }
+}
+
+proof fn live_parts_fit(record: Record, shots: [Shot], sightings: [Sighting], offset: Int) {
+  require every sighting in sightings {
+    any shot in shots { is_live_part_of(record, shot, sighting) }
+  }
+
+  claim if explains_live(record, shots, offset) { all_fit(sightings, offset) }
+
+  prove every sighting in sightings {
+    every shot in shots {
+      if is_live_part_of(record, shot, sighting) {
+        any event in record.events {
+          shot.caption.shows_live(event) and is_window_of(sighting.windows[0], event)
+        }
+      }
+    }
+  }
+}
+
 pub proof fn order_is_ignored(record: Record, a: [Shot], b: [Shot], offset: Int) {
   require is_permutation(a, b)
   claim if shows_three_minutes(record, a, offset) { shows_three_minutes(record, b, offset) }
+  claim if shows_two_live(record, a, offset) { shows_two_live(record, b, offset) }
+  claim if explains_live(record, b, offset) { explains_live(record, a, offset) }
 
   permutation_has_same_items(a, b)
   prove every event in record.events {

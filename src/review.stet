@@ -93,6 +93,20 @@ fn review_camera(record: Record, name: Str, take own: List<Shot>) -> Camera {
     }
   }
 
+  prove if estimate is :fixed(fix) { placing.shows_two_live(record, old own, fix.offset) } by {
+    if estimate is :fixed(fixed) {
+      placing.order_is_ignored(record, shots, old own, fixed.offset)
+    }
+  }
+
+  prove every offset: Int {
+    if placing.explains_live(record, old own, offset) {
+      placing.explains_live(record, shots, offset)
+    }
+  } by {
+    placing.order_is_ignored(record, shots, old own, offset)
+  }
+
   prove pictures.map(picture => picture.photo) == shots.map(shot => shot.photo)
   proof permutation_map(shots, old own, shot => shot.photo)
   Camera { name, clock: estimate, pictures }

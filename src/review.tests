@@ -99,6 +99,14 @@ test "two pictures of one minute and a late one don't pass for three earlier eve
   expect review(record, photos)[0].clock == :ambiguous
 }
 
+test "a long burst of a sending-off that the record lists twice is quick to place" {
+  from = `"second_yellow", "player": 4 }`
+  red = `, { "minute": "71", "team": "away", "type": "red", "player": 4 }`
+  record = record_file.parse(sample.match_json.replace(from, from + red))
+  burst = List.filled(100, photo("71", "Reed is sent off"))
+  expect review(record, burst + anchors())[0].clock is :fixed(fix) and fix.events == 4
+}
+
 test "a clock can be wrong by years" {
   reset =
     anchors().map(taken => Photo { ..taken, time: taken.time.map(time => time - 800_000_000) })

@@ -9,6 +9,11 @@ pub fn Span.has(self, second: Int) -> Bool { @first <= second <= @last }
 pub fn Span.overlaps(self, other: Span) -> Bool { @first <= other.last and other.first <= @last }
 pub fn Span.contains(self, other: Span) -> Bool { @first <= other.first and other.last <= @last }
 
+pub fn Span.shared_with(self, other: Span) -> Span? {
+  if not @overlaps(other) { return none }
+  Span { first: max(@first, other.first), last: min(@last, other.last) }
+}
+
 // Reads 2026-05-09 15:23:10, with a T in place of the space or with EXIF's colons in the date. Any
 // fraction of a second is dropped.
 pub fn parse_time(text: Str) -> Int? {
