@@ -358,3 +358,48 @@ test "two late pictures don't pull the margin off the true offset" with scenario
       """
   })
 }
+
+test "a player who has left is carried off only around the time that they left" with scenarios {
+  rows = """
+    p1,A,2026-05-09 16:20:30,Harbour City's Bloggs (9) is carried off.
+    p2,A,2026-05-09 16:40:00,Harbour City's Bloggs (9) is carried off.
+    p3,A,2026-05-09 16:40:05,Harbour City's Marco Slivera (9) is stretchered off.
+    p4,A,2026-05-09 16:40:10,Harbour City's Marco Slivera (9) watches from the bench.
+    p5,A,2026-05-09 17:00:00,Harbour City's Marco Slivera (9) is helped off.
+    """
+
+  scenarios.run(main, autostart: false, () => {
+    result = run_on(anchor_rows + rows)
+    expect result.exit_code == 1
+    expect result.stdout == """
+      Camera A, 8 pictures
+        Its clock is 0:00:19 slow, to within 90 s, going by 3 events.
+
+        p1, taken at about 63'
+          "Harbour City's Bloggs (9) is carried off."
+          impossible identification: Bloggs isn't in either lineup.
+            suggest: Marco Silvera (9) of Harbour City
+
+        p2, taken at about 83'
+          "Harbour City's Bloggs (9) is carried off."
+          impossible identification: Bloggs isn't in either lineup.
+
+        p3, taken at about 83'
+          "Harbour City's Marco Slivera (9) is stretchered off."
+          impossible identification: Marco Slivera isn't in either lineup.
+
+        p4, taken at about 83'
+          "Harbour City's Marco Slivera (9) watches from the bench."
+          impossible identification: Marco Slivera isn't in either lineup.
+            suggest: Marco Silvera (9) of Harbour City
+
+        p5, taken after the match
+          "Harbour City's Marco Slivera (9) is helped off."
+          impossible identification: Marco Slivera isn't in either lineup.
+            suggest: Marco Silvera (9) of Harbour City
+
+      5 of 8 captions to correct.
+
+      """
+  })
+}
