@@ -427,9 +427,6 @@ test "a player who has left is suggested where they themselves are off the field
     "watches the closing stages unfold from the bench",
     "sits with an ice pack on the bench",
     "sits next to Berg in the dugout",
-    "is stretchered off",
-    "leaves the field to applause from the stands",
-    "walks off after being substituted",
   )
 
   expect suggested(each<Str?>("83", none), "{name} {off}") == "Marco Silvera (9)"
@@ -451,4 +448,42 @@ test "a player is suggested for being taken off only in a picture that could sho
     "71",
     each("Reid reacts after being sent off", "Reid fouls Long and is sent off"),
   ) == "Tom Reed (4)"
+}
+
+const ways_off = [
+  "is stretchered off",
+  "is carried off the field",
+  "is helped off the pitch",
+  "leaves the field to applause from the stands",
+  "limps off to cheers from the bench",
+  "is led from the field to applause from the stands",
+  "walks down the tunnel to cheers from the stands",
+  "waves as he is carried off",
+]
+
+test "during play, a player who has left is suggested for leaving only around that time" {
+  (name, player, left) = each(
+    ("Harbour's Bloggs (9)", "Marco Silvera (9)", 63),
+    ("Slivera (9)", "Marco Silvera (9)", 63),
+    ("Rovers' Reid (4)", "Tom Reed (4)", 71),
+    ("Harbour's Bloggs (14)", "Jonas Berg (14)", 78),
+  )
+
+  caption = "{name} {each(ways_off)}"
+  for minute in left..=left + 3 { expect suggested("{minute}", caption) == player }
+  for minute in left + 4..=90 by 3 { expect suggested("{minute}", caption) == "nothing" }
+  expect suggested(none, caption) == player
+}
+
+test "a player who has left may be suggested for leaving in a break, or after the match" {
+  time = each(during("46") - 400, during("90") + 900) + 3600
+  tried = Photo { ..photo("1", "Rovers' Bloggs (11) {each(ways_off)}"), time }
+  pictures = review(sample.record(), anchors() + [tried])[0].pictures
+  expect pictures[3].findings is [finding] and finding.correction == :player(sample.away(11))
+}
+
+test "walking off after being substituted is held to the time of the substitution" {
+  caption = "{each(misnamed)} walks off after being substituted"
+  expect suggested(each<Str?>("63", none), caption) == "Marco Silvera (9)"
+  expect suggested("83", caption) == "nothing"
 }
