@@ -3,7 +3,6 @@
 ## Open questions about the spec
 - **Should "Silvera (14) keeps the ball in play" get "No. 9", if Silvera has left and his replacement wears 14?** Taken as yes, since the action isn't one that the tool knows. The corrected caption still names the wrong player. Holding such suggestions back would also lose the right ones for "Silvera (14) applauds".
 - **Should "Silvera controls the ball on the touchline" be reported after he has left?** Taken as no, since he may be returning a stray ball.
-- **May a player be suggested for "is carried off" or "leaves the field" long after they left?** Taken as yes. Only being substituted or sent off is held to the record's time.
 - **Should "Harbour's Slivera celebrates" be reported, with no number and no known action?** Taken as no, since that could be a guest or a coach. In a caption that's all in one case, an unknown name needs a number.
 - **After extra time, is "1-1 at full time" the score after 90 minutes?** Taken as no, so it's corrected to the final score. "After 90 minutes" and "in normal time" are left alone.
 - **Does "after being substituted" show a player leaving the field?** Taken as yes only if the picture could be from when they left. The same goes for "after being sent off".
@@ -28,6 +27,7 @@
 - A clock also stays unfixed if offsets more than six minutes apart come within one event of the best, or if an offset outside the margin explains every live picture.
 - A picture is paired by its action and time, even if its name is wrong. It's left unpaired if two events fit equally well (other than one player's in one minute), or if its event is earlier than the previous picture's.
 - A player is suggested, in this order: for a near spelling, for doing the pictured deed, for wearing the caption's number, or for holding the named player's place through substitutions.
+- During play, someone who has left is suggested for any way of leaving the field, such as "is carried off", only around the time that they left. A picture is from during play if its whole margin is.
 - Without a time, nobody who left during the match is suggested for action on the field, even to correct a spelling.
 - Correcting a shirt number isn't suggesting a player. The number is corrected unless the record rules that player out of the picture.
 - A mere mention of the bench, the stands or the touchline is enough to keep a player who has left from being reported, though not to have them suggested.

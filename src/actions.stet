@@ -105,8 +105,11 @@ pub fn read(sentence: [Part], is_goal_disallowed: Bool = false) -> List<Mention>
 
 // Reads whatever starts at this index, and returns the index after it.
 fn Reader.step(edit self, at: Int) -> Int {
-  if @puts_subjects_off_field(at) {
-    for subject in copy @subjects { @mentions[subject].whereabouts = :off_field }
+  if @subjects_whereabouts(at) is some(stated) {
+    for subject in copy @subjects {
+      edit known = @mentions[subject].whereabouts
+      if known is not :off_field { known = stated }
+    }
   }
 
   if phrases.find(@parts, at) is some((phrase, found)) {
@@ -137,12 +140,13 @@ fn Reader.step(edit self, at: Int) -> Int {
   at + 1
 }
 
-fn Reader.puts_subjects_off_field(self, at: Int) -> Bool {
-  subject = @subjects.last() else return false
-  @timing is :live
-    and whereabouts.is_off_field_at(@parts, at)
-    and whereabouts.is_own_verb(@lead_up_to(at))
+// Where a phrase at this index puts the subjects, if it's said of them and of the picture.
+fn Reader.subjects_whereabouts(self, at: Int) -> Whereabouts? {
+  subject = try @subjects.last()
+  stated = try whereabouts.stated_at(@parts, at)
+  is_theirs = whereabouts.is_own_verb(@lead_up_to(at))
     and not @parts[subject..at].any(part => part.is_one_of(bystanders))
+  if is_theirs and @timing is :live { stated } else { none }
 }
 
 // What stands between the subjects and a verb at this index, in its clause and past any aside.

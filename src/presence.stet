@@ -72,6 +72,11 @@ pub fn conflict(record: Record, shirt: Shirt, activity: Activity, window: Span?)
   }
 }
 
+// Why the player wasn't on the field, if the whole window is in play.
+pub fn absence_from_play(record: Record, shirt: Shirt, window: Span?) -> Conflict? {
+  if record.schedule.is_in_play(try window) { absence(record, shirt, window) } else { none }
+}
+
 fn absence(record: Record, shirt: Shirt, window: Span?) -> Conflict? {
   if window is some(taken) {
     if record.exit(shirt) is some(exit) and exit.window().last < taken.first {

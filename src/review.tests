@@ -470,8 +470,8 @@ test "during play, a player who has left is suggested for leaving only around th
   )
 
   caption = "{name} {each(ways_off)}"
-  for minute in left..=left + 3 { expect suggested("{minute}", caption) == player }
-  for minute in left + 4..=90 by 3 { expect suggested("{minute}", caption) == "nothing" }
+  for minute in left..=left + 2 { expect suggested("{minute}", caption) == player }
+  for minute in left + 3..=90 by 3 { expect suggested("{minute}", caption) == "nothing" }
   expect suggested(none, caption) == player
 }
 

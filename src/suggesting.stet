@@ -27,7 +27,8 @@ fn is_shown_off(record: Record, shirt: Shirt, mention: Mention, window: Span?) -
   not needs_field(mention.activity) and match mention.whereabouts {
     :unstated => false
     :off_field => true
-    :leaving(deed) => presence.conflict(record, shirt, :event(deed, :live), window) is none
+    :leaving(some(deed)) => presence.conflict(record, shirt, :event(deed, :live), window) is none
+    :leaving(none) => presence.absence_from_play(record, shirt, window) is none
   }
 }
 
@@ -102,9 +103,12 @@ pub spec fn has_left(record: Record, shirt: Shirt, window: Span?) -> Bool {
 
 // During play, a player who has left is only suggested for leaving around the time that they did.
 pub spec fn leaves_on_time(record: Record, shirt: Shirt, mention: Mention, window: Span?) -> Bool {
-  if mention.whereabouts is :leaving(deed) and window is some(taken) {
+  if mention.whereabouts is :leaving(how) and window is some(taken) {
     if has_left(record, shirt, window) and record.schedule.is_in_play(taken) {
-      presence.may_be_seen_doing(record, shirt, deed, taken)
+      match how {
+        some(deed) => presence.may_be_seen_doing(record, shirt, deed, taken)
+        none => not presence.is_long_gone(record, shirt, taken)
+      }
     }
   }
 }

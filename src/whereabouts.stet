@@ -6,8 +6,8 @@ import ./record { Deed }
 
 pub type Whereabouts =
   | unstated
-  | off_field      // "watches from the bench", or "is carried off"
-  | leaving(Deed)  // "is substituted" or "after being sent off", which the record gives a time
+  | off_field       // "watches from the bench"
+  | leaving(Deed?)  // "is substituted", or with no deed to say why, "is carried off"
 
 const place = "the *? 's? team? bench|dugout|stand|stands|sideline|sidelines|touchline|tunnel"
 const company = "with|beside|among|alongside|next to? a|an|his|her|the? *? *? @? and? @?"
@@ -31,6 +31,9 @@ const off_field = [
   "{warms_up} *? {along} {place}",
   "{warms_up} {company} {along} {place}",
   "{warms_up} off the field|pitch",
+].map(text => Pattern(text))
+
+const leaving = [
   "{goes} off|from the field|pitch",
   "{goes}|heads|heading down|into the tunnel",
   "leaves|leave|leaving the field|pitch",
@@ -38,14 +41,15 @@ const off_field = [
 
 const goes_off = Pattern("{goes} off")
 
-// Whether a phrase at this index puts whoever does it off the field.
-pub fn is_off_field_at(parts: [Part], at: Int) -> Bool {
-  // "Walks off the knock" and "is helped off the ground" don't.
-  if goes_off.match_at(parts, at) is some(found) {
-    if not is_word_at(parts, found.end, ["the", "a", "an", "his", "her", "balance"]) { return true }
-  }
+// Where a phrase at this index puts whoever does it, if it's off the field or on their way.
+pub fn stated_at(parts: [Part], at: Int) -> Whereabouts? {
+  if off_field.any(pattern => pattern.match_at(parts, at) is not none) { return :off_field }
 
-  off_field.any(pattern => pattern.match_at(parts, at) is not none)
+  // "Walks off the knock" and "is helped off the ground" aren't ways of leaving.
+  is_leaving = leaving.any(pattern => pattern.match_at(parts, at) is not none)
+    or (goes_off.match_at(parts, at) is some(found)
+      and not is_word_at(parts, found.end, ["the", "a", "an", "his", "her", "balance"]))
+  if is_leaving { :leaving(none) } else { none }
 }
 
 const links = [
