@@ -403,3 +403,58 @@ test "a player who has left is carried off only around the time that they left" 
       """
   })
 }
+
+test "a number isn't corrected for a player who wasn't on the field" with scenarios {
+  rows = """
+    p1,A,2026-05-09 15:29:30,Berg (9) applauds.
+    p2,A,2026-05-09 15:29:35,Albers (9) applauds.
+    p3,A,2026-05-09 15:29:40,Silvera (14) applauds.
+    p4,A,2026-05-09 16:27:30,Silvera (14) applauds.
+    p5,A,2026-05-09 16:27:35,Silvera (14) watches from the bench.
+    p6,A,2026-05-09 16:40:00,Reed (5) applauds.
+    p7,A,2026-05-09 17:00:00,Silvera (14) applauds.
+    """
+
+  scenarios.run(main, autostart: false, () => {
+    result = run_on(anchor_rows + rows)
+    expect result.exit_code == 1
+    expect result.stdout == """
+      Camera A, 10 pictures
+        Its clock is 0:00:19 slow, to within 90 s, going by 3 events.
+
+        p1, taken at about 30'
+          "Berg (9) applauds."
+          wrong number: Jonas Berg wears 14, not 9, and didn't come on until 63'.
+
+        p2, taken at about 30'
+          "Albers (9) applauds."
+          wrong number: Nico Albers wears 12, not 9, and was an unused substitute.
+
+        p3, taken at about 30'
+          "Silvera (14) applauds."
+          wrong number: Marco Silvera wears 9, not 14.
+            suggest: No. 9
+
+        p4, taken at about 70'
+          "Silvera (14) applauds."
+          wrong number: Marco Silvera wears 9, not 14, and had been substituted at 63'.
+
+        p5, taken at about 70'
+          "Silvera (14) watches from the bench."
+          wrong number: Marco Silvera wears 9, not 14.
+            suggest: No. 9
+
+        p6, taken at about 83'
+          "Reed (5) applauds."
+          wrong number: Tom Reed wears 4, not 5, and had been sent off at 71'.
+
+        p7, taken after the match
+          "Silvera (14) applauds."
+          wrong number: Marco Silvera wears 9, not 14.
+            suggest: No. 9
+
+      7 of 10 captions to correct.
+
+      """
+  })
+}
