@@ -4,7 +4,7 @@ import ./caption { Caption }
 import ./findings { Correction, Finding, Problem }
 import ./labels
 import ./presence
-import ./record { Record }
+import ./record { Record, Shirt }
 import ./suggesting
 import ./timeline { Span }
 
@@ -19,9 +19,29 @@ fn why_nobody(record: Record, mention: Mention, window: Span?) -> Problem? {
   if is_a_player { :unknown_player(mention.name) } else { none }
 }
 
+// Whether the picture is of play that the player was no part of, and nothing in the caption
+// accounts for them.
+spec fn hides_wrong_name(record: Record, caption: Caption, shirt: Shirt, window: Span?) -> Bool {
+  window is some(taken)
+    and record.schedule.is_in_play(taken)
+    and presence.conflict(record, shirt, :playing, window) is not none
+    and every mention in caption.mentions {
+      if mention.name.players.has(shirt) {
+        mention.activity is not :event(_, _) and mention.whereabouts is not :off_field
+      }
+    }
+}
+
 // Without a time, a player is only ruled out by what they never did. A player is never suggested
-// for action on the field after leaving it. A suggested number or team is the named player's.
-pub spec fn is_fair(record: Record, mention: Mention, window: Span?, finding: Finding) -> Bool {
+// for action on the field after leaving it. A suggested number or team is the named player's, and
+// the number doesn't make a wrong name look right.
+pub spec fn is_fair(
+  record: Record,
+  caption: Caption,
+  mention: Mention,
+  window: Span?,
+  finding: Finding,
+) -> Bool {
   (if window is none and finding.problem is :impossible(_, conflict) {
     conflict is :never_played | :never_did(_)
   })
@@ -30,7 +50,9 @@ pub spec fn is_fair(record: Record, mention: Mention, window: Span?, finding: Fi
         and if suggesting.is_field_action(mention) {
           not suggesting.has_left(record, shirt, window)
         }
-      some(:number(number)) => any shirt in mention.name.players { shirt.number == number }
+      some(:number(number)) => any shirt in mention.name.players {
+        shirt.number == number and not hides_wrong_name(record, caption, shirt, window)
+      }
       some(:team(side)) => any shirt in mention.name.players { shirt.side == side }
       some(:score(_)) => false
       none => true
@@ -54,7 +76,7 @@ pub spec fn plays_after_leaving(record: Record, mention: Mention, window: Span?)
 }
 
 pub fn check(record: Record, caption: Caption, mention: Mention, window: Span?) -> List<Finding> {
-  claim every finding in result { is_fair(record, mention, window, finding) }
+  claim every finding in result { is_fair(record, caption, mention, window, finding) }
   claim if is_correct(record, mention, window) { result.is_empty() }
   claim if plays_after_leaving(record, mention, window) {
     result is [finding] and finding.problem is :impossible(_, :already_off(_))

@@ -286,3 +286,54 @@ test "one player's middle name doesn't hide another's first name" {
   record = record_file.parse(sample.match_json.replace("Gus Tanner", "Gus Marco Tanner"))
   expect review.review(record, [photo("23", "Marco scores")])[0].flagged() == 0
 }
+
+// Each was off the field at that minute.
+const absentees = [
+  ("70", "Silvera", "Marco Silvera wears 9", "had been substituted at 63'"),
+  ("88", "Berg", "Jonas Berg wears 14", "had been substituted at 78'"),
+  ("83", "Reed", "Tom Reed wears 4", "had been sent off at 71'"),
+  ("30", "Berg", "Jonas Berg wears 14", "didn't come on until 63'"),
+  ("30", "Albers", "Nico Albers wears 12", "was an unused substitute"),
+]
+
+test "no number is suggested for someone who wasn't in the play, whatever they're said to do" {
+  (minute, name, wears, reason) = each(absentees)
+  caption = each(
+    "@ (2)",
+    "@ (2) {each("applauds", "keeps the ball in play", "warms up", "is carried off")}",
+    "No. 2 @ applauds {each("on the touchline", "the fans in the stands")}",
+    "@ (2) applauds as {each("Mori watches from the bench", "Okafor, who scored, smiles")}",
+    "Long hugs @ (2). Okafor scored.",
+  )
+
+  expect problems(minute, caption.replace("@", name))
+    == ["wrong number: {wears}, not 2, and {reason}."]
+}
+
+const corrected: List<Text> = ["wrong number: Marco Silvera wears 9, not 2.", "suggest: No. 9"]
+
+test "a number is still corrected if the caption accounts for the player" {
+  caption = each(
+    "Silvera (2) {each("watches from the bench", "warms up along the touchline")}",
+    "Silvera (2) {each("scored the opener", "applauds after being substituted")}",
+    "Silvera (2), who {each("scored the opener", "was substituted")}, applauds",
+    "Silvera (2) applauds. Silvera {each("scored the opener", "sits in the dugout")}.",
+  )
+
+  expect problems("70", caption) == corrected
+}
+
+test "and so it is if the player may have been on, or the picture may not be of play" {
+  expect problems(each<Str?>("30", "65", "90+4", none), "Silvera (2) applauds") == corrected
+}
+
+test "a name that fits several players gets no reason, unless its team says which" {
+  record = record_file.parse(sample.match_json.replace("Rui Pereira", "Rui Silvera"))
+  (caption, expected) = each(
+    ("Silvera (2) applauds", "Marco Silvera wears 9 and Rui Silvera wears 7, not 2.\n\n"),
+    ("Harbour's Silvera (2) applauds", "not 2, and had been substituted at 63'.\n\n"),
+  )
+
+  cameras = review.review(record, anchors() + [photo("70", caption)])
+  expect report.text(record, cameras, false).contains(expected)
+}

@@ -45,7 +45,7 @@ fn check(record: Record, caption: Caption, window: Span?) -> List<Finding> {
   prove every finding in about_players {
     any mention in caption.mentions {
       not identity.is_correct(record, mention, window)
-        and identity.is_fair(record, mention, window, finding)
+        and identity.is_fair(record, caption, mention, window, finding)
     }
   }
 

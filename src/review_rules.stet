@@ -67,7 +67,7 @@ spec fn is_judged(record: Record, caption: Caption, window: Span?, findings: [Fi
   (every finding in findings {
     (any mention in caption.mentions {
       not identity.is_correct(record, mention, window)
-        and identity.is_fair(record, mention, window, finding)
+        and identity.is_fair(record, caption, mention, window, finding)
     })
       or any stated in caption.scores {
         not scores.is_correct(record, caption, stated, window)
