@@ -21,6 +21,7 @@ pub data Mention {
   name: Name,
   activity: Activity = :unstated,
   whereabouts: Whereabouts = :unstated,
+  has_deed_in_aside: Bool = false,  // as in "who scored the opener", which isn't checked
 }
 
 const conjunctions = ["as", "while", "when", "but", "after", "following", "before", "until"]
@@ -128,10 +129,10 @@ fn Reader.step(edit self, at: Int) -> Int {
   match @parts[at] {
     :name(_) => @note_name(at)
     :team(_) => if @follows_and(at) { @subjects.clear() }
-    :token(:comma) if is_word_at(@parts, at + 1, participles) => return @end_of_aside(at + 1)
+    :token(:comma) if is_word_at(@parts, at + 1, participles) => return @skip_aside(at + 1)
     :token(:comma) => @timing = :live
     :token(:pause) => @start_clause(at)
-    :token(:word(word)) if word.key is "who" | "whose" => return @end_of_aside(at)
+    :token(:word(word)) if word.key is "who" | "whose" => return @skip_aside(at)
     part if part.is_one_of(conjunctions) => @start_clause(at)
     part if part.is_one_of(handovers) => @subjects.clear()
     else => {}
@@ -178,6 +179,19 @@ fn Reader.has_other_doer(self, at: Int) -> Bool {
 }
 
 // Skips "who scored the opener," or "booked in the first half,", which aren't about the picture.
+fn Reader.skip_aside(edit self, at: Int) -> Int {
+  end = @end_of_aside(at)
+  has_deed = any start in at..end {
+    phrases.find(@parts, start) is some((phrase, _)) and phrase.subject is :deed(_)
+  }
+
+  if has_deed and @parts[..at].find_last_where(part => part is :name(_)) is some(named) {
+    @mentions[named].has_deed_in_aside = true
+  }
+
+  end
+}
+
 fn Reader.end_of_aside(self, at: Int) -> Int {
   at + (@parts[at..].find_where(part => part is :token(:comma)) else (@parts.size - at))
 }

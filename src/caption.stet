@@ -62,3 +62,13 @@ pub fn Caption.shows_live(self, event: Event) -> Bool {
 pub fn Caption.names(self, shirt: Shirt) -> Bool {
   @mentions.any(mention => mention.name.likeliest() is [only] and only == shirt)
 }
+
+// Whether it gives the player a goal, a card or a substitution, or has them off the field.
+pub fn Caption.accounts_for(self, shirt: Shirt) -> Bool {
+  @mentions.any(
+    mention => (mention.activity is :event(_, _)
+        or mention.has_deed_in_aside
+        or mention.whereabouts is :off_field)
+      and mention.name.likeliest().has(shirt)
+  )
+}

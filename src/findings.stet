@@ -4,9 +4,10 @@ import ./presence { Conflict }
 import ./record { Score, Shirt, Side }
 import ./stated_scores { StatedScore }
 
-// A wrong number or team holds the players whom the name may mean.
+// A wrong number or team holds the players whom the name may mean. `absence` is why the only one
+// of them probably isn't in the picture at all.
 pub type Problem =
-  | wrong_number(Name, List<Shirt>)
+  | wrong_number(Name, List<Shirt>, absence: Conflict?)
   | wrong_team(Name, List<Shirt>)
   | impossible(Shirt, Conflict)
   | unknown_player(Name)

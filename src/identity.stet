@@ -3,7 +3,7 @@ import ./actions { Mention }
 import ./caption { Caption }
 import ./findings { Correction, Finding, Problem }
 import ./labels
-import ./presence
+import ./presence { Conflict }
 import ./record { Record, Shirt }
 import ./suggesting
 import ./timeline { Span }
@@ -19,6 +19,13 @@ fn why_nobody(record: Record, mention: Mention, window: Span?) -> Problem? {
   if is_a_player { :unknown_player(mention.name) } else { none }
 }
 
+// Why the one player that a name may mean was no part of the play that's pictured. They could still
+// be applauding from the bench, so this only casts doubt on a name whose number is wrong too.
+fn doubt(record: Record, caption: Caption, players: [Shirt], window: Span?) -> Conflict? {
+  [shirt] = players else return none
+  if caption.accounts_for(shirt) { none } else { presence.absence_from_play(record, shirt, window) }
+}
+
 // Whether the picture is of play that the player was no part of, and nothing in the caption
 // accounts for them.
 spec fn hides_wrong_name(record: Record, caption: Caption, shirt: Shirt, window: Span?) -> Bool {
@@ -27,7 +34,9 @@ spec fn hides_wrong_name(record: Record, caption: Caption, shirt: Shirt, window:
     and presence.conflict(record, shirt, :playing, window) is not none
     and every mention in caption.mentions {
       if mention.name.players.has(shirt) {
-        mention.activity is not :event(_, _) and mention.whereabouts is not :off_field
+        mention.activity is not :event(_, _)
+          and not mention.has_deed_in_aside
+          and mention.whereabouts is not :off_field
       }
     }
 }
@@ -95,7 +104,8 @@ pub fn check(record: Record, caption: Caption, mention: Mention, window: Span?) 
   }
 
   var findings = List<Finding>()
-  if labels.check_number(mention.name, possible) is some(found) { findings.push(found) }
+  absence = doubt(record, caption, possible, window)
+  if labels.check_number(mention.name, possible, absence) is some(found) { findings.push(found) }
   if labels.check_team(mention.name, possible) is some(found) { findings.push(found) }
   findings
 }

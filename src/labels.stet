@@ -1,21 +1,23 @@
 // Checks the shirt number and the team that a caption gives a player.
 import ./findings { Finding }
 import ./names { Name }
+import ./presence { Conflict }
 import ./record { Shirt }
 
-// `players` are those whom the name may mean. If there are several, nothing is suggested.
-pub fn check_number(name: Name, players: [Shirt]) -> Finding? {
+// `players` are those whom the name may mean. Nothing is suggested if there are several, or if
+// there's a reason why the one wasn't on the field.
+pub fn check_number(name: Name, players: [Shirt], absence: Conflict?) -> Finding? {
   claim (result is not none)
     == (name.number is some(given) and every shirt in players { shirt.number != given })
   claim if result is some(finding) and finding.correction is some(correction) {
-    players is [shirt] and correction == :number(shirt.number)
+    players is [shirt] and correction == :number(shirt.number) and absence is none
   }
 
   number = try name.number
   if players.any(shirt => shirt.number == number) { return none }
   Finding {
-    problem: :wrong_number(name, copy players),
-    correction: if players is [only] { :number(only.number) } else { none },
+    problem: :wrong_number(name, copy players, absence),
+    correction: if players is [only] and absence is none { :number(only.number) } else { none },
   }
 }
 

@@ -8,13 +8,14 @@ import ./timeline
 
 pub fn label(problem: Problem) -> Str {
   match problem {
-    :wrong_number(_, _) => "wrong number"
+    :wrong_number(_, _, _) => "wrong number"
     :wrong_team(_, _) => "wrong team"
     :impossible(_, _) | :unknown_player(_) => "impossible identification"
     :wrong_score(_, _) => "wrong score"
   }
 }
 
+// For a conflict with play, this is a sentence that begins with `name`, or with "and" in its place.
 fn why_not(name: Str, conflict: Conflict) -> Text {
   match conflict {
     :never_played => "{name} was an unused substitute."
@@ -52,9 +53,11 @@ fn why_not_score(record: Record, stated: StatedScore, possible: [Score]) -> Text
 
 pub fn reason(record: Record, problem: Problem) -> Text {
   match problem {
-    :wrong_number(name, players) => {
+    :wrong_number(name, players, absence) => {
       worn = players.map(shirt => "{record.name_of(shirt)} wears {shirt.number}").join(" and ")
-      "{worn}, not {name.number else panic("only a number that's given can be wrong")}."
+      given = name.number else panic("only a number that's given can be wrong")
+      ending = if absence is some(conflict) { ", {why_not("and", conflict)}" } else { "." }
+      "{worn}, not {given}{ending}"
     }
     :wrong_team(_, players) => {
       teams =
