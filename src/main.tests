@@ -458,3 +458,102 @@ test "a number isn't corrected for a player who wasn't on the field" with scenar
       """
   })
 }
+
+test "the touchline and a position after the name don't excuse play" with scenarios {
+  rows = """
+    p1,A,2026-05-09 15:29:30,Silvera controls the ball on the touchline.
+    p2,A,2026-05-09 16:40:00,Silvera controls the ball on the touchline.
+    p3,A,2026-05-09 16:40:05,Silvera is tackled by Mori on the sidelines.
+    p4,A,2026-05-09 16:40:10,Silvera the striker shoots.
+    p5,A,2026-05-09 16:40:15,Albers controls the ball as he warms up on the touchline.
+    p6,A,2026-05-09 16:40:20,Silvera catches the ball in the dugout.
+    p7,A,2026-05-09 16:40:25,Silvera applauds on the touchline.
+    """
+
+  scenarios.run(main, autostart: false, () => {
+    result = run_on(anchor_rows + rows)
+    expect result.exit_code == 1
+    expect result.stdout == """
+      Camera A, 10 pictures
+        Its clock is 0:00:19 slow, to within 90 s, going by 3 events.
+
+        p2, taken at about 83'
+          "Silvera controls the ball on the touchline."
+          impossible identification: Marco Silvera had been substituted at 63'.
+            suggest: Theo Lloyd-Marsh (17) of Harbour City
+
+        p3, taken at about 83'
+          "Silvera is tackled by Mori on the sidelines."
+          impossible identification: Marco Silvera had been substituted at 63'.
+            suggest: Theo Lloyd-Marsh (17) of Harbour City
+
+        p4, taken at about 83'
+          "Silvera the striker shoots."
+          impossible identification: Marco Silvera had been substituted at 63'.
+            suggest: Theo Lloyd-Marsh (17) of Harbour City
+
+      3 of 10 captions to correct.
+
+      """
+  })
+}
+
+test "plain wordings of play are checked, for both players" with scenarios {
+  rows = """
+    p1,A,2026-05-09 16:40:00,Marco Silvera of Harbour City battles for possession with Kenji Mori of Northgate Rovers.
+    p2,A,2026-05-09 16:40:05,Silvera goes for a header.
+    p3,A,2026-05-09 16:40:10,Silvera attempts a shot.
+    p4,A,2026-05-09 16:40:15,Mori holds off Silvera.
+    p5,A,2026-05-09 16:40:20,Marco Silvera of Harbour City on the ball.
+    p6,A,2026-05-09 16:40:25,Mori is put under pressure by Silvera.
+    p7,A,2026-05-09 16:40:30,Mori controls the ball under pressure from Silvera.
+    p8,A,2026-05-09 16:40:40,Silvera watches from the bench as Mori holds off Long.
+    """
+
+  scenarios.run(main, autostart: false, () => {
+    result = run_on(anchor_rows + rows)
+    expect result.exit_code == 1
+    expect result.stdout == """
+      Camera A, 11 pictures
+        Its clock is 0:00:19 slow, to within 90 s, going by 3 events.
+
+        p1, taken at about 83'
+          "Marco Silvera of Harbour City battles for possession with Kenji Mori of Northgate Rovers."
+          impossible identification: Marco Silvera had been substituted at 63'.
+            suggest: Theo Lloyd-Marsh (17) of Harbour City
+
+        p2, taken at about 83'
+          "Silvera goes for a header."
+          impossible identification: Marco Silvera had been substituted at 63'.
+            suggest: Theo Lloyd-Marsh (17) of Harbour City
+
+        p3, taken at about 83'
+          "Silvera attempts a shot."
+          impossible identification: Marco Silvera had been substituted at 63'.
+            suggest: Theo Lloyd-Marsh (17) of Harbour City
+
+        p4, taken at about 83'
+          "Mori holds off Silvera."
+          impossible identification: Marco Silvera had been substituted at 63'.
+            suggest: Theo Lloyd-Marsh (17) of Harbour City
+
+        p5, taken at about 83'
+          "Marco Silvera of Harbour City on the ball."
+          impossible identification: Marco Silvera had been substituted at 63'.
+            suggest: Theo Lloyd-Marsh (17) of Harbour City
+
+        p6, taken at about 83'
+          "Mori is put under pressure by Silvera."
+          impossible identification: Marco Silvera had been substituted at 63'.
+            suggest: Theo Lloyd-Marsh (17) of Harbour City
+
+        p7, taken at about 83'
+          "Mori controls the ball under pressure from Silvera."
+          impossible identification: Marco Silvera had been substituted at 63'.
+            suggest: Theo Lloyd-Marsh (17) of Harbour City
+
+      7 of 11 captions to correct.
+
+      """
+  })
+}
