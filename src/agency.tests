@@ -47,6 +47,14 @@ const sentences = [
   "The referee shows a red card to @",
   "@ shoots. Harbour won 2-1",
   "@ celebrates @'s goal",
+  "@ battles for possession",
+  "@ goes for a header",
+  "@ attempts a shot",
+  "@ on the ball",
+  "@ holds off @",
+  "@ is put under pressure by @",
+  "@ the striker shoots",
+  "@ controls the ball on the touchline",
 ]
 
 // A nationality may go at ^, and a place in the frame at |.

@@ -11,6 +11,8 @@ fn forms(scene: Scene) -> List<Str> {
       "@ shoots at #",
       "@ controls the ball (#)",
       "@ tackles & at #",
+      "@ holds off & on the touchline at #",
+      "& controls the ball under pressure from @ at #",
       "@ and & battle for the ball. The match ended %.",
       "& is fouled by @. It was $ at half-time.",
       "@ heads the ball past &. Final score: Port % Vale",

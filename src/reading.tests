@@ -337,3 +337,83 @@ test "a name that fits several players gets no reason, unless its team says whic
   cameras = review.review(record, anchors() + [photo("70", caption)])
   expect report.text(record, cameras, false).contains(expected)
 }
+
+// Each @ is someone who's playing.
+const plain_play = [
+  "@ shoots",
+  "@ controls the ball",
+  "@ battles for possession",
+  "@ goes for a header",
+  "@ goes up for a header",
+  "@ attempts a shot",
+  "@ on the ball",
+  "@ is on the ball",
+  "@ holds off Mori",
+  "Mori holds off @",
+  "@ is held off by Mori",
+  "Mori vies for possession with @",
+  "Mori goes for a header against @",
+  "@ is put under pressure by Mori",
+  "Mori is put under pressure by @",
+  "@ controls the ball under pressure from Mori",
+  "@ turns under pressure from Mori",
+  "Mori controls the ball under pressure from @",
+  "Mori attempts a shot under pressure from @",
+  "Mori, under pressure from @, passes",
+]
+
+test "any wording of play is reported just as a shot is, even on the touchline" {
+  play = each(plain_play)
+  place = each("", " on the touchline", " from the left sidelines")
+  for (minute, name) in [
+    ("83", "Silvera"),
+    ("30", "Silvera"),
+    ("30", "Berg"),
+    ("30", "Joe Bloggs"),
+  ] {
+    expect problems(minute, play.replace("@", name) + place) == problems(minute, "{name} shoots")
+  }
+}
+
+test "the touchline may come first, and doesn't excuse scoring either" {
+  expect problems("83", "Silvera, on the touchline, shoots") == problems("83", "Silvera shoots")
+  expect problems("83", "Silvera scores from the touchline") == problems("83", "Silvera scores")
+}
+
+test "a position after the name leaves the action the player's" {
+  position =
+    each(positions[..] + ["striker", "goalkeeper", "keeper", "Harbour striker", "substitute"])
+  caption = each("@ shoots", "@ on the ball", "@ is booked", "@ and Mori battle for the ball")
+  expect problems("83", caption.replace("@", "Silvera the {position}"))
+    == problems("83", caption.replace("@", "Silvera"))
+}
+
+test "warming up, the bench, the dugout, the stands and the tunnel still excuse play" {
+  play = each(plain_play.filter(form => form.starts_with("@"))).replace("@", "Silvera")
+  excuse = each(
+    "while warming up on the touchline",
+    "on the touchline while warming up",
+    "on the bench",
+    "in the dugout on the touchline",
+    "in the stands",
+    "in the tunnel",
+    "while sitting on the sidelines",
+  )
+
+  expect problems("83", "{play} {excuse}") == []
+}
+
+test "what only looks like play, or is past, or is someone else's, isn't reported" {
+  caption = each(
+    "Silvera {each("applauds", "celebrates his goal", "is withdrawn")} on the touchline",
+    "Silvera warms up and controls the ball under pressure from Mori",
+    "Silvera {each("signs his name", "watches Mori", "looks at Mori", "watches a teammate")} on the ball",
+    "Silvera {each("looks at Mori", "watches his side come")} under pressure from Long",
+    "Silvera {each("scored", "was tackled", "lost the ball")} under pressure from Reed",
+    "Silvera, under pressure from Reed, scored the opener",
+    "Silvera {each("holds off tears", "goes for a drink", "attempts a smile")}",
+    "Silvera the striker watches {each("teammates battle for possession", "the keeper on the ball")}",
+  )
+
+  expect problems("83", caption) == []
+}
