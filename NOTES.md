@@ -1,7 +1,6 @@
 # Notes
 
 ## Open questions about the spec
-- **Should "Silvera controls the ball on the touchline" be reported after he has left?** Taken as no, since he may be returning a stray ball.
 - **Should "Harbour's Slivera celebrates" be reported, with no number and no known action?** Taken as no, since that could be a guest or a coach. In a caption that's all in one case, an unknown name needs a number.
 - **After extra time, is "1-1 at full time" the score after 90 minutes?** Taken as no, so it's corrected to the final score. "After 90 minutes" and "in normal time" are left alone.
 - **Does "after being substituted" show a player leaving the field?** Taken as yes only if the picture could be from when they left. The same goes for "after being sent off".
@@ -29,7 +28,8 @@
 - During play, someone who has left is suggested for any way of leaving the field, such as "is carried off", only around the time that they left. A picture is from during play if its whole margin is.
 - Without a time, nobody who left during the match is suggested for action on the field, even to correct a spelling.
 - Correcting a shirt number isn't suggesting a player. But if the picture's whole margin is in play and the player would be ruled out for "shoots", a wrong number gets the reason and no suggestion. It's still corrected if any part of the caption gives the player a goal, card or substitution, or says that they themselves are off the field. Leaving it, as in "is carried off", isn't enough. A name that fits several players gets no reason, unless its team tells them apart.
-- A mere mention of the bench, the stands or the touchline is enough to keep a player who has left from being reported, though not to have them suggested.
+- Play is excused by a mention of warming up, the bench, the dugout, the stands or the tunnel, though that isn't enough to have a player who has left suggested. The touchline or sidelines excuse it only if the player is said to sit, watch or warm up there. Scoring counts as play, but a celebration, card or substitution on the touchline isn't checked against the time.
+- In "holds off", "under pressure from" and the like, both players are playing. "On the ball" and "under pressure" take their tense from the verb beside them.
 - A player who's ruled out gets no finding about their number or team.
 - A bare team after a name, as in "Long (Harbour City)", isn't checked.
 - A caption may leave the last words off the record's name, such as "Jr." or a second surname. It may add a first name where the record has none, or only its initial. Any other form needs an alias.

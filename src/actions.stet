@@ -64,6 +64,10 @@ const other_doers = [
   "striker", "substitute", "substitutes",
 ]
 
+const watching = ["watches", "watch", "watching", "sees"]
+const past_auxiliaries = ["was", "were", "had", "has", "having"]
+const irregular_past = ["lost", "won", "shot", "kept", "held", "took", "ran", "went", "hit", "fell"]
+
 const and_the_ball = Pattern("and the? ball|it")
 
 const celebrations = [
@@ -78,7 +82,8 @@ type Reader {
   is_goal_disallowed: Bool,
   mentions: Map<Int, Mention>,
   subjects: List<Int> = [],
-  timing: Timing = :live,  // of the current clause
+  timing: Timing = :live,     // of the current clause
+  excused: Set<Int> = Set(),  // those who are somewhere that any play is only a kickabout
 }
 
 // Whether a sentence such as "The goal was ruled out" speaks for its whole caption.
@@ -118,7 +123,7 @@ fn Reader.step(edit self, at: Int) -> Int {
 
     // "Berg and Mori celebrate after scoring" doesn't say that both scored.
     is_shared_goal = @subjects.size > 1 and role is :deed(:goal | :own_goal)
-    if role is :off_field or not (is_shared_goal or @has_other_doer(at)) {
+    if role is :off_field | :touchline or not (is_shared_goal or @has_other_doer(at)) {
       for subject in copy @subjects { @assign(subject, role, at, found.end) }
     }
 
@@ -150,9 +155,16 @@ fn Reader.subjects_whereabouts(self, at: Int) -> Whereabouts? {
   if is_theirs and @timing is :live { stated } else { none }
 }
 
+// The index after the last subject, and after "the striker" if that follows it and comes before
+// `at`.
+fn Reader.end_of_subjects(self, at: Int) -> Int? {
+  end = (try @subjects.last()) + 1
+  end + names.epithet_size(@parts[end..at])
+}
+
 // What stands between the subjects and a verb at this index, in its clause and past any aside.
 fn Reader.lead_up_to(self, at: Int) -> [Part] {
-  var start = (@subjects.last() else (at - 1)) + 1
+  var start = @end_of_subjects(at) else at
   if @parts[start] is :token(:comma) and @end_of_aside(start + 1) < at {
     start = @end_of_aside(start + 1)
   }
@@ -166,6 +178,10 @@ fn Reader.has_other_doer(self, at: Int) -> Bool {
   between = @lead_up_to(at)
   if whereabouts.is_own_verb(between) { return false }
 
+  // "Signs his name on the ball", and "watches his side come under pressure from Reed"
+  if is_word_at(@parts, at, ["on"]) { return true }
+  if @is_verbless(at) and between.any(part => part.is_one_of(watching)) { return true }
+
   // "Beats the goalkeeper to score"
   if is_word_at(@parts, at, ["to"]) { return false }
   doer = between.find_last_where(part => not part.is_one_of(["is", "are", "being", "to", "be"]))
@@ -175,7 +191,25 @@ fn Reader.has_other_doer(self, at: Int) -> Bool {
 
   // After a name, it's the subject who "scores", but not who's "scoring" or "to be sent off".
   next = @parts[at - between.size + doer + 1].key() else ""
-  next.ends_with("ing") or next == "to"
+  next.ends_with("ing") or next is "to" | "under"
+}
+
+// Whether the phrase at this index is "on the ball" or "under pressure", which have no verb.
+fn Reader.is_verbless(self, at: Int) -> Bool { is_word_at(@parts, at, ["on", "under"]) }
+
+// Whether the verb that goes with such a phrase, at `at..end`, is past. It may come on either side.
+fn Reader.has_past_verb(self, at: Int, end: Int) -> Bool {
+  around = @lead_up_to(at) + @parts[end..]
+  first = around.find_where(
+    part => part.key() is some(key) and key is not "he" | "she" and not key.ends_with("ly")
+  ) else return false
+
+  // In "on the ball, watched by Reed", that isn't the verb.
+  verb = around[first].key() else panic("it's a word")
+  (verb.ends_with("ed") and not is_word_at(around, first + 1, ["by"]))
+    or past_verbs.has(verb)
+    or past_auxiliaries.has(verb)
+    or irregular_past.has(verb)
 }
 
 // Skips "who scored the opener," or "booked in the first half,", which aren't about the picture.
@@ -232,7 +266,7 @@ fn Reader.note_name(edit self, at: Int) {
     }
   }
 
-  if @subjects.is_empty() or @subjects.last() == previous {
+  if @subjects.is_empty() or @end_of_subjects(at) == previous + 1 {
     @subjects.push(at)
   } else if has_own_verb {
     @subjects = [at]
@@ -249,15 +283,19 @@ fn Reader.is_preceded_by(self, at: Int, keys: [Str]) -> Bool {
   false
 }
 
+fn Reader.has_celebration(self) -> Bool { @parts.any(part => part.is_one_of(celebrations)) }
+
 fn Reader.timing_of(self, role: Role, at: Int, end: Int) -> Timing {
   if @timing is :aftermath {
-    is_celebrated = role is :deed(:goal) and @parts.any(part => part.is_one_of(celebrations))
+    is_celebrated = role is :deed(:goal) and @has_celebration()
     return if is_celebrated { :live } else { :aftermath }
   }
 
   is_passive = @is_preceded_by(at, ["is", "are", "being"])
     or @parts[at..end].any(part => part.is_one_of(["by"]))
-  is_past = @is_preceded_by(at, ["was", "were", "had", "has", "having", "later", "earlier"])
+  is_past = @is_preceded_by(at, past_auxiliaries)
+    or @is_preceded_by(at, ["later", "earlier"])
+    or (role is :playing and @is_verbless(at) and @has_past_verb(at, end))
     or is_word_at(@parts, end, ["twice", "later", "earlier"])
     or (@parts[at].is_one_of(past_verbs) and not is_passive)
   if is_past { :recalled } else { @timing }
@@ -267,10 +305,17 @@ fn Reader.timing_of(self, role: Role, at: Int, end: Int) -> Timing {
 fn Reader.assign(edit self, mention: Int, role: Role, at: Int, end: Int) {
   timing = @timing_of(role, at, end)
   if timing is not :live and occasions.mentions_first_leg(@parts) { return }
-  is_doubted = @is_preceded_by(at, doubts)
+
+  // In "attempts a shot under pressure from Reed", the doubt is about the shot.
+  is_doubted = if @is_verbless(at) {
+    is_word_at(@parts, at - 1, doubts)
+  } else {
+    @is_preceded_by(at, doubts)
+  }
+
   activity: Activity = match role {
     :unstated => return
-    :off_field => :off_field
+    :off_field | :touchline => :off_field
     :deed(:goal | :own_goal) if is_doubted or @is_goal_disallowed => if timing is :live {
       :playing
     } else {
@@ -288,8 +333,25 @@ fn Reader.assign(edit self, mention: Int, role: Role, at: Int, end: Int) {
     @mentions[mention].whereabouts = :leaving(deed)
   }
 
-  edit current = @mentions[mention].activity
-  current = combine(current, activity)
+  if role is :off_field or (role is :touchline and @mentions[mention].whereabouts is :off_field) {
+    @excused.add(mention)
+  }
+
+  @mentions[mention].activity = @activity_after(mention, activity)
+}
+
+fn Reader.is_play(self, activity: Activity) -> Bool {
+  activity is :playing or (activity is :event(:goal | :own_goal, :live) and not @has_celebration())
+}
+
+// Play counts on the touchline, but not for someone who's excused, however much of it there is.
+fn Reader.activity_after(self, mention: Int, next: Activity) -> Activity {
+  match (@mentions[mention].activity, next, @excused.has(mention)) {
+    (:off_field, play, false) if @is_play(play) => play
+    (play, :off_field, false) if @is_play(play) => play
+    (:unstated, :playing, true) => :unstated
+    (first, second, _) => combine(first, second)
+  }
 }
 
 // Chooses what the picture shows, when a sentence says two things about one player.

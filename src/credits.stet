@@ -8,7 +8,9 @@ const agency_words = [
 ]
 
 // An action may end in one of these, so unknown words between it and a credit are the agency's.
-const action_ends = ["ball", "header", "action", "scores", "scoring", "shoots", "saves"]
+const action_ends = [
+  "ball", "header", "possession", "shot", "action", "scores", "scoring", "shoots", "saves",
+]
 
 fn word_at(all: [Token], at: Int) -> read tokens.Word? {
   if all.get(at) is some(:word(word)) { word } else { none }

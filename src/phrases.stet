@@ -3,7 +3,8 @@ import ./names { Part }
 import ./patterns { Match, Pattern }
 import ./record { Deed }
 
-pub type Role = unstated | off_field | playing | deed(Deed)
+// The touchline is off the field for those who aren't playing, and on it for those who are.
+pub type Role = unstated | off_field | touchline | playing | deed(Deed)
 
 // `subject` is the role of whoever the clause is about, and `named` is that of the pattern's `@`.
 pub data Phrase { pattern: Pattern, subject: Role, named: Role }
@@ -14,6 +15,8 @@ fn phrase(pattern: Str, subject: Role, named: Role = :unstated) -> Phrase {
 
 const shown = "shown|given|receives|received|receiving|gets|getting|sees|saw|seeing"
 const duels = "battles|battle|vies|vie|duels|duel|fights|fight|competes|compete|tussles|tussle"
+const away_from_play = "bench|dugout|stands|tunnel"
+const on_touchline = "on|from|in the *? *? sidelines|touchline"
 
 const phrases: List<Phrase> = [
   phrase("scores|scoring|scored|nets|netting|netted past? @?", :deed(:goal), :playing),
@@ -68,7 +71,18 @@ const phrases: List<Phrase> = [
     :playing,
     :playing,
   ),
+  phrase(
+    "{duels}|challenges|challenge for possession of? the? ball? with|against? @?",
+    :playing,
+    :playing,
+  ),
+  phrase("goes|go|going up? for a|the header with|against? @?", :playing, :playing),
   phrase("{duels} with @", :playing, :playing),
+  phrase("holds|hold|holding off @", :playing, :playing),
+  phrase("held off by @", :playing, :playing),
+  phrase("put? under pressure from|by @", :playing, :playing),
+  phrase("attempts|attempt|attempting a shot past? @?", :playing, :playing),
+  phrase("on the ball", :playing),
   phrase("in action with|against? @?", :playing, :playing),
   phrase("runs with the ball", :playing),
   phrase(
@@ -79,7 +93,9 @@ const phrases: List<Phrase> = [
   phrase("punches|catches|strikes|chases the ball", :playing),
   phrase("heads|fires|volleys wide|clear", :playing),
   phrase("takes|makes|misses a|the corner|penalty|shot|save|tackle|throw|free", :playing),
-  phrase("on|from|in the *? *? bench|dugout|stands|sidelines|touchline|tunnel", :off_field),
+  phrase("on|from|in the *? *? {away_from_play}", :off_field),
+  phrase("{on_touchline} by|near|beside|in front? of? the *? *? {away_from_play}", :off_field),
+  phrase(on_touchline, :touchline),
   phrase("warms|warm|warming up", :off_field),
   phrase("stretchered|carried|helped off", :off_field),
   // These only look like one of the phrases above.

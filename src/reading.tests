@@ -348,6 +348,8 @@ const plain_play = [
   "@ attempts a shot",
   "@ on the ball",
   "@ is on the ball",
+  "@ on the ball, watched by Mori,",
+  "Mori battles for possession of the ball with @",
   "@ holds off Mori",
   "Mori holds off @",
   "@ is held off by Mori",
@@ -395,6 +397,7 @@ test "warming up, the bench, the dugout, the stands and the tunnel still excuse 
     "on the touchline while warming up",
     "on the bench",
     "in the dugout on the touchline",
+    "on the touchline in front of the dugout",
     "in the stands",
     "in the tunnel",
     "while sitting on the sidelines",
