@@ -487,3 +487,5 @@ test "walking off after being substituted is held to the time of the substitutio
   expect suggested(each<Str?>("63", none), caption) == "Marco Silvera (9)"
   expect suggested("83", caption) == "nothing"
 }
+
+expect told("63", "Silvera is substituted on the touchline") == ""
