@@ -420,3 +420,14 @@ test "what only looks like play, or is past, or is someone else's, isn't reporte
 
   expect problems("83", caption) == []
 }
+
+test "where or when a player is substituted doesn't say which way they went" {
+  verb = each("is substituted", "is subbed", "was substituted")
+  occasion = each("the touchline", "the hour", "the far side", "Saturday", "Sunday, May 9")
+  expect problems(each<Str?>("63", none), "{each("Silvera", "Berg")} {verb} on {occasion}") == []
+}
+
+test "being substituted on is still coming on" {
+  caption = each("Silvera is substituted on", "Silvera is subbed on for Long")
+  expect problems("63", caption).has("suggest: Jonas Berg (14) of Harbour City")
+}
