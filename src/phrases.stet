@@ -15,6 +15,7 @@ fn phrase(pattern: Str, subject: Role, named: Role = :unstated) -> Phrase {
 
 const shown = "shown|given|receives|received|receiving|gets|getting|sees|saw|seeing"
 const duels = "battles|battle|vies|vie|duels|duel|fights|fight|competes|compete|tussles|tussle"
+const weekdays = "monday|tuesday|wednesday|thursday|friday|saturday|sunday"
 const away_from_play = "bench|dugout|stands|tunnel"
 const on_touchline = "on|from|in the *? *? sidelines|touchline"
 
@@ -106,6 +107,7 @@ const phrases: List<Phrase> = [
   phrase("taken off the ball", :unstated),
   phrase("sent off balance", :unstated),
   phrase("substituted|subbed for|in|into|onto", :unstated),
+  phrase("substituted|subbed on the|{weekdays}", :unstated),
   phrase("close to scoring", :unstated),
   phrase("from scoring", :unstated),
   phrase("scoring chance|opportunity|position", :unstated),
