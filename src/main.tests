@@ -557,3 +557,40 @@ test "plain wordings of play are checked, for both players" with scenarios {
       """
   })
 }
+
+test "a misspelt name is reported if it's given with its team" with scenarios {
+  rows = """
+    p1,A,2026-05-09 15:29:30,Harbour City's Chidi Okafur reacts.
+    p2,A,2026-05-09 15:29:35,Harbour's Slivera celebrates.
+    p3,A,2026-05-09 15:29:40,Harbour City's Peter Long reacts.
+    p4,A,2026-05-09 15:29:45,Harbour City's Pat Doyle reacts.
+    p5,A,2026-05-09 15:29:50,Harbour City coach Chidi Okafur reacts.
+    p6,A,2026-05-09 16:40:00,Marco Slivera of Harbour City celebrates.
+    """
+
+  scenarios.run(main, autostart: false, () => {
+    result = run_on(anchor_rows + rows)
+    expect result.exit_code == 1
+    expect result.stdout == """
+      Camera A, 9 pictures
+        Its clock is 0:00:19 slow, to within 90 s, going by 3 events.
+
+        p1, taken at about 30'
+          "Harbour City's Chidi Okafur reacts."
+          impossible identification: Chidi Okafur isn't in either lineup.
+            suggest: Chidi Okafor (7) of Harbour City
+
+        p2, taken at about 30'
+          "Harbour's Slivera celebrates."
+          impossible identification: Slivera isn't in either lineup.
+            suggest: Marco Silvera (9) of Harbour City
+
+        p6, taken at about 83'
+          "Marco Slivera of Harbour City celebrates."
+          impossible identification: Marco Slivera isn't in either lineup.
+
+      3 of 9 captions to correct.
+
+      """
+  })
+}
