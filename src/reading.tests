@@ -431,3 +431,63 @@ test "being substituted on is still coming on" {
   caption = each("Silvera is substituted on", "Silvera is subbed on for Long")
   expect problems("63", caption).has("suggest: Jonas Berg (14) of Harbour City")
 }
+
+// Ways to give @ with the team &, and with no number or known action.
+const with_team = [
+  "&'s @ reacts",
+  "&'s @",
+  "&'s Brazilian midfielder @ smiles",
+  "@ of & celebrates",
+  "@, &'s captain, waves",
+  "Mori looks at @ of &",
+  "&'s @ talks to the referee",
+]
+
+test "a slip in a name that's given with its team is reported, and put right" {
+  (first, last, shirt) = each(("Chidi", "Okafor", 7), ("Sam", "Whitlock", 3), ("Owen", "Pryce", 1))
+  at = each(1..last.size - 1)
+  slipped = last[..at] + each("{last[at + 1..]}", "z{last[at..]}", "z{last[at + 1..]}")
+  written = each("{slipped}", "{first} {slipped}", "{first}e {last}")
+  for form in with_team {
+    expect problems("30", form.replace("@", written).replace("&", "Harbour City")) == [
+      "impossible identification: {written} isn't in either lineup.",
+      "suggest: {first} {last} ({shirt}) of Harbour City",
+    ]
+  }
+}
+
+test "a misspelt player who has left, or may have, is reported and not suggested" {
+  caption = each(with_team).replace("@", "Marco Slivera").replace("&", "Harbour")
+  expect problems(each<Str?>("83", none), caption)
+    == ["impossible identification: Marco Slivera isn't in either lineup."]
+}
+
+test "a name passes unless it's close to just one player, who's on that team" {
+  name = each(
+    "Pat Doyle",
+    "{each("Peter", "Dan", "P.")} Long",
+    "{each("Tim", "Jo", "P.")} Silvera",
+    "Periera",
+    "Kenji Moro",
+  )
+
+  expect problems("30", each(with_team).replace("@", name).replace("&", "Harbour City")) == []
+}
+
+test "a misspelt name passes in a caption that's all in one case" {
+  plain = each(with_team).replace("@", "Chidi Okafur").replace("&", "Harbour City")
+  expect problems("30", each(plain.upper_ascii(), plain.lower_ascii())) == []
+}
+
+expect problems("30", "Chidi Okafur reacts") == []
+
+test "a coach or a referee may have nearly a player's name" {
+  caption = each(
+    "Harbour City{each("", "'s")} {each("coach", "head coach", "Italian manager")} @ reacts",
+    "{each("Referee", "Coach", "The head coach,")} @ of Harbour City reacts",
+    "@, {each("Harbour City's head coach", "manager of Harbour City")}, reacts",
+    "Harbour City's @{each(", the coach,", " (assistant manager)", " the physio", ", left, head coach,")} reacts",
+  )
+
+  expect problems("30", caption.replace("@", "Chidi Okafur")) == []
+}
