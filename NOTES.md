@@ -1,7 +1,6 @@
 # Notes
 
 ## Open questions about the spec
-- **Should "Harbour's Slivera celebrates" be reported, with no number and no known action?** Taken as no, since that could be a guest or a coach. In a caption that's all in one case, an unknown name needs a number.
 - **After extra time, is "1-1 at full time" the score after 90 minutes?** Taken as no, so it's corrected to the final score. "After 90 minutes" and "in normal time" are left alone.
 - **Does "after being substituted" show a player leaving the field?** Taken as yes only if the picture could be from when they left. The same goes for "after being sent off".
 - **Does "warms up", with no place, say that a player is off the field?** Taken as no.
@@ -33,7 +32,8 @@
 - A player who's ruled out gets no finding about their number or team.
 - A bare team after a name, as in "Long (Harbour City)", isn't checked.
 - A caption may leave the last words off the record's name, such as "Jr." or a second surname. It may add a first name where the record has none, or only its initial. Any other form needs an alias.
-- A name that's in neither lineup is reported only if it has a shirt number or an action. Referees and coaches aren't players.
+- A name that's in neither lineup is reported only if it has a shirt number or an action, or is given with a team and is a near spelling of just one player in the match, who's on that team. A bare team after the name doesn't count. In a caption that's all in one case, it needs a number. Referees and coaches aren't players.
+- A near spelling is one slip away, or two in a name of eight characters or more. If its surname is right, it's reported without a number or an action only if most of the first name is right too: "Ken Long" is, and "Dan Long" and "P. Long" aren't.
 - Substitutes may kick a ball before the match and in breaks. Past-tense actions are checked against the record, but not against the time. Actions in shoot-outs, warm-ups and other matches aren't checked. A first leg may be this match or an earlier one, so in a sentence that mentions it, only the pictured action and the score that its goal made are checked.
 - A goal isn't checked if its caption says that one was disallowed, overturned or offside, even in another sentence.
 - An own goal isn't "scoring" unless the caption says so, as with "own goal" or "into his own net". A second yellow is both a booking and a sending-off.

@@ -15,7 +15,9 @@ fn why_nobody(record: Record, mention: Mention, window: Span?) -> Problem? {
   }
 
   // Captions also name guests, places and photographers.
-  is_a_player = mention.name.number is not none or mention.activity is :playing | :event(_, _)
+  is_a_player = mention.name.number is not none
+    or mention.activity is :playing | :event(_, _)
+    or mention.name.is_slip_within_team()
   if is_a_player { :unknown_player(mention.name) } else { none }
 }
 

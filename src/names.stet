@@ -12,8 +12,10 @@ pub data Name {
   text: Text,
   players: List<Shirt>,       // everyone in the lineups who goes by this name
   similar: List<Shirt> = [],  // if nobody does, those whose names are close
-  number: Int? = none,        // as the caption gives it
-  side: Side? = none,         // as the caption gives it
+  // whether they're close by more than a surname, and it's no official's
+  is_misspelt: Bool = false,
+  number: Int? = none,  // as the caption gives it
+  side: Side? = none,   // as the caption gives it
 }
 
 pub type Part = name(Name) | team(Side) | token(Token)
@@ -230,6 +232,7 @@ pub fn Directory.read(self, caption: Str) -> List<Part> {
     if part is :name(bare) {
       var name = copy bare
       take_labels_before(edit name, edit parts)
+      if name.is_misspelt and is_called_official(parts, found[at..]) { name.is_misspelt = false }
       at += take_labels_after(edit name, found[at..])
       parts.push(:name(name))
     } else {
@@ -238,6 +241,11 @@ pub fn Directory.read(self, caption: Str) -> List<Part> {
   }
 
   parts
+}
+
+// Whether the name is a near spelling of just one player's, and is given with that player's team.
+pub fn Name.is_slip_within_team(self) -> Bool {
+  @is_misspelt and @similar is [only] and @side == only.side
 }
 
 // Tells namesakes apart by the caption's team and then its number, unless that would leave nobody.

@@ -444,7 +444,8 @@ const with_team = [
 ]
 
 test "a slip in a name that's given with its team is reported, and put right" {
-  (first, last, shirt) = each(("Chidi", "Okafor", 7), ("Sam", "Whitlock", 3), ("Owen", "Pryce", 1))
+  (first, last, shirt) =
+    each(("Chidi", "Okafor", 7), ("Sam", "Whitlock", 3), ("Idris", "Kamara", 5))
   at = each(1..last.size - 1)
   slipped = last[..at] + each("{last[at + 1..]}", "z{last[at..]}", "z{last[at + 1..]}")
   written = each("{slipped}", "{first} {slipped}", "{first}e {last}")
@@ -468,6 +469,7 @@ test "a name passes unless it's close to just one player, who's on that team" {
     "{each("Peter", "Dan", "P.")} Long",
     "{each("Tim", "Jo", "P.")} Silvera",
     "Periera",
+    "Prye",
     "Kenji Moro",
   )
 
@@ -486,7 +488,7 @@ test "a coach or a referee may have nearly a player's name" {
     "Harbour City{each("", "'s")} {each("coach", "head coach", "Italian manager")} @ reacts",
     "{each("Referee", "Coach", "The head coach,")} @ of Harbour City reacts",
     "@, {each("Harbour City's head coach", "manager of Harbour City")}, reacts",
-    "Harbour City's @{each(", the coach,", " (assistant manager)", " the physio", ", left, head coach,")} reacts",
+    "Harbour City's @{each(", the coach,", ", who is the coach,", " (assistant manager)", " the physio", ", left, head coach,")} reacts",
   )
 
   expect problems("30", caption.replace("@", "Chidi Okafur")) == []

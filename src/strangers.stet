@@ -80,6 +80,32 @@ fn is_in_place_name(all: [Token], at: Int) -> Bool {
   false
 }
 
+fn is_in_mixed_case(token: Token) -> Bool {
+  token is :word(word) and word.is_capitalized and word.text != word.text.upper_ascii()
+}
+
+// These may stand between a name and the word that makes it an official's.
+const official_lead_ins = [
+  "who", "is", "the", "a", "of", "'s", "their", "club", "team", "head", "goalkeeping", "fitness",
+  "fourth",
+]
+
+// Whether a name is set beside a title, as in "Okafur, Harbour's head coach," or "the coach,
+// Okafur". A name that comes straight after such a title has already been dropped.
+fn is_called_official(before: [Part], after: [Part]) -> Bool {
+  title = after.first_where(
+    part => part is :name(_)
+      or (part.key() is not none
+        and not (part.is_one_of(official_lead_ins)
+          or part.is_one_of(descriptions)
+          or is_aside(part)))
+      or part is :token(:stop)
+  )
+
+  (title is some(word) and word.is_one_of(officials))
+    or (before is [.., last, :token(:comma)] and last.is_one_of(officials))
+}
+
 // If an unknown name starts at this index, returns it and how many tokens it has.
 fn Directory.stranger(self, all: [Token], at: Int) -> (Part, Int)? {
   starts_sentence = all.get(at - 1) is none | some(:stop | :pause)
@@ -98,9 +124,15 @@ fn Directory.stranger(self, all: [Token], at: Int) -> (Part, Int)? {
 
   keys = words.map(word => word.key)
   if @listed_shorter(keys) is some(players) { return (:name(Name { text, players }), size) }
-  name = Name { text, players: [], similar: @similar_to(keys) }
-
+  name = @unknown_name(text, keys)
   if all.get(at + size) is some(:number(_) | :number_after_name(_)) { return (:name(name), size) }
+
+  // A near spelling beside a team isn't a place, and stands out if any word isn't all capitals.
+  is_beside_team = key_at(all, at - 1) == tokens.possessive
+    or (key_at(all, at + size) == "of" and @team_end(all, at + size + 1) is not none)
+  if name.is_misspelt and is_beside_team and all.any(is_in_mixed_case) {
+    return (:name(name), size)
+  }
 
   // Capitals mean nothing in a caption that's all capitals, or on a sentence's first word.
   has_lower_case = all.any(token => token is :word(word) and word.text.bytes[0] is 'a'..='z')
@@ -110,22 +142,29 @@ fn Directory.stranger(self, all: [Token], at: Int) -> (Part, Int)? {
   (:name(name), size)
 }
 
-// The players whose names are a slip or two away, or else those with the same surname.
-fn Directory.similar_to(self, keys: [Text]) -> List<Shirt> {
+// It's similar to the players whose names are a slip or two away, or else to those with its
+// surname.
+fn Directory.unknown_name(self, text: Str, keys: [Text]) -> Name {
   written = keys.join(" ").char_list()
+  surname = keys[keys.size - 1]
   allowed = if written.size < 4 { 0 } else if written.size < 8 { 1 } else { 2 }
-  var similar = List<Shirt>()
+  var name = Name { text, players: [] }
   for form, players in @players {
     if (form.char_count() - written.size).abs() > allowed { continue }
-    if slips_between(written, form.char_list()) > allowed { continue }
-    for shirt in players { similar.push_unique(shirt) }
+    slips = slips_between(written, form.char_list())
+    if slips > allowed { continue }
+    for shirt in players { name.similar.push_unique(shirt) }
+
+    // If the surname is right, most of the rest has to be: "Dan Long" is no slip for "Ben Long".
+    rest = form.trim_suffix(surname).trim()
+    if form.words().last() != surname or slips * 2 < rest.char_count() { name.is_misspelt = true }
   }
 
-  if similar.is_empty() and @players.get(keys[keys.size - 1]) is some(namesakes) {
-    return namesakes
+  if name.similar.is_empty() and @players.get(surname) is some(namesakes) {
+    name.similar = namesakes
   }
 
-  similar
+  name
 }
 
 // Counts letters that are added, dropped, changed or swapped with their neighbor.
