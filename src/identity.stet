@@ -28,12 +28,22 @@ fn doubt(record: Record, caption: Caption, players: [Shirt], window: Span?) -> C
   if caption.accounts_for(shirt) { none } else { presence.absence_from_play(record, shirt, window) }
 }
 
+// Whether the player is a substitute who can't have come on by the window's end.
+spec fn is_still_waiting(record: Record, shirt: Shirt, taken: Span) -> Bool {
+  (every player in record.players { not (player.shirt == shirt and player.is_starter) })
+    and every event in record.events {
+      if event.incident is :substitution(_, on) and on == shirt {
+        taken.last < event.span.first - 30 and not suggesting.may_precede(record, event, taken.last)
+      }
+    }
+}
+
 // Whether the picture is of play that the player was no part of, and nothing in the caption
 // accounts for them.
 spec fn hides_wrong_name(record: Record, caption: Caption, shirt: Shirt, window: Span?) -> Bool {
   window is some(taken)
     and record.schedule.is_in_play(taken)
-    and presence.conflict(record, shirt, :playing, window) is not none
+    and (presence.is_long_gone(record, shirt, window) or is_still_waiting(record, shirt, taken))
     and every mention in caption.mentions {
       if mention.name.players.has(shirt) {
         mention.activity is not :event(_, _)
@@ -87,6 +97,7 @@ pub spec fn plays_after_leaving(record: Record, mention: Mention, window: Span?)
 }
 
 pub fn check(record: Record, caption: Caption, mention: Mention, window: Span?) -> List<Finding> {
+  proved require if window is some(taken) { taken.first <= taken.last }
   claim every finding in result { is_fair(record, caption, mention, window, finding) }
   claim if is_correct(record, mention, window) { result.is_empty() }
   claim if plays_after_leaving(record, mention, window) {

@@ -49,6 +49,12 @@ fn check(record: Record, caption: Caption, window: Span?) -> List<Finding> {
     }
   }
 
+  prove every mention in caption.mentions {
+    if identity.plays_after_leaving(record, mention, window) {
+      any finding in about_players { finding.problem is :impossible(_, :already_off(_)) }
+    }
+  }
+
   about_players + about_scores
 }
 

@@ -86,7 +86,7 @@ pub spec fn is_field_action(mention: Mention) -> Bool {
 }
 
 // Whether the event's minute, or a break that comes just before it, begins by this time.
-spec fn may_precede(record: Record, event: Event, time: Int) -> Bool {
+pub spec fn may_precede(record: Record, event: Event, time: Int) -> Bool {
   event.span.first <= time or any at in 1..record.schedule.periods.size {
     record.schedule.periods[at].first == event.span.first
       and record.schedule.periods[at - 1].last <= time
