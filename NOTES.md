@@ -1,16 +1,15 @@
 # Notes
 
 ## Open questions about the spec
-- **After extra time, is "1-1 at full time" the score after 90 minutes?** Taken as no, so it's corrected to the final score. "After 90 minutes" and "in normal time" are left alone.
-- **Does "after being substituted" show a player leaving the field?** Taken as yes only if the picture could be from when they left. The same goes for "after being sent off".
-- **Does "warms up", with no place, say that a player is off the field?** Taken as no.
-- **Is "Albers shoots" wrong if Albers was an unused substitute and the picture has no usable time?** Taken as yes, though it could be a kickabout in a break. It's left alone if the caption mentions the warm-up, or the picture is placed outside play. This is an exception to rule 4.
+- **Is "Silvera (14) is carried off", long after he left, a caption that has him off the field?** Taken as no, since it has him leaving it at a time when he didn't. So it gets the reason, and no number.
+- **Should "Slivera (9) leaves the field" get Silvera suggested at the time that he left?** Taken as no, as before. With no substitution, card or place such as the stands, only being carried, stretchered or helped off brings back a player who may have left.
+- **Should "Rovers' Silvera applauds", after he left, still get "Harbour City"?** Taken as yes, since only numbers were said to be held back. That correction can hide a wrong name too.
 
 ## Rules that must always hold
 1. All pictures from one camera share one offset and keep their order.
 2. A player is never suggested for action on the field after leaving it, whatever places the caption mentions.
 3. With too few identifiable events to fix the clock, time-based checks are marked unavailable, and no finding rests on the picture's time.
-4. A caption that agrees with the record isn't reported.
+4. A caption that agrees with the record isn't reported. The one exception is an unused substitute's kickabout, below.
 5. A suggested number or score is the record's own.
 6. Adding a heading, a credit, a place in the frame or a nationality to a caption changes nothing in the report but the quoted caption.
 7. If a camera's clock is fixed, and its live pictures of events are prompt and rightly captioned, its true offset is within the margin, however late its other pictures are.
@@ -34,6 +33,10 @@
 - A caption may leave the last words off the record's name, such as "Jr." or a second surname. It may add a first name where the record has none, or only its initial. Any other form needs an alias.
 - A name that's in neither lineup is reported only if it has a shirt number or an action, or is given with a team and is a near spelling of just one player in the match, who's on that team. A bare team after the name doesn't count. In a caption that's all in one case, it needs a number. Referees and coaches aren't players.
 - A near spelling is one slip away, or two in a name of eight characters or more. If its surname is right, it's reported without a number or an action only if most of the first name is right too: "Ken Long" is, and "Dan Long" and "P. Long" aren't.
+- "After being substituted" or "after being sent off" shows a player leaving the field only if the picture could be from when they left.
+- "Warms up", with no place, doesn't say that a player is off the field.
+- "Albers shoots" is reported if Albers was an unused substitute and the picture has no usable time, though it could be a kickabout. It's left alone if the caption mentions the warm-up, or the picture is placed outside play.
+- After extra time, a score "at full time" is the final one, and is corrected to it. "After 90 minutes" and "in normal time" are left alone.
 - Substitutes may kick a ball before the match and in breaks. Past-tense actions are checked against the record, but not against the time. Actions in shoot-outs, warm-ups and other matches aren't checked. A first leg may be this match or an earlier one, so in a sentence that mentions it, only the pictured action and the score that its goal made are checked.
 - A goal isn't checked if its caption says that one was disallowed, overturned or offside, even in another sentence.
 - An own goal isn't "scoring" unless the caption says so, as with "own goal" or "into his own net". A second yellow is both a booking and a sending-off.

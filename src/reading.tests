@@ -493,3 +493,23 @@ test "a coach or a referee may have nearly a player's name" {
 
   expect problems("30", caption.replace("@", "Chidi Okafur")) == []
 }
+
+test "a team that's written more fully than in the record is read by its alias" {
+  json = sample.match_json.replace("Harbour City", "Inter").replace("Northgate Rovers", "AC Milan")
+  record = record_file.parse(json.replace("Mariners", "Inter Milan"))
+  expect review.review(record, [photo("30", "Inter Milan's Long shoots")])[0].flagged() == 0
+}
+
+test "after extra time, the score at full time is the final one" {
+  extra =
+    `"2026-05-09 16:52:40" }, { "start": "2026-05-09 17:00:00", "end": "2026-05-09 17:15:00" }`
+  json = sample.match_json.replace(`"2026-05-09 16:52:40" }`, extra).replace(`"84"`, `"95"`)
+  record = record_file.parse(json)
+  cameras =
+    review.review(record, [photo("30", "2-1 at full time"), photo("31", "2-1 after 90 minutes")])
+  expect cameras[0].flagged() == 1
+  expect report.text(record, cameras, false).contains("The final score was 3-1")
+}
+
+expect problems("83", "Slivera (9) warms up")
+  == ["impossible identification: Slivera isn't in either lineup."]
