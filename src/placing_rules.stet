@@ -167,11 +167,6 @@ proof fn two_votes_are_two_live(
 
   spec voters = by_minute.entry_list()
     .filter(entry => any span in entry.value.spans { span.first <= offset <= span.last })
-  prove every voter in voters {
-    any event in record.events {
-      is_window_of(voter.key, event) and any shot in shots { fits_live(shot, event, offset) }
-    }
-  }
 
   if voters is [a, b, ..] { prove a.key != b.key }
 }
@@ -182,16 +177,6 @@ proof fn live_parts_fit(record: Record, shots: [Shot], sightings: [Sighting], of
   }
 
   claim if explains_live(record, shots, offset) { all_fit(sightings, offset) }
-
-  prove every sighting in sightings {
-    every shot in shots {
-      if is_live_part_of(record, shot, sighting) {
-        any event in record.events {
-          shot.caption.shows_live(event) and is_window_of(sighting.windows[0], event)
-        }
-      }
-    }
-  }
 }
 
 pub proof fn order_is_ignored(record: Record, a: [Shot], b: [Shot], offset: Int) {

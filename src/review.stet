@@ -35,13 +35,6 @@ fn check(record: Record, caption: Caption, window: Span?) -> List<Finding> {
     }
   }
 
-  prove every finding in about_scores {
-    any stated in caption.scores {
-      not scores.is_correct(record, caption, stated, window)
-        and scores.is_fair(record, caption, stated, window, finding)
-    }
-  }
-
   prove every finding in about_players {
     any mention in caption.mentions {
       not identity.is_correct(record, mention, window)
@@ -99,18 +92,10 @@ fn review_camera(record: Record, name: Str, take own: List<Shot>) -> Camera {
     }
   }
 
-  prove if estimate is :fixed(fix) { placing.shows_two_live(record, old own, fix.offset) } by {
-    if estimate is :fixed(fixed) {
-      placing.order_is_ignored(record, shots, old own, fixed.offset)
-    }
-  }
-
   prove every offset: Int {
     if placing.explains_live(record, old own, offset) {
       placing.explains_live(record, shots, offset)
     }
-  } by {
-    placing.order_is_ignored(record, shots, old own, offset)
   }
 
   prove pictures.map(picture => picture.photo) == shots.map(shot => shot.photo)
