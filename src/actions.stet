@@ -199,14 +199,18 @@ fn Reader.is_verbless(self, at: Int) -> Bool { is_word_at(@parts, at, ["on", "un
 
 // Whether the verb that goes with such a phrase, at `at..end`, is past. It may come on either side.
 fn Reader.has_past_verb(self, at: Int, end: Int) -> Bool {
-  around = @lead_up_to(at) + @parts[end..]
-  first = around.find_where(
-    part => part.key() is some(key) and key is not "he" | "she" and not key.ends_with("ly")
-  ) else return false
+  opens_in_past(@lead_up_to(at)) else opens_in_past(@parts[end..]) else false
+}
 
-  // In "on the ball, watched by Reed", that isn't the verb.
-  verb = around[first].key() else panic("it's a word")
-  (verb.ends_with("ed") and not is_word_at(around, first + 1, ["by"]))
+// Whether the first word that could be a verb is past, if there is one.
+fn opens_in_past(parts: [Part]) -> Bool? {
+  at = try parts.find_where(
+    part => part.key() is some(key) and key is not "he" | "she" and not key.ends_with("ly")
+  )
+  verb = try parts[at].key()
+
+  // "On the ball, watched by Reed" isn't past.
+  (verb.ends_with("ed") and not is_word_at(parts, at + 1, ["by"]))
     or past_verbs.has(verb)
     or past_auxiliaries.has(verb)
     or irregular_past.has(verb)
