@@ -12,10 +12,9 @@ pub data Name {
   text: Text,
   players: List<Shirt>,       // everyone in the lineups who goes by this name
   similar: List<Shirt> = [],  // if nobody does, those whose names are close
-  // whether they're close by more than a surname, and it's no official's
-  is_misspelt: Bool = false,
-  number: Int? = none,  // as the caption gives it
-  side: Side? = none,   // as the caption gives it
+  is_misspelt: Bool = false,  // close by more than a surname, and no official's
+  number: Int? = none,        // as the caption gives it
+  side: Side? = none,         // as the caption gives it
 }
 
 pub type Part = name(Name) | team(Side) | token(Token)
