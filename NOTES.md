@@ -1,31 +1,36 @@
 # Notes
 
 ## Open questions about the spec
-- **Is "Silvera (14) is carried off", long after he left, a caption that has him off the field?** Taken as no, since it has him leaving it at a time when he didn't. So it gets the reason, and no number.
-- **Should "Slivera (9) leaves the field" get Silvera suggested at the time that he left?** Taken as no, as before. With no substitution, card or place such as the stands, only being carried, stretchered or helped off brings back a player who may have left.
-- **Should "Rovers' Silvera applauds", after he left, still get "Harbour City"?** Taken as yes, since only numbers were said to be held back. That correction can hide a wrong name too.
+- **Is rule 7 now only about clocks that captions fix?** Taken as yes. It used to cover every fixed clock, but sync frames set the margin "even if its captions could have fixed it", and a lone wrong one can go unnoticed. So one right live picture doesn't overrule a wrong sync frame, and rule 8 covers those clocks.
 
 ## Rules that must always hold
-1. All pictures from one camera share one offset and keep their order.
+1. All pictures from one camera share one offset and keep their order. Another camera can affect them only through their own camera's links to it.
 2. A player is never suggested for action on the field after leaving it, whatever places the caption mentions.
-3. With too few identifiable events to fix the clock, time-based checks are marked unavailable, and no finding rests on the picture's time.
+3. With no usable sync frame and too few identifiable events, or when sync frames disagree or events contradict them, time-based checks are marked unavailable, and no finding rests on the picture's time.
 4. A caption that agrees with the record isn't reported. The one exception is an unused substitute's kickabout, below.
 5. A suggested number or score is the record's own.
 6. Adding a heading, a credit, a place in the frame or a nationality to a caption changes nothing in the report but the quoted caption.
-7. If a camera's clock is fixed, and its live pictures of events are prompt and rightly captioned, its true offset is within the margin, however late its other pictures are.
+7. If captions fix a camera's clock, and its live pictures of events are prompt and rightly captioned, its true offset is within the margin, however late its other pictures are.
+8. If sync frames fix a camera's clock, and they're right, its true offset is within the margin, whatever its captions say. A link is right only if the other camera's true offset is within its own margin.
 
 ## Other rules
 - An event's pictures are taken from 30 seconds before its minute to 90 seconds after it.
 - Fractions of a second are dropped, so a camera's pictures from one second keep the file's order.
-- It takes three events, in different minutes, to fix a clock, so that one wrong caption can be outvoted.
+- With no usable sync frame, it takes three events, in different minutes, to fix a clock, so that one wrong caption can be outvoted.
 - A burst of frames, or several events in one minute, count once toward the clock. So a caption that fits two events up to five minutes apart, such as a player's two quick goals, doesn't count if another picture within three minutes already counts for one of them. If they're up to two minutes apart, it never counts.
 - A picture "after being booked" or the like may be from long after, even if its caption also shows another event live. If pictures of two events themselves agree on an offset, it counts toward the clock only if it agrees with them.
-- A clock also stays unfixed if offsets more than six minutes apart come within one event of the best, or if an offset outside the margin explains every live picture.
+- With no usable sync frame, a clock also stays unfixed if offsets more than six minutes apart come within one event of the best, or if an offset outside the margin explains every live picture.
+- A clock that sync frames fix has the middle offset of those that they all allow, or the faster of two.
+- If no offset suits all of a camera's sync frames, the report names the first, in the order taken, to disagree with an earlier one, and before it the first that it disagrees with.
+- If events contradict sync frames, the report gives the most events that any offset has. They're counted as they are to fix a clock.
+- A camera or an id may have a slash in it, so a link is compared whole with each picture's `camera/id`, capitals and all.
 - A picture is paired by its action and time, even if its name is wrong. It's left unpaired if two events fit equally well (other than one player's in one minute), or if its event is earlier than the previous picture's.
 - A player is suggested, in this order: for a near spelling, for doing the pictured deed, for wearing the caption's number, or for holding the named player's place through substitutions.
 - During play, someone who has left is suggested for any way of leaving the field, such as "is carried off", only around the time that they left. A picture is from during play if its whole margin is.
+- With no substitution, card or place such as the stands, only being carried, stretchered or helped off brings back a player who may have left. So "Slivera (9) leaves the field" doesn't get Silvera suggested, even at the time that he left.
 - Without a time, nobody who left during the match is suggested for action on the field, even to correct a spelling.
-- Correcting a shirt number isn't suggesting a player. But if the picture's whole margin is in play and the player would be ruled out for "shoots", a wrong number gets the reason and no suggestion. It's still corrected if any part of the caption gives the player a goal, card or substitution, or says that they themselves are off the field. Leaving it, as in "is carried off", isn't enough. A name that fits several players gets no reason, unless its team tells them apart.
+- Correcting a shirt number isn't suggesting a player. But if the picture's whole margin is in play and the player would be ruled out for "shoots", a wrong number gets the reason and no suggestion. It's still corrected if any part of the caption gives the player a goal, card or substitution, or says that they themselves are off the field. Leaving it isn't enough, so "Silvera (14) is carried off", long after he left, gets the reason and no number. A name that fits several players gets no reason, unless its team tells them apart.
+- Only numbers are held back in that way. "Rovers' Silvera applauds", after he left, still gets "Harbour City".
 - Play is excused by a mention of warming up, the bench, the dugout, the stands or the tunnel, though that isn't enough to have a player who has left suggested. The touchline or sidelines excuse it only if the player is said to sit, watch or warm up there. Scoring counts as play, but a celebration, card or substitution on the touchline isn't checked against the time.
 - In "holds off", "under pressure from" and the like, both players are playing. "On the ball" and "under pressure" take their tense from the verb beside them.
 - A player who's ruled out gets no finding about their number or team.

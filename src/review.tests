@@ -489,3 +489,11 @@ test "walking off after being substituted is held to the time of the substitutio
 }
 
 expect told("63", "Silvera is substituted on the touchline") == ""
+
+test "a bare way of leaving accounts for nobody, and a team is corrected for a player who has left" {
+  expect told("83", "Silvera (14) is carried off")
+    == "Marco Silvera wears 9, not 14, and had been substituted at 63'."
+  expect told("63", "Slivera (9) leaves the field") == "Slivera isn't in either lineup."
+  expect told("83", "Rovers' Silvera applauds")
+    == "Marco Silvera plays for Harbour City. > Harbour City"
+}
