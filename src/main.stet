@@ -10,7 +10,7 @@ import ./review
 // Checks soccer photo captions against the match record.
 data Options {
   record: cli.File,  // the match record, in JSON
-  photos: cli.File,  // CSV with the columns id, camera, time and caption
+  photos: cli.File,  // CSV with the columns id, camera, time, caption and perhaps sync
   all: Bool,         // list every picture and its event, even if nothing is wrong
 }
 
@@ -29,7 +29,8 @@ fn run(options: Options) -> u8 {
     return refuse(options.record, e.message)
   }
 
-  listed = photos.parse(io.read_text(options.photos.path())) catch photos.BadPhotos(e) {
+  rows = io.read_text(options.photos.path())
+  listed = photos.parse(rows, record.schedule) catch photos.BadPhotos(e) {
     return refuse(options.photos, e.message)
   }
 

@@ -3,10 +3,14 @@ import server/scenarios { CommandResult, run_command, write_file }
 import ./sample
 
 // Runs the command on the example match and these rows of photos.
-fn run_on(rows: Str, options: Str = "") -> CommandResult {
+fn run_on(rows: Str, options: Str = "", header: Str = "id,camera,time,caption") -> CommandResult {
   write_file("match.json", sample.match_json)
-  write_file("photos.csv", "id,camera,time,caption\n{rows}")
+  write_file("photos.csv", "{header}\n{rows}")
   run_command("match.json photos.csv{options}")
+}
+
+fn run_synced(rows: Str, options: Str = "") -> CommandResult {
+  run_on(rows, options, "id,camera,time,caption,sync")
 }
 
 test "a wrong number and a wrong team are corrected" with scenarios {
@@ -592,5 +596,22 @@ test "a misspelt name is reported if it's given with its team" with scenarios {
       3 of 9 captions to correct.
 
       """
+  })
+}
+
+fn refused(message: Str) -> CommandResult {
+  CommandResult { exit_code: 2, stderr: "captions: photos.csv: {message}\n" }
+}
+
+test "a sync frame needs a time, and a minute that was played" with scenarios {
+  rows = """
+    p1,Lee,2026-05-09 15:23:00,Marco Silvera scores.,23
+    p2,Lee,2026-05-09 15:50:00,Ben Long shoots.,45+9
+    """
+
+  scenarios.run(main, autostart: false, () => {
+    expect run_synced(rows) == refused("line 3: none of the periods has a minute 45+9")
+    expect run_synced("p1,Lee,,Marco Silvera scores.,23")
+      == refused("line 2: a sync frame needs a time")
   })
 }

@@ -1,13 +1,17 @@
+import ./sample
+
+fn photos_in(text: Str) -> List<Photo> { parse(text, sample.record().schedule) }
+
 test "columns are found by name, and a time may be blank" {
   text = "\u{feff}Caption, ID,credit,camera,time\r\n\"Reed, left\",1,Ann,A,1970-01-01 00:01:00\r\n,1,Bo,B,"
-  expect parse(text) == [
+  expect photos_in(text) == [
     Photo { id: "1", camera: "A", time: 60, caption: "Reed, left" },
     Photo { id: "1", camera: "B", time: none, caption: "" },
   ]
 }
 
-fn refusal(rows: Str) -> Text {
-  _ = parse("id,camera,time,caption\n{rows}") catch e { return e.message }
+fn refusal(rows: Str, header: Str = "id,camera,time,caption") -> Text {
+  _ = photos_in("{header}\n{rows}") catch e { return e.message }
   "accepted"
 }
 
@@ -22,4 +26,35 @@ test refusal {
 expect refusal("1,A,,Reed, left")
   == "a row has a different number of cells than the header, on line 2"
 
-expect parse("id,time,caption") fails BadPhotos { message: `the first line has no column "camera"` }
+expect photos_in("id,time,caption") fails BadPhotos {
+  message: `the first line has no column "camera"`,
+}
+
+const with_sync = "id,camera,time,caption, Sync"
+
+fn sync_of(written: Str) -> Sync? {
+  photos_in("{with_sync}\n1,A,1970-01-01 00:00:00,,{written}")[0].sync
+}
+
+test "a sync is blank, a time or a minute" {
+  expect sync_of(each("", " ")) is none
+  expect sync_of(each("1970-01-01 00:01:00", "1970:01:01 00:01:00", " 1970-01-01T00:01:00.9 "))
+    == :time(60)
+
+  (written, minute) = each(("67", "67"), ("67'", "67"), ("45+2", "45+2"), (" 45+2' ", "45+2"))
+  middle = sample.during(minute)
+  expect sync_of(written) == :minute(Span { first: middle - 30, last: middle + 29 })
+}
+
+test "a sync that's unreadable, or a minute that wasn't played, is refused" {
+  written = each("noon", "15:00:00", "-5", "45+", "2026-05-09")
+  expect refusal("1,A,,,\n2,A,2026-05-09 15:00:00,,{written}", with_sync)
+    == "line 3: the sync \"{written}\" isn't a time or a minute"
+
+  minute = each("0", "45+4", "44+1", "91")
+  expect refusal("1,A,2026-05-09 15:00:00,,{minute}", with_sync)
+    == "line 2: none of the periods has a minute {minute}"
+}
+
+expect refusal("1,A,,,{each("23", "2026-05-09 15:00:00")}", with_sync)
+  == "line 2: a sync frame needs a time"
