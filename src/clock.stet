@@ -21,11 +21,18 @@ pub data Testimony {
   prompt: List<Span>,    // the offsets that explain every live picture
 }
 
-// `offset` is the best guess, and `events` agree with it. Findings have to hold for all of `range`,
-// which has every offset that would win if one more event were on its side.
-pub data Fix { offset: Int, range: Span, events: Int }
+// How many events or sync frames agree with a clock's offset.
+pub type Basis = events(Int) | sync_frames(Int)
 
-pub type Estimate = fixed(Fix) | too_few_events(agreeing: Int) | ambiguous
+// `offset` is the best guess, and findings have to hold for all of `range`. Going by events, that
+// has every offset that would win if one more event were on its side.
+pub data Fix { offset: Int, range: Span, basis: Basis }
+
+pub type Estimate =
+  | fixed(Fix)
+  | too_few_events(agreeing: Int)
+  | ambiguous
+  | frames_disagree(earlier_id: Text, later_id: Text)
 
 pub fn Evidence.supports(self, offset: Int) -> Bool { @spans.any(span => span.has(offset)) }
 
@@ -102,8 +109,13 @@ proof fn an_end_does_as_well(testimony: Testimony, spans: [Span], offset: Int) {
 }
 
 pub fn estimate(testimony: Testimony) -> Estimate {
+  claim result is :fixed(_) | :too_few_events(_) | :ambiguous
+
   // A clock is only fixed by three events or more, and only lacks events if no offset has three.
-  claim if result is :fixed(fix) { counted(testimony, fix.offset) == fix.events >= 3 }
+  claim if result is :fixed(fix) {
+    fix.basis is :events(events) and counted(testimony, fix.offset) == events >= 3
+  }
+
   claim if result is :too_few_events(_) {
     every offset: Int { counted(testimony, offset) < 3 }
   }
@@ -111,8 +123,8 @@ pub fn estimate(testimony: Testimony) -> Estimate {
   // No offset does better, and the range has every offset that comes within one event.
   claim if result is :fixed(fix) {
     every offset: Int {
-      counted(testimony, offset) <= fix.events
-        and if counted(testimony, offset) >= fix.events - 1 {
+      counted(testimony, offset) <= counted(testimony, fix.offset)
+        and if counted(testimony, offset) >= counted(testimony, fix.offset) - 1 {
           fix.range.first <= offset <= fix.range.last
         }
     }
@@ -181,7 +193,7 @@ pub fn estimate(testimony: Testimony) -> Estimate {
 
   // Two pictures of one minute get the true offset one vote, but may fit two events elsewhere.
   if not testimony.prompt.all(span => range.contains(span)) { return :ambiguous }
-  :fixed(Fix { offset: best_offset(testimony, range, most), range, events: most })
+  :fixed(Fix { offset: best_offset(testimony, range, most), range, basis: :events(most) })
 }
 
 // Of the offsets with `most` votes, returns the middle one of those that explain the most pictures.

@@ -9,7 +9,7 @@ fn estimate_live(events: [Evidence]) -> Estimate {
 
 test "three events fix the clock, and the range allows for one of them being wrong" {
   expect estimate_live([event([0]), event([20]), event([60])])
-    == :fixed(Fix { offset: 80, range: Span { first: 20, last: 120 }, events: 3 })
+    == :fixed(Fix { offset: 80, range: Span { first: 20, last: 120 }, basis: :events(3) })
 }
 
 test "a burst of frames counts as one event" {
@@ -61,7 +61,10 @@ test "agrees with trying every offset" (events: [(Few, Few); 5]) {
     :ambiguous => expect most >= 3 and last - first > 360
     :fixed(fix) => {
       expect most >= 3 and last - first <= 360
-      expect tally[fix.offset] == most and fix.events == most and fix.range == Span { first, last }
+      expect tally[fix.offset] == most
+        and fix.basis == :events(most)
+        and fix.range == Span { first, last }
     }
+    :frames_disagree(_, _) => panic("there are no sync frames")
   }
 }

@@ -615,3 +615,89 @@ test "a sync frame needs a time, and a minute that was played" with scenarios {
       == refused("line 2: a sync frame needs a time")
   })
 }
+
+test "a picture of the time fixes a clock, without events" with scenarios {
+  rows = """
+    s1,Lee,2026-05-09 14:34:00,,2026-05-09 14:30:00
+    p1,Lee,2026-05-09 15:27:00,Marco Silvera scores to make it 1-0.,
+    p2,Lee,2026-05-09 15:33:30,Ben Long shoots with the score at 2-0.,
+    p3,Lee,2026-05-09 16:27:00,Silvera shoots.,
+    p4,Lee,2026-05-09 16:44:00,Tom Reed tackles Ben Long.,
+    """
+
+  scenarios.run(main, autostart: false, () => {
+    result = run_synced(rows, " --all")
+    expect result.exit_code == 1
+    expect result.stdout == """
+      Camera Lee, 5 pictures
+        Its clock is 0:04:00 fast, to within 10 s, going by 1 sync frame.
+
+        s1, taken before kickoff
+          ""
+
+        p1, taken at about 23': goal by Marco Silvera (23')
+          "Marco Silvera scores to make it 1-0."
+
+        p2, taken at about 30'
+          "Ben Long shoots with the score at 2-0."
+          wrong score: The score can only be 1-0 (Harbour City first), not 2-0.
+            suggest: Harbour City 1-0 Northgate Rovers
+
+        p3, taken at about 65'
+          "Silvera shoots."
+          impossible identification: Marco Silvera had been substituted at 63'.
+            suggest: Jonas Berg (14) of Harbour City
+
+        p4, taken at about 82'
+          "Tom Reed tackles Ben Long."
+          impossible identification: Tom Reed had been sent off at 71'.
+
+      3 of 5 captions to correct.
+
+      """
+  })
+}
+
+test "minutes fix a clock, and a sync frame is checked like any other picture" with scenarios {
+  rows = """
+    o1,Osei,2026-05-09 14:23:00,Marco Silvera scores.,23
+    o2,Osei,2026-05-09 14:47:00,Northgate players celebrate.,45+1
+    o3,Osei,2026-05-09 15:27:50,Silvera shoots.,
+    k1,Kim,2026-05-09 16:20:00,Marco Silvera scores.,58'
+    k2,Kim,2026-05-09 16:44:00,Ben Long shoots.,
+    """
+
+  scenarios.run(main, autostart: false, () => {
+    result = run_synced(rows, " --all")
+    expect result.exit_code == 1
+    expect result.stdout == """
+      Camera Osei, 3 pictures
+        Its clock is 0:59:49 slow, to within 60 s, going by 2 sync frames.
+
+        o1, taken at about 23': goal by Marco Silvera (23')
+          "Marco Silvera scores."
+
+        o2, taken at about 45+2'
+          "Northgate players celebrate."
+
+        o3, taken at about 70'
+          "Silvera shoots."
+          impossible identification: Marco Silvera had been substituted at 63'.
+            suggest: Jonas Berg (14) of Harbour City
+
+      Camera Kim, 2 pictures
+        Its clock is 0:03:51 fast, to within 90 s, going by 1 sync frame.
+
+        k1, taken at about 58': goal by Chidi Okafor (58')
+          "Marco Silvera scores."
+          impossible identification: The record has no goal by Marco Silvera at this time, only at 23'.
+            suggest: Chidi Okafor (7) of Harbour City
+
+        k2, taken at about 82'
+          "Ben Long shoots."
+
+      2 of 5 captions to correct.
+
+      """
+  })
+}

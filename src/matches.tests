@@ -284,7 +284,9 @@ fn Trial.count_minutes(self, passes: fn(Happening) -> Bool) -> Int {
 
 test "a clock is fixed only by three minutes that its own camera really pictured" (seed: Int) {
   for run in desk(seed, Errors {}).trials {
-    if run.camera.clock is :fixed(fix) { expect 3 <= fix.events <= run.count_minutes(_ => true) }
+    if run.camera.clock is :fixed(fix) {
+      expect fix.basis is :events(events) and 3 <= events <= run.count_minutes(_ => true)
+    }
   }
 }
 
@@ -299,9 +301,10 @@ test "every pictured event that's seven minutes from any other counts toward the
     )
 
     match run.camera.clock {
-      :fixed(fix) => expect fix.events >= clear
+      :fixed(fix) => expect fix.basis is :events(events) and events >= clear
       :too_few_events(agreeing) => expect agreeing >= clear
       :ambiguous => {}
+      :frames_disagree(_, _) => panic("there are no sync frames")
     }
   }
 }

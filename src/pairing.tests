@@ -10,7 +10,7 @@ fn paired(from: Str, to: Str, captions: [(Str, Str)]) -> Text {
     caption: Caption.read(Directory(record), text),
   })
 
-  fix = Fix { offset: 3600, range: Span { first: 3600, last: 3600 }, events: 3 }
+  fix = Fix { offset: 3600, range: Span { first: 3600, last: 3600 }, basis: :events(3) }
   shown: List<Text> = pair(record, shots, fix).map(pair => if pair is some(event) {
     "{record.events.find(event) else panic("it's from the record")}"
   } else {

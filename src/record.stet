@@ -74,7 +74,11 @@ pub data Event {
 
 // When an event's pictures are taken: from a little before its minute, since the record is kept by
 // hand, until its celebration or protest is over.
-pub fn Event.window(self) -> Span { Span { first: @span.first - 30, last: @span.last + 90 } }
+pub fn window_around(minute: Span) -> Span {
+  Span { first: minute.first - 30, last: minute.last + 90 }
+}
+
+pub fn Event.window(self) -> Span { window_around(@span) }
 
 // A picture with no window could be from any time.
 pub fn Event.may_be_seen_in(self, window: Span?) -> Bool {

@@ -11,6 +11,7 @@ import ./photos { Photo }
 import ./placing { Placement, Shot }
 import ./record { Event, Record }
 import ./scores
+import ./sync
 import ./timeline { Span }
 
 // With no placement, time-based checks were unavailable.
@@ -58,16 +59,20 @@ fn in_order(take shots: List<Shot>) -> List<Shot> {
   shots
 }
 
+fn clock_from(record: Record, ordered: [Shot]) -> Estimate {
+  sync.estimate(ordered, placing.gather_evidence(record, ordered))
+}
+
 fn review_camera(record: Record, name: Str, take own: List<Shot>) -> Camera {
   claim is_permutation(photos_of(result), (old own).map(shot => shot.photo))
-  claim result.clock == clock.estimate(placing.gather_evidence(record, in_order(old own)))
+  claim result.clock == clock_from(record, in_order(old own))
   claim rests_on_three_minutes(record, old own, result)
   claim withstands_late_pictures(record, old own, result)
   claim shares_one_offset(result) and keeps_order(result)
   claim result.name == name and judges_each_picture(record, old own, result)
 
   shots = in_order(own)
-  estimate = clock.estimate(placing.gather_evidence(record, shots))
+  estimate = clock_from(record, shots)
   pairs = if estimate is :fixed(fix) {
     pairing.pair(record, shots, fix)
   } else {
@@ -86,7 +91,9 @@ fn review_camera(record: Record, name: Str, take own: List<Shot>) -> Camera {
     picture.photo == shots[at].photo and picture.event == pairs[at]
   }
 
-  prove if estimate is :fixed(fix) { placing.shows_three_minutes(record, old own, fix.offset) } by {
+  prove if estimate is :fixed(fix) and fix.basis is :events(_) {
+    placing.shows_three_minutes(record, old own, fix.offset)
+  } by {
     if estimate is :fixed(fixed) {
       placing.order_is_ignored(record, shots, old own, fixed.offset)
     }

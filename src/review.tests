@@ -57,7 +57,7 @@ test "each of a player's two quick goals still counts if it's pictured" {
   first = [photo("23", "Silvera scores"), photo("24", "Silvera celebrates his goal")]
   third = each(photo("26", "Silvera scores"), photo("34", "Kamara is booked"))
   expect review(quick_brace("34"), first + [third, anchors()[0]])[0].clock is :fixed(fix)
-    and fix.events == 3
+    and fix.basis == :events(3)
     and fix.range.has(3600)
 }
 
@@ -104,7 +104,7 @@ test "a long burst of a sending-off that the record lists twice is quick to plac
   red = `, { "minute": "71", "team": "away", "type": "red", "player": 4 }`
   record = record_file.parse(sample.match_json.replace(from, from + red))
   burst = List.filled(100, photo("71", "Reed is sent off"))
-  expect review(record, burst + anchors())[0].clock is :fixed(fix) and fix.events == 4
+  expect review(record, burst + anchors())[0].clock is :fixed(fix) and fix.basis == :events(4)
 }
 
 test "a clock can be wrong by years" {

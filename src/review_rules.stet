@@ -7,14 +7,16 @@ spec fn taken_by(camera: Str, shots: [Shot]) -> [Shot] {
   shots.filter(shot => shot.photo.camera == camera)
 }
 
-// A clock is only fixed if its offset fits three of these pictures to events in three minutes.
+// Events only fix a clock if its offset fits three of these pictures to events in three minutes.
 spec fn rests_on_three_minutes(record: Record, shots: [Shot], camera: Camera) -> Bool {
-  if camera.clock is :fixed(fix) { placing.shows_three_minutes(record, shots, fix.offset) }
+  if camera.clock is :fixed(fix) and fix.basis is :events(_) {
+    placing.shows_three_minutes(record, shots, fix.offset)
+  }
 }
 
 // Two of those are pictured live, and the margin has every offset that the live pictures allow.
 spec fn withstands_late_pictures(record: Record, shots: [Shot], camera: Camera) -> Bool {
-  if camera.clock is :fixed(fix) {
+  if camera.clock is :fixed(fix) and fix.basis is :events(_) {
     placing.shows_two_live(record, shots, fix.offset) and every offset: Int {
       if placing.explains_live(record, shots, offset) {
         fix.range.first <= offset <= fix.range.last

@@ -9,6 +9,10 @@ pub fn Span.has(self, second: Int) -> Bool { @first <= second <= @last }
 pub fn Span.overlaps(self, other: Span) -> Bool { @first <= other.last and other.first <= @last }
 pub fn Span.contains(self, other: Span) -> Bool { @first <= other.first and other.last <= @last }
 
+pub fn Span.widened(self, seconds: Int) -> Span {
+  Span { first: @first - seconds, last: @last + seconds }
+}
+
 pub fn Span.shared_with(self, other: Span) -> Span? {
   if not @overlaps(other) { return none }
   Span { first: max(@first, other.first), last: min(@last, other.last) }

@@ -105,9 +105,16 @@ pub fn clock_state(estimate: Estimate) -> Text {
   match estimate {
     :fixed(fix) => {
       margin = max(fix.offset - fix.range.first, fix.range.last - fix.offset)
-      "Its clock is {offset(fix.offset)}, to within {margin} s, going by {fix.events} events."
+      basis = match fix.basis {
+        :events(count) => "{count} events"
+        :sync_frames(count) => count.with_noun("sync frame", "sync frames")
+      }
+
+      "Its clock is {offset(fix.offset)}, to within {margin} s, going by {basis}."
     }
     :too_few_events(agreeing) => "Time-based checks are unavailable: its clock needs {clock.min_events} identifiable events that agree, and has {agreeing}."
     :ambiguous => "Time-based checks are unavailable: its events fit more than one clock offset."
+    :frames_disagree(earlier, later) =>
+      "Time-based checks are unavailable: sync frames {earlier} and {later} disagree."
   }
 }

@@ -1,0 +1,44 @@
+// Sets a camera's clock from its sync frames, which are pictures whose real time the desk knows.
+import ./clock { Estimate, Fix, Testimony }
+import ./placing { Shot }
+import ./record
+import ./timeline { Span }
+
+const time_slack_seconds = 10
+
+// A sync frame, and the offsets that it allows.
+data Frame { id: Text, offsets: Span } where offsets.first <= offsets.last
+
+// All the record's times that a sync frame may be from.
+fn window_of(shot: Shot) -> Span? {
+  match try shot.photo.sync {
+    :time(time) => Span { first: time, last: time }.widened(time_slack_seconds)
+    :minute(span) => record.window_around(span)
+  }
+}
+
+fn frame_in(shot: Shot) -> Frame? {
+  window = try window_of(shot)
+  time = try shot.photo.time
+  Frame {
+    id: shot.photo.id,
+    offsets: Span { first: time - window.last, last: time - window.first },
+  }
+}
+
+// Goes by the sync frames among these shots, which are in the order taken, or else by the events.
+pub fn estimate(shots: [Shot], testimony: Testimony) -> Estimate {
+  frames = shots.filter_map(frame_in)
+  var range = frames.first()?.offsets else return clock.estimate(testimony)
+  for frame in frames {
+    range = range.shared_with(frame.offsets) else {
+      earlier = frames.first_where(other => not other.offsets.overlaps(frame.offsets))
+        else panic("each end of the range is an earlier frame's")
+      return :frames_disagree(earlier.id, frame.id)
+    }
+  }
+
+  // Of two middle offsets, this is the faster.
+  offset = range.first + (range.last - range.first + 1) / 2
+  :fixed(Fix { offset, range, basis: :sync_frames(frames.size) })
+}

@@ -1,0 +1,45 @@
+import ./photos { Photo }
+import ./review
+import ./sample { anchors, during, photo }
+
+// A sync frame from this minute, which has camera A's clock this many seconds fast.
+fn synced(minute: Str, offset: Int) -> Photo {
+  Photo { ..photo(minute, ""), sync: :time(during(minute) + 3600 - offset) }
+}
+
+fn clock_of(photos: [Photo]) -> Estimate { review.review(sample.record(), photos)[0].clock }
+
+fn fixed(offset: Int, first: Int, last: Int, frames: Int) -> Estimate {
+  :fixed(Fix { offset, range: Span { first, last }, basis: :sync_frames(frames) })
+}
+
+test "the margin is what all the sync frames allow, and the offset is its faster middle" {
+  expect clock_of([synced("5", 0)]) == fixed(0, -10, 10, 1)
+  expect clock_of([synced("5", 100), synced("6", 101)]) == fixed(101, 91, 110, 2)
+  expect clock_of([synced("5", -100), synced("6", -101)]) == fixed(-100, -110, -91, 2)
+  expect clock_of([synced("5", 0), synced("6", 20)]) == fixed(10, 10, 10, 2)
+}
+
+test "a sync frame sets the margin even if the captions could have" {
+  minute = Span { first: during("5") - 30, last: during("5") + 29 }
+  expect clock_of(anchors() + [synced("5", 3600)]) == fixed(3600, 3590, 3610, 1)
+  expect clock_of(anchors() + [Photo { ..photo("5", ""), sync: :minute(minute) }])
+    == fixed(3571, 3481, 3660, 1)
+}
+
+test "the first sync frame to disagree is named, after the first that it disagrees with" {
+  expect clock_of([synced("5", 0), synced("6", 21)]) == :frames_disagree("5", "6")
+
+  // In the order taken, 4 agrees with 1, and its clash with 3 is wider than that with 2.
+  frames = [synced("5", 900), synced("4", -15), synced("3", 10), synced("2", 6), synced("1", 0)]
+  expect clock_of(frames) == :frames_disagree("2", "4")
+}
+
+test "sync frames from one second are taken in the file's order" {
+  frames = [Photo { ..synced("5", 0), id: "b" }, Photo { ..synced("5", 50), id: "a" }]
+  expect clock_of(frames) == :frames_disagree("b", "a")
+}
+
+test "events don't fix a clock whose sync frames disagree" {
+  expect clock_of(anchors() + [synced("5", 3600), synced("6", 0)]) == :frames_disagree("5", "6")
+}
