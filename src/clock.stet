@@ -33,6 +33,7 @@ pub type Estimate =
   | too_few_events(agreeing: Int)
   | ambiguous
   | frames_disagree(earlier_id: Text, later_id: Text)
+  | frames_contradicted(events: Int)
 
 pub fn Evidence.supports(self, offset: Int) -> Bool { @spans.any(span => span.has(offset)) }
 
@@ -47,6 +48,10 @@ fn Testimony.votes(self, offset: Int) -> Int {
   claim result == counted(self, offset)
 
   min(supporters(@events, offset), supporters(@live, offset) + 1)
+}
+
+fn Testimony.spans(self) -> List<Span> {
+  @events.flat_map(event => event.spans) + @live.flat_map(event => event.spans)
 }
 
 // The ends of spans that have the most votes, or none of them unless that's at least two. A span
@@ -156,8 +161,7 @@ pub fn estimate(testimony: Testimony) -> Estimate {
       }
   }
 
-  spans =
-    testimony.events.flat_map(event => event.spans) + testimony.live.flat_map(event => event.spans)
+  spans = testimony.spans()
   prove every offset: Int {
     if counted(testimony, offset) > 0 {
       any span in spans {
@@ -213,6 +217,19 @@ fn best_offset(testimony: Testimony, range: Span, most: Int) -> Int {
   }
 
   best[best.size / 2]
+}
+
+// The most votes that any offset in the range has.
+fn Testimony.most_votes(self, range: Span) -> Int {
+  starts = @spans().map(span => span.first).filter(offset => range.has(offset))
+  max(@votes(range.first), starts.map(offset => @votes(offset)).max() else 0)
+}
+
+// Returns the most votes that any offset has, if that's at least two more than any in the range.
+// A lead of one could come from one wrong caption.
+pub fn Testimony.votes_against(self, range: Span) -> Int? {
+  most = @most_votes(Span { first: Int.min_value(), last: Int.max_value() })
+  if most >= @most_votes(range) + 2 { most } else { none }
 }
 
 // The record's time at which a picture was most likely taken.

@@ -56,6 +56,12 @@ test "agrees with trying every offset" (events: [(Few, Few); 5]) {
   most = tally.max() else 0
   first = tally.find_where(count => count >= most - 1) else 0
   last = tally.find_last_where(count => count >= most - 1) else 0
+  for start in 0..650 by 25 {
+    allowed = tally[start..start + 50].max() else 0
+    expect testimony.votes_against(Span { first: start, last: start + 49 })
+      == if most >= allowed + 2 { some(most) } else { none }
+  }
+
   match estimate(testimony) {
     :too_few_events(agreeing) => expect agreeing == most and most < 3
     :ambiguous => expect most >= 3 and last - first > 360
@@ -65,6 +71,6 @@ test "agrees with trying every offset" (events: [(Few, Few); 5]) {
         and fix.basis == :events(most)
         and fix.range == Span { first, last }
     }
-    :frames_disagree(_, _) => panic("there are no sync frames")
+    :frames_disagree(_, _) | :frames_contradicted(_) => panic("there are no sync frames")
   }
 }

@@ -701,3 +701,37 @@ test "minutes fix a clock, and a sync frame is checked like any other picture" w
       """
   })
 }
+
+test "events that contradict a sync frame leave the clock unfixed" with scenarios {
+  rows = """
+    s1,Lee,2026-05-09 14:30:00,,2026-05-09 13:30:00
+    a1,Lee,2026-05-09 15:12:00,Tom Reed is booked.,
+    a2,Lee,2026-05-09 15:23:00,Marco Silvera scores.,
+    p1,Lee,2026-05-09 16:27:30,Silvera shoots.,
+    s2,Osei,2026-05-09 14:30:00,,2026-05-09 14:30:05
+    b1,Osei,2026-05-09 15:12:00,Tom Reed is booked.,
+    b2,Osei,2026-05-09 15:23:00,Marco Silvera scores.,
+    b3,Osei,2026-05-09 15:34:00,Idris Kamara is booked.,
+    p2,Osei,2026-05-09 16:23:00,Silvera shoots.,
+    """
+
+  scenarios.run(main, autostart: false, () => {
+    result = run_synced(rows)
+    expect result.exit_code == 1
+    expect result.stdout == """
+      Camera Lee, 4 pictures
+        Time-based checks are unavailable: 2 identifiable events contradict its sync frames.
+
+      Camera Osei, 5 pictures
+        Its clock is 0:00:05 slow, to within 10 s, going by 1 sync frame.
+
+        p2, taken at about 65'
+          "Silvera shoots."
+          impossible identification: Marco Silvera had been substituted at 63'.
+            suggest: Jonas Berg (14) of Harbour City
+
+      1 of 9 captions to correct. Time-based checks were unavailable for 4.
+
+      """
+  })
+}

@@ -304,7 +304,7 @@ test "every pictured event that's seven minutes from any other counts toward the
       :fixed(fix) => expect fix.basis is :events(events) and events >= clear
       :too_few_events(agreeing) => expect agreeing >= clear
       :ambiguous => {}
-      :frames_disagree(_, _) => panic("there are no sync frames")
+      :frames_disagree(_, _) | :frames_contradicted(_) => panic("there are no sync frames")
     }
   }
 }

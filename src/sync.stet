@@ -38,6 +38,8 @@ pub fn estimate(shots: [Shot], testimony: Testimony) -> Estimate {
     }
   }
 
+  if testimony.votes_against(range) is some(events) { return :frames_contradicted(events) }
+
   // Of two middle offsets, this is the faster.
   offset = range.first + (range.last - range.first + 1) / 2
   :fixed(Fix { offset, range, basis: :sync_frames(frames.size) })

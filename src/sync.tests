@@ -43,3 +43,39 @@ test "sync frames from one second are taken in the file's order" {
 test "events don't fix a clock whose sync frames disagree" {
   expect clock_of(anchors() + [synced("5", 3600), synced("6", 0)]) == :frames_disagree("5", "6")
 }
+
+test "two more events than the sync frames allow contradict them, and one more doesn't" {
+  wrong = synced("5", 0)
+  expect clock_of(anchors()[..1] + [wrong]) == fixed(0, -10, 10, 1)
+  expect clock_of(anchors()[..2] + [wrong]) == :frames_contradicted(2)
+
+  // The sync frame's own caption counts too. It has Okafor's goal, if the clock is right.
+  backed = Photo {
+    ..wrong,
+    time: during("58"),
+    caption: "Okafor scores",
+    sync: :time(during("58")),
+  }
+
+  expect clock_of(anchors()[..2] + [backed]) == fixed(0, -10, 10, 1)
+  expect clock_of(anchors() + [backed]) == :frames_contradicted(3)
+}
+
+test "events agree with sync frames if they fit any offset in the margin" {
+  // The anchors allow offsets from 3481 to 3660.
+  expect clock_of(anchors() + [synced("5", each(3471, 3670))]) is :fixed(_)
+  expect clock_of(anchors() + [synced("5", each(3470, 3671))]) == :frames_contradicted(3)
+}
+
+test "a burst of frames, or pictures from after events, are one event against a sync frame" {
+  pictures = each<List<Photo>>(
+    [photo("23", "Silvera scores"), photo("24", "Silvera scores")],
+    [
+      photo("18", "Reed reacts after being booked"),
+      photo("40", "Kamara reacts after being booked"),
+      photo("69", "Silvera smiles after being substituted"),
+    ],
+  )
+
+  expect clock_of(pictures + [synced("5", 0)]) == fixed(0, -10, 10, 1)
+}

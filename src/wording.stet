@@ -116,5 +116,7 @@ pub fn clock_state(estimate: Estimate) -> Text {
     :ambiguous => "Time-based checks are unavailable: its events fit more than one clock offset."
     :frames_disagree(earlier, later) =>
       "Time-based checks are unavailable: sync frames {earlier} and {later} disagree."
+    :frames_contradicted(events) =>
+      "Time-based checks are unavailable: {events} identifiable events contradict its sync frames."
   }
 }
