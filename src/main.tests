@@ -735,3 +735,59 @@ test "events that contradict a sync frame leave the clock unfixed" with scenario
       """
   })
 }
+
+test "a link sets a clock from another camera's, however that was fixed" with scenarios {
+  rows = """
+    r1,Remote,2026-05-09 03:00:00,The ball hits the net.,Lee/a2
+    r2,Remote,2026-05-09 04:04:30,Silvera shoots.,
+    a1,Lee,2026-05-09 15:12:00,Tom Reed is booked.,
+    a2,Lee,2026-05-09 15:23:00,Marco Silvera scores.,
+    a3,Lee,2026-05-09 15:34:00,Idris Kamara is booked.,
+    t1,Tele,2026-05-09 15:30:00,,2026:05:09 15:30:00
+    w1,Wide,2026-05-09 15:31:00,Kenji Mori shoots.,Tele/t1
+    w2,Wide,2026-05-09 16:41:00,Tom Reed shoots.,
+    """
+
+  scenarios.run(main, autostart: false, () => {
+    result = run_synced(rows)
+    expect result.exit_code == 1
+    expect result.stdout == """
+      Camera Remote, 2 pictures
+        Its clock is 12:23:19 slow, to within 95 s, going by 1 sync frame.
+
+        r2, taken at about 70'
+          "Silvera shoots."
+          impossible identification: Marco Silvera had been substituted at 63'.
+            suggest: Jonas Berg (14) of Harbour City
+
+      Camera Lee, 3 pictures
+        Its clock is 0:00:19 slow, to within 90 s, going by 3 events.
+
+      Camera Tele, 1 picture
+        Its clock is 0:00:00 fast, to within 10 s, going by 1 sync frame.
+
+      Camera Wide, 2 pictures
+        Its clock is 0:01:00 fast, to within 15 s, going by 1 sync frame.
+
+        w2, taken at about 82'
+          "Tom Reed shoots."
+          impossible identification: Tom Reed had been sent off at 71'.
+
+      2 of 8 captions to correct.
+
+      """
+  })
+}
+
+test "a link to a camera that has a link is refused" with scenarios {
+  rows = """
+    p1,Lee,2026-05-09 15:23:00,Marco Silvera scores.,23
+    o1,Osei,2026-05-09 15:24:00,Ben Long shoots.,Lee/p1
+    r1,Remote,2026-05-09 15:25:00,Ben Long shoots.,Osei/o1
+    """
+
+  scenarios.run(main, autostart: false, () => {
+    expect run_synced(rows)
+      == refused(`line 4: the link "Osei/o1" is to a camera that has a link itself`)
+  })
+}

@@ -2,12 +2,14 @@
 part placing_rules
 
 import ./caption { Caption }
-import ./clock { Estimate, Evidence, Testimony }
+import ./clock { Estimate, Evidence, Fix, Testimony }
 import ./photos { Photo }
 import ./record { Event, Record }
 import ./timeline { Span }
 
-pub data Shot { photo: Photo, caption: Caption }
+// If the photo links to another camera, `linked_clock` is that camera's, if it's fixed. It's all
+// that one camera's review knows of another.
+pub data Shot { photo: Photo, caption: Caption, linked_clock: Fix? = none }
 
 // `time` is the best guess at when a picture was taken, and `window` is all that it could be.
 pub data Placement { time: Int, window: Span }

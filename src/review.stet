@@ -2,7 +2,7 @@
 part review_rules
 
 import ./caption { Caption }
-import ./clock { Estimate }
+import ./clock { Estimate, Fix }
 import ./findings { Finding }
 import ./identity
 import ./names { Directory }
@@ -120,10 +120,36 @@ fn read_all(record: Record, photos: [Photo]) -> List<Shot> {
   photos.map(photo => Shot { photo, caption: Caption.read(directory, photo.caption) })
 }
 
+// The clocks of the cameras that links name, where they're fixed. Those have no links themselves.
+fn linked_clocks(record: Record, shots: [Shot]) -> Map<Text, Fix> {
+  var named = Set<Text>(), clocks = Map<Text, Fix>()
+  for shot in shots {
+    if shot.photo.linked_camera() is some(camera) { named.add(camera) }
+  }
+
+  linked = shots.filter(shot => named.has(shot.photo.camera))
+  for name, own in linked.group_by(shot => shot.photo.camera) {
+    if clock_from(record, in_order(own)) is :fixed(fix) { clocks[name] = fix }
+  }
+
+  clocks
+}
+
+// Reads the captions, and follows the links.
+fn shots_of(record: Record, photos: [Photo]) -> List<Shot> {
+  var shots = read_all(record, photos)
+  clocks = linked_clocks(record, shots)
+  for edit shot in shots {
+    if shot.photo.linked_camera() is some(camera) { shot.linked_clock = clocks.get(camera) }
+  }
+
+  shots
+}
+
 pub fn review(record: Record, photos: [Photo]) -> List<Camera> {
   claim every camera in result { shares_one_offset(camera) and keeps_order(camera) }
   claim every camera in result {
-    judges_each_picture(record, read_all(record, photos), camera)
+    judges_each_picture(record, shots_of(record, photos), camera)
   }
 
   // Every photo comes out once, under its own camera.
@@ -132,20 +158,20 @@ pub fn review(record: Record, photos: [Photo]) -> List<Camera> {
     is_permutation(photos_of(camera), photos.filter(photo => photo.camera == camera.name))
   }
 
-  // A camera's review depends on no other camera's pictures, so they never share a vote.
+  // A camera's review depends only on its own shots, so cameras never share a vote.
   claim every camera in result {
-    camera == review_camera(record, camera.name, taken_by(camera.name, read_all(record, photos)))
+    camera == review_camera(record, camera.name, taken_by(camera.name, shots_of(record, photos)))
   }
 
   claim every camera in result {
-    rests_on_three_minutes(record, taken_by(camera.name, read_all(record, photos)), camera)
+    rests_on_three_minutes(record, taken_by(camera.name, shots_of(record, photos)), camera)
   }
 
   claim every camera in result {
-    withstands_late_pictures(record, taken_by(camera.name, read_all(record, photos)), camera)
+    withstands_late_pictures(record, taken_by(camera.name, shots_of(record, photos)), camera)
   }
 
-  shots = read_all(record, photos)
+  shots = shots_of(record, photos)
   prove every shot in shots {
     taken_by(shot.photo.camera, shots).map(own => own.photo)
       == photos.filter(photo => photo.camera == shot.photo.camera)

@@ -5,15 +5,17 @@ import ./record
 import ./timeline { Span }
 
 const time_slack_seconds = 10
+const link_slack_seconds = 5
 
 // A sync frame, and the offsets that it allows.
 data Frame { id: Text, offsets: Span } where offsets.first <= offsets.last
 
-// All the record's times that a sync frame may be from.
+// All the record's times that a sync frame may be from. A link to an unfixed clock gives none.
 fn window_of(shot: Shot) -> Span? {
   match try shot.photo.sync {
     :time(time) => Span { first: time, last: time }.widened(time_slack_seconds)
     :minute(span) => record.window_around(span)
+    :link(_, time) => (try shot.linked_clock).window_of(time).widened(link_slack_seconds)
   }
 }
 

@@ -1,4 +1,4 @@
-import ./photos { Photo }
+import ./photos { Photo, Sync }
 import ./review
 import ./sample { anchors, during, photo }
 
@@ -78,4 +78,20 @@ test "a burst of frames, or pictures from after events, are one event against a 
   )
 
   expect clock_of(pictures + [synced("5", 0)]) == fixed(0, -10, 10, 1)
+}
+
+// Camera B's picture of the same moment as camera A's from this minute. Its clock is right.
+fn linked(minute: Str) -> Photo {
+  sync: Sync = :link("A", during(minute) + 3600)
+  Photo { id: minute, camera: "B", time: during(minute), caption: "", sync }
+}
+
+test "a link allows the other camera's whole margin, and five seconds more" {
+  expect clock_of([linked("5"), synced("5", 3600)]) == fixed(0, -15, 15, 1)
+  expect clock_of([linked("12"), linked("34")] + anchors()) == fixed(-29, -124, 65, 2)
+}
+
+test "a link doesn't help the camera that it names" {
+  known = Photo { ..linked("6"), sync: :time(during("6")) }
+  expect clock_of([photo("5", ""), linked("5"), known]) == :too_few_events(0)
 }
