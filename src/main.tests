@@ -791,3 +791,46 @@ test "a link to a camera that has a link is refused" with scenarios {
       == refused(`line 4: the link "Osei/o1" is to a camera that has a link itself`)
   })
 }
+
+test "sync frames that disagree are named, and so are the links that can't be used" with scenarios {
+  rows = """
+    o1,Osei,2026-05-09 15:00:00,,2026-05-09 15:00:00
+    o2,Osei,2026-05-09 15:23:00,Marco Silvera (7) scores.,23
+    o3,Osei,2026-05-09 16:27:30,Silvera shoots.,
+    o4,Osei,2026-05-09 16:55:00,,2026-05-09 16:54:39
+    r1,Remote,2026-05-09 15:25:00,The ball hits the net.,Osei/o2
+    r2,Remote,2026-05-09 16:29:30,Silvera shoots.,
+    w1,Wide,2026-05-09 15:23:00,The ball hits the net.,Osei/o2
+    w2,Wide,2026-05-09 16:27:30,Silvera shoots.,2026-05-09 16:27:00
+    """
+
+  scenarios.run(main, autostart: false, () => {
+    result = run_synced(rows)
+    expect result.exit_code == 1
+    expect result.stdout == """
+      Camera Osei, 4 pictures
+        Time-based checks are unavailable: sync frames o1 and o4 disagree.
+
+        o2, time-based checks unavailable
+          "Marco Silvera (7) scores."
+          wrong number: Marco Silvera wears 9, not 7.
+            suggest: No. 9
+
+      Camera Remote, 2 pictures
+        Time-based checks are unavailable: its clock needs 3 identifiable events that agree, and has 0.
+        Sync frame r1 wasn't used: the clock of Osei isn't fixed.
+
+      Camera Wide, 2 pictures
+        Its clock is 0:00:30 fast, to within 10 s, going by 1 sync frame.
+        Sync frame w1 wasn't used: the clock of Osei isn't fixed.
+
+        w2, taken at about 69'
+          "Silvera shoots."
+          impossible identification: Marco Silvera had been substituted at 63'.
+            suggest: Jonas Berg (14) of Harbour City
+
+      2 of 8 captions to correct. Time-based checks were unavailable for 6.
+
+      """
+  })
+}

@@ -28,9 +28,10 @@ fn camera_lines(record: Record, camera: Camera, lists_all: Bool) -> List<Text> {
   var lines: List<Text> = [
     "Camera {camera.name}, {camera.pictures.size.with_noun("picture", "pictures")}",
     "  {wording.clock_state(camera.clock)}",
-    "",
   ]
 
+  lines.append(camera.unused_links.map(link => "  {wording.unused_link(link)}"))
+  lines.push("")
   for picture in camera.pictures {
     if lists_all or not picture.findings.is_empty() {
       lines.append(picture_lines(record, picture) + [""])

@@ -11,14 +11,19 @@ import ./photos { Photo }
 import ./placing { Placement, Shot }
 import ./record { Event, Record }
 import ./scores
-import ./sync
+import ./sync { UnusedLink }
 import ./timeline { Span }
 
 // With no placement, time-based checks were unavailable.
 pub data Picture { photo: Photo, placement: Placement?, event: Event?, findings: List<Finding> }
 
 // The pictures are in the order that they were taken, after any that have no time.
-pub data Camera { name: Text, clock: Estimate, pictures: List<Picture> }
+pub data Camera {
+  name: Text,
+  clock: Estimate,
+  unused_links: List<UnusedLink>,
+  pictures: List<Picture>,
+}
 
 pub fn Camera.flagged(self) -> Int { @pictures.count(picture => not picture.findings.is_empty()) }
 
@@ -107,7 +112,7 @@ fn review_camera(record: Record, name: Str, take own: List<Shot>) -> Camera {
 
   prove pictures.map(picture => picture.photo) == shots.map(shot => shot.photo)
   proof permutation_map(shots, old own, shot => shot.photo)
-  Camera { name, clock: estimate, pictures }
+  Camera { name, clock: estimate, unused_links: shots.filter_map(sync.unused_link), pictures }
 }
 
 fn read_all(record: Record, photos: [Photo]) -> List<Shot> {

@@ -10,6 +10,14 @@ const link_slack_seconds = 5
 // A sync frame, and the offsets that it allows.
 data Frame { id: Text, offsets: Span } where offsets.first <= offsets.last
 
+// A sync frame that links to a camera whose clock isn't fixed.
+pub data UnusedLink { id: Text, camera: Text }
+
+pub fn unused_link(shot: Shot) -> UnusedLink? {
+  camera = try shot.photo.linked_camera()
+  if shot.linked_clock is none { UnusedLink { id: shot.photo.id, camera } } else { none }
+}
+
 // All the record's times that a sync frame may be from. A link to an unfixed clock gives none.
 fn window_of(shot: Shot) -> Span? {
   match try shot.photo.sync {

@@ -95,3 +95,12 @@ test "a link doesn't help the camera that it names" {
   known = Photo { ..linked("6"), sync: :time(during("6")) }
   expect clock_of([photo("5", ""), linked("5"), known]) == :too_few_events(0)
 }
+
+test "links to an unfixed clock are listed in the order taken, and the captions decide" {
+  links = [linked("6"), linked("5")]
+  own = anchors().map(anchor => Photo { ..anchor, camera: "B" })
+  camera = review.review(sample.record(), links + own + [photo("5", ""), photo("6", "")])[0]
+  expect camera.clock is :fixed(fix) and fix.basis == :events(3)
+  expect camera.unused_links
+    == [UnusedLink { id: "5", camera: "A" }, UnusedLink { id: "6", camera: "A" }]
+}

@@ -4,6 +4,7 @@ import ./findings { Correction, Problem }
 import ./presence { Conflict }
 import ./record { Event, Record, Score }
 import ./stated_scores { StatedScore }
+import ./sync { UnusedLink }
 import ./timeline
 
 pub fn label(problem: Problem) -> Str {
@@ -119,4 +120,8 @@ pub fn clock_state(estimate: Estimate) -> Text {
     :frames_contradicted(events) =>
       "Time-based checks are unavailable: {events} identifiable events contradict its sync frames."
   }
+}
+
+pub fn unused_link(link: UnusedLink) -> Text {
+  "Sync frame {link.id} wasn't used: the clock of {link.camera} isn't fixed."
 }
