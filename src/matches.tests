@@ -3,11 +3,12 @@ import random { Rng }
 import ./captioner { Mistake, Written }
 import ./findings { Correction }
 import ./made_up { Frame, Happening, Match }
-import ./photos { Photo }
+import ./photos { Photo, Sync }
 import ./record { Record, Score, Shirt }
 import ./record_file
 import ./report
 import ./review { Camera, Picture }
+import ./timeline { Span }
 
 // What a photo really shows, and what's wrong with its caption.
 data Truth { frame: Frame, mistake: Mistake?, written: Written }
@@ -377,4 +378,95 @@ test "the made-up matches have every kind of event, in every period" {
 
   expect ["goal", "own_goal", "yellow", "second_yellow", "red"].all(kind => seen.has(kind))
   expect ["46'", "91'", "106'", "45+", "90+", "105+", "120+"].all(minute => seen.has(minute))
+}
+
+fn Desk.trial(self, camera: Str) -> read Trial {
+  @trials.first_where(run => run.camera.name == camera) else panic("the camera has pictures")
+}
+
+fn Desk.second_of(self, photo: Photo) -> Int? { (try photo.time) - @trial(photo.camera).offset }
+
+// Something true about when the photo was taken, with all the error that's allowed. Only C links.
+fn Desk.draw_sync(self, edit rng: Rng, photo: Photo) -> Sync? {
+  second = try @second_of(photo)
+  if photo.camera == "C" and rng.chance(0.6) {
+    together = @photos.filter(
+      other => other.camera != "C" and @second_of(other) is some(its) and (its - second).abs() <= 5
+    )
+    other = try rng.choice(together)
+    return :link(other.camera, try other.time)
+  }
+
+  if rng.chance(0.5) { return :time(second + rng.between(-10, 10)) }
+  near = second + rng.between(-90, 30)
+  periods = @trial(photo.camera).game.periods
+  period = try periods.first_where(period => period.kickoff <= near <= period.whistle)
+  first = near - (near - period.kickoff) % 60
+  :minute(Span { first, last: first + 59 })
+}
+
+// The same desk, once it has made a few pictures sync frames. They're all right.
+fn synced_desk(seed: Int, errors: Errors) -> Desk {
+  all = desk(seed, errors)
+  var rng = random.new(seed), photos = copy all.photos
+  for edit photo in photos {
+    share = if photo.camera == "C" { 0.2 } else { 0.02 }
+    if rng.chance(share) { photo.sync = all.draw_sync(edit rng, photo) }
+  }
+
+  cameras = review.review(all.record, photos)
+  trials = cameras.map(camera => Trial { ..all.trial(camera.name), camera })
+  Desk { record: all.record, photos, cameras, trials }
+}
+
+test "right sync frames fix a clock, and correct captions are still left alone" (seed: Int) {
+  for run in synced_desk(seed, Errors {}).trials {
+    expect run.pictures().all(picture => picture.findings.is_empty())
+    frames = run.camera.pictures.count(picture => picture.photo.sync is not none)
+    usable = frames - run.camera.unused_links.size
+    if usable == 0 { continue }
+    expect run.camera.clock is :fixed(fix)
+      and fix.basis == :sync_frames(usable)
+      and fix.range.has(run.offset)
+  }
+}
+
+test "right sync frames keep the true offset in the margin, however bad the captions" {
+  var checked = 0, linked = 0
+  for seed in 0..100 {
+    all = synced_desk(seed, Errors { play_rate: 0.9, spoiled_events: 10 })
+    for run in all.trials {
+      sources = run.camera.pictures
+        .filter_map(picture => picture.photo.linked_camera())
+        .map(name => all.trial(name))
+      is_misled =
+        sources.any(other => other.camera.clock is :fixed(fix) and not fix.range.has(other.offset))
+      if is_misled { continue }
+      expect run.camera.clock is not :frames_disagree(_, _)
+      :fixed(fix) = run.camera.clock else continue
+      if fix.basis is :events(_) { continue }
+      expect fix.range.has(run.offset)
+      checked += 1
+      linked += Int(sources.size > run.camera.unused_links.size)
+      for picture in run.camera.pictures {
+        frame = run.truth(picture).frame
+        for correction in corrections(picture) {
+          if correction is some(:player(shirt)) and frame.scene is not :change | :red | :bench {
+            expect frame.second < run.game.went_off[player_of(shirt)]
+          }
+        }
+      }
+    }
+  }
+
+  expect checked >= 150 and linked >= 40
+}
+
+test "a camera is reviewed as if it were alone with those that it links to" (seed: Int) {
+  all = synced_desk(seed, Errors { play_rate: 0.5, spoiled_events: 1 })
+  for camera in all.cameras {
+    names = camera.pictures.filter_map(picture => picture.photo.linked_camera()) + [camera.name[..]]
+    kept = all.photos.filter(photo => names.has(photo.camera))
+    expect review.review(all.record, kept).has(camera)
+  }
 }
