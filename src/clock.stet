@@ -73,8 +73,14 @@ pub spec fn counted(testimony: Testimony, offset: Int) -> Int {
 }
 
 // Whether no offset has two votes more than this one.
-spec fn is_contender(testimony: Testimony, offset: Int) -> Bool {
+pub spec fn is_contender(testimony: Testimony, offset: Int) -> Bool {
   every other: Int { counted(testimony, other) <= counted(testimony, offset) + 1 }
+}
+
+// Whether some offset has this many votes, and none has more.
+pub spec fn is_most(testimony: Testimony, most: Int) -> Bool {
+  (any offset: Int { counted(testimony, offset) == most })
+    and every offset: Int { counted(testimony, offset) <= most }
 }
 
 spec fn has_every_span(spans: [Span], evidence: [Evidence]) -> Bool {
@@ -96,6 +102,20 @@ proof fn a_start_does_as_well(testimony: Testimony, spans: [Span], offset: Int) 
     prove agreeing(testimony.events, nearest.first) >= agreeing(testimony.events, offset)
     prove agreeing(testimony.live, nearest.first) >= agreeing(testimony.live, offset)
   }
+}
+
+// If no span starts between `low` and the offset, then `low` has all of its votes.
+proof fn a_start_in_range_does_as_well(testimony: Testimony, spans: [Span], low: Int, offset: Int) {
+  require has_every_span(spans, testimony.events), has_every_span(spans, testimony.live)
+  require low <= offset
+  claim counted(testimony, low) >= counted(testimony, offset) or any span in spans {
+    low <= span.first <= offset and counted(testimony, span.first) >= counted(testimony, offset)
+  }
+
+  nearest =
+    spans.filter(span => low <= span.first <= offset).max_by(span => span.first)?.first else low
+  prove agreeing(testimony.events, nearest) >= agreeing(testimony.events, offset)
+  prove agreeing(testimony.live, nearest) >= agreeing(testimony.live, offset)
 }
 
 // They're only lost where one ends, so no offset beats the nearest end above it.
@@ -221,15 +241,34 @@ fn best_offset(testimony: Testimony, range: Span, most: Int) -> Int {
 
 // The most votes that any offset in the range has.
 fn Testimony.most_votes(self, range: Span) -> Int {
+  proved require range.first <= range.last
+  claim any offset in range.first..=range.last { counted(self, offset) == result }
+  claim every offset in range.first..=range.last { counted(self, offset) <= result }
+
   starts = @spans().map(span => span.first).filter(offset => range.has(offset))
+  prove every offset in range.first..=range.last {
+    counted(self, offset) <= counted(self, range.first)
+      or any start in starts { counted(self, offset) <= counted(self, start) }
+  } by {
+    a_start_in_range_does_as_well(self, @spans(), range.first, offset)
+  }
+
   max(@votes(range.first), starts.map(offset => @votes(offset)).max() else 0)
 }
 
 // Returns the most votes that any offset has, if that's at least two more than any in the range.
 // A lead of one could come from one wrong caption.
 pub fn Testimony.votes_against(self, range: Span) -> Int? {
+  proved require range.first <= range.last
+  claim (result is none) == any offset in range.first..=range.last { is_contender(self, offset) }
+  claim if result is some(most) { is_most(self, most) }
+
   most = @most_votes(Span { first: Int.min_value(), last: Int.max_value() })
   if most >= @most_votes(range) + 2 { most } else { none }
+}
+
+pub fn Estimate.fix(self) -> Fix? {
+  if self is :fixed(fix) { fix } else { none }
 }
 
 // The record's time at which a picture was most likely taken.

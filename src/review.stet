@@ -65,14 +65,27 @@ fn in_order(take shots: List<Shot>) -> List<Shot> {
 }
 
 fn clock_from(record: Record, ordered: [Shot]) -> Estimate {
-  sync.estimate(ordered, placing.gather_evidence(record, ordered))
+  claim if every shot in ordered { not sync.is_usable(shot) } {
+    result == clock.estimate(placing.gather_evidence(record, ordered))
+  } else {
+    result == sync.estimate(ordered, placing.gather_evidence(record, ordered))
+  }
+
+  claim sync.goes_by_frames(ordered, result)
+  claim if result is :fixed(fix) { fix.range.first <= fix.offset <= fix.range.last }
+  claim rests_on_three_minutes(record, ordered, result)
+  claim withstands_late_pictures(record, ordered, result)
+
+  testimony = placing.gather_evidence(record, ordered)
+  sync.estimate(ordered, testimony) else clock.estimate(testimony)
 }
 
 fn review_camera(record: Record, name: Str, take own: List<Shot>) -> Camera {
   claim is_permutation(photos_of(result), (old own).map(shot => shot.photo))
   claim result.clock == clock_from(record, in_order(old own))
-  claim rests_on_three_minutes(record, old own, result)
-  claim withstands_late_pictures(record, old own, result)
+  claim rests_on_three_minutes(record, old own, result.clock)
+  claim withstands_late_pictures(record, old own, result.clock)
+  claim sync.goes_by_frames(old own, result.clock) and sync.keeps_true_offset(old own, result.clock)
   claim shares_one_offset(result) and keeps_order(result)
   claim result.name == name and judges_each_picture(record, old own, result)
 
@@ -110,6 +123,8 @@ fn review_camera(record: Record, name: Str, take own: List<Shot>) -> Camera {
     }
   }
 
+  proof sync.order_is_ignored(shots, old own, estimate)
+  proof sync.right_frames_are_safe(old own, estimate)
   prove pictures.map(picture => picture.photo) == shots.map(shot => shot.photo)
   proof permutation_map(shots, old own, shot => shot.photo)
   Camera { name, clock: estimate, unused_links: shots.filter_map(sync.unused_link), pictures }
@@ -125,16 +140,26 @@ fn read_all(record: Record, photos: [Photo]) -> List<Shot> {
   photos.map(photo => Shot { photo, caption: Caption.read(directory, photo.caption) })
 }
 
-// The clocks of the cameras that links name, where they're fixed. Those have no links themselves.
-fn linked_clocks(record: Record, shots: [Shot]) -> Map<Text, Fix> {
-  var named = Set<Text>(), clocks = Map<Text, Fix>()
-  for shot in shots {
-    if shot.photo.linked_camera() is some(camera) { named.add(camera) }
+// The clocks of the cameras that links name. Those have no links themselves.
+fn linked_clocks(record: Record, shots: [Shot]) -> Map<Text, Estimate> {
+  claim every shot in shots {
+    if shot.photo.sync is some(:link(name, _)) {
+      result.get(name) == clock_from(record, in_order(taken_by(name, shots)))
+    }
   }
 
-  linked = shots.filter(shot => named.has(shot.photo.camera))
-  for name, own in linked.group_by(shot => shot.photo.camera) {
-    if clock_from(record, in_order(own)) is :fixed(fix) { clocks[name] = fix }
+  var clocks = Map<Text, Estimate>()
+  if shots.all(shot => shot.photo.linked_camera() is none) { return clocks }
+  by_camera = shots.group_by(shot => shot.photo.camera)
+  for shot in shots {
+    invariant every name, estimate in clocks {
+      estimate == clock_from(record, in_order(taken_by(name, shots)))
+    }
+
+    name = shot.photo.linked_camera() else continue
+    if clocks.has(name) { continue }
+    own = by_camera.get(name) else panic("a link names a picture")
+    clocks[name] = clock_from(record, in_order(own))
   }
 
   clocks
@@ -142,10 +167,32 @@ fn linked_clocks(record: Record, shots: [Shot]) -> Map<Text, Fix> {
 
 // Reads the captions, and follows the links.
 fn shots_of(record: Record, photos: [Photo]) -> List<Shot> {
+  claim result.map(shot => shot.photo) == photos
+  claim every shot in result {
+    shot.caption == Caption.read(Directory(record), shot.photo.caption)
+  }
+
+  // What a picture knows of another camera is the clock of the one that it links to, and no more.
+  claim every shot in result {
+    if shot.photo.sync is some(:link(name, _)) {
+      shot.linked_clock
+        == fix_in(clock_from(record, in_order(taken_by(name, read_all(record, photos)))))
+    } else {
+      shot.linked_clock is none
+    }
+  }
+
+  // So a camera with no links is as it was read.
+  claim every name: Text {
+    if has_no_links(photos, name) {
+      taken_by(name, result) == taken_by(name, read_all(record, photos))
+    }
+  }
+
   var shots = read_all(record, photos)
   clocks = linked_clocks(record, shots)
   for edit shot in shots {
-    if shot.photo.linked_camera() is some(camera) { shot.linked_clock = clocks.get(camera) }
+    if shot.photo.linked_camera() is some(camera) { shot.linked_clock = clocks[camera].fix() }
   }
 
   shots
@@ -169,11 +216,27 @@ pub fn review(record: Record, photos: [Photo]) -> List<Camera> {
   }
 
   claim every camera in result {
-    rests_on_three_minutes(record, taken_by(camera.name, shots_of(record, photos)), camera)
+    rests_on_three_minutes(record, taken_by(camera.name, shots_of(record, photos)), camera.clock)
   }
 
   claim every camera in result {
-    withstands_late_pictures(record, taken_by(camera.name, shots_of(record, photos)), camera)
+    withstands_late_pictures(record, taken_by(camera.name, shots_of(record, photos)), camera.clock)
+  }
+
+  claim every camera in result {
+    own = taken_by(camera.name, shots_of(record, photos))
+    sync.goes_by_frames(own, camera.clock) and sync.keeps_true_offset(own, camera.clock)
+  }
+
+  // A link goes by the very clock that the other camera's review has.
+  claim every shot in shots_of(record, photos) {
+    every other in result {
+      if shot.photo.sync is some(:link(name, _))
+          and name == other.name
+          and has_no_links(photos, name) {
+        shot.linked_clock == fix_in(other.clock)
+      }
+    }
   }
 
   shots = shots_of(record, photos)
@@ -184,5 +247,19 @@ pub fn review(record: Record, photos: [Photo]) -> List<Camera> {
     reading_keeps_cameras(shots, shot.photo.camera)
   }
 
-  shots.group_by(shot => shot.photo.camera).map((name, own) => review_camera(record, name, own))
+  cameras =
+    shots.group_by(shot => shot.photo.camera).map((name, own) => review_camera(record, name, own))
+  prove every camera in cameras {
+    review_camera(record, camera.name, taken_by(camera.name, shots)) returns _
+  }
+
+  prove every camera in cameras {
+    judges_each_picture(record, taken_by(camera.name, shots), camera)
+  }
+
+  prove every camera in cameras { judges_each_picture(record, shots, camera) } by {
+    other_shots_are_ignored(record, shots, camera)
+  }
+
+  cameras
 }

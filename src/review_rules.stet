@@ -7,16 +7,26 @@ spec fn taken_by(camera: Str, shots: [Shot]) -> [Shot] {
   shots.filter(shot => shot.photo.camera == camera)
 }
 
+spec fn has_no_links(photos: [Photo], camera: Str) -> Bool {
+  every photo in photos {
+    if photo.camera == camera { photo.sync is not some(:link(_, _)) }
+  }
+}
+
+spec fn fix_in(estimate: Estimate) -> Fix? {
+  if estimate is :fixed(fix) { fix } else { none }
+}
+
 // Events only fix a clock if its offset fits three of these pictures to events in three minutes.
-spec fn rests_on_three_minutes(record: Record, shots: [Shot], camera: Camera) -> Bool {
-  if camera.clock is :fixed(fix) and fix.basis is :events(_) {
+spec fn rests_on_three_minutes(record: Record, shots: [Shot], estimate: Estimate) -> Bool {
+  if estimate is :fixed(fix) and fix.basis is :events(_) {
     placing.shows_three_minutes(record, shots, fix.offset)
   }
 }
 
 // Two of those are pictured live, and the margin has every offset that the live pictures allow.
-spec fn withstands_late_pictures(record: Record, shots: [Shot], camera: Camera) -> Bool {
-  if camera.clock is :fixed(fix) and fix.basis is :events(_) {
+spec fn withstands_late_pictures(record: Record, shots: [Shot], estimate: Estimate) -> Bool {
+  if estimate is :fixed(fix) and fix.basis is :events(_) {
     placing.shows_two_live(record, shots, fix.offset) and every offset: Int {
       if placing.explains_live(record, shots, offset) {
         fix.range.first <= offset <= fix.range.last
@@ -103,4 +113,9 @@ spec fn judges_each_picture(record: Record, shots: [Shot], camera: Camera) -> Bo
 proof fn reading_keeps_cameras(shots: [Shot], camera: Str) {
   claim taken_by(camera, shots).map(shot => shot.photo)
     == shots.map(shot => shot.photo).filter(photo => photo.camera == camera)
+}
+
+proof fn other_shots_are_ignored(record: Record, shots: [Shot], camera: Camera) {
+  require judges_each_picture(record, taken_by(camera.name, shots), camera)
+  claim judges_each_picture(record, shots, camera)
 }

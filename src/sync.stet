@@ -1,4 +1,6 @@
 // Sets a camera's clock from its sync frames, which are pictures whose real time the desk knows.
+part sync_rules
+
 import ./clock { Estimate, Fix, Testimony }
 import ./placing { Shot }
 import ./record
@@ -28,6 +30,13 @@ fn window_of(shot: Shot) -> Span? {
 }
 
 fn frame_in(shot: Shot) -> Frame? {
+  claim (result is not none) == is_usable(shot)
+  claim if result is some(frame) {
+    every offset: Int {
+      allows(shot, offset) == (frame.offsets.first <= offset <= frame.offsets.last)
+    }
+  }
+
   window = try window_of(shot)
   time = try shot.photo.time
   Frame {
@@ -36,11 +45,43 @@ fn frame_in(shot: Shot) -> Frame? {
   }
 }
 
-// Goes by the sync frames among these shots, which are in the order taken, or else by the events.
-pub fn estimate(shots: [Shot], testimony: Testimony) -> Estimate {
+// Goes by the sync frames among these shots, which are in the order taken. Returns none if
+// there are none that can be used.
+pub fn estimate(shots: [Shot], testimony: Testimony) -> Estimate? {
+  claim (result is none) == every shot in shots { not is_usable(shot) }
+  claim if result is some(outcome) { goes_by_frames(shots, outcome) }
+
+  // Events contradict sync frames just when no offset that they allow is within one vote of the
+  // best.
+  claim if result is some(:fixed(_)) {
+    any offset: Int {
+      all_allow(shots, offset) and clock.is_contender(testimony, offset)
+    }
+  }
+
+  claim if result is some(:frames_contradicted(events)) {
+    clock.is_most(testimony, events) and every offset: Int {
+      if all_allow(shots, offset) { not clock.is_contender(testimony, offset) }
+    }
+  }
+
   frames = shots.filter_map(frame_in)
-  var range = frames.first()?.offsets else return clock.estimate(testimony)
-  for frame in frames {
+  prove frames.size == shots.count(shot => is_usable(shot))
+  prove every offset: Int {
+    all_allow(shots, offset) == frames.all(frame => frame.offsets.has(offset))
+  }
+
+  var range = (try frames.first()).offsets
+  for at, frame in frames {
+    invariant range.first <= range.last
+    invariant every offset: Int {
+      if at > 0 {
+        range.has(offset) == frames[..at].all(earlier => earlier.offsets.has(offset))
+      }
+    }
+
+    invariant if at == 0 { range == frames[0].offsets }
+
     range = range.shared_with(frame.offsets) else {
       earlier = frames.first_where(other => not other.offsets.overlaps(frame.offsets))
         else panic("each end of the range is an earlier frame's")
@@ -48,6 +89,11 @@ pub fn estimate(shots: [Shot], testimony: Testimony) -> Estimate {
     }
   }
 
+  prove every offset: Int {
+    all_allow(shots, offset) == (range.first <= offset <= range.last)
+  }
+
+  prove all_allow(shots, range.first)
   if testimony.votes_against(range) is some(events) { return :frames_contradicted(events) }
 
   // Of two middle offsets, this is the faster.
