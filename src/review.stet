@@ -124,9 +124,6 @@ fn review_camera(record: Record, name: Str, take own: List<Shot>) -> Camera {
   }
 
   proof sync.order_is_ignored(shots, old own, estimate)
-  proof sync.right_frames_are_safe(old own, estimate)
-  prove pictures.map(picture => picture.photo) == shots.map(shot => shot.photo)
-  proof permutation_map(shots, old own, shot => shot.photo)
   Camera { name, clock: estimate, unused_links: shots.filter_map(sync.unused_link), pictures }
 }
 

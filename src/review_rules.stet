@@ -1,4 +1,4 @@
-// The terms of the claims about a finished review, and their lemma. None of this runs.
+// The terms of the claims about a finished review, and their lemmas. None of this runs.
 part of review
 
 spec fn photos_of(camera: Camera) -> [Photo] { camera.pictures.map(picture => picture.photo) }

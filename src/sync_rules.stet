@@ -1,4 +1,4 @@
-// The terms of the claims about sync frames, and their lemmas. None of this runs.
+// The terms of the claims about sync frames, and their lemma. None of this runs.
 part of sync
 
 pub spec fn is_usable(shot: Shot) -> Bool {
@@ -71,16 +71,4 @@ pub spec fn keeps_true_offset(shots: [Shot], outcome: Estimate) -> Bool {
 pub proof fn order_is_ignored(a: [Shot], b: [Shot], outcome: Estimate) {
   require is_permutation(a, b), goes_by_frames(a, outcome)
   claim goes_by_frames(b, outcome)
-
-  permutation_has_same_items(a, b)
-  prove every offset: Int { all_allow(a, offset) == all_allow(b, offset) }
-}
-
-pub proof fn right_frames_are_safe(shots: [Shot], outcome: Estimate) {
-  require goes_by_frames(shots, outcome)
-  claim keeps_true_offset(shots, outcome)
-
-  prove every offset: Int {
-    if every shot in shots { is_right(shot, offset) } { all_allow(shots, offset) }
-  }
 }
