@@ -38,3 +38,19 @@ code=0
 test "$code" = 1
 test "$(tail -n 1 report)" = "5,000 of 20,000 captions to correct."
 test "$(grep -c 'suggest: Jonas Berg (14) of Harbour' report)" = 5000
+
+# Every picture is a sync frame. Camera A's are times, and each has a camera of its own linked to it.
+awk 'BEGIN {
+  print "id,camera,time,caption,sync"
+  for (frame = 0; frame < 20000; frame++) {
+    printf "%d.jpg,A,2026-05-09 16:40:%02d,,2026-05-09 15:40:%02d\n", frame, frame % 60, frame % 60
+    printf "1.jpg,C%d,2026-05-09 15:40:%02d,Silvera shoots.,A/%d.jpg\n", frame, frame % 60, frame
+  }
+}' > photos.csv
+
+code=0
+"$PROGRAM" match.json photos.csv > report || code=$?
+test "$code" = 1
+test "$(tail -n 1 report)" = "20,000 of 40,000 captions to correct."
+grep -q 'is 1:00:00 fast, to within 10 s, going by 20,000 sync frames' report
+test "$(grep -c 'is 0:00:00 fast, to within 15 s, going by 1 sync frame' report)" = 20000
