@@ -1,17 +1,18 @@
 # Notes
 
 ## Open questions about the spec
-- **Is rule 7 now only about clocks that captions fix?** Taken as yes. It used to cover every fixed clock, but sync frames set the margin "even if its captions could have fixed it", and a lone wrong one can go unnoticed. So one right live picture doesn't overrule a wrong sync frame, and rule 8 covers those clocks.
+- **Should the wearer of a wrong number be offered after they've left the field?** Taken as no. The ticket's reasons for leaving out the `or:` line don't include it, but rule 2 outranks them. So "Long (9) shoots" doesn't get Silvera offered once he may have been substituted, or at all if the picture has no usable time.
 
 ## Rules that must always hold
 1. All pictures from one camera share one offset and keep their order. Another camera can affect them only through their own camera's links to it.
-2. A player is never suggested for action on the field after leaving it, whatever places the caption mentions.
+2. A player is never suggested for action on the field after leaving it, whatever places the caption mentions. That includes being offered as the wearer of a wrong number.
 3. With no usable sync frame and too few identifiable events, or when sync frames disagree or events contradict them, time-based checks are marked unavailable, and no finding rests on the picture's time.
 4. A caption that agrees with the record isn't reported. The one exception is an unused substitute's kickabout, below.
 5. A suggested number or score is the record's own.
 6. Adding a heading, a credit, a place in the frame or a nationality to a caption changes nothing in the report but the quoted caption.
 7. If captions fix a camera's clock, and its live pictures of events are prompt and rightly captioned, its true offset is within the margin, however late its other pictures are.
 8. If sync frames fix a camera's clock, and they're right, its true offset is within the margin, whatever its captions say. A link is right only if the other camera's true offset is within its own margin.
+9. A player who's offered for a wrong number wears the caption's number in the record, and isn't already named in the caption.
 
 ## Other rules
 - An event's pictures are taken from 30 seconds before its minute to 90 seconds after it.
@@ -31,6 +32,9 @@
 - Without a time, nobody who left during the match is suggested for action on the field, even to correct a spelling.
 - Correcting a shirt number isn't suggesting a player. But if the picture's whole margin is in play and the player would be ruled out for "shoots", a wrong number gets the reason and no suggestion. It's still corrected if any part of the caption gives the player a goal, card or substitution, or says that they themselves are off the field. Leaving it isn't enough, so "Silvera (14) is carried off", long after he left, gets the reason and no number. A name that fits several players gets no reason, unless its team tells them apart.
 - Only numbers are held back in that way. "Rovers' Silvera applauds", after he left, still gets "Harbour City".
+- A wrong number that gets a number suggested also gets its wearer offered, if any part of the caption shows the named player in play. The wearer is from the team that the caption gives the player, first beside that number and then anywhere else, or else from the player's own. A bare team after the name doesn't count.
+- The wearer isn't offered if they'd be reported as an unused substitute or as not yet on, so a substitute may be offered for a kickabout in a break. Nor are they if any name in the caption may mean them, even a shared surname or a near spelling.
+- Nor is anyone offered if any part of the caption gives the named player a goal, a card or a substitution, as "shoots after being booked" does. A miss or a disallowed goal isn't one, and "he" isn't followed into another sentence.
 - Play is excused by a mention of warming up, the bench, the dugout, the stands or the tunnel, though that isn't enough to have a player who has left suggested. The touchline or sidelines excuse it only if the player is said to sit, watch or warm up there. Scoring counts as play, but a celebration, card or substitution on the touchline isn't checked against the time.
 - In "holds off", "under pressure from" and the like, both players are playing. "On the ball" and "under pressure" take their tense from the verb beside them.
 - A player who's ruled out gets no finding about their number or team.
