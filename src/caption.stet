@@ -63,6 +63,22 @@ pub fn Caption.names(self, shirt: Shirt) -> Bool {
   @mentions.any(mention => mention.name.likeliest() is [only] and only == shirt)
 }
 
+// Whether any of its names may mean the player, even one that's shared or misspelt.
+pub fn Caption.may_name(self, shirt: Shirt) -> Bool {
+  @mentions.any(
+    mention => mention.name.likeliest().has(shirt)
+      or (mention.name.is_misspelt and mention.name.similar.has(shirt))
+  )
+}
+
+// Whether it gives the player a goal, a card or a substitution.
+pub fn Caption.gives_deed(self, shirt: Shirt) -> Bool {
+  @mentions.any(
+    mention => (mention.activity is :event(_, _) or mention.has_deed_in_aside)
+      and mention.name.likeliest().has(shirt)
+  )
+}
+
 // Whether it gives the player a goal, a card or a substitution, or has them off the field.
 pub fn Caption.accounts_for(self, shirt: Shirt) -> Bool {
   @mentions.any(

@@ -14,4 +14,6 @@ pub type Problem =
   | wrong_score(StatedScore, possible: List<Score>)
 
 pub type Correction = number(Int) | team(Side) | player(Shirt) | score(Score)
-pub data Finding { problem: Problem, correction: Correction? }
+
+// `wearer` is offered beside a corrected number, in case it's the name that's wrong.
+pub data Finding { problem: Problem, correction: Correction?, wearer: Shirt? = none }

@@ -118,7 +118,16 @@ pub fn check(record: Record, caption: Caption, mention: Mention, window: Span?) 
 
   var findings = List<Finding>()
   absence = doubt(record, caption, possible, window)
-  if labels.check_number(mention.name, possible, absence) is some(found) { findings.push(found) }
+  if labels.check_number(mention.name, possible, absence) is some(found) {
+    wearer = if found.correction is not none and possible is [named] {
+      suggesting.wearer(record, caption, mention, named, window)
+    } else {
+      none
+    }
+
+    findings.push(Finding { ..found, wearer })
+  }
+
   if labels.check_team(mention.name, possible) is some(found) { findings.push(found) }
   findings
 }

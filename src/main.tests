@@ -834,3 +834,269 @@ test "sync frames that disagree are named, and so are the links that can't be us
       """
   })
 }
+
+test "the wearer of a wrong number is offered, for each player who's in play" with scenarios {
+  rows = """
+    a1,Lee,2026-05-09 15:12:00,Tom Reed is booked.
+    a2,Lee,2026-05-09 15:23:00,Marco Silvera scores.
+    p1,Lee,2026-05-09 15:29:30,Marco Silvera (7) shoots.
+    p2,Lee,2026-05-09 15:29:31,Northgate Rovers' #8 Kenji Mori tackles Ben Long (6).
+    p3,Lee,2026-05-09 15:29:32,Okafor (9) vies with Weiss (6).
+    a3,Lee,2026-05-09 15:34:00,Idris Kamara is booked.
+    """
+
+  scenarios.run(main, autostart: false, () => {
+    result = run_on(rows)
+    expect result.exit_code == 1
+    expect result.stdout == """
+      Camera Lee, 6 pictures
+        Its clock is 0:00:19 slow, to within 90 s, going by 3 events.
+
+        p1, taken at about 30'
+          "Marco Silvera (7) shoots."
+          wrong number: Marco Silvera wears 9, not 7.
+            suggest: No. 9
+            or: Chidi Okafor (7) of Harbour City
+
+        p2, taken at about 30'
+          "Northgate Rovers' #8 Kenji Mori tackles Ben Long (6)."
+          wrong number: Kenji Mori wears 10, not 8.
+            suggest: No. 10
+            or: Emil Novak (8) of Northgate Rovers
+
+        p3, taken at about 30'
+          "Okafor (9) vies with Weiss (6)."
+          wrong number: Chidi Okafor wears 7, not 9.
+            suggest: No. 7
+            or: Marco Silvera (9) of Harbour City
+          wrong number: Anton Weiss wears 5, not 6.
+            suggest: No. 5
+            or: Kofi Mensah (6) of Northgate Rovers
+
+      3 of 6 captions to correct.
+
+      """
+  })
+}
+
+test "the wearer is from the team that the caption gives, or else the player's own" with scenarios {
+  rows = """
+    a1,Lee,2026-05-09 15:12:00,Tom Reed is booked.
+    a2,Lee,2026-05-09 15:23:00,Marco Silvera scores.
+    p1,Lee,2026-05-09 15:29:30,Northgate Rovers' Marco Silvera (7) shoots.
+    p2,Lee,2026-05-09 15:29:31,Northgate Rovers' Marco Silvera (9) shoots.
+    p3,Lee,2026-05-09 15:29:32,Harbour City's Pereira (8) shoots.
+    p4,Lee,2026-05-09 15:29:33,Pereira (8) shoots.
+    a3,Lee,2026-05-09 15:34:00,Idris Kamara is booked.
+    """
+
+  scenarios.run(main, autostart: false, () => {
+    result = run_on(rows)
+    expect result.exit_code == 1
+    expect result.stdout == """
+      Camera Lee, 7 pictures
+        Its clock is 0:00:19 slow, to within 90 s, going by 3 events.
+
+        p1, taken at about 30'
+          "Northgate Rovers' Marco Silvera (7) shoots."
+          wrong number: Marco Silvera wears 9, not 7.
+            suggest: No. 9
+            or: Rui Pereira (7) of Northgate Rovers
+          wrong team: Marco Silvera plays for Harbour City.
+            suggest: Harbour City
+
+        p2, taken at about 30'
+          "Northgate Rovers' Marco Silvera (9) shoots."
+          wrong team: Marco Silvera plays for Harbour City.
+            suggest: Harbour City
+
+        p3, taken at about 30'
+          "Harbour City's Pereira (8) shoots."
+          wrong number: João Pereira wears 10, not 8.
+            suggest: No. 10
+            or: Søren Møller (8) of Harbour City
+
+        p4, taken at about 30'
+          "Pereira (8) shoots."
+          wrong number: João Pereira wears 10 and Rui Pereira wears 7, not 8.
+
+      4 of 7 captions to correct.
+
+      """
+  })
+}
+
+test "no wearer is offered without play, for a number that nobody has, or if they're named"
+    with scenarios {
+  rows = """
+    a1,Lee,2026-05-09 15:12:00,Tom Reed is booked.
+    a2,Lee,2026-05-09 15:23:00,Marco Silvera scores.
+    p1,Lee,2026-05-09 15:23:05,Marco Silvera (7) scores.
+    p2,Lee,2026-05-09 15:29:30,Marco Silvera (23) shoots.
+    p3,Lee,2026-05-09 15:29:31,Long (7) tackles Okafor (6).
+    p4,Lee,2026-05-09 15:29:32,Marco Silvera (7) smiles.
+    a3,Lee,2026-05-09 15:34:00,Idris Kamara is booked.
+    p5,Lee,2026-05-09 15:34:05,Idris Kamara (6) is booked.
+    """
+
+  scenarios.run(main, autostart: false, () => {
+    result = run_on(rows)
+    expect result.exit_code == 1
+    expect result.stdout == """
+      Camera Lee, 8 pictures
+        Its clock is 0:00:17 slow, to within 92 s, going by 3 events.
+
+        p1, taken at about 24': goal by Marco Silvera (23')
+          "Marco Silvera (7) scores."
+          wrong number: Marco Silvera wears 9, not 7.
+            suggest: No. 9
+
+        p2, taken at about 30'
+          "Marco Silvera (23) shoots."
+          wrong number: Marco Silvera wears 9, not 23.
+            suggest: No. 9
+
+        p3, taken at about 30'
+          "Long (7) tackles Okafor (6)."
+          wrong number: Ben Long wears 6, not 7.
+            suggest: No. 6
+          wrong number: Chidi Okafor wears 7, not 6.
+            suggest: No. 7
+
+        p4, taken at about 30'
+          "Marco Silvera (7) smiles."
+          wrong number: Marco Silvera wears 9, not 7.
+            suggest: No. 9
+
+        p5, taken at about 35': yellow card for Idris Kamara (34')
+          "Idris Kamara (6) is booked."
+          wrong number: Idris Kamara wears 5, not 6.
+            suggest: No. 5
+
+      5 of 8 captions to correct.
+
+      """
+  })
+}
+
+test "a substitute is offered only once they've come on" with scenarios {
+  rows = """
+    a1,Lee,2026-05-09 15:12:00,Tom Reed is booked.
+    a2,Lee,2026-05-09 15:23:00,Marco Silvera scores.
+    p1,Lee,2026-05-09 15:29:30,Long (12) shoots.
+    p2,Lee,2026-05-09 15:29:31,Long (17) shoots.
+    a3,Lee,2026-05-09 15:34:00,Idris Kamara is booked.
+    p3,Lee,2026-05-09 16:27:30,Mori (15) shoots.
+    p4,Lee,2026-05-09 16:45:00,Long (17) shoots.
+    """
+
+  scenarios.run(main, autostart: false, () => {
+    result = run_on(rows)
+    expect result.exit_code == 1
+    expect result.stdout == """
+      Camera Lee, 7 pictures
+        Its clock is 0:00:19 slow, to within 90 s, going by 3 events.
+
+        p1, taken at about 30'
+          "Long (12) shoots."
+          wrong number: Ben Long wears 6, not 12.
+            suggest: No. 6
+
+        p2, taken at about 30'
+          "Long (17) shoots."
+          wrong number: Ben Long wears 6, not 17.
+            suggest: No. 6
+
+        p3, taken at about 70'
+          "Mori (15) shoots."
+          wrong number: Kenji Mori wears 10, not 15.
+            suggest: No. 10
+            or: Omar Haddad (15) of Northgate Rovers
+
+        p4, taken at about 88'
+          "Long (17) shoots."
+          wrong number: Ben Long wears 6, not 17.
+            suggest: No. 6
+            or: Theo Lloyd-Marsh (17) of Harbour City
+
+      4 of 7 captions to correct.
+
+      """
+  })
+}
+
+test "the wearer is offered without a time too" with scenarios {
+  rows = """
+    p1,Lee,,Long (8) shoots.
+    p2,Lee,2026-05-09 15:29:30,Mori (6) tackles Okafor.
+    p3,Lee,2026-05-09 15:29:31,Mori (18) shoots.
+    p4,Lee,2026-05-09 15:29:32,Long (17) shoots.
+    """
+
+  scenarios.run(main, autostart: false, () => {
+    result = run_on(rows)
+    expect result.exit_code == 1
+    expect result.stdout == """
+      Camera Lee, 4 pictures
+        Time-based checks are unavailable: its clock needs 3 identifiable events that agree, and has 0.
+
+        p1, time-based checks unavailable
+          "Long (8) shoots."
+          wrong number: Ben Long wears 6, not 8.
+            suggest: No. 6
+            or: Søren Møller (8) of Harbour City
+
+        p2, time-based checks unavailable
+          "Mori (6) tackles Okafor."
+          wrong number: Kenji Mori wears 10, not 6.
+            suggest: No. 10
+            or: Kofi Mensah (6) of Northgate Rovers
+
+        p3, time-based checks unavailable
+          "Mori (18) shoots."
+          wrong number: Kenji Mori wears 10, not 18.
+            suggest: No. 10
+
+        p4, time-based checks unavailable
+          "Long (17) shoots."
+          wrong number: Ben Long wears 6, not 17.
+            suggest: No. 6
+            or: Theo Lloyd-Marsh (17) of Harbour City
+
+      4 of 4 captions to correct. Time-based checks were unavailable for 4.
+
+      """
+  })
+}
+
+test "the wearer is offered in an agency's caption" with scenarios {
+  rows = """
+    s1,Lee,2026-05-09 14:34:00,,2026-05-09 14:30:00
+    p1,Lee,2026-05-09 15:33:30,"Soccer Football - Coastal League - Quay Road, Porthaven - May 9, 2026 Harbour City's Ben Long (7, L) in action with Northgate Rovers' Kenji Mori (R). REUTERS/Jo Lee",
+    p2,Lee,2026-05-09 15:33:40,Ben Long (6) shoots.,
+    """
+
+  scenarios.run(main, autostart: false, () => {
+    result = run_synced(rows, " --all")
+    expect result.exit_code == 1
+    expect result.stdout == """
+      Camera Lee, 3 pictures
+        Its clock is 0:04:00 fast, to within 10 s, going by 1 sync frame.
+
+        s1, taken before kickoff
+          ""
+
+        p1, taken at about 30'
+          "Soccer Football - Coastal League - Quay Road, Porthaven - May 9, 2026 Harbour City's Ben Long (7, L) in action with Northgate Rovers' Kenji Mori (R). REUTERS/Jo Lee"
+          wrong number: Ben Long wears 6, not 7.
+            suggest: No. 6
+            or: Chidi Okafor (7) of Harbour City
+
+        p2, taken at about 30'
+          "Ben Long (6) shoots."
+
+      1 of 3 captions to correct.
+
+      """
+  })
+}

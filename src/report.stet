@@ -19,6 +19,8 @@ fn picture_lines(record: Record, picture: Picture) -> List<Text> {
     if finding.correction is some(correction) {
       lines.push("      suggest: {wording.correction(record, correction)}")
     }
+
+    if finding.wearer is some(shirt) { lines.push("      or: {wording.player(record, shirt)}") }
   }
 
   lines

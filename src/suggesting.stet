@@ -1,4 +1,5 @@
-// Suggests who a picture shows, when its caption names someone that it can't.
+// Suggests who a picture shows, when its caption names someone that it can't, or gives a number
+// that isn't theirs.
 import ./actions { Activity, Mention }
 import ./caption { Caption }
 import ./pairing
@@ -122,4 +123,20 @@ pub fn player(record: Record, caption: Caption, mention: Mention, window: Span?)
 
   candidates(record, caption, mention, window)
     .first_where(shirt => may_suggest(record, shirt, mention, window))
+}
+
+// Who wears the number that a mention wrongly gives `named`. Photographers read the number off the
+// shirt and guess the name, so in a picture of play it may be the name that's wrong.
+pub fn wearer(
+  record: Record,
+  caption: Caption,
+  mention: Mention,
+  named: Shirt,
+  window: Span?,
+) -> Shirt? {
+  if mention.activity is not :playing or caption.gives_deed(named) { return none }
+  shirt = Shirt { side: mention.name.side else named.side, number: try mention.name.number }
+  if record.player(shirt) is none or caption.may_name(shirt) { return none }
+  if may_have_left(record, shirt, window) { return none }
+  if presence.conflict(record, shirt, :playing, window) is none { shirt } else { none }
 }

@@ -2,7 +2,7 @@
 import ./clock { Estimate }
 import ./findings { Correction, Problem }
 import ./presence { Conflict }
-import ./record { Event, Record, Score }
+import ./record { Event, Record, Score, Shirt }
 import ./stated_scores { StatedScore }
 import ./sync { UnusedLink }
 import ./timeline
@@ -71,12 +71,16 @@ pub fn reason(record: Record, problem: Problem) -> Text {
   }
 }
 
+pub fn player(record: Record, shirt: Shirt) -> Text {
+  "{record.name_of(shirt)} ({shirt.number}) of {record.team(shirt.side).name}"
+}
+
 pub fn correction(record: Record, suggested: Correction) -> Text {
   match suggested {
     :number(number) => "No. {number}"
     :team(side) => record.team(side).name
     :score(score) => "{record.home.name} {score.home}-{score.away} {record.away.name}"
-    :player(shirt) => "{record.name_of(shirt)} ({shirt.number}) of {record.team(shirt.side).name}"
+    :player(shirt) => player(record, shirt)
   }
 }
 

@@ -1,0 +1,56 @@
+import ./record_file
+import ./report
+import ./review
+import ./sample { anchors, during, photo }
+
+// Who the report offers for a caption, without their teams. With no time, the clock isn't used.
+fn offered_in(record: Record, time: Int?, caption: Str) -> Text {
+  var tried = photo("1", caption)
+  tried.time = time.map(second => second + 3600)
+  lines = report.text(record, review.review(record, anchors() + [tried]), false).lines()
+  lines.filter_map(line => line.strip_prefix("      or: ")?.cut_text(" of ").0).join(", ")
+}
+
+fn offered(minute: Str?, caption: Str) -> Text {
+  offered_in(sample.record(), minute.map(during), caption)
+}
+
+test "a wearer who has left, or may have, isn't offered" {
+  (caption, wearer, left) = each(
+    ("Long (9) shoots", "Marco Silvera (9)", 63),
+    ("Long (14) shoots", "Jonas Berg (14)", 78),
+    ("Mori (4) shoots", "Tom Reed (4)", 71),
+  )
+
+  expect offered("{left - 3}", caption) == wearer
+  for minute in left - 2..=90 { expect offered("{minute}", caption) == "" }
+  expect offered(none, caption) == ""
+  expect offered_in(sample.record(), during("90") + 900, caption) == ""
+}
+
+test "at half-time, a substitute may be offered, but not a player who's taken off in the break" {
+  in_break = during("46") - 400
+  expect offered_in(sample.record(), in_break, "Long (12) kicks the ball") == "Nico Albers (12)"
+  expect offered_in(sample.record(), in_break, "Mori (11) kicks the ball") == ""
+}
+
+test offered {
+  "30", "Silvera scores past Hartl (2)"             => "Callum Frye (2)"
+  "30", "Silvera (7) shoots as Mori is booked"      => "Chidi Okafor (7)"
+  "30", "Silvera (7) shoots in the warm-up"         => ""
+  "30", "Silvera (7), who scored, shoots"           => ""
+  "30", "Silvera (7) shoots. Silvera scored twice." => ""
+  "30", "Silvera (7) shoots. Okafor looks on."      => ""
+  "30", "Silvera (7) tackles Chidi Okafur"          => ""
+  "30", "Long (10) tackles Juca"                    => ""
+  "30", "Long (10) tackles Pereira"                 => ""
+  "30", "Long (10) tackles Rovers' Pereira"         => "João Pereira (10)"
+  "30", "Rovers' Long (14) shoots"                  => ""
+  "70", "Silvera (7) shoots"                        => ""
+}
+
+test "a shared name gets a wearer if only one of its players can be in play" {
+  record = record_file.parse(sample.match_json.replace("Rui Pereira", "Rui Silvera"))
+  expect offered_in(record, during("30"), "Silvera (2) shoots") == ""
+  expect offered_in(record, during("70"), "Silvera (2) shoots") == "Callum Frye (2)"
+}
