@@ -22,9 +22,12 @@ pub data Mention {
   activity: Activity = :unstated,
   whereabouts: Whereabouts = :unstated,
   has_deed_in_aside: Bool = false,  // as in "who scored the opener", which isn't checked
+  has_deed: Bool = false,  // even one that `activity` leaves out, as in "shoots after being booked"
 }
 
 const conjunctions = ["as", "while", "when", "but", "after", "following", "before", "until"]
+
+const openers = ["after", "before", "despite", "having", "being", "been"]
 
 const past_verbs = [
   "scored", "netted", "equalised", "equalized", "converted", "opened", "received", "saw", "came",
@@ -127,6 +130,7 @@ fn Reader.step(edit self, at: Int) -> Int {
       for subject in copy @subjects { @assign(subject, role, at, found.end) }
     }
 
+    if @subject_after_opening(at) is some(subject) { @note_deed(subject, role, at) }
     if found.name is some(named) { @assign(named, phrase.named, at, found.end) }
     return found.end
   }
@@ -144,6 +148,13 @@ fn Reader.step(edit self, at: Int) -> Int {
   }
 
   at + 1
+}
+
+// Who a phrase at this index is about, if it opens the sentence, as in "After scoring, Silvera".
+fn Reader.subject_after_opening(self, at: Int) -> Int? {
+  if not @parts[..at].all(part => part.is_one_of(openers)) { return none }
+  subject = @end_of_aside(at) + 1
+  if @mentions.has(subject) { subject } else { none }
 }
 
 // Where a phrase at this index puts the subjects, if it's said of them and of the picture.
@@ -219,12 +230,19 @@ fn opens_in_past(parts: [Part]) -> Bool? {
 // Skips "who scored the opener," or "booked in the first half,", which aren't about the picture.
 fn Reader.skip_aside(edit self, at: Int) -> Int {
   end = @end_of_aside(at)
-  has_deed = any start in at..end {
-    phrases.find(@parts, start) is some((phrase, _)) and phrase.subject is :deed(_)
-  }
+  subject = @parts[..at].find_last_where(part => part is :name(_))
+  var read_to = at
+  for start in at..end {
+    (phrase, found) = phrases.find(@parts, start) else continue
+    if phrase.subject is :deed(_) and subject is some(told_of) {
+      @mentions[told_of].has_deed_in_aside = true
+    }
 
-  if has_deed and @parts[..at].find_last_where(part => part is :name(_)) is some(named) {
-    @mentions[named].has_deed_in_aside = true
+    // "Scoring" is no goal if it's the end of "close to scoring".
+    if start < read_to { continue }
+    read_to = found.end
+    if subject is some(told_of) { @note_deed(told_of, phrase.subject, start) }
+    if found.name is some(named) { @note_deed(named, phrase.named, start) }
   }
 
   end
@@ -305,8 +323,16 @@ fn Reader.timing_of(self, role: Role, at: Int, end: Int) -> Timing {
   if is_past { :recalled } else { @timing }
 }
 
+// Notes a goal, a card or a substitution from the phrase at this index, unless it didn't happen.
+fn Reader.note_deed(edit self, mention: Int, role: Role, at: Int) {
+  :deed(deed) = role else return
+  if @is_preceded_by(at, doubts) or (deed is :goal | :own_goal and @is_goal_disallowed) { return }
+  @mentions[mention].has_deed = true
+}
+
 // Gives a mention the role from the phrase at `at..end`.
 fn Reader.assign(edit self, mention: Int, role: Role, at: Int, end: Int) {
+  @note_deed(mention, role, at)
   timing = @timing_of(role, at, end)
   if timing is not :live and occasions.mentions_first_leg(@parts) { return }
 

@@ -73,10 +73,7 @@ pub fn Caption.may_name(self, shirt: Shirt) -> Bool {
 
 // Whether it gives the player a goal, a card or a substitution.
 pub fn Caption.gives_deed(self, shirt: Shirt) -> Bool {
-  @mentions.any(
-    mention => (mention.activity is :event(_, _) or mention.has_deed_in_aside)
-      and mention.name.likeliest().has(shirt)
-  )
+  @mentions.any(mention => mention.has_deed and mention.name.likeliest().has(shirt))
 }
 
 // Whether it gives the player a goal, a card or a substitution, or has them off the field.

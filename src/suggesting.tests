@@ -54,3 +54,33 @@ test "a shared name gets a wearer if only one of its players can be in play" {
   expect offered_in(record, during("30"), "Silvera (2) shoots") == ""
   expect offered_in(record, during("70"), "Silvera (2) shoots") == "Callum Frye (2)"
 }
+
+test "nobody is offered if a goal, a card or a substitution comes with the play" {
+  caption = each(
+    "Silvera (7) shoots after {each("scoring", "being booked", "scoring an own goal")}",
+    "Silvera (7) shoots before {each("scoring", "being sent off", "being substituted")}",
+    "Silvera (7) shoots and was later {each("booked", "replaced by Berg")}",
+    "Silvera (7) scored the opener and shoots",
+    "Silvera (7), booked earlier, shoots",
+    "{each("After scoring", "Having been booked", "Booked earlier")}, Silvera (7) shoots",
+    "Silvera (7) shoots after scoring during the semi-final first leg",
+    "Silvera (7) shoots. Berg, who replaced Silvera, smiles.",
+  )
+
+  expect offered(each<Str?>("30", none), caption) == ""
+}
+
+test "a miss, a disallowed goal or someone else's deed doesn't hold the wearer back" {
+  caption = each(
+    "Silvera (7) fails to score",
+    "Silvera (7), who {each("failed to score", "came close to scoring")}, shoots",
+    "After scoring a goal that was ruled out, Silvera (7) shoots",
+    "Silvera (7) scores, but the goal is disallowed",
+    "Silvera (7) tackles Reed and avoids being booked",
+    "Silvera (7) tackles Reed, who was booked",
+    "Silvera (7) shoots after Kamara was booked",
+    "After {each("Harbour scored", "the keeper was booked")}, Silvera (7) shoots",
+  )
+
+  expect offered(each<Str?>("30", none), caption) == "Chidi Okafor (7)"
+}
