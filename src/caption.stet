@@ -2,7 +2,7 @@
 import ./actions { Mention }
 import ./headings
 import ./names { Directory, Part }
-import ./record { Event, Shirt }
+import ./record { Event, Shirt, Side }
 import ./stated_scores { StatedScore }
 
 pub data Caption { mentions: List<Mention>, scores: List<StatedScore> }
@@ -59,8 +59,21 @@ pub fn Caption.shows_live(self, event: Event) -> Bool {
   @mentions.any(mention => mention.activity is :event(_, :live) and mention.identifies(event))
 }
 
-pub fn Caption.names(self, shirt: Shirt) -> Bool {
-  @mentions.any(mention => mention.name.likeliest() is [only] and only == shirt)
+fn is_of(mention: Mention, shirt: Shirt) -> Bool {
+  mention.name.likeliest() is [only] and only == shirt
+}
+
+pub fn Caption.names(self, shirt: Shirt) -> Bool { @mentions.any(mention => is_of(mention, shirt)) }
+
+pub fn Caption.shows_playing(self, shirt: Shirt) -> Bool {
+  @mentions.any(mention => mention.activity is :playing and is_of(mention, shirt))
+}
+
+// The first team that it gives the player, rightly or not.
+pub fn Caption.side_given(self, shirt: Shirt) -> Side? {
+  @mentions.first_where(
+    mention => mention.name.side is not none and is_of(mention, shirt)
+  )?.name.side
 }
 
 // Whether any of its names may mean the player, even one that's shared or misspelt.

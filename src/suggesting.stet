@@ -134,8 +134,10 @@ pub fn wearer(
   named: Shirt,
   window: Span?,
 ) -> Shirt? {
-  if mention.activity is not :playing or caption.gives_deed(named) { return none }
-  shirt = Shirt { side: mention.name.side else named.side, number: try mention.name.number }
+  is_in_play = mention.activity is :playing or caption.shows_playing(named)
+  if not is_in_play or caption.gives_deed(named) { return none }
+  side = mention.name.side else caption.side_given(named) else named.side
+  shirt = Shirt { side, number: try mention.name.number }
   if record.player(shirt) is none or caption.may_name(shirt) { return none }
   if may_have_left(record, shirt, window) { return none }
   if presence.conflict(record, shirt, :playing, window) is none { shirt } else { none }

@@ -84,3 +84,13 @@ test "a miss, a disallowed goal or someone else's deed doesn't hold the wearer b
 
   expect offered(each<Str?>("30", none), caption) == "Chidi Okafor (7)"
 }
+
+test "the play and the team may be in another part of the caption than the number" {
+  expect offered("30", "Marco Silvera (7) of Harbour City. Silvera shoots.") == "Chidi Okafor (7)"
+  expect offered("30", "Rovers' Silvera smiles. Silvera (7) shoots.") == "Rui Pereira (7)"
+  expect offered("30", "Rovers' Silvera smiles. Harbour's Silvera (7) shoots.")
+    == "Chidi Okafor (7)"
+  expect offered("30", "Silvera (7) tackles Rovers' Mori") == "Chidi Okafor (7)"
+  expect offered("30", "Silvera (7) smiles as Mori shoots") == ""
+  expect offered("30", "João Pereira (8) smiles as Pereira shoots") == ""
+}
