@@ -198,6 +198,45 @@ test "a wrong number or team is always caught, and put right" (seed: Int) {
   }
 }
 
+// The teammate whose number a caption gives the pictured player.
+fn wearer_in(truth: Truth) -> Int {
+  player = truth.frame.shows
+  text = truth.written.text
+  name = made_up.surname(player)
+  teammates = List.filled_by(15, at => player / 15 * 15 + at)
+  teammates.first_where(other => {
+    number = made_up.number(other)
+    text.contains("{name} ({number})") or text.contains("#{number} {name}")
+  }) else panic("a wrong number is written out")
+}
+
+test "a wrong number's wearer is offered if they were well on the field, and never once they'd left" {
+  var offered = 0, gone = 0
+  for seed in 0..30 {
+    for run in desk(seed, Errors { slip: :number }).trials {
+      for picture in run.pictures() {
+        truth = run.truth(picture)
+        [finding] = picture.findings else continue
+        (scene, second) = (truth.frame.scene, truth.frame.second)
+        wearer = wearer_in(truth)
+        if finding.wearer is some(shirt) {
+          expect player_of(shirt) == wearer and scene is :play | :kickabout
+          expect second < run.game.went_off[wearer]
+          expect run.game.has_played(wearer) or picture.placement is not none
+          offered += 1
+        } else if scene is :play {
+          // With no time, they have to have stayed on to the end.
+          until = if picture.placement is none { 100_000 } else { second + 600 }
+          expect not (run.game.is_on(wearer, second) and run.game.is_on(wearer, until))
+          gone += Int(run.game.went_off[wearer] <= second)
+        }
+      }
+    }
+  }
+
+  expect offered >= 500 and gone >= 100
+}
+
 test "a wrong score is always caught, and only the real one for that moment is suggested" (
   seed: Int,
 ) {
