@@ -55,7 +55,8 @@ spec fn hides_wrong_name(record: Record, caption: Caption, shirt: Shirt, window:
 
 // Without a time, a player is only ruled out by what they never did. A player is never suggested
 // for action on the field after leaving it. A suggested number or team is the named player's, and
-// the number doesn't make a wrong name look right.
+// the number doesn't make a wrong name look right. Its wearer is offered only beside it, and during
+// play only if they may have come on.
 pub spec fn is_fair(
   record: Record,
   caption: Caption,
@@ -66,6 +67,13 @@ pub spec fn is_fair(
   (if window is none and finding.problem is :impossible(_, conflict) {
     conflict is :never_played | :never_did(_)
   })
+    and (if finding.wearer is some(wearer) {
+      finding.correction is some(:number(_))
+        and suggesting.is_fair_wearer(record, caption, mention, window, wearer)
+        and if window is some(taken) and record.schedule.is_in_play(taken) {
+          not is_still_waiting(record, wearer, taken)
+        }
+    })
     and match finding.correction {
       some(:player(shirt)) => suggesting.leaves_on_time(record, shirt, mention, window)
         and if suggesting.is_field_action(mention) {
@@ -125,6 +133,9 @@ pub fn check(record: Record, caption: Caption, mention: Mention, window: Span?) 
       none
     }
 
+    // The finding is fair without the wearer, and stays so with them. These save a long search.
+    prove is_fair(record, caption, mention, window, found)
+    prove is_fair(record, caption, mention, window, Finding { ..found, wearer })
     findings.push(Finding { ..found, wearer })
   }
 

@@ -144,6 +144,7 @@ pub spec fn is_fair(
 ) -> Bool {
   finding.problem is :wrong_score(reported, _)
     and reported == stated
+    and finding.wearer is none
     and (if window is none { is_wrong_at_any_time(record, caption, stated) })
     and if finding.correction is some(correction) {
       correction is :score(score)

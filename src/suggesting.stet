@@ -125,6 +125,35 @@ pub fn player(record: Record, caption: Caption, mention: Mention, window: Span?)
     .first_where(shirt => may_suggest(record, shirt, mention, window))
 }
 
+// Whether the caption has a slip for the player's name, or has the name itself with no team or
+// number that points to a namesake.
+spec fn is_named(caption: Caption, shirt: Shirt) -> Bool {
+  any mention in caption.mentions {
+    name = mention.name
+    (name.is_misspelt and name.similar.has(shirt))
+      or (name.players.has(shirt) and every other in name.players {
+        (if name.side == other.side { name.side == shirt.side })
+          and if name.number == other.number { name.number == shirt.number }
+      })
+  }
+}
+
+// The player wears the mention's number, for its team if it has one. They aren't in the caption
+// already, and haven't left.
+pub spec fn is_fair_wearer(
+  record: Record,
+  caption: Caption,
+  mention: Mention,
+  window: Span?,
+  shirt: Shirt,
+) -> Bool {
+  (any player in record.players { player.shirt == shirt })
+    and mention.name.number == shirt.number
+    and (if mention.name.side is some(side) { shirt.side == side })
+    and not is_named(caption, shirt)
+    and not has_left(record, shirt, window)
+}
+
 // Who wears the number that a mention wrongly gives `named`. Photographers read the number off the
 // shirt and guess the name, so in a picture of play it may be the name that's wrong.
 pub fn wearer(
@@ -134,6 +163,9 @@ pub fn wearer(
   named: Shirt,
   window: Span?,
 ) -> Shirt? {
+  claim if result is some(shirt) { is_fair_wearer(record, caption, mention, window, shirt) }
+  claim if result is some(shirt) { presence.conflict(record, shirt, :playing, window) is none }
+
   is_in_play = mention.activity is :playing or caption.shows_playing(named)
   if not is_in_play or caption.gives_deed(named) { return none }
   side = mention.name.side else caption.side_given(named) else named.side
