@@ -54,3 +54,19 @@ test "$code" = 1
 test "$(tail -n 1 report)" = "20,000 of 40,000 captions to correct."
 grep -q 'is 1:00:00 fast, to within 10 s, going by 20,000 sync frames' report
 test "$(grep -c 'is 0:00:00 fast, to within 15 s, going by 1 sync frame' report)" = 20000
+
+# Every caption has a wrong number. Its wearer, Silvera, has left by the time of half of them.
+awk 'BEGIN {
+  print "id,camera,time,caption,sync"
+  print "clock.jpg,A,2026-05-09 14:30:00,,2026-05-09 14:30:00"
+  for (frame = 0; frame < 20000; frame++) {
+    printf "%d.jpg,A,2026-05-09 15:%d:%02d,Harbour%ss Reed (9) shoots.,\n",
+      frame, frame % 2 ? 10 : 40, frame % 60, "\047"
+  }
+}' > photos.csv
+
+code=0
+"$PROGRAM" match.json photos.csv > report || code=$?
+test "$code" = 1
+test "$(grep -c 'suggest: No. 4' report)" = 20000
+test "$(grep -c 'or: Marco Silvera (9) of Harbour' report)" = 10000
