@@ -33,7 +33,7 @@
 - Correcting a shirt number isn't suggesting a player. But if the picture's whole margin is in play and the player would be ruled out for "shoots", a wrong number gets the reason and no suggestion. It's still corrected if any part of the caption gives the player a goal, card or substitution, or says that they themselves are off the field. Leaving it isn't enough, so "Silvera (14) is carried off", long after he left, gets the reason and no number. A name that fits several players gets no reason, unless its team tells them apart.
 - Only numbers are held back in that way. "Rovers' Silvera applauds", after he left, still gets "Harbour City".
 - A wrong number that gets a number suggested also gets its wearer offered, if any part of the caption shows the named player in play. The wearer is from the team that the caption gives the player, first beside that number and then anywhere else, or else from the player's own. A bare team after the name doesn't count.
-- The wearer isn't offered if they'd be reported as an unused substitute or as not yet on, so a substitute may be offered for a kickabout in a break. Nor are they if any name in the caption may mean them, even a shared surname or a near spelling.
+- The wearer isn't offered if they'd be reported as an unused substitute or as not yet on, so a substitute may be offered for a kickabout in a break. Nor are they if any name in the caption may mean them, even a shared surname or a misspelling, as "Ken Long" is and "Dan Long" isn't.
 - Nor is anyone offered if any part of the caption gives the named player a goal, a card or a substitution, as "shoots after being booked" does. A miss or a disallowed goal isn't one, and "he" isn't followed into another sentence.
 - Play is excused by a mention of warming up, the bench, the dugout, the stands or the tunnel, though that isn't enough to have a player who has left suggested. The touchline or sidelines excuse it only if the player is said to sit, watch or warm up there. Scoring counts as play, but a celebration, card or substitution on the touchline isn't checked against the time.
 - In "holds off", "under pressure from" and the like, both players are playing. "On the ball" and "under pressure" take their tense from the verb beside them.
