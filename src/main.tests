@@ -1100,3 +1100,80 @@ test "the wearer is offered in an agency's caption" with scenarios {
       """
   })
 }
+
+test "a right score from another moment is left alone" with scenarios {
+  rows = """
+    s,Lee,2026-05-09 14:30:00,,2026-05-09 14:30:00
+    p1,Lee,2026-05-09 15:39:50,Just before half-time Harbour lead 1-0.,
+    p2,Lee,2026-05-09 15:50:00,The teams go in with a 1-1 draw at half-time.,
+    p3,Lee,2026-05-09 16:15:40,Okafor scores. Silvera had put Harbour 1-0 ahead.,
+    p4,Lee,2026-05-09 16:27:40,After the break Harbour lead 2-1.,
+    p5,Lee,2026-05-09 16:37:40,Harbour took a 1-0 lead through Silvera.,
+    p6,Lee,2026-05-09 16:37:40,Harbour went 1-0 up in the first half.,
+    p7,Lee,2026-05-09 16:39:40,Harbour lead 2-1 just before full time.,
+    """
+
+  scenarios.run(main, autostart: false, () => {
+    result = run_synced(rows)
+    expect result.exit_code == 0
+    expect result.stdout == """
+      Camera Lee, 8 pictures
+        Its clock is 0:00:00 fast, to within 10 s, going by 1 sync frame.
+
+      0 of 8 captions to correct.
+
+      """
+  })
+}
+
+test "a score that the match never had, or a result, is still reported" with scenarios {
+  rows = """
+    s,Lee,2026-05-09 14:30:00,,2026-05-09 14:30:00
+    p1,Lee,2026-05-09 15:50:00,The teams go in with a 0-0 draw at half-time.,
+    p2,Lee,2026-05-09 16:15:40,Okafor scores to make it 3-1 just after half-time.,
+    p3,Lee,2026-05-09 16:27:40,After the break Harbour lead 3-0.,
+    p4,Lee,2026-05-09 16:27:40,Harbour lead 1-0.,
+    p5,Lee,2026-05-09 16:37:40,They went 2-0 up in the first half.,
+    p6,Lee,2026-05-09 17:00:00,Harbour celebrate their 2-1 win after full time.,
+    """
+
+  scenarios.run(main, autostart: false, () => {
+    result = run_synced(rows)
+    expect result.exit_code == 1
+    expect result.stdout == """
+      Camera Lee, 7 pictures
+        Its clock is 0:00:00 fast, to within 10 s, going by 1 sync frame.
+
+        p1, taken at half-time
+          "The teams go in with a 0-0 draw at half-time."
+          wrong score: The half-time score was 1-1 (Harbour City first), not 0-0.
+            suggest: Harbour City 1-1 Northgate Rovers
+
+        p2, taken at about 58': goal by Chidi Okafor (58')
+          "Okafor scores to make it 3-1 just after half-time."
+          wrong score: The goal made it 2-1 (Harbour City first), not 3-1.
+            suggest: Harbour City 2-1 Northgate Rovers
+
+        p3, taken at about 70'
+          "After the break Harbour lead 3-0."
+          wrong score: The score can only be 0-0 or 1-0 or 1-1 or 2-1 or 3-1 (Harbour City first), not 3-0 to Harbour City.
+
+        p4, taken at about 70'
+          "Harbour lead 1-0."
+          wrong score: The score can only be 2-1 (Harbour City first), not 1-0 to Harbour City.
+            suggest: Harbour City 2-1 Northgate Rovers
+
+        p5, taken at about 80'
+          "They went 2-0 up in the first half."
+          wrong score: The score can only be 0-0 or 1-0 or 1-1 or 2-1 or 3-1 (Harbour City first), not 2-0.
+
+        p6, taken after the match
+          "Harbour celebrate their 2-1 win after full time."
+          wrong score: The final score was 3-1 (Harbour City first), not 2-1.
+            suggest: Harbour City 3-1 Northgate Rovers
+
+      6 of 7 captions to correct.
+
+      """
+  })
+}
