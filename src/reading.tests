@@ -513,3 +513,32 @@ test "after extra time, the score at full time is the final one" {
 
 expect problems("83", "Slivera (9) warms up")
   == ["impossible identification: Slivera isn't in either lineup."]
+
+test "the picture's own score is still checked, whatever else is past or near half-time" {
+  caption = each(
+    "Harbour {each("take", "have taken", "hold")} a 1-0 lead",
+    "Long {each("is fouled", "tackled by Mori", "lies injured", "pictured")} at 1-0",
+    "Frustrated Rovers players react at 1-0",
+    "Mori was booked and Harbour lead 1-0",
+    "Kamara, booked before the break, shoots as Harbour lead 1-0",
+    "Haddad, on at half-time, shoots at 1-0",
+  )
+
+  expect problems("70", caption).last() == "suggest: Harbour City 2-1 Northgate Rovers"
+}
+
+test "and so is a pictured goal's" {
+  caption = each(
+    "Okafor {each("scores", "scored")} to {each("make it 1-0", "put Harbour 1-0 ahead")}",
+    "Okafor scores to make it 1-0 {each("after the break", "before full time")}",
+    "Okafor celebrates {each("after he", "the goal that")} put Harbour 1-0 ahead",
+    "Okafor has put Harbour 1-0 ahead",
+  )
+
+  expect problems("58", caption).last() == "suggest: Harbour City 2-1 Northgate Rovers"
+}
+
+test "a result that's told in the past isn't just any score" {
+  caption = each("Harbour triumphed 2-1", "Harbour stunned Rovers 2-1", "They sealed the win 2-1")
+  expect problems("90+4", caption).last() == "suggest: Harbour City 3-1 Northgate Rovers"
+}

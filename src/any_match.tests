@@ -1,0 +1,164 @@
+// Says one thing about a made-up match in many wordings, and checks the findings against what
+// really happened.
+import random { Rng }
+import ./findings { Finding }
+import ./made_up { Frame, Match }
+import ./photos { Photo }
+import ./record { Record, Score }
+import ./record_file
+import ./review { Picture }
+
+data Game { truth: Match, record: Record }
+
+fn Game.draw(edit rng: Rng) -> Game {
+  truth = Match.play(edit rng)
+  record = record_file.parse(truth.json()) catch e { panic("it's refused: {e.message}") }
+  Game { truth, record }
+}
+
+fn Game.any_frame(self, edit rng: Rng) -> Frame { @truth.frames[rng.below(@truth.frames.size)] }
+
+// Sometimes a picture has no time.
+fn Game.any_time(self, edit rng: Rng) -> Int? {
+  if rng.chance(0.2) { none } else { @any_frame(edit rng).second }
+}
+
+// The picture is its own sync frame, so its clock is right.
+fn Game.picture(self, time: Int?, caption: Str) -> Picture {
+  photo = Photo {
+    id: "1",
+    camera: "A",
+    time,
+    caption,
+    sync: time.map(second => photos.Sync.time(second)),
+  }
+
+  review.review(@record, [photo])[0].pictures[0]
+}
+
+fn Game.findings(self, time: Int?, caption: Str) -> List<Finding> {
+  @picture(time, caption).findings
+}
+
+// # is the score, % the team that's ahead, if either is, and & the other.
+fn worded(form: Str, score: (Int, Int)) -> Text {
+  (ahead, behind) = if score.0 >= score.1 { ("Port", "Vale") } else { ("Vale", "Port") }
+  form
+    .replace("#", "{max(score.0, score.1)}-{min(score.0, score.1)}")
+    .replace("%", ahead)
+    .replace("&", behind)
+}
+
+// This has more goals than the whole match.
+fn Game.impossible_score(self) -> (Int, Int) { (@truth.score.0 + @truth.score.1 + 1, 0) }
+
+// Whether the one finding is a wrong score, with this one suggested.
+fn corrects_to(found: [Finding], score: (Int, Int)) -> Bool {
+  found is [finding] and finding.correction == :score(Score { home: score.0, away: score.1 })
+}
+
+const other_moments = [
+  "after the break",
+  "just before half-time",
+  "shortly after the interval",
+  "five minutes after halftime",
+  "after the half-time break",
+  "on the stroke of half-time",
+  "just before full time",
+  "two minutes from full-time",
+  "before the final whistle",
+  "at half-time in extra time",
+]
+
+const running_scores = [
+  "% lead #",
+  "& trail % #",
+  "% are # up",
+  "% hold a # lead over their old rivals",
+  "the score is #",
+  "Port and Vale play on at #",
+]
+
+const past_scores = [
+  "% took a # lead",
+  "% took an early # lead through a header",
+  "% had taken a # lead",
+  "% had a # lead",
+  "% raced into a # lead",
+  "% went # up",
+  "% went ahead #",
+  "% were leading #",
+  "% started well and moved # ahead",
+  "& fell # behind",
+  "& lost their way at #",
+  "% lost a # lead",
+  "The score stood at #",
+  "A header put % # ahead",
+  "A header had put % # ahead",
+  "Fans sing after a header had put % # ahead",
+  "% struck early, putting them # up",
+  "% scored to make it #",
+]
+
+fn from_another_moment() -> List<Text> {
+  timed = other_moments.flat_map(when => running_scores.flat_map(score => [
+    "{score} {when}",
+    "{when} {score}",
+    "{when}, {score}",
+  ]))
+
+  timed + past_scores.map(form => "{form}")
+}
+
+test "a score from another moment passes if the match had it, and is reported if not" (seed: Int) {
+  var rng = random.new(seed)
+  game = Game.draw(edit rng)
+  for form in from_another_moment() {
+    time = game.any_time(edit rng)
+    caption = worded(form, game.any_frame(edit rng).score)
+    expect (caption, game.findings(time, caption)) == (caption, [])
+    expect game.findings(time, worded(form, game.impossible_score())) is [finding]
+      and (finding.correction is none or game.truth.score == (0, 0))
+  }
+}
+
+const half_time_scores = [
+  "The teams go in with a # draw at half-time",
+  "A # draw with Vale at the break",
+  "The teams go in at half-time with a # draw",
+  "At half-time, Port and Vale go in with a # draw",
+  "At half-time, % lead & #",
+  "At half-time it's # after a late goal",
+  "% took a # lead at half-time",
+  "% had a # lead over & at half-time",
+  "The first half ended in a # draw",
+  "The first half ended # after a goal just before the break",
+]
+
+const results = [
+  "% celebrate their # win after full time",
+  "% celebrate their # win after trailing at half-time",
+  "Players leave at half-time during %'s # win",
+  "A half-time substitute celebrates a # draw",
+  "After the break % won #",
+  "Level at halftime, % won #",
+  "% won # just before full time",
+  "Two goals after the break made the final score #",
+  "After full time the score is #",
+]
+
+test "a half-time score or a result has to be just that one, whenever its picture is from" (
+  seed: Int,
+) {
+  var rng = random.new(seed)
+  game = Game.draw(edit rng)
+  for form in half_time_scores[..] + results[..] {
+    real = if results.has(form) { game.truth.score } else { game.truth.half_time }
+    time = game.any_time(edit rng)
+    expect (form, game.findings(time, worded(form, real))) == (form, [])
+    other = game.any_frame(edit rng).score
+    if other.0 + other.1 != real.0 + real.1 {
+      expect corrects_to(game.findings(time, worded(form, other)), real)
+    }
+  }
+}
