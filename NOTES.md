@@ -49,5 +49,7 @@
 - Substitutes may kick a ball before the match and in breaks. Past-tense actions are checked against the record, but not against the time. Actions in shoot-outs, warm-ups and other matches aren't checked. A first leg may be this match or an earlier one, so in a sentence that mentions it, only the pictured action and the score that its goal made are checked.
 - A goal isn't checked if its caption says that one was disallowed, overturned or offside, even in another sentence.
 - An own goal isn't "scoring" unless the caption says so, as with "own goal" or "into his own net". A second yellow is both a booking and a sending-off.
-- A score may be in either order, unless the caption says who's ahead. A bare score may be the current one or the final one. A score after 90 minutes, or in brackets after another, may be any that the match had. Aggregate and shoot-out scores aren't checked, and two numbers from 10 up, such as 21-10, are taken for a date or a season.
+- A score may be in either order, unless the caption says who's ahead. A bare score may be the current one or the final one. A score after 90 minutes, in brackets after another or at half-time in extra time may be any that the match had. Aggregate and shoot-out scores aren't checked, and two numbers from 10 up, such as 21-10, are taken for a date or a season.
+- A score that's told in the past is still held to one goal if it names the scorer ("Okafor scored to make it 2-1") or the picture celebrates it ("celebrates after he put Harbour 2-1 ahead"), unless it's told with "had".
+- A draw is a result unless it's said to be at half-time. "At half-time, Long rests in a 1-1 draw" could be either, so it may be any score that the match had.
 - A record that contradicts itself is refused, and so is a list of photos with an unreadable time or an id that one camera uses twice. A player who has been sent off can't get another card, but a `red` may follow their `second_yellow`.

@@ -124,6 +124,8 @@ test "a score from another moment passes if the match had it, and is reported if
 
 const half_time_scores = [
   "The teams go in with a # draw at half-time",
+  "A # draw at Quay Road at half-time",
+  "The teams leave at half-time after a # draw",
   "A # draw with Vale at the break",
   "The teams go in at half-time with a # draw",
   "At half-time, Port and Vale go in with a # draw",
@@ -139,12 +141,13 @@ const results = [
   "% celebrate their # win after full time",
   "% celebrate their # win after trailing at half-time",
   "Players leave at half-time during %'s # win",
+  "Fans cheer a # draw having been quiet at half-time",
   "A half-time substitute celebrates a # draw",
   "After the break % won #",
   "Level at halftime, % won #",
   "% won # just before full time",
   "Two goals after the break made the final score #",
-  "After full time the score is #",
+  "The score is # after full time",
 ]
 
 test "a half-time score or a result has to be just that one, whenever its picture is from" (

@@ -1,10 +1,10 @@
 // Matches short patterns of words against a caption's parts.
 //
 // A pattern's slots are separated by spaces. `a|b` is either word, `*` is any word, `@` is a name,
-// `#` is a score, and a slot that ends in `?` may be left out.
+// `&` is a team, `#` is a score, and a slot that ends in `?` may be left out.
 import ./names { Part }
 
-type Filling = words(List<Text>) | any_word | name | score
+type Filling = words(List<Text>) | any_word | name | team | score
 data Slot { filling: Filling, is_optional: Bool }
 pub type Pattern { slots: List<Slot> }
 
@@ -16,6 +16,7 @@ pub fn Pattern.new(text: Str) -> Pattern {
     filling: Filling = match slot.trim_suffix("?") {
       "*" => :any_word
       "@" => :name
+      "&" => :team
       "#" => :score
       words => :words(words.split('|').map(word => "{word}"))
     }
@@ -32,6 +33,15 @@ pub fn Pattern.is_in(self, parts: [Part]) -> Bool {
   any at in 0..parts.size { @match_at(parts, at) is not none }
 }
 
+// Where a match starts that takes in the part at this index.
+pub fn Pattern.start_around(self, parts: [Part], at: Int) -> Int? {
+  for start in max(at + 1 - @slots.size, 0)..=at {
+    if @match_at(parts, start) is some(found) and found.end > at { return start }
+  }
+
+  none
+}
+
 pub fn Pattern.words(self) -> List<Text> {
   @slots.flat_map(slot => if slot.filling is :words(words) { words } else { [] })
 }
@@ -41,6 +51,7 @@ fn Filling.accepts(self, part: Part) -> Bool {
     :words(words) => part.key() is some(key) and words.any(word => word == key)
     :any_word => part.key() is not none
     :name => part is :name(_)
+    :team => part is :team(_)
     :score => part is :token(:score(_, _))
   }
 }

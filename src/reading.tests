@@ -532,6 +532,7 @@ test "and so is a pictured goal's" {
     "Okafor {each("scores", "scored")} to {each("make it 1-0", "put Harbour 1-0 ahead")}",
     "Okafor scores to make it 1-0 {each("after the break", "before full time")}",
     "Okafor celebrates {each("after he", "the goal that")} put Harbour 1-0 ahead",
+    "Okafor celebrates after he scored to make it 1-0",
     "Okafor has put Harbour 1-0 ahead",
   )
 
@@ -539,6 +540,12 @@ test "and so is a pictured goal's" {
 }
 
 test "a result that's told in the past isn't just any score" {
-  caption = each("Harbour triumphed 2-1", "Harbour stunned Rovers 2-1", "They sealed the win 2-1")
+  caption = each(
+    "Harbour triumphed 2-1",
+    "Harbour stunned Rovers 2-1",
+    "They sealed the win 2-1",
+    "The match finished at 2-1",
+  )
+
   expect problems("90+4", caption).last() == "suggest: Harbour City 3-1 Northgate Rovers"
 }

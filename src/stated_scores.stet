@@ -1,7 +1,11 @@
 // Reads the scores in a sentence, and which stage of the match each is said to be from.
+part stages
+
+import ./clauses
 import ./names { Part, is_word_at }
 import ./occasions
 import ./patterns { Pattern }
+import ./phrases
 import ./record { Score, Side }
 
 pub type Stage =
@@ -37,35 +41,8 @@ const fillers = [
   "visitors",
 ]
 
-const half_time = [
-  "half time",
-  "halftime|ht|interval",
-  "the break",
-  "first half ended|finished|ends",
-].map(text => Pattern(text))
-
-const full_time = ["final score", "full time", "fulltime|ft"].map(text => Pattern(text))
-
-// A match may have gone on to extra time.
-const normal_time =
-  ["90|ninety minutes", "normal|regular time", "regulation"].map(text => Pattern(text))
-
 const not_this_score =
   Pattern("aggregate|agg|penalties|pens|shootout|shoot|formation|series|winners|improved")
-
-const roughly = Pattern("before|after|until|on")  // as in "1-0 just before half-time"
-const looks_back = Pattern("after|despite|having")
-const other_time = Pattern("who|whose|earlier|later")
-
-table stage_by_cue(cue: Str) -> Stage {
-  "won" or "win" or "wins" or "beat" or "beats" or "beating" or "defeated" => :full_time
-  "lost" or "lose" or "drew" or "ended" or "finished" => :full_time
-  "make" or "makes" or "making" or "give" or "gives" or "giving" => :after_goal
-  "put" or "puts" or "putting" or "scores" or "scoring" => :after_goal
-  "lead" or "leads" or "leading" or "trail" or "trails" or "trailing" or "at" => :current
-  "led" or "trailed" or "made" or "gave" or "was" or "were" or "been" or "from" => :earlier
-  else => :unclear
-}
 
 pub fn read(sentence: [Part]) -> List<StatedScore> {
   var scores = List<StatedScore>()
@@ -109,56 +86,6 @@ fn near(sentence: [Part], at: Int) -> [Part] {
 }
 
 fn is_score(part: Part) -> Bool { part is :token(:score(_, _)) }
-fn is_separator(part: Part) -> Bool { part is :token(:comma) or part.key() == "and" }
-
-// The parts near a score that may name its stage. In "won 3-1, half-time 1-1", those beyond the
-// comma are the other score's.
-fn own_words(sentence: [Part], at: Int) -> [Part] {
-  var start = 0, end = sentence.size
-  if sentence[..at].any(is_score) and sentence[..at].find_last_where(is_separator) is some(found) {
-    start = found + 1
-  }
-
-  if sentence[at + 1..].any(is_score) and sentence[at..].find_where(is_separator) is some(found) {
-    end = at + found
-  }
-
-  near(sentence[start..end], at - start)
-}
-
-fn has_any(parts: [Part], patterns: [Pattern]) -> Bool {
-  patterns.any(pattern => pattern.is_in(parts))
-}
-
-// `cue` is the index of the word that leads up to the score at `at`, or -1.
-fn stage_of(sentence: [Part], cue: Int, at: Int) -> Stage {
-  words = own_words(sentence, at)
-  if has_any(words, normal_time) { return :earlier }
-  if is_word_at(sentence, at + 1, ["win", "victory", "defeat", "loss", "draw", "triumph"]) {
-    return :full_time
-  }
-
-  stage = stage_by_cue(sentence.get(cue)?.key() else "")
-  if stage is :after_goal {
-    return if other_time.is_in(sentence[..at]) { :earlier } else { stage }
-  }
-
-  if has_any(words, half_time) {
-    // Nothing says which label is whose in "FT 3-1 HT 1-1".
-    if has_any(words, full_time) { return :earlier }
-    if not roughly.is_in(sentence[at..].first_items(3)) { return :half_time }
-    if stage is not :full_time { return :earlier }
-  }
-
-  if stage is :full_time or has_any(words, full_time) { return :full_time }
-
-  if looks_back.is_in(sentence[..at]) or other_time.is_in(sentence[..at]) { return :earlier }
-
-  // won 3-1 (1-1)
-  if sentence[..at] is [.., :token(:score(_, _)), :token(:comma)] { return :earlier }
-  is_margin = is_word_at(sentence, at + 1, ["lead", "up", "ahead", "down", "behind"])
-  if stage is :unclear and is_margin { :current } else { stage }
-}
 
 fn team_at(sentence: [Part], at: Int) -> Side? {
   if sentence.get(at) is some(:team(side)) { side } else { none }
@@ -171,7 +98,7 @@ fn leader_of(sentence: [Part], cue: Int, at: Int, is_first_higher: Bool) -> Side
   }
 
   if is_word_at(sentence, at + 1, ["by"]) { return none }  // Rovers defeated 3-1 by Harbour
-  if team_at(sentence, cue - 1) is some(subject) {
+  if team_at(sentence, cue - 1) is some(subject) and not is_lost_lead(sentence, cue, at) {
     match sentence[cue].key() else "" {
       "won" | "win" | "wins" | "beat" | "beats" | "defeated" | "lead" | "leads" | "leading"
         | "led" => return subject

@@ -1,0 +1,232 @@
+// Works out which stage of the match a score is said to be from. Throughout, `at` is the score's
+// index, and `cue` is that of the word that leads up to it, or -1.
+part of stated_scores
+
+const half_time_labels = ["half time", "halftime|ht", "the break|interval"]
+const full_time_labels = ["full time", "fulltime|ft"]
+
+// Each form with each label in place of its %.
+fn labeled(forms: [Str], labels: [Str]) -> List<Pattern> {
+  forms.flat_map(form => labels.map(label => Pattern(form.replace("%", label))))
+}
+
+const half_time =
+  labeled(["%"], half_time_labels[..] + ["interval", "first half ended|finished|ends"])
+
+const full_time = labeled(["%"], full_time_labels[..] + ["final score"])
+
+// A match may have gone on to extra time.
+const normal_time =
+  ["90|ninety minutes", "normal|regular time", "regulation"].map(text => Pattern(text))
+
+const extra_time_break = labeled(["% in|of extra time"], half_time_labels)
+
+const result_nouns = ["win", "victory", "defeat", "loss", "draw", "triumph"]
+const margins = ["lead", "up", "ahead", "down", "behind"]
+
+const at_half_time = labeled(
+  [
+    "# {margins.join("|")}|{result_nouns.join("|")}? over|against|with|to? &? at the? %",
+    "# draw against|with? &? at|in the? * *? at %",
+    "at % after a # draw",
+    "% score is|was|of? #",
+  ],
+  half_time_labels,
+) + [Pattern("first half ended|finished|ends in? a? #")]
+
+const half_time_openings = labeled(["at %"], half_time_labels)
+const half_time_headings = labeled(["at? %"], half_time_labels)
+const half_time_with = labeled(["at % with"], half_time_labels)
+
+const just_before = [
+  "before|near|nearing|approaching|towards the? %",
+  "minute|minutes|seconds from the? %",
+  "ahead|stroke of the? %",
+  "close|prior to the? %",
+]
+
+const around_half_time =
+  labeled(just_before[..] + ["after|following|since|until the? %"], half_time_labels)
+
+const before_full_time = labeled(just_before, full_time_labels[..] + ["final whistle"])
+
+const roughly = Pattern("before|after|until|on")  // as in "1-0 on half-time"
+const looks_back = Pattern("after|despite|having")
+const other_time = Pattern("who|whose|earlier|later")
+const pluperfect = Pattern("had")
+
+const goal_in_picture =
+  ["celebrates|celebrate|celebrating", "scores the|a *? goal that|which"].map(text => Pattern(text))
+
+// These look like any other score in the past, but tell the result.
+const other_results = [
+  "triumphed|prevailed|edged|overcame|downed|routed|thrashed|crushed",
+  "ended|finished|win|victory|points",
+  "held|hung on",
+  "ran out",
+  "at full time",
+  "at the final whistle",
+].map(text => Pattern(text))
+
+table stage_by_cue(cue: Str) -> Stage {
+  "won" or "win" or "wins" or "beat" or "beats" or "beating" or "defeated" => :full_time
+  "lost" or "lose" or "drew" or "ended" or "finished" => :full_time
+  "make" or "makes" or "making" or "give" or "gives" or "giving" => :after_goal
+  "put" or "puts" or "putting" or "scores" or "scoring" => :after_goal
+  "lead" or "leads" or "leading" or "trail" or "trails" or "trailing" or "at" => :current
+  "led" or "trailed" or "made" or "gave" or "was" or "were" or "been" or "from" => :earlier
+  else => :unclear
+}
+
+fn is_separator(part: Part) -> Bool { part is :token(:comma) or part.key() == "and" }
+
+// The start and end of what may name a score's stage. In "won 3-1, half-time 1-1", the parts beyond
+// the comma are the other score's.
+fn own_range(sentence: [Part], at: Int) -> (Int, Int) {
+  var start = 0, end = sentence.size
+  if sentence[..at].any(is_score) and sentence[..at].find_last_where(is_separator) is some(found) {
+    start = found + 1
+  }
+
+  if sentence[at + 1..].any(is_score) and sentence[at..].find_where(is_separator) is some(found) {
+    end = at + found
+  }
+
+  (start, end)
+}
+
+fn own_words(sentence: [Part], at: Int) -> [Part] {
+  (start, end) = own_range(sentence, at)
+  near(sentence[start..end], at - start)
+}
+
+fn has_any(parts: [Part], patterns: [Pattern]) -> Bool {
+  patterns.any(pattern => pattern.is_in(parts))
+}
+
+fn is_comma(part: Part) -> Bool { part is :token(:comma) }
+fn is_mark(part: Part) -> Bool { part is :token(:comma | :pause) }
+
+// Whether the part at this index is about a player, as in "Kamara, booked before the break, shoots
+// at 2-1".
+fn is_in_aside(sentence: [Part], index: Int, at: Int) -> Bool {
+  comma = sentence[..index].find_last_where(is_comma) else return false
+  sentence.get(comma - 1) is some(:name(_)) and index < at and sentence[index..at].any(is_comma)
+}
+
+// Whether one of these times is said of the score, from however far away.
+fn is_timed(sentence: [Part], at: Int, times: [Pattern]) -> Bool {
+  (start, end) = own_range(sentence, at)
+  any index in start..end {
+    times.any(time => time.match_at(sentence, index) is not none)
+      and not is_in_aside(sentence, index, at)
+  }
+}
+
+// Whether the score's clause has already said that it's half-time, as "At half-time, the teams go
+// in with a 1-1 draw" and "They go in at half-time with Harbour 1-0 up" have.
+fn is_set_at_half_time(sentence: [Part], at: Int) -> Bool {
+  start = clauses.start(sentence, at)
+  clause = sentence[start..at]
+  if clause.any(is_score) { return false }
+  if half_time_openings.any(opening => opening.match_at(clause, 0) is not none) { return true }
+  if has_any(clause, half_time_with) { return true }
+  if start == 0 or not is_mark(sentence[start - 1]) { return false }
+  before = sentence[(sentence[..start - 1].find_last_where(is_mark) else -1) + 1..start - 1]
+  half_time_headings.any(heading => heading.match_at(before, 0)?.end == before.size)
+}
+
+// Whether a goal's score that's told in the past still says which goal it was: by its scorer, as in
+// "Okafor scored to make it 2-1", or by the picture, as in "Okafor celebrates after he put".
+fn says_which_goal(sentence: [Part], at: Int) -> Bool {
+  clause = clauses.lead_up(sentence, at)
+  if pluperfect.is_in(clause) { return false }
+  names_scorer = any verb in 1..clause.size {
+    (clause[verb - 1] is :name(_) or clause[verb - 1].key() == "after")
+      and phrases.find(clause, verb) is some((phrase, _))
+      and phrase.subject is :deed(:goal | :own_goal)
+  }
+
+  start = at - clause.size
+  carries_on =
+    is_word_at(sentence, start, ["he", "she"]) or is_word_at(sentence, start - 1, ["that", "which"])
+  names_scorer
+    or (carries_on
+      and has_any(sentence[..start], goal_in_picture)
+      and sentence[..start].count(part => part is :name(_)) <= 1)
+}
+
+// "Harbour triumphed 3-1", or with any verb between the teams, "Harbour stunned Rovers 3-1".
+fn may_be_result(sentence: [Part], at: Int) -> Bool {
+  clause = clauses.lead_up(sentence, at)
+  clause is [.., :team(_), _, :team(_)] or has_any(clause, other_results)
+}
+
+// "Harbour lost a 1-0 lead" is no defeat.
+fn is_lost_lead(sentence: [Part], cue: Int, at: Int) -> Bool {
+  is_word_at(sentence, cue, ["lost", "lose"]) and is_word_at(sentence, at + 1, ["lead"])
+}
+
+// The stage by the score's verb and its tense, whatever time is named.
+fn stage_by_verb(sentence: [Part], cue: Int, at: Int) -> Stage {
+  is_past = clauses.is_past(sentence, at)
+  is_margin = is_word_at(sentence, at + 1, margins)
+  match stage_by_cue(sentence.get(cue)?.key() else "") {
+    :after_goal if other_time.is_in(sentence[..at]) => :earlier
+    :after_goal if is_past and not says_which_goal(sentence, at) => :earlier
+    :full_time if is_lost_lead(sentence, cue, at) => :earlier
+    :current | :unclear if is_past and (is_margin or not may_be_result(sentence, at)) => :earlier
+    :unclear if is_margin => :current
+    stage => stage
+  }
+}
+
+// The stage of "a 3-1 win" or "a 1-1 draw".
+fn stage_of_result(sentence: [Part], cue: Int, at: Int) -> Stage {
+  if not is_word_at(sentence, at + 1, ["draw"]) or not is_set_at_half_time(sentence, at) {
+    return :full_time
+  }
+
+  // "At half-time, Long rests in the 2-2 draw" may be either.
+  if is_word_at(sentence, cue, ["in", "during"]) { :earlier } else { :half_time }
+}
+
+fn stage_of(sentence: [Part], cue: Int, at: Int) -> Stage {
+  words = own_words(sentence, at)
+  if has_any(words, normal_time) { return :earlier }
+  is_result = is_word_at(sentence, at + 1, result_nouns)
+  stage = if is_result { :full_time } else { stage_by_verb(sentence, cue, at) }
+  if stage is :after_goal { return stage }
+
+  is_in_extra_time = is_timed(sentence, at, extra_time_break)
+  at_break: Stage = if is_in_extra_time { :earlier } else { :half_time }
+  if at_half_time.any(label => label.start_around(sentence, at) is not none) { return at_break }
+  if is_result { return stage_of_result(sentence, cue, at) }
+  if stage is not :full_time and not is_word_at(sentence, cue, ["from"]) {
+    if is_set_at_half_time(sentence, at) { return at_break }
+  }
+
+  is_around_break = is_in_extra_time or is_timed(sentence, at, around_half_time)
+  if has_any(words, half_time) {
+    // Nothing says which label is whose in "FT 3-1 HT 1-1".
+    if has_any(words, full_time) { return :earlier }
+    is_rough = is_around_break or roughly.is_in(sentence[at..].first_items(3))
+    if stage is not :full_time {
+      return if is_rough { :earlier } else { :half_time }
+    }
+
+    // In "Level at halftime, Harbour won 3-1", the label is another clause's.
+    clause = sentence[clauses.start(sentence, at)..clauses.end(sentence, at)]
+    if not is_rough and has_any(clause, half_time) { return :half_time }
+  }
+
+  if stage is :full_time { return stage }
+  if is_timed(sentence, at, before_full_time) { return :earlier }
+  if has_any(words, full_time) { return :full_time }
+  if is_around_break or looks_back.is_in(sentence[..at]) or other_time.is_in(sentence[..at]) {
+    return :earlier
+  }
+
+  // won 3-1 (1-1)
+  if sentence[..at] is [.., :token(:score(_, _)), :token(:comma)] { :earlier } else { stage }
+}
