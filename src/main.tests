@@ -1177,3 +1177,65 @@ test "a score that the match never had, or a result, is still reported" with sce
       """
   })
 }
+
+test "a goal that's mentioned beside the pictured one is an earlier one" with scenarios {
+  rows = """
+    p1,Lee,2026-05-09 15:22:50,Silvera scores.,
+    p2,Lee,2026-05-09 15:45:50,Ibanez scores to cancel out Silvera's opener.,
+    p3,Lee,2026-05-09 16:15:40,"Okafor scores, adding to Silvera's opener.",
+    p4,Lee,2026-05-09 16:15:40,Okafor heads in to make it 2-1 after Ibanez's equaliser.,
+    """
+
+  scenarios.run(main, autostart: false, () => {
+    result = run_synced(rows)
+    expect result.exit_code == 0
+    expect result.stdout == """
+      Camera Lee, 4 pictures
+        Its clock is 0:00:29 slow, to within 90 s, going by 3 events.
+
+      0 of 4 captions to correct.
+
+      """
+  })
+}
+
+test "an earlier goal is reported only if its player never scored" with scenarios {
+  rows = """
+    s,Lee,2026-05-09 14:30:00,,2026-05-09 14:30:00
+    p1,Lee,2026-05-09 15:45:50,Ibanez scores to cancel out Long's opener.,
+    p2,Lee,2026-05-09 15:45:50,Mori scores to cancel out Silvera's opener.,
+    p3,Lee,2026-05-09 16:15:40,Okafor scores to make it 1-1 after Ibanez's equaliser.,
+    p4,Lee,2026-05-09 16:15:40,Harbour celebrate Silvera's goal.,
+    """
+
+  scenarios.run(main, autostart: false, () => {
+    result = run_synced(rows)
+    expect result.exit_code == 1
+    expect result.stdout == """
+      Camera Lee, 5 pictures
+        Its clock is 0:00:00 fast, to within 10 s, going by 1 sync frame.
+
+        p1, taken at about 45+1': goal by Andrés Ibáñez (45+1')
+          "Ibanez scores to cancel out Long's opener."
+          impossible identification: The record has no goal by Ben Long.
+
+        p2, taken at about 45+1': goal by Andrés Ibáñez (45+1')
+          "Mori scores to cancel out Silvera's opener."
+          impossible identification: The record has no goal by Kenji Mori.
+            suggest: Andrés Ibáñez (9) of Northgate Rovers
+
+        p3, taken at about 58': goal by Chidi Okafor (58')
+          "Okafor scores to make it 1-1 after Ibanez's equaliser."
+          wrong score: The goal made it 2-1 (Harbour City first), not 1-1.
+            suggest: Harbour City 2-1 Northgate Rovers
+
+        p4, taken at about 58': goal by Chidi Okafor (58')
+          "Harbour celebrate Silvera's goal."
+          impossible identification: The record has no goal by Marco Silvera at this time, only at 23'.
+            suggest: Chidi Okafor (7) of Harbour City
+
+      4 of 5 captions to correct.
+
+      """
+  })
+}
