@@ -4,7 +4,7 @@ import random { Rng }
 import ./findings { Finding }
 import ./made_up { Frame, Match }
 import ./photos { Photo }
-import ./record { Record, Score }
+import ./record { Record, Score, Shirt }
 import ./record_file
 import ./review { Picture }
 
@@ -164,4 +164,95 @@ test "a half-time score or a result has to be just that one, whenever its pictur
       expect corrects_to(game.findings(time, worded(form, other)), real)
     }
   }
+}
+
+// @ is the scorer, and * is where another goal may be mentioned.
+const goal_captions = [
+  "@ scores*",
+  "@ scores to make it #*",
+  "@ scores* to make it #",
+  "@ heads in to make it #*",
+  "@ turns and puts % # ahead*",
+  "@ celebrates after scoring*",
+  "@ celebrates his goal*",
+  "@ scores* as % lead #",
+  "@ scored to make it #*",
+  "% make it #*",
+  "% make it # with a goal by @*",
+  "A goal by @ makes it #*",
+  "Fans celebrate @'s goal to make it #*",
+  "@'s winner makes it #*",
+]
+
+// @ is the other player. Those that begin with a capital open the sentence.
+const other_goals = [
+  " after @'s opener",
+  " following @'s equaliser",
+  " after a goal by @",
+  " after @'s early goal",
+  " to cancel out @'s opener",
+  " to cancel out @'s goal",
+  " to cancel out the opener scored by @",
+  ", adding to @'s opener,",
+  " in reply to a goal by @",
+  "After @'s opener, ",
+  "After @'s equaliser ",
+]
+
+fn with_other_goal(caption: Str, other_goal: Str, player: Int) -> Text {
+  mention = other_goal.replace("@", made_up.surname(player))
+  if mention.starts_with("After") {
+    mention + caption.replace("*", "")
+  } else {
+    caption.replace("*", mention)
+  }
+}
+
+// A caption for a goal, whose scorer and score may be wrong, and another player to mention.
+fn Game.caption_goal(self, edit rng: Rng, goal: Frame, form: Str) -> (Text, Int) {
+  named = if rng.chance(0.8) { goal.shows } else { rng.below(made_up.player_count) }
+  score = if rng.chance(0.7) { goal.score } else { @any_frame(edit rng).score }
+  scorers = @truth.goals_by.keys().filter(player => player != named)
+  anyone = (named + 1 + rng.below(made_up.player_count - 1)) % made_up.player_count
+  other = if rng.chance(0.7) { rng.choice(scorers) else anyone } else { anyone }
+  (worded(form, score).replace("@", made_up.surname(named)), other)
+}
+
+fn Game.goals(self) -> List<Frame> { @truth.frames.filter(frame => frame.scene is :goal) }
+
+test "mentioning another player's goal adds a finding only if they never scored" (seed: Int) {
+  var rng = random.new(seed)
+  game = Game.draw(edit rng)
+  goals = game.goals()
+  for form in goal_captions {
+    for other_goal in other_goals {
+      goal = rng.choice(goals) else return
+      (caption, other) = game.caption_goal(edit rng, goal, form)
+      time = if rng.chance(0.7) { some(goal.second) } else { game.any_time(edit rng) }
+      plain = game.picture(time, caption.replace("*", ""))
+      told = game.picture(time, with_other_goal(caption, other_goal, other))
+      shirt = Shirt { side: if other < 15 { :home } else { :away }, number: made_up.number(other) }
+      never_scored = Finding { problem: :impossible(shirt, :never_did(:goal)), correction: none }
+      expect told.event == plain.event
+      expect told.findings.filter(finding => finding != never_scored) == plain.findings
+      expect told.findings.has(never_scored) == not game.truth.goals_by.has(other)
+    }
+  }
+}
+
+test "mentioning other players' goals doesn't move a clock" (seed: Int) {
+  var rng = random.new(seed)
+  game = Game.draw(edit rng)
+  var plain = List<Photo>(), told = List<Photo>()
+  for at, goal in game.goals() {
+    (caption, other) =
+      game.caption_goal(edit rng, goal, goal_captions[rng.below(goal_captions.size)])
+    photo = Photo { id: "{at}", camera: "A", time: goal.second, caption: caption.replace("*", "") }
+    other_goal = other_goals[rng.below(other_goals.size)]
+    told.push(Photo { ..photo, caption: with_other_goal(caption, other_goal, other) })
+    plain.push(photo)
+  }
+
+  expect review.review(game.record, told).map(camera => camera.clock)
+    == review.review(game.record, plain).map(camera => camera.clock)
 }

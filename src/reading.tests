@@ -549,3 +549,16 @@ test "a result that's told in the past isn't just any score" {
 
   expect problems("90+4", caption).last() == "suggest: Harbour City 3-1 Northgate Rovers"
 }
+
+test "a goal that's named as a player's is the pictured one if nobody else scores" {
+  caption = each(
+    "Harbour celebrate Silvera's goal{each("", " to make it 2-1", ". Ibanez scored earlier")}",
+    "Silvera's winner{each("", " makes it 2-1", ", which makes it 2-1", " puts Harbour 2-1 up")}",
+    "Harbour make it 2-1 {each("with a goal by Silvera", "through Silvera's winner")}",
+    "Long, who tried to score, applauds Silvera's winner",
+    "Long fails to score and watches Silvera's winner",
+    "Ibanez, who scored, watches Silvera's winner",
+  )
+
+  expect problems("58", caption).has("suggest: Chidi Okafor (7) of Harbour City")
+}
