@@ -12,6 +12,7 @@ pub type Timing =
   | live       // The picture shows it, or its celebration.
   | aftermath  // "after being sent off": the picture is later, and usually not by much.
   | recalled   // "scored twice": the picture could be from any time.
+  | earlier    // "cancels out Silvera's opener": the picture is of another goal.
 
 // Any mention of a place such as the bench gives `off_field`. That's enough to keep a player from
 // being ruled out, but it takes `whereabouts` to say that they're really there.
@@ -94,6 +95,18 @@ pub fn disallows_goal(sentence: [Part]) -> Bool {
   no_goal.is_in(sentence) and sentence.any(part => part.is_one_of(["goal", "it"]))
 }
 
+// Whether what a sentence says of goals that aren't pictured is held against the record.
+pub fn checks_other_goals(sentence: [Part], is_goal_disallowed: Bool) -> Bool {
+  not (is_goal_disallowed
+    or no_goal.is_in(sentence)
+    or is_off_the_record(sentence)
+    or occasions.mentions_first_leg(sentence))
+}
+
+fn is_off_the_record(sentence: [Part]) -> Bool {
+  occasions.is_another_match(sentence) or occasions.is_outside_play(sentence)
+}
+
 pub fn read(sentence: [Part], is_goal_disallowed: Bool = false) -> List<Mention> {
   var reader = Reader {
     parts: sentence,
@@ -101,7 +114,7 @@ pub fn read(sentence: [Part], is_goal_disallowed: Bool = false) -> List<Mention>
     mentions: Map(),
   }
 
-  is_elsewhere = occasions.is_another_match(sentence) or occasions.is_outside_play(sentence)
+  is_elsewhere = is_off_the_record(sentence)
   for at, part in sentence {
     :name(name) = part else continue
     reader.mentions[at] = Mention { name }

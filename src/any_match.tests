@@ -190,6 +190,8 @@ const other_goals = [
   " following @'s equaliser",
   " after a goal by @",
   " after @'s early goal",
+  " after @ equalised",
+  " after @ had opened the scoring",
   " to cancel out @'s opener",
   " to cancel out @'s goal",
   " to cancel out the opener scored by @",
@@ -203,6 +205,9 @@ fn with_other_goal(caption: Str, other_goal: Str, player: Int) -> Text {
   mention = other_goal.replace("@", made_up.surname(player))
   if mention.starts_with("After") {
     mention + caption.replace("*", "")
+  } else if other_goal.contains("@ ") and caption.contains("* to make") {
+    // In the middle, "after Ibanez equalised to make it 2-1" would give that goal the score.
+    caption.replace("*", "") + mention
   } else {
     caption.replace("*", mention)
   }

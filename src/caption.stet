@@ -1,5 +1,6 @@
 // All that a caption says which the record could contradict.
 import ./actions { Mention }
+import ./earlier_goals
 import ./headings
 import ./names { Directory, Part }
 import ./record { Event, Shirt, Side }
@@ -41,8 +42,12 @@ fn Caption.of(parts: [Part]) -> Caption {
   sentences = parts.split_where(part => part is :token(:stop))
   is_goal_disallowed = sentences.any(actions.disallows_goal)
   for sentence in sentences {
-    caption.mentions.append(actions.read(sentence, is_goal_disallowed))
-    caption.scores.append(stated_scores.read(sentence))
+    earlier = earlier_goals.find(sentence)
+    rest = earlier_goals.without(sentence, earlier)
+    var mentions = actions.read(rest, is_goal_disallowed)
+    earlier_goals.add_mentions(edit mentions, sentence, earlier, is_goal_disallowed)
+    caption.mentions.append(mentions)
+    caption.scores.append(stated_scores.read(rest))
   }
 
   caption

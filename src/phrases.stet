@@ -19,7 +19,17 @@ const weekdays = "monday|tuesday|wednesday|thursday|friday|saturday|sunday"
 const away_from_play = "bench|dugout|stands|tunnel"
 const on_touchline = "on|from|in the *? *? sidelines|touchline"
 
-const phrases: List<Phrase> = [
+// These name a goal as a player's, and so may be about an earlier one (see earlier_goals.stet).
+const named_goals: List<Phrase> = [
+  phrase("celebrates|celebrate|celebrating @ 's *? own goal", :unstated, :deed(:own_goal)),
+  phrase("celebrates|celebrate|celebrating @ 's *? goal", :unstated, :deed(:goal)),
+  phrase("@ 's equaliser|equalizer|opener|winner", :unstated, :deed(:goal)),
+  phrase("goal|scored by @", :unstated, :deed(:goal)),
+  phrase("@ 's *? own goal", :unstated, :deed(:own_goal)),
+  phrase("own goal scored? by|from @", :unstated, :deed(:own_goal)),
+]
+
+const phrases: List<Phrase> = named_goals + [
   phrase("scores|scoring|scored|nets|netting|netted past? @?", :deed(:goal), :playing),
   phrase("to score", :deed(:goal)),
   phrase("equalises|equalizes|equalising|equalizing|equalised|equalized", :deed(:goal)),
@@ -27,16 +37,10 @@ const phrases: List<Phrase> = [
   phrase("converts|converting|converted a|the|his|her penalty", :deed(:goal)),
   phrase("opens|opening|opened the scoring", :deed(:goal)),
   phrase("celebrates|celebrating his|her *? goal|equaliser|equalizer|opener|winner", :deed(:goal)),
-  phrase("celebrates|celebrate|celebrating @ 's *? own goal", :unstated, :deed(:own_goal)),
-  phrase("celebrates|celebrate|celebrating @ 's *? goal", :unstated, :deed(:goal)),
-  phrase("@ 's equaliser|equalizer|opener|winner", :unstated, :deed(:goal)),
   phrase("for|to|up|assists @ to score", :unstated, :deed(:goal)),
   phrase("applauds|thanks|praises @ for scoring", :unstated, :deed(:goal)),
   phrase("makes it #", :deed(:goal)),
-  phrase("goal|scored by @", :unstated, :deed(:goal)),
   phrase("to? score|scores|scoring|scored|nets an own goal", :deed(:own_goal)),
-  phrase("@ 's *? own goal", :unstated, :deed(:own_goal)),
-  phrase("own goal scored? by|from @", :unstated, :deed(:own_goal)),
   phrase("booked|cautioned", :deed(:booking)),
   phrase("{shown} a|the? yellow card?", :deed(:booking)),
   phrase("books|cautions @", :unstated, :deed(:booking)),
@@ -134,10 +138,16 @@ pub fn Phrase.subject_role(self, parts: [Part], end: Int) -> Role {
   if is_own_goal { :deed(:own_goal) } else { @subject }
 }
 
+pub fn find(parts: [Part], at: Int) -> (read Phrase, Match)? { longest_of(phrases, parts, at) }
+
+pub fn find_named_goal(parts: [Part], at: Int) -> (read Phrase, Match)? {
+  longest_of(named_goals, parts, at)
+}
+
 // The first of the longest phrases that start at this index.
-pub fn find(parts: [Part], at: Int) -> (read Phrase, Match)? {
+fn longest_of(choices: [Phrase], parts: [Part], at: Int) -> (read Phrase, Match)? {
   var best: (read Phrase, Match)? = none
-  for each_phrase in phrases {
+  for each_phrase in choices {
     found = each_phrase.pattern.match_at(parts, at) else continue
     if best is some((_, longest)) and longest.end >= found.end { continue }
     best = (each_phrase, found)

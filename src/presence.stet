@@ -50,7 +50,7 @@ pub spec fn agrees(record: Record, shirt: Shirt, activity: Activity, window: Spa
   match activity {
     :unstated | :off_field => true
     :playing => may_be_on(record, shirt, window)
-    :event(deed, :recalled) => may_be_seen_doing(record, shirt, deed, none)
+    :event(deed, :recalled | :earlier) => may_be_seen_doing(record, shirt, deed, none)
     :event(deed, :live | :aftermath) => may_be_seen_doing(record, shirt, deed, window)
   }
 }
@@ -102,7 +102,7 @@ fn deed_conflict(
   own = record.events.filter(event => event.incident.doer(deed) == shirt)
   if own.is_empty() { return :never_did(deed) }
   taken = try window
-  if timing is :recalled or own.any(event => event.may_be_seen_in(taken)) { return none }
+  if timing is :recalled | :earlier or own.any(event => event.may_be_seen_in(taken)) { return none }
 
   // In a break or after the match, a caption may look back, unless someone else has just done this.
   may_look_back = timing is :aftermath

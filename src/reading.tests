@@ -555,6 +555,8 @@ test "a goal that's named as a player's is the pictured one if nobody else score
     "Harbour celebrate Silvera's goal{each("", " to make it 2-1", ". Ibanez scored earlier")}",
     "Silvera's winner{each("", " makes it 2-1", ", which makes it 2-1", " puts Harbour 2-1 up")}",
     "Harbour make it 2-1 {each("with a goal by Silvera", "through Silvera's winner")}",
+    "Long {each("crosses for", "sets up")} Silvera's winner to make it 2-1",
+    "Long celebrates after Silvera scored{each("", " to make it 2-1")}",
     "Long, who tried to score, applauds Silvera's winner",
     "Long fails to score and watches Silvera's winner",
     "Ibanez, who scored, watches Silvera's winner",

@@ -48,7 +48,7 @@ fn scores_during(record: Record, window: Span?) -> List<Score> {
 
 fn names_scorer(caption: Caption, goal: Event) -> Bool {
   caption.mentions.any(
-    mention => mention.activity is :event(deed, _)
+    mention => mention.activity is :event(deed, :live | :aftermath | :recalled)
       and goal.incident.doer(deed) is some(scorer)
       and mention.name.likeliest().has(scorer)
   )

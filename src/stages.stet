@@ -53,6 +53,7 @@ const before_full_time = labeled(just_before, full_time_labels[..] + ["final whi
 const roughly = Pattern("before|after|until|on")  // as in "1-0 on half-time"
 const looks_back = Pattern("after|despite|having")
 const other_time = Pattern("who|whose|earlier|later")
+const goal_nouns = Pattern("goal|opener|equaliser|equalizer|winner")
 const pluperfect = Pattern("had")
 
 const goal_in_picture =
@@ -148,8 +149,9 @@ fn says_which_goal(sentence: [Part], at: Int) -> Bool {
   }
 
   start = at - clause.size
-  carries_on =
-    is_word_at(sentence, start, ["he", "she"]) or is_word_at(sentence, start - 1, ["that", "which"])
+  is_of_goal = is_word_at(sentence, start - 1, ["that", "which"])
+    and goal_nouns.is_in(sentence[..start].last_items(3))
+  carries_on = is_of_goal or is_word_at(sentence, start, ["he", "she"])
   names_scorer
     or (carries_on
       and has_any(sentence[..start], goal_in_picture)

@@ -65,6 +65,19 @@ pub fn read(sentence: [Part]) -> List<StatedScore> {
   scores
 }
 
+// The indexes of the verbs in "makes it 2-1", "put Harbour 1-0 ahead" and the like.
+pub fn goal_verbs(sentence: [Part]) -> List<Int> {
+  var verbs = List<Int>()
+  for at, part in sentence {
+    if not is_score(part) { continue }
+    cue = cue_before(sentence, at)
+    key = sentence.get(cue)?.key() else continue
+    if stage_by_cue(key) is :after_goal or key is "made" | "gave" { verbs.push(cue) }
+  }
+
+  verbs
+}
+
 // The index of the word that leads up to this one, or -1.
 fn cue_before(sentence: [Part], at: Int) -> Int {
   cue = sentence[..at].find_last_where(word => word is not :team(_) and not word.is_one_of(fillers))

@@ -121,6 +121,8 @@ pub fn player(record: Record, caption: Caption, mention: Mention, window: Span?)
 
   claim if result is some(shirt) { leaves_on_time(record, shirt, mention, window) }
 
+  // The picture says nothing about who scored another goal.
+  if mention.activity is :event(_, :earlier) { return none }
   candidates(record, caption, mention, window)
     .first_where(shirt => may_suggest(record, shirt, mention, window))
 }

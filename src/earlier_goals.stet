@@ -1,0 +1,208 @@
+// Finds the goals that a sentence mentions beside the pictured one, as in "Ibanez scores to cancel
+// out Silvera's opener". They're taken out, so that the rest is read just as it would be alone.
+import ./actions { Mention }
+import ./clauses
+import ./names { Name, Part, is_word_at }
+import ./patterns { Pattern }
+import ./phrases
+import ./record { Deed }
+import ./stated_scores
+
+// How a sentence brings a goal up.
+type Lead =
+  | cancels  // "cancels out Silvera's opener"
+  | follows  // "after Silvera's opener"
+  | shows    // "celebrate Okafor's goal", "make it 2-1 with a goal by Okafor"
+  | other
+
+// A goal that's named as a player's, in the parts `first..end`. The name is at `name_at`.
+pub type NamedGoal { first: Int, end: Int, name_at: Int, name: Name, deed: Deed, lead: Lead }
+
+const cancelling = Pattern("cancel|cancels|cancelling|canceling|cancelled|canceled|wipe|wipes out")
+const being_cancelled = Pattern("is|was cancelled|canceled|wiped out")
+
+const following =
+  ["after|following", "add|adds|adding|reply|response to"].map(text => Pattern(text))
+
+const showing =
+  ["with|through|via|by|for|up|assists", "thanks|courtesy to|of"].map(text => Pattern(text))
+
+// This needs a lead such as "after", since "Hartl's goal" may be the one that he keeps.
+const loosely_named =
+  Pattern("@ 's early|earlier|late|opening|first|second? half? goal|opener|equaliser|equalizer")
+
+// Scoring that may be nobody's by name.
+const scoring = [
+  "scores|equalises|equalizes|equalise|equalize",
+  "& score|scored|equalised|equalized",
+  "after scoring",
+].map(text => Pattern(text))
+
+fn ends_with(parts: [Part], pattern: Pattern) -> Bool {
+  pattern.start_around(parts, parts.size - 1) is not none
+}
+
+fn lead_of(sentence: [Part], first: Int, end: Int) -> Lead {
+  before = sentence[..first]
+  if ends_with(before, cancelling) or being_cancelled.match_at(sentence, end) is not none {
+    return :cancels
+  }
+
+  if following.any(pattern => ends_with(before, pattern)) { return :follows }
+  is_shown = clauses.start(sentence, first) == first
+    or is_word_at(sentence, first, ["celebrates", "celebrate", "celebrating"])
+    or showing.any(pattern => ends_with(before, pattern))
+  if is_shown { :shows } else { :other }
+}
+
+// A goal that one of the phrases names from this index on. Those before it end at `from`.
+fn named_by_phrase(sentence: [Part], from: Int, at: Int) -> NamedGoal? {
+  (phrase, found) = try phrases.find_named_goal(sentence, at)
+  :deed(deed) = phrase.named else panic("a named goal is a deed")
+  name_at = found.name else panic("a named goal has a name")
+  :name(name) = sentence[name_at] else panic("@ matches a name")
+
+  // "An early goal by Silvera" starts at its article.
+  earliest = max(max(from, at - 3), clauses.start(sentence, at))
+  article = sentence[earliest..at].find_last_where(part => part.is_one_of(["a", "an", "the"]))
+  first = if name_at == found.end - 1 and article is some(offset) { earliest + offset } else { at }
+  lead = lead_of(sentence, first, found.end)
+  NamedGoal { first, end: found.end, name_at, name, deed, lead }
+}
+
+// "After Silvera's early goal"
+fn named_loosely(sentence: [Part], at: Int) -> NamedGoal? {
+  :name(name) = sentence[at] else return none
+  end = (try loosely_named.match_at(sentence, at)).end
+  if lead_of(sentence, at, end) is :shows | :other { return none }
+  if is_word_at(sentence, end, ["kick", "line", "attempt"]) { return none }
+  NamedGoal { first: at, end, name_at: at, name, deed: :goal, lead: :follows }
+}
+
+// "After Ibanez equalised", unless it has a score of its own, as with "to make it 1-1".
+fn named_by_verb(sentence: [Part], at: Int) -> NamedGoal? {
+  :name(name) = sentence[at] else return none
+  if not is_word_at(sentence, at - 1, ["after"]) { return none }
+  verb = if is_word_at(sentence, at + 1, ["had"]) { at + 2 } else { at + 1 }
+  if not (try sentence.get(verb)?.key()).ends_with("ed") { return none }
+  (phrase, found) = try phrases.find(sentence, verb)
+  :deed(deed) = phrase.subject_role(sentence, found.end) else return none
+  if deed is not :goal | :own_goal or found.name is not none { return none }
+  if sentence[verb..].find_where(part => part is :token(:score(_, _))) is some(distance) {
+    if clauses.lead_up(sentence, verb + distance).size >= distance { return none }
+  }
+
+  NamedGoal { first: at, end: found.end, name_at: at, name, deed, lead: :follows }
+}
+
+fn named_goals(sentence: [Part]) -> List<NamedGoal> {
+  var goals = List<NamedGoal>(), from = 0
+  for at in 0..sentence.size {
+    if at < from { continue }
+    goal = named_by_phrase(sentence, from, at)
+      else named_loosely(sentence, at)
+      else named_by_verb(sentence, at)
+      else continue
+    from = goal.end
+    goals.push(goal)
+  }
+
+  goals
+}
+
+// The index of its own verb, as in "Okafor's winner, which makes it 2-1".
+fn NamedGoal.verb(self, sentence: [Part]) -> Int? {
+  var at = @end
+  if sentence.get(at) is some(:token(:comma)) and is_word_at(sentence, at + 1, ["which"]) {
+    at += 1
+  }
+
+  if is_word_at(sentence, at, ["that", "which"]) { at += 1 }
+  end = clauses.end(sentence, at)
+  while at < end and sentence[at].key() is some(key) and key != "to" {
+    if key is "makes" | "puts" | "gives" | "made" | "put" | "gave" { return at }
+    at += 1
+  }
+
+  none
+}
+
+// Whether it's an earlier goal than the picture's. `scorers` are those whom the rest of the
+// sentence has score, and `has_rival` is whether anything else in it could be the pictured goal.
+fn NamedGoal.is_earlier(self, sentence: [Part], scorers: [Mention], has_rival: Bool) -> Bool {
+  if @lead is :cancels { return true }
+  players = @name.likeliest()
+  if scorers.any(scorer => scorer.name.likeliest().any(shirt => players.has(shirt))) {
+    return false
+  }
+
+  if @verb(sentence) is some(at) and is_word_at(sentence, at, ["makes", "puts", "gives"]) {
+    return false
+  }
+
+  scorers.any(scorer => scorer.deed() is not none) or (has_rival and @lead is not :shows)
+}
+
+// The goals that are earlier than the picture's.
+pub fn find(sentence: [Part]) -> List<NamedGoal> {
+  goals = named_goals(sentence)
+  if goals.is_empty() { return goals }
+  rest = without(sentence, goals)
+  scorers = actions.read(rest).filter(mention => mention.activity is :event(:goal | :own_goal, _))
+  has_scoring = not scorers.is_empty() or scoring.any(pattern => pattern.is_in(rest))
+  verbs = stated_scores.goal_verbs(sentence)
+  may_show_goal = goals.any(goal => goal.lead is :shows | :other)
+  goals.filter(goal => {
+    own_verb = goal.verb(sentence)
+    has_rival = has_scoring
+      or verbs.any(verb => verb != own_verb)
+      or (goal.lead is :follows and may_show_goal)
+    goal.is_earlier(sentence, scorers, has_rival)
+  })
+}
+
+// Whether what comes next may be about the goal, as in "after Silvera's opener had put Harbour 1-0
+// up" and "after Silvera's opener (1-0)".
+fn NamedGoal.has_more(self, sentence: [Part]) -> Bool {
+  match sentence[@end..] {
+    [] | [:name(_) | :team(_), ..] => false
+    [:token(:comma), :token(:score(_, _)), ..] => true
+    [next, ..] =>
+      next is not :token(:comma | :pause) and not next.is_one_of(["to", "as", "and", "a", "an"])
+  }
+}
+
+// The sentence without these goals, or an "after" that's only theirs.
+pub fn without(sentence: [Part], goals: [NamedGoal]) -> List<Part> {
+  var rest = List<Part>(), from = 0
+  for goal in goals {
+    rest.extend(sentence[from..goal.first])
+    if is_word_at(sentence, goal.first - 1, ["after", "following"])
+        and not goal.has_more(sentence) {
+      _ = rest.pop()
+    }
+
+    from = goal.end
+  }
+
+  rest.extend(sentence[from..])
+  rest
+}
+
+// Puts these goals' players among the rest of the sentence's mentions, in its order.
+pub fn add_mentions(
+  edit mentions: List<Mention>,
+  sentence: [Part],
+  goals: [NamedGoal],
+  is_goal_disallowed: Bool,
+) {
+  if goals.is_empty() { return }
+  is_checked = actions.checks_other_goals(sentence, is_goal_disallowed)
+  for goal in goals {
+    mentions.insert(sentence[..goal.name_at].count(part => part is :name(_)), Mention {
+      name: goal.name,
+      activity: if is_checked { :event(goal.deed, :earlier) } else { :unstated },
+      has_deed: is_checked,
+    })
+  }
+}
