@@ -1239,3 +1239,56 @@ test "an earlier goal is reported only if its player never scored" with scenario
       """
   })
 }
+
+// Runs on the example match without its goals at 58' and 84', so that it ends 1-1.
+fn run_drawn(rows: Str) -> CommandResult {
+  late_goals = [
+    `{ "minute": "58", "team": "home", "type": "goal", "player": 7 },`,
+    ",\n    " + `{ "minute": "84", "team": "away", "type": "own_goal", "player": 5 }`,
+  ]
+
+  write_file("match.json", sample.match_json.replace(late_goals[0], "").replace(late_goals[1], ""))
+  write_file("photos.csv", "id,camera,time,caption,sync\n{rows}")
+  run_command("match.json photos.csv")
+}
+
+test "a shoot-out's and an aggregate's scores are left alone, and others aren't" with scenarios {
+  rows = """
+    s,Lee,2026-05-09 14:30:00,,2026-05-09 14:30:00
+    p1,Lee,2026-05-09 15:22:50,Kamara scores a penalty.,
+    p2,Lee,2026-05-09 15:22:50,Silvera scores to make it 2-0 on the night and 4-3 on aggregate.,
+    p3,Lee,2026-05-09 17:00:00,Okafor scores in the penalty shoot-out to make it 4-3.,
+    p4,Lee,2026-05-09 17:00:00,Kamara scores the winning penalty as Harbour win 5-4 on penalties.,
+    p5,Lee,2026-05-09 17:00:00,Harbour celebrate their 5-4 win in the penalty shootout.,
+    p6,Lee,2026-05-09 17:00:00,Harbour celebrate their 5-4 victory over Northgate Rovers on penalties.,
+    p7,Lee,2026-05-09 17:00:00,Harbour celebrate a 5-4 win over Northgate on aggregate.,
+    p8,Lee,2026-05-09 17:00:00,Harbour celebrate after a 2-2 draw.,
+    """
+
+  scenarios.run(main, autostart: false, () => {
+    result = run_drawn(rows)
+    expect result.exit_code == 1
+    expect result.stdout == """
+      Camera Lee, 9 pictures
+        Its clock is 0:00:00 fast, to within 10 s, going by 1 sync frame.
+
+        p1, taken at about 23': goal by Marco Silvera (23')
+          "Kamara scores a penalty."
+          impossible identification: The record has no goal by Idris Kamara.
+            suggest: Marco Silvera (9) of Harbour City
+
+        p2, taken at about 23': goal by Marco Silvera (23')
+          "Silvera scores to make it 2-0 on the night and 4-3 on aggregate."
+          wrong score: The goal made it 1-0 (Harbour City first), not 2-0.
+            suggest: Harbour City 1-0 Northgate Rovers
+
+        p8, taken after the match
+          "Harbour celebrate after a 2-2 draw."
+          wrong score: The final score was 1-1 (Harbour City first), not 2-2.
+            suggest: Harbour City 1-1 Northgate Rovers
+
+      3 of 9 captions to correct.
+
+      """
+  })
+}
