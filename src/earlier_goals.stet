@@ -3,6 +3,7 @@
 import ./actions { Mention }
 import ./clauses
 import ./names { Name, Part, is_word_at }
+import ./occasions
 import ./patterns { Pattern }
 import ./phrases
 import ./record { Deed }
@@ -104,7 +105,7 @@ fn named_goals(sentence: [Part]) -> List<NamedGoal> {
       else named_by_verb(sentence, at)
       else continue
     from = goal.end
-    goals.push(goal)
+    if not occasions.is_shoot_out_kick(sentence, goal.first, goal.end) { goals.push(goal) }
   }
 
   goals

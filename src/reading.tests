@@ -564,3 +564,11 @@ test "a goal that's named as a player's is the pictured one if nobody else score
 
   expect problems("58", caption).has("suggest: Chidi Okafor (7) of Harbour City")
 }
+
+test "a shoot-out kick isn't an earlier goal, and doesn't hide another player's goal" {
+  won = "as Harbour win 5-4 on penalties"
+  expect problems("30", "Long scores a penalty after Kamara scored his penalty {won}") == []
+  expect problems("30", "Kamara makes it 5-4 on penalties") == []
+  expect problems("23", "Long scores and Kamara scores the last penalty {won}")
+    == problems("23", "Long scores")
+}

@@ -50,6 +50,7 @@ pub fn read(sentence: [Part]) -> List<StatedScore> {
   for at, part in sentence {
     :token(:score(first, second)) = part else continue
     if not_this_score.is_in(near(sentence, at)) { continue }
+    if occasions.mentions_tie_break(between_scores(sentence, at)) { continue }
     if sentence.get(at - 1)?.key() is some(key) and names.is_month(key) { continue }  // May 9-10
     cue = cue_before(sentence, at)
     stage = stage_of(sentence, cue, at)
@@ -89,13 +90,17 @@ fn cue_before(sentence: [Part], at: Int) -> Int {
   if is_result { cue - 2 } else { cue }
 }
 
-// The parts within four of a score, short of any other score.
+// The parts on both sides of a score, as far as any other score.
+fn between_scores(sentence: [Part], at: Int) -> [Part] {
+  start = (sentence[..at].find_last_where(is_score) else -1) + 1
+  after = sentence[at + 1..]
+  sentence[start..at + 1 + (after.find_where(is_score) else after.size)]
+}
+
+// Those of them that are within four of it.
 fn near(sentence: [Part], at: Int) -> [Part] {
-  before = sentence[..at].last_items(4)
-  after = sentence[at + 1..].first_items(4)
-  start = at - before.size + (before.find_last_where(is_score) else -1) + 1
-  end = at + 1 + (after.find_where(is_score) else after.size)
-  sentence[start..end]
+  start = max(at - 4, 0)
+  between_scores(sentence[start..min(at + 5, sentence.size)], at - start)
 }
 
 fn is_score(part: Part) -> Bool { part is :token(:score(_, _)) }
