@@ -1292,3 +1292,77 @@ test "a shoot-out's and an aggregate's scores are left alone, and others aren't"
       """
   })
 }
+
+test "a result that's given to the wrong team is reported" with scenarios {
+  rows = """
+    s,Lee,2026-05-09 14:30:00,,2026-05-09 14:30:00
+    p1,Lee,2026-05-09 16:15:40,Okafor scores to make it 2-1 to Northgate.,
+    p2,Lee,2026-05-09 17:00:00,Harbour were beaten 3-1 by Northgate.,
+    p3,Lee,2026-05-09 17:00:00,The match ended 3-1 to Northgate.,
+    p4,Lee,2026-05-09 17:00:00,Northgate went on to win 3-1.,
+    p5,Lee,2026-05-09 17:00:00,Northgate Rovers defeat Harbour City 3-1.,
+    """
+
+  scenarios.run(main, autostart: false, () => {
+    result = run_synced(rows)
+    expect result.exit_code == 1
+    expect result.stdout == """
+      Camera Lee, 6 pictures
+        Its clock is 0:00:00 fast, to within 10 s, going by 1 sync frame.
+
+        p1, taken at about 58': goal by Chidi Okafor (58')
+          "Okafor scores to make it 2-1 to Northgate."
+          wrong score: The goal made it 2-1 (Harbour City first), not 2-1 to Northgate Rovers.
+            suggest: Harbour City 2-1 Northgate Rovers
+
+        p2, taken after the match
+          "Harbour were beaten 3-1 by Northgate."
+          wrong score: The final score was 3-1 (Harbour City first), not 3-1 to Northgate Rovers.
+            suggest: Harbour City 3-1 Northgate Rovers
+
+        p3, taken after the match
+          "The match ended 3-1 to Northgate."
+          wrong score: The final score was 3-1 (Harbour City first), not 3-1 to Northgate Rovers.
+            suggest: Harbour City 3-1 Northgate Rovers
+
+        p4, taken after the match
+          "Northgate went on to win 3-1."
+          wrong score: The final score was 3-1 (Harbour City first), not 3-1 to Northgate Rovers.
+            suggest: Harbour City 3-1 Northgate Rovers
+
+        p5, taken after the match
+          "Northgate Rovers defeat Harbour City 3-1."
+          wrong score: The final score was 3-1 (Harbour City first), not 3-1 to Northgate Rovers.
+            suggest: Harbour City 3-1 Northgate Rovers
+
+      5 of 6 captions to correct.
+
+      """
+  })
+}
+
+test "the same wordings pass with the teams the right way round" with scenarios {
+  rows = """
+    s,Lee,2026-05-09 14:30:00,,2026-05-09 14:30:00
+    p1,Lee,2026-05-09 16:15:40,Okafor scores to make it 2-1 to Harbour.,
+    p2,Lee,2026-05-09 17:00:00,Northgate were beaten 3-1 by Harbour.,
+    p3,Lee,2026-05-09 17:00:00,The match ended 3-1 to Harbour.,
+    p4,Lee,2026-05-09 17:00:00,Harbour went on to win 3-1.,
+    p5,Lee,2026-05-09 17:00:00,Harbour City defeat Northgate Rovers 3-1.,
+    p6,Lee,2026-05-09 17:00:00,Northgate lost 3-1 to Harbour.,
+    p7,Lee,2026-05-09 17:00:00,Fans leave after Northgate's 3-1 defeat to Harbour.,
+    p8,Lee,2026-05-09 17:00:00,Fans cheer Harbour's 3-1 defeat of Northgate.,
+    """
+
+  scenarios.run(main, autostart: false, () => {
+    result = run_synced(rows)
+    expect result.exit_code == 0
+    expect result.stdout == """
+      Camera Lee, 9 pictures
+        Its clock is 0:00:00 fast, to within 10 s, going by 1 sync frame.
+
+      0 of 9 captions to correct.
+
+      """
+  })
+}
