@@ -329,3 +329,81 @@ test "\"on penalties\" makes a penalty a shoot-out kick, and leaves other goals 
     }
   }
 }
+
+const winners = [
+  "% beat & #",
+  "% defeat & #",
+  "% defeats the & #",
+  "% have beaten & #",
+  "% went on to win #",
+  "% go on to win the match #",
+  "% would go on to beat & #",
+  "% came back to defeat & #",
+  "& went on to lose #",
+  "& were beaten # by %",
+  "& are beaten by % #",
+  "& were well beaten #",
+  "& defeated # by %",
+  "& defeated #",
+  "Fans leave after their side was defeated # by the %",
+  "The match ended # to %",
+  "Final score: # to %",
+  "They lost # to %",
+]
+
+test "a result passes with the right winner, and is corrected with the wrong one" (seed: Int) {
+  var rng = random.new(seed)
+  game = Game.draw(edit rng)
+  final = game.truth.score
+  for form in winners {
+    time = game.any_time(edit rng)
+    expect (form, game.findings(time, worded(form, final))) == (form, [])
+    if final.0 == final.1 { continue }
+    expect game.findings(time, worded(form, (final.1, final.0)))
+      == game.findings(time, worded("% beat & #", (final.1, final.0)))
+    expect corrects_to(game.findings(time, worded(form, (final.1, final.0))), final)
+  }
+}
+
+test "a goal's score is held to the team that it's \"to\", and to no other" (seed: Int) {
+  var rng = random.new(seed)
+  game = Game.draw(edit rng)
+  for goal in game.goals() {
+    scorer = made_up.surname(goal.shows)
+    made = "{scorer} scores to make it #"
+    for ending in ["to %", "for %", "for &", "to &'s dismay", "to & fans' dismay"] {
+      expect game.findings(goal.second, worded("{made} {ending}", goal.score)) == []
+    }
+
+    // A player's two quick goals may turn the score round.
+    if goal.score.0 != goal.score.1 and game.truth.goals_by[goal.shows] == 1 {
+      expect corrects_to(game.findings(goal.second, worded("{made} to &", goal.score)), goal.score)
+    }
+  }
+}
+
+const past_leaders = [
+  "% took a # lead",
+  "% had taken an early # lead",
+  "% went # up",
+  "% went ahead #",
+  "% were leading #",
+  "& fell # behind",
+  "& were trailing #",
+  "A header had put % # ahead",
+  "After the break % lead #",
+  "It was # to %",
+]
+
+test "a lead from another moment is reported just if that team never had it" (seed: Int) {
+  var rng = random.new(seed)
+  game = Game.draw(edit rng)
+  for form in past_leaders {
+    real = game.any_frame(edit rng).score
+    time = game.any_time(edit rng)
+    expect (form, game.findings(time, worded(form, real))) == (form, [])
+    was_reversed = game.record.events.any(event => (event.score.away, event.score.home) == real)
+      or real == (0, 0)
+    expect game.findings(time, worded(form, (real.1, real.0))).is_empty() == was_reversed
+  }
+}

@@ -572,3 +572,17 @@ test "a shoot-out kick isn't an earlier goal, and doesn't hide another player's 
   expect problems("23", "Long scores and Kamara scores the last penalty {won}")
     == problems("23", "Long scores")
 }
+
+test "a team that's only near a result, or a keeper who's beaten, doesn't name a winner" {
+  caption = each(
+    "Silvera's goal against Rovers went on to win the match 3-1",
+    "Harbour overcame Rovers to win 3-1",
+    "Rovers {each("go down", "fall")} 3-1 to Harbour",
+    "Rovers' defeat 3-1",
+    "Hartl is beaten for 1-0",
+    "Rovers are being beaten 1-0 by Harbour",
+    "Rovers conceded a 1-0 lead",
+  )
+
+  expect problems("30", caption) == []
+}
