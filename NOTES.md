@@ -51,7 +51,7 @@
 - A goal that's "cancelled out" is an earlier one, even if nobody is said to score. So is one that comes "after" in a sentence that names another, as in "Harbour celebrate Okafor's goal after Ibanez's equaliser".
 - An earlier goal's player still has their number and team corrected, but a misspelling gets no suggestion.
 - An own goal isn't "scoring" unless the caption says so, as with "own goal" or "into his own net". A second yellow is both a booking and a sending-off.
-- A score may be in either order, unless the caption says who's ahead. A bare score may be the current one or the final one. A score after 90 minutes, in brackets after another or at half-time in extra time may be any that the match had. A score within four words of "aggregate", "penalties" or the like isn't checked, even without "on". Two numbers from 10 up, such as 21-10, are taken for a date or a season.
+- A bare score may be the current one or the final one. A score after 90 minutes, in brackets after another or at half-time in extra time may be any that the match had. A score within four words of "aggregate", "penalties" or the like isn't checked, even without "on". Two numbers from 10 up, such as 21-10, are taken for a date or a season.
 - A score that's told in the past is still held to one goal if it names the scorer ("Okafor scored to make it 2-1") or the picture celebrates it ("celebrates after he put Harbour 2-1 ahead"), unless it's told with "had".
 - A draw is a result unless it's said to be at half-time. "At half-time, Long rests in a 1-1 draw" could be either, so it may be any score that the match had.
 - "Makes it 5-4 on penalties" and "scores the winner on penalties" are shoot-out kicks, without the word "penalty".

@@ -545,6 +545,7 @@ test "a result that's told in the past isn't just any score" {
     "Harbour stunned Rovers 2-1",
     "They sealed the win 2-1",
     "The match finished at 2-1",
+    "Rovers went down 2-1 to Harbour",
   )
 
   expect problems("90+4", caption).last() == "suggest: Harbour City 3-1 Northgate Rovers"

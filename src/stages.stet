@@ -69,6 +69,8 @@ const other_results = [
   "at the final whistle",
 ].map(text => Pattern(text))
 
+const going_down = Pattern("down|fell|slumped # to")
+
 table stage_by_cue(cue: Str) -> Stage {
   "won" or "win" or "wins" or "beat" or "beats" or "beating" or "defeated" => :full_time
   "lost" or "lose" or "drew" or "ended" or "finished" => :full_time
@@ -161,7 +163,9 @@ fn says_which_goal(sentence: [Part], at: Int) -> Bool {
 // "Harbour triumphed 3-1", or with any verb between the teams, "Harbour stunned Rovers 3-1".
 fn may_be_result(sentence: [Part], at: Int) -> Bool {
   clause = clauses.lead_up(sentence, at)
-  clause is [.., :team(_), _, :team(_)] or has_any(clause, other_results)
+  clause is [.., :team(_), _, :team(_)]
+    or has_any(clause, other_results)
+    or going_down.match_at(sentence, max(at - 1, 0)) is not none
 }
 
 // "Harbour lost a 1-0 lead" is no defeat.
@@ -171,6 +175,7 @@ fn is_lost_lead(sentence: [Part], cue: Int, at: Int) -> Bool {
 
 // The stage by the score's verb and its tense, whatever time is named.
 fn stage_by_verb(sentence: [Part], cue: Int, at: Int) -> Stage {
+  if standing_at(sentence, at) is some((standing, _)) and standing.is_result { return :full_time }
   is_past = clauses.is_past(sentence, at)
   is_margin = is_word_at(sentence, at + 1, margins)
   match stage_by_cue(sentence.get(cue)?.key() else "") {

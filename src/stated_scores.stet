@@ -1,5 +1,5 @@
 // Reads the scores in a sentence, and which stage of the match each is said to be from.
-part stages
+part leaders, stages
 
 import ./clauses
 import ./names { Part, is_word_at }
@@ -104,29 +104,3 @@ fn near(sentence: [Part], at: Int) -> [Part] {
 }
 
 fn is_score(part: Part) -> Bool { part is :token(:score(_, _)) }
-
-fn team_at(sentence: [Part], at: Int) -> Side? {
-  if sentence.get(at) is some(:team(side)) { side } else { none }
-}
-
-// The team that the sentence puts ahead, if it says.
-fn leader_of(sentence: [Part], cue: Int, at: Int, is_first_higher: Bool) -> Side? {
-  if team_at(sentence, at - 1) is some(before) and team_at(sentence, at + 1) == before.other() {
-    return if is_first_higher { before } else { before.other() }
-  }
-
-  if is_word_at(sentence, at + 1, ["by"]) { return none }  // Rovers defeated 3-1 by Harbour
-  if team_at(sentence, cue - 1) is some(subject) and not is_lost_lead(sentence, cue, at) {
-    match sentence[cue].key() else "" {
-      "won" | "win" | "wins" | "beat" | "beats" | "defeated" | "lead" | "leads" | "leading"
-        | "led" => return subject
-      "lost" | "lose" | "trail" | "trails" | "trailing" | "trailed" => return subject.other()
-      else => {}
-    }
-  }
-
-  if not is_word_at(sentence, at + 1, ["lead", "up", "ahead", "win", "victory"]) { return none }
-  team_at(sentence, try sentence[..at].find_last_where(part => not part.is_one_of([
-    "a", "an", "'s",
-  ])))
-}
