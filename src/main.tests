@@ -1366,3 +1366,44 @@ test "the same wordings pass with the teams the right way round" with scenarios 
       """
   })
 }
+
+test "a number doesn't point to an opponent of the team that the caption gives" with scenarios {
+  rows = """
+    s,Lee,2026-05-09 14:30:00,,2026-05-09 14:30:00
+    p1,Lee,,Northgate Rovers' Rui Pereira (7) scores.,
+    p2,Lee,,Northgate's Weiss (5) is booked.,
+    p3,Lee,,Harbour City's Long (7) scores.,
+    p4,Lee,2026-05-09 16:15:40,Northgate Rovers' Rui Pereira (7) scores.,
+    """
+
+  scenarios.run(main, autostart: false, () => {
+    result = run_synced(rows)
+    expect result.exit_code == 1
+    expect result.stdout == """
+      Camera Lee, 5 pictures
+        Its clock is 0:00:00 fast, to within 10 s, going by 1 sync frame.
+
+        p1, time-based checks unavailable
+          "Northgate Rovers' Rui Pereira (7) scores."
+          impossible identification: The record has no goal by Rui Pereira.
+            suggest: Andrés Ibáñez (9) of Northgate Rovers
+
+        p2, time-based checks unavailable
+          "Northgate's Weiss (5) is booked."
+          impossible identification: The record has no yellow card for Anton Weiss.
+
+        p3, time-based checks unavailable
+          "Harbour City's Long (7) scores."
+          impossible identification: The record has no goal by Ben Long.
+            suggest: Chidi Okafor (7) of Harbour City
+
+        p4, taken at about 58': goal by Chidi Okafor (58')
+          "Northgate Rovers' Rui Pereira (7) scores."
+          impossible identification: The record has no goal by Rui Pereira.
+            suggest: Chidi Okafor (7) of Harbour City
+
+      4 of 5 captions to correct. Time-based checks were unavailable for 3.
+
+      """
+  })
+}
