@@ -81,6 +81,12 @@ pub fn Caption.side_given(self, shirt: Shirt) -> Side? {
   )?.name.side
 }
 
+// The team that it gives a mention's player, beside that name or else anywhere.
+pub fn Caption.side_of(self, mention: Mention) -> Side? {
+  if mention.name.side is some(side) { return side }
+  if mention.name.likeliest() is [shirt] { @side_given(shirt) } else { none }
+}
+
 // Whether any of its names may mean the player, even one that's shared or misspelt.
 pub fn Caption.may_name(self, shirt: Shirt) -> Bool {
   @mentions.any(

@@ -13,7 +13,12 @@ fn agreement(caption: Caption, event: Event) -> (Int, Int, Int) {
     doer = mention.doer_in(event) else continue
     players = mention.name.likeliest()
     if players.has(doer) { names += 1 }
-    if mention.name.number == doer.number { numbers += 1 }
+
+    // Both teams have a No. 7, so a number counts only within the team that's given.
+    if mention.name.number == doer.number and caption.side_of(mention) != doer.side.other() {
+      numbers += 1
+    }
+
     if mention.name.side == doer.side or players.any(shirt => shirt.side == doer.side) {
       teams += 1
     }

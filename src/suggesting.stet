@@ -66,7 +66,8 @@ fn candidates(record: Record, caption: Caption, mention: Mention, window: Span?)
 
   named = only(mention.name.likeliest())
   var others = List<Shirt>()
-  if mention.name.number is some(number) and (mention.name.side else named?.side) is some(side) {
+  if mention.name.number is some(number)
+      and (caption.side_of(mention) else named?.side) is some(side) {
     if record.player(Shirt { side, number }) is some(wearer) { others.push(wearer.shirt) }
   }
 
