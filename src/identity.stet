@@ -56,7 +56,7 @@ spec fn hides_wrong_name(record: Record, caption: Caption, shirt: Shirt, window:
 // Without a time, a player is only ruled out by what they never did. A player is never suggested
 // for action on the field after leaving it. A suggested number or team is the named player's, and
 // the number doesn't make a wrong name look right. Its wearer is offered only beside it, and during
-// play only if they may have come on.
+// play only if they may have come on. Nobody is suggested for an earlier goal.
 pub spec fn is_fair(
   record: Record,
   caption: Caption,
@@ -75,7 +75,8 @@ pub spec fn is_fair(
         }
     })
     and match finding.correction {
-      some(:player(shirt)) => suggesting.leaves_on_time(record, shirt, mention, window)
+      some(:player(shirt)) => mention.activity is not :event(_, :earlier)
+        and suggesting.leaves_on_time(record, shirt, mention, window)
         and if suggesting.is_field_action(mention) {
           not suggesting.has_left(record, shirt, window)
         }

@@ -121,6 +121,7 @@ pub fn player(record: Record, caption: Caption, mention: Mention, window: Span?)
   }
 
   claim if result is some(shirt) { leaves_on_time(record, shirt, mention, window) }
+  claim if mention.activity is :event(_, :earlier) { result is none }
 
   // The picture says nothing about who scored another goal.
   if mention.activity is :event(_, :earlier) { return none }
