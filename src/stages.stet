@@ -50,6 +50,9 @@ const around_half_time =
 
 const before_full_time = labeled(just_before, full_time_labels[..] + ["final whistle"])
 
+// Most sentences name no such time, and this tells so quickly.
+const label_endings = Pattern("time|halftime|ht|break|interval|fulltime|ft|whistle")
+
 const roughly = Pattern("before|after|until|on")  // as in "1-0 on half-time"
 const looks_back = Pattern("after|despite|having")
 const other_time = Pattern("who|whose|earlier|later")
@@ -119,6 +122,7 @@ fn is_in_aside(sentence: [Part], index: Int, at: Int) -> Bool {
 
 // Whether one of these times is said of the score, from however far away.
 fn is_timed(sentence: [Part], at: Int, times: [Pattern]) -> Bool {
+  if not label_endings.is_in(sentence) { return false }
   (start, end) = own_range(sentence, at)
   any index in start..end {
     times.any(time => time.match_at(sentence, index) is not none)
