@@ -32,6 +32,8 @@ const showing =
 const loosely_named =
   Pattern("@ 's early|earlier|late|opening|first|second? half? goal|opener|equaliser|equalizer")
 
+const taking_lead = Pattern("# lead|up|ahead")
+
 // Scoring that may be nobody's by name.
 const scoring = [
   "scores|equalises|equalizes|equalise|equalize",
@@ -128,10 +130,16 @@ fn NamedGoal.verb(self, sentence: [Part]) -> Int? {
   none
 }
 
+// "Harbour took a 1-0 lead through Silvera's opener", "Silvera's opener had put Harbour 1-0 ahead"
+fn NamedGoal.is_past_lead(self, sentence: [Part]) -> Bool {
+  (taking_lead.is_in(clauses.lead_up(sentence, @first)) and clauses.is_past(sentence, @first))
+    or (is_word_at(sentence, @end, ["had"]) and @verb(sentence) is not none)
+}
+
 // Whether it's an earlier goal than the picture's. `scorers` are those whom the rest of the
 // sentence has score, and `has_rival` is whether anything else in it could be the pictured goal.
 fn NamedGoal.is_earlier(self, sentence: [Part], scorers: [Mention], has_rival: Bool) -> Bool {
-  if @lead is :cancels { return true }
+  if @lead is :cancels or @is_past_lead(sentence) { return true }
   players = @name.likeliest()
   if scorers.any(scorer => scorer.name.likeliest().any(shirt => players.has(shirt))) {
     return false

@@ -587,3 +587,14 @@ test "a team that's only near a result, or a keeper who's beaten, doesn't name a
 
   expect problems("30", caption) == []
 }
+
+test "a goal that gave a team the lead in the past is an earlier one" {
+  caption = each(
+    "Harbour {each("took a 1-0 lead", "went 1-0 up")} {each("through @'s opener", "with a goal by @")}",
+    "@'s opener had put Harbour 1-0 ahead",
+  )
+
+  expect problems("58", "Okafor scores. {caption.replace("@", "Silvera")}") == []
+  expect problems("58", caption.replace("@", "Long"))
+    == ["impossible identification: The record has no goal by Ben Long."]
+}
