@@ -262,7 +262,14 @@ test "mentioning other players' goals doesn't move a clock" (seed: Int) {
     == review.review(game.record, plain).map(camera => camera.clock)
 }
 
-const tie_breaks = ["on penalties", "on aggregate", "in the penalty shoot-out", "in the shootout"]
+const tie_breaks = [
+  "on penalties",
+  "on aggregate",
+  "in the penalty shoot-out",
+  "in the shootout",
+  "on Penalties",
+  "in the Penalty Shoot-Out",
+]
 
 test "a shoot-out or an aggregate excuses just the nearest score on each side" (seed: Int) {
   var rng = random.new(seed)

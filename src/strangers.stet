@@ -14,7 +14,7 @@ const common_words = [
   "he", "she", "it", "they", "this", "and", "as", "while", "when", "but", "after", "before",
   "during", "players", "teammates", "fans", "supporters", "former", "ex", "veteran", "teenager",
   "monday", "tuesday", "wednesday", "thursday", "friday", "saturday", "sunday", "half", "full",
-  "ht", "ft",
+  "ht", "ft", "penalties", "aggregate", "shootout", "shoot", "out",
 ]
 
 pub fn is_month(key: Str) -> Bool {
