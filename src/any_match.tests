@@ -341,6 +341,9 @@ const winners = [
   "% beat & #",
   "% defeat & #",
   "% defeats the & #",
+  "% defeat rivals & #",
+  "% eventually went on to win #",
+  "Players leave after being beaten # at home by %",
   "% have beaten & #",
   "% went on to win #",
   "% go on to win the match #",

@@ -12,7 +12,9 @@ fn behind(pattern: Str) -> Standing { Standing { ..ahead(pattern), is_team_ahead
 fn won(pattern: Str) -> Standing { Standing { ..ahead(pattern), is_result: true } }
 fn lost(pattern: Str) -> Standing { Standing { ..behind(pattern), is_result: true } }
 
-const went_on_to = "would? went|go|goes|came|come|comes|held|hold|holds on|back to"
+const went_on_to =
+  "would? eventually|then|later? went|go|goes|came|come|comes|held|hold|holds on|back to"
+
 const soundly = "well|soundly|heavily|narrowly|comfortably|eventually"
 const went = "had? went|gone|moved|fell|fallen"
 
@@ -20,10 +22,10 @@ const went = "had? went|gone|moved|fell|fallen"
 const standings: List<Standing> = [
   ahead("is|are|was|were being beaten # by the? &"),
   won("& defeated # &"),
-  won("& has|have|had? defeat|defeats|defeated|beaten the? & #"),
+  won("& has|have|had? defeat|defeats|defeated|beaten the|hosts|visitors|rivals? & #"),
   won("& has|have|had? defeat|defeats|defeated|beaten the|their * #"),
   lost("& is|are|was|were|has|have|had? been? {soundly}? beaten|defeated #"),
-  won("beaten|defeated # by the? &"),
+  won("beaten|defeated # at? home? by the? &"),
   won("beaten|defeated by the? & #"),
   won("& {went_on_to} win|beat|defeat the|it? match|game? &? #"),
   lost("& {went_on_to} lose the|it? match|game? to? &? #"),
