@@ -70,3 +70,20 @@ code=0
 test "$code" = 1
 test "$(grep -c 'suggest: No. 4' report)" = 20000
 test "$(grep -c 'or: Marco Silvera (9) of Harbour' report)" = 10000
+
+# Every caption has an earlier goal, a past score and a result. Half give the win to the wrong team.
+awk 'BEGIN {
+  print "id,camera,time,caption,sync"
+  print "clock.jpg,A,2026-05-09 14:30:00,,2026-05-09 14:30:00"
+  for (frame = 0; frame < 20000; frame++) {
+    printf "%d.jpg,A,2026-05-09 15:40:%02d,Berg cancels out a goal by Silvera. ", frame, frame % 60
+    printf "The score stood at 0-0 before the break. %s went on to win 1-0.,\n",
+      frame % 2 ? "Harbour" : "Northgate"
+  }
+}' > photos.csv
+
+code=0
+"$PROGRAM" match.json photos.csv > report || code=$?
+test "$code" = 1
+test "$(tail -n 1 report)" = "10,000 of 20,001 captions to correct."
+test "$(grep -c 'The final score was 1-0 (Harbour first), not 1-0 to Northgate' report)" = 10000
