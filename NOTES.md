@@ -1,11 +1,12 @@
 # Notes
 
 ## Open questions about the spec
-- **Should the wearer of a wrong number be offered after they've left the field?** Taken as no. The ticket's reasons for leaving out the `or:` line don't include it, but rule 2 outranks them. So "Long (9) shoots" doesn't get Silvera offered once he may have been substituted, or at all if the picture has no usable time.
+- **May "Okafor scored to make it 1-0" be any score that the match had?** Taken as no. It's told in the past, but says whose goal it was, so it's checked as that goal's score.
+- **Is a shoot-out's score excused if another stands between it and the mention?** Taken as no, since only the nearest is. So the 4-3 is reported in "Kamara scores his penalty to make it 4-3 as Harbour win 5-4 on penalties", though that may be right.
 
 ## Rules that must always hold
 1. All pictures from one camera share one offset and keep their order. Another camera can affect them only through their own camera's links to it.
-2. A player is never suggested for action on the field after leaving it, whatever places the caption mentions. That includes being offered as the wearer of a wrong number.
+2. A player is never suggested for action on the field after leaving it, whatever places the caption mentions. Nor is one who may have left offered as the wearer of a wrong number.
 3. With no usable sync frame and too few identifiable events, or when sync frames disagree or events contradict them, time-based checks are marked unavailable, and no finding rests on the picture's time.
 4. A caption that agrees with the record isn't reported. The one exception is an unused substitute's kickabout, below.
 5. A suggested number or score is the record's own.
@@ -13,6 +14,8 @@
 7. If captions fix a camera's clock, and its live pictures of events are prompt and rightly captioned, its true offset is within the margin, however late its other pictures are.
 8. If sync frames fix a camera's clock, and they're right, its true offset is within the margin, whatever its captions say. A link is right only if the other camera's true offset is within its own margin.
 9. A player who's offered for a wrong number wears the caption's number in the record, and isn't already named in the caption.
+10. A score that puts the wrong team ahead is reported, in each wording that README.md gives for who's ahead.
+11. Where a caption gives a player's team, their number points to nobody in the other team.
 
 ## Other rules
 - An event's pictures are taken from 30 seconds before its minute to 90 seconds after it.
@@ -23,6 +26,7 @@
 - With no usable sync frame, a clock also stays unfixed if offsets more than six minutes apart come within one event of the best, or if an offset outside the margin explains every live picture.
 - A clock that sync frames fix has the middle offset of those that they all allow, or the faster of two.
 - If no offset suits all of a camera's sync frames, the report names the first, in the order taken, to disagree with an earlier one, and before it the first that it disagrees with.
+- A clock that rests on a lone sync frame gets no warning in the report.
 - If events contradict sync frames, the report gives the most events that any offset has. They're counted as they are to fix a clock.
 - A camera or an id may have a slash in it, so a link is compared whole with each picture's `camera/id`, capitals and all.
 - A picture is paired by its action and time, even if its name is wrong. It's left unpaired if two events fit equally well (other than one player's in one minute), or if its event is earlier than the previous picture's.

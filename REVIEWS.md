@@ -1,5 +1,7 @@
 # Reviews
 
+Since fixed, within the limits that README.md gives: bugs 3 and 4 of the first review, and 4, 5 and 10 of the second.
+
 ## 2027-01-09, at bd6a629
 
 **Tried,** all through the built program: about 400 handwritten captions, right and wrong, in several agencies' styles; each rule of the `or:` line and its edges in time; names and teams that are also ordinary words; files that are cut short, malformed, linked or piped; a full disk; 30,000 photos from one camera (5 s); and 200,000 captions of random words (4 s). Nothing crashed or was slow, and the 27 given cases match. I found no bug in the clocks, the sync frames or the reading of files. The bugs are all in how captions are read. README.md warns that unknown wording can be misread, so this lists only cases that break a stated rule or that a desk would often meet.
