@@ -190,6 +190,7 @@ const other_goals = [
   " following @'s equaliser",
   " after a goal by @",
   " after @'s early goal",
+  " despite @'s equaliser",
   " after @ equalised",
   " after @ had opened the scoring",
   " to cancel out @'s opener",

@@ -22,8 +22,10 @@ pub type NamedGoal { first: Int, end: Int, name_at: Int, name: Name, deed: Deed,
 const cancelling = Pattern("cancel|cancels|cancelling|canceling|cancelled|canceled|wipe|wipes out")
 const being_cancelled = Pattern("is|was cancelled|canceled|wiped out")
 
+const lead_ins = ["after", "following", "despite"]
+
 const following =
-  ["after|following", "add|adds|adding|reply|response to"].map(text => Pattern(text))
+  [lead_ins.join("|"), "add|adds|adding|reply|response to"].map(text => Pattern(text))
 
 const showing =
   ["with|through|via|by|for|up|assists", "thanks|courtesy to|of"].map(text => Pattern(text))
@@ -136,20 +138,13 @@ fn NamedGoal.is_past_lead(self, sentence: [Part]) -> Bool {
     or (is_word_at(sentence, @end, ["had"]) and @verb(sentence) is not none)
 }
 
-// Whether it's an earlier goal than the picture's. `scorers` are those whom the rest of the
-// sentence has score, and `has_rival` is whether anything else in it could be the pictured goal.
-fn NamedGoal.is_earlier(self, sentence: [Part], scorers: [Mention], has_rival: Bool) -> Bool {
-  if @lead is :cancels or @is_past_lead(sentence) { return true }
-  players = @name.likeliest()
-  if scorers.any(scorer => scorer.name.likeliest().any(shirt => players.has(shirt))) {
-    return false
-  }
-
-  if @verb(sentence) is some(at) and is_word_at(sentence, at, ["makes", "puts", "gives"]) {
-    return false
-  }
-
-  scorers.any(scorer => scorer.deed() is not none) or (has_rival and @lead is not :shows)
+// The player who makes it a score by the verb at this index, as in "Okafor heads in to make it
+// 2-1", unless one of these goals is in that clause too.
+fn maker(sentence: [Part], verb: Int, goals: [NamedGoal]) -> Name? {
+  clause = clauses.lead_up(sentence, verb)
+  end = clauses.end(sentence, verb)
+  if goals.any(goal => verb - clause.size <= goal.name_at < end) { return none }
+  clause.filter_map(part => if part is :name(name) { name } else { none }).first()
 }
 
 // The goals that are earlier than the picture's.
@@ -157,16 +152,25 @@ pub fn find(sentence: [Part]) -> List<NamedGoal> {
   goals = named_goals(sentence)
   if goals.is_empty() { return goals }
   rest = without(sentence, goals)
-  scorers = actions.read(rest).filter(mention => mention.activity is :event(:goal | :own_goal, _))
-  has_scoring = not scorers.is_empty() or scoring.any(pattern => pattern.is_in(rest))
   verbs = stated_scores.goal_verbs(sentence)
+  makers = verbs.filter_map(verb => maker(sentence, verb, goals))
+  scorers = actions.read(rest).filter(mention => mention.activity is :event(:goal | :own_goal, _))
+  players = (makers + scorers.map(scorer => scorer.name)).flat_map(name => name.likeliest())
+  names_scorer = not makers.is_empty() or scorers.any(scorer => scorer.deed() is not none)
+  has_scoring = not scorers.is_empty() or scoring.any(pattern => pattern.is_in(rest))
   may_show_goal = goals.any(goal => goal.lead is :shows | :other)
   goals.filter(goal => {
+    if goal.lead is :cancels or goal.is_past_lead(sentence) { return true }
     own_verb = goal.verb(sentence)
+    is_pictured = goal.name.likeliest().any(shirt => players.has(shirt))
+      or (own_verb is some(at) and is_word_at(sentence, at, ["makes", "puts", "gives"]))
+    if is_pictured { return false }
+
+    // With no scorer by name, it's the pictured goal if it's shown or nothing else could be.
     has_rival = has_scoring
       or verbs.any(verb => verb != own_verb)
       or (goal.lead is :follows and may_show_goal)
-    goal.is_earlier(sentence, scorers, has_rival)
+    names_scorer or (has_rival and goal.lead is not :shows)
   })
 }
 
@@ -186,8 +190,7 @@ pub fn without(sentence: [Part], goals: [NamedGoal]) -> List<Part> {
   var rest = List<Part>(), from = 0
   for goal in goals {
     rest.extend(sentence[from..goal.first])
-    if is_word_at(sentence, goal.first - 1, ["after", "following"])
-        and not goal.has_more(sentence) {
+    if is_word_at(sentence, goal.first - 1, lead_ins) and not goal.has_more(sentence) {
       _ = rest.pop()
     }
 

@@ -598,3 +598,10 @@ test "a goal that gave a team the lead in the past is an earlier one" {
   expect problems("58", caption.replace("@", "Long"))
     == ["impossible identification: The record has no goal by Ben Long."]
 }
+
+test "a player who makes it a score is the scorer, however another's goal comes up" {
+  other = each(", Ibanez's equaliser forgotten", " as Rovers rue a goal by Silvera")
+  expect problems("58", "Okafor heads in to make it 2-1{other}") == []
+  expect problems("58", "Okafor heads in to make it 2-1, though Ibanez's equaliser was better")
+    == []
+}
