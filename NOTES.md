@@ -1,8 +1,7 @@
 # Notes
 
 ## Open questions about the spec
-- **May "Okafor scored to make it 1-0" be any score that the match had?** Taken as no. It's told in the past, but says whose goal it was, so it's checked as that goal's score.
-- **Is a shoot-out's score excused if another stands between it and the mention?** Taken as no, since only the nearest is. So the 4-3 is reported in "Kamara scores his penalty to make it 4-3 as Harbour win 5-4 on penalties", though that may be right.
+- **Is a score the result if what the team won or lost is plainly part of play?** Taken as no, though results are read "whatever words stand between". Otherwise the correct "Northgate lost Reed with Harbour winning 2-1" and "Northgate won a penalty in a 3-1 defeat" would be reported, against rule 4. So "Harbour won a corner 2-1" passes too.
 
 ## Rules that must always hold
 1. All pictures from one camera share one offset and keep their order. Another camera can affect them only through their own camera's links to it.
@@ -16,6 +15,7 @@
 9. A player who's offered for a wrong number wears the caption's number in the record, and isn't already named in the caption.
 10. A score that puts the wrong team ahead is reported, in each wording that README.md gives for who's ahead.
 11. Where a caption gives a player's team, their number points to nobody in the other team.
+12. Where a team "won", "beat", "defeated", "lost" or "drew", its result is reported unless it's the final score, with the right team ahead. README.md says which scores aren't results.
 
 ## Other rules
 - An event's pictures are taken from 30 seconds before its minute to 90 seconds after it.
@@ -57,6 +57,7 @@
 - An own goal isn't "scoring" unless the caption says so, as with "own goal" or "into his own net". A second yellow is both a booking and a sending-off.
 - A bare score may be the current one or the final one. A score after 90 minutes, in brackets after another or at half-time in extra time may be any that the match had. A score within four words of "aggregate", "penalties" or the like isn't checked, even without "on". Two numbers from 10 up, such as 21-10, are taken for a date or a season.
 - A score that's told in the past is still held to one goal if it names the scorer ("Okafor scored to make it 2-1") or the picture celebrates it ("celebrates after he put Harbour 2-1 ahead"), unless it's told with "had".
+- A result may be set off from its verb, the match or the other team by a comma or brackets, as in "Harbour won the final (3-1)". "They won", "the hosts won" and "came from behind to beat" give a result, but don't say who's ahead.
 - A draw is a result unless it's said to be at half-time. "At half-time, Long rests in a 1-1 draw" could be either, so it may be any score that the match had.
 - "Makes it 5-4 on penalties" and "scores the winner on penalties" are shoot-out kicks, without the word "penalty".
 - A record that contradicts itself is refused, and so is a list of photos with an unreadable time or an id that one camera uses twice. A player who has been sent off can't get another card, but a `red` may follow their `second_yellow`.

@@ -405,10 +405,16 @@ const before_score = [
   "a high-scoring",
   "the final after extra time",
   "the match through second-half goals",
+  "the final without Abaki",
+  "the final,",
+  "with a half-time switch",
   "a penalty-strewn tie in front of their fans",
 ]
 
-const other_teams = ["ten-man @", "local rivals @", "cup winners @", "free-scoring @", "@ at home"]
+const other_teams = [
+  "ten-man @", "local rivals @", "cup winners @", "free-scoring @", "in-form @", "@ at home",
+]
+
 const after_score = ["", " on Saturday", " behind closed doors", " with a goal in the second half"]
 
 fn any_of(edit rng: Rng, choices: [Str]) -> Text { "{choices[rng.below(choices.size)]}" }
@@ -467,12 +473,16 @@ const no_results = [
   "@ won a corner with % leading #",
   "@ won a corner while % led #",
   "@ won the toss and it was soon #",
+  "@ lost Abaki with % winning #",
+  "@ won a corner against & (#)",
   "% lost an early # lead",
   "% lost an early # advantage",
   "% lost their lead of #",
   "@ drew level #",
   "@ drew level with their rivals #",
   "@ drew the first half #",
+  "@ drew the first half of the match #",
+  "@ drew with their rivals # before the break",
   "@ drew the second half with their rivals #",
   "@ drew with their rivals # in the first half",
   "In the first half, @ drew with their rivals #",
@@ -505,6 +515,7 @@ const other_verbs_results = [
   "& were defeated in the final #",
   "& defeated by ten-man % #",
   "A goal against & won the final #",
+  "It's a final between % and & won # by %",
   "% fell behind after & scored but won the final #",
 ]
 

@@ -26,7 +26,7 @@ const standings: List<Standing> = [
   won("& has|have|had? defeat|defeats|defeated|beaten the|their * #"),
   lost("& is|are|was|were|has|have|had? been? {soundly}? beaten|defeated #"),
   won("beaten|defeated # at? home? by the? &"),
-  won("beaten|defeated by the? & #"),
+  won("beaten|defeated|won by the? & #"),
   won("& {went_on_to} win|beat|defeat the|it? match|game? &? #"),
   lost("& {went_on_to} lose the|it? match|game? to? &? #"),
   ahead("& had? took|taken|held|had a|an early? # lead"),
@@ -67,12 +67,19 @@ fn team_after_to(sentence: [Part], at: Int) -> Side? {
 }
 
 // The team that the sentence puts ahead, if it says.
-fn leader_of(sentence: [Part], cue: Int, at: Int, is_first_higher: Bool) -> Side? {
+fn leader_of(
+  sentence: [Part],
+  cue: Int,
+  at: Int,
+  is_first_higher: Bool,
+  told: TeamResult?,
+) -> Side? {
   if team_at(sentence, at - 1) is some(before) and team_at(sentence, at + 1) == before.other() {
     return if is_first_higher { before } else { before.other() }
   }
 
   if standing_at(sentence, at) is some((_, leader)) { return leader }
+  if told?.leader is some(leader) { return leader }
   if is_word_at(sentence, at + 1, ["by"]) { return none }  // Rovers defeated 3-1 by their rivals
   if team_at(sentence, cue - 1) is some(subject) and not is_lost_lead(sentence, cue, at) {
     match sentence[cue].key() else "" {

@@ -546,6 +546,10 @@ test "a result that's told in the past isn't just any score" {
     "They sealed the win 2-1",
     "The match finished at 2-1",
     "Rovers went down 2-1 to Harbour",
+    "{each("They", "The hosts", "Long smiles having")} won the final 2-1",
+    "Harbour {each("went on", "came from behind")} to beat ten-man Rovers 2-1",
+    "Rovers were defeated in the final 2-1",
+    "The final was won by Harbour 2-1",
   )
 
   expect problems("90+4", caption).last() == "suggest: Harbour City 3-1 Northgate Rovers"

@@ -54,6 +54,7 @@ const before_full_time = labeled(just_before, full_time_labels[..] + ["final whi
 const label_endings = Pattern("time|halftime|ht|break|interval|fulltime|ft|whistle")
 
 const roughly = Pattern("before|after|until|on")  // as in "1-0 on half-time"
+const a_half_time = Pattern("with|by|from|to a half|halftime")
 const looks_back = Pattern("after|despite|having")
 const other_time = Pattern("who|whose|earlier|later")
 const goal_nouns = Pattern("goal|opener|equaliser|equalizer|winner")
@@ -226,9 +227,11 @@ fn stage_of(sentence: [Part], cue: Int, at: Int) -> Stage {
       return if is_rough { :earlier } else { :half_time }
     }
 
-    // In "Level at halftime, Harbour won 3-1", the label is another clause's.
+    // In "Level at halftime, Harbour won 3-1", the label is another clause's, and in "won with a
+    // half-time switch 3-1" it's another noun's.
     clause = sentence[clauses.start(sentence, at)..clauses.end(sentence, at)]
-    if not is_rough and has_any(clause, half_time) { return :half_time }
+    is_own_label = has_any(clause, half_time) and not a_half_time.is_in(clause)
+    if not is_rough and is_own_label { return :half_time }
   }
 
   if stage is :full_time { return stage }

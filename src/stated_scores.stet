@@ -1,5 +1,5 @@
 // Reads the scores in a sentence, and which stage of the match each is said to be from.
-part leaders, stages
+part leaders, results, stages, subjects
 
 import ./clauses
 import ./names { Part, is_word_at }
@@ -41,8 +41,10 @@ const fillers = [
   "visitors",
 ]
 
-const not_this_score =
-  Pattern("aggregate|agg|penalties|pens|shootout|shoot|formation|series|winners|improved")
+const not_this_score = Pattern("aggregate|agg|penalties|pens|shootout|shoot|formation|series")
+
+// These are from another match, unless it's as in "Harbour beat cup winners Rovers 3-1".
+const past_form = Pattern("winners|improved")
 
 pub fn read(sentence: [Part]) -> List<StatedScore> {
   var scores = List<StatedScore>()
@@ -52,14 +54,16 @@ pub fn read(sentence: [Part]) -> List<StatedScore> {
     if not_this_score.is_in(near(sentence, at)) { continue }
     if occasions.mentions_tie_break(between_scores(sentence, at)) { continue }
     if sentence.get(at - 1)?.key() is some(key) and names.is_month(key) { continue }  // May 9-10
-    cue = cue_before(sentence, at)
+    told = team_result(sentence, at)
+    if told is none and past_form.is_in(near(sentence, at)) { continue }
+    cue = told?.verb else cue_before(sentence, at)
     stage = stage_of(sentence, cue, at)
     if stage is not :after_goal and occasions.mentions_first_leg(sentence) { continue }
     scores.push(StatedScore {
       first,
       second,
       stage,
-      leader: leader_of(sentence, cue, at, first > second),
+      leader: leader_of(sentence, cue, at, first > second, told),
     })
   }
 
