@@ -182,6 +182,7 @@ const goal_captions = [
   "A goal by @ makes it #*",
   "Fans celebrate @'s goal to make it #*",
   "@'s winner makes it #*",
+  "Fans applaud @'s goal that makes it #*",
 ]
 
 // @ is the other player. Those that begin with a capital open the sentence.
@@ -261,6 +262,67 @@ test "mentioning other players' goals doesn't move a clock" (seed: Int) {
 
   expect review.review(game.record, told).map(camera => camera.clock)
     == review.review(game.record, plain).map(camera => camera.clock)
+}
+
+// @ is the onlooker, and * is the goal.
+const onlookers = [
+  "@ celebrates *",
+  "@ applauds *",
+  "@ reacts to *",
+  "@ can't stop *",
+  "@ watches *",
+  "@, with his arms raised, celebrates *",
+  "@ smiles and celebrates *",
+]
+
+// @ is the scorer.
+const players_goals = [
+  "@'s goal",
+  "@'s winner",
+  "@'s stunning 58th-minute goal",
+  "@'s goal against the run of play",
+  "@'s goal, his tenth of the season,",
+  "@'s goal, scored from close range,",
+  "@'s first Coastal League goal",
+  "@'s header",
+  "his teammate @'s goal",
+  "the goal by @",
+  "a late goal scored by @ from the edge of the box",
+  "a goal from @",
+]
+
+const players_own_goals = ["@'s own goal", "@'s late own goal", "an own goal by @ under the bar"]
+
+const what_it_does = [
+  " that makes it #",
+  ", which makes it #",
+  " which finally makes it #",
+  " that stuns the crowd and makes it #",
+]
+
+test "a goal that makes it a score is its named scorer's, and never an onlooker's" (seed: Int) {
+  var rng = random.new(seed)
+  game = Game.draw(edit rng)
+  goals = game.truth.frames.filter(frame => frame.scene is :goal | :own_goal)
+  for opening in onlookers {
+    for ending in what_it_does {
+      goal = rng.choice(goals) else return
+      is_own = goal.scene is :own_goal
+      named = any_of(edit rng, if is_own { players_own_goals[..] } else { players_goals[..] })
+      (form, other) = game.caption_goal(edit rng, goal, "{named}{ending}|@ makes it #")
+      (told, some(alone)) = form.replace(",,", ",").cut('|') else panic("there are two")
+      onlooker = made_up.surname(other) + any_of(edit rng, ["", " ({rng.between(1, 15)})"])
+      caption = opening.replace("@", onlooker).replace("*", told)
+
+      // The goal is checked as if its scorer were alone, and the onlooker as one who only smiles.
+      time = if rng.chance(0.7) { some(goal.second) } else { game.any_time(edit rng) }
+      scorer = game.picture(time, if is_own { "{alone} with an own goal" } else { "{alone}" })
+      smiles = game.findings(time, opening.replace("@", onlooker).replace("*", "the fans"))
+      seen = game.picture(time, caption)
+      expect (caption, seen.event, seen.findings)
+        == (caption, scorer.event, smiles + scorer.findings)
+    }
+  }
 }
 
 const tie_breaks = [

@@ -609,3 +609,39 @@ test "a player who makes it a score is the scorer, however another's goal comes 
   expect problems("58", "Okafor heads in to make it 2-1, though Ibanez's equaliser was better")
     == []
 }
+
+test "a player who makes it a score keeps the goal, whoever else's is near" {
+  caption = each(
+    "@ {each("scores the", "celebrates his", "heads in the")} goal that makes it 2-1",
+    "@ {each("fires into Hartl's goal", "fires a shot at Hartl's goal")}, which makes it 2-1",
+    "@ {each("turns in", "deflects")} Kamara's header, which makes it 2-1",
+    "@ {each("scores", "heads")} a goal from Kamara that makes it 2-1",
+    "@ {each("cancels out", "answers")} Ibanez's fine goal, which makes it 2-1",
+    "@ follows Ibanez's equaliser with {each("a lob", "the goal")} that makes it 2-1",
+    "After Ibanez's equaliser, @ hits a shot that makes it 2-1",
+    "@ shrugs off Ibanez's equaliser that came late and makes it 2-1",
+    "@ watches Ibanez's equaliser then scores a goal that makes it 2-1",
+  )
+
+  expect problems("58", caption.replace("@", "Okafor")) == []
+  expect problems("58", caption.replace("@", "Long")) == problems("58", "Long scores")
+}
+
+test "an onlooker gets no goal beside an aside or an earlier goal, or from another verb" {
+  caption = each(
+    "Silvera, who scored the opener, celebrates @'s goal that makes it 2-1",
+    "Silvera celebrates @'s goal that makes it 2-1 after Silvera's opener",
+    "Long celebrates @'s goal, which cancels out Ibanez's equaliser and makes it 2-1",
+    "Hartl despairs at @'s goal, Harbour's second, which makes it 2-1",
+    "Hartl watches @ score the goal that makes it 2-1",
+    "Long sets up @'s goal that {each("makes it 2-1", "opens the scoring", "equalises")}",
+  )
+
+  expect problems("58", caption.replace("@", "Okafor")) == []
+  expect problems("58", caption.replace("@", "Kamara")) == problems("58", "Kamara scores")
+}
+
+test "nor does one in an aside, which would hold back a number's wearer" {
+  expect problems("58", "Long (5), who cheers Okafor's goal that makes it 2-1, shoots")
+    == problems("58", "Long (5) shoots")
+}
