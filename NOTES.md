@@ -53,6 +53,7 @@
 - Substitutes may kick a ball before the match and in breaks. Past-tense actions are checked against the record, but not against the time. Actions in shoot-outs, warm-ups and other matches aren't checked. A first leg may be this match or an earlier one, so in a sentence that mentions it, only the pictured action and the score that its goal made are checked.
 - A goal isn't checked if its caption says that one was disallowed, overturned or offside, even in another sentence.
 - A goal that's "cancelled out" is an earlier one, even if nobody is said to score. So is one that comes "after" in a sentence that names another, as in "Harbour celebrate Okafor's goal after Ibanez's equaliser", and one that gave a lead in the past, as in "Harbour took a 1-0 lead through Silvera's opener".
+- "That opens the scoring" and "that equalises" belong to a named goal just as "that makes it" does. None of them does if the sentence's subject cancels that goal out or answers it, as in "Okafor cancels out Ibanez's goal, which makes it 2-1".
 - An earlier goal's player still has their number and team corrected, but a misspelling gets no suggestion.
 - An own goal isn't "scoring" unless the caption says so, as with "own goal" or "into his own net". A second yellow is both a booking and a sending-off.
 - A bare score may be the current one or the final one. A score after 90 minutes, in brackets after another or at half-time in extra time may be any that the match had. A score within four words of "aggregate", "penalties" or the like isn't checked, even without "on". Two numbers from 10 up, such as 21-10, are taken for a date or a season.

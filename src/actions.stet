@@ -1,10 +1,12 @@
 // Works out what a sentence says each named player is doing. When in doubt it says nothing, since
 // a wrong reading would put a correct caption on the editor's list.
+import ./clauses
 import ./names { Name, Part, is_word_at }
 import ./occasions
 import ./patterns { Pattern }
 import ./phrases { Role }
 import ./record { Deed, Event, Shirt }
+import ./relative_clauses { GoalClause }
 import ./whereabouts { Whereabouts }
 
 // How a deed relates to the picture.
@@ -84,6 +86,7 @@ const no_goal = Pattern("disallowed|offside|ruled|chalked|overturned|annulled")
 type Reader {
   parts: [Part],
   is_goal_disallowed: Bool,
+  goal_clauses: List<GoalClause>,
   mentions: Map<Int, Mention>,
   subjects: List<Int> = [],
   timing: Timing = :live,     // of the current clause
@@ -111,6 +114,7 @@ pub fn read(sentence: [Part], is_goal_disallowed: Bool = false) -> List<Mention>
   var reader = Reader {
     parts: sentence,
     is_goal_disallowed: is_goal_disallowed or no_goal.is_in(sentence),
+    goal_clauses: relative_clauses.find(sentence),
     mentions: Map(),
   }
 
@@ -141,7 +145,11 @@ fn Reader.step(edit self, at: Int) -> Int {
 
     // "Berg and Mori celebrate after scoring" doesn't say that both scored.
     is_shared_goal = @subjects.size > 1 and role is :deed(:goal | :own_goal)
-    if role is :off_field | :touchline or not (is_shared_goal or @has_other_doer(at)) {
+    if @goal_clause_at(at) is some(clause) {
+      // It's as late as the goal's own clause, in "after Okafor's goal, which makes it 2-1".
+      @timing = timing_after(@parts.get(clauses.start(@parts, clause.name_at) - 1)?.key() else "")
+      @assign(clause.name_at, :deed(clause.deed), at, found.end)
+    } else if role is :off_field | :touchline or not (is_shared_goal or @has_other_doer(at)) {
       for subject in copy @subjects { @assign(subject, role, at, found.end) }
     }
 
@@ -163,6 +171,10 @@ fn Reader.step(edit self, at: Int) -> Int {
   }
 
   at + 1
+}
+
+fn Reader.goal_clause_at(self, at: Int) -> GoalClause? {
+  @goal_clauses.first_where(clause => clause.verb == at)
 }
 
 // Who a phrase at this index is about, if it opens the sentence, as in "After scoring, Silvera".
@@ -248,6 +260,7 @@ fn Reader.skip_aside(edit self, at: Int) -> Int {
   subject = @parts[..at].find_last_where(part => part is :name(_))
   var read_to = at
   for start in at..end {
+    if @goal_clause_at(start) is not none { continue }
     (phrase, found) = phrases.find(@parts, start) else continue
     if phrase.subject is :deed(_) and subject is some(told_of) {
       @mentions[told_of].has_deed_in_aside = true
@@ -271,12 +284,14 @@ fn Reader.follows_and(self, at: Int) -> Bool {
   @parts.get(at - 1) is some(:token(:comma)) or is_word_at(@parts, at - 1, ["and"])
 }
 
+table timing_after(conjunction: Str) -> Timing {
+  "after" or "following" => :aftermath
+  "before" or "until"    => :recalled
+  else                   => :live
+}
+
 fn Reader.start_clause(edit self, at: Int) {
-  @timing = match @parts[at].key() else "" {
-    "after" | "following" => :aftermath
-    "before" | "until" => :recalled
-    else => :live
-  }
+  @timing = timing_after(@parts[at].key() else "")
 
   // The subject carries on in "after scoring", and in "as he scores" if "he" can only be them.
   next = @parts.get(at + 1)?.key() else ""

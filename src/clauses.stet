@@ -26,7 +26,7 @@ const irregular_past = [
 // These end like a past verb, but are as likely in "with the score tied at 1-1".
 const states = ["tied", "locked", "deadlocked", "poised", "pictured", "united"]
 
-fn is_break(sentence: [Part], at: Int) -> Bool {
+pub fn is_break(sentence: [Part], at: Int) -> Bool {
   if sentence[at].key() == "and" {
     return at == 0 or sentence[at - 1..] is not [:team(_), _, :team(_), ..]
   }

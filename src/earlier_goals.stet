@@ -7,6 +7,7 @@ import ./occasions
 import ./patterns { Pattern }
 import ./phrases
 import ./record { Deed }
+import ./relative_clauses
 import ./stated_scores
 
 // How a sentence brings a goal up.
@@ -43,20 +44,16 @@ const scoring = [
   "after scoring",
 ].map(text => Pattern(text))
 
-fn ends_with(parts: [Part], pattern: Pattern) -> Bool {
-  pattern.start_around(parts, parts.size - 1) is not none
-}
-
 fn lead_of(sentence: [Part], first: Int, end: Int) -> Lead {
   before = sentence[..first]
-  if ends_with(before, cancelling) or being_cancelled.match_at(sentence, end) is not none {
+  if cancelling.ends(before) or being_cancelled.match_at(sentence, end) is not none {
     return :cancels
   }
 
-  if following.any(pattern => ends_with(before, pattern)) { return :follows }
+  if following.any(pattern => pattern.ends(before)) { return :follows }
   is_shown = clauses.start(sentence, first) == first
     or is_word_at(sentence, first, ["celebrates", "celebrate", "celebrating"])
-    or showing.any(pattern => ends_with(before, pattern))
+    or showing.any(pattern => pattern.ends(before))
   if is_shown { :shows } else { :other }
 }
 
@@ -149,11 +146,19 @@ fn maker(sentence: [Part], verb: Int, goals: [NamedGoal]) -> Name? {
 
 // The goals that are earlier than the picture's.
 pub fn find(sentence: [Part]) -> List<NamedGoal> {
-  goals = named_goals(sentence)
-  if goals.is_empty() { return goals }
+  named = named_goals(sentence)
+  if named.is_empty() { return named }
+
+  // "Okafor's goal that makes it 2-1" is the pictured one, and says who makes it so.
+  told = relative_clauses.find(sentence)
+  goals = named.filter(
+    goal => goal.lead is :cancels or told.all(clause => clause.name_at != goal.name_at)
+  )
   rest = without(sentence, goals)
   verbs = stated_scores.goal_verbs(sentence)
-  makers = verbs.filter_map(verb => maker(sentence, verb, goals))
+  makers = verbs
+    .filter(verb => told.all(clause => clause.verb != verb))
+    .filter_map(verb => maker(sentence, verb, named))
   scorers = actions.read(rest).filter(mention => mention.activity is :event(:goal | :own_goal, _))
   players = (makers + scorers.map(scorer => scorer.name)).flat_map(name => name.likeliest())
   names_scorer = not makers.is_empty() or scorers.any(scorer => scorer.deed() is not none)
