@@ -87,3 +87,21 @@ code=0
 test "$code" = 1
 test "$(tail -n 1 report)" = "10,000 of 20,001 captions to correct."
 test "$(grep -c 'The final score was 1-0 (Harbour first), not 1-0 to Northgate' report)" = 10000
+
+# Every caption has an onlooker, and a result that's far from its verb. Half are out of date.
+awk 'BEGIN {
+  print "id,camera,time,caption,sync"
+  print "clock.jpg,A,2026-05-09 14:30:00,,2026-05-09 14:30:00"
+  for (frame = 0; frame < 20000; frame++) {
+    printf "%d.jpg,A,2026-05-09 15:14:%02d,Reed reacts to the goal by Silvera that makes it 1-0. ",
+      frame, frame % 60
+    printf "Harbour %s.,\n", frame % 2 ? "beat ten-man Northgate 1-0" : "drew with Northgate 0-0"
+  }
+}' > photos.csv
+
+code=0
+"$PROGRAM" match.json photos.csv > report || code=$?
+test "$code" = 1
+test "$(tail -n 1 report)" = "10,000 of 20,001 captions to correct."
+test "$(grep -c 'The final score was 1-0 (Harbour first), not 0-0' report)" = 10000
+test "$(grep -c 'impossible identification' report)" = 0
