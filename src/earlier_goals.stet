@@ -35,6 +35,9 @@ const showing =
 const loosely_named =
   Pattern("@ 's early|earlier|late|opening|first|second? half? goal|opener|equaliser|equalizer")
 
+// After a goal, these start on something else.
+const moving_on = ["to", "as", "and", "a", "an", "fans", "supporters", "players", "teammates"]
+
 const taking_lead = Pattern("# lead|up|ahead")
 
 // Scoring that may be nobody's by name.
@@ -185,8 +188,7 @@ fn NamedGoal.has_more(self, sentence: [Part]) -> Bool {
   match sentence[@end..] {
     [] | [:name(_) | :team(_), ..] => false
     [:token(:comma), :token(:score(_, _)), ..] => true
-    [next, ..] =>
-      next is not :token(:comma | :pause) and not next.is_one_of(["to", "as", "and", "a", "an"])
+    [next, ..] => next is not :token(:comma | :pause) and not next.is_one_of(moving_on)
   }
 }
 

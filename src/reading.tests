@@ -645,3 +645,10 @@ test "nor does one in an aside, which would hold back a number's wearer" {
   expect problems("58", "Long (5), who cheers Okafor's goal that makes it 2-1, shoots")
     == problems("58", "Long (5) shoots")
 }
+
+test "the fans that follow an earlier goal aren't more about it" {
+  caption = "fans applaud Kamara's goal that makes it 2-1"
+  record = sample.record()
+  cameras = review.review(record, anchors() + [photo("58", "After Ibanez's equaliser {caption}")])
+  expect cameras[0].pictures.last()?.event?.minute.text() == "58'"
+}
