@@ -1,21 +1,18 @@
 # Notes
 
-## Open questions about the spec
-- **Is a score the result if what the team won or lost is plainly part of play?** Taken as no, though results are read "whatever words stand between". Otherwise the correct "Northgate lost Reed with Harbour winning 2-1" and "Northgate won a penalty in a 3-1 defeat" would be reported, against rule 4. So "Harbour won a corner 2-1" passes too.
-
 ## Rules that must always hold
 1. All pictures from one camera share one offset and keep their order. Another camera can affect them only through their own camera's links to it.
 2. A player is never suggested for action on the field after leaving it, whatever places the caption mentions. Nor is one who may have left offered as the wearer of a wrong number.
 3. With no usable sync frame and too few identifiable events, or when sync frames disagree or events contradict them, time-based checks are marked unavailable, and no finding rests on the picture's time.
 4. A caption that agrees with the record isn't reported. The one exception is an unused substitute's kickabout, below.
 5. A suggested number or score is the record's own.
-6. Adding a heading, a credit, a place in the frame or a nationality to a caption changes nothing in the report but the quoted caption.
+6. Adding a heading, a credit or a place in the frame to a caption changes nothing in the report but the quoted caption. Nor does a nationality between a team and a position.
 7. If captions fix a camera's clock, and its live pictures of events are prompt and rightly captioned, its true offset is within the margin, however late its other pictures are.
 8. If sync frames fix a camera's clock, and they're right, its true offset is within the margin, whatever its captions say. A link is right only if the other camera's true offset is within its own margin.
 9. A player who's offered for a wrong number wears the caption's number in the record, and isn't already named in the caption.
 10. A score that puts the wrong team ahead is reported, in each wording that README.md gives for who's ahead.
 11. Where a caption gives a player's team, their number points to nobody in the other team.
-12. Where a team "won", "beat", "defeated", "lost" or "drew", its result is reported unless it's the final score, with the right team ahead. README.md says which scores aren't results.
+12. Where a team "won", "beat", "defeated", "lost" or "drew", its result is reported unless it's the final score, with the right team ahead. A score isn't the result if what was won or lost is a player or part of play, and README.md says which others aren't.
 
 ## Other rules
 - An event's pictures are taken from 30 seconds before its minute to 90 seconds after it.
@@ -57,7 +54,7 @@
 - An earlier goal's player still has their number and team corrected, but a misspelling gets no suggestion.
 - An own goal isn't "scoring" unless the caption says so, as with "own goal" or "into his own net". A second yellow is both a booking and a sending-off.
 - A bare score may be the current one or the final one. A score after 90 minutes, in brackets after another or at half-time in extra time may be any that the match had. A score within four words of "aggregate", "penalties" or the like isn't checked, even without "on". Two numbers from 10 up, such as 21-10, are taken for a date or a season.
-- A score that's told in the past is still held to one goal if it names the scorer ("Okafor scored to make it 2-1") or the picture celebrates it ("celebrates after he put Harbour 2-1 ahead"), unless it's told with "had".
+- A score that's told in the past is still held to one goal if a named player is said to have scored ("Okafor scored to make it 2-1") or the picture celebrates it ("celebrates after he put Harbour 2-1 ahead"), unless it's told with "had". The scorer's name alone isn't enough, so "Okafor put Harbour 1-0 ahead" passes.
 - A result may be set off from its verb, the match or the other team by a comma or brackets, as in "Harbour won the final (3-1)". "They won", "the hosts won" and "came from behind to beat" give a result, but don't say who's ahead.
 - A draw is a result unless it's said to be at half-time. "At half-time, Long rests in a 1-1 draw" could be either, so it may be any score that the match had.
 - "Makes it 5-4 on penalties" and "scores the winner on penalties" are shoot-out kicks, without the word "penalty".
