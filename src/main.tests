@@ -3,14 +3,19 @@ import server/scenarios { CommandResult, run_command, write_file }
 import ./sample
 
 // Runs the command on the example match and these rows of photos.
-fn run_on(rows: Str, options: Str = "", header: Str = "id,camera,time,caption") -> CommandResult {
-  write_file("match.json", sample.match_json)
+fn run_on(
+  rows: Str,
+  options: Str = "",
+  header: Str = "id,camera,time,caption",
+  record: [u8] = sample.match_json,
+) -> CommandResult {
+  write_file("match.json", record)
   write_file("photos.csv", "{header}\n{rows}")
   run_command("match.json photos.csv{options}")
 }
 
-fn run_synced(rows: Str, options: Str = "") -> CommandResult {
-  run_on(rows, options, "id,camera,time,caption,sync")
+fn run_synced(rows: Str, options: Str = "", record: [u8] = sample.match_json) -> CommandResult {
+  run_on(rows, options, "id,camera,time,caption,sync", record)
 }
 
 test "a wrong number and a wrong team are corrected" with scenarios {
@@ -1240,18 +1245,6 @@ test "an earlier goal is reported only if its player never scored" with scenario
   })
 }
 
-// Runs on the example match without its goals at 58' and 84', so that it ends 1-1.
-fn run_drawn(rows: Str) -> CommandResult {
-  late_goals = [
-    `{ "minute": "58", "team": "home", "type": "goal", "player": 7 },`,
-    ",\n    " + `{ "minute": "84", "team": "away", "type": "own_goal", "player": 5 }`,
-  ]
-
-  write_file("match.json", sample.match_json.replace(late_goals[0], "").replace(late_goals[1], ""))
-  write_file("photos.csv", "id,camera,time,caption,sync\n{rows}")
-  run_command("match.json photos.csv")
-}
-
 test "a shoot-out's and an aggregate's scores are left alone, and others aren't" with scenarios {
   rows = """
     s,Lee,2026-05-09 14:30:00,,2026-05-09 14:30:00
@@ -1266,7 +1259,7 @@ test "a shoot-out's and an aggregate's scores are left alone, and others aren't"
     """
 
   scenarios.run(main, autostart: false, () => {
-    result = run_drawn(rows)
+    result = run_synced(rows, record: sample.drawn_json())
     expect result.exit_code == 1
     expect result.stdout == """
       Camera Lee, 9 pictures
@@ -1580,7 +1573,7 @@ test "such a result may be a draw, and a shoot-out's or an aggregate isn't check
     """
 
   scenarios.run(main, autostart: false, () => {
-    result = run_drawn(rows)
+    result = run_synced(rows, record: sample.drawn_json())
     expect result.exit_code == 1
     expect result.stdout == """
       Camera Lee, 5 pictures
@@ -1676,5 +1669,277 @@ test "that goal's scorer and score, and the onlooker's number, are still checked
       5 of 7 captions to correct.
 
       """
+  })
+}
+
+test "a goal or a substitution is reported from the first second outside its window"
+    with scenarios {
+  rows = """
+    s,Lee,2026-05-09 14:30:00,,2026-05-09 14:30:00
+    p1,Lee,2026-05-09 15:21:39,Silvera scores.,
+    p2,Lee,2026-05-09 15:21:40,Silvera scores.,
+    p3,Lee,2026-05-09 15:24:59,Silvera scores.,
+    p4,Lee,2026-05-09 15:25:00,Silvera scores.,
+    p5,Lee,2026-05-09 16:19:29,Berg shoots.,
+    p6,Lee,2026-05-09 16:19:30,Berg shoots.,
+    p7,Lee,2026-05-09 16:22:49,Silvera shoots.,
+    p8,Lee,2026-05-09 16:22:50,Silvera shoots.,
+    """
+
+  scenarios.run(main, autostart: false, () => {
+    result = run_synced(rows)
+    expect result.exit_code == 1
+    expect result.stdout == """
+      Camera Lee, 9 pictures
+        Its clock is 0:00:00 fast, to within 10 s, going by 1 sync frame.
+
+        p1, taken at about 22'
+          "Silvera scores."
+          impossible identification: The record has no goal by Marco Silvera at this time, only at 23'.
+
+        p4, taken at about 25'
+          "Silvera scores."
+          impossible identification: The record has no goal by Marco Silvera at this time, only at 23'.
+
+        p5, taken at about 62'
+          "Berg shoots."
+          impossible identification: Jonas Berg didn't come on until 63'.
+            suggest: Marco Silvera (9) of Harbour City
+
+        p8, taken at about 65'
+          "Silvera shoots."
+          impossible identification: Marco Silvera had been substituted at 63'.
+            suggest: Jonas Berg (14) of Harbour City
+
+      4 of 9 captions to correct.
+
+      """
+  })
+}
+
+test "substitutions and red cards are paired and checked" with scenarios {
+  red = `{ "minute": "88", "team": "away", "type": "red", "player": 3 }`
+  record = sample.match_json.replace(sample.last_event, "{sample.last_event}, {red}")
+  rows = """
+    s,Lee,2026-05-09 14:30:00,,2026-05-09 14:30:00
+    p1,Lee,2026-05-09 16:20:40,Silvera replaces Berg.,
+    p2,Lee,2026-05-09 16:28:40,Frye is shown a second yellow card.,
+    p3,Lee,2026-05-09 16:35:40,Lloyd-Marsh replaces Berg.,
+    p4,Lee,2026-05-09 16:45:40,Demir is sent off.,
+    p5,Lee,2026-05-09 16:50:40,Demir shoots.,
+    """
+
+  scenarios.run(main, autostart: false, () => {
+    result = run_synced(rows, " --all", record)
+    expect result.exit_code == 1
+    expect result.stdout == """
+      Camera Lee, 6 pictures
+        Its clock is 0:00:00 fast, to within 10 s, going by 1 sync frame.
+
+        s, taken before kickoff
+          ""
+
+        p1, taken at about 63': Jonas Berg on for Marco Silvera (63')
+          "Silvera replaces Berg."
+          impossible identification: The record has no substitution that brings on Marco Silvera.
+            suggest: Jonas Berg (14) of Harbour City
+          impossible identification: The record has no substitution that takes off Jonas Berg at this time, only at 78'.
+            suggest: Marco Silvera (9) of Harbour City
+
+        p2, taken at about 71': second yellow card for Tom Reed (71')
+          "Frye is shown a second yellow card."
+          impossible identification: The record has no red card for Callum Frye.
+            suggest: Tom Reed (4) of Northgate Rovers
+
+        p3, taken at about 78': Theo Lloyd-Marsh on for Jonas Berg (78')
+          "Lloyd-Marsh replaces Berg."
+
+        p4, taken at about 88': red card for Yusuf Demir (88')
+          "Demir is sent off."
+
+        p5, taken at about 90+3'
+          "Demir shoots."
+          impossible identification: Yusuf Demir had been sent off at 88'.
+
+      3 of 6 captions to correct.
+
+      """
+  })
+}
+
+test "scores are checked in extra time" with scenarios {
+  whistle = `"2026-05-09 16:52:40" }`
+  extra_time = [
+    `{ "start": "2026-05-09 17:00:00", "end": "2026-05-09 17:16:00" }`,
+    `{ "start": "2026-05-09 17:18:00", "end": "2026-05-09 17:35:00" }`,
+  ]
+
+  last_change = `"off": 14, "on": 17 }`
+  winner = `{ "minute": "109", "team": "home", "type": "goal", "player": 7 }`
+  record = sample.drawn_json()
+    .replace(whistle, "{whistle}, {extra_time.join(", ")}")
+    .replace(last_change, "{last_change}, {winner}")
+  rows = """
+    s,Lee,2026-05-09 14:30:00,,2026-05-09 14:30:00
+    p1,Lee,2026-05-09 17:17:00,It is 1-1 at half-time in extra time.,
+    p2,Lee,2026-05-09 17:21:30,Long scores to make it 2-1.,
+    p3,Lee,2026-05-09 17:25:30,Mori shoots at 1-1.,
+    p4,Lee,2026-05-09 17:40:00,It ended 1-1 after 90 minutes.,
+    p5,Lee,2026-05-09 17:41:00,It is 1-1 at full time.,
+    """
+
+  scenarios.run(main, autostart: false, () => {
+    result = run_synced(rows, record: record)
+    expect result.exit_code == 1
+    expect result.stdout == """
+      Camera Lee, 6 pictures
+        Its clock is 0:00:00 fast, to within 10 s, going by 1 sync frame.
+
+        p2, taken at about 109': goal by Chidi Okafor (109')
+          "Long scores to make it 2-1."
+          impossible identification: The record has no goal by Ben Long.
+            suggest: Chidi Okafor (7) of Harbour City
+
+        p3, taken at about 113'
+          "Mori shoots at 1-1."
+          wrong score: The score can only be 2-1 (Harbour City first), not 1-1.
+            suggest: Harbour City 2-1 Northgate Rovers
+
+        p5, taken after the match
+          "It is 1-1 at full time."
+          wrong score: The final score was 2-1 (Harbour City first), not 1-1.
+            suggest: Harbour City 2-1 Northgate Rovers
+
+      3 of 6 captions to correct.
+
+      """
+  })
+}
+
+test "events that fit two offsets leave the clock unfixed" with scenarios {
+  rows = """
+    p1,Lee,2026-05-09 15:11:50,Reed is booked.
+    p2,Lee,2026-05-09 15:22:50,Silvera scores.
+    p3,Lee,2026-05-09 15:33:50,Kamara is booked.
+    p4,Lee,2026-05-09 16:45:50,Ibanez scores.
+    p5,Lee,2026-05-09 17:15:40,Okafor scores.
+    p6,Lee,2026-05-09 17:37:40,Silvera shoots.
+    p7,Lee,2026-05-09 17:38:40,Albers shoots.
+    """
+
+  scenarios.run(main, autostart: false, () => {
+    result = run_on(rows)
+    expect result.exit_code == 1
+    expect result.stdout == """
+      Camera Lee, 7 pictures
+        Time-based checks are unavailable: its events fit more than one clock offset.
+
+        p7, time-based checks unavailable
+          "Albers shoots."
+          impossible identification: Nico Albers was an unused substitute.
+
+      1 of 7 captions to correct. Time-based checks were unavailable for 7.
+
+      """
+  })
+}
+
+test "aliases are read, with the columns in any order" with scenarios {
+  rows = """
+    ,2026:05:09 13:30:00,2026-05-09 14:30:00,Lee,s
+    Mariners captain Juca (10) shoots.,2026:05:09 14:29:50,,Lee,p1
+    Juca (#19) smiles.,2026:05:09 14:30:50,,Lee,p2
+    "Kenji Mori of the Mariners, No. 10, shoots.",2026:05:09 14:31:50,,Lee,p3
+    "Rovers' Pereira (10) smiles.",2026:05:09 14:32:50,,Lee,p4
+    """
+
+  scenarios.run(main, autostart: false, () => {
+    result = run_on(rows, header: "caption,time,sync,camera,id")
+    expect result.exit_code == 1
+    expect result.stdout == """
+      Camera Lee, 5 pictures
+        Its clock is 1:00:00 slow, to within 10 s, going by 1 sync frame.
+
+        p2, taken at about 31'
+          "Juca (#19) smiles."
+          wrong number: João Pereira wears 10, not 19.
+            suggest: No. 10
+
+        p3, taken at about 32'
+          "Kenji Mori of the Mariners, No. 10, shoots."
+          wrong team: Kenji Mori plays for Northgate Rovers.
+            suggest: Northgate Rovers
+
+        p4, taken at about 33'
+          "Rovers' Pereira (10) smiles."
+          wrong number: Rui Pereira wears 7, not 10.
+            suggest: No. 7
+
+      3 of 5 captions to correct.
+
+      """
+  })
+}
+
+test "an action and a score each have their own signs of the past" with scenarios {
+  rows = """
+    s,Lee,2026-05-09 14:30:00,,2026-05-09 14:30:00
+    p1,Lee,2026-05-09 15:29:50,Reed has been booked.,
+    p2,Lee,2026-05-09 16:15:40,Okafor has put Harbour 1-0 ahead.,
+    p3,Lee,2026-05-09 16:27:40,Harbour have taken a 1-0 lead.,
+    p4,Lee,2026-05-09 16:37:40,Harbour built a 1-0 lead.,
+    p5,Lee,2026-05-09 16:39:40,Silvera hit the post under pressure from Mori.,
+    p6,Lee,2026-05-09 16:39:50,Silvera turns under pressure from Mori.,
+    p7,Lee,2026-05-09 17:00:00,Northgate won a penalty in a 3-1 defeat.,
+    """
+
+  scenarios.run(main, autostart: false, () => {
+    result = run_synced(rows)
+    expect result.exit_code == 1
+    expect result.stdout == """
+      Camera Lee, 8 pictures
+        Its clock is 0:00:00 fast, to within 10 s, going by 1 sync frame.
+
+        p2, taken at about 58'
+          "Okafor has put Harbour 1-0 ahead."
+          wrong score: The goal made it 2-1 (Harbour City first), not 1-0 to Harbour City.
+            suggest: Harbour City 2-1 Northgate Rovers
+
+        p3, taken at about 70'
+          "Harbour have taken a 1-0 lead."
+          wrong score: The score can only be 2-1 (Harbour City first), not 1-0.
+            suggest: Harbour City 2-1 Northgate Rovers
+
+        p6, taken at about 82'
+          "Silvera turns under pressure from Mori."
+          impossible identification: Marco Silvera had been substituted at 63'.
+            suggest: Theo Lloyd-Marsh (17) of Harbour City
+
+      3 of 8 captions to correct.
+
+      """
+  })
+}
+
+test "a record that contradicts itself is refused" with scenarios {
+  goal = `{ "minute": "80", "team": "home", "type": "goal", "player": 9 }`
+  record = sample.match_json.replace(sample.last_event, "{goal}, {sample.last_event}")
+  rows = """
+    s,Lee,2026-05-09 14:30:00,,2026-05-09 14:30:00
+    p1,Lee,2026-05-09 15:29:50,Long shoots.,
+    """
+
+  scenarios.run(main, autostart: false, () => {
+    expect run_synced(rows, record: record) == CommandResult {
+      exit_code: 2,
+      stderr: "captions: match.json: events[9]: Marco Silvera isn't on the field\n",
+    }
+  })
+}
+
+test "two cameras may share an id, but one can't use it twice" with scenarios {
+  scenarios.run(main, autostart: false, () => {
+    expect run_on("p1,Lee,,Long shoots.\np1,Osei,,Long shoots.\np1,Lee,,Mori shoots.")
+      == refused("line 4: p1 is listed twice")
   })
 }

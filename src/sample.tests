@@ -6,6 +6,14 @@ import ./timeline
 
 pub const match_json: [u8] = embed "../examples/match.json"
 
+pub const last_event = `{ "minute": "84", "team": "away", "type": "own_goal", "player": 5 }`
+
+// The same match without its goals at 58' and 84', so that it ends 1-1.
+pub fn drawn_json() -> List<u8> {
+  winner = `{ "minute": "58", "team": "home", "type": "goal", "player": 7 },`
+  match_json.replace(winner, "").replace(",\n    {last_event}", "")
+}
+
 pub fn record() -> Record {
   record_file.parse(match_json) catch e { panic("the example is refused: {e.message}") }
 }
