@@ -208,7 +208,8 @@ pub fn without(sentence: [Part], goals: [NamedGoal]) -> List<Part> {
   rest
 }
 
-// Puts these goals' players among the rest of the sentence's mentions, in its order.
+// Puts these goals' players among the rest of the sentence's mentions. Findings are listed in the
+// order of the mentions, and each name has one, so a player's place is the count of names before.
 pub fn add_mentions(
   edit mentions: List<Mention>,
   sentence: [Part],
@@ -218,7 +219,10 @@ pub fn add_mentions(
   if goals.is_empty() { return }
   is_checked = actions.checks_other_goals(sentence, is_goal_disallowed)
   for goal in goals {
-    mentions.insert(sentence[..goal.name_at].count(part => part is :name(_)), Mention {
+    // A name inside a goal, as in "an Okafor-assisted goal by Silvera", was taken out with it. It
+    // has no mention, so the count may be past the end.
+    names_before = sentence[..goal.name_at].count(part => part is :name(_))
+    mentions.insert(min(names_before, mentions.size), Mention {
       name: goal.name,
       activity: if is_checked { :event(goal.deed, :earlier) } else { :unstated },
       has_deed: is_checked,

@@ -652,3 +652,14 @@ test "the fans that follow an earlier goal aren't more about it" {
   cameras = review.review(record, anchors() + [photo("58", "After Ibanez's equaliser {caption}")])
   expect cameras[0].pictures.last()?.event?.minute.text() == "58'"
 }
+
+test "a name inside an earlier goal's wording doesn't stop the goal being checked" {
+  caption = each(
+    "Ibanez scores to cancel out an Okafor-assisted goal by @",
+    "ibanez scores to cancel out a long-range goal by @",
+  )
+
+  expect problems("45+1", caption.replace("@", "silvera (9)")) == []
+  expect problems("45+1", caption.replace("@", "kamara (5)"))
+    == ["impossible identification: The record has no goal by Idris Kamara."]
+}
