@@ -4,7 +4,7 @@ import ./actions { Mention }
 import ./clauses
 import ./names { Name, Part, is_word_at }
 import ./occasions
-import ./patterns { Pattern }
+import ./patterns { Pattern, Patterns }
 import ./phrases
 import ./record { Deed }
 import ./relative_clauses
@@ -25,11 +25,9 @@ const being_cancelled = Pattern("is|was cancelled|canceled|wiped out")
 
 const lead_ins = ["after", "following", "despite"]
 
-const following =
-  [lead_ins.join("|"), "add|adds|adding|reply|response to"].map(text => Pattern(text))
+const following = Patterns([lead_ins.join("|"), "add|adds|adding|reply|response to"])
 
-const showing =
-  ["with|through|via|by|for|up|assists", "thanks|courtesy to|of"].map(text => Pattern(text))
+const showing = Patterns(["with|through|via|by|for|up|assists", "thanks|courtesy to|of"])
 
 // This needs a lead such as "after", since "Hartl's goal" may be the one that he keeps.
 const loosely_named =
@@ -41,22 +39,20 @@ const moving_on = ["to", "as", "and", "a", "an", "fans", "supporters", "players"
 const taking_lead = Pattern("# lead|up|ahead")
 
 // Scoring that may be nobody's by name.
-const scoring = [
+const scoring = Patterns([
   "scores|equalises|equalizes|equalise|equalize",
   "& score|scored|equalised|equalized",
   "after scoring",
-].map(text => Pattern(text))
+])
 
 fn lead_of(sentence: [Part], first: Int, end: Int) -> Lead {
   before = sentence[..first]
-  if cancelling.ends(before) or being_cancelled.match_at(sentence, end) is not none {
-    return :cancels
-  }
+  if cancelling.ends(before) or being_cancelled.starts_at(sentence, end) { return :cancels }
 
-  if following.any(pattern => pattern.ends(before)) { return :follows }
+  if following.ends(before) { return :follows }
   is_shown = clauses.start(sentence, first) == first
     or is_word_at(sentence, first, ["celebrates", "celebrate", "celebrating"])
-    or showing.any(pattern => pattern.ends(before))
+    or showing.ends(before)
   if is_shown { :shows } else { :other }
 }
 
@@ -165,7 +161,7 @@ pub fn find(sentence: [Part]) -> List<NamedGoal> {
   scorers = actions.read(rest).filter(mention => mention.activity is :event(:goal | :own_goal, _))
   players = (makers + scorers.map(scorer => scorer.name)).flat_map(name => name.likeliest())
   names_scorer = not makers.is_empty() or scorers.any(scorer => scorer.deed() is not none)
-  has_scoring = not scorers.is_empty() or scoring.any(pattern => pattern.is_in(rest))
+  has_scoring = not scorers.is_empty() or scoring.is_in(rest)
   may_show_goal = goals.any(goal => goal.lead is :shows | :other)
   goals.filter(goal => {
     if goal.lead is :cancels or goal.is_past_lead(sentence) { return true }

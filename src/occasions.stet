@@ -2,12 +2,12 @@
 // the ground in every caption, so a word such as "Trophy" or "Training" isn't enough by itself.
 import ./clauses
 import ./names { Part, is_word_at }
-import ./patterns { Pattern }
+import ./patterns { Pattern, Patterns }
 
 const with_trophy =
   "with|lift|lifts|lifting|hold|holds|holding|kiss|kisses|kissing|raise|raises|raising|receives"
 
-const outside_play = [
+const outside_play = Patterns([
   "during|in the|a? pre? match? warm up|ups",
   "warmup|warmups|shootout",
   "shoot out",
@@ -21,34 +21,30 @@ const outside_play = [
   "after|at the final whistle",
   "at half|full time",
   "at halftime|fulltime",
-].map(text => Pattern(text))
+])
 
 const training = Pattern("training")
 const training_ground = Pattern("training ground|centre|center|complex|facility")
 const a_match = Pattern("match|game")
 
-const other_matches = [
-  "last|previous week|weeks|month|season|year|round",
-  "file photo|picture",
-].map(text => Pattern(text))
+const other_matches =
+  Patterns(["last|previous week|weeks|month|season|year|round", "file photo|picture"])
 
 const first_leg = Pattern("first leg")
 
 // Matches are played at training grounds too.
 fn is_training(sentence: [Part]) -> Bool {
   any at in 0..sentence.size {
-    training.match_at(sentence, at) is not none
-      and not (training_ground.match_at(sentence, at) is not none and a_match.is_in(sentence))
+    training.starts_at(sentence, at)
+      and not (training_ground.starts_at(sentence, at) and a_match.is_in(sentence))
   }
 }
 
 pub fn is_outside_play(sentence: [Part]) -> Bool {
-  is_training(sentence) or outside_play.any(pattern => pattern.is_in(sentence))
+  is_training(sentence) or outside_play.is_in(sentence)
 }
 
-pub fn is_another_match(sentence: [Part]) -> Bool {
-  other_matches.any(pattern => pattern.is_in(sentence))
-}
+pub fn is_another_match(sentence: [Part]) -> Bool { other_matches.is_in(sentence) }
 
 // The first leg may be this match or an earlier one. So what the picture shows is checked, and the
 // rest of the sentence isn't.
@@ -56,23 +52,22 @@ pub fn mentions_first_leg(sentence: [Part]) -> Bool { first_leg.is_in(sentence) 
 
 const on_penalties = Pattern("on penalties|pens")
 
-const tie_breaks = [on_penalties]
-  + ["on aggregate|agg", "shootout|shootouts", "shoot out|outs"].map(text => Pattern(text))
+const tie_breaks =
+  Patterns(["on penalties|pens", "on aggregate|agg", "shootout|shootouts", "shoot out|outs"])
 
-pub fn mentions_tie_break(parts: [Part]) -> Bool { tie_breaks.any(pattern => pattern.is_in(parts)) }
+pub fn mentions_tie_break(parts: [Part]) -> Bool { tie_breaks.is_in(parts) }
 
-const kicks = [
+const kicks = Patterns([
   "spot kick",
   "from the penalty? spot",
   "the|their penalties",
   "winner|scores|scoring|scored on penalties|pens",
   "it # on penalties|pens",
-].map(text => Pattern(text))
+])
 
 // A clause runs on in "scores the fifth and final penalty" and "his goal after scoring a penalty".
-const more_of_kick = ["and final|last|winning|decisive|deciding", "after scoring|converting"].map(
-  text => Pattern(text)
-)
+const more_of_kick =
+  Patterns(["and final|last|winning|decisive|deciding", "after scoring|converting"])
 
 // Whether the goal that's told in the parts `first..end` is a penalty in a shoot-out.
 pub fn is_shoot_out_kick(sentence: [Part], first: Int, end: Int) -> Bool {
@@ -84,12 +79,10 @@ pub fn is_shoot_out_kick(sentence: [Part], first: Int, end: Int) -> Bool {
     start = clauses.start(sentence, first - 1)
   }
 
-  if more_of_kick.any(pattern => pattern.match_at(sentence, stop) is not none) {
-    stop = clauses.end(sentence, stop + 1)
-  }
+  if more_of_kick.starts_at(sentence, stop) { stop = clauses.end(sentence, stop + 1) }
 
   clause = sentence[start..stop]
-  kicks.any(pattern => pattern.is_in(clause)) or any at in 0..clause.size {
+  kicks.is_in(clause) or any at in 0..clause.size {
     is_word_at(clause, at, ["penalty"]) and not is_word_at(clause, at + 1, ["area", "box", "arc"])
   }
 }

@@ -1,7 +1,8 @@
 // Matches short patterns of words against a caption's parts.
 //
 // A pattern's slots are separated by spaces. `a|b` is either word, `*` is any word, `@` is a name,
-// `&` is a team, `#` is a score, and a slot that ends in `?` may be left out.
+// `&` is a team, `#` is a score, and a slot that ends in `?` may be left out. In a list of
+// patterns, `%` is any of the choices that come with the list, which may have several slots each.
 import ./names { Part }
 
 type Filling = words(List<Text>) | any_word | name | team | score
@@ -29,8 +30,10 @@ pub fn Pattern.new(text: Str) -> Pattern {
 
 pub fn Pattern.match_at(self, parts: [Part], at: Int) -> Match? { match_slots(@slots, parts, at) }
 
+pub fn Pattern.starts_at(self, parts: [Part], at: Int) -> Bool { @match_at(parts, at) is not none }
+
 pub fn Pattern.is_in(self, parts: [Part]) -> Bool {
-  any at in 0..parts.size { @match_at(parts, at) is not none }
+  any at in 0..parts.size { @starts_at(parts, at) }
 }
 
 // Where a match starts that takes in the part at this index.
@@ -49,6 +52,40 @@ pub fn Pattern.ends(self, parts: [Part]) -> Bool {
 
 pub fn Pattern.words(self) -> List<Text> {
   @slots.flat_map(slot => if slot.filling is :words(words) { words } else { [] })
+}
+
+// Several wordings of one thing. Each question is whether any of them matches.
+pub type Patterns { wordings: List<Pattern> }
+
+pub fn Patterns.new(texts: [Str], choices: [Str] = []) -> Patterns {
+  wordings: List<Pattern> = texts.flat_map(text => {
+    if not text.has('%') { return [Pattern(text)] }
+    if choices.is_empty() { panic("a % needs choices") }
+    choices.map(choice => Pattern(text.replace("%", choice)))
+  })
+
+  Patterns { wordings }
+}
+
+pub fn Patterns.starts_at(self, parts: [Part], at: Int) -> Bool {
+  @wordings.any(wording => wording.starts_at(parts, at))
+}
+
+pub fn Patterns.is_in(self, parts: [Part]) -> Bool {
+  @wordings.any(wording => wording.is_in(parts))
+}
+
+// Whether a match takes in the part at this index.
+pub fn Patterns.takes_in(self, parts: [Part], at: Int) -> Bool {
+  @wordings.any(wording => wording.start_around(parts, at) is not none)
+}
+
+// Whether a match takes in the last of these parts.
+pub fn Patterns.ends(self, parts: [Part]) -> Bool { @takes_in(parts, parts.size - 1) }
+
+// Whether a match takes in all of these parts.
+pub fn Patterns.covers(self, parts: [Part]) -> Bool {
+  @wordings.any(wording => wording.match_at(parts, 0)?.end == parts.size)
 }
 
 fn Filling.accepts(self, part: Part) -> Bool {

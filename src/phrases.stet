@@ -1,6 +1,6 @@
 // The phrases that say what a player is doing. To teach the tool a new one, add a row.
 import ./names { Part }
-import ./patterns { Match, Pattern }
+import ./patterns { Match, Pattern, Patterns }
 import ./record { Deed }
 
 // The touchline is off the field for those who aren't playing, and on it for those who are.
@@ -125,16 +125,15 @@ const vocabulary: Set<Text> = Set.of(phrases.flat_map(each_phrase => each_phrase
 pub fn has_word(key: Str) -> Bool { vocabulary.has(key) }
 
 // After any phrase for scoring, these make it an own goal.
-const own_goal_endings = [
+const own_goal_endings = Patterns([
   "own goal",
   "with? a|an|the|his|her *? own goal",
   "in|into|past? his|her own net|goal|goalkeeper|keeper",
-].map(text => Pattern(text))
+])
 
 // The subject's role, for a match of this phrase that ends at this index.
 pub fn Phrase.subject_role(self, parts: [Part], end: Int) -> Role {
-  is_own_goal = @subject is :deed(:goal)
-    and own_goal_endings.any(ending => ending.match_at(parts, end) is not none)
+  is_own_goal = @subject is :deed(:goal) and own_goal_endings.starts_at(parts, end)
   if is_own_goal { :deed(:own_goal) } else { @subject }
 }
 

@@ -2,7 +2,7 @@
 // in "Long celebrates Okafor's goal that makes it 2-1".
 import ./clauses
 import ./names { Part, is_word_at }
-import ./patterns { Pattern }
+import ./patterns { Pattern, Patterns }
 import ./phrases
 import ./record { Deed }
 
@@ -29,20 +29,20 @@ const lead_in = Pattern("after|following|despite")
 const another_strike = Pattern("with a|an")
 
 // After these, the sentence's subject only sees the goal.
-const watching = [
+const watching = Patterns([
   "celebrates|celebrate|celebrating|applauds|cheers|watches|concedes|stop|save",
   "reacts|react to",
   "beaten by",
-].map(text => Pattern(text))
+])
 
 // After these, it's the goal that a keeper keeps, or one that the subject scores in reply to.
-const not_pictured = [
+const not_pictured = Patterns([
   "into|towards|toward|answers",
   "shot|shoots|fires|header|heads at|on",
   "corner|back|roof of",
   "cancels|cancel|cancelling|wipes|wipe out",
   "adds|add|adding|replies|reply to",
-].map(text => Pattern(text))
+])
 
 fn is_scoring(sentence: [Part], at: Int) -> Bool {
   phrases.find(sentence, at) is some((phrase, _)) and phrase.subject is :deed(:goal | :own_goal)
@@ -83,10 +83,6 @@ fn antecedent_at(sentence: [Part], noun: Int) -> Antecedent? {
   }
 }
 
-fn Antecedent.follows(self, sentence: [Part], leads: [Pattern]) -> Bool {
-  leads.any(lead => lead.ends(sentence[..@first]))
-}
-
 // Whether the subject is said to score, as in "scores after Ibanez's goal, which makes it 2-1".
 fn Antecedent.follows_scoring(self, sentence: [Part]) -> Bool {
   any at in clauses.start(sentence, max(@first - 1, 0))..@first { is_scoring(sentence, at) }
@@ -109,7 +105,7 @@ fn Antecedent.runs_to(self, sentence: [Part], pronoun: Int) -> Bool {
 fn antecedent_of(sentence: [Part], pronoun: Int) -> Antecedent? {
   for noun in reverse 0..pronoun {
     goal = antecedent_at(sentence, noun) else continue
-    is_watched = goal.follows(sentence, watching)
+    is_watched = watching.ends(sentence[..goal.first])
     if not is_watched and not goal.is_surely_goal { continue }
     if not goal.runs_to(sentence, pronoun) { return none }
     if is_watched { return goal }
@@ -120,7 +116,7 @@ fn antecedent_of(sentence: [Part], pronoun: Int) -> Antecedent? {
       return none
     }
 
-    if goal.follows(sentence, not_pictured) or goal.follows_scoring(sentence) { return none }
+    if not_pictured.ends(sentence[..goal.first]) or goal.follows_scoring(sentence) { return none }
     return goal
   }
 

@@ -21,11 +21,10 @@ const a_contest = contests.join("|")
 const in_a_half = "in the first|second|opening half|period"
 
 // These only seem to start another clause.
-const run_ons =
-  ["that {a_contest}", "and * {a_contest}", "after extra time"].map(text => Pattern(text))
+const run_ons = Patterns(["that {a_contest}", "and * {a_contest}", "after extra time"])
 
 // A score in one of these is a moment's, a lead, a goal's or a half's, or another team's result.
-const not_results = [
+const not_results = Patterns([
   "at|for|from|to #",
   "the score|scores|scoreline #",
   "level|tied|locked|poised|still #",
@@ -42,23 +41,19 @@ const not_results = [
   "& 's *? # win|victory",
   "won # by the? &",
   "won #? by the hosts|visitors #?",
-].map(text => Pattern(text))
+])
 
 // These only look like a margin, or like the score's own verb.
-const lookalikes = [
+const lookalikes = Patterns([
   "# behind closed",
   "# ahead of",
   "man|goal|goals down #",
   "high|low|free|top|league scoring|leading &? #",
   "by beating the? & #",
-].map(text => Pattern(text))
+])
 
 const half_opening = Pattern(in_a_half)
 const defeated_where = Pattern("defeated again? by|in|at|on")
-
-fn is_in_any(sentence: [Part], at: Int, patterns: [Pattern]) -> Bool {
-  patterns.any(pattern => pattern.start_around(sentence, at) is not none)
-}
 
 // What was won, beaten, lost or drawn, without the owner in "won Long's farewell match".
 fn object_of(sentence: [Part], verb: Int, at: Int) -> [Part] {
@@ -87,9 +82,7 @@ fn verb_before(sentence: [Part], at: Int) -> Int? {
   verb = try sentence[..at].find_last_where(part => is_score(part) or part.is_one_of(result_verbs))
   if is_score(sentence[verb]) { return none }
   var end = clauses.end(sentence, verb)
-  while run_ons.any(pattern => pattern.match_at(sentence, end) is not none) {
-    end = clauses.end(sentence, end + 1)
-  }
+  while run_ons.starts_at(sentence, end) { end = clauses.end(sentence, end + 1) }
 
   // "Harbour won, 3-1" and "Harbour won the final (3-1)"
   is_set_off = at == end + 1
@@ -107,18 +100,18 @@ fn is_against_noun(sentence: [Part], verb: Int, at: Int) -> Bool {
 // Whether the score is something else, as in "won a corner at 1-0" or "drew the first half 1-1".
 fn is_other_score(sentence: [Part], verb: Int, at: Int) -> Bool {
   object = object_of(sentence, verb, at)
-  is_in_half = half_opening.match_at(sentence, 0) is not none
+  is_in_half = half_opening.starts_at(sentence, 0)
     and not object.any(is_contest)
     and not sentence[..verb].any(is_score)
   if is_part_of_play(object) or is_in_half or is_set_at_half_time(sentence, at) { return true }
-  if has_any(sentence[clauses.start(sentence, verb)..at], normal_time) { return true }
+  if normal_time.is_in(sentence[clauses.start(sentence, verb)..at]) { return true }
   if is_against_noun(sentence, verb, at) { return true }
-  if is_in_any(sentence, at, lookalikes) { return false }
+  if lookalikes.takes_in(sentence, at) { return false }
   cue = cue_before(sentence, at)
   has_own_verb = cue > verb
     and not is_word_at(sentence, cue, ["at", "from"])
     and stage_by_cue(sentence[cue].key() else "") is not :unclear
-  has_own_verb or is_in_any(sentence, at, not_results)
+  has_own_verb or not_results.takes_in(sentence, at)
 }
 
 // "Rovers were defeated" or "Rovers defeated at home", but not "Harbour defeated in-form Rovers".

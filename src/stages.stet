@@ -5,38 +5,32 @@ part of stated_scores
 const half_time_labels = ["half time", "halftime|ht", "the break|interval"]
 const full_time_labels = ["full time", "fulltime|ft"]
 
-// Each form with each label in place of its %.
-fn labeled(forms: [Str], labels: [Str]) -> List<Pattern> {
-  forms.flat_map(form => labels.map(label => Pattern(form.replace("%", label))))
-}
+const half_time = Patterns(half_time_labels[..] + ["interval", "first half ended|finished|ends"])
 
-const half_time =
-  labeled(["%"], half_time_labels[..] + ["interval", "first half ended|finished|ends"])
-
-const full_time = labeled(["%"], full_time_labels[..] + ["final score"])
+const full_time = Patterns(full_time_labels[..] + ["final score"])
 
 // A match may have gone on to extra time.
-const normal_time =
-  ["90|ninety minutes", "normal|regular time", "regulation"].map(text => Pattern(text))
+const normal_time = Patterns(["90|ninety minutes", "normal|regular time", "regulation"])
 
-const extra_time_break = labeled(["% in|of extra time"], half_time_labels)
+const extra_time_break = Patterns(["% in|of extra time"], half_time_labels)
 
 const result_nouns = ["win", "victory", "defeat", "loss", "draw", "triumph"]
 const margins = ["lead", "up", "ahead", "down", "behind"]
 
-const at_half_time = labeled(
+const at_half_time = Patterns(
   [
     "# {margins.join("|")}|{result_nouns.join("|")}? over|against|with|to? &? at the? %",
     "# draw against|with? &? at|in the? * *? at %",
     "at % after a # draw",
     "% score is|was|of? #",
+    "first half ended|finished|ends in? a? #",
   ],
   half_time_labels,
-) + [Pattern("first half ended|finished|ends in? a? #")]
+)
 
-const half_time_openings = labeled(["at %"], half_time_labels)
-const half_time_headings = labeled(["at? %"], half_time_labels)
-const half_time_with = labeled(["at % with"], half_time_labels)
+const half_time_openings = Patterns(["at %"], half_time_labels)
+const half_time_headings = Patterns(["at? %"], half_time_labels)
+const half_time_with = Patterns(["at % with"], half_time_labels)
 
 const just_before = [
   "before|near|nearing|approaching|towards the? %",
@@ -46,9 +40,9 @@ const just_before = [
 ]
 
 const around_half_time =
-  labeled(just_before[..] + ["after|following|since|until the? %"], half_time_labels)
+  Patterns(just_before[..] + ["after|following|since|until the? %"], half_time_labels)
 
-const before_full_time = labeled(just_before, full_time_labels[..] + ["final whistle"])
+const before_full_time = Patterns(just_before, full_time_labels[..] + ["final whistle"])
 
 // Most sentences name no such time, and this tells so quickly.
 const label_endings = Pattern("time|halftime|ht|break|interval|fulltime|ft|whistle")
@@ -61,17 +55,17 @@ const goal_nouns = Pattern("goal|opener|equaliser|equalizer|winner")
 const pluperfect = Pattern("had")
 
 const goal_in_picture =
-  ["celebrates|celebrate|celebrating", "scores the|a *? goal that|which"].map(text => Pattern(text))
+  Patterns(["celebrates|celebrate|celebrating", "scores the|a *? goal that|which"])
 
 // These look like any other score in the past, but tell the result.
-const other_results = [
+const other_results = Patterns([
   "triumphed|prevailed|edged|overcame|downed|routed|thrashed|crushed",
   "ended|finished|win|victory|points",
   "held|hung on",
   "ran out",
   "at full time",
   "at the final whistle",
-].map(text => Pattern(text))
+])
 
 const going_down = Pattern("down|fell|slumped # to")
 
@@ -107,10 +101,6 @@ fn own_words(sentence: [Part], at: Int) -> [Part] {
   near(sentence[start..end], at - start)
 }
 
-fn has_any(parts: [Part], patterns: [Pattern]) -> Bool {
-  patterns.any(pattern => pattern.is_in(parts))
-}
-
 fn is_comma(part: Part) -> Bool { part is :token(:comma) }
 fn is_mark(part: Part) -> Bool { part is :token(:comma | :pause) }
 
@@ -122,12 +112,11 @@ fn is_in_aside(sentence: [Part], index: Int, at: Int) -> Bool {
 }
 
 // Whether one of these times is said of the score, from however far away.
-fn is_timed(sentence: [Part], at: Int, times: [Pattern]) -> Bool {
+fn is_timed(sentence: [Part], at: Int, times: Patterns) -> Bool {
   if not label_endings.is_in(sentence) { return false }
   (start, end) = own_range(sentence, at)
   any index in start..end {
-    times.any(time => time.match_at(sentence, index) is not none)
-      and not is_in_aside(sentence, index, at)
+    times.starts_at(sentence, index) and not is_in_aside(sentence, index, at)
   }
 }
 
@@ -137,11 +126,11 @@ fn is_set_at_half_time(sentence: [Part], at: Int) -> Bool {
   start = clauses.start(sentence, at)
   clause = sentence[start..at]
   if clause.any(is_score) { return false }
-  if half_time_openings.any(opening => opening.match_at(clause, 0) is not none) { return true }
-  if has_any(clause, half_time_with) { return true }
+  if half_time_openings.starts_at(clause, 0) { return true }
+  if half_time_with.is_in(clause) { return true }
   if start == 0 or not is_mark(sentence[start - 1]) { return false }
   before = sentence[(sentence[..start - 1].find_last_where(is_mark) else -1) + 1..start - 1]
-  half_time_headings.any(heading => heading.match_at(before, 0)?.end == before.size)
+  half_time_headings.covers(before)
 }
 
 // Whether a goal's score that's told in the past still says which goal it was: by its scorer, as in
@@ -161,7 +150,7 @@ fn says_which_goal(sentence: [Part], at: Int) -> Bool {
   carries_on = is_of_goal or is_word_at(sentence, start, ["he", "she"])
   names_scorer
     or (carries_on
-      and has_any(sentence[..start], goal_in_picture)
+      and goal_in_picture.is_in(sentence[..start])
       and sentence[..start].count(part => part is :name(_)) <= 1)
 }
 
@@ -169,8 +158,8 @@ fn says_which_goal(sentence: [Part], at: Int) -> Bool {
 fn may_be_result(sentence: [Part], at: Int) -> Bool {
   clause = clauses.lead_up(sentence, at)
   clause is [.., :team(_), _, :team(_)]
-    or has_any(clause, other_results)
-    or going_down.match_at(sentence, max(at - 1, 0)) is not none
+    or other_results.is_in(clause)
+    or going_down.starts_at(sentence, max(at - 1, 0))
 }
 
 // "Harbour lost a 1-0 lead" is no defeat.
@@ -205,23 +194,23 @@ fn stage_of_result(sentence: [Part], cue: Int, at: Int) -> Stage {
 
 fn stage_of(sentence: [Part], cue: Int, at: Int) -> Stage {
   words = own_words(sentence, at)
-  if has_any(words, normal_time) { return :earlier }
+  if normal_time.is_in(words) { return :earlier }
   is_result = is_word_at(sentence, at + 1, result_nouns)
   stage = if is_result { :full_time } else { stage_by_verb(sentence, cue, at) }
   if stage is :after_goal { return stage }
 
   is_in_extra_time = is_timed(sentence, at, extra_time_break)
   at_break: Stage = if is_in_extra_time { :earlier } else { :half_time }
-  if at_half_time.any(label => label.start_around(sentence, at) is not none) { return at_break }
+  if at_half_time.takes_in(sentence, at) { return at_break }
   if is_result { return stage_of_result(sentence, cue, at) }
   if stage is not :full_time and not is_word_at(sentence, cue, ["from"]) {
     if is_set_at_half_time(sentence, at) { return at_break }
   }
 
   is_around_break = is_in_extra_time or is_timed(sentence, at, around_half_time)
-  if has_any(words, half_time) {
+  if half_time.is_in(words) {
     // Nothing says which label is whose in "FT 3-1 HT 1-1".
-    if has_any(words, full_time) { return :earlier }
+    if full_time.is_in(words) { return :earlier }
     is_rough = is_around_break or roughly.is_in(sentence[at..].first_items(3))
     if stage is not :full_time {
       return if is_rough { :earlier } else { :half_time }
@@ -230,13 +219,13 @@ fn stage_of(sentence: [Part], cue: Int, at: Int) -> Stage {
     // In "Level at halftime, Harbour won 3-1", the label is another clause's, and in "won with a
     // half-time switch 3-1" it's another noun's.
     clause = sentence[clauses.start(sentence, at)..clauses.end(sentence, at)]
-    is_own_label = has_any(clause, half_time) and not a_half_time.is_in(clause)
+    is_own_label = half_time.is_in(clause) and not a_half_time.is_in(clause)
     if not is_rough and is_own_label { return :half_time }
   }
 
   if stage is :full_time { return stage }
   if is_timed(sentence, at, before_full_time) { return :earlier }
-  if has_any(words, full_time) { return :full_time }
+  if full_time.is_in(words) { return :full_time }
   if is_around_break or looks_back.is_in(sentence[..at]) or other_time.is_in(sentence[..at]) {
     return :earlier
   }

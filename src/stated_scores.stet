@@ -4,7 +4,7 @@ part leaders, results, stages, subjects
 import ./clauses
 import ./names { Part, is_word_at }
 import ./occasions
-import ./patterns { Pattern }
+import ./patterns { Pattern, Patterns }
 import ./phrases
 import ./record { Score, Side }
 

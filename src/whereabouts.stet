@@ -1,7 +1,7 @@
 // Reads whether a caption says that a player is off the field. Only this lets someone who has left
 // be suggested, so a phrase belongs here only if it can't be said of a player who's still playing.
 import ./names { Part, is_word_at }
-import ./patterns { Pattern }
+import ./patterns { Pattern, Patterns }
 import ./record { Deed }
 
 pub type Whereabouts =
@@ -21,7 +21,7 @@ const the_match = "the|his|her rest? of? the? *? {spectacle} unfold|play?"
 const goes =
   "stretchered|carried|helped|led|escorted|walks|walking|limps|limping|trudges|trudging|goes|going"
 
-const off_field = [
+const off_field = Patterns([
   "{sits} on|in {place}",
   "{sits} {company} on|in {place}",
   "{watches} on? on|in {place}",
@@ -31,22 +31,22 @@ const off_field = [
   "{warms_up} *? {along} {place}",
   "{warms_up} {company} {along} {place}",
   "{warms_up} off the field|pitch",
-].map(text => Pattern(text))
+])
 
-const leaving = [
+const leaving = Patterns([
   "{goes} off|from the field|pitch",
   "{goes}|heads|heading down|into the tunnel",
   "leaves|leave|leaving the field|pitch",
-].map(text => Pattern(text))
+])
 
 const goes_off = Pattern("{goes} off")
 
 // Where a phrase at this index puts whoever does it, if it's off the field or on their way.
 pub fn stated_at(parts: [Part], at: Int) -> Whereabouts? {
-  if off_field.any(pattern => pattern.match_at(parts, at) is not none) { return :off_field }
+  if off_field.starts_at(parts, at) { return :off_field }
 
   // "Walks off the knock" and "is helped off the ground" aren't ways of leaving.
-  is_leaving = leaving.any(pattern => pattern.match_at(parts, at) is not none)
+  is_leaving = leaving.starts_at(parts, at)
     or (goes_off.match_at(parts, at) is some(found)
       and not is_word_at(parts, found.end, ["the", "a", "an", "his", "her", "balance"]))
   if is_leaving { :leaving(none) } else { none }
