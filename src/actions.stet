@@ -1,7 +1,8 @@
 // Works out what a sentence says each named player is doing. When in doubt it says nothing, since
 // a wrong reading would put a correct caption on the editor's list.
 import ./clauses
-import ./names { Name, Part, is_word_at }
+import ./english
+import ./names { Name, Part, has_word, is_word_at }
 import ./occasions
 import ./patterns { Pattern }
 import ./phrases { Role }
@@ -28,8 +29,6 @@ pub data Mention {
   has_deed: Bool = false,  // even one that `activity` leaves out, as in "shoots after being booked"
 }
 
-const conjunctions = ["as", "while", "when", "but", "after", "following", "before", "until"]
-
 const openers = ["after", "before", "despite", "having", "being", "been"]
 
 const past_verbs = [
@@ -50,11 +49,10 @@ const participles = [
   "withdrawn", "brought",
 ]
 
-// A name after one of these words isn't what its clause is about.
-const prepositions = [
-  "of", "with", "by", "to", "for", "from", "on", "at", "in", "against", "past", "over", "behind",
-  "near", "beside", "around", "hugs", "embraces",
-]
+// A name after one of these words isn't what its clause is about. The added ones place a second
+// player in the picture, as in "Long stands behind Mori" and "Long hugs Silvera".
+const before_other_players = english.prepositions[..]
+  + ["of", "over", "behind", "near", "beside", "around", "hugs", "embraces"]
 
 // In "Berg congratulates Silvera after scoring", it wasn't Berg who scored.
 const handovers = ["congratulates", "congratulate", "consoles", "joins", "hugs", "embraces"]
@@ -70,15 +68,15 @@ const other_doers = [
   "striker", "substitute", "substitutes",
 ]
 
-const watching = ["watches", "watch", "watching", "sees"]
+// What follows one of these is someone else's play, as in "watches his side come under pressure".
+const seeing_verbs = ["watches", "watch", "watching", "sees"]
+
 const past_auxiliaries = ["was", "were", "had", "has", "having"]
 const irregular_past = ["lost", "won", "shot", "kept", "held", "took", "ran", "went", "hit", "fell"]
 
 const and_the_ball = Pattern("and the? ball|it")
 
-const celebrations = [
-  "celebrates", "celebrate", "celebrating", "congratulates", "congratulate", "congratulated",
-]
+const celebrations = english.celebrating[..] + ["congratulates", "congratulate", "congratulated"]
 
 const no_goal = Pattern("disallowed|offside|ruled|chalked|overturned|annulled")
 
@@ -95,7 +93,7 @@ type Reader {
 
 // Whether a sentence such as "The goal was ruled out" speaks for its whole caption.
 pub fn disallows_goal(sentence: [Part]) -> Bool {
-  no_goal.is_in(sentence) and sentence.any(part => part.is_one_of(["goal", "it"]))
+  no_goal.is_in(sentence) and has_word(sentence, ["goal", "it"])
 }
 
 // Whether what a sentence says of goals that aren't pictured is held against the record.
@@ -165,7 +163,7 @@ fn Reader.step(edit self, at: Int) -> Int {
     :token(:comma) => @timing = :live
     :token(:pause) => @start_clause(at)
     :token(:word(word)) if word.key is "who" | "whose" => return @skip_aside(at)
-    part if part.is_one_of(conjunctions) => @start_clause(at)
+    part if part.is_one_of(english.conjunctions) => @start_clause(at)
     part if part.is_one_of(handovers) => @subjects.clear()
     else => {}
   }
@@ -188,8 +186,8 @@ fn Reader.subject_after_opening(self, at: Int) -> Int? {
 fn Reader.subjects_whereabouts(self, at: Int) -> Whereabouts? {
   subject = try @subjects.last()
   stated = try whereabouts.stated_at(@parts, at)
-  is_theirs = whereabouts.is_own_verb(@lead_up_to(at))
-    and not @parts[subject..at].any(part => part.is_one_of(bystanders))
+  is_theirs =
+    whereabouts.is_own_verb(@lead_up_to(at)) and not has_word(@parts[subject..at], bystanders)
   if is_theirs and @timing is :live { stated } else { none }
 }
 
@@ -208,7 +206,7 @@ fn Reader.lead_up_to(self, at: Int) -> [Part] {
   }
 
   between = @parts[start..at]
-  between[(between.find_last_where(part => part.is_one_of(conjunctions)) else -1) + 1..]
+  between[(between.find_last_where(part => part.is_one_of(english.conjunctions)) else -1) + 1..]
 }
 
 // Whether the verb at this index belongs to someone who stands between it and the subjects.
@@ -218,7 +216,7 @@ fn Reader.has_other_doer(self, at: Int) -> Bool {
 
   // "Signs his name on the ball", and "watches his side come under pressure from Reed"
   if is_word_at(@parts, at, ["on"]) { return true }
-  if @is_verbless(at) and between.any(part => part.is_one_of(watching)) { return true }
+  if @is_verbless(at) and has_word(between, seeing_verbs) { return true }
 
   // "Beats the goalkeeper to score"
   if is_word_at(@parts, at, ["to"]) { return false }
@@ -306,7 +304,7 @@ fn Mention.is_idle_stranger(self) -> Bool {
 
 fn Reader.note_name(edit self, at: Int) {
   if is_word_at(@parts, at + 1, ["'s"]) { return }
-  if is_word_at(@parts, at - 1, prepositions) { return }
+  if is_word_at(@parts, at - 1, before_other_players) { return }
   previous = if @follows_and(at) { at - 2 } else { at - 1 }
   has_own_verb = phrases.find(@parts, at + 1) is not none and not is_word_at(@parts, at + 1, ["to"])
     or is_word_at(@parts, at + 1, ["is", "was", "being"])
@@ -328,14 +326,14 @@ fn Reader.note_name(edit self, at: Int) {
 // Whether the few words before the phrase at this index include one of these.
 fn Reader.is_preceded_by(self, at: Int, keys: [Str]) -> Bool {
   for part in reverse @parts[..at].last_items(3) {
-    if part.key() is none or part.is_one_of(conjunctions) { break }
+    if part.key() is none or part.is_one_of(english.conjunctions) { break }
     if part.is_one_of(keys) { return true }
   }
 
   false
 }
 
-fn Reader.has_celebration(self) -> Bool { @parts.any(part => part.is_one_of(celebrations)) }
+fn Reader.has_celebration(self) -> Bool { has_word(@parts, celebrations) }
 
 fn Reader.timing_of(self, role: Role, at: Int, end: Int) -> Timing {
   if @timing is :aftermath {
@@ -343,8 +341,7 @@ fn Reader.timing_of(self, role: Role, at: Int, end: Int) -> Timing {
     return if is_celebrated { :live } else { :aftermath }
   }
 
-  is_passive = @is_preceded_by(at, ["is", "are", "being"])
-    or @parts[at..end].any(part => part.is_one_of(["by"]))
+  is_passive = @is_preceded_by(at, ["is", "are", "being"]) or has_word(@parts[at..end], ["by"])
   is_past = @is_preceded_by(at, past_auxiliaries)
     or @is_preceded_by(at, ["later", "earlier"])
     or (role is :playing and @is_verbless(at) and @has_past_verb(at, end))

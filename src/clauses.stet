@@ -1,13 +1,15 @@
 // Finds the clause around a part of a sentence, and its tense.
-import ./names { Part, is_word_at }
+import ./english
+import ./names { Part, has_word, is_word_at }
 
-const conjunctions = [
-  "as", "while", "when", "but", "after", "following", "before", "until", "despite", "though",
-  "although", "that", "which", "who",
-]
+// Each starts a clause with a verb of its own. Unlike the conjunctions, the others leave the
+// subject as it was, so it's Long's goal in "Long hits a shot that makes it 2-1".
+const clause_openers = english.conjunctions[..]
+  + english.relative_pronouns[..]
+  + ["despite", "though", "although", "who"]
 
-// A word after one of these isn't its clause's verb.
-const determiners = ["a", "an", "the", "his", "her", "their", "its", "'s", "to"]
+// A word after one of these isn't its clause's verb, as in "Long's shot" and "to make it".
+const before_non_verbs = english.determiners[..] + ["its", "'s", "to"]
 
 const present_verbs = [
   "is", "are", "has", "have", "lead", "leads", "trail", "trails", "score", "scores", "make",
@@ -31,7 +33,7 @@ pub fn is_break(sentence: [Part], at: Int) -> Bool {
     return at == 0 or sentence[at - 1..] is not [:team(_), _, :team(_), ..]
   }
 
-  sentence[at] is :token(:comma | :pause) or sentence[at].is_one_of(conjunctions)
+  sentence[at] is :token(:comma | :pause) or sentence[at].is_one_of(clause_openers)
 }
 
 // The first index of the clause that leads up to this one.
@@ -79,16 +81,16 @@ fn is_past_verb(sentence: [Part], at: Int, key: Str) -> Bool {
   // Without a subject or an object, it may be as in "Frustrated Rovers players".
   (at > 0 and not is_break(sentence, at - 1))
     or is_word_at(sentence, at - 1, ["and"])
-    or is_word_at(sentence, at + 1, ["a", "an", "the"])
+    or is_word_at(sentence, at + 1, english.articles)
 }
 
 // Whether the part at this index is told in the past, going by its clause's first verb.
 pub fn is_past(sentence: [Part], at: Int) -> Bool {
   first = lead_up_start(sentence, at)
-  if sentence[first..at].any(part => part.is_one_of(past_auxiliaries)) { return true }
+  if has_word(sentence[first..at], past_auxiliaries) { return true }
   for verb in first..at {
     key = sentence[verb].key() else continue
-    if is_word_at(sentence, verb - 1, determiners) { continue }
+    if is_word_at(sentence, verb - 1, before_non_verbs) { continue }
     if is_present_verb(sentence, verb, key) { return false }
     if is_past_verb(sentence, verb, key) { return true }
   }

@@ -2,6 +2,7 @@
 // out Silvera's opener". They're taken out, so that the rest is read just as it would be alone.
 import ./actions { Mention }
 import ./clauses
+import ./english
 import ./names { Name, Part, is_word_at }
 import ./occasions
 import ./patterns { Pattern, Patterns }
@@ -23,9 +24,7 @@ pub type NamedGoal { first: Int, end: Int, name_at: Int, name: Name, deed: Deed,
 const cancelling = Pattern("cancel|cancels|cancelling|canceling|cancelled|canceled|wipe|wipes out")
 const being_cancelled = Pattern("is|was cancelled|canceled|wiped out")
 
-const lead_ins = ["after", "following", "despite"]
-
-const following = Patterns([lead_ins.join("|"), "add|adds|adding|reply|response to"])
+const following = Patterns([english.lead_ins.join("|"), "add|adds|adding|reply|response to"])
 
 const showing = Patterns(["with|through|via|by|for|up|assists", "thanks|courtesy to|of"])
 
@@ -51,7 +50,7 @@ fn lead_of(sentence: [Part], first: Int, end: Int) -> Lead {
 
   if following.ends(before) { return :follows }
   is_shown = clauses.start(sentence, first) == first
-    or is_word_at(sentence, first, ["celebrates", "celebrate", "celebrating"])
+    or is_word_at(sentence, first, english.celebrating)
     or showing.ends(before)
   if is_shown { :shows } else { :other }
 }
@@ -65,7 +64,7 @@ fn named_by_phrase(sentence: [Part], from: Int, at: Int) -> NamedGoal? {
 
   // "An early goal by Silvera" starts at its article.
   earliest = max(max(from, at - 3), clauses.start(sentence, at))
-  article = sentence[earliest..at].find_last_where(part => part.is_one_of(["a", "an", "the"]))
+  article = sentence[earliest..at].find_last_where(part => part.is_one_of(english.articles))
   first = if name_at == found.end - 1 and article is some(offset) { earliest + offset } else { at }
   lead = lead_of(sentence, first, found.end)
   NamedGoal { first, end: found.end, name_at, name, deed, lead }
@@ -118,7 +117,7 @@ fn NamedGoal.verb(self, sentence: [Part]) -> Int? {
     at += 1
   }
 
-  if is_word_at(sentence, at, ["that", "which"]) { at += 1 }
+  if is_word_at(sentence, at, english.relative_pronouns) { at += 1 }
   end = clauses.end(sentence, at)
   while at < end and sentence[at].key() is some(key) and key != "to" {
     if key is "makes" | "puts" | "gives" | "made" | "put" | "gave" { return at }
@@ -193,7 +192,7 @@ pub fn without(sentence: [Part], goals: [NamedGoal]) -> List<Part> {
   var rest = List<Part>(), from = 0
   for goal in goals {
     rest.extend(sentence[from..goal.first])
-    if is_word_at(sentence, goal.first - 1, lead_ins) and not goal.has_more(sentence) {
+    if is_word_at(sentence, goal.first - 1, english.lead_ins) and not goal.has_more(sentence) {
       _ = rest.pop()
     }
 

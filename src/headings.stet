@@ -1,16 +1,14 @@
 // Finds an agency's heading, as in "Soccer - Coastal League - Quay Road - May 9, 2026". It reads
 // characters and not tokens, since "Round 9 - 9 May" would come out as a score.
 import time
+import ./english
 import ./tokens { is_dash, is_word_char, run_end, text_of }
 
 pub data Headed { heading: Text, rest: Text }
 
 type DatePart = number | month | year | filler
 
-const fillers = [
-  "monday", "tuesday", "wednesday", "thursday", "friday", "saturday", "sunday", "mon", "tue", "wed",
-  "thu", "fri", "sat", "sun", "of",
-]
+const date_fillers = english.weekdays[..] + ["mon", "tue", "wed", "thu", "fri", "sat", "sun", "of"]
 
 fn date_part(word: Str) -> DatePart? {
   digits = word.bytes.count(byte => byte.is_digit())
@@ -23,7 +21,7 @@ fn date_part(word: Str) -> DatePart? {
     return :month
   }
 
-  if fillers.has(word) { :filler } else { none }
+  if date_fillers.has(word) { :filler } else { none }
 }
 
 fn is_joined_by(written: [Char], marks: Str) -> Bool {

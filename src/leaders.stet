@@ -62,7 +62,7 @@ fn standing_at(sentence: [Part], at: Int) -> (read Standing, Side)? {
 // "3-1 to Harbour" has Harbour ahead, even after "lost". "To Harbour's dismay" doesn't.
 fn team_after_to(sentence: [Part], at: Int) -> Side? {
   end = (try to_team.match_at(sentence, at)).end
-  if is_word_at(sentence, end, ["'s", "fans", "supporters"]) { return none }
+  if is_word_at(sentence, end, not_the_team) { return none }
   team_at(sentence, end - 1)
 }
 

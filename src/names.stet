@@ -3,6 +3,7 @@
 part credits, nationalities, positions, strangers
 
 import time
+import ./english
 import ./frame
 import ./phrases
 import ./record { Record, Shirt, Side }
@@ -24,6 +25,9 @@ pub fn Part.key(self) -> Str? {
 }
 
 pub fn Part.is_one_of(self, keys: [Str]) -> Bool { @key() is some(key) and keys.has(key) }
+
+// Whether any of these parts is one of these words.
+pub fn has_word(parts: [Part], keys: [Str]) -> Bool { parts.any(part => part.is_one_of(keys)) }
 
 // Whether there's a part at this index, and it's one of these words.
 pub fn is_word_at(parts: [Part], at: Int, keys: [Str]) -> Bool {

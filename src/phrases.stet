@@ -1,4 +1,5 @@
 // The phrases that say what a player is doing. To teach the tool a new one, add a row.
+import ./english
 import ./names { Part }
 import ./patterns { Match, Pattern, Patterns }
 import ./record { Deed }
@@ -15,14 +16,16 @@ fn phrase(pattern: Str, subject: Role, named: Role = :unstated) -> Phrase {
 
 const shown = "shown|given|receives|received|receiving|gets|getting|sees|saw|seeing"
 const duels = "battles|battle|vies|vie|duels|duel|fights|fight|competes|compete|tussles|tussle"
-const weekdays = "monday|tuesday|wednesday|thursday|friday|saturday|sunday"
+const a_weekday = english.weekdays.join("|")
+const celebrating = english.celebrating.join("|")
+const a_goal = english.goal_nouns.join("|")
 const away_from_play = "bench|dugout|stands|tunnel"
 const on_touchline = "on|from|in the *? *? sidelines|touchline"
 
 // These name a goal as a player's, and so may be about an earlier one (see earlier_goals.stet).
 const named_goals: List<Phrase> = [
-  phrase("celebrates|celebrate|celebrating @ 's *? own goal", :unstated, :deed(:own_goal)),
-  phrase("celebrates|celebrate|celebrating @ 's *? goal", :unstated, :deed(:goal)),
+  phrase("{celebrating} @ 's *? own goal", :unstated, :deed(:own_goal)),
+  phrase("{celebrating} @ 's *? goal", :unstated, :deed(:goal)),
   phrase("@ 's equaliser|equalizer|opener|winner", :unstated, :deed(:goal)),
   phrase("goal|scored by @", :unstated, :deed(:goal)),
   phrase("@ 's *? own goal", :unstated, :deed(:own_goal)),
@@ -36,7 +39,7 @@ const phrases: List<Phrase> = named_goals + [
   phrase("heads|fires|slots|taps|nods|volleys home", :deed(:goal)),
   phrase("converts|converting|converted a|the|his|her penalty", :deed(:goal)),
   phrase("opens|opening|opened the scoring", :deed(:goal)),
-  phrase("celebrates|celebrating his|her *? goal|equaliser|equalizer|opener|winner", :deed(:goal)),
+  phrase("celebrates|celebrating his|her *? {a_goal}", :deed(:goal)),
   phrase("for|to|up|assists @ to score", :unstated, :deed(:goal)),
   phrase("applauds|thanks|praises @ for scoring", :unstated, :deed(:goal)),
   phrase("makes it #", :deed(:goal)),
@@ -111,7 +114,7 @@ const phrases: List<Phrase> = named_goals + [
   phrase("taken off the ball", :unstated),
   phrase("sent off balance", :unstated),
   phrase("substituted|subbed for|in|into|onto", :unstated),
-  phrase("substituted|subbed on the|{weekdays}", :unstated),
+  phrase("substituted|subbed on the|{a_weekday}", :unstated),
   phrase("close to scoring", :unstated),
   phrase("from scoring", :unstated),
   phrase("scoring chance|opportunity|position", :unstated),

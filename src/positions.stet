@@ -27,8 +27,6 @@ fn position_size(parts: [Part]) -> Int {
   Int(titles.has(last) or other_positions.has(last) or descriptions.has(last))
 }
 
-const determiners = ["the", "a", "an", "his", "her", "their"]
-
 // How many parts at the start of these say who the name before them is, as "the big striker" does.
 pub fn epithet_size(parts: [Part]) -> Int {
   if not is_word_at(parts, 0, ["the"]) { return 0 }
@@ -37,10 +35,8 @@ pub fn epithet_size(parts: [Part]) -> Int {
     // A word that ends in s is a verb or a plural, as in "the striker watches teammates".
     key = parts[at].key() else ""
     is_verb = key.ends_with("s") and key != tokens.possessive
-    if is_verb or key == "and" or determiners.has(key) or parts[at] is :token(:comma | :pause) {
-      break
-    }
-
+    if is_verb or key == "and" or english.determiners.has(key) { break }
+    if parts[at] is :token(:comma | :pause) { break }
     if position_size(parts[..at + 1]) > 0 { size = at + 1 }
   }
 

@@ -1,7 +1,8 @@
 // Finds the verbs that belong to a player's goal and not to the sentence's subject, as "makes" does
 // in "Long celebrates Okafor's goal that makes it 2-1".
 import ./clauses
-import ./names { Part, is_word_at }
+import ./english
+import ./names { Part, has_word, is_word_at }
 import ./patterns { Pattern, Patterns }
 import ./phrases
 import ./record { Deed }
@@ -12,25 +13,21 @@ pub data GoalClause { verb: Int, name_at: Int, deed: Deed }
 // A player's goal, which is named in the parts `first..end`. "Okafor's header" may only be a pass.
 data Antecedent { first: Int, end: Int, name_at: Int, deed: Deed, is_surely_goal: Bool }
 
-const goal_nouns = ["goal", "opener", "equaliser", "equalizer", "winner"]
 const strikes = ["header", "strike", "shot", "volley", "penalty", "kick", "finish", "effort"]
-const articles = ["a", "an", "the"]
-const possessives = ["his", "her", "their"]
 
-const not_adjectives = [
-  "'s", "s", "against", "at", "by", "for", "from", "in", "into", "on", "past", "to", "with",
-  "scores", "celebrate", "celebrates",
-]
+// Any other word before a goal's noun may describe it, as "over" does in "over-head goal".
+const not_adjectives = english.determiners[..]
+  + english.prepositions[..]
+  + ["'s", "s", "into", "scores", "celebrate", "celebrates"]
 
 // The s is from "Okafor (7)'s goal". The others are as in "watches Okafor score the goal".
 const owner = Pattern("@ 's|s|score|net the|a?")
 const by_player = Pattern("scored? by|from @")
-const lead_in = Pattern("after|following|despite")
 const another_strike = Pattern("with a|an")
 
-// After these, the sentence's subject only sees the goal.
-const watching = Patterns([
-  "celebrates|celebrate|celebrating|applauds|cheers|watches|concedes|stop|save",
+// After these, the sentence's subject only sees the goal, gladly or not.
+const looking_on = Patterns([
+  "{english.celebrating.join("|")}|applauds|cheers|watches|concedes|stop|save",
   "reacts|react to",
   "beaten by",
 ])
@@ -51,31 +48,32 @@ fn is_scoring(sentence: [Part], at: Int) -> Bool {
 // The index of what stands before the adjectives of the noun at this one, or -1.
 fn before_adjectives(sentence: [Part], noun: Int) -> Int {
   start = clauses.start(sentence, noun)
-  offset = sentence[start..noun].find_last_where(
-    part => part.is_one_of(articles)
-      or part.is_one_of(possessives)
-      or part.is_one_of(not_adjectives)
-  )
+  offset = sentence[start..noun].find_last_where(part => part.is_one_of(not_adjectives))
 
   start + (offset else -1)
 }
 
 // The noun at this index, if it's a player's, as in "Okafor's late goal" or "a goal by Okafor".
 fn antecedent_at(sentence: [Part], noun: Int) -> Antecedent? {
-  is_goal = sentence[noun].is_one_of(goal_nouns)
+  is_goal = sentence[noun].is_one_of(english.goal_nouns)
   if not is_goal and not sentence[noun].is_one_of(strikes) { return none }
   if is_word_at(sentence, noun + 1, ["kick", "line"]) { return none }
   deed: Deed = if is_word_at(sentence, noun - 1, ["own"]) { :own_goal } else { :goal }
   opening = before_adjectives(sentence, noun)
   if owner.start_around(sentence, opening) is some(name_at) {
-    first = if is_word_at(sentence, name_at - 1, possessives) { name_at - 1 } else { name_at }
+    first = if is_word_at(sentence, name_at - 1, english.possessives) {
+      name_at - 1
+    } else {
+      name_at
+    }
+
     return Antecedent { first, end: noun + 1, name_at, deed, is_surely_goal: is_goal }
   }
 
   end = (try by_player.match_at(sentence, noun + 1)).end
   if is_word_at(sentence, end, ["'s"]) { return none }
   Antecedent {
-    first: if is_word_at(sentence, opening, articles) { opening } else { noun },
+    first: if is_word_at(sentence, opening, english.articles) { opening } else { noun },
     end,
     name_at: end - 1,
     deed,
@@ -91,7 +89,7 @@ fn Antecedent.follows_scoring(self, sentence: [Part]) -> Bool {
 // Whether the parts up to this index only say more of the goal, as "against Rovers" and ", his
 // tenth," do. In "After Silvera's opener, a header", the comma ends what's said of it.
 fn Antecedent.runs_to(self, sentence: [Part], pronoun: Int) -> Bool {
-  allows_asides = not lead_in.ends(sentence[..@first])
+  allows_asides = not is_word_at(sentence, @first - 1, english.lead_ins)
   every at in @end..pronoun - 1 {
     if clauses.is_break(sentence, at) {
       allows_asides and sentence[at..] is [:token(:comma), next, ..] and next is not :name(_)
@@ -105,16 +103,14 @@ fn Antecedent.runs_to(self, sentence: [Part], pronoun: Int) -> Bool {
 fn antecedent_of(sentence: [Part], pronoun: Int) -> Antecedent? {
   for noun in reverse 0..pronoun {
     goal = antecedent_at(sentence, noun) else continue
-    is_watched = watching.ends(sentence[..goal.first])
+    is_watched = looking_on.ends(sentence[..goal.first])
     if not is_watched and not goal.is_surely_goal { continue }
     if not goal.runs_to(sentence, pronoun) { return none }
     if is_watched { return goal }
 
     // "Follows Ibanez's equaliser with a lob that makes it 2-1"
     between = sentence[goal.end..pronoun]
-    if between.any(part => part.is_one_of(goal_nouns)) or another_strike.is_in(between) {
-      return none
-    }
+    if has_word(between, english.goal_nouns) or another_strike.is_in(between) { return none }
 
     if not_pictured.ends(sentence[..goal.first]) or goal.follows_scoring(sentence) { return none }
     return goal
@@ -126,7 +122,7 @@ fn antecedent_of(sentence: [Part], pronoun: Int) -> Antecedent? {
 pub fn find(sentence: [Part]) -> List<GoalClause> {
   var found = List<GoalClause>()
   for pronoun, part in sentence {
-    if not part.is_one_of(["that", "which"]) { continue }
+    if not part.is_one_of(english.relative_pronouns) { continue }
     goal = antecedent_of(sentence, pronoun) else continue
 
     // It may have two verbs, as in "that stuns Rovers and makes it 2-1", and "scored" before it.

@@ -58,7 +58,8 @@ const defeated_where = Pattern("defeated again? by|in|at|on")
 // What was won, beaten, lost or drawn, without the owner in "won Long's farewell match".
 fn object_of(sentence: [Part], verb: Int, at: Int) -> [Part] {
   rest = sentence[verb + 1..at]
-  end = rest.find_where(part => part.is_one_of(prepositions) or part.key() == "of") else rest.size
+  end = rest.find_where(part => part.is_one_of(result_prepositions) or part.key() == "of")
+    else rest.size
   object = rest[..end]
   object[(object.find_last_where(part => part.key() == "'s") else -1) + 1..]
 }
@@ -116,7 +117,7 @@ fn is_other_score(sentence: [Part], verb: Int, at: Int) -> Bool {
 
 // "Rovers were defeated" or "Rovers defeated at home", but not "Harbour defeated in-form Rovers".
 fn is_defeat(sentence: [Part], verb: Int, at: Int) -> Bool {
-  sentence[verb_start(sentence, verb)..verb].any(part => part.is_one_of(passives))
+  has_word(sentence[verb_start(sentence, verb)..verb], passives)
     or verb + 1 == at
     or (defeated_where.match_at(sentence, verb) is some(found)
       and not is_word_at(sentence, found.end, ["form"]))

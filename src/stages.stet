@@ -51,11 +51,9 @@ const roughly = Pattern("before|after|until|on")  // as in "1-0 on half-time"
 const a_half_time = Pattern("with|by|from|to a half|halftime")
 const looks_back = Pattern("after|despite|having")
 const other_time = Pattern("who|whose|earlier|later")
-const goal_nouns = Pattern("goal|opener|equaliser|equalizer|winner")
 const pluperfect = Pattern("had")
 
-const goal_in_picture =
-  Patterns(["celebrates|celebrate|celebrating", "scores the|a *? goal that|which"])
+const goal_in_picture = Patterns([english.celebrating.join("|"), "scores the|a *? goal that|which"])
 
 // These look like any other score in the past, but tell the result.
 const other_results = Patterns([
@@ -145,8 +143,8 @@ fn says_which_goal(sentence: [Part], at: Int) -> Bool {
   }
 
   start = at - clause.size
-  is_of_goal = is_word_at(sentence, start - 1, ["that", "which"])
-    and goal_nouns.is_in(sentence[..start].last_items(3))
+  is_of_goal = is_word_at(sentence, start - 1, english.relative_pronouns)
+    and has_word(sentence[..start].last_items(3), english.goal_nouns)
   carries_on = is_of_goal or is_word_at(sentence, start, ["he", "she"])
   names_scorer
     or (carries_on

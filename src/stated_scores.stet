@@ -2,7 +2,8 @@
 part leaders, results, stages, subjects
 
 import ./clauses
-import ./names { Part, is_word_at }
+import ./english
+import ./names { Part, has_word, is_word_at }
 import ./occasions
 import ./patterns { Pattern, Patterns }
 import ./phrases

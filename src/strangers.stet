@@ -10,11 +10,10 @@ const place_words = ["the", "a", "an", "at", "in", "during"]
 const particles = ["van", "von", "de", "der", "den", "da", "di", "do", "dos", "del", "al", "el"]
 
 // Words that may have a capital beside a name without being part of it.
-const common_words = [
+const common_words = english.weekdays[..] + [
   "he", "she", "it", "they", "this", "and", "as", "while", "when", "but", "after", "before",
   "during", "players", "teammates", "fans", "supporters", "former", "ex", "veteran", "teenager",
-  "monday", "tuesday", "wednesday", "thursday", "friday", "saturday", "sunday", "half", "full",
-  "ht", "ft", "penalties", "aggregate", "shootout", "shoot", "out",
+  "half", "full", "ht", "ft", "penalties", "aggregate", "shootout", "shoot", "out",
 ]
 
 pub fn is_month(key: Str) -> Bool {

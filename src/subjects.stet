@@ -9,10 +9,12 @@ const passives = ["is", "are", "was", "were", "been"]
 const not_quite = ["nearly", "previously", "rarely"]
 const team_words = ["they", "hosts", "visitors", "side", "team", "holders", "champions"]
 
-const prepositions = [
-  "against", "over", "past", "to", "for", "from", "by", "with", "without", "at", "in", "on",
-  "during", "through",
-]
+// These end what was won or lost, and a team after one isn't a subject. "Of" isn't among them,
+// since it's the team that won in "the players of Harbour won".
+const result_prepositions = english.prepositions[..] + ["over", "without", "during", "through"]
+
+// After a team, these mean that it's someone else who's meant.
+const not_the_team = ["'s", "fans", "supporters"]
 
 const team_phrase = Pattern("& 's? players|side|team?")
 const went_on_to_beat = Pattern("& {went_on_to} beat")
@@ -34,7 +36,7 @@ fn subject_before(sentence: [Part], end: Int) -> Subject? {
   start = team_phrase.start_around(sentence[..end], end - 1)
     else return if is_word_at(sentence, end - 1, team_words) { :unnamed } else { none }
   before = if is_word_at(sentence, start - 1, ["the"]) { start - 2 } else { start - 1 }
-  if is_word_at(sentence, before, prepositions) { return none }
+  if is_word_at(sentence, before, result_prepositions) { return none }
   :named(try team_at(sentence, start))
 }
 
@@ -45,7 +47,7 @@ fn subject_carried_to(sentence: [Part], end: Int) -> Subject? {
   first = if is_word_at(sentence, start, ["the"]) { start + 1 } else { start }
   side = team_at(sentence, first)
     else return if is_word_at(sentence, first, team_words) { :unnamed } else { none }
-  if is_word_at(sentence, first + 1, ["'s", "fans", "supporters"]) { return none }
+  if is_word_at(sentence, first + 1, not_the_team) { return none }
   has_rival = sentence[..start].any(part => part is not :token(_) or part.is_one_of(team_words))
   if has_rival { :unnamed } else { :named(side) }
 }
