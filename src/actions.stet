@@ -8,6 +8,7 @@ import ./patterns { Pattern }
 import ./phrases { Role }
 import ./record { Deed, Event, Shirt }
 import ./relative_clauses { GoalClause }
+import ./tense
 import ./whereabouts { Whereabouts }
 
 // How a deed relates to the picture.
@@ -30,11 +31,6 @@ pub data Mention {
 }
 
 const openers = ["after", "before", "despite", "having", "being", "been"]
-
-const past_verbs = [
-  "scored", "netted", "equalised", "equalized", "converted", "opened", "received", "saw", "came",
-  "made", "replaced",
-]
 
 const doubts = [
   "not", "cannot", "cant", "fails", "failing", "failed", "tries", "trying", "attempts", "looks",
@@ -70,9 +66,6 @@ const other_doers = [
 
 // What follows one of these is someone else's play, as in "watches his side come under pressure".
 const seeing_verbs = ["watches", "watch", "watching", "sees"]
-
-const past_auxiliaries = ["was", "were", "had", "has", "having"]
-const irregular_past = ["lost", "won", "shot", "kept", "held", "took", "ran", "went", "hit", "fell"]
 
 const and_the_ball = Pattern("and the? ball|it")
 
@@ -233,25 +226,6 @@ fn Reader.has_other_doer(self, at: Int) -> Bool {
 // Whether the phrase at this index is "on the ball" or "under pressure", which have no verb.
 fn Reader.is_verbless(self, at: Int) -> Bool { is_word_at(@parts, at, ["on", "under"]) }
 
-// Whether the verb that goes with such a phrase, at `at..end`, is past. It may come on either side.
-fn Reader.has_past_verb(self, at: Int, end: Int) -> Bool {
-  opens_in_past(@lead_up_to(at)) else opens_in_past(@parts[end..]) else false
-}
-
-// Whether the first word that could be a verb is past, if there is one.
-fn opens_in_past(parts: [Part]) -> Bool? {
-  at = try parts.find_where(
-    part => part.key() is some(key) and key is not "he" | "she" and not key.ends_with("ly")
-  )
-  verb = try parts[at].key()
-
-  // "On the ball, watched by Reed" isn't past.
-  (verb.ends_with("ed") and not is_word_at(parts, at + 1, ["by"]))
-    or past_verbs.has(verb)
-    or past_auxiliaries.has(verb)
-    or irregular_past.has(verb)
-}
-
 // Skips "who scored the opener," or "booked in the first half,", which aren't about the picture.
 fn Reader.skip_aside(edit self, at: Int) -> Int {
   end = @end_of_aside(at)
@@ -323,16 +297,6 @@ fn Reader.note_name(edit self, at: Int) {
   }
 }
 
-// Whether the few words before the phrase at this index include one of these.
-fn Reader.is_preceded_by(self, at: Int, keys: [Str]) -> Bool {
-  for part in reverse @parts[..at].last_items(3) {
-    if part.key() is none or part.is_one_of(english.conjunctions) { break }
-    if part.is_one_of(keys) { return true }
-  }
-
-  false
-}
-
 fn Reader.has_celebration(self) -> Bool { has_word(@parts, celebrations) }
 
 fn Reader.timing_of(self, role: Role, at: Int, end: Int) -> Timing {
@@ -341,19 +305,21 @@ fn Reader.timing_of(self, role: Role, at: Int, end: Int) -> Timing {
     return if is_celebrated { :live } else { :aftermath }
   }
 
-  is_passive = @is_preceded_by(at, ["is", "are", "being"]) or has_word(@parts[at..end], ["by"])
-  is_past = @is_preceded_by(at, past_auxiliaries)
-    or @is_preceded_by(at, ["later", "earlier"])
-    or (role is :playing and @is_verbless(at) and @has_past_verb(at, end))
-    or is_word_at(@parts, end, ["twice", "later", "earlier"])
-    or (@parts[at].is_one_of(past_verbs) and not is_passive)
+  is_past = tense.is_past_action(@parts, at, end)
+    or (role is :playing
+      and @is_verbless(at)
+      and tense.is_past_beside(@lead_up_to(at), @parts[end..]))
   if is_past { :recalled } else { @timing }
 }
 
 // Notes a goal, a card or a substitution from the phrase at this index, unless it didn't happen.
 fn Reader.note_deed(edit self, mention: Int, role: Role, at: Int) {
   :deed(deed) = role else return
-  if @is_preceded_by(at, doubts) or (deed is :goal | :own_goal and @is_goal_disallowed) { return }
+  if clauses.is_preceded_by(@parts, at, doubts)
+      or (deed is :goal | :own_goal and @is_goal_disallowed) {
+    return
+  }
+
   @mentions[mention].has_deed = true
 }
 
@@ -367,7 +333,7 @@ fn Reader.assign(edit self, mention: Int, role: Role, at: Int, end: Int) {
   is_doubted = if @is_verbless(at) {
     is_word_at(@parts, at - 1, doubts)
   } else {
-    @is_preceded_by(at, doubts)
+    clauses.is_preceded_by(@parts, at, doubts)
   }
 
   activity: Activity = match role {

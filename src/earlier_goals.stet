@@ -10,6 +10,7 @@ import ./phrases
 import ./record { Deed }
 import ./relative_clauses
 import ./stated_scores
+import ./tense
 
 // How a sentence brings a goal up.
 type Lead =
@@ -129,7 +130,7 @@ fn NamedGoal.verb(self, sentence: [Part]) -> Int? {
 
 // "Harbour took a 1-0 lead through Silvera's opener", "Silvera's opener had put Harbour 1-0 ahead"
 fn NamedGoal.is_past_lead(self, sentence: [Part]) -> Bool {
-  (taking_lead.is_in(clauses.lead_up(sentence, @first)) and clauses.is_past(sentence, @first))
+  (taking_lead.is_in(clauses.lead_up(sentence, @first)) and tense.is_past_clause(sentence, @first))
     or (is_word_at(sentence, @end, ["had"]) and @verb(sentence) is not none)
 }
 

@@ -168,7 +168,7 @@ fn is_lost_lead(sentence: [Part], cue: Int, at: Int) -> Bool {
 // The stage by the score's verb and its tense, whatever time is named.
 fn stage_by_verb(sentence: [Part], cue: Int, at: Int) -> Stage {
   if standing_at(sentence, at) is some((standing, _)) and standing.is_result { return :full_time }
-  is_past = clauses.is_past(sentence, at)
+  is_past = tense.is_past_clause(sentence, at)
   is_margin = is_word_at(sentence, at + 1, margins)
   match stage_by_cue(sentence.get(cue)?.key() else "") {
     :after_goal if other_time.is_in(sentence[..at]) => :earlier

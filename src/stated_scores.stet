@@ -8,6 +8,7 @@ import ./occasions
 import ./patterns { Pattern, Patterns }
 import ./phrases
 import ./record { Score, Side }
+import ./tense
 
 pub type Stage =
   | full_time   // "won 3-1"
