@@ -4,8 +4,6 @@ part of stated_scores
 
 data TeamResult { verb: Int, leader: Side? }
 
-const result_verbs = ["won", "beat", "defeated", "lost", "drew"]
-
 const contests = [
   "match", "game", "final", "derby", "tie", "contest", "encounter", "clash", "fixture", "thriller",
   "cup", "trophy",
@@ -78,9 +76,13 @@ fn is_part_of_play(object: [Part]) -> Bool {
     )
 }
 
+fn reaches_far(part: Part) -> Bool {
+  part.key() is some(key) and CueWord.from_name(key)?.reaches_far == true
+}
+
 // The verb whose clause has this as its first score.
 fn verb_before(sentence: [Part], at: Int) -> Int? {
-  verb = try sentence[..at].find_last_where(part => is_score(part) or part.is_one_of(result_verbs))
+  verb = try sentence[..at].find_last_where(part => is_score(part) or reaches_far(part))
   if is_score(sentence[verb]) { return none }
   var end = clauses.end(sentence, verb)
   while run_ons.starts_at(sentence, end) { end = clauses.end(sentence, end + 1) }
@@ -108,10 +110,9 @@ fn is_other_score(sentence: [Part], verb: Int, at: Int) -> Bool {
   if normal_time.is_in(sentence[clauses.start(sentence, verb)..at]) { return true }
   if is_against_noun(sentence, verb, at) { return true }
   if lookalikes.takes_in(sentence, at) { return false }
-  cue = cue_before(sentence, at)
-  has_own_verb = cue > verb
-    and not is_word_at(sentence, cue, ["at", "from"])
-    and stage_by_cue(sentence[cue].key() else "") is not :unclear
+  nearest = nearest_cue(sentence, at)
+  has_own_verb =
+    nearest > verb and cue_word_at(sentence, nearest) is some(word) and word is not :at | :from
   has_own_verb or not_results.takes_in(sentence, at)
 }
 
@@ -129,12 +130,7 @@ fn team_result(sentence: [Part], at: Int) -> TeamResult? {
   subject = try subject_of(sentence, verb)
   if is_other_score(sentence, verb, at) { return none }
   :named(side) = subject else return TeamResult { verb, leader: none }
-  leader: Side? = match sentence[verb].key() else "" {
-    "drew" => none
-    "lost" => side.other()
-    "defeated" if is_defeat(sentence, verb, at) => side.other()
-    else => side
-  }
-
-  TeamResult { verb, leader }
+  word = cue_word_at(sentence, verb) else panic("a result's verb is a cue word")
+  is_passive = word is :defeated and is_defeat(sentence, verb, at)
+  TeamResult { verb, leader: if is_passive { side.other() } else { word.standing.leader(side) } }
 }

@@ -14,9 +14,6 @@ const normal_time = Patterns(["90|ninety minutes", "normal|regular time", "regul
 
 const extra_time_break = Patterns(["% in|of extra time"], half_time_labels)
 
-const result_nouns = ["win", "victory", "defeat", "loss", "draw", "triumph"]
-const margins = ["lead", "up", "ahead", "down", "behind"]
-
 const at_half_time = Patterns(
   [
     "# {margins.join("|")}|{result_nouns.join("|")}? over|against|with|to? &? at the? %",
@@ -50,33 +47,6 @@ const label_endings = Pattern("time|halftime|ht|break|interval|fulltime|ft|whist
 const roughly = Pattern("before|after|until|on")  // as in "1-0 on half-time"
 const a_half_time = Pattern("with|by|from|to a half|halftime")
 const looks_back = Pattern("after|despite|having")
-const other_time = Pattern("who|whose|earlier|later")
-const pluperfect = Pattern("had")
-
-const goal_in_picture = Patterns([english.celebrating.join("|"), "scores the|a *? goal that|which"])
-
-// These look like any other score in the past, but tell the result.
-const other_results = Patterns([
-  "triumphed|prevailed|edged|overcame|downed|routed|thrashed|crushed",
-  "ended|finished|win|victory|points",
-  "held|hung on",
-  "ran out",
-  "at full time",
-  "at the final whistle",
-])
-
-const going_down = Pattern("down|fell|slumped # to")
-
-table stage_by_cue(cue: Str) -> Stage {
-  "won" or "win" or "wins" or "beat" or "beats" or "beating" or "defeated" => :full_time
-  "lost" or "lose" or "drew" or "ended" or "finished" => :full_time
-  "make" or "makes" or "making" or "give" or "gives" or "giving" => :after_goal
-  "put" or "puts" or "putting" or "scores" or "scoring" => :after_goal
-  "lead" or "leads" or "leading" or "trail" or "trails" or "trailing" or "at" => :current
-  "led" or "trailed" or "made" or "gave" or "was" or "were" or "been" or "from" => :earlier
-  else => :unclear
-}
-
 fn is_separator(part: Part) -> Bool { part is :token(:comma) or part.key() == "and" }
 
 // The start and end of what may name a score's stage. In "won 3-1, half-time 1-1", the parts beyond
@@ -131,55 +101,6 @@ fn is_set_at_half_time(sentence: [Part], at: Int) -> Bool {
   half_time_headings.covers(before)
 }
 
-// Whether a goal's score that's told in the past still says which goal it was: by its scorer, as in
-// "Okafor scored to make it 2-1", or by the picture, as in "Okafor celebrates after he put".
-fn says_which_goal(sentence: [Part], at: Int) -> Bool {
-  clause = clauses.lead_up(sentence, at)
-  if pluperfect.is_in(clause) { return false }
-  names_scorer = any verb in 1..clause.size {
-    (clause[verb - 1] is :name(_) or clause[verb - 1].key() == "after")
-      and phrases.find(clause, verb) is some((phrase, _))
-      and phrase.subject is :deed(:goal | :own_goal)
-  }
-
-  start = at - clause.size
-  is_of_goal = is_word_at(sentence, start - 1, english.relative_pronouns)
-    and has_word(sentence[..start].last_items(3), english.goal_nouns)
-  carries_on = is_of_goal or is_word_at(sentence, start, ["he", "she"])
-  names_scorer
-    or (carries_on
-      and goal_in_picture.is_in(sentence[..start])
-      and sentence[..start].count(part => part is :name(_)) <= 1)
-}
-
-// "Harbour triumphed 3-1", or with any verb between the teams, "Harbour stunned Rovers 3-1".
-fn may_be_result(sentence: [Part], at: Int) -> Bool {
-  clause = clauses.lead_up(sentence, at)
-  clause is [.., :team(_), _, :team(_)]
-    or other_results.is_in(clause)
-    or going_down.starts_at(sentence, max(at - 1, 0))
-}
-
-// "Harbour lost a 1-0 lead" is no defeat.
-fn is_lost_lead(sentence: [Part], cue: Int, at: Int) -> Bool {
-  is_word_at(sentence, cue, ["lost", "lose"]) and is_word_at(sentence, at + 1, ["lead"])
-}
-
-// The stage by the score's verb and its tense, whatever time is named.
-fn stage_by_verb(sentence: [Part], cue: Int, at: Int) -> Stage {
-  if standing_at(sentence, at) is some((standing, _)) and standing.is_result { return :full_time }
-  is_past = tense.is_past_clause(sentence, at)
-  is_margin = is_word_at(sentence, at + 1, margins)
-  match stage_by_cue(sentence.get(cue)?.key() else "") {
-    :after_goal if other_time.is_in(sentence[..at]) => :earlier
-    :after_goal if is_past and not says_which_goal(sentence, at) => :earlier
-    :full_time if is_lost_lead(sentence, cue, at) => :earlier
-    :current | :unclear if is_past and (is_margin or not may_be_result(sentence, at)) => :earlier
-    :unclear if is_margin => :current
-    stage => stage
-  }
-}
-
 // The stage of "a 3-1 win" or "a 1-1 draw".
 fn stage_of_result(sentence: [Part], cue: Int, at: Int) -> Stage {
   if not is_word_at(sentence, at + 1, ["draw"]) or not is_set_at_half_time(sentence, at) {
@@ -190,18 +111,18 @@ fn stage_of_result(sentence: [Part], cue: Int, at: Int) -> Stage {
   if is_word_at(sentence, cue, ["in", "during"]) { :earlier } else { :half_time }
 }
 
-fn stage_of(sentence: [Part], cue: Int, at: Int) -> Stage {
+fn stage_of(sentence: [Part], cue: Cue, at: Int) -> Stage {
   words = own_words(sentence, at)
   if normal_time.is_in(words) { return :earlier }
-  is_result = is_word_at(sentence, at + 1, result_nouns)
-  stage = if is_result { :full_time } else { stage_by_verb(sentence, cue, at) }
+  is_result = is_named_result(sentence, at)
+  stage = cue.stage
   if stage is :after_goal { return stage }
 
   is_in_extra_time = is_timed(sentence, at, extra_time_break)
   at_break: Stage = if is_in_extra_time { :earlier } else { :half_time }
   if at_half_time.takes_in(sentence, at) { return at_break }
-  if is_result { return stage_of_result(sentence, cue, at) }
-  if stage is not :full_time and not is_word_at(sentence, cue, ["from"]) {
+  if is_result { return stage_of_result(sentence, cue.at, at) }
+  if stage is not :full_time and not is_word_at(sentence, cue.at, ["from"]) {
     if is_set_at_half_time(sentence, at) { return at_break }
   }
 

@@ -1,5 +1,5 @@
 // Reads the scores in a sentence, and which stage of the match each is said to be from.
-part leaders, results, stages, subjects
+part cues, leaders, results, stages, subjects, wordings
 
 import ./clauses
 import ./english
@@ -37,12 +37,6 @@ pub fn StatedScore.fits(self, score: Score) -> Bool {
   }
 }
 
-// These may stand between a score and the word that explains it, as in "gives his side a 2-1 lead".
-const fillers = [
-  "a", "an", "the", "it", "his", "her", "their", "side", "team", "them", "'s", "for", "hosts",
-  "visitors",
-]
-
 const not_this_score = Pattern("aggregate|agg|penalties|pens|shootout|shoot|formation|series")
 
 // These are from another match, unless it's as in "Harbour beat cup winners Rovers 3-1".
@@ -56,16 +50,15 @@ pub fn read(sentence: [Part]) -> List<StatedScore> {
     if not_this_score.is_in(near(sentence, at)) { continue }
     if occasions.mentions_tie_break(between_scores(sentence, at)) { continue }
     if sentence.get(at - 1)?.key() is some(key) and names.is_month(key) { continue }  // May 9-10
-    told = team_result(sentence, at)
-    if told is none and past_form.is_in(near(sentence, at)) { continue }
-    cue = told?.verb else cue_before(sentence, at)
+    cue = cue_of(sentence, at)
+    if not cue.is_teams_result and past_form.is_in(near(sentence, at)) { continue }
     stage = stage_of(sentence, cue, at)
     if stage is not :after_goal and occasions.mentions_first_leg(sentence) { continue }
     scores.push(StatedScore {
       first,
       second,
       stage,
-      leader: leader_of(sentence, cue, at, first > second, told),
+      leader: leader_of(sentence, cue, at, first > second),
     })
   }
 
@@ -77,23 +70,11 @@ pub fn goal_verbs(sentence: [Part]) -> List<Int> {
   var verbs = List<Int>()
   for at, part in sentence {
     if not is_score(part) { continue }
-    cue = cue_before(sentence, at)
-    key = sentence.get(cue)?.key() else continue
-    if stage_by_cue(key) is :after_goal or key is "made" | "gave" { verbs.push(cue) }
+    verb = nearest_cue(sentence, at)
+    if cue_word_at(sentence, verb) is some(word) and word.tells_of_goal() { verbs.push(verb) }
   }
 
   verbs
-}
-
-// The index of the word that leads up to this one, or -1.
-fn cue_before(sentence: [Part], at: Int) -> Int {
-  cue = sentence[..at].find_last_where(word => word is not :team(_) and not word.is_one_of(fillers))
-    else return -1
-  is_result = sentence[..cue + 1] is [.., verb, article, noun]
-    and stage_by_cue(verb.key() else "") is :full_time
-    and article.key() == "the"
-    and noun.is_one_of(["match", "game"])
-  if is_result { cue - 2 } else { cue }
 }
 
 // The parts on both sides of a score, as far as any other score.
@@ -110,3 +91,7 @@ fn near(sentence: [Part], at: Int) -> [Part] {
 }
 
 fn is_score(part: Part) -> Bool { part is :token(:score(_, _)) }
+
+fn team_at(sentence: [Part], at: Int) -> Side? {
+  if sentence.get(at) is some(:team(side)) { side } else { none }
+}
