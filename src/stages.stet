@@ -1,5 +1,5 @@
-// Works out which stage of the match a score is said to be from. Throughout, `at` is the score's
-// index, and `cue` is that of the word that leads up to it, or -1.
+// Works out which stage of the match a score is from, by weighing its cue against any time that
+// the sentence names. Throughout, `at` is the score's index.
 part of stated_scores
 
 const half_time_labels = ["half time", "halftime|ht", "the break|interval"]
@@ -9,7 +9,6 @@ const half_time = Patterns(half_time_labels[..] + ["interval", "first half ended
 
 const full_time = Patterns(full_time_labels[..] + ["final score"])
 
-// A match may have gone on to extra time.
 const normal_time = Patterns(["90|ninety minutes", "normal|regular time", "regulation"])
 
 const extra_time_break = Patterns(["% in|of extra time"], half_time_labels)
@@ -101,54 +100,81 @@ fn is_set_at_half_time(sentence: [Part], at: Int) -> Bool {
   half_time_headings.covers(before)
 }
 
-// The stage of "a 3-1 win" or "a 1-1 draw".
-fn stage_of_result(sentence: [Part], cue: Int, at: Int) -> Stage {
+// The record has no score for half-time in extra time, so that may be any that the match had.
+fn stage_at_break(sentence: [Part], at: Int) -> Stage {
+  if is_timed(sentence, at, extra_time_break) { :earlier } else { :half_time }
+}
+
+fn is_around_break(sentence: [Part], at: Int) -> Bool {
+  is_timed(sentence, at, extra_time_break) or is_timed(sentence, at, around_half_time)
+}
+
+// Whether a half-time label near the score gives its time only roughly.
+fn is_rough(sentence: [Part], at: Int) -> Bool {
+  is_around_break(sentence, at) or roughly.is_in(sentence[at..].first_items(3))
+}
+
+// "A 3-1 win" is the result wherever it's said, but the teams also go in at half-time with a draw.
+fn stage_of_result_noun(sentence: [Part], cue: Cue, at: Int) -> Stage {
   if not is_word_at(sentence, at + 1, ["draw"]) or not is_set_at_half_time(sentence, at) {
     return :full_time
   }
 
   // "At half-time, Long rests in the 2-2 draw" may be either.
-  if is_word_at(sentence, cue, ["in", "during"]) { :earlier } else { :half_time }
+  if is_word_at(sentence, cue.at, ["in", "during"]) { :earlier } else { :half_time }
 }
 
-fn stage_of(sentence: [Part], cue: Cue, at: Int) -> Stage {
+// "Harbour won 3-1" is the result, unless a half-time label is the score's own.
+fn stage_of_result_verb(sentence: [Part], at: Int) -> Stage {
   words = own_words(sentence, at)
-  if normal_time.is_in(words) { return :earlier }
-  is_result = is_named_result(sentence, at)
-  stage = cue.stage
-  if stage is :after_goal { return stage }
+  if not half_time.is_in(words) { return :full_time }
+  if full_time.is_in(words) { return :earlier }  // Nothing says which label is whose.
 
-  is_in_extra_time = is_timed(sentence, at, extra_time_break)
-  at_break: Stage = if is_in_extra_time { :earlier } else { :half_time }
-  if at_half_time.takes_in(sentence, at) { return at_break }
-  if is_result { return stage_of_result(sentence, cue.at, at) }
-  if stage is not :full_time and not is_word_at(sentence, cue.at, ["from"]) {
-    if is_set_at_half_time(sentence, at) { return at_break }
+  // In "Level at halftime, Harbour won 3-1", the label is another clause's, and in "won with a
+  // half-time switch 3-1" it's another noun's.
+  clause = sentence[clauses.start(sentence, at)..clauses.end(sentence, at)]
+  is_own_label = half_time.is_in(clause) and not a_half_time.is_in(clause)
+  if is_own_label and not is_rough(sentence, at) { :half_time } else { :full_time }
+}
+
+// "Harbour lead 2-1" goes by any time that's named, from the most exact to the least.
+fn stage_of_running_score(sentence: [Part], cue: Cue, at: Int) -> Stage {
+  // "At half-time, Rovers are back from 1-0 down" isn't the score at the break.
+  if not is_word_at(sentence, cue.at, ["from"]) and is_set_at_half_time(sentence, at) {
+    return stage_at_break(sentence, at)
   }
 
-  is_around_break = is_in_extra_time or is_timed(sentence, at, around_half_time)
+  // Nothing says which label is whose in "FT 3-1 HT 1-1".
+  words = own_words(sentence, at)
   if half_time.is_in(words) {
-    // Nothing says which label is whose in "FT 3-1 HT 1-1".
-    if full_time.is_in(words) { return :earlier }
-    is_rough = is_around_break or roughly.is_in(sentence[at..].first_items(3))
-    if stage is not :full_time {
-      return if is_rough { :earlier } else { :half_time }
-    }
-
-    // In "Level at halftime, Harbour won 3-1", the label is another clause's, and in "won with a
-    // half-time switch 3-1" it's another noun's.
-    clause = sentence[clauses.start(sentence, at)..clauses.end(sentence, at)]
-    is_own_label = half_time.is_in(clause) and not a_half_time.is_in(clause)
-    if not is_rough and is_own_label { return :half_time }
+    return if full_time.is_in(words) or is_rough(sentence, at) { :earlier } else { :half_time }
   }
 
-  if stage is :full_time { return stage }
+  // "Just before full time" has the label in it, so it has to be tried first.
   if is_timed(sentence, at, before_full_time) { return :earlier }
   if full_time.is_in(words) { return :full_time }
-  if is_around_break or looks_back.is_in(sentence[..at]) or other_time.is_in(sentence[..at]) {
-    return :earlier
-  }
 
-  // won 3-1 (1-1)
-  if sentence[..at] is [.., :token(:score(_, _)), :token(:comma)] { :earlier } else { stage }
+  before = sentence[..at]
+  is_from_another_moment = is_around_break(sentence, at)
+    or looks_back.is_in(before)
+    or other_time.is_in(before)
+    or before is [.., :token(:score(_, _)), :token(:comma)]  // won 3-1 (1-1)
+  if is_from_another_moment { :earlier } else { cue.stage }
+}
+
+// Each rule here overrules those below it.
+fn stage_of(sentence: [Part], cue: Cue, at: Int) -> Stage {
+  // Extra time may have followed, so even "ended 1-1 after 90 minutes" needn't be the result.
+  if normal_time.is_in(own_words(sentence, at)) { return :earlier }
+
+  // A goal's score is the one that it made, even "at half-time" or "just before full time".
+  if cue.stage is :after_goal { return :after_goal }
+
+  // "A 1-0 win at half-time" is the half-time score, though it's worded as a result.
+  if at_half_time.takes_in(sentence, at) { return stage_at_break(sentence, at) }
+
+  // Any other time counts for less the more surely the score is a result.
+  if is_named_result(sentence, at) { return stage_of_result_noun(sentence, cue, at) }
+  if cue.stage is :full_time { return stage_of_result_verb(sentence, at) }
+  stage_of_running_score(sentence, cue, at)
 }
