@@ -9,6 +9,7 @@ import ./phrases { Role }
 import ./record { Deed, Event, Shirt }
 import ./relative_clauses { GoalClause }
 import ./tense
+import ./tie_breaks
 import ./whereabouts { Whereabouts }
 
 // How a deed relates to the picture.
@@ -132,7 +133,7 @@ fn Reader.step(edit self, at: Int) -> Int {
   if phrases.find(@parts, at) is some((phrase, found)) {
     role = phrase.subject_role(@parts, found.end)
     is_goal = role is :deed(:goal) or phrase.named is :deed(:goal)
-    if is_goal and occasions.is_shoot_out_kick(@parts, at, found.end) { return found.end }
+    if is_goal and tie_breaks.is_shoot_out_kick(@parts, at, found.end) { return found.end }
 
     // "Berg and Mori celebrate after scoring" doesn't say that both scored.
     is_shared_goal = @subjects.size > 1 and role is :deed(:goal | :own_goal)

@@ -4,13 +4,13 @@ import ./actions { Mention }
 import ./clauses
 import ./english
 import ./names { Name, Part, is_word_at }
-import ./occasions
 import ./patterns { Pattern, Patterns }
 import ./phrases
 import ./record { Deed }
 import ./relative_clauses
 import ./stated_scores
 import ./tense
+import ./tie_breaks
 
 // How a sentence brings a goal up.
 type Lead =
@@ -105,7 +105,7 @@ fn named_goals(sentence: [Part]) -> List<NamedGoal> {
       else named_by_verb(sentence, at)
       else continue
     from = goal.end
-    if not occasions.is_shoot_out_kick(sentence, goal.first, goal.end) { goals.push(goal) }
+    if not tie_breaks.is_shoot_out_kick(sentence, goal.first, goal.end) { goals.push(goal) }
   }
 
   goals

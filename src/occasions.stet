@@ -1,7 +1,6 @@
 // Tells when a sentence isn't about play that the record covers. Agencies name the competition and
 // the ground in every caption, so a word such as "Trophy" or "Training" isn't enough by itself.
-import ./clauses
-import ./names { Part, is_word_at }
+import ./names { Part }
 import ./patterns { Pattern, Patterns }
 
 const with_trophy =
@@ -49,40 +48,3 @@ pub fn is_another_match(sentence: [Part]) -> Bool { other_matches.is_in(sentence
 // The first leg may be this match or an earlier one. So what the picture shows is checked, and the
 // rest of the sentence isn't.
 pub fn mentions_first_leg(sentence: [Part]) -> Bool { first_leg.is_in(sentence) }
-
-const on_penalties = Pattern("on penalties|pens")
-
-const tie_breaks =
-  Patterns(["on penalties|pens", "on aggregate|agg", "shootout|shootouts", "shoot out|outs"])
-
-pub fn mentions_tie_break(parts: [Part]) -> Bool { tie_breaks.is_in(parts) }
-
-const kicks = Patterns([
-  "spot kick",
-  "from the penalty? spot",
-  "the|their penalties",
-  "winner|scores|scoring|scored on penalties|pens",
-  "it # on penalties|pens",
-])
-
-// A clause runs on in "scores the fifth and final penalty" and "his goal after scoring a penalty".
-const more_of_kick =
-  Patterns(["and final|last|winning|decisive|deciding", "after scoring|converting"])
-
-// Whether the goal that's told in the parts `first..end` is a penalty in a shoot-out.
-pub fn is_shoot_out_kick(sentence: [Part], first: Int, end: Int) -> Bool {
-  if not on_penalties.is_in(sentence) { return false }
-  var start = clauses.start(sentence, first), stop = clauses.end(sentence, end)
-
-  // "Takes the last penalty and scores"
-  if start == first and is_word_at(sentence, first - 1, ["and"]) {
-    start = clauses.start(sentence, first - 1)
-  }
-
-  if more_of_kick.starts_at(sentence, stop) { stop = clauses.end(sentence, stop + 1) }
-
-  clause = sentence[start..stop]
-  kicks.is_in(clause) or any at in 0..clause.size {
-    is_word_at(clause, at, ["penalty"]) and not is_word_at(clause, at + 1, ["area", "box", "arc"])
-  }
-}

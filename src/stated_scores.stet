@@ -9,6 +9,7 @@ import ./patterns { Pattern, Patterns }
 import ./phrases
 import ./record { Score, Side }
 import ./tense
+import ./tie_breaks
 
 pub type Stage =
   | full_time   // "won 3-1"
@@ -37,7 +38,7 @@ pub fn StatedScore.fits(self, score: Score) -> Bool {
   }
 }
 
-const not_this_score = Pattern("aggregate|agg|penalties|pens|shootout|shoot|formation|series")
+const other_figures = Pattern("formation|series")
 
 // These are from another match, unless it's as in "Harbour beat cup winners Rovers 3-1".
 const past_form = Pattern("winners|improved")
@@ -47,9 +48,7 @@ pub fn read(sentence: [Part]) -> List<StatedScore> {
   if occasions.is_another_match(sentence) { return scores }
   for at, part in sentence {
     :token(:score(first, second)) = part else continue
-    if not_this_score.is_in(near(sentence, at)) { continue }
-    if occasions.mentions_tie_break(between_scores(sentence, at)) { continue }
-    if sentence.get(at - 1)?.key() is some(key) and names.is_month(key) { continue }  // May 9-10
+    if is_other_figure(sentence, at) { continue }
     cue = cue_of(sentence, at)
     if not cue.is_teams_result and past_form.is_in(near(sentence, at)) { continue }
     stage = stage_of(sentence, cue, at)
@@ -63,6 +62,14 @@ pub fn read(sentence: [Part]) -> List<StatedScore> {
   }
 
   scores
+}
+
+// Whether it's a tie-break's score, a formation, or a date such as May 9-10.
+fn is_other_figure(sentence: [Part], at: Int) -> Bool {
+  nearby = near(sentence, at)
+  tie_breaks.excuses_score(between_scores(sentence, at), nearby)
+    or other_figures.is_in(nearby)
+    or (sentence.get(at - 1)?.key() is some(key) and names.is_month(key))
 }
 
 // The indexes of the verbs in "makes it 2-1", "put Harbour 1-0 ahead" and the like.
