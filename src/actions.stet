@@ -2,12 +2,12 @@
 // a wrong reading would put a correct caption on the editor's list.
 import ./clauses
 import ./english
+import ./goal_clauses { GoalClause }
 import ./names { Name, Part, has_word, is_word_at }
 import ./occasions
 import ./patterns { Pattern }
 import ./phrases { Role }
 import ./record { Deed, Event, Shirt }
-import ./relative_clauses { GoalClause }
 import ./tense
 import ./tie_breaks
 import ./whereabouts { Whereabouts }
@@ -106,7 +106,7 @@ pub fn read(sentence: [Part], is_goal_disallowed: Bool = false) -> List<Mention>
   var reader = Reader {
     parts: sentence,
     is_goal_disallowed: is_goal_disallowed or no_goal.is_in(sentence),
-    goal_clauses: relative_clauses.find(sentence),
+    goal_clauses: goal_clauses.find(sentence),
     mentions: Map(),
   }
 
@@ -139,8 +139,9 @@ fn Reader.step(edit self, at: Int) -> Int {
     is_shared_goal = @subjects.size > 1 and role is :deed(:goal | :own_goal)
     if @goal_clause_at(at) is some(clause) {
       // It's as late as the goal's own clause, in "after Okafor's goal, which makes it 2-1".
-      @timing = timing_after(@parts.get(clauses.start(@parts, clause.name_at) - 1)?.key() else "")
-      @assign(clause.name_at, :deed(clause.deed), at, found.end)
+      @timing =
+        timing_after(@parts.get(clauses.start(@parts, clause.goal.name_at) - 1)?.key() else "")
+      @assign(clause.goal.name_at, :deed(clause.goal.deed), at, found.end)
     } else if role is :off_field | :touchline or not (is_shared_goal or @has_other_doer(at)) {
       for subject in copy @subjects { @assign(subject, role, at, found.end) }
     }

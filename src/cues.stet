@@ -96,8 +96,7 @@ fn says_which_goal(sentence: [Part], at: Int) -> Bool {
   if pluperfect.is_in(clause) { return false }
   names_scorer = any verb in 1..clause.size {
     (clause[verb - 1] is :name(_) or clause[verb - 1].key() == "after")
-      and phrases.find(clause, verb) is some((phrase, _))
-      and phrase.subject is :deed(:goal | :own_goal)
+      and phrases.is_scoring_at(clause, verb)
   }
 
   start = at - clause.size

@@ -22,7 +22,7 @@ const a_goal = english.goal_nouns.join("|")
 const away_from_play = "bench|dugout|stands|tunnel"
 const on_touchline = "on|from|in the *? *? sidelines|touchline"
 
-// These name a goal as a player's, and so may be about an earlier one (see earlier_goals.stet).
+// These name a goal as a player's, and so may be about an earlier one (see named_goals.stet).
 const named_goals: List<Phrase> = [
   phrase("{celebrating} @ 's *? own goal", :unstated, :deed(:own_goal)),
   phrase("{celebrating} @ 's *? goal", :unstated, :deed(:goal)),
@@ -141,6 +141,11 @@ pub fn Phrase.subject_role(self, parts: [Part], end: Int) -> Role {
 }
 
 pub fn find(parts: [Part], at: Int) -> (read Phrase, Match)? { longest_of(phrases, parts, at) }
+
+// Whether a phrase starts at this index that gives its subject a goal or an own goal.
+pub fn is_scoring_at(parts: [Part], at: Int) -> Bool {
+  find(parts, at) is some((found, _)) and found.subject is :deed(:goal | :own_goal)
+}
 
 pub fn find_named_goal(parts: [Part], at: Int) -> (read Phrase, Match)? {
   longest_of(named_goals, parts, at)
