@@ -2,10 +2,11 @@
 // out Silvera's opener". They're taken out, so that the rest is read just as it would be alone.
 import ./actions { Mention }
 import ./clauses
-import ./goal_clauses
+import ./goal_clauses { GoalClause }
 import ./named_goals { NamedGoal }
 import ./names { Name, Part, is_word_at }
 import ./patterns { Pattern, Patterns }
+import ./record { Shirt }
 import ./stated_scores
 import ./tense
 
@@ -15,7 +16,7 @@ const moving_on = ["to", "as", "and", "a", "an", "fans", "supporters", "players"
 const taking_lead = Pattern("# lead|up|ahead")
 
 // Scoring that may be nobody's by name.
-const scoring = Patterns([
+const unnamed_scoring = Patterns([
   "scores|equalises|equalizes|equalise|equalize",
   "& score|scored|equalised|equalized",
   "after scoring",
@@ -38,6 +39,55 @@ fn maker(sentence: [Part], verb: Int, goals: [NamedGoal]) -> Name? {
   clause.filter_map(part => if part is :name(name) { name } else { none }).first()
 }
 
+// What a sentence says of scoring, apart from the goals that may be earlier ones.
+data Scoring {
+  players: List<Shirt>,  // all who are said to score or to make it a score, at any time
+  names_scorer: Bool,    // of the pictured goal
+  has_goal: Bool,        // by anyone, at any time
+  verbs: List<Int>,      // as in "makes it 2-1"
+}
+
+// `rest` is the sentence without those goals.
+fn Scoring.of(sentence: [Part], rest: [Part], named: [NamedGoal], told: [GoalClause]) -> Scoring {
+  verbs = stated_scores.goal_verbs(sentence)
+  makers = verbs
+    .filter(verb => told.all(clause => clause.verb != verb))
+    .filter_map(verb => maker(sentence, verb, named))
+  scorers = actions.read(rest).filter(mention => mention.activity is :event(:goal | :own_goal, _))
+  Scoring {
+    players: (makers + scorers.map(scorer => scorer.name)).flat_map(name => name.likeliest()),
+    names_scorer: not makers.is_empty() or scorers.any(scorer => scorer.deed() is not none),
+    has_goal: not scorers.is_empty() or unnamed_scoring.is_in(rest),
+    verbs,
+  }
+}
+
+// Whether the goal is the scorer's own, or changes the score in the present tense.
+fn is_pictured(sentence: [Part], goal: NamedGoal, scoring: Scoring) -> Bool {
+  goal.name(sentence).likeliest().any(shirt => scoring.players.has(shirt))
+    or (goal_clauses.own_verb(sentence, goal) is some(verb)
+      and is_word_at(sentence, verb, ["makes", "puts", "gives"]))
+}
+
+// Whether the sentence has another goal that the picture could be of.
+fn has_rival(sentence: [Part], goal: NamedGoal, scoring: Scoring, goals: [NamedGoal]) -> Bool {
+  own_verb = goal_clauses.own_verb(sentence, goal)
+  scoring.has_goal
+    or scoring.verbs.any(verb => verb != own_verb)
+    or (goal.lead(sentence) is :follows
+      and goals.any(other => other.lead(sentence) is :shows | :other))
+}
+
+// A goal's own wording counts for most, and then what the rest of the sentence says.
+fn is_earlier(sentence: [Part], goal: NamedGoal, scoring: Scoring, goals: [NamedGoal]) -> Bool {
+  lead = goal.lead(sentence)
+  if lead is :cancels or is_past_lead(sentence, goal) { return true }
+  if is_pictured(sentence, goal, scoring) { return false }
+
+  // With no scorer by name, it's the pictured goal if it's shown or nothing else could be.
+  scoring.names_scorer or (lead is not :shows and has_rival(sentence, goal, scoring, goals))
+}
+
 // The goals that are earlier than the picture's.
 pub fn find(sentence: [Part]) -> List<NamedGoal> {
   named = named_goals.find(sentence)
@@ -46,32 +96,11 @@ pub fn find(sentence: [Part]) -> List<NamedGoal> {
   // "Okafor's goal that makes it 2-1" is the pictured one, and says who makes it so.
   told = goal_clauses.find(sentence)
   goals = named.filter(
-    goal => goal.lead(sentence) is :cancels
-      or told.all(clause => clause.goal.name_at != goal.name_at)
+    goal => told.all(clause => clause.goal.name_at != goal.name_at)
+      or goal.lead(sentence) is :cancels
   )
-  rest = without(sentence, goals)
-  verbs = stated_scores.goal_verbs(sentence)
-  makers = verbs
-    .filter(verb => told.all(clause => clause.verb != verb))
-    .filter_map(verb => maker(sentence, verb, named))
-  scorers = actions.read(rest).filter(mention => mention.activity is :event(:goal | :own_goal, _))
-  players = (makers + scorers.map(scorer => scorer.name)).flat_map(name => name.likeliest())
-  names_scorer = not makers.is_empty() or scorers.any(scorer => scorer.deed() is not none)
-  has_scoring = not scorers.is_empty() or scoring.is_in(rest)
-  may_show_goal = goals.any(goal => goal.lead(sentence) is :shows | :other)
-  goals.filter(goal => {
-    if goal.lead(sentence) is :cancels or is_past_lead(sentence, goal) { return true }
-    own_verb = goal_clauses.own_verb(sentence, goal)
-    is_pictured = goal.name(sentence).likeliest().any(shirt => players.has(shirt))
-      or (own_verb is some(at) and is_word_at(sentence, at, ["makes", "puts", "gives"]))
-    if is_pictured { return false }
-
-    // With no scorer by name, it's the pictured goal if it's shown or nothing else could be.
-    has_rival = has_scoring
-      or verbs.any(verb => verb != own_verb)
-      or (goal.lead(sentence) is :follows and may_show_goal)
-    names_scorer or (has_rival and goal.lead(sentence) is not :shows)
-  })
+  scoring = Scoring.of(sentence, without(sentence, goals), named, told)
+  goals.filter(goal => is_earlier(sentence, goal, scoring, goals))
 }
 
 // Whether what comes next may be about the goal, as in "after Silvera's opener had put Harbour 1-0
