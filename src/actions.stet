@@ -3,33 +3,14 @@
 import ./clauses
 import ./english
 import ./goal_clauses { GoalClause }
-import ./names { Name, Part, has_word, is_word_at }
+import ./mentions { Account, Activity, Mention, Timing }
+import ./names { Part, has_word, is_word_at }
 import ./occasions
 import ./patterns { Pattern }
 import ./phrases { Role }
-import ./record { Deed, Event, Shirt }
 import ./tense
 import ./tie_breaks
 import ./whereabouts { Whereabouts }
-
-// How a deed relates to the picture.
-pub type Timing =
-  | live       // The picture shows it, or its celebration.
-  | aftermath  // "after being sent off": the picture is later, and usually not by much.
-  | recalled   // "scored twice": the picture could be from any time.
-  | earlier    // "cancels out Silvera's opener": the picture is of another goal.
-
-// Any mention of a place such as the bench gives `off_field`. That's enough to keep a player from
-// being ruled out, but it takes `whereabouts` to say that they're really there.
-pub type Activity = unstated | off_field | playing | event(Deed, Timing)
-
-pub data Mention {
-  name: Name,
-  activity: Activity = :unstated,
-  whereabouts: Whereabouts = :unstated,
-  has_deed_in_aside: Bool = false,  // as in "who scored the opener", which isn't checked
-  has_deed: Bool = false,  // even one that `activity` leaves out, as in "shoots after being booked"
-}
 
 const openers = ["after", "before", "despite", "having", "being", "been"]
 
@@ -78,11 +59,11 @@ const no_goal = Pattern("disallowed|offside|ruled|chalked|overturned|annulled")
 type Reader {
   parts: [Part],
   is_goal_disallowed: Bool,
+  is_celebration: Bool,
   goal_clauses: List<GoalClause>,
-  mentions: Map<Int, Mention>,
+  accounts: Map<Int, Account>,
   subjects: List<Int> = [],
-  timing: Timing = :live,     // of the current clause
-  excused: Set<Int> = Set(),  // those who are somewhere that any play is only a kickabout
+  timing: Timing = :live,  // of the current clause
 }
 
 // Whether a sentence such as "The goal was ruled out" speaks for its whole caption.
@@ -107,27 +88,25 @@ pub fn read(sentence: [Part], is_goal_disallowed: Bool = false) -> List<Mention>
     parts: sentence,
     is_goal_disallowed: is_goal_disallowed or no_goal.is_in(sentence),
     goal_clauses: goal_clauses.find(sentence),
-    mentions: Map(),
+    accounts: Map(),
+    is_celebration: has_word(sentence, celebrations),
   }
 
   is_elsewhere = is_off_the_record(sentence)
   for at, part in sentence {
     :name(name) = part else continue
-    reader.mentions[at] = Mention { name }
+    reader.accounts[at] = Account(name)
   }
 
   var at = 0
   while at < sentence.size and not is_elsewhere { at = reader.step(at) }
-  reader.mentions.values()
+  reader.accounts.map((_, account) => account.mention)
 }
 
 // Reads whatever starts at this index, and returns the index after it.
 fn Reader.step(edit self, at: Int) -> Int {
   if @subjects_whereabouts(at) is some(stated) {
-    for subject in copy @subjects {
-      edit known = @mentions[subject].whereabouts
-      if known is not :off_field { known = stated }
-    }
+    for subject in copy @subjects { @accounts[subject].place(stated) }
   }
 
   if phrases.find(@parts, at) is some((phrase, found)) {
@@ -174,7 +153,7 @@ fn Reader.goal_clause_at(self, at: Int) -> GoalClause? {
 fn Reader.subject_after_opening(self, at: Int) -> Int? {
   if not @parts[..at].all(part => part.is_one_of(openers)) { return none }
   subject = @end_of_aside(at) + 1
-  if @mentions.has(subject) { subject } else { none }
+  if @accounts.has(subject) { subject } else { none }
 }
 
 // Where a phrase at this index puts the subjects, if it's said of them and of the picture.
@@ -237,7 +216,7 @@ fn Reader.skip_aside(edit self, at: Int) -> Int {
     if @goal_clause_at(start) is not none { continue }
     (phrase, found) = phrases.find(@parts, start) else continue
     if phrase.subject is :deed(_) and subject is some(told_of) {
-      @mentions[told_of].has_deed_in_aside = true
+      @accounts[told_of].note_aside_on_deed()
     }
 
     // "Scoring" is no goal if it's the end of "close to scoring".
@@ -274,10 +253,6 @@ fn Reader.start_clause(edit self, at: Int) {
   if not carries_on { @subjects.clear() }
 }
 
-fn Mention.is_idle_stranger(self) -> Bool {
-  @name.players.is_empty() and @name.number is none and @activity is :unstated
-}
-
 fn Reader.note_name(edit self, at: Int) {
   if is_word_at(@parts, at + 1, ["'s"]) { return }
   if is_word_at(@parts, at - 1, before_other_players) { return }
@@ -286,7 +261,7 @@ fn Reader.note_name(edit self, at: Int) {
     or is_word_at(@parts, at + 1, ["is", "was", "being"])
 
   // An unknown name that opens a sentence and does nothing is likely a place, as in a dateline.
-  if @subjects is [first] and @mentions[first].is_idle_stranger() {
+  if @subjects is [first] and @accounts[first].is_idle_stranger() {
     if not is_word_at(@parts, at - 1, ["and"]) and (previous == first or @follows_and(at)) {
       @subjects.clear()
     }
@@ -299,11 +274,9 @@ fn Reader.note_name(edit self, at: Int) {
   }
 }
 
-fn Reader.has_celebration(self) -> Bool { has_word(@parts, celebrations) }
-
 fn Reader.timing_of(self, role: Role, at: Int, end: Int) -> Timing {
   if @timing is :aftermath {
-    is_celebrated = role is :deed(:goal) and @has_celebration()
+    is_celebrated = role is :deed(:goal) and @is_celebration
     return if is_celebrated { :live } else { :aftermath }
   }
 
@@ -322,7 +295,7 @@ fn Reader.note_deed(edit self, mention: Int, role: Role, at: Int) {
     return
   }
 
-  @mentions[mention].has_deed = true
+  @accounts[mention].give_deed()
 }
 
 // Gives a mention the role from the phrase at `at..end`.
@@ -353,53 +326,9 @@ fn Reader.assign(edit self, mention: Int, role: Role, at: Int, end: Int) {
 
   if activity is :event(deed, :live | :aftermath)
       and deed is :going_off | :dismissal
-      and @mentions[mention].whereabouts is :unstated
       and (mention > at or whereabouts.may_be_own_verb(@lead_up_to(at))) {
-    @mentions[mention].whereabouts = :leaving(deed)
+    @accounts[mention].leave_by(deed)
   }
 
-  if role is :off_field or (role is :touchline and @mentions[mention].whereabouts is :off_field) {
-    @excused.add(mention)
-  }
-
-  @mentions[mention].activity = @activity_after(mention, activity)
-}
-
-fn Reader.is_play(self, activity: Activity) -> Bool {
-  activity is :playing or (activity is :event(:goal | :own_goal, :live) and not @has_celebration())
-}
-
-// Play counts on the touchline, but not for someone who's excused, however much of it there is.
-fn Reader.activity_after(self, mention: Int, next: Activity) -> Activity {
-  match (@mentions[mention].activity, next, @excused.has(mention)) {
-    (:off_field, play, false) if @is_play(play) => play
-    (play, :off_field, false) if @is_play(play) => play
-    (:unstated, :playing, true) => :unstated
-    (first, second, _) => combine(first, second)
-  }
-}
-
-// Chooses what the picture shows, when a sentence says two things about one player.
-fn combine(first: Activity, second: Activity) -> Activity {
-  match (first, second) {
-    (:unstated, _) => second
-    (:off_field, :event(deed, _)) | (:event(deed, _), :off_field) => :event(deed, :recalled)
-    (:playing, :off_field) | (:off_field, :playing) => :unstated
-    (:playing, :event(_, :live)) => second
-    (:event(:coming_on, _), :event(:goal, :live)) => second
-    (:event(_, :aftermath | :recalled), :playing | :event(_, :live)) => second
-    else => first
-  }
-}
-
-// The deed that the picture is said to show, or to follow closely.
-pub fn Mention.deed(self) -> Deed? {
-  if @activity is :event(deed, :live | :aftermath) { deed } else { none }
-}
-
-// Who really did the mention's deed in this event, if it's that kind of event.
-pub fn Mention.doer_in(self, event: Event) -> Shirt? { event.incident.doer(try @deed()) }
-
-pub fn Mention.identifies(self, event: Event) -> Bool {
-  @doer_in(event) is some(doer) and @name.likeliest().has(doer)
+  @accounts[mention].add(role, activity, @is_celebration)
 }

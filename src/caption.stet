@@ -1,7 +1,8 @@
 // All that a caption says which the record could contradict.
-import ./actions { Mention }
+import ./actions
 import ./earlier_goals
 import ./headings
+import ./mentions { Mention }
 import ./names { Directory, Part }
 import ./record { Event, Shirt, Side }
 import ./stated_scores { StatedScore }
@@ -97,14 +98,14 @@ pub fn Caption.may_name(self, shirt: Shirt) -> Bool {
 
 // Whether it gives the player a goal, a card or a substitution.
 pub fn Caption.gives_deed(self, shirt: Shirt) -> Bool {
-  @mentions.any(mention => mention.has_deed and mention.name.likeliest().has(shirt))
+  @mentions.any(mention => mention.is_given_deed and mention.name.likeliest().has(shirt))
 }
 
 // Whether it gives the player a goal, a card or a substitution, or has them off the field.
 pub fn Caption.accounts_for(self, shirt: Shirt) -> Bool {
   @mentions.any(
     mention => (mention.activity is :event(_, _)
-        or mention.has_deed_in_aside
+        or mention.has_aside_on_deed
         or mention.whereabouts is :off_field)
       and mention.name.likeliest().has(shirt)
   )

@@ -1,8 +1,9 @@
 // Finds the goals that a sentence mentions beside the pictured one, as in "Ibanez scores to cancel
 // out Silvera's opener". They're taken out, so that the rest is read just as it would be alone.
-import ./actions { Mention }
+import ./actions
 import ./clauses
 import ./goal_clauses { GoalClause }
+import ./mentions { Mention }
 import ./named_goals { NamedGoal }
 import ./names { Name, Part, is_word_at }
 import ./patterns { Pattern, Patterns }
@@ -144,7 +145,7 @@ pub fn add_mentions(
     mentions.insert(min(names_before, mentions.size), Mention {
       name: goal.name(sentence),
       activity: if is_checked { :event(goal.deed, :earlier) } else { :unstated },
-      has_deed: is_checked,
+      is_given_deed: is_checked,
     })
   }
 }

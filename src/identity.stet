@@ -1,8 +1,8 @@
 // Checks who a caption says is in the picture.
-import ./actions { Mention }
 import ./caption { Caption }
 import ./findings { Correction, Finding, Problem }
 import ./labels
+import ./mentions { Mention }
 import ./presence { Conflict }
 import ./record { Record, Shirt }
 import ./suggesting
@@ -47,7 +47,7 @@ spec fn hides_wrong_name(record: Record, caption: Caption, shirt: Shirt, window:
     and every mention in caption.mentions {
       if mention.name.players.has(shirt) {
         mention.activity is not :event(_, _)
-          and not mention.has_deed_in_aside
+          and not mention.has_aside_on_deed
           and mention.whereabouts is not :off_field
       }
     }

@@ -1,7 +1,7 @@
 // Pairs pictures with the events that they show.
-import ./actions { Mention }
 import ./caption { Caption }
 import ./clock { Fix }
+import ./mentions { Mention }
 import ./placing { Shot }
 import ./record { Event, Record }
 import ./timeline { Span }

@@ -1,7 +1,7 @@
 // Decides whether a player could have been doing what a caption says. `window` is when the picture
 // may have been taken, or none if that isn't known. A player is only ruled out if they're ruled out
 // for the whole window.
-import ./actions { Activity, Timing }
+import ./mentions { Activity, Timing }
 import ./record { Deed, Event, Record, Shirt }
 import ./timeline { Span }
 

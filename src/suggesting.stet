@@ -1,7 +1,7 @@
 // Suggests who a picture shows, when its caption names someone that it can't, or gives a number
 // that isn't theirs.
-import ./actions { Activity, Mention }
 import ./caption { Caption }
+import ./mentions { Activity, Mention }
 import ./pairing
 import ./presence
 import ./record { Event, Record, Shirt }
