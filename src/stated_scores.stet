@@ -1,5 +1,5 @@
 // Reads the scores in a sentence, and which stage of the match each is said to be from.
-part cues, leaders, results, stages, subjects, wordings
+part cues, leaders, result_subjects, results, stages, wordings
 
 import ./clauses
 import ./english
