@@ -1,6 +1,6 @@
 // The phrases that say what a player is doing. To teach the tool a new one, add a row.
 import ./english
-import ./names { Part }
+import ./names { Part, is_word_at }
 import ./patterns { Match, Pattern, Patterns }
 import ./record { Deed }
 
@@ -146,6 +146,9 @@ pub fn find(parts: [Part], at: Int) -> (read Phrase, Match)? { longest_of(phrase
 pub fn is_scoring_at(parts: [Part], at: Int) -> Bool {
   find(parts, at) is some((found, _)) and found.subject is :deed(:goal | :own_goal)
 }
+
+// Whether the phrase at this index is "on the ball" or "under pressure", which have no verb.
+pub fn is_verbless_at(parts: [Part], at: Int) -> Bool { is_word_at(parts, at, ["on", "under"]) }
 
 pub fn find_named_goal(parts: [Part], at: Int) -> (read Phrase, Match)? {
   longest_of(named_goals, parts, at)
