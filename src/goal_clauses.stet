@@ -10,6 +10,12 @@ import ./phrases
 // The phrase for scoring at the index `verb` tells of this goal.
 pub data GoalClause { verb: Int, goal: NamedGoal }
 
+// It goes on with the clause that names its goal, so it's late in "after Okafor's goal, which makes
+// it 2-1". This is the index of what opens that clause, or -1.
+pub fn GoalClause.opener(self, sentence: [Part]) -> Int {
+  clauses.start(sentence, @goal.name_at) - 1
+}
+
 const another_strike = Pattern("with a|an")
 
 // Whether the subject is said to score, as in "scores after Ibanez's goal, which makes it 2-1".

@@ -3,7 +3,7 @@ import ./asides
 import ./english
 import ./names { Part, has_word, is_word_at }
 import ./patterns { Pattern }
-import ./phrases
+import ./phrases { Role }
 import ./whereabouts { Whereabouts }
 
 // A name after one of these words isn't what its clause is about. The added ones place a second
@@ -101,8 +101,16 @@ pub fn Subjects.lead_up_to(self, at: Int) -> [Part] {
   between[(between.find_last_where(part => part.is_one_of(english.conjunctions)) else -1) + 1..]
 }
 
+// Whether the subjects have this role, from the phrase at this index. Any mention of a place
+// counts.
+pub fn Subjects.have_role(self, role: Role, at: Int) -> Bool {
+  // "Berg and Mori celebrate after scoring" doesn't say that both scored.
+  if @names.size > 1 and role is :deed(:goal | :own_goal) { return false }
+  role is :off_field | :touchline or not @has_other_doer(at)
+}
+
 // Whether the verb at this index belongs to someone who stands between it and the subjects.
-pub fn Subjects.has_other_doer(self, at: Int) -> Bool {
+fn Subjects.has_other_doer(self, at: Int) -> Bool {
   between = @lead_up_to(at)
   if whereabouts.is_own_verb(between) { return false }
 
