@@ -45,11 +45,6 @@ pub fn Pattern.start_around(self, parts: [Part], at: Int) -> Int? {
   none
 }
 
-// Whether a match takes in the last of these parts.
-pub fn Pattern.ends(self, parts: [Part]) -> Bool {
-  @start_around(parts, parts.size - 1) is not none
-}
-
 pub fn Pattern.words(self) -> List<Text> {
   @slots.flat_map(slot => if slot.filling is :words(words) { words } else { [] })
 }
