@@ -1,20 +1,13 @@
 // Adds to captions what agencies add, and checks that the report stays as it was.
 import random { Rng }
 import ./photos { Photo }
-import ./report
-import ./review
 import ./sample { anchors, photo }
-
-fn pick(edit rng: Rng, choices: [Str]) -> Text { copy choices[rng.below(choices.size)] }
+import ./trial { Trial, pick }
 
 // The whole report but for its quoted captions. It takes the third picture to fix the clock.
 fn report_on(minute: Str, caption: Str) -> Text {
-  record = sample.record()
   tried = Photo { ..photo(minute, caption), id: "tried" }
-  reports = [2, 3].map(
-    count => report.text(record, review.review(record, anchors()[..count] + [tried]), true)
-  )
-  reports.join("").lines().filter(line => not line.starts_with("    \"")).join("\n")
+  [2, 3].flat_map(count => Trial(anchors()[..count] + [tried]).unquoted(true)).join("\n")
 }
 
 const minutes = ["23", "30", "58", "63", "71", "83"]

@@ -7,6 +7,7 @@ import ./photos { Photo }
 import ./record { Record, Score, Shirt, Side }
 import ./record_file
 import ./review { Picture }
+import ./trial { pick }
 
 data Game { truth: Match, record: Record }
 
@@ -308,10 +309,10 @@ test "a goal that makes it a score is its named scorer's, and never an onlooker'
     for ending in what_it_does {
       goal = rng.choice(goals) else return
       is_own = goal.scene is :own_goal
-      named = any_of(edit rng, if is_own { players_own_goals[..] } else { players_goals[..] })
+      named = pick(edit rng, if is_own { players_own_goals[..] } else { players_goals[..] })
       (form, other) = game.caption_goal(edit rng, goal, "{named}{ending}|@ makes it #")
       (told, some(alone)) = form.replace(",,", ",").cut('|') else panic("there are two")
-      onlooker = made_up.surname(other) + any_of(edit rng, ["", " ({rng.between(1, 15)})"])
+      onlooker = made_up.surname(other) + pick(edit rng, ["", " ({rng.between(1, 15)})"])
       caption = opening.replace("@", onlooker).replace("*", told)
 
       // The goal is checked as if its scorer were alone, and the onlooker as one who only smiles.
@@ -479,14 +480,12 @@ const other_teams = [
 
 const after_score = ["", " on Saturday", " behind closed doors", " with a goal in the second half"]
 
-fn any_of(edit rng: Rng, choices: [Str]) -> Text { "{choices[rng.below(choices.size)]}" }
-
 // A team's result with this verb, and any words around it. `team` and `other` are % and &.
 fn any_result(edit rng: Rng, team: Str, verb: Str, other: Str) -> Text {
   takes_team = verb is not "won" | "lost" | "drew"
-  between = if takes_team { any_of(edit rng, other_teams) } else { any_of(edit rng, before_score) }
-  opening = any_of(edit rng, result_subjects).replace("@", team).replace("*", verb)
-  "{opening} {between.replace("@", other)} #{any_of(edit rng, after_score)}"
+  between = if takes_team { pick(edit rng, other_teams) } else { pick(edit rng, before_score) }
+  opening = pick(edit rng, result_subjects).replace("@", team).replace("*", verb)
+  "{opening} {between.replace("@", other)} #{pick(edit rng, after_score)}"
 }
 
 // Each verb, and the plain wording of its result.
@@ -562,7 +561,7 @@ test "a score that only follows such a verb may be any that the match had" (seed
   var rng = random.new(seed)
   game = Game.draw(edit rng)
   for form in no_results {
-    either = form.replace("@", any_of(edit rng, ["%", "&"]))
+    either = form.replace("@", pick(edit rng, ["%", "&"]))
     time = game.any_time(edit rng)
     expect (form, game.findings(time, worded(either, game.any_frame(edit rng).score))) == (form, [])
     expect game.findings(time, worded(either, game.impossible_score())).size == 1

@@ -1,17 +1,8 @@
 // Draws captions of one meaning in many wordings, and checks the report on them.
 import ./record_file
-import ./report
 import ./review
 import ./sample { anchors, photo }
-
-// The whole report but for its quoted captions, from a camera with these (minute, caption)
-// pictures.
-fn report_on(pictures: [(Str, Str)], ending: Str) -> Text {
-  record = sample.record()
-  photos = pictures.map(((minute, caption)) => photo(minute, "{caption}{ending}"))
-  lines = report.text(record, review.review(record, photos), true).lines()
-  lines.filter(line => not line.starts_with("    \"")).join("\n")
-}
+import ./trial { Trial, problems, try_caption }
 
 test "naming the competition, the round and the ground changes nothing" {
   pictures = [
@@ -30,18 +21,9 @@ test "naming the competition, the round and the ground changes nothing" {
   round = each("", " Final", " semi-final first leg", " Quarter Final First Leg", " second leg")
   ground = each("", " at Quay Road", " at the Quay Road Training Centre")
   ending = " during the {competition}{round} match between Harbour and Northgate{ground}."
-  expect report_on(pictures, ending) == report_on(pictures, "")
-}
-
-// What's reported of one caption from a camera whose clock is fixed, or of one with no time.
-fn problems(minute: Str?, caption: Str) -> List<Text> {
-  record = sample.record()
-  tried = photo(minute else "1", caption)
-  cameras = review.review(record, if minute is none { [tried] } else { anchors() + [tried] })
-  lines = report.text(record, cameras, false).lines()
-  lines
-    .filter(line => line.starts_with("    ") and not line.starts_with("    \""))
-    .map(line => "{line.trim()}")
+  plain = pictures.map(((minute, caption)) => photo(minute, caption))
+  named = pictures.map(((minute, caption)) => photo(minute, "{caption}{ending}"))
+  expect Trial(named).unquoted(true) == Trial(plain).unquoted(true)
 }
 
 test "what happened on another occasion isn't checked" {
@@ -255,11 +237,7 @@ fn findings_if_listed_as(listed: Str, written: Str) -> List<Text> {
     photo("70", "{written} shoots"),
   ]
 
-  report.text(record, review.review(record, photos), false)
-    .replace(listed, "Marco Silvera")
-    .lines()
-    .filter(line => not line.starts_with("    \""))
-    .map(line => "{line}")
+  Trial(photos, record).unquoted().map(line => line.replace(listed, "Marco Silvera"))
 }
 
 test "how fully the record gives a name changes nothing" {
@@ -334,8 +312,7 @@ test "a name that fits several players gets no reason, unless its team says whic
     ("Harbour's Silvera (2) applauds", "not 2, and had been substituted at 63'.\n\n"),
   )
 
-  cameras = review.review(record, anchors() + [photo("70", caption)])
-  expect report.text(record, cameras, false).contains(expected)
+  expect try_caption("70", caption, record).report().contains(expected)
 }
 
 // Each @ is someone who's playing.
@@ -505,10 +482,9 @@ test "after extra time, the score at full time is the final one" {
     `"2026-05-09 16:52:40" }, { "start": "2026-05-09 17:00:00", "end": "2026-05-09 17:15:00" }`
   json = sample.match_json.replace(`"2026-05-09 16:52:40" }`, extra).replace(`"84"`, `"95"`)
   record = record_file.parse(json)
-  cameras =
-    review.review(record, [photo("30", "2-1 at full time"), photo("31", "2-1 after 90 minutes")])
-  expect cameras[0].flagged() == 1
-  expect report.text(record, cameras, false).contains("The final score was 3-1")
+  trial = Trial([photo("30", "2-1 at full time"), photo("31", "2-1 after 90 minutes")], record)
+  expect trial.cameras[0].flagged() == 1
+  expect trial.report().contains("The final score was 3-1")
 }
 
 expect problems("83", "Slivera (9) warms up")
@@ -648,8 +624,7 @@ test "nor does one in an aside, which would hold back a number's wearer" {
 
 test "the fans that follow an earlier goal aren't more about it" {
   caption = "fans applaud Kamara's goal that makes it 2-1"
-  record = sample.record()
-  cameras = review.review(record, anchors() + [photo("58", "After Ibanez's equaliser {caption}")])
+  cameras = try_caption("58", "After Ibanez's equaliser {caption}").cameras
   expect cameras[0].pictures.last()?.event?.minute.text() == "58'"
 }
 

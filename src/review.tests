@@ -1,9 +1,7 @@
 import random
 import ./record_file
 import ./sample { anchors, during, photo }
-import ./wording
-
-fn clock_of(photos: [Photo]) -> Estimate { review(sample.record(), photos)[0].clock }
+import ./trial { clock_of, suggested, told, try_at, try_caption }
 
 test "three events place a camera's pictures, in the order that they were taken" {
   [camera] =
@@ -113,26 +111,6 @@ test "a clock can be wrong by years" {
   expect clock_of(reset) is :fixed(fix) and fix.range.has(3600 - 800_000_000)
 }
 
-// For a caption at this minute, or from a camera whose clock isn't fixed.
-fn findings_for(minute: Str?, caption: Str) -> List<Finding> {
-  record = sample.record()
-  tried = Photo { ..photo(minute else "1", caption), id: "tried" }
-  cameras = review(record, if minute is none { [tried] } else { anchors() + [tried] })
-  picture =
-    cameras[0].pictures.first_where(picture => picture.photo == tried) else panic("it's listed")
-  picture.findings
-}
-
-fn told(minute: Str?, caption: Str) -> Text {
-  record = sample.record()
-  lines: List<Text> = findings_for(minute, caption).map(finding => {
-    reason = wording.reason(record, finding.problem)
-    "{reason} > {wording.correction(record, finding.correction else return reason)}"
-  })
-
-  lines.join(" ")
-}
-
 test "a player who couldn't have been in the picture is reported" {
   expect told("80", "Reed (99) shoots") == "Tom Reed had been sent off at 71'."
   expect told("30", "Okafor scores")
@@ -141,15 +119,6 @@ test "a player who couldn't have been in the picture is reported" {
   expect told(none, "Long scores") == "The record has no goal by Ben Long."
   expect told(none, each("Reed shoots", "Okafor scores")) == ""
   expect told("80", "Silvera (7) watches from the bench") == "Marco Silvera wears 9, not 7. > No. 9"
-}
-
-// The corrections alone, without their teams.
-fn suggested(minute: Str?, caption: Str) -> Text {
-  shown: List<Text> = findings_for(minute, caption).map(finding => {
-    wording.correction(sample.record(), finding.correction else return "nothing").cut_text(" of ").0
-  })
-
-  shown.join(", ")
 }
 
 test suggested {
@@ -268,7 +237,7 @@ test "a wrong score is explained" {
 
 // The score that's suggested, with the home team's first.
 fn better_score(minute: Str?, caption: Str) -> Text {
-  [.., finding] = findings_for(minute, caption) else return "fine"
+  [.., finding] = try_caption(minute, caption).findings() else return "fine"
   if finding.correction is some(:score(score)) { "{score.home}-{score.away}" } else { "nothing" }
 }
 
@@ -476,10 +445,9 @@ test "during play, a player who has left is suggested for leaving only around th
 }
 
 test "a player who has left may be suggested for leaving in a break, or after the match" {
-  time = each(during("46") - 400, during("90") + 900) + 3600
-  tried = Photo { ..photo("1", "Rovers' Bloggs (11) {each(ways_off)}"), time }
-  pictures = review(sample.record(), anchors() + [tried])[0].pictures
-  expect pictures[3].findings is [finding] and finding.correction == :player(sample.away(11))
+  time = each(during("46") - 400, during("90") + 900)
+  findings = try_at(time, "Rovers' Bloggs (11) {each(ways_off)}").findings()
+  expect findings is [finding] and finding.correction == :player(sample.away(11))
 }
 
 test "walking off after being substituted is held to the time of the substitution" {

@@ -1,19 +1,8 @@
 import ./record_file
-import ./report
-import ./review
-import ./sample { anchors, during, photo }
+import ./sample { during }
+import ./trial { try_at, try_caption }
 
-// Who the report offers for a caption, without their teams. With no time, the clock isn't used.
-fn offered_in(record: Record, time: Int?, caption: Str) -> Text {
-  var tried = photo("1", caption)
-  tried.time = time.map(second => second + 3600)
-  lines = report.text(record, review.review(record, anchors() + [tried]), false).lines()
-  lines.filter_map(line => line.strip_prefix("      or: ")?.cut_text(" of ").0).join(", ")
-}
-
-fn offered(minute: Str?, caption: Str) -> Text {
-  offered_in(sample.record(), minute.map(during), caption)
-}
+fn offered(minute: Str?, caption: Str) -> Text { try_caption(minute, caption).offered() }
 
 test "a wearer who has left, or may have, isn't offered" {
   (caption, wearer, left) = each(
@@ -25,13 +14,13 @@ test "a wearer who has left, or may have, isn't offered" {
   expect offered("{left - 3}", caption) == wearer
   for minute in left - 2..=90 { expect offered("{minute}", caption) == "" }
   expect offered(none, caption) == ""
-  expect offered_in(sample.record(), during("90") + 900, caption) == ""
+  expect try_at(during("90") + 900, caption).offered() == ""
 }
 
 test "at half-time, a substitute may be offered, but not a player who's taken off in the break" {
   in_break = during("46") - 400
-  expect offered_in(sample.record(), in_break, "Long (12) kicks the ball") == "Nico Albers (12)"
-  expect offered_in(sample.record(), in_break, "Mori (11) kicks the ball") == ""
+  expect try_at(in_break, "Long (12) kicks the ball").offered() == "Nico Albers (12)"
+  expect try_at(in_break, "Mori (11) kicks the ball").offered() == ""
 }
 
 test offered {
@@ -51,8 +40,8 @@ test offered {
 
 test "a shared name gets a wearer if only one of its players can be in play" {
   record = record_file.parse(sample.match_json.replace("Rui Pereira", "Rui Silvera"))
-  expect offered_in(record, during("30"), "Silvera (2) shoots") == ""
-  expect offered_in(record, during("70"), "Silvera (2) shoots") == "Callum Frye (2)"
+  expect try_caption("30", "Silvera (2) shoots", record).offered() == ""
+  expect try_caption("70", "Silvera (2) shoots", record).offered() == "Callum Frye (2)"
 }
 
 test "nobody is offered if a goal, a card or a substitution comes with the play" {

@@ -1,13 +1,12 @@
 import ./photos { Photo, Sync }
 import ./review
 import ./sample { anchors, during, photo }
+import ./trial { clock_of }
 
 // A sync frame from this minute, which has camera A's clock this many seconds fast.
 fn synced(minute: Str, offset: Int) -> Photo {
   Photo { ..photo(minute, ""), sync: :time(during(minute) + 3600 - offset) }
 }
-
-fn clock_of(photos: [Photo]) -> Estimate { review.review(sample.record(), photos)[0].clock }
 
 fn fixed(offset: Int, first: Int, last: Int, frames: Int) -> Estimate {
   :fixed(Fix { offset, range: Span { first, last }, basis: :sync_frames(frames) })
