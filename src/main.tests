@@ -2,68 +2,73 @@
 import server/scenarios { CommandResult, run_command, write_file }
 import ./sample
 
-// Runs the command on the example match and these rows of photos.
-fn run_on(
+with scenarios
+
+// Runs the command with these arguments, beside the files match.json and photos.csv.
+pub fn run_with(arguments: Str, photos: [u8], record: [u8] = sample.match_json) -> CommandResult {
+  var result = CommandResult {}
+  scenarios.run(main, autostart: false, () => {
+    write_file("match.json", record)
+    write_file("photos.csv", photos)
+    result = run_command(arguments)
+  })
+
+  result
+}
+
+// Runs it on these rows of photos.
+pub fn run_on(
   rows: Str,
   options: Str = "",
   header: Str = "id,camera,time,caption",
   record: [u8] = sample.match_json,
 ) -> CommandResult {
-  write_file("match.json", record)
-  write_file("photos.csv", "{header}\n{rows}")
-  run_command("match.json photos.csv{options}")
+  run_with("match.json photos.csv{options}", "{header}\n{rows}", record)
 }
 
-fn run_synced(rows: Str, options: Str = "", record: [u8] = sample.match_json) -> CommandResult {
+pub fn run_synced(rows: Str, options: Str = "", record: [u8] = sample.match_json) -> CommandResult {
   run_on(rows, options, "id,camera,time,caption,sync", record)
 }
 
-test "a wrong number and a wrong team are corrected" with scenarios {
-  scenarios.run(main, autostart: false, () => {
-    result = run_on("a.jpg,A,,Rovers' Silvera (7)\nb.jpg,A,,Pereira (3)\nc.jpg,A,,Pereira (7)")
-    expect result.exit_code == 1
-    expect result.stdout == """
-      Camera A, 3 pictures
-        Time-based checks are unavailable: its clock needs 3 identifiable events that agree, and has 0.
+test "a wrong number and a wrong team are corrected" {
+  result = run_on("a.jpg,A,,Rovers' Silvera (7)\nb.jpg,A,,Pereira (3)\nc.jpg,A,,Pereira (7)")
+  expect result.exit_code == 1
+  expect result.stdout == """
+    Camera A, 3 pictures
+      Time-based checks are unavailable: its clock needs 3 identifiable events that agree, and has 0.
 
-        a.jpg, time-based checks unavailable
-          "Rovers' Silvera (7)"
-          wrong number: Marco Silvera wears 9, not 7.
-            suggest: No. 9
-          wrong team: Marco Silvera plays for Harbour City.
-            suggest: Harbour City
+      a.jpg, time-based checks unavailable
+        "Rovers' Silvera (7)"
+        wrong number: Marco Silvera wears 9, not 7.
+          suggest: No. 9
+        wrong team: Marco Silvera plays for Harbour City.
+          suggest: Harbour City
 
-        b.jpg, time-based checks unavailable
-          "Pereira (3)"
-          wrong number: João Pereira wears 10 and Rui Pereira wears 7, not 3.
+      b.jpg, time-based checks unavailable
+        "Pereira (3)"
+        wrong number: João Pereira wears 10 and Rui Pereira wears 7, not 3.
 
-      2 of 3 captions to correct. Time-based checks were unavailable for 3.
+    2 of 3 captions to correct. Time-based checks were unavailable for 3.
 
-      """
-  })
+    """
 }
 
-test "it exits with 0 when nothing is wrong" with scenarios {
-  scenarios.run(main, autostart: false, () => {
-    expect run_on(each("", "a.jpg,A,,Silvera (9)")).exit_code == 0
-  })
+test "it exits with 0 when nothing is wrong" {
+  expect run_on(each("", "a.jpg,A,,Silvera (9)")).exit_code == 0
 }
 
-test "a caption can't control the terminal" with scenarios {
-  scenarios.run(main, autostart: false, () => {
-    expect run_on("a.jpg,A,,\"Reed (9)\n\u{1b}[2J\"").stdout.contains("\"Reed (9) \u{fffd}[2J\"")
-  })
+test "a caption can't control the terminal" {
+  expect run_on("a.jpg,A,,\"Reed (9)\n\u{1b}[2J\"").stdout.contains("\"Reed (9) \u{fffd}[2J\"")
 }
 
-test "bad input is refused with its file's name" with scenarios {
-  scenarios.run(main, autostart: false, () => {
-    expect run_on(",A,,Reed")
-      == CommandResult { exit_code: 2, stderr: "captions: photos.csv: line 2: the id is blank\n" }
-    expect run_command("photos.csv photos.csv").stderr.starts_with("captions: photos.csv: ")
-    expect run_command("match.json x")
-      == CommandResult { exit_code: 2, stderr: "captions: \"x\": no such file or folder\n" }
-    expect run_command("match.json").exit_code == 2
-  })
+test "bad input is refused with its file's name" {
+  photos = "id,camera,time,caption\n,A,,Reed"
+  expect run_on(",A,,Reed")
+    == CommandResult { exit_code: 2, stderr: "captions: photos.csv: line 2: the id is blank\n" }
+  expect run_with("photos.csv photos.csv", photos).stderr.starts_with("captions: photos.csv: ")
+  expect run_with("match.json x", photos)
+    == CommandResult { exit_code: 2, stderr: "captions: \"x\": no such file or folder\n" }
+  expect run_with("match.json", photos).exit_code == 2
 }
 
 const timed_rows = """
@@ -74,56 +79,49 @@ const timed_rows = """
   5.jpg,A,,Silvera shoots
   """
 
-test "--all lists every picture with its time and event" with scenarios {
-  scenarios.run(main, autostart: false, () => {
-    expect run_on(timed_rows, " --all").stdout == """
-      Camera A, 5 pictures
-        Its clock is 1:00:29 slow, to within 90 s, going by 3 events.
+test "--all lists every picture with its time and event" {
+  expect run_on(timed_rows, " --all").stdout == """
+    Camera A, 5 pictures
+      Its clock is 1:00:29 slow, to within 90 s, going by 3 events.
 
-        5.jpg, time-based checks unavailable
-          "Silvera shoots"
+      5.jpg, time-based checks unavailable
+        "Silvera shoots"
 
-        1.jpg, taken at about 12': yellow card for Tom Reed (12')
-          "Reed is booked"
+      1.jpg, taken at about 12': yellow card for Tom Reed (12')
+        "Reed is booked"
 
-        2.jpg, taken at about 23': goal by Marco Silvera (23')
-          "Silvera scores"
+      2.jpg, taken at about 23': goal by Marco Silvera (23')
+        "Silvera scores"
 
-        4.jpg, taken at half-time
-          "Fans sing"
+      4.jpg, taken at half-time
+        "Fans sing"
 
-        3.jpg, taken at about 63': Jonas Berg on for Marco Silvera (63')
-          "Berg replaces Silvera"
+      3.jpg, taken at about 63': Jonas Berg on for Marco Silvera (63')
+        "Berg replaces Silvera"
 
-      0 of 5 captions to correct. Time-based checks were unavailable for 1.
+    0 of 5 captions to correct. Time-based checks were unavailable for 1.
 
-      """
-  })
+    """
 }
 
 const example_photos: [u8] = embed "../examples/photos.csv"
 const example_report: [u8] = embed "../examples/report.txt"
 
-test "the example gives its report" with scenarios {
-  scenarios.run(main, autostart: false, () => {
-    write_file("match.json", sample.match_json)
-    write_file("photos.csv", example_photos)
-    result = run_command("match.json photos.csv")
-    expect result.exit_code == 1 and result.stderr == ""
-    expect result.stdout == example_report.utf8_lossy()
-  })
+test "the example gives its report" {
+  result = run_with("match.json photos.csv", example_photos)
+  expect result.exit_code == 1 and result.stderr == ""
+  expect result.stdout == example_report.utf8_lossy()
 }
 
 // Enough pictures to fix camera A's clock.
-const anchor_rows = """
+pub const anchor_rows = """
   a,A,2026-05-09 15:12:00,Tom Reed is booked.
   b,A,2026-05-09 15:23:00,Marco Silvera scores.
   c,A,2026-05-09 15:34:00,Idris Kamara is booked.
 
   """
 
-test "a mention of the touchline or the stands doesn't bring back a player who has left"
-    with scenarios {
+test "a mention of the touchline or the stands doesn't bring back a player who has left" {
   rows = """
     p1,A,2026-05-09 16:40:00,Harbour City's Marco Slivera (9) keeps the ball in play on the touchline.
     p2,A,2026-05-09 16:40:05,Harbour City's Bloggs (9) celebrates in front of the fans in the stands.
@@ -131,115 +129,107 @@ test "a mention of the touchline or the stands doesn't bring back a player who h
     p4,A,2026-05-09 15:30:00,Harbour City's Marco Slivera (9) keeps the ball in play on the touchline.
     """
 
-  scenarios.run(main, autostart: false, () => {
-    result = run_on(anchor_rows + rows)
-    expect result.exit_code == 1
-    expect result.stdout == """
-      Camera A, 7 pictures
-        Its clock is 0:00:19 slow, to within 90 s, going by 3 events.
+  result = run_on(anchor_rows + rows)
+  expect result.exit_code == 1
+  expect result.stdout == """
+    Camera A, 7 pictures
+      Its clock is 0:00:19 slow, to within 90 s, going by 3 events.
 
-        p4, taken at about 30'
-          "Harbour City's Marco Slivera (9) keeps the ball in play on the touchline."
-          impossible identification: Marco Slivera isn't in either lineup.
-            suggest: Marco Silvera (9) of Harbour City
+      p4, taken at about 30'
+        "Harbour City's Marco Slivera (9) keeps the ball in play on the touchline."
+        impossible identification: Marco Slivera isn't in either lineup.
+          suggest: Marco Silvera (9) of Harbour City
 
-        p1, taken at about 83'
-          "Harbour City's Marco Slivera (9) keeps the ball in play on the touchline."
-          impossible identification: Marco Slivera isn't in either lineup.
+      p1, taken at about 83'
+        "Harbour City's Marco Slivera (9) keeps the ball in play on the touchline."
+        impossible identification: Marco Slivera isn't in either lineup.
 
-        p2, taken at about 83'
-          "Harbour City's Bloggs (9) celebrates in front of the fans in the stands."
-          impossible identification: Bloggs isn't in either lineup.
+      p2, taken at about 83'
+        "Harbour City's Bloggs (9) celebrates in front of the fans in the stands."
+        impossible identification: Bloggs isn't in either lineup.
 
-        p3, taken at about 83'
-          "Harbour City's Marco Slivera (9) watches from the bench."
-          impossible identification: Marco Slivera isn't in either lineup.
-            suggest: Marco Silvera (9) of Harbour City
+      p3, taken at about 83'
+        "Harbour City's Marco Slivera (9) watches from the bench."
+        impossible identification: Marco Slivera isn't in either lineup.
+          suggest: Marco Silvera (9) of Harbour City
 
-      4 of 7 captions to correct.
+    4 of 7 captions to correct.
 
-      """
-  })
+    """
 }
 
-test "three agency captions fix the clock, and are quoted whole" with scenarios {
+test "three agency captions fix the clock, and are quoted whole" {
   rows = """
     a,A,2026-05-09 15:12:00,"Soccer Football - Coastal League - Harbour City v Northgate Rovers - Quay Road, Porthaven, Britain - May 9, 2026 Northgate Rovers' Tom Reed reacts after being booked REUTERS/Jo Lee"
     b,A,2026-05-09 15:23:00,"Soccer Football - Coastal League - Harbour City v Northgate Rovers - Quay Road, Porthaven, Britain - May 9, 2026 Harbour City's Marco Silvera celebrates after scoring REUTERS/Jo Lee"
     c,A,2026-05-09 15:34:00,"Soccer Football - Coastal League - Harbour City v Northgate Rovers - Quay Road, Porthaven, Britain - May 9, 2026 Harbour City's Idris Kamara is shown a yellow card REUTERS/Jo Lee"
     """
 
-  scenarios.run(main, autostart: false, () => {
-    result = run_on(rows, " --all")
-    expect result.exit_code == 0
-    expect result.stdout == """
-      Camera A, 3 pictures
-        Its clock is 0:00:19 slow, to within 90 s, going by 3 events.
+  result = run_on(rows, " --all")
+  expect result.exit_code == 0
+  expect result.stdout == """
+    Camera A, 3 pictures
+      Its clock is 0:00:19 slow, to within 90 s, going by 3 events.
 
-        a, taken at about 12': yellow card for Tom Reed (12')
-          "Soccer Football - Coastal League - Harbour City v Northgate Rovers - Quay Road, Porthaven, Britain - May 9, 2026 Northgate Rovers' Tom Reed reacts after being booked REUTERS/Jo Lee"
+      a, taken at about 12': yellow card for Tom Reed (12')
+        "Soccer Football - Coastal League - Harbour City v Northgate Rovers - Quay Road, Porthaven, Britain - May 9, 2026 Northgate Rovers' Tom Reed reacts after being booked REUTERS/Jo Lee"
 
-        b, taken at about 23': goal by Marco Silvera (23')
-          "Soccer Football - Coastal League - Harbour City v Northgate Rovers - Quay Road, Porthaven, Britain - May 9, 2026 Harbour City's Marco Silvera celebrates after scoring REUTERS/Jo Lee"
+      b, taken at about 23': goal by Marco Silvera (23')
+        "Soccer Football - Coastal League - Harbour City v Northgate Rovers - Quay Road, Porthaven, Britain - May 9, 2026 Harbour City's Marco Silvera celebrates after scoring REUTERS/Jo Lee"
 
-        c, taken at about 34': yellow card for Idris Kamara (34')
-          "Soccer Football - Coastal League - Harbour City v Northgate Rovers - Quay Road, Porthaven, Britain - May 9, 2026 Harbour City's Idris Kamara is shown a yellow card REUTERS/Jo Lee"
+      c, taken at about 34': yellow card for Idris Kamara (34')
+        "Soccer Football - Coastal League - Harbour City v Northgate Rovers - Quay Road, Porthaven, Britain - May 9, 2026 Harbour City's Idris Kamara is shown a yellow card REUTERS/Jo Lee"
 
-      0 of 3 captions to correct.
+    0 of 3 captions to correct.
 
-      """
-  })
+    """
 }
 
-test "a credit names no player" with scenarios {
+test "a credit names no player" {
   rows = """
     p1,A,2026-05-09 15:30:00,"Soccer Football - Coastal League - Harbour City v Northgate Rovers - Quay Road, Porthaven, Britain - May 9, 2026 Harbour City's Ben Long controls the ball REUTERS/Jo Lee"
     p2,A,2026-05-09 15:30:05,"Soccer Football - Coastal League - Harbour City v Northgate Rovers - Quay Road, Porthaven, Britain - May 9, 2026 Harbour City's Ben Long heads the ball Action Images via Reuters/Sam Reed"
     p3,A,2026-05-09 15:30:08,Harbour City's Ben Long controls the ball Photo: Jo Lee/dpa
     """
 
-  scenarios.run(main, autostart: false, () => {
-    result = run_on(anchor_rows + rows)
-    expect result.exit_code == 0
-    expect result.stdout == """
-      Camera A, 6 pictures
-        Its clock is 0:00:19 slow, to within 90 s, going by 3 events.
+  result = run_on(anchor_rows + rows)
+  expect result.exit_code == 0
+  expect result.stdout == """
+    Camera A, 6 pictures
+      Its clock is 0:00:19 slow, to within 90 s, going by 3 events.
 
-      0 of 6 captions to correct.
+    0 of 6 captions to correct.
 
-      """
-  })
+    """
 }
 
-test "mistakes between a heading and a credit are reported" with scenarios {
+test "mistakes between a heading and a credit are reported" {
   rows = """
     p1,A,2026-05-09 15:23:00,"Soccer Football - Coastal League - Harbour City v Northgate Rovers - Quay Road, Porthaven, Britain - May 9, 2026 Harbour City's Chidi Okafor celebrates after scoring REUTERS/Jo Lee"
     p2,A,2026-05-09 15:30:00,"Soccer Football - Coastal League - Harbour City v Northgate Rovers - Quay Road, Porthaven, Britain - May 9, 2026 Harbour City's Joe Bloggs controls the ball REUTERS/Jo Lee"
     """
 
-  scenarios.run(main, autostart: false, () => {
-    result = run_on(anchor_rows + rows)
-    expect result.exit_code == 1
-    expect result.stdout == """
-      Camera A, 5 pictures
-        Its clock is 0:00:19 slow, to within 90 s, going by 3 events.
+  result = run_on(anchor_rows + rows)
+  expect result.exit_code == 1
+  expect result.stdout == """
+    Camera A, 5 pictures
+      Its clock is 0:00:19 slow, to within 90 s, going by 3 events.
 
-        p1, taken at about 23': goal by Marco Silvera (23')
-          "Soccer Football - Coastal League - Harbour City v Northgate Rovers - Quay Road, Porthaven, Britain - May 9, 2026 Harbour City's Chidi Okafor celebrates after scoring REUTERS/Jo Lee"
-          impossible identification: The record has no goal by Chidi Okafor at this time, only at 58'.
-            suggest: Marco Silvera (9) of Harbour City
+      p1, taken at about 23': goal by Marco Silvera (23')
+        "Soccer Football - Coastal League - Harbour City v Northgate Rovers - Quay Road, Porthaven, Britain - May 9, 2026 Harbour City's Chidi Okafor celebrates after scoring REUTERS/Jo Lee"
+        impossible identification: The record has no goal by Chidi Okafor at this time, only at 58'.
+          suggest: Marco Silvera (9) of Harbour City
 
-        p2, taken at about 30'
-          "Soccer Football - Coastal League - Harbour City v Northgate Rovers - Quay Road, Porthaven, Britain - May 9, 2026 Harbour City's Joe Bloggs controls the ball REUTERS/Jo Lee"
-          impossible identification: Joe Bloggs isn't in either lineup.
+      p2, taken at about 30'
+        "Soccer Football - Coastal League - Harbour City v Northgate Rovers - Quay Road, Porthaven, Britain - May 9, 2026 Harbour City's Joe Bloggs controls the ball REUTERS/Jo Lee"
+        impossible identification: Joe Bloggs isn't in either lineup.
 
-      2 of 5 captions to correct.
+    2 of 5 captions to correct.
 
-      """
-  })
+    """
 }
 
-test "places in the frame and nationalities name no player" with scenarios {
+test "places in the frame and nationalities name no player" {
   rows = """
     a,A,2026-05-09 15:12:00,Northgate Rovers' Tom Reed (2nd L) is booked.
     b,A,2026-05-09 15:23:00,Harbour City's Marco Silvera (C) celebrates after scoring.
@@ -247,75 +237,69 @@ test "places in the frame and nationalities name no player" with scenarios {
     p1,A,2026-05-09 15:30:00,Harbour City's English midfielder #06 Ben Long (L) vies with Northgate Rovers' Japanese midfielder #10 Kenji Mori (R).
     """
 
-  scenarios.run(main, autostart: false, () => {
-    result = run_on(rows, " --all")
-    expect result.exit_code == 0
-    expect result.stdout == """
-      Camera A, 4 pictures
-        Its clock is 0:00:19 slow, to within 90 s, going by 3 events.
+  result = run_on(rows, " --all")
+  expect result.exit_code == 0
+  expect result.stdout == """
+    Camera A, 4 pictures
+      Its clock is 0:00:19 slow, to within 90 s, going by 3 events.
 
-        a, taken at about 12': yellow card for Tom Reed (12')
-          "Northgate Rovers' Tom Reed (2nd L) is booked."
+      a, taken at about 12': yellow card for Tom Reed (12')
+        "Northgate Rovers' Tom Reed (2nd L) is booked."
 
-        b, taken at about 23': goal by Marco Silvera (23')
-          "Harbour City's Marco Silvera (C) celebrates after scoring."
+      b, taken at about 23': goal by Marco Silvera (23')
+        "Harbour City's Marco Silvera (C) celebrates after scoring."
 
-        p1, taken at about 30'
-          "Harbour City's English midfielder #06 Ben Long (L) vies with Northgate Rovers' Japanese midfielder #10 Kenji Mori (R)."
+      p1, taken at about 30'
+        "Harbour City's English midfielder #06 Ben Long (L) vies with Northgate Rovers' Japanese midfielder #10 Kenji Mori (R)."
 
-        c, taken at about 34': yellow card for Idris Kamara (34')
-          "Harbour City's Idris Kamara (R) is booked."
+      c, taken at about 34': yellow card for Idris Kamara (34')
+        "Harbour City's Idris Kamara (R) is booked."
 
-      0 of 4 captions to correct.
+    0 of 4 captions to correct.
 
-      """
-  })
+    """
 }
 
-test "mistakes beside a place in the frame or a nationality are reported" with scenarios {
+test "mistakes beside a place in the frame or a nationality are reported" {
   rows = """
     p1,A,2026-05-09 15:30:00,Northgate Rovers' English midfielder Ben Long (L) controls the ball.
     p2,A,2026-05-09 15:30:05,Ben Long (L) vies with Northgate Rovers' South Korean midfielder #12 Kenji Mori (R).
     p3,A,2026-05-09 16:40:00,Kenji Mori (L) vies with Harbour City's Brazilian forward Marco Silvera (R).
     """
 
-  scenarios.run(main, autostart: false, () => {
-    result = run_on(anchor_rows + rows)
-    expect result.exit_code == 1
-    expect result.stdout == """
-      Camera A, 6 pictures
-        Its clock is 0:00:19 slow, to within 90 s, going by 3 events.
+  result = run_on(anchor_rows + rows)
+  expect result.exit_code == 1
+  expect result.stdout == """
+    Camera A, 6 pictures
+      Its clock is 0:00:19 slow, to within 90 s, going by 3 events.
 
-        p1, taken at about 30'
-          "Northgate Rovers' English midfielder Ben Long (L) controls the ball."
-          wrong team: Ben Long plays for Harbour City.
-            suggest: Harbour City
+      p1, taken at about 30'
+        "Northgate Rovers' English midfielder Ben Long (L) controls the ball."
+        wrong team: Ben Long plays for Harbour City.
+          suggest: Harbour City
 
-        p2, taken at about 31'
-          "Ben Long (L) vies with Northgate Rovers' South Korean midfielder #12 Kenji Mori (R)."
-          wrong number: Kenji Mori wears 10, not 12.
-            suggest: No. 10
+      p2, taken at about 31'
+        "Ben Long (L) vies with Northgate Rovers' South Korean midfielder #12 Kenji Mori (R)."
+        wrong number: Kenji Mori wears 10, not 12.
+          suggest: No. 10
 
-        p3, taken at about 83'
-          "Kenji Mori (L) vies with Harbour City's Brazilian forward Marco Silvera (R)."
-          impossible identification: Marco Silvera had been substituted at 63'.
-            suggest: Theo Lloyd-Marsh (17) of Harbour City
+      p3, taken at about 83'
+        "Kenji Mori (L) vies with Harbour City's Brazilian forward Marco Silvera (R)."
+        impossible identification: Marco Silvera had been substituted at 63'.
+          suggest: Theo Lloyd-Marsh (17) of Harbour City
 
-      3 of 6 captions to correct.
+    3 of 6 captions to correct.
 
-      """
-  })
+    """
 }
 
-test "a bracket with a digit and a word of another script is read like any other" with scenarios {
-  scenarios.run(main, autostart: false, () => {
-    result = run_on("a.jpg,A,,Silvera (9号) shoots\nb.jpg,A,,Long (7) shoots (2026년)")
-    expect result.exit_code == 1 and result.stderr == ""
-    expect result.stdout.contains("Ben Long wears 6, not 7.")
-  })
+test "a bracket with a digit and a word of another script is read like any other" {
+  result = run_on("a.jpg,A,,Silvera (9号) shoots\nb.jpg,A,,Long (7) shoots (2026년)")
+  expect result.exit_code == 1 and result.stderr == ""
+  expect result.stdout.contains("Ben Long wears 6, not 7.")
 }
 
-test "pictures from after events count as one event between them" with scenarios {
+test "pictures from after events count as one event between them" {
   rows = """
     a1,A,2026-05-09 15:17:00,Reed reacts after being booked.
     a2,A,2026-05-09 15:39:00,Kamara reacts after being booked.
@@ -326,23 +310,21 @@ test "pictures from after events count as one event between them" with scenarios
     b3,B,2026-05-09 15:34:00,Kamara reacts after being booked.
     """
 
-  scenarios.run(main, autostart: false, () => {
-    result = run_on(rows)
-    expect result.exit_code == 0
-    expect result.stdout == """
-      Camera A, 4 pictures
-        Time-based checks are unavailable: its clock needs 3 identifiable events that agree, and has 1.
+  result = run_on(rows)
+  expect result.exit_code == 0
+  expect result.stdout == """
+    Camera A, 4 pictures
+      Time-based checks are unavailable: its clock needs 3 identifiable events that agree, and has 1.
 
-      Camera B, 3 pictures
-        Time-based checks are unavailable: its clock needs 3 identifiable events that agree, and has 2.
+    Camera B, 3 pictures
+      Time-based checks are unavailable: its clock needs 3 identifiable events that agree, and has 2.
 
-      0 of 7 captions to correct. Time-based checks were unavailable for 7.
+    0 of 7 captions to correct. Time-based checks were unavailable for 7.
 
-      """
-  })
+    """
 }
 
-test "two late pictures don't pull the margin off the true offset" with scenarios {
+test "two late pictures don't pull the margin off the true offset" {
   rows = """
     a,A,2026-05-09 15:14:40,Reed reacts after being booked.
     b,A,2026-05-09 15:23:00,Silvera scores.
@@ -351,24 +333,22 @@ test "two late pictures don't pull the margin off the true offset" with scenario
     p1,A,2026-05-09 16:20:25,Marco Slivera (9) shoots.
     """
 
-  scenarios.run(main, autostart: false, () => {
-    result = run_on(rows)
-    expect result.exit_code == 1
-    expect result.stdout == """
-      Camera A, 5 pictures
-        Its clock is 0:01:01 fast, to within 170 s, going by 3 events.
+  result = run_on(rows)
+  expect result.exit_code == 1
+  expect result.stdout == """
+    Camera A, 5 pictures
+      Its clock is 0:01:01 fast, to within 170 s, going by 3 events.
 
-        p1, taken at about 62'
-          "Marco Slivera (9) shoots."
-          impossible identification: Marco Slivera isn't in either lineup.
+      p1, taken at about 62'
+        "Marco Slivera (9) shoots."
+        impossible identification: Marco Slivera isn't in either lineup.
 
-      1 of 5 captions to correct.
+    1 of 5 captions to correct.
 
-      """
-  })
+    """
 }
 
-test "a player who has left is carried off only around the time that they left" with scenarios {
+test "a player who has left is carried off only around the time that they left" {
   rows = """
     p1,A,2026-05-09 16:20:30,Harbour City's Bloggs (9) is carried off.
     p2,A,2026-05-09 16:40:00,Harbour City's Bloggs (9) is carried off.
@@ -377,43 +357,41 @@ test "a player who has left is carried off only around the time that they left" 
     p5,A,2026-05-09 17:00:00,Harbour City's Marco Slivera (9) is helped off.
     """
 
-  scenarios.run(main, autostart: false, () => {
-    result = run_on(anchor_rows + rows)
-    expect result.exit_code == 1
-    expect result.stdout == """
-      Camera A, 8 pictures
-        Its clock is 0:00:19 slow, to within 90 s, going by 3 events.
+  result = run_on(anchor_rows + rows)
+  expect result.exit_code == 1
+  expect result.stdout == """
+    Camera A, 8 pictures
+      Its clock is 0:00:19 slow, to within 90 s, going by 3 events.
 
-        p1, taken at about 63'
-          "Harbour City's Bloggs (9) is carried off."
-          impossible identification: Bloggs isn't in either lineup.
-            suggest: Marco Silvera (9) of Harbour City
+      p1, taken at about 63'
+        "Harbour City's Bloggs (9) is carried off."
+        impossible identification: Bloggs isn't in either lineup.
+          suggest: Marco Silvera (9) of Harbour City
 
-        p2, taken at about 83'
-          "Harbour City's Bloggs (9) is carried off."
-          impossible identification: Bloggs isn't in either lineup.
+      p2, taken at about 83'
+        "Harbour City's Bloggs (9) is carried off."
+        impossible identification: Bloggs isn't in either lineup.
 
-        p3, taken at about 83'
-          "Harbour City's Marco Slivera (9) is stretchered off."
-          impossible identification: Marco Slivera isn't in either lineup.
+      p3, taken at about 83'
+        "Harbour City's Marco Slivera (9) is stretchered off."
+        impossible identification: Marco Slivera isn't in either lineup.
 
-        p4, taken at about 83'
-          "Harbour City's Marco Slivera (9) watches from the bench."
-          impossible identification: Marco Slivera isn't in either lineup.
-            suggest: Marco Silvera (9) of Harbour City
+      p4, taken at about 83'
+        "Harbour City's Marco Slivera (9) watches from the bench."
+        impossible identification: Marco Slivera isn't in either lineup.
+          suggest: Marco Silvera (9) of Harbour City
 
-        p5, taken after the match
-          "Harbour City's Marco Slivera (9) is helped off."
-          impossible identification: Marco Slivera isn't in either lineup.
-            suggest: Marco Silvera (9) of Harbour City
+      p5, taken after the match
+        "Harbour City's Marco Slivera (9) is helped off."
+        impossible identification: Marco Slivera isn't in either lineup.
+          suggest: Marco Silvera (9) of Harbour City
 
-      5 of 8 captions to correct.
+    5 of 8 captions to correct.
 
-      """
-  })
+    """
 }
 
-test "a number isn't corrected for a player who wasn't on the field" with scenarios {
+test "a number isn't corrected for a player who wasn't on the field" {
   rows = """
     p1,A,2026-05-09 15:29:30,Berg (9) applauds.
     p2,A,2026-05-09 15:29:35,Albers (9) applauds.
@@ -424,51 +402,49 @@ test "a number isn't corrected for a player who wasn't on the field" with scenar
     p7,A,2026-05-09 17:00:00,Silvera (14) applauds.
     """
 
-  scenarios.run(main, autostart: false, () => {
-    result = run_on(anchor_rows + rows)
-    expect result.exit_code == 1
-    expect result.stdout == """
-      Camera A, 10 pictures
-        Its clock is 0:00:19 slow, to within 90 s, going by 3 events.
+  result = run_on(anchor_rows + rows)
+  expect result.exit_code == 1
+  expect result.stdout == """
+    Camera A, 10 pictures
+      Its clock is 0:00:19 slow, to within 90 s, going by 3 events.
 
-        p1, taken at about 30'
-          "Berg (9) applauds."
-          wrong number: Jonas Berg wears 14, not 9, and didn't come on until 63'.
+      p1, taken at about 30'
+        "Berg (9) applauds."
+        wrong number: Jonas Berg wears 14, not 9, and didn't come on until 63'.
 
-        p2, taken at about 30'
-          "Albers (9) applauds."
-          wrong number: Nico Albers wears 12, not 9, and was an unused substitute.
+      p2, taken at about 30'
+        "Albers (9) applauds."
+        wrong number: Nico Albers wears 12, not 9, and was an unused substitute.
 
-        p3, taken at about 30'
-          "Silvera (14) applauds."
-          wrong number: Marco Silvera wears 9, not 14.
-            suggest: No. 9
+      p3, taken at about 30'
+        "Silvera (14) applauds."
+        wrong number: Marco Silvera wears 9, not 14.
+          suggest: No. 9
 
-        p4, taken at about 70'
-          "Silvera (14) applauds."
-          wrong number: Marco Silvera wears 9, not 14, and had been substituted at 63'.
+      p4, taken at about 70'
+        "Silvera (14) applauds."
+        wrong number: Marco Silvera wears 9, not 14, and had been substituted at 63'.
 
-        p5, taken at about 70'
-          "Silvera (14) watches from the bench."
-          wrong number: Marco Silvera wears 9, not 14.
-            suggest: No. 9
+      p5, taken at about 70'
+        "Silvera (14) watches from the bench."
+        wrong number: Marco Silvera wears 9, not 14.
+          suggest: No. 9
 
-        p6, taken at about 83'
-          "Reed (5) applauds."
-          wrong number: Tom Reed wears 4, not 5, and had been sent off at 71'.
+      p6, taken at about 83'
+        "Reed (5) applauds."
+        wrong number: Tom Reed wears 4, not 5, and had been sent off at 71'.
 
-        p7, taken after the match
-          "Silvera (14) applauds."
-          wrong number: Marco Silvera wears 9, not 14.
-            suggest: No. 9
+      p7, taken after the match
+        "Silvera (14) applauds."
+        wrong number: Marco Silvera wears 9, not 14.
+          suggest: No. 9
 
-      7 of 10 captions to correct.
+    7 of 10 captions to correct.
 
-      """
-  })
+    """
 }
 
-test "the touchline and a position after the name don't excuse play" with scenarios {
+test "the touchline and a position after the name don't excuse play" {
   rows = """
     p1,A,2026-05-09 15:29:30,Silvera controls the ball on the touchline.
     p2,A,2026-05-09 16:40:00,Silvera controls the ball on the touchline.
@@ -479,35 +455,33 @@ test "the touchline and a position after the name don't excuse play" with scenar
     p7,A,2026-05-09 16:40:25,Silvera applauds on the touchline.
     """
 
-  scenarios.run(main, autostart: false, () => {
-    result = run_on(anchor_rows + rows)
-    expect result.exit_code == 1
-    expect result.stdout == """
-      Camera A, 10 pictures
-        Its clock is 0:00:19 slow, to within 90 s, going by 3 events.
+  result = run_on(anchor_rows + rows)
+  expect result.exit_code == 1
+  expect result.stdout == """
+    Camera A, 10 pictures
+      Its clock is 0:00:19 slow, to within 90 s, going by 3 events.
 
-        p2, taken at about 83'
-          "Silvera controls the ball on the touchline."
-          impossible identification: Marco Silvera had been substituted at 63'.
-            suggest: Theo Lloyd-Marsh (17) of Harbour City
+      p2, taken at about 83'
+        "Silvera controls the ball on the touchline."
+        impossible identification: Marco Silvera had been substituted at 63'.
+          suggest: Theo Lloyd-Marsh (17) of Harbour City
 
-        p3, taken at about 83'
-          "Silvera is tackled by Mori on the sidelines."
-          impossible identification: Marco Silvera had been substituted at 63'.
-            suggest: Theo Lloyd-Marsh (17) of Harbour City
+      p3, taken at about 83'
+        "Silvera is tackled by Mori on the sidelines."
+        impossible identification: Marco Silvera had been substituted at 63'.
+          suggest: Theo Lloyd-Marsh (17) of Harbour City
 
-        p4, taken at about 83'
-          "Silvera the striker shoots."
-          impossible identification: Marco Silvera had been substituted at 63'.
-            suggest: Theo Lloyd-Marsh (17) of Harbour City
+      p4, taken at about 83'
+        "Silvera the striker shoots."
+        impossible identification: Marco Silvera had been substituted at 63'.
+          suggest: Theo Lloyd-Marsh (17) of Harbour City
 
-      3 of 10 captions to correct.
+    3 of 10 captions to correct.
 
-      """
-  })
+    """
 }
 
-test "plain wordings of play are checked, for both players" with scenarios {
+test "plain wordings of play are checked, for both players" {
   rows = """
     p1,A,2026-05-09 16:40:00,Marco Silvera of Harbour City battles for possession with Kenji Mori of Northgate Rovers.
     p2,A,2026-05-09 16:40:05,Silvera goes for a header.
@@ -519,55 +493,53 @@ test "plain wordings of play are checked, for both players" with scenarios {
     p8,A,2026-05-09 16:40:40,Silvera watches from the bench as Mori holds off Long.
     """
 
-  scenarios.run(main, autostart: false, () => {
-    result = run_on(anchor_rows + rows)
-    expect result.exit_code == 1
-    expect result.stdout == """
-      Camera A, 11 pictures
-        Its clock is 0:00:19 slow, to within 90 s, going by 3 events.
+  result = run_on(anchor_rows + rows)
+  expect result.exit_code == 1
+  expect result.stdout == """
+    Camera A, 11 pictures
+      Its clock is 0:00:19 slow, to within 90 s, going by 3 events.
 
-        p1, taken at about 83'
-          "Marco Silvera of Harbour City battles for possession with Kenji Mori of Northgate Rovers."
-          impossible identification: Marco Silvera had been substituted at 63'.
-            suggest: Theo Lloyd-Marsh (17) of Harbour City
+      p1, taken at about 83'
+        "Marco Silvera of Harbour City battles for possession with Kenji Mori of Northgate Rovers."
+        impossible identification: Marco Silvera had been substituted at 63'.
+          suggest: Theo Lloyd-Marsh (17) of Harbour City
 
-        p2, taken at about 83'
-          "Silvera goes for a header."
-          impossible identification: Marco Silvera had been substituted at 63'.
-            suggest: Theo Lloyd-Marsh (17) of Harbour City
+      p2, taken at about 83'
+        "Silvera goes for a header."
+        impossible identification: Marco Silvera had been substituted at 63'.
+          suggest: Theo Lloyd-Marsh (17) of Harbour City
 
-        p3, taken at about 83'
-          "Silvera attempts a shot."
-          impossible identification: Marco Silvera had been substituted at 63'.
-            suggest: Theo Lloyd-Marsh (17) of Harbour City
+      p3, taken at about 83'
+        "Silvera attempts a shot."
+        impossible identification: Marco Silvera had been substituted at 63'.
+          suggest: Theo Lloyd-Marsh (17) of Harbour City
 
-        p4, taken at about 83'
-          "Mori holds off Silvera."
-          impossible identification: Marco Silvera had been substituted at 63'.
-            suggest: Theo Lloyd-Marsh (17) of Harbour City
+      p4, taken at about 83'
+        "Mori holds off Silvera."
+        impossible identification: Marco Silvera had been substituted at 63'.
+          suggest: Theo Lloyd-Marsh (17) of Harbour City
 
-        p5, taken at about 83'
-          "Marco Silvera of Harbour City on the ball."
-          impossible identification: Marco Silvera had been substituted at 63'.
-            suggest: Theo Lloyd-Marsh (17) of Harbour City
+      p5, taken at about 83'
+        "Marco Silvera of Harbour City on the ball."
+        impossible identification: Marco Silvera had been substituted at 63'.
+          suggest: Theo Lloyd-Marsh (17) of Harbour City
 
-        p6, taken at about 83'
-          "Mori is put under pressure by Silvera."
-          impossible identification: Marco Silvera had been substituted at 63'.
-            suggest: Theo Lloyd-Marsh (17) of Harbour City
+      p6, taken at about 83'
+        "Mori is put under pressure by Silvera."
+        impossible identification: Marco Silvera had been substituted at 63'.
+          suggest: Theo Lloyd-Marsh (17) of Harbour City
 
-        p7, taken at about 83'
-          "Mori controls the ball under pressure from Silvera."
-          impossible identification: Marco Silvera had been substituted at 63'.
-            suggest: Theo Lloyd-Marsh (17) of Harbour City
+      p7, taken at about 83'
+        "Mori controls the ball under pressure from Silvera."
+        impossible identification: Marco Silvera had been substituted at 63'.
+          suggest: Theo Lloyd-Marsh (17) of Harbour City
 
-      7 of 11 captions to correct.
+    7 of 11 captions to correct.
 
-      """
-  })
+    """
 }
 
-test "a misspelt name is reported if it's given with its team" with scenarios {
+test "a misspelt name is reported if it's given with its team" {
   rows = """
     p1,A,2026-05-09 15:29:30,Harbour City's Chidi Okafur reacts.
     p2,A,2026-05-09 15:29:35,Harbour's Slivera celebrates.
@@ -577,51 +549,47 @@ test "a misspelt name is reported if it's given with its team" with scenarios {
     p6,A,2026-05-09 16:40:00,Marco Slivera of Harbour City celebrates.
     """
 
-  scenarios.run(main, autostart: false, () => {
-    result = run_on(anchor_rows + rows)
-    expect result.exit_code == 1
-    expect result.stdout == """
-      Camera A, 9 pictures
-        Its clock is 0:00:19 slow, to within 90 s, going by 3 events.
+  result = run_on(anchor_rows + rows)
+  expect result.exit_code == 1
+  expect result.stdout == """
+    Camera A, 9 pictures
+      Its clock is 0:00:19 slow, to within 90 s, going by 3 events.
 
-        p1, taken at about 30'
-          "Harbour City's Chidi Okafur reacts."
-          impossible identification: Chidi Okafur isn't in either lineup.
-            suggest: Chidi Okafor (7) of Harbour City
+      p1, taken at about 30'
+        "Harbour City's Chidi Okafur reacts."
+        impossible identification: Chidi Okafur isn't in either lineup.
+          suggest: Chidi Okafor (7) of Harbour City
 
-        p2, taken at about 30'
-          "Harbour's Slivera celebrates."
-          impossible identification: Slivera isn't in either lineup.
-            suggest: Marco Silvera (9) of Harbour City
+      p2, taken at about 30'
+        "Harbour's Slivera celebrates."
+        impossible identification: Slivera isn't in either lineup.
+          suggest: Marco Silvera (9) of Harbour City
 
-        p6, taken at about 83'
-          "Marco Slivera of Harbour City celebrates."
-          impossible identification: Marco Slivera isn't in either lineup.
+      p6, taken at about 83'
+        "Marco Slivera of Harbour City celebrates."
+        impossible identification: Marco Slivera isn't in either lineup.
 
-      3 of 9 captions to correct.
+    3 of 9 captions to correct.
 
-      """
-  })
+    """
 }
 
-fn refused(message: Str) -> CommandResult {
+pub fn refused(message: Str) -> CommandResult {
   CommandResult { exit_code: 2, stderr: "captions: photos.csv: {message}\n" }
 }
 
-test "a sync frame needs a time, and a minute that was played" with scenarios {
+test "a sync frame needs a time, and a minute that was played" {
   rows = """
     p1,Lee,2026-05-09 15:23:00,Marco Silvera scores.,23
     p2,Lee,2026-05-09 15:50:00,Ben Long shoots.,45+9
     """
 
-  scenarios.run(main, autostart: false, () => {
-    expect run_synced(rows) == refused("line 3: none of the periods has a minute 45+9")
-    expect run_synced("p1,Lee,,Marco Silvera scores.,23")
-      == refused("line 2: a sync frame needs a time")
-  })
+  expect run_synced(rows) == refused("line 3: none of the periods has a minute 45+9")
+  expect run_synced("p1,Lee,,Marco Silvera scores.,23")
+    == refused("line 2: a sync frame needs a time")
 }
 
-test "a picture of the time fixes a clock, without events" with scenarios {
+test "a picture of the time fixes a clock, without events" {
   rows = """
     s1,Lee,2026-05-09 14:34:00,,2026-05-09 14:30:00
     p1,Lee,2026-05-09 15:27:00,Marco Silvera scores to make it 1-0.,
@@ -630,40 +598,38 @@ test "a picture of the time fixes a clock, without events" with scenarios {
     p4,Lee,2026-05-09 16:44:00,Tom Reed tackles Ben Long.,
     """
 
-  scenarios.run(main, autostart: false, () => {
-    result = run_synced(rows, " --all")
-    expect result.exit_code == 1
-    expect result.stdout == """
-      Camera Lee, 5 pictures
-        Its clock is 0:04:00 fast, to within 10 s, going by 1 sync frame.
+  result = run_synced(rows, " --all")
+  expect result.exit_code == 1
+  expect result.stdout == """
+    Camera Lee, 5 pictures
+      Its clock is 0:04:00 fast, to within 10 s, going by 1 sync frame.
 
-        s1, taken before kickoff
-          ""
+      s1, taken before kickoff
+        ""
 
-        p1, taken at about 23': goal by Marco Silvera (23')
-          "Marco Silvera scores to make it 1-0."
+      p1, taken at about 23': goal by Marco Silvera (23')
+        "Marco Silvera scores to make it 1-0."
 
-        p2, taken at about 30'
-          "Ben Long shoots with the score at 2-0."
-          wrong score: The score can only be 1-0 (Harbour City first), not 2-0.
-            suggest: Harbour City 1-0 Northgate Rovers
+      p2, taken at about 30'
+        "Ben Long shoots with the score at 2-0."
+        wrong score: The score can only be 1-0 (Harbour City first), not 2-0.
+          suggest: Harbour City 1-0 Northgate Rovers
 
-        p3, taken at about 65'
-          "Silvera shoots."
-          impossible identification: Marco Silvera had been substituted at 63'.
-            suggest: Jonas Berg (14) of Harbour City
+      p3, taken at about 65'
+        "Silvera shoots."
+        impossible identification: Marco Silvera had been substituted at 63'.
+          suggest: Jonas Berg (14) of Harbour City
 
-        p4, taken at about 82'
-          "Tom Reed tackles Ben Long."
-          impossible identification: Tom Reed had been sent off at 71'.
+      p4, taken at about 82'
+        "Tom Reed tackles Ben Long."
+        impossible identification: Tom Reed had been sent off at 71'.
 
-      3 of 5 captions to correct.
+    3 of 5 captions to correct.
 
-      """
-  })
+    """
 }
 
-test "minutes fix a clock, and a sync frame is checked like any other picture" with scenarios {
+test "minutes fix a clock, and a sync frame is checked like any other picture" {
   rows = """
     o1,Osei,2026-05-09 14:23:00,Marco Silvera scores.,23
     o2,Osei,2026-05-09 14:47:00,Northgate players celebrate.,45+1
@@ -672,42 +638,40 @@ test "minutes fix a clock, and a sync frame is checked like any other picture" w
     k2,Kim,2026-05-09 16:44:00,Ben Long shoots.,
     """
 
-  scenarios.run(main, autostart: false, () => {
-    result = run_synced(rows, " --all")
-    expect result.exit_code == 1
-    expect result.stdout == """
-      Camera Osei, 3 pictures
-        Its clock is 0:59:49 slow, to within 60 s, going by 2 sync frames.
+  result = run_synced(rows, " --all")
+  expect result.exit_code == 1
+  expect result.stdout == """
+    Camera Osei, 3 pictures
+      Its clock is 0:59:49 slow, to within 60 s, going by 2 sync frames.
 
-        o1, taken at about 23': goal by Marco Silvera (23')
-          "Marco Silvera scores."
+      o1, taken at about 23': goal by Marco Silvera (23')
+        "Marco Silvera scores."
 
-        o2, taken at about 45+2'
-          "Northgate players celebrate."
+      o2, taken at about 45+2'
+        "Northgate players celebrate."
 
-        o3, taken at about 70'
-          "Silvera shoots."
-          impossible identification: Marco Silvera had been substituted at 63'.
-            suggest: Jonas Berg (14) of Harbour City
+      o3, taken at about 70'
+        "Silvera shoots."
+        impossible identification: Marco Silvera had been substituted at 63'.
+          suggest: Jonas Berg (14) of Harbour City
 
-      Camera Kim, 2 pictures
-        Its clock is 0:03:51 fast, to within 90 s, going by 1 sync frame.
+    Camera Kim, 2 pictures
+      Its clock is 0:03:51 fast, to within 90 s, going by 1 sync frame.
 
-        k1, taken at about 58': goal by Chidi Okafor (58')
-          "Marco Silvera scores."
-          impossible identification: The record has no goal by Marco Silvera at this time, only at 23'.
-            suggest: Chidi Okafor (7) of Harbour City
+      k1, taken at about 58': goal by Chidi Okafor (58')
+        "Marco Silvera scores."
+        impossible identification: The record has no goal by Marco Silvera at this time, only at 23'.
+          suggest: Chidi Okafor (7) of Harbour City
 
-        k2, taken at about 82'
-          "Ben Long shoots."
+      k2, taken at about 82'
+        "Ben Long shoots."
 
-      2 of 5 captions to correct.
+    2 of 5 captions to correct.
 
-      """
-  })
+    """
 }
 
-test "events that contradict a sync frame leave the clock unfixed" with scenarios {
+test "events that contradict a sync frame leave the clock unfixed" {
   rows = """
     s1,Lee,2026-05-09 14:30:00,,2026-05-09 13:30:00
     a1,Lee,2026-05-09 15:12:00,Tom Reed is booked.,
@@ -720,28 +684,26 @@ test "events that contradict a sync frame leave the clock unfixed" with scenario
     p2,Osei,2026-05-09 16:23:00,Silvera shoots.,
     """
 
-  scenarios.run(main, autostart: false, () => {
-    result = run_synced(rows)
-    expect result.exit_code == 1
-    expect result.stdout == """
-      Camera Lee, 4 pictures
-        Time-based checks are unavailable: 2 identifiable events contradict its sync frames.
+  result = run_synced(rows)
+  expect result.exit_code == 1
+  expect result.stdout == """
+    Camera Lee, 4 pictures
+      Time-based checks are unavailable: 2 identifiable events contradict its sync frames.
 
-      Camera Osei, 5 pictures
-        Its clock is 0:00:05 slow, to within 10 s, going by 1 sync frame.
+    Camera Osei, 5 pictures
+      Its clock is 0:00:05 slow, to within 10 s, going by 1 sync frame.
 
-        p2, taken at about 65'
-          "Silvera shoots."
-          impossible identification: Marco Silvera had been substituted at 63'.
-            suggest: Jonas Berg (14) of Harbour City
+      p2, taken at about 65'
+        "Silvera shoots."
+        impossible identification: Marco Silvera had been substituted at 63'.
+          suggest: Jonas Berg (14) of Harbour City
 
-      1 of 9 captions to correct. Time-based checks were unavailable for 4.
+    1 of 9 captions to correct. Time-based checks were unavailable for 4.
 
-      """
-  })
+    """
 }
 
-test "a link sets a clock from another camera's, however that was fixed" with scenarios {
+test "a link sets a clock from another camera's, however that was fixed" {
   rows = """
     r1,Remote,2026-05-09 03:00:00,The ball hits the net.,Lee/a2
     r2,Remote,2026-05-09 04:04:30,Silvera shoots.,
@@ -753,51 +715,47 @@ test "a link sets a clock from another camera's, however that was fixed" with sc
     w2,Wide,2026-05-09 16:41:00,Tom Reed shoots.,
     """
 
-  scenarios.run(main, autostart: false, () => {
-    result = run_synced(rows)
-    expect result.exit_code == 1
-    expect result.stdout == """
-      Camera Remote, 2 pictures
-        Its clock is 12:23:19 slow, to within 95 s, going by 1 sync frame.
+  result = run_synced(rows)
+  expect result.exit_code == 1
+  expect result.stdout == """
+    Camera Remote, 2 pictures
+      Its clock is 12:23:19 slow, to within 95 s, going by 1 sync frame.
 
-        r2, taken at about 70'
-          "Silvera shoots."
-          impossible identification: Marco Silvera had been substituted at 63'.
-            suggest: Jonas Berg (14) of Harbour City
+      r2, taken at about 70'
+        "Silvera shoots."
+        impossible identification: Marco Silvera had been substituted at 63'.
+          suggest: Jonas Berg (14) of Harbour City
 
-      Camera Lee, 3 pictures
-        Its clock is 0:00:19 slow, to within 90 s, going by 3 events.
+    Camera Lee, 3 pictures
+      Its clock is 0:00:19 slow, to within 90 s, going by 3 events.
 
-      Camera Tele, 1 picture
-        Its clock is 0:00:00 fast, to within 10 s, going by 1 sync frame.
+    Camera Tele, 1 picture
+      Its clock is 0:00:00 fast, to within 10 s, going by 1 sync frame.
 
-      Camera Wide, 2 pictures
-        Its clock is 0:01:00 fast, to within 15 s, going by 1 sync frame.
+    Camera Wide, 2 pictures
+      Its clock is 0:01:00 fast, to within 15 s, going by 1 sync frame.
 
-        w2, taken at about 82'
-          "Tom Reed shoots."
-          impossible identification: Tom Reed had been sent off at 71'.
+      w2, taken at about 82'
+        "Tom Reed shoots."
+        impossible identification: Tom Reed had been sent off at 71'.
 
-      2 of 8 captions to correct.
+    2 of 8 captions to correct.
 
-      """
-  })
+    """
 }
 
-test "a link to a camera that has a link is refused" with scenarios {
+test "a link to a camera that has a link is refused" {
   rows = """
     p1,Lee,2026-05-09 15:23:00,Marco Silvera scores.,23
     o1,Osei,2026-05-09 15:24:00,Ben Long shoots.,Lee/p1
     r1,Remote,2026-05-09 15:25:00,Ben Long shoots.,Osei/o1
     """
 
-  scenarios.run(main, autostart: false, () => {
-    expect run_synced(rows)
-      == refused(`line 4: the link "Osei/o1" is to a camera that has a link itself`)
-  })
+  expect run_synced(rows)
+    == refused(`line 4: the link "Osei/o1" is to a camera that has a link itself`)
 }
 
-test "sync frames that disagree are named, and so are the links that can't be used" with scenarios {
+test "sync frames that disagree are named, and so are the links that can't be used" {
   rows = """
     o1,Osei,2026-05-09 15:00:00,,2026-05-09 15:00:00
     o2,Osei,2026-05-09 15:23:00,Marco Silvera (7) scores.,23
@@ -809,38 +767,36 @@ test "sync frames that disagree are named, and so are the links that can't be us
     w2,Wide,2026-05-09 16:27:30,Silvera shoots.,2026-05-09 16:27:00
     """
 
-  scenarios.run(main, autostart: false, () => {
-    result = run_synced(rows)
-    expect result.exit_code == 1
-    expect result.stdout == """
-      Camera Osei, 4 pictures
-        Time-based checks are unavailable: sync frames o1 and o4 disagree.
+  result = run_synced(rows)
+  expect result.exit_code == 1
+  expect result.stdout == """
+    Camera Osei, 4 pictures
+      Time-based checks are unavailable: sync frames o1 and o4 disagree.
 
-        o2, time-based checks unavailable
-          "Marco Silvera (7) scores."
-          wrong number: Marco Silvera wears 9, not 7.
-            suggest: No. 9
+      o2, time-based checks unavailable
+        "Marco Silvera (7) scores."
+        wrong number: Marco Silvera wears 9, not 7.
+          suggest: No. 9
 
-      Camera Remote, 2 pictures
-        Time-based checks are unavailable: its clock needs 3 identifiable events that agree, and has 0.
-        Sync frame r1 wasn't used: the clock of Osei isn't fixed.
+    Camera Remote, 2 pictures
+      Time-based checks are unavailable: its clock needs 3 identifiable events that agree, and has 0.
+      Sync frame r1 wasn't used: the clock of Osei isn't fixed.
 
-      Camera Wide, 2 pictures
-        Its clock is 0:00:30 fast, to within 10 s, going by 1 sync frame.
-        Sync frame w1 wasn't used: the clock of Osei isn't fixed.
+    Camera Wide, 2 pictures
+      Its clock is 0:00:30 fast, to within 10 s, going by 1 sync frame.
+      Sync frame w1 wasn't used: the clock of Osei isn't fixed.
 
-        w2, taken at about 69'
-          "Silvera shoots."
-          impossible identification: Marco Silvera had been substituted at 63'.
-            suggest: Jonas Berg (14) of Harbour City
+      w2, taken at about 69'
+        "Silvera shoots."
+        impossible identification: Marco Silvera had been substituted at 63'.
+          suggest: Jonas Berg (14) of Harbour City
 
-      2 of 8 captions to correct. Time-based checks were unavailable for 6.
+    2 of 8 captions to correct. Time-based checks were unavailable for 6.
 
-      """
-  })
+    """
 }
 
-test "the wearer of a wrong number is offered, for each player who's in play" with scenarios {
+test "the wearer of a wrong number is offered, for each player who's in play" {
   rows = """
     a1,Lee,2026-05-09 15:12:00,Tom Reed is booked.
     a2,Lee,2026-05-09 15:23:00,Marco Silvera scores.
@@ -850,41 +806,39 @@ test "the wearer of a wrong number is offered, for each player who's in play" wi
     a3,Lee,2026-05-09 15:34:00,Idris Kamara is booked.
     """
 
-  scenarios.run(main, autostart: false, () => {
-    result = run_on(rows)
-    expect result.exit_code == 1
-    expect result.stdout == """
-      Camera Lee, 6 pictures
-        Its clock is 0:00:19 slow, to within 90 s, going by 3 events.
+  result = run_on(rows)
+  expect result.exit_code == 1
+  expect result.stdout == """
+    Camera Lee, 6 pictures
+      Its clock is 0:00:19 slow, to within 90 s, going by 3 events.
 
-        p1, taken at about 30'
-          "Marco Silvera (7) shoots."
-          wrong number: Marco Silvera wears 9, not 7.
-            suggest: No. 9
-            or: Chidi Okafor (7) of Harbour City
+      p1, taken at about 30'
+        "Marco Silvera (7) shoots."
+        wrong number: Marco Silvera wears 9, not 7.
+          suggest: No. 9
+          or: Chidi Okafor (7) of Harbour City
 
-        p2, taken at about 30'
-          "Northgate Rovers' #8 Kenji Mori tackles Ben Long (6)."
-          wrong number: Kenji Mori wears 10, not 8.
-            suggest: No. 10
-            or: Emil Novak (8) of Northgate Rovers
+      p2, taken at about 30'
+        "Northgate Rovers' #8 Kenji Mori tackles Ben Long (6)."
+        wrong number: Kenji Mori wears 10, not 8.
+          suggest: No. 10
+          or: Emil Novak (8) of Northgate Rovers
 
-        p3, taken at about 30'
-          "Okafor (9) vies with Weiss (6)."
-          wrong number: Chidi Okafor wears 7, not 9.
-            suggest: No. 7
-            or: Marco Silvera (9) of Harbour City
-          wrong number: Anton Weiss wears 5, not 6.
-            suggest: No. 5
-            or: Kofi Mensah (6) of Northgate Rovers
+      p3, taken at about 30'
+        "Okafor (9) vies with Weiss (6)."
+        wrong number: Chidi Okafor wears 7, not 9.
+          suggest: No. 7
+          or: Marco Silvera (9) of Harbour City
+        wrong number: Anton Weiss wears 5, not 6.
+          suggest: No. 5
+          or: Kofi Mensah (6) of Northgate Rovers
 
-      3 of 6 captions to correct.
+    3 of 6 captions to correct.
 
-      """
-  })
+    """
 }
 
-test "the wearer is from the team that the caption gives, or else the player's own" with scenarios {
+test "the wearer is from the team that the caption gives, or else the player's own" {
   rows = """
     a1,Lee,2026-05-09 15:12:00,Tom Reed is booked.
     a2,Lee,2026-05-09 15:23:00,Marco Silvera scores.
@@ -895,44 +849,41 @@ test "the wearer is from the team that the caption gives, or else the player's o
     a3,Lee,2026-05-09 15:34:00,Idris Kamara is booked.
     """
 
-  scenarios.run(main, autostart: false, () => {
-    result = run_on(rows)
-    expect result.exit_code == 1
-    expect result.stdout == """
-      Camera Lee, 7 pictures
-        Its clock is 0:00:19 slow, to within 90 s, going by 3 events.
+  result = run_on(rows)
+  expect result.exit_code == 1
+  expect result.stdout == """
+    Camera Lee, 7 pictures
+      Its clock is 0:00:19 slow, to within 90 s, going by 3 events.
 
-        p1, taken at about 30'
-          "Northgate Rovers' Marco Silvera (7) shoots."
-          wrong number: Marco Silvera wears 9, not 7.
-            suggest: No. 9
-            or: Rui Pereira (7) of Northgate Rovers
-          wrong team: Marco Silvera plays for Harbour City.
-            suggest: Harbour City
+      p1, taken at about 30'
+        "Northgate Rovers' Marco Silvera (7) shoots."
+        wrong number: Marco Silvera wears 9, not 7.
+          suggest: No. 9
+          or: Rui Pereira (7) of Northgate Rovers
+        wrong team: Marco Silvera plays for Harbour City.
+          suggest: Harbour City
 
-        p2, taken at about 30'
-          "Northgate Rovers' Marco Silvera (9) shoots."
-          wrong team: Marco Silvera plays for Harbour City.
-            suggest: Harbour City
+      p2, taken at about 30'
+        "Northgate Rovers' Marco Silvera (9) shoots."
+        wrong team: Marco Silvera plays for Harbour City.
+          suggest: Harbour City
 
-        p3, taken at about 30'
-          "Harbour City's Pereira (8) shoots."
-          wrong number: João Pereira wears 10, not 8.
-            suggest: No. 10
-            or: Søren Møller (8) of Harbour City
+      p3, taken at about 30'
+        "Harbour City's Pereira (8) shoots."
+        wrong number: João Pereira wears 10, not 8.
+          suggest: No. 10
+          or: Søren Møller (8) of Harbour City
 
-        p4, taken at about 30'
-          "Pereira (8) shoots."
-          wrong number: João Pereira wears 10 and Rui Pereira wears 7, not 8.
+      p4, taken at about 30'
+        "Pereira (8) shoots."
+        wrong number: João Pereira wears 10 and Rui Pereira wears 7, not 8.
 
-      4 of 7 captions to correct.
+    4 of 7 captions to correct.
 
-      """
-  })
+    """
 }
 
-test "no wearer is offered without play, for a number that nobody has, or if they're named"
-    with scenarios {
+test "no wearer is offered without play, for a number that nobody has, or if they're named" {
   rows = """
     a1,Lee,2026-05-09 15:12:00,Tom Reed is booked.
     a2,Lee,2026-05-09 15:23:00,Marco Silvera scores.
@@ -944,47 +895,45 @@ test "no wearer is offered without play, for a number that nobody has, or if the
     p5,Lee,2026-05-09 15:34:05,Idris Kamara (6) is booked.
     """
 
-  scenarios.run(main, autostart: false, () => {
-    result = run_on(rows)
-    expect result.exit_code == 1
-    expect result.stdout == """
-      Camera Lee, 8 pictures
-        Its clock is 0:00:17 slow, to within 92 s, going by 3 events.
+  result = run_on(rows)
+  expect result.exit_code == 1
+  expect result.stdout == """
+    Camera Lee, 8 pictures
+      Its clock is 0:00:17 slow, to within 92 s, going by 3 events.
 
-        p1, taken at about 24': goal by Marco Silvera (23')
-          "Marco Silvera (7) scores."
-          wrong number: Marco Silvera wears 9, not 7.
-            suggest: No. 9
+      p1, taken at about 24': goal by Marco Silvera (23')
+        "Marco Silvera (7) scores."
+        wrong number: Marco Silvera wears 9, not 7.
+          suggest: No. 9
 
-        p2, taken at about 30'
-          "Marco Silvera (23) shoots."
-          wrong number: Marco Silvera wears 9, not 23.
-            suggest: No. 9
+      p2, taken at about 30'
+        "Marco Silvera (23) shoots."
+        wrong number: Marco Silvera wears 9, not 23.
+          suggest: No. 9
 
-        p3, taken at about 30'
-          "Long (7) tackles Okafor (6)."
-          wrong number: Ben Long wears 6, not 7.
-            suggest: No. 6
-          wrong number: Chidi Okafor wears 7, not 6.
-            suggest: No. 7
+      p3, taken at about 30'
+        "Long (7) tackles Okafor (6)."
+        wrong number: Ben Long wears 6, not 7.
+          suggest: No. 6
+        wrong number: Chidi Okafor wears 7, not 6.
+          suggest: No. 7
 
-        p4, taken at about 30'
-          "Marco Silvera (7) smiles."
-          wrong number: Marco Silvera wears 9, not 7.
-            suggest: No. 9
+      p4, taken at about 30'
+        "Marco Silvera (7) smiles."
+        wrong number: Marco Silvera wears 9, not 7.
+          suggest: No. 9
 
-        p5, taken at about 35': yellow card for Idris Kamara (34')
-          "Idris Kamara (6) is booked."
-          wrong number: Idris Kamara wears 5, not 6.
-            suggest: No. 5
+      p5, taken at about 35': yellow card for Idris Kamara (34')
+        "Idris Kamara (6) is booked."
+        wrong number: Idris Kamara wears 5, not 6.
+          suggest: No. 5
 
-      5 of 8 captions to correct.
+    5 of 8 captions to correct.
 
-      """
-  })
+    """
 }
 
-test "a substitute is offered only once they've come on" with scenarios {
+test "a substitute is offered only once they've come on" {
   rows = """
     a1,Lee,2026-05-09 15:12:00,Tom Reed is booked.
     a2,Lee,2026-05-09 15:23:00,Marco Silvera scores.
@@ -995,42 +944,40 @@ test "a substitute is offered only once they've come on" with scenarios {
     p4,Lee,2026-05-09 16:45:00,Long (17) shoots.
     """
 
-  scenarios.run(main, autostart: false, () => {
-    result = run_on(rows)
-    expect result.exit_code == 1
-    expect result.stdout == """
-      Camera Lee, 7 pictures
-        Its clock is 0:00:19 slow, to within 90 s, going by 3 events.
+  result = run_on(rows)
+  expect result.exit_code == 1
+  expect result.stdout == """
+    Camera Lee, 7 pictures
+      Its clock is 0:00:19 slow, to within 90 s, going by 3 events.
 
-        p1, taken at about 30'
-          "Long (12) shoots."
-          wrong number: Ben Long wears 6, not 12.
-            suggest: No. 6
+      p1, taken at about 30'
+        "Long (12) shoots."
+        wrong number: Ben Long wears 6, not 12.
+          suggest: No. 6
 
-        p2, taken at about 30'
-          "Long (17) shoots."
-          wrong number: Ben Long wears 6, not 17.
-            suggest: No. 6
+      p2, taken at about 30'
+        "Long (17) shoots."
+        wrong number: Ben Long wears 6, not 17.
+          suggest: No. 6
 
-        p3, taken at about 70'
-          "Mori (15) shoots."
-          wrong number: Kenji Mori wears 10, not 15.
-            suggest: No. 10
-            or: Omar Haddad (15) of Northgate Rovers
+      p3, taken at about 70'
+        "Mori (15) shoots."
+        wrong number: Kenji Mori wears 10, not 15.
+          suggest: No. 10
+          or: Omar Haddad (15) of Northgate Rovers
 
-        p4, taken at about 88'
-          "Long (17) shoots."
-          wrong number: Ben Long wears 6, not 17.
-            suggest: No. 6
-            or: Theo Lloyd-Marsh (17) of Harbour City
+      p4, taken at about 88'
+        "Long (17) shoots."
+        wrong number: Ben Long wears 6, not 17.
+          suggest: No. 6
+          or: Theo Lloyd-Marsh (17) of Harbour City
 
-      4 of 7 captions to correct.
+    4 of 7 captions to correct.
 
-      """
-  })
+    """
 }
 
-test "the wearer is offered without a time too" with scenarios {
+test "the wearer is offered without a time too" {
   rows = """
     p1,Lee,,Long (8) shoots.
     p2,Lee,2026-05-09 15:29:30,Mori (6) tackles Okafor.
@@ -1038,75 +985,71 @@ test "the wearer is offered without a time too" with scenarios {
     p4,Lee,2026-05-09 15:29:32,Long (17) shoots.
     """
 
-  scenarios.run(main, autostart: false, () => {
-    result = run_on(rows)
-    expect result.exit_code == 1
-    expect result.stdout == """
-      Camera Lee, 4 pictures
-        Time-based checks are unavailable: its clock needs 3 identifiable events that agree, and has 0.
+  result = run_on(rows)
+  expect result.exit_code == 1
+  expect result.stdout == """
+    Camera Lee, 4 pictures
+      Time-based checks are unavailable: its clock needs 3 identifiable events that agree, and has 0.
 
-        p1, time-based checks unavailable
-          "Long (8) shoots."
-          wrong number: Ben Long wears 6, not 8.
-            suggest: No. 6
-            or: Søren Møller (8) of Harbour City
+      p1, time-based checks unavailable
+        "Long (8) shoots."
+        wrong number: Ben Long wears 6, not 8.
+          suggest: No. 6
+          or: Søren Møller (8) of Harbour City
 
-        p2, time-based checks unavailable
-          "Mori (6) tackles Okafor."
-          wrong number: Kenji Mori wears 10, not 6.
-            suggest: No. 10
-            or: Kofi Mensah (6) of Northgate Rovers
+      p2, time-based checks unavailable
+        "Mori (6) tackles Okafor."
+        wrong number: Kenji Mori wears 10, not 6.
+          suggest: No. 10
+          or: Kofi Mensah (6) of Northgate Rovers
 
-        p3, time-based checks unavailable
-          "Mori (18) shoots."
-          wrong number: Kenji Mori wears 10, not 18.
-            suggest: No. 10
+      p3, time-based checks unavailable
+        "Mori (18) shoots."
+        wrong number: Kenji Mori wears 10, not 18.
+          suggest: No. 10
 
-        p4, time-based checks unavailable
-          "Long (17) shoots."
-          wrong number: Ben Long wears 6, not 17.
-            suggest: No. 6
-            or: Theo Lloyd-Marsh (17) of Harbour City
+      p4, time-based checks unavailable
+        "Long (17) shoots."
+        wrong number: Ben Long wears 6, not 17.
+          suggest: No. 6
+          or: Theo Lloyd-Marsh (17) of Harbour City
 
-      4 of 4 captions to correct. Time-based checks were unavailable for 4.
+    4 of 4 captions to correct. Time-based checks were unavailable for 4.
 
-      """
-  })
+    """
 }
 
-test "the wearer is offered in an agency's caption" with scenarios {
+test "the wearer is offered in an agency's caption" {
   rows = """
     s1,Lee,2026-05-09 14:34:00,,2026-05-09 14:30:00
     p1,Lee,2026-05-09 15:33:30,"Soccer Football - Coastal League - Quay Road, Porthaven - May 9, 2026 Harbour City's Ben Long (7, L) in action with Northgate Rovers' Kenji Mori (R). REUTERS/Jo Lee",
     p2,Lee,2026-05-09 15:33:40,Ben Long (6) shoots.,
     """
 
-  scenarios.run(main, autostart: false, () => {
-    result = run_synced(rows, " --all")
-    expect result.exit_code == 1
-    expect result.stdout == """
-      Camera Lee, 3 pictures
-        Its clock is 0:04:00 fast, to within 10 s, going by 1 sync frame.
+  result = run_synced(rows, " --all")
+  expect result.exit_code == 1
+  expect result.stdout == """
+    Camera Lee, 3 pictures
+      Its clock is 0:04:00 fast, to within 10 s, going by 1 sync frame.
 
-        s1, taken before kickoff
-          ""
+      s1, taken before kickoff
+        ""
 
-        p1, taken at about 30'
-          "Soccer Football - Coastal League - Quay Road, Porthaven - May 9, 2026 Harbour City's Ben Long (7, L) in action with Northgate Rovers' Kenji Mori (R). REUTERS/Jo Lee"
-          wrong number: Ben Long wears 6, not 7.
-            suggest: No. 6
-            or: Chidi Okafor (7) of Harbour City
+      p1, taken at about 30'
+        "Soccer Football - Coastal League - Quay Road, Porthaven - May 9, 2026 Harbour City's Ben Long (7, L) in action with Northgate Rovers' Kenji Mori (R). REUTERS/Jo Lee"
+        wrong number: Ben Long wears 6, not 7.
+          suggest: No. 6
+          or: Chidi Okafor (7) of Harbour City
 
-        p2, taken at about 30'
-          "Ben Long (6) shoots."
+      p2, taken at about 30'
+        "Ben Long (6) shoots."
 
-      1 of 3 captions to correct.
+    1 of 3 captions to correct.
 
-      """
-  })
+    """
 }
 
-test "a right score from another moment is left alone" with scenarios {
+test "a right score from another moment is left alone" {
   rows = """
     s,Lee,2026-05-09 14:30:00,,2026-05-09 14:30:00
     p1,Lee,2026-05-09 15:39:50,Just before half-time Harbour lead 1-0.,
@@ -1118,20 +1061,18 @@ test "a right score from another moment is left alone" with scenarios {
     p7,Lee,2026-05-09 16:39:40,Harbour lead 2-1 just before full time.,
     """
 
-  scenarios.run(main, autostart: false, () => {
-    result = run_synced(rows)
-    expect result.exit_code == 0
-    expect result.stdout == """
-      Camera Lee, 8 pictures
-        Its clock is 0:00:00 fast, to within 10 s, going by 1 sync frame.
+  result = run_synced(rows)
+  expect result.exit_code == 0
+  expect result.stdout == """
+    Camera Lee, 8 pictures
+      Its clock is 0:00:00 fast, to within 10 s, going by 1 sync frame.
 
-      0 of 8 captions to correct.
+    0 of 8 captions to correct.
 
-      """
-  })
+    """
 }
 
-test "a score that the match never had, or a result, is still reported" with scenarios {
+test "a score that the match never had, or a result, is still reported" {
   rows = """
     s,Lee,2026-05-09 14:30:00,,2026-05-09 14:30:00
     p1,Lee,2026-05-09 15:50:00,The teams go in with a 0-0 draw at half-time.,
@@ -1142,48 +1083,46 @@ test "a score that the match never had, or a result, is still reported" with sce
     p6,Lee,2026-05-09 17:00:00,Harbour celebrate their 2-1 win after full time.,
     """
 
-  scenarios.run(main, autostart: false, () => {
-    result = run_synced(rows)
-    expect result.exit_code == 1
-    expect result.stdout == """
-      Camera Lee, 7 pictures
-        Its clock is 0:00:00 fast, to within 10 s, going by 1 sync frame.
+  result = run_synced(rows)
+  expect result.exit_code == 1
+  expect result.stdout == """
+    Camera Lee, 7 pictures
+      Its clock is 0:00:00 fast, to within 10 s, going by 1 sync frame.
 
-        p1, taken at half-time
-          "The teams go in with a 0-0 draw at half-time."
-          wrong score: The half-time score was 1-1 (Harbour City first), not 0-0.
-            suggest: Harbour City 1-1 Northgate Rovers
+      p1, taken at half-time
+        "The teams go in with a 0-0 draw at half-time."
+        wrong score: The half-time score was 1-1 (Harbour City first), not 0-0.
+          suggest: Harbour City 1-1 Northgate Rovers
 
-        p2, taken at about 58': goal by Chidi Okafor (58')
-          "Okafor scores to make it 3-1 just after half-time."
-          wrong score: The goal made it 2-1 (Harbour City first), not 3-1.
-            suggest: Harbour City 2-1 Northgate Rovers
+      p2, taken at about 58': goal by Chidi Okafor (58')
+        "Okafor scores to make it 3-1 just after half-time."
+        wrong score: The goal made it 2-1 (Harbour City first), not 3-1.
+          suggest: Harbour City 2-1 Northgate Rovers
 
-        p3, taken at about 70'
-          "After the break Harbour lead 3-0."
-          wrong score: The score can only be 0-0 or 1-0 or 1-1 or 2-1 or 3-1 (Harbour City first), not 3-0 to Harbour City.
+      p3, taken at about 70'
+        "After the break Harbour lead 3-0."
+        wrong score: The score can only be 0-0 or 1-0 or 1-1 or 2-1 or 3-1 (Harbour City first), not 3-0 to Harbour City.
 
-        p4, taken at about 70'
-          "Harbour lead 1-0."
-          wrong score: The score can only be 2-1 (Harbour City first), not 1-0 to Harbour City.
-            suggest: Harbour City 2-1 Northgate Rovers
+      p4, taken at about 70'
+        "Harbour lead 1-0."
+        wrong score: The score can only be 2-1 (Harbour City first), not 1-0 to Harbour City.
+          suggest: Harbour City 2-1 Northgate Rovers
 
-        p5, taken at about 80'
-          "They went 2-0 up in the first half."
-          wrong score: The score can only be 0-0 or 1-0 or 1-1 or 2-1 or 3-1 (Harbour City first), not 2-0.
+      p5, taken at about 80'
+        "They went 2-0 up in the first half."
+        wrong score: The score can only be 0-0 or 1-0 or 1-1 or 2-1 or 3-1 (Harbour City first), not 2-0.
 
-        p6, taken after the match
-          "Harbour celebrate their 2-1 win after full time."
-          wrong score: The final score was 3-1 (Harbour City first), not 2-1.
-            suggest: Harbour City 3-1 Northgate Rovers
+      p6, taken after the match
+        "Harbour celebrate their 2-1 win after full time."
+        wrong score: The final score was 3-1 (Harbour City first), not 2-1.
+          suggest: Harbour City 3-1 Northgate Rovers
 
-      6 of 7 captions to correct.
+    6 of 7 captions to correct.
 
-      """
-  })
+    """
 }
 
-test "a goal that's mentioned beside the pictured one is an earlier one" with scenarios {
+test "a goal that's mentioned beside the pictured one is an earlier one" {
   rows = """
     p1,Lee,2026-05-09 15:22:50,Silvera scores.,
     p2,Lee,2026-05-09 15:45:50,Ibanez scores to cancel out Silvera's opener.,
@@ -1191,20 +1130,18 @@ test "a goal that's mentioned beside the pictured one is an earlier one" with sc
     p4,Lee,2026-05-09 16:15:40,Okafor heads in to make it 2-1 after Ibanez's equaliser.,
     """
 
-  scenarios.run(main, autostart: false, () => {
-    result = run_synced(rows)
-    expect result.exit_code == 0
-    expect result.stdout == """
-      Camera Lee, 4 pictures
-        Its clock is 0:00:29 slow, to within 90 s, going by 3 events.
+  result = run_synced(rows)
+  expect result.exit_code == 0
+  expect result.stdout == """
+    Camera Lee, 4 pictures
+      Its clock is 0:00:29 slow, to within 90 s, going by 3 events.
 
-      0 of 4 captions to correct.
+    0 of 4 captions to correct.
 
-      """
-  })
+    """
 }
 
-test "an earlier goal is reported only if its player never scored" with scenarios {
+test "an earlier goal is reported only if its player never scored" {
   rows = """
     s,Lee,2026-05-09 14:30:00,,2026-05-09 14:30:00
     p1,Lee,2026-05-09 15:45:50,Ibanez scores to cancel out Long's opener.,
@@ -1213,39 +1150,37 @@ test "an earlier goal is reported only if its player never scored" with scenario
     p4,Lee,2026-05-09 16:15:40,Harbour celebrate Silvera's goal.,
     """
 
-  scenarios.run(main, autostart: false, () => {
-    result = run_synced(rows)
-    expect result.exit_code == 1
-    expect result.stdout == """
-      Camera Lee, 5 pictures
-        Its clock is 0:00:00 fast, to within 10 s, going by 1 sync frame.
+  result = run_synced(rows)
+  expect result.exit_code == 1
+  expect result.stdout == """
+    Camera Lee, 5 pictures
+      Its clock is 0:00:00 fast, to within 10 s, going by 1 sync frame.
 
-        p1, taken at about 45+1': goal by Andrés Ibáñez (45+1')
-          "Ibanez scores to cancel out Long's opener."
-          impossible identification: The record has no goal by Ben Long.
+      p1, taken at about 45+1': goal by Andrés Ibáñez (45+1')
+        "Ibanez scores to cancel out Long's opener."
+        impossible identification: The record has no goal by Ben Long.
 
-        p2, taken at about 45+1': goal by Andrés Ibáñez (45+1')
-          "Mori scores to cancel out Silvera's opener."
-          impossible identification: The record has no goal by Kenji Mori.
-            suggest: Andrés Ibáñez (9) of Northgate Rovers
+      p2, taken at about 45+1': goal by Andrés Ibáñez (45+1')
+        "Mori scores to cancel out Silvera's opener."
+        impossible identification: The record has no goal by Kenji Mori.
+          suggest: Andrés Ibáñez (9) of Northgate Rovers
 
-        p3, taken at about 58': goal by Chidi Okafor (58')
-          "Okafor scores to make it 1-1 after Ibanez's equaliser."
-          wrong score: The goal made it 2-1 (Harbour City first), not 1-1.
-            suggest: Harbour City 2-1 Northgate Rovers
+      p3, taken at about 58': goal by Chidi Okafor (58')
+        "Okafor scores to make it 1-1 after Ibanez's equaliser."
+        wrong score: The goal made it 2-1 (Harbour City first), not 1-1.
+          suggest: Harbour City 2-1 Northgate Rovers
 
-        p4, taken at about 58': goal by Chidi Okafor (58')
-          "Harbour celebrate Silvera's goal."
-          impossible identification: The record has no goal by Marco Silvera at this time, only at 23'.
-            suggest: Chidi Okafor (7) of Harbour City
+      p4, taken at about 58': goal by Chidi Okafor (58')
+        "Harbour celebrate Silvera's goal."
+        impossible identification: The record has no goal by Marco Silvera at this time, only at 23'.
+          suggest: Chidi Okafor (7) of Harbour City
 
-      4 of 5 captions to correct.
+    4 of 5 captions to correct.
 
-      """
-  })
+    """
 }
 
-test "a shoot-out's and an aggregate's scores are left alone, and others aren't" with scenarios {
+test "a shoot-out's and an aggregate's scores are left alone, and others aren't" {
   rows = """
     s,Lee,2026-05-09 14:30:00,,2026-05-09 14:30:00
     p1,Lee,2026-05-09 15:22:50,Kamara scores a penalty.,
@@ -1258,35 +1193,33 @@ test "a shoot-out's and an aggregate's scores are left alone, and others aren't"
     p8,Lee,2026-05-09 17:00:00,Harbour celebrate after a 2-2 draw.,
     """
 
-  scenarios.run(main, autostart: false, () => {
-    result = run_synced(rows, record: sample.drawn_json())
-    expect result.exit_code == 1
-    expect result.stdout == """
-      Camera Lee, 9 pictures
-        Its clock is 0:00:00 fast, to within 10 s, going by 1 sync frame.
+  result = run_synced(rows, record: sample.drawn_json())
+  expect result.exit_code == 1
+  expect result.stdout == """
+    Camera Lee, 9 pictures
+      Its clock is 0:00:00 fast, to within 10 s, going by 1 sync frame.
 
-        p1, taken at about 23': goal by Marco Silvera (23')
-          "Kamara scores a penalty."
-          impossible identification: The record has no goal by Idris Kamara.
-            suggest: Marco Silvera (9) of Harbour City
+      p1, taken at about 23': goal by Marco Silvera (23')
+        "Kamara scores a penalty."
+        impossible identification: The record has no goal by Idris Kamara.
+          suggest: Marco Silvera (9) of Harbour City
 
-        p2, taken at about 23': goal by Marco Silvera (23')
-          "Silvera scores to make it 2-0 on the night and 4-3 on aggregate."
-          wrong score: The goal made it 1-0 (Harbour City first), not 2-0.
-            suggest: Harbour City 1-0 Northgate Rovers
+      p2, taken at about 23': goal by Marco Silvera (23')
+        "Silvera scores to make it 2-0 on the night and 4-3 on aggregate."
+        wrong score: The goal made it 1-0 (Harbour City first), not 2-0.
+          suggest: Harbour City 1-0 Northgate Rovers
 
-        p8, taken after the match
-          "Harbour celebrate after a 2-2 draw."
-          wrong score: The final score was 1-1 (Harbour City first), not 2-2.
-            suggest: Harbour City 1-1 Northgate Rovers
+      p8, taken after the match
+        "Harbour celebrate after a 2-2 draw."
+        wrong score: The final score was 1-1 (Harbour City first), not 2-2.
+          suggest: Harbour City 1-1 Northgate Rovers
 
-      3 of 9 captions to correct.
+    3 of 9 captions to correct.
 
-      """
-  })
+    """
 }
 
-test "a result that's given to the wrong team is reported" with scenarios {
+test "a result that's given to the wrong team is reported" {
   rows = """
     s,Lee,2026-05-09 14:30:00,,2026-05-09 14:30:00
     p1,Lee,2026-05-09 16:15:40,Okafor scores to make it 2-1 to Northgate.,
@@ -1296,45 +1229,43 @@ test "a result that's given to the wrong team is reported" with scenarios {
     p5,Lee,2026-05-09 17:00:00,Northgate Rovers defeat Harbour City 3-1.,
     """
 
-  scenarios.run(main, autostart: false, () => {
-    result = run_synced(rows)
-    expect result.exit_code == 1
-    expect result.stdout == """
-      Camera Lee, 6 pictures
-        Its clock is 0:00:00 fast, to within 10 s, going by 1 sync frame.
+  result = run_synced(rows)
+  expect result.exit_code == 1
+  expect result.stdout == """
+    Camera Lee, 6 pictures
+      Its clock is 0:00:00 fast, to within 10 s, going by 1 sync frame.
 
-        p1, taken at about 58': goal by Chidi Okafor (58')
-          "Okafor scores to make it 2-1 to Northgate."
-          wrong score: The goal made it 2-1 (Harbour City first), not 2-1 to Northgate Rovers.
-            suggest: Harbour City 2-1 Northgate Rovers
+      p1, taken at about 58': goal by Chidi Okafor (58')
+        "Okafor scores to make it 2-1 to Northgate."
+        wrong score: The goal made it 2-1 (Harbour City first), not 2-1 to Northgate Rovers.
+          suggest: Harbour City 2-1 Northgate Rovers
 
-        p2, taken after the match
-          "Harbour were beaten 3-1 by Northgate."
-          wrong score: The final score was 3-1 (Harbour City first), not 3-1 to Northgate Rovers.
-            suggest: Harbour City 3-1 Northgate Rovers
+      p2, taken after the match
+        "Harbour were beaten 3-1 by Northgate."
+        wrong score: The final score was 3-1 (Harbour City first), not 3-1 to Northgate Rovers.
+          suggest: Harbour City 3-1 Northgate Rovers
 
-        p3, taken after the match
-          "The match ended 3-1 to Northgate."
-          wrong score: The final score was 3-1 (Harbour City first), not 3-1 to Northgate Rovers.
-            suggest: Harbour City 3-1 Northgate Rovers
+      p3, taken after the match
+        "The match ended 3-1 to Northgate."
+        wrong score: The final score was 3-1 (Harbour City first), not 3-1 to Northgate Rovers.
+          suggest: Harbour City 3-1 Northgate Rovers
 
-        p4, taken after the match
-          "Northgate went on to win 3-1."
-          wrong score: The final score was 3-1 (Harbour City first), not 3-1 to Northgate Rovers.
-            suggest: Harbour City 3-1 Northgate Rovers
+      p4, taken after the match
+        "Northgate went on to win 3-1."
+        wrong score: The final score was 3-1 (Harbour City first), not 3-1 to Northgate Rovers.
+          suggest: Harbour City 3-1 Northgate Rovers
 
-        p5, taken after the match
-          "Northgate Rovers defeat Harbour City 3-1."
-          wrong score: The final score was 3-1 (Harbour City first), not 3-1 to Northgate Rovers.
-            suggest: Harbour City 3-1 Northgate Rovers
+      p5, taken after the match
+        "Northgate Rovers defeat Harbour City 3-1."
+        wrong score: The final score was 3-1 (Harbour City first), not 3-1 to Northgate Rovers.
+          suggest: Harbour City 3-1 Northgate Rovers
 
-      5 of 6 captions to correct.
+    5 of 6 captions to correct.
 
-      """
-  })
+    """
 }
 
-test "the same wordings pass with the teams the right way round" with scenarios {
+test "the same wordings pass with the teams the right way round" {
   rows = """
     s,Lee,2026-05-09 14:30:00,,2026-05-09 14:30:00
     p1,Lee,2026-05-09 16:15:40,Okafor scores to make it 2-1 to Harbour.,
@@ -1347,20 +1278,18 @@ test "the same wordings pass with the teams the right way round" with scenarios 
     p8,Lee,2026-05-09 17:00:00,Fans cheer Harbour's 3-1 defeat of Northgate.,
     """
 
-  scenarios.run(main, autostart: false, () => {
-    result = run_synced(rows)
-    expect result.exit_code == 0
-    expect result.stdout == """
-      Camera Lee, 9 pictures
-        Its clock is 0:00:00 fast, to within 10 s, going by 1 sync frame.
+  result = run_synced(rows)
+  expect result.exit_code == 0
+  expect result.stdout == """
+    Camera Lee, 9 pictures
+      Its clock is 0:00:00 fast, to within 10 s, going by 1 sync frame.
 
-      0 of 9 captions to correct.
+    0 of 9 captions to correct.
 
-      """
-  })
+    """
 }
 
-test "a number doesn't point to an opponent of the team that the caption gives" with scenarios {
+test "a number doesn't point to an opponent of the team that the caption gives" {
   rows = """
     s,Lee,2026-05-09 14:30:00,,2026-05-09 14:30:00
     p1,Lee,,Northgate Rovers' Rui Pereira (7) scores.,
@@ -1369,40 +1298,37 @@ test "a number doesn't point to an opponent of the team that the caption gives" 
     p4,Lee,2026-05-09 16:15:40,Northgate Rovers' Rui Pereira (7) scores.,
     """
 
-  scenarios.run(main, autostart: false, () => {
-    result = run_synced(rows)
-    expect result.exit_code == 1
-    expect result.stdout == """
-      Camera Lee, 5 pictures
-        Its clock is 0:00:00 fast, to within 10 s, going by 1 sync frame.
+  result = run_synced(rows)
+  expect result.exit_code == 1
+  expect result.stdout == """
+    Camera Lee, 5 pictures
+      Its clock is 0:00:00 fast, to within 10 s, going by 1 sync frame.
 
-        p1, time-based checks unavailable
-          "Northgate Rovers' Rui Pereira (7) scores."
-          impossible identification: The record has no goal by Rui Pereira.
-            suggest: Andrés Ibáñez (9) of Northgate Rovers
+      p1, time-based checks unavailable
+        "Northgate Rovers' Rui Pereira (7) scores."
+        impossible identification: The record has no goal by Rui Pereira.
+          suggest: Andrés Ibáñez (9) of Northgate Rovers
 
-        p2, time-based checks unavailable
-          "Northgate's Weiss (5) is booked."
-          impossible identification: The record has no yellow card for Anton Weiss.
+      p2, time-based checks unavailable
+        "Northgate's Weiss (5) is booked."
+        impossible identification: The record has no yellow card for Anton Weiss.
 
-        p3, time-based checks unavailable
-          "Harbour City's Long (7) scores."
-          impossible identification: The record has no goal by Ben Long.
-            suggest: Chidi Okafor (7) of Harbour City
+      p3, time-based checks unavailable
+        "Harbour City's Long (7) scores."
+        impossible identification: The record has no goal by Ben Long.
+          suggest: Chidi Okafor (7) of Harbour City
 
-        p4, taken at about 58': goal by Chidi Okafor (58')
-          "Northgate Rovers' Rui Pereira (7) scores."
-          impossible identification: The record has no goal by Rui Pereira.
-            suggest: Chidi Okafor (7) of Harbour City
+      p4, taken at about 58': goal by Chidi Okafor (58')
+        "Northgate Rovers' Rui Pereira (7) scores."
+        impossible identification: The record has no goal by Rui Pereira.
+          suggest: Chidi Okafor (7) of Harbour City
 
-      4 of 5 captions to correct. Time-based checks were unavailable for 3.
+    4 of 5 captions to correct. Time-based checks were unavailable for 3.
 
-      """
-  })
+    """
 }
 
-test "an out-of-date result is corrected, whatever stands between its verb and its score"
-    with scenarios {
+test "an out-of-date result is corrected, whatever stands between its verb and its score" {
   rows = """
     s,Lee,2026-05-09 14:30:00,,2026-05-09 14:30:00
     p1,Lee,2026-05-09 17:00:00,Harbour won the final 2-1.,
@@ -1414,55 +1340,53 @@ test "an out-of-date result is corrected, whatever stands between its verb and i
     p7,Lee,2026-05-09 17:00:00,Harbour won the final 4-1.,
     """
 
-  scenarios.run(main, autostart: false, () => {
-    result = run_synced(rows)
-    expect result.exit_code == 1
-    expect result.stdout == """
-      Camera Lee, 8 pictures
-        Its clock is 0:00:00 fast, to within 10 s, going by 1 sync frame.
+  result = run_synced(rows)
+  expect result.exit_code == 1
+  expect result.stdout == """
+    Camera Lee, 8 pictures
+      Its clock is 0:00:00 fast, to within 10 s, going by 1 sync frame.
 
-        p1, taken after the match
-          "Harbour won the final 2-1."
-          wrong score: The final score was 3-1 (Harbour City first), not 2-1 to Harbour City.
-            suggest: Harbour City 3-1 Northgate Rovers
+      p1, taken after the match
+        "Harbour won the final 2-1."
+        wrong score: The final score was 3-1 (Harbour City first), not 2-1 to Harbour City.
+          suggest: Harbour City 3-1 Northgate Rovers
 
-        p2, taken after the match
-          "Harbour won Saturday's match 2-1."
-          wrong score: The final score was 3-1 (Harbour City first), not 2-1 to Harbour City.
-            suggest: Harbour City 3-1 Northgate Rovers
+      p2, taken after the match
+        "Harbour won Saturday's match 2-1."
+        wrong score: The final score was 3-1 (Harbour City first), not 2-1 to Harbour City.
+          suggest: Harbour City 3-1 Northgate Rovers
 
-        p3, taken after the match
-          "Harbour beat ten-man Northgate 2-1."
-          wrong score: The final score was 3-1 (Harbour City first), not 2-1 to Harbour City.
-            suggest: Harbour City 3-1 Northgate Rovers
+      p3, taken after the match
+        "Harbour beat ten-man Northgate 2-1."
+        wrong score: The final score was 3-1 (Harbour City first), not 2-1 to Harbour City.
+          suggest: Harbour City 3-1 Northgate Rovers
 
-        p4, taken after the match
-          "Harbour beat Northgate by a score of 2-1."
-          wrong score: The final score was 3-1 (Harbour City first), not 2-1 to Harbour City.
-            suggest: Harbour City 3-1 Northgate Rovers
+      p4, taken after the match
+        "Harbour beat Northgate by a score of 2-1."
+        wrong score: The final score was 3-1 (Harbour City first), not 2-1 to Harbour City.
+          suggest: Harbour City 3-1 Northgate Rovers
 
-        p5, taken after the match
-          "Northgate lost to Harbour 2-1."
-          wrong score: The final score was 3-1 (Harbour City first), not 2-1 to Harbour City.
-            suggest: Harbour City 3-1 Northgate Rovers
+      p5, taken after the match
+        "Northgate lost to Harbour 2-1."
+        wrong score: The final score was 3-1 (Harbour City first), not 2-1 to Harbour City.
+          suggest: Harbour City 3-1 Northgate Rovers
 
-        p6, taken after the match
-          "Harbour drew with Northgate 1-1."
-          wrong score: The final score was 3-1 (Harbour City first), not 1-1.
-            suggest: Harbour City 3-1 Northgate Rovers
+      p6, taken after the match
+        "Harbour drew with Northgate 1-1."
+        wrong score: The final score was 3-1 (Harbour City first), not 1-1.
+          suggest: Harbour City 3-1 Northgate Rovers
 
-        p7, taken after the match
-          "Harbour won the final 4-1."
-          wrong score: The final score was 3-1 (Harbour City first), not 4-1 to Harbour City.
-            suggest: Harbour City 3-1 Northgate Rovers
+      p7, taken after the match
+        "Harbour won the final 4-1."
+        wrong score: The final score was 3-1 (Harbour City first), not 4-1 to Harbour City.
+          suggest: Harbour City 3-1 Northgate Rovers
 
-      7 of 8 captions to correct.
+    7 of 8 captions to correct.
 
-      """
-  })
+    """
 }
 
-test "such a result is corrected during the match, and with no time" with scenarios {
+test "such a result is corrected during the match, and with no time" {
   rows = """
     s,Lee,2026-05-09 14:30:00,,2026-05-09 14:30:00
     p1,Lee,,Long shoots. Harbour won the derby 2-1.,
@@ -1471,35 +1395,33 @@ test "such a result is corrected during the match, and with no time" with scenar
     p4,Lee,2026-05-09 16:27:40,Long shoots. Harbour won the match against Northgate 3-1.,
     """
 
-  scenarios.run(main, autostart: false, () => {
-    result = run_synced(rows)
-    expect result.exit_code == 1
-    expect result.stdout == """
-      Camera Lee, 5 pictures
-        Its clock is 0:00:00 fast, to within 10 s, going by 1 sync frame.
+  result = run_synced(rows)
+  expect result.exit_code == 1
+  expect result.stdout == """
+    Camera Lee, 5 pictures
+      Its clock is 0:00:00 fast, to within 10 s, going by 1 sync frame.
 
-        p1, time-based checks unavailable
-          "Long shoots. Harbour won the derby 2-1."
-          wrong score: The final score was 3-1 (Harbour City first), not 2-1 to Harbour City.
-            suggest: Harbour City 3-1 Northgate Rovers
+      p1, time-based checks unavailable
+        "Long shoots. Harbour won the derby 2-1."
+        wrong score: The final score was 3-1 (Harbour City first), not 2-1 to Harbour City.
+          suggest: Harbour City 3-1 Northgate Rovers
 
-        p2, taken at about 30'
-          "Silvera shoots. Harbour defeated local rivals Northgate 1-0."
-          wrong score: The final score was 3-1 (Harbour City first), not 1-0 to Harbour City.
-            suggest: Harbour City 3-1 Northgate Rovers
+      p2, taken at about 30'
+        "Silvera shoots. Harbour defeated local rivals Northgate 1-0."
+        wrong score: The final score was 3-1 (Harbour City first), not 1-0 to Harbour City.
+          suggest: Harbour City 3-1 Northgate Rovers
 
-        p3, taken at about 70'
-          "Long shoots. Northgate lost the Coastal League match 2-1."
-          wrong score: The final score was 3-1 (Harbour City first), not 2-1 to Harbour City.
-            suggest: Harbour City 3-1 Northgate Rovers
+      p3, taken at about 70'
+        "Long shoots. Northgate lost the Coastal League match 2-1."
+        wrong score: The final score was 3-1 (Harbour City first), not 2-1 to Harbour City.
+          suggest: Harbour City 3-1 Northgate Rovers
 
-      3 of 5 captions to correct. Time-based checks were unavailable for 1.
+    3 of 5 captions to correct. Time-based checks were unavailable for 1.
 
-      """
-  })
+    """
 }
 
-test "such a result's verb says who's ahead" with scenarios {
+test "such a result's verb says who's ahead" {
   rows = """
     s,Lee,2026-05-09 14:30:00,,2026-05-09 14:30:00
     p1,Lee,2026-05-09 17:00:00,Northgate won the final 3-1.,
@@ -1509,30 +1431,28 @@ test "such a result's verb says who's ahead" with scenarios {
     p5,Lee,2026-05-09 17:00:00,Harbour won the final 3-1 after leading 1-0.,
     """
 
-  scenarios.run(main, autostart: false, () => {
-    result = run_synced(rows)
-    expect result.exit_code == 1
-    expect result.stdout == """
-      Camera Lee, 6 pictures
-        Its clock is 0:00:00 fast, to within 10 s, going by 1 sync frame.
+  result = run_synced(rows)
+  expect result.exit_code == 1
+  expect result.stdout == """
+    Camera Lee, 6 pictures
+      Its clock is 0:00:00 fast, to within 10 s, going by 1 sync frame.
 
-        p1, taken after the match
-          "Northgate won the final 3-1."
-          wrong score: The final score was 3-1 (Harbour City first), not 3-1 to Northgate Rovers.
-            suggest: Harbour City 3-1 Northgate Rovers
+      p1, taken after the match
+        "Northgate won the final 3-1."
+        wrong score: The final score was 3-1 (Harbour City first), not 3-1 to Northgate Rovers.
+          suggest: Harbour City 3-1 Northgate Rovers
 
-        p2, taken after the match
-          "Harbour lost to Northgate 3-1."
-          wrong score: The final score was 3-1 (Harbour City first), not 3-1 to Northgate Rovers.
-            suggest: Harbour City 3-1 Northgate Rovers
+      p2, taken after the match
+        "Harbour lost to Northgate 3-1."
+        wrong score: The final score was 3-1 (Harbour City first), not 3-1 to Northgate Rovers.
+          suggest: Harbour City 3-1 Northgate Rovers
 
-      2 of 6 captions to correct.
+    2 of 6 captions to correct.
 
-      """
-  })
+    """
 }
 
-test "a score that only follows such a verb isn't a result" with scenarios {
+test "a score that only follows such a verb isn't a result" {
   rows = """
     s,Lee,2026-05-09 14:30:00,,2026-05-09 14:30:00
     p1,Lee,2026-05-09 16:37:40,Northgate lost Reed at 2-1.,
@@ -1546,24 +1466,22 @@ test "a score that only follows such a verb isn't a result" with scenarios {
     p9,Lee,2026-05-09 16:37:40,Northgate lost Reed at 2-0.,
     """
 
-  scenarios.run(main, autostart: false, () => {
-    result = run_synced(rows)
-    expect result.exit_code == 1
-    expect result.stdout == """
-      Camera Lee, 10 pictures
-        Its clock is 0:00:00 fast, to within 10 s, going by 1 sync frame.
+  result = run_synced(rows)
+  expect result.exit_code == 1
+  expect result.stdout == """
+    Camera Lee, 10 pictures
+      Its clock is 0:00:00 fast, to within 10 s, going by 1 sync frame.
 
-        p9, taken at about 80'
-          "Northgate lost Reed at 2-0."
-          wrong score: The score can only be 0-0 or 1-0 or 1-1 or 2-1 or 3-1 (Harbour City first), not 2-0.
+      p9, taken at about 80'
+        "Northgate lost Reed at 2-0."
+        wrong score: The score can only be 0-0 or 1-0 or 1-1 or 2-1 or 3-1 (Harbour City first), not 2-0.
 
-      1 of 10 captions to correct.
+    1 of 10 captions to correct.
 
-      """
-  })
+    """
 }
 
-test "such a result may be a draw, and a shoot-out's or an aggregate isn't checked" with scenarios {
+test "such a result may be a draw, and a shoot-out's or an aggregate isn't checked" {
   rows = """
     s,Lee,2026-05-09 14:30:00,,2026-05-09 14:30:00
     p1,Lee,2026-05-09 17:00:00,Harbour won the final 5-4 on penalties.,
@@ -1572,25 +1490,23 @@ test "such a result may be a draw, and a shoot-out's or an aggregate isn't check
     p4,Lee,2026-05-09 17:00:00,Harbour won the derby 1-0.,
     """
 
-  scenarios.run(main, autostart: false, () => {
-    result = run_synced(rows, record: sample.drawn_json())
-    expect result.exit_code == 1
-    expect result.stdout == """
-      Camera Lee, 5 pictures
-        Its clock is 0:00:00 fast, to within 10 s, going by 1 sync frame.
+  result = run_synced(rows, record: sample.drawn_json())
+  expect result.exit_code == 1
+  expect result.stdout == """
+    Camera Lee, 5 pictures
+      Its clock is 0:00:00 fast, to within 10 s, going by 1 sync frame.
 
-        p4, taken after the match
-          "Harbour won the derby 1-0."
-          wrong score: The final score was 1-1 (Harbour City first), not 1-0 to Harbour City.
-            suggest: Harbour City 1-1 Northgate Rovers
+      p4, taken after the match
+        "Harbour won the derby 1-0."
+        wrong score: The final score was 1-1 (Harbour City first), not 1-0 to Harbour City.
+          suggest: Harbour City 1-1 Northgate Rovers
 
-      1 of 5 captions to correct.
+    1 of 5 captions to correct.
 
-      """
-  })
+    """
 }
 
-test "an onlooker isn't given the goal that makes it a score" with scenarios {
+test "an onlooker isn't given the goal that makes it a score" {
   rows = """
     s,Lee,2026-05-09 14:30:00,,2026-05-09 14:30:00
     p1,Lee,2026-05-09 16:15:40,Long celebrates Okafor's goal that makes it 2-1.,
@@ -1598,32 +1514,30 @@ test "an onlooker isn't given the goal that makes it a score" with scenarios {
     p3,Lee,2026-05-09 16:41:40,Long celebrates Weiss's own goal that makes it 3-1.,
     """
 
-  scenarios.run(main, autostart: false, () => {
-    result = run_synced(rows, " --all")
-    expect result.exit_code == 0
-    expect result.stdout == """
-      Camera Lee, 4 pictures
-        Its clock is 0:00:00 fast, to within 10 s, going by 1 sync frame.
+  result = run_synced(rows, " --all")
+  expect result.exit_code == 0
+  expect result.stdout == """
+    Camera Lee, 4 pictures
+      Its clock is 0:00:00 fast, to within 10 s, going by 1 sync frame.
 
-        s, taken before kickoff
-          ""
+      s, taken before kickoff
+        ""
 
-        p1, taken at about 58': goal by Chidi Okafor (58')
-          "Long celebrates Okafor's goal that makes it 2-1."
+      p1, taken at about 58': goal by Chidi Okafor (58')
+        "Long celebrates Okafor's goal that makes it 2-1."
 
-        p2, taken at about 58': goal by Chidi Okafor (58')
-          "Long celebrates Okafor's winner, which makes it 2-1."
+      p2, taken at about 58': goal by Chidi Okafor (58')
+        "Long celebrates Okafor's winner, which makes it 2-1."
 
-        p3, taken at about 84': own goal by Anton Weiss (84')
-          "Long celebrates Weiss's own goal that makes it 3-1."
+      p3, taken at about 84': own goal by Anton Weiss (84')
+        "Long celebrates Weiss's own goal that makes it 3-1."
 
-      0 of 4 captions to correct.
+    0 of 4 captions to correct.
 
-      """
-  })
+    """
 }
 
-test "that goal's scorer and score, and the onlooker's number, are still checked" with scenarios {
+test "that goal's scorer and score, and the onlooker's number, are still checked" {
   rows = """
     s,Lee,2026-05-09 14:30:00,,2026-05-09 14:30:00
     p1,Lee,2026-05-09 16:15:40,Long celebrates Okafor's goal that makes it 3-1.,
@@ -1634,46 +1548,43 @@ test "that goal's scorer and score, and the onlooker's number, are still checked
     p6,Lee,2026-05-09 16:15:40,Hartl reacts to the goal by Okafor that makes it 2-1.,
     """
 
-  scenarios.run(main, autostart: false, () => {
-    result = run_synced(rows)
-    expect result.exit_code == 1
-    expect result.stdout == """
-      Camera Lee, 7 pictures
-        Its clock is 0:00:00 fast, to within 10 s, going by 1 sync frame.
+  result = run_synced(rows)
+  expect result.exit_code == 1
+  expect result.stdout == """
+    Camera Lee, 7 pictures
+      Its clock is 0:00:00 fast, to within 10 s, going by 1 sync frame.
 
-        p1, taken at about 58': goal by Chidi Okafor (58')
-          "Long celebrates Okafor's goal that makes it 3-1."
-          wrong score: The goal made it 2-1 (Harbour City first), not 3-1.
-            suggest: Harbour City 2-1 Northgate Rovers
+      p1, taken at about 58': goal by Chidi Okafor (58')
+        "Long celebrates Okafor's goal that makes it 3-1."
+        wrong score: The goal made it 2-1 (Harbour City first), not 3-1.
+          suggest: Harbour City 2-1 Northgate Rovers
 
-        p2, taken at about 58': goal by Chidi Okafor (58')
-          "Long celebrates Kamara's goal that makes it 2-1."
-          impossible identification: The record has no goal by Idris Kamara.
-            suggest: Chidi Okafor (7) of Harbour City
+      p2, taken at about 58': goal by Chidi Okafor (58')
+        "Long celebrates Kamara's goal that makes it 2-1."
+        impossible identification: The record has no goal by Idris Kamara.
+          suggest: Chidi Okafor (7) of Harbour City
 
-        p3, taken at about 58': goal by Chidi Okafor (58')
-          "Long (7) celebrates Okafor's goal that makes it 2-1."
-          wrong number: Ben Long wears 6, not 7.
-            suggest: No. 6
+      p3, taken at about 58': goal by Chidi Okafor (58')
+        "Long (7) celebrates Okafor's goal that makes it 2-1."
+        wrong number: Ben Long wears 6, not 7.
+          suggest: No. 6
 
-        p4, taken at about 58': goal by Chidi Okafor (58')
-          "Long makes it 2-1."
-          impossible identification: The record has no goal by Ben Long.
-            suggest: Chidi Okafor (7) of Harbour City
+      p4, taken at about 58': goal by Chidi Okafor (58')
+        "Long makes it 2-1."
+        impossible identification: The record has no goal by Ben Long.
+          suggest: Chidi Okafor (7) of Harbour City
 
-        p5, taken at about 58': goal by Chidi Okafor (58')
-          "Long scores the goal that makes it 2-1."
-          impossible identification: The record has no goal by Ben Long.
-            suggest: Chidi Okafor (7) of Harbour City
+      p5, taken at about 58': goal by Chidi Okafor (58')
+        "Long scores the goal that makes it 2-1."
+        impossible identification: The record has no goal by Ben Long.
+          suggest: Chidi Okafor (7) of Harbour City
 
-      5 of 7 captions to correct.
+    5 of 7 captions to correct.
 
-      """
-  })
+    """
 }
 
-test "a goal or a substitution is reported from the first second outside its window"
-    with scenarios {
+test "a goal or a substitution is reported from the first second outside its window" {
   rows = """
     s,Lee,2026-05-09 14:30:00,,2026-05-09 14:30:00
     p1,Lee,2026-05-09 15:21:39,Silvera scores.,
@@ -1686,38 +1597,36 @@ test "a goal or a substitution is reported from the first second outside its win
     p8,Lee,2026-05-09 16:22:50,Silvera shoots.,
     """
 
-  scenarios.run(main, autostart: false, () => {
-    result = run_synced(rows)
-    expect result.exit_code == 1
-    expect result.stdout == """
-      Camera Lee, 9 pictures
-        Its clock is 0:00:00 fast, to within 10 s, going by 1 sync frame.
+  result = run_synced(rows)
+  expect result.exit_code == 1
+  expect result.stdout == """
+    Camera Lee, 9 pictures
+      Its clock is 0:00:00 fast, to within 10 s, going by 1 sync frame.
 
-        p1, taken at about 22'
-          "Silvera scores."
-          impossible identification: The record has no goal by Marco Silvera at this time, only at 23'.
+      p1, taken at about 22'
+        "Silvera scores."
+        impossible identification: The record has no goal by Marco Silvera at this time, only at 23'.
 
-        p4, taken at about 25'
-          "Silvera scores."
-          impossible identification: The record has no goal by Marco Silvera at this time, only at 23'.
+      p4, taken at about 25'
+        "Silvera scores."
+        impossible identification: The record has no goal by Marco Silvera at this time, only at 23'.
 
-        p5, taken at about 62'
-          "Berg shoots."
-          impossible identification: Jonas Berg didn't come on until 63'.
-            suggest: Marco Silvera (9) of Harbour City
+      p5, taken at about 62'
+        "Berg shoots."
+        impossible identification: Jonas Berg didn't come on until 63'.
+          suggest: Marco Silvera (9) of Harbour City
 
-        p8, taken at about 65'
-          "Silvera shoots."
-          impossible identification: Marco Silvera had been substituted at 63'.
-            suggest: Jonas Berg (14) of Harbour City
+      p8, taken at about 65'
+        "Silvera shoots."
+        impossible identification: Marco Silvera had been substituted at 63'.
+          suggest: Jonas Berg (14) of Harbour City
 
-      4 of 9 captions to correct.
+    4 of 9 captions to correct.
 
-      """
-  })
+    """
 }
 
-test "substitutions and red cards are paired and checked" with scenarios {
+test "substitutions and red cards are paired and checked" {
   red = `{ "minute": "88", "team": "away", "type": "red", "player": 3 }`
   record = sample.match_json.replace(sample.last_event, "{sample.last_event}, {red}")
   rows = """
@@ -1729,45 +1638,43 @@ test "substitutions and red cards are paired and checked" with scenarios {
     p5,Lee,2026-05-09 16:50:40,Demir shoots.,
     """
 
-  scenarios.run(main, autostart: false, () => {
-    result = run_synced(rows, " --all", record)
-    expect result.exit_code == 1
-    expect result.stdout == """
-      Camera Lee, 6 pictures
-        Its clock is 0:00:00 fast, to within 10 s, going by 1 sync frame.
+  result = run_synced(rows, " --all", record)
+  expect result.exit_code == 1
+  expect result.stdout == """
+    Camera Lee, 6 pictures
+      Its clock is 0:00:00 fast, to within 10 s, going by 1 sync frame.
 
-        s, taken before kickoff
-          ""
+      s, taken before kickoff
+        ""
 
-        p1, taken at about 63': Jonas Berg on for Marco Silvera (63')
-          "Silvera replaces Berg."
-          impossible identification: The record has no substitution that brings on Marco Silvera.
-            suggest: Jonas Berg (14) of Harbour City
-          impossible identification: The record has no substitution that takes off Jonas Berg at this time, only at 78'.
-            suggest: Marco Silvera (9) of Harbour City
+      p1, taken at about 63': Jonas Berg on for Marco Silvera (63')
+        "Silvera replaces Berg."
+        impossible identification: The record has no substitution that brings on Marco Silvera.
+          suggest: Jonas Berg (14) of Harbour City
+        impossible identification: The record has no substitution that takes off Jonas Berg at this time, only at 78'.
+          suggest: Marco Silvera (9) of Harbour City
 
-        p2, taken at about 71': second yellow card for Tom Reed (71')
-          "Frye is shown a second yellow card."
-          impossible identification: The record has no red card for Callum Frye.
-            suggest: Tom Reed (4) of Northgate Rovers
+      p2, taken at about 71': second yellow card for Tom Reed (71')
+        "Frye is shown a second yellow card."
+        impossible identification: The record has no red card for Callum Frye.
+          suggest: Tom Reed (4) of Northgate Rovers
 
-        p3, taken at about 78': Theo Lloyd-Marsh on for Jonas Berg (78')
-          "Lloyd-Marsh replaces Berg."
+      p3, taken at about 78': Theo Lloyd-Marsh on for Jonas Berg (78')
+        "Lloyd-Marsh replaces Berg."
 
-        p4, taken at about 88': red card for Yusuf Demir (88')
-          "Demir is sent off."
+      p4, taken at about 88': red card for Yusuf Demir (88')
+        "Demir is sent off."
 
-        p5, taken at about 90+3'
-          "Demir shoots."
-          impossible identification: Yusuf Demir had been sent off at 88'.
+      p5, taken at about 90+3'
+        "Demir shoots."
+        impossible identification: Yusuf Demir had been sent off at 88'.
 
-      3 of 6 captions to correct.
+    3 of 6 captions to correct.
 
-      """
-  })
+    """
 }
 
-test "scores are checked in extra time" with scenarios {
+test "scores are checked in extra time" {
   whistle = `"2026-05-09 16:52:40" }`
   extra_time = [
     `{ "start": "2026-05-09 17:00:00", "end": "2026-05-09 17:16:00" }`,
@@ -1788,35 +1695,33 @@ test "scores are checked in extra time" with scenarios {
     p5,Lee,2026-05-09 17:41:00,It is 1-1 at full time.,
     """
 
-  scenarios.run(main, autostart: false, () => {
-    result = run_synced(rows, record: record)
-    expect result.exit_code == 1
-    expect result.stdout == """
-      Camera Lee, 6 pictures
-        Its clock is 0:00:00 fast, to within 10 s, going by 1 sync frame.
+  result = run_synced(rows, record: record)
+  expect result.exit_code == 1
+  expect result.stdout == """
+    Camera Lee, 6 pictures
+      Its clock is 0:00:00 fast, to within 10 s, going by 1 sync frame.
 
-        p2, taken at about 109': goal by Chidi Okafor (109')
-          "Long scores to make it 2-1."
-          impossible identification: The record has no goal by Ben Long.
-            suggest: Chidi Okafor (7) of Harbour City
+      p2, taken at about 109': goal by Chidi Okafor (109')
+        "Long scores to make it 2-1."
+        impossible identification: The record has no goal by Ben Long.
+          suggest: Chidi Okafor (7) of Harbour City
 
-        p3, taken at about 113'
-          "Mori shoots at 1-1."
-          wrong score: The score can only be 2-1 (Harbour City first), not 1-1.
-            suggest: Harbour City 2-1 Northgate Rovers
+      p3, taken at about 113'
+        "Mori shoots at 1-1."
+        wrong score: The score can only be 2-1 (Harbour City first), not 1-1.
+          suggest: Harbour City 2-1 Northgate Rovers
 
-        p5, taken after the match
-          "It is 1-1 at full time."
-          wrong score: The final score was 2-1 (Harbour City first), not 1-1.
-            suggest: Harbour City 2-1 Northgate Rovers
+      p5, taken after the match
+        "It is 1-1 at full time."
+        wrong score: The final score was 2-1 (Harbour City first), not 1-1.
+          suggest: Harbour City 2-1 Northgate Rovers
 
-      3 of 6 captions to correct.
+    3 of 6 captions to correct.
 
-      """
-  })
+    """
 }
 
-test "events that fit two offsets leave the clock unfixed" with scenarios {
+test "events that fit two offsets leave the clock unfixed" {
   rows = """
     p1,Lee,2026-05-09 15:11:50,Reed is booked.
     p2,Lee,2026-05-09 15:22:50,Silvera scores.
@@ -1827,24 +1732,22 @@ test "events that fit two offsets leave the clock unfixed" with scenarios {
     p7,Lee,2026-05-09 17:38:40,Albers shoots.
     """
 
-  scenarios.run(main, autostart: false, () => {
-    result = run_on(rows)
-    expect result.exit_code == 1
-    expect result.stdout == """
-      Camera Lee, 7 pictures
-        Time-based checks are unavailable: its events fit more than one clock offset.
+  result = run_on(rows)
+  expect result.exit_code == 1
+  expect result.stdout == """
+    Camera Lee, 7 pictures
+      Time-based checks are unavailable: its events fit more than one clock offset.
 
-        p7, time-based checks unavailable
-          "Albers shoots."
-          impossible identification: Nico Albers was an unused substitute.
+      p7, time-based checks unavailable
+        "Albers shoots."
+        impossible identification: Nico Albers was an unused substitute.
 
-      1 of 7 captions to correct. Time-based checks were unavailable for 7.
+    1 of 7 captions to correct. Time-based checks were unavailable for 7.
 
-      """
-  })
+    """
 }
 
-test "aliases are read, with the columns in any order" with scenarios {
+test "aliases are read, with the columns in any order" {
   rows = """
     ,2026:05:09 13:30:00,2026-05-09 14:30:00,Lee,s
     Mariners captain Juca (10) shoots.,2026:05:09 14:29:50,,Lee,p1
@@ -1853,35 +1756,33 @@ test "aliases are read, with the columns in any order" with scenarios {
     "Rovers' Pereira (10) smiles.",2026:05:09 14:32:50,,Lee,p4
     """
 
-  scenarios.run(main, autostart: false, () => {
-    result = run_on(rows, header: "caption,time,sync,camera,id")
-    expect result.exit_code == 1
-    expect result.stdout == """
-      Camera Lee, 5 pictures
-        Its clock is 1:00:00 slow, to within 10 s, going by 1 sync frame.
+  result = run_on(rows, header: "caption,time,sync,camera,id")
+  expect result.exit_code == 1
+  expect result.stdout == """
+    Camera Lee, 5 pictures
+      Its clock is 1:00:00 slow, to within 10 s, going by 1 sync frame.
 
-        p2, taken at about 31'
-          "Juca (#19) smiles."
-          wrong number: João Pereira wears 10, not 19.
-            suggest: No. 10
+      p2, taken at about 31'
+        "Juca (#19) smiles."
+        wrong number: João Pereira wears 10, not 19.
+          suggest: No. 10
 
-        p3, taken at about 32'
-          "Kenji Mori of the Mariners, No. 10, shoots."
-          wrong team: Kenji Mori plays for Northgate Rovers.
-            suggest: Northgate Rovers
+      p3, taken at about 32'
+        "Kenji Mori of the Mariners, No. 10, shoots."
+        wrong team: Kenji Mori plays for Northgate Rovers.
+          suggest: Northgate Rovers
 
-        p4, taken at about 33'
-          "Rovers' Pereira (10) smiles."
-          wrong number: Rui Pereira wears 7, not 10.
-            suggest: No. 7
+      p4, taken at about 33'
+        "Rovers' Pereira (10) smiles."
+        wrong number: Rui Pereira wears 7, not 10.
+          suggest: No. 7
 
-      3 of 5 captions to correct.
+    3 of 5 captions to correct.
 
-      """
-  })
+    """
 }
 
-test "an action and a score each have their own signs of the past" with scenarios {
+test "an action and a score each have their own signs of the past" {
   rows = """
     s,Lee,2026-05-09 14:30:00,,2026-05-09 14:30:00
     p1,Lee,2026-05-09 15:29:50,Reed has been booked.,
@@ -1893,35 +1794,33 @@ test "an action and a score each have their own signs of the past" with scenario
     p7,Lee,2026-05-09 17:00:00,Northgate won a penalty in a 3-1 defeat.,
     """
 
-  scenarios.run(main, autostart: false, () => {
-    result = run_synced(rows)
-    expect result.exit_code == 1
-    expect result.stdout == """
-      Camera Lee, 8 pictures
-        Its clock is 0:00:00 fast, to within 10 s, going by 1 sync frame.
+  result = run_synced(rows)
+  expect result.exit_code == 1
+  expect result.stdout == """
+    Camera Lee, 8 pictures
+      Its clock is 0:00:00 fast, to within 10 s, going by 1 sync frame.
 
-        p2, taken at about 58'
-          "Okafor has put Harbour 1-0 ahead."
-          wrong score: The goal made it 2-1 (Harbour City first), not 1-0 to Harbour City.
-            suggest: Harbour City 2-1 Northgate Rovers
+      p2, taken at about 58'
+        "Okafor has put Harbour 1-0 ahead."
+        wrong score: The goal made it 2-1 (Harbour City first), not 1-0 to Harbour City.
+          suggest: Harbour City 2-1 Northgate Rovers
 
-        p3, taken at about 70'
-          "Harbour have taken a 1-0 lead."
-          wrong score: The score can only be 2-1 (Harbour City first), not 1-0.
-            suggest: Harbour City 2-1 Northgate Rovers
+      p3, taken at about 70'
+        "Harbour have taken a 1-0 lead."
+        wrong score: The score can only be 2-1 (Harbour City first), not 1-0.
+          suggest: Harbour City 2-1 Northgate Rovers
 
-        p6, taken at about 82'
-          "Silvera turns under pressure from Mori."
-          impossible identification: Marco Silvera had been substituted at 63'.
-            suggest: Theo Lloyd-Marsh (17) of Harbour City
+      p6, taken at about 82'
+        "Silvera turns under pressure from Mori."
+        impossible identification: Marco Silvera had been substituted at 63'.
+          suggest: Theo Lloyd-Marsh (17) of Harbour City
 
-      3 of 8 captions to correct.
+    3 of 8 captions to correct.
 
-      """
-  })
+    """
 }
 
-test "a record that contradicts itself is refused" with scenarios {
+test "a record that contradicts itself is refused" {
   goal = `{ "minute": "80", "team": "home", "type": "goal", "player": 9 }`
   record = sample.match_json.replace(sample.last_event, "{goal}, {sample.last_event}")
   rows = """
@@ -1929,17 +1828,13 @@ test "a record that contradicts itself is refused" with scenarios {
     p1,Lee,2026-05-09 15:29:50,Long shoots.,
     """
 
-  scenarios.run(main, autostart: false, () => {
-    expect run_synced(rows, record: record) == CommandResult {
-      exit_code: 2,
-      stderr: "captions: match.json: events[9]: Marco Silvera isn't on the field\n",
-    }
-  })
+  expect run_synced(rows, record: record) == CommandResult {
+    exit_code: 2,
+    stderr: "captions: match.json: events[9]: Marco Silvera isn't on the field\n",
+  }
 }
 
-test "two cameras may share an id, but one can't use it twice" with scenarios {
-  scenarios.run(main, autostart: false, () => {
-    expect run_on("p1,Lee,,Long shoots.\np1,Osei,,Long shoots.\np1,Lee,,Mori shoots.")
-      == refused("line 4: p1 is listed twice")
-  })
+test "two cameras may share an id, but one can't use it twice" {
+  expect run_on("p1,Lee,,Long shoots.\np1,Osei,,Long shoots.\np1,Lee,,Mori shoots.")
+    == refused("line 4: p1 is listed twice")
 }
