@@ -1,5 +1,5 @@
 import ./names { Directory }
-import ./sample
+import ./tests/helpers/sample
 
 // Shows the activity of each name in order.
 fn activities(sentence: Str) -> Text {

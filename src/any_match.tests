@@ -2,12 +2,12 @@
 // really happened.
 import random { Rng }
 import ./findings { Finding }
-import ./made_up { Frame, Match }
+import ./tests/helpers/made_up { Frame, Match }
 import ./photos { Photo }
 import ./record { Record, Score, Shirt, Side }
 import ./record_file
 import ./review { Picture }
-import ./trial { pick }
+import ./tests/helpers/trial { pick }
 
 data Game { truth: Match, record: Record }
 

@@ -1,6 +1,6 @@
 // These tests run the real main on a simulated machine.
 import server/scenarios { CommandResult, run_command, write_file }
-import ./sample
+import ./tests/helpers/sample
 
 with scenarios
 

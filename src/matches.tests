@@ -1,8 +1,8 @@
 // Reviews made-up matches, and compares the result with what really happened in them.
 import random { Rng }
-import ./captioner { Mistake, Written }
+import ./tests/helpers/captioner { Mistake, Written }
 import ./findings { Correction }
-import ./made_up { Frame, Happening, Match }
+import ./tests/helpers/made_up { Frame, Happening, Match }
 import ./photos { Photo, Sync }
 import ./record { Record, Score, Shirt }
 import ./record_file

@@ -1,5 +1,5 @@
 import ./record_file
-import ./sample
+import ./tests/helpers/sample
 
 // Shows each name as its players' shirts, and then the number and team that the caption gives.
 fn found(caption: Str) -> Text {

@@ -1,6 +1,6 @@
 import ./names { Directory }
 import ./record_file
-import ./sample
+import ./tests/helpers/sample
 
 // The events paired with captions at these minutes, after one replacement in the example match.
 fn paired(from: Str, to: Str, captions: [(Str, Str)]) -> Text {

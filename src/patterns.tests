@@ -1,5 +1,5 @@
 import ./names { Directory }
-import ./sample
+import ./tests/helpers/sample
 
 fn parts_of(text: Str) -> List<Part> { Directory(sample.record()).read(text) }
 

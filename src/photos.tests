@@ -1,4 +1,4 @@
-import ./sample
+import ./tests/helpers/sample
 
 fn photos_in(text: Str) -> List<Photo> { parse(text, sample.record().schedule) }
 

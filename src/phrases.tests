@@ -1,5 +1,5 @@
 import ./names { Directory }
-import ./sample
+import ./tests/helpers/sample
 
 // The roles in the phrase that the text begins with, and how many parts it has.
 fn first_phrase(text: Str) -> (Role, Role, Int)? {

@@ -1,6 +1,6 @@
 // Draws crowded matches, whose captions often fit several events, and late pictures of them.
 import random { Rng }
-import ./made_up { Happening, Match, surname }
+import ./tests/helpers/made_up { Happening, Match, surname }
 import ./record_file
 import ./review
 

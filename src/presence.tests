@@ -1,4 +1,4 @@
-import ./sample { away, during, home }
+import ./tests/helpers/sample { away, during, home }
 
 // Judges a picture that was taken within a minute of this time.
 fn verdict(shirt: Shirt, activity: Activity, time: Int?) -> Str {

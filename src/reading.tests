@@ -1,8 +1,8 @@
 // Draws captions of one meaning in many wordings, and checks the report on them.
 import ./record_file
 import ./review
-import ./sample { anchors, photo }
-import ./trial { Trial, problems, try_caption }
+import ./tests/helpers/sample { anchors, photo }
+import ./tests/helpers/trial { Trial, problems, try_caption }
 
 test "naming the competition, the round and the ground changes nothing" {
   pictures = [

@@ -1,5 +1,5 @@
 import ./record { Score }
-import ./sample { away, home }
+import ./tests/helpers/sample { away, home }
 
 test "the example is read, and an own goal counts for the other team" {
   record = parse(sample.match_json)

@@ -1,7 +1,7 @@
 import random
 import ./record_file
-import ./sample { anchors, during, photo }
-import ./trial { clock_of, suggested, told, try_at, try_caption }
+import ./tests/helpers/sample { anchors, during, photo }
+import ./tests/helpers/trial { clock_of, suggested, told, try_at, try_caption }
 
 test "three events place a camera's pictures, in the order that they were taken" {
   [camera] =

@@ -1,5 +1,5 @@
 import ./names { Directory }
-import ./sample
+import ./tests/helpers/sample
 
 fn stages(sentence: Str) -> Text {
   shown: List<Text> = read(Directory(sample.record()).read(sentence)).map(stated => {

@@ -1,6 +1,6 @@
 import ./record_file
-import ./sample { during }
-import ./trial { try_at, try_caption }
+import ./tests/helpers/sample { during }
+import ./tests/helpers/trial { try_at, try_caption }
 
 fn offered(minute: Str?, caption: Str) -> Text { try_caption(minute, caption).offered() }
 

@@ -1,7 +1,7 @@
 import ./photos { Photo, Sync }
 import ./review
-import ./sample { anchors, during, photo }
-import ./trial { clock_of }
+import ./tests/helpers/sample { anchors, during, photo }
+import ./tests/helpers/trial { clock_of }
 
 // A sync frame from this minute, which has camera A's clock this many seconds fast.
 fn synced(minute: Str, offset: Int) -> Photo {

@@ -1,5 +1,5 @@
 import ./names { Directory }
-import ./sample
+import ./tests/helpers/sample
 
 // Whether these words are past before "booked", before "under pressure" and before a score.
 fn past_for(words: Str) -> (Bool, Bool, Bool) {

@@ -1,13 +1,13 @@
 // Reviews some pictures, by default of the example match, and shows the outcome in several ways.
 import random { Rng }
-import ./clock { Estimate }
-import ./findings { Finding }
-import ./photos { Photo }
-import ./record { Record }
-import ./report
-import ./review { Camera }
+import ../../clock { Estimate }
+import ../../findings { Finding }
+import ../../photos { Photo }
+import ../../record { Record }
+import ../../report
+import ../../review { Camera }
 import ./sample { anchors, during, photo }
-import ./wording
+import ../../wording
 
 pub fn pick(edit rng: Rng, choices: [Str]) -> Text { copy choices[rng.below(choices.size)] }
 

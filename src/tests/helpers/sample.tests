@@ -1,10 +1,10 @@
 // The example match, which most tests use.
-import ./photos { Photo }
-import ./record { Record, Shirt }
-import ./record_file
-import ./timeline
+import ../../photos { Photo }
+import ../../record { Record, Shirt }
+import ../../record_file
+import ../../timeline
 
-pub const match_json: [u8] = embed "../examples/match.json"
+pub const match_json: [u8] = embed "../../../examples/match.json"
 
 pub const last_event = `{ "minute": "84", "team": "away", "type": "own_goal", "player": 5 }`
 
