@@ -1,8 +1,8 @@
 // Adds to captions what agencies add, and checks that the report stays as it was.
 import random { Rng }
-import ./photos { Photo }
-import ./tests/helpers/sample { anchors, photo }
-import ./tests/helpers/trial { Trial, pick }
+import ../../photos { Photo }
+import ../helpers/sample { anchors, photo }
+import ../helpers/trial { Trial, pick }
 
 // The whole report but for its quoted captions. It takes the third picture to fix the clock.
 fn report_on(minute: Str, caption: Str) -> Text {

@@ -1,6 +1,7 @@
-import ./record_file
-import ./tests/helpers/sample { during }
-import ./tests/helpers/trial { try_at, try_caption }
+// Tries captions on the example match, for who is offered on the `or:` line.
+import /src/record_file
+import ../helpers/sample { during }
+import ../helpers/trial { try_at, try_caption }
 
 fn offered(minute: Str?, caption: Str) -> Text { try_caption(minute, caption).offered() }
 
