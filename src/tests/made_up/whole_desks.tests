@@ -1,14 +1,15 @@
-// Reviews made-up matches, and compares the result with what really happened in them.
+// Reviews all the photos of a made-up match together, from three cameras with wrong clocks, and
+// compares the result with what really happened.
 import random { Rng }
-import ./tests/helpers/captioner { Mistake, Written }
-import ./findings { Correction }
-import ./tests/helpers/made_up { Frame, Happening, Match }
-import ./photos { Photo, Sync }
-import ./record { Record, Score, Shirt }
-import ./record_file
-import ./report
-import ./review { Camera, Picture }
-import ./timeline { Span }
+import ../helpers/captioner { Mistake, Written }
+import ../../findings { Correction }
+import ../helpers/made_up { Frame, Happening, Match }
+import ../../photos { Photo, Sync }
+import ../../record { Record, Score, Shirt }
+import ../../record_file
+import ../../report
+import ../../review { Camera, Picture }
+import ../../timeline { Span }
 
 // What a photo really shows, and what's wrong with its caption.
 data Truth { frame: Frame, mistake: Mistake?, written: Written }
