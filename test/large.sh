@@ -2,6 +2,16 @@
 # Runs the built program, $PROGRAM, on far more photos than a desk gets from one match.
 set -e
 
+# Writes the report, which has to have findings.
+review_photos() {
+  code=0
+  "$PROGRAM" match.json photos.csv > report || code=$?
+  test "$code" = 1
+}
+
+expect_summary() { test "$(tail -n 1 report)" = "$1"; }
+expect_lines() { test "$(grep -c "$2" report)" = "$1"; }
+
 cat > match.json <<'END'
 {
   "periods": [{ "start": "2026-05-09 15:00:00", "end": "2026-05-09 15:45:00" }],
@@ -33,11 +43,9 @@ awk 'BEGIN {
   }
 }' > photos.csv
 
-code=0
-"$PROGRAM" match.json photos.csv > report || code=$?
-test "$code" = 1
-test "$(tail -n 1 report)" = "5,000 of 20,000 captions to correct."
-test "$(grep -c 'suggest: Jonas Berg (14) of Harbour' report)" = 5000
+review_photos
+expect_summary "5,000 of 20,000 captions to correct."
+expect_lines 5000 'suggest: Jonas Berg (14) of Harbour'
 
 # Every picture is a sync frame. Camera A's are times, and each has a camera of its own linked to it.
 awk 'BEGIN {
@@ -48,12 +56,10 @@ awk 'BEGIN {
   }
 }' > photos.csv
 
-code=0
-"$PROGRAM" match.json photos.csv > report || code=$?
-test "$code" = 1
-test "$(tail -n 1 report)" = "20,000 of 40,000 captions to correct."
+review_photos
+expect_summary "20,000 of 40,000 captions to correct."
 grep -q 'is 1:00:00 fast, to within 10 s, going by 20,000 sync frames' report
-test "$(grep -c 'is 0:00:00 fast, to within 15 s, going by 1 sync frame' report)" = 20000
+expect_lines 20000 'is 0:00:00 fast, to within 15 s, going by 1 sync frame'
 
 # Every caption has a wrong number. Its wearer, Silvera, has left by the time of half of them.
 awk 'BEGIN {
@@ -65,11 +71,9 @@ awk 'BEGIN {
   }
 }' > photos.csv
 
-code=0
-"$PROGRAM" match.json photos.csv > report || code=$?
-test "$code" = 1
-test "$(grep -c 'suggest: No. 4' report)" = 20000
-test "$(grep -c 'or: Marco Silvera (9) of Harbour' report)" = 10000
+review_photos
+expect_lines 20000 'suggest: No. 4'
+expect_lines 10000 'or: Marco Silvera (9) of Harbour'
 
 # Every caption has an earlier goal, a past score and a result. Half give the win to the wrong team.
 awk 'BEGIN {
@@ -82,11 +86,9 @@ awk 'BEGIN {
   }
 }' > photos.csv
 
-code=0
-"$PROGRAM" match.json photos.csv > report || code=$?
-test "$code" = 1
-test "$(tail -n 1 report)" = "10,000 of 20,001 captions to correct."
-test "$(grep -c 'The final score was 1-0 (Harbour first), not 1-0 to Northgate' report)" = 10000
+review_photos
+expect_summary "10,000 of 20,001 captions to correct."
+expect_lines 10000 'The final score was 1-0 (Harbour first), not 1-0 to Northgate'
 
 # Every caption has an onlooker, and a result that's far from its verb. Half are out of date.
 awk 'BEGIN {
@@ -99,9 +101,7 @@ awk 'BEGIN {
   }
 }' > photos.csv
 
-code=0
-"$PROGRAM" match.json photos.csv > report || code=$?
-test "$code" = 1
-test "$(tail -n 1 report)" = "10,000 of 20,001 captions to correct."
-test "$(grep -c 'The final score was 1-0 (Harbour first), not 0-0' report)" = 10000
-test "$(grep -c 'impossible identification' report)" = 0
+review_photos
+expect_summary "10,000 of 20,001 captions to correct."
+expect_lines 10000 'The final score was 1-0 (Harbour first), not 0-0'
+expect_lines 0 'impossible identification'
