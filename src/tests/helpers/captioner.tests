@@ -72,7 +72,7 @@ pub fn write(edit rng: Rng, game: Match, frame: Frame, mistake: Mistake?) -> Wri
         extra = if mistake is some(:score) { game.score.0 + game.score.1 + 1 } else { 0 }
         written.text.add("{real.0 + extra}-{real.1}")
 
-        // Two numbers from 10 up are a date or a season (see NOTES.md).
+        // Two numbers from 10 up are a date or a season (see README.md).
         if min(real.0 + extra, real.1) < 10 { written.score = real }
       }
       else => written.text.push_char(c)
